@@ -1,0 +1,68 @@
+// The whole building: a stack on each site.
+import ./builders { Credit }
+import ./designs { Design, Reuse, Site }
+import ./stack { Part, Stack }
+
+// Where a part is. Parts are never moved or taken down, so a spot names the same one for good.
+pub data Spot { site: Site, level: Size }
+
+pub type Cathedral { stacks: List<Stack> } where stacks.size == Site.all.size
+
+pub fn Cathedral.new() -> Cathedral { Cathedral { stacks: List.filled(Site.all.size, Stack()) } }
+
+pub fn Cathedral.stack(self, site: Site) -> read Stack { @stacks[Int(site)] }
+
+pub fn Cathedral.part(self, spot: Spot) -> Part? { @stack(spot.site).parts.get(spot.level) }
+
+// Where the next part on this site would go.
+pub fn Cathedral.next_spot(self, site: Site) -> Spot {
+  Spot { site, level: @stack(site).parts.size }
+}
+
+// Every part with its spot, site by site and from the ground up.
+pub fn Cathedral.parts(self) -> List<(Spot, Part)> {
+  var found = List<(Spot, Part)>()
+  for site in Site.all {
+    for level, part in @stack(site).parts { found.push((Spot { site, level }, part)) }
+  }
+
+  found
+}
+
+// Whether every part of `earlier` is still here, with the credits that it had then.
+pub spec fn Cathedral.continues(self, earlier: Cathedral) -> Bool {
+  every spot: Spot {
+    if earlier.part(spot) is some(before) { @part(spot) is some(now) and now.continues(before) }
+  }
+}
+
+pub fn Cathedral.can_begin(self, site: Site, design: Design) -> Bool {
+  design.belongs(site, @stack(site).parts.size) and @stack(site).can_carry(design)
+}
+
+pub fn Cathedral.add(edit self, site: Site, part: Part) {
+  require @can_begin(site, part.design)
+  spec added = (old self).next_spot(site)
+  claim @part(added) == part
+  claim every spot: Spot { spot == added or @part(spot) == (old self).part(spot) }
+
+  @stacks[Int(site)].add(part)
+}
+
+pub fn Cathedral.finish(edit self, site: Site, credit: Credit, reuse: Reuse?) {
+  require @stack(site).unfinished() is not none
+  claim @continues(old self)
+
+  @stacks[Int(site)].finish(credit, reuse)
+}
+
+test "a site starts with a footing, and leaves the others alone" {
+  var cathedral = Cathedral()
+  expect not cathedral.can_begin(:nave, :arcade)
+
+  credit = Credit { builder: :odo, year: 1180 }
+  cathedral.add(:nave, Part { design: :piles, begun: credit, reached: 10, finished: credit })
+  expect cathedral.can_begin(:nave, :arcade) and not cathedral.can_begin(:nave, :piles)
+  expect not cathedral.can_begin(:choir, :arcade)
+  expect cathedral.parts().map(((spot, _)) => spot) == [Spot { site: :nave, level: 0 }]
+}

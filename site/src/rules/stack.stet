@@ -1,0 +1,110 @@
+// The rules of load. A Stack is all that stands on one site, from the footing up.
+import ./builders { Credit }
+import ./designs { Design, Reuse }
+
+pub type Tenths = Int where 1 <= it <= 10
+
+// `reached` is how much of the part its first builder raised. `reuse` is what a successor turned it
+// into, in place of finishing it as it was drawn.
+pub data Part {
+  design: Design,
+  begun: Credit,
+  reached: Tenths,
+  finished: Credit? = none,
+  reuse: Reuse? = none,
+}
+
+pub fn Part.is_finished(self) -> Bool { @finished is not none }
+
+// An alehouse was never meant to hold up a tower, so reused work has half of its design's strength.
+pub fn Part.strength(self) -> Int {
+  if @reuse is none { @design.strength } else { @design.strength / 2 }
+}
+
+// Whether this is the part that `earlier` was, with all the credits that it had then.
+pub spec fn Part.continues(self, earlier: Part) -> Bool {
+  @design == earlier.design
+    and @begun == earlier.begun
+    and @reached == earlier.reached
+    and (not earlier.is_finished() or self == earlier)
+}
+
+pub type Stack { pub readonly parts: List<Part> = [] }
+  // Whatever has something standing on it is finished.
+  claim every level in 0..@parts.size - 1 { @parts[level].is_finished() }
+  // No part carries more than its strength. Work that's only begun counts at its full weight.
+  claim every level in 0..@parts.size {
+    @parts[level + 1..].sum(part => part.design.weight) <= @parts[level].strength()
+  }
+
+pub fn Stack.new() -> Stack { Stack {} }
+
+pub fn Stack.load_on(self, level: Size) -> Int {
+  require level < @parts.size
+
+  @parts[level + 1..].sum(part => part.design.weight)
+}
+
+// How much more the part at this level could carry.
+pub fn Stack.spare_at(self, level: Size) -> Int {
+  require level < @parts.size
+
+  @parts[level].strength() - @load_on(level)
+}
+
+// The level that has the least to spare, and so limits what can be added.
+pub fn Stack.weakest(self) -> Size? {
+  claim (result is none) == @parts.is_empty()
+  claim if result is some(weakest) {
+    weakest < @parts.size
+      and every level in 0..@parts.size { @spare_at(weakest) <= @spare_at(level) }
+  }
+
+  if @parts.is_empty() { return none }
+  var weakest: Size = 0
+  for level in 0..@parts.size {
+    if @spare_at(level) < @spare_at(weakest) { weakest = level }
+  }
+
+  weakest
+}
+
+// The part on top, if it's still waiting to be finished.
+pub fn Stack.unfinished(self) -> Part? {
+  top = try @parts.last()
+  if top.is_finished() { none } else { top }
+}
+
+pub fn Stack.is_roofed(self) -> Bool {
+  top = @parts.last() else return false
+  top.design.tier == :crown and top.is_finished()
+}
+
+pub fn Stack.can_carry(self, design: Design) -> Bool {
+  claim result == every level in 0..@parts.size {
+    @parts[level].is_finished() and @load_on(level) + design.weight <= @parts[level].strength()
+  }
+
+  weakest = @weakest() else return true
+  @unfinished() is none and design.weight <= @spare_at(weakest)
+}
+
+pub fn Stack.add(edit self, part: Part) {
+  require @can_carry(part.design)
+  claim @parts == old @parts + [part]
+
+  @parts.push(part)
+}
+
+// Finishes the part on top, either as it was drawn or as something else.
+pub fn Stack.finish(edit self, credit: Credit, reuse: Reuse?) {
+  require @unfinished() is not none
+  spec top = old @parts.size - 1
+  claim @parts.size == old @parts.size
+  claim every level in 0..top { @parts[level] == (old @parts)[level] }
+  claim @parts[top] == Part { ..(old @parts)[top], finished: credit, reuse }
+
+  edit part = @parts[@parts.size - 1]
+  part.finished = credit
+  part.reuse = reuse
+}

@@ -1,0 +1,41 @@
+const by_odo = Credit { builder: :odo, year: 1180 }
+const by_aveline = Credit { builder: :aveline, year: 1230 }
+
+fn finished(designs: [Design]) -> Stack {
+  var stack = Stack()
+  for design in designs {
+    stack.add(Part { design, begun: by_odo, reached: 10, finished: by_odo })
+  }
+
+  stack
+}
+
+test "a footing carries its strength exactly, and not one more" {
+  stack = finished([:rubble, :stout_wall])
+  expect stack.load_on(0) == 5 and stack.spare_at(0) == 2
+  expect stack.can_carry(:battlement)
+  expect not stack.can_carry(:arcade)
+}
+
+test "a frail storey limits a strong footing" {
+  stack = finished([:bedrock, :glass_wall, :arcade])
+  expect stack.weakest() == 1
+  expect stack.can_carry(:timber_roof)
+  expect not stack.can_carry(:battlement)
+}
+
+test "nothing stands on unfinished work, and reused work carries half" {
+  var stack = finished([:bedrock])
+  stack.add(Part { design: :arcade, begun: by_odo, reached: 4 })
+  expect not stack.can_carry(:timber_roof)
+
+  stack.finish(by_aveline, :alehouse)
+  expect stack.can_carry(:stout_wall) and not stack.can_carry(:spire)
+  expect stack.parts[1].begun == by_odo and stack.parts[1].finished == by_aveline
+}
+
+test "nothing stands on a crown" (design: Design) {
+  stack = finished([:bedrock, :stout_wall, :timber_roof])
+  expect stack.is_roofed()
+  expect design.tier == :footing or not stack.can_carry(design)
+}

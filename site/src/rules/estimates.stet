@@ -1,0 +1,83 @@
+// What a job costs in years and marks, which depends on who is asked to do it.
+import ./builders { Builder }
+import ./cathedral { Cathedral }
+import ./designs { Design, Reuse, Site }
+
+// Each builder has one of these for life.
+pub type Trouble = floods | quarry_feud | fever | vertigo | war_tax | dear_lead | wary_bankers
+
+// What can be done on a site: begin the next part, or deal with an unfinished one.
+pub type Job = begin(Design) | resume | reuse(Reuse)
+
+pub data Estimate { years: Int, marks: Int }
+
+pub data Master { builder: Builder, trouble: Trouble }
+
+const usual_credit = 100
+const reuse_estimate = Estimate { years: 3, marks: 10 }
+
+// The most that this builder may borrow up to.
+pub fn Master.credit_limit(self) -> Int {
+  if @trouble == :wary_bankers { 0 } else { usual_credit }
+}
+
+// The marks that come in each year. Pilgrims give more for each roof that they can stand under.
+pub fn Master.offerings(self, cathedral: Cathedral) -> Int {
+  roofs = Site.all.count(site => cathedral.stack(site).is_roofed())
+  rents = cathedral.parts().sum(((_, part)) => part.reuse?.rent else 0)
+  tax = if @trouble == :war_tax { 1 } else { 0 }
+  3 + roofs + rents - tax
+}
+
+fn Master.years_for(self, design: Design, level: Size) -> Int {
+  mood = if design == @builder.loves { -3 } else if design == @builder.loathes { 4 } else { 0 }
+  delay = match @trouble {
+    :floods if design.tier == :footing => 4
+    :vertigo if level > 1 => 3
+    :fever => 2
+    else => 0
+  }
+
+  design.years + mood + delay
+}
+
+// Wages rise by a tenth of their first rate in each generation.
+fn Master.marks_for(self, design: Design) -> Int {
+  usual = design.marks * (10 + Int(@builder)) / 10
+  priced = match (@trouble, design.tier) {
+    (:quarry_feud, :storey) => usual * 4 / 3
+    (:dear_lead, :crown) => usual * 3 / 2
+    else => usual
+  }
+
+  if design == @builder.loves { priced * 3 / 4 } else { priced }
+}
+
+// Whether the building allows this job, leaving time and money aside.
+pub fn Job.is_possible(self, cathedral: Cathedral, site: Site) -> Bool {
+  match self {
+    :begin(design) => cathedral.can_begin(site, design)
+    :resume => cathedral.stack(site).unfinished() is not none
+    :reuse(reuse) => cathedral.stack(site).unfinished()?.design.tier == reuse.tier
+  }
+}
+
+// What it would take to see the job through.
+pub fn Master.estimate(self, cathedral: Cathedral, site: Site, job: Job) -> Estimate {
+  stack = cathedral.stack(site)
+  match job {
+    :begin(design) => Estimate {
+      years: @years_for(design, stack.parts.size),
+      marks: @marks_for(design),
+    }
+    :reuse(_) => reuse_estimate
+    :resume => {
+      part = stack.unfinished() else panic("there's nothing to resume")
+      tenths_left = 10 - part.reached
+      Estimate {
+        years: max(1, (@years_for(part.design, stack.parts.size - 1) * tenths_left).ceil_div(10)),
+        marks: (@marks_for(part.design) * tenths_left).ceil_div(10),
+      }
+    }
+  }
+}

@@ -1,0 +1,55 @@
+import ./cathedral { Spot }
+import ./helpers { by_odo, with_finished, with_stump }
+
+const visit = Visit {
+  master: Master { builder: :odo, trouble: :war_tax },
+  years_left: 40,
+  taken: [],
+  whim: 0,
+}
+
+test "on a bare field, a patron can only ask for a footing" (patron: Patron, whim: u8) {
+  expect patron.request(Cathedral(), Visit { ..visit, whim })?.wish.want == :footing
+}
+
+test "the Bishop asks for his vault only if the walls would carry it" (whim: u8) {
+  strong = with_finished(:choir, [:piles, :stout_wall])
+  expect Patron.bishop.request(strong, Visit { ..visit, whim }) == Request {
+    patron: :bishop,
+    wish: Wish { spot: Spot { site: :choir, level: 2 }, want: :design(:vault) },
+    gift: 50,
+  }
+
+  weak = with_finished(:choir, [:rubble, :stout_wall])
+  expect Patron.bishop.request(weak, Visit { ..visit, whim })?.wish.want != :design(:vault)
+}
+
+test "a patron notices abandoned work" {
+  request = Patron.bishop.request(with_stump(:choir, 4), visit) else panic("he stayed away")
+  expect request.wish.spot == Spot { site: :choir, level: 1 }
+  expect request.wish.want is :completion | :new_use
+}
+
+test "a patron stays away if nothing could be finished in time, or every site is spoken for" {
+  expect Patron.abbess.request(Cathedral(), Visit { ..visit, years_left: 5 }) is not none
+  expect Patron.abbess.request(Cathedral(), Visit { ..visit, years_left: 4 }) is none
+  expect Patron.abbess.request(Cathedral(), Visit { ..visit, taken: Site.all.map(site => site) })
+    is none
+}
+
+test "a wish is granted only by finished work of the kind that was asked for" {
+  stump = Spot { site: :nave, level: 1 }
+  var cathedral = with_stump(:nave, 4)
+  expect Wish { spot: stump, want: :design(:arcade) }.granted_at(cathedral) is none
+
+  cathedral.finish(:nave, by_odo, :dovecote)
+  expect Wish { spot: stump, want: :new_use }.granted_at(cathedral) == stump
+  expect Wish { spot: stump, want: :completion }.granted_at(cathedral) is none
+  expect Wish { spot: stump, want: :design(:arcade) }.granted_at(cathedral) is none
+}
+
+test "a roof still counts when another storey went in under it" {
+  cathedral = with_finished(:nave, [:piles, :arcade, :arcade, :vault])
+  wish = Wish { spot: Spot { site: :nave, level: 2 }, want: :roof }
+  expect wish.granted_at(cathedral) == Spot { site: :nave, level: 3 }
+}

@@ -1,0 +1,93 @@
+// Something that a patron, or a builder's letter, wants done to the building.
+import ./cathedral { Cathedral, Spot }
+import ./designs { Design, Reuse, Site }
+import ./estimates { Job }
+import ./stack { Part }
+
+pub type Want = footing | design(Design) | roof | completion | new_use
+
+// The spot is where the work would be done on the day of the wish.
+pub data Wish { spot: Spot, want: Want }
+
+fn Want.is_met_by(self, part: Part) -> Bool {
+  part.is_finished() and match self {
+    :footing => true
+    :design(design) => part.design == design and part.reuse is none
+    :roof => part.design.tier == :crown
+    :completion => part.reuse is none
+    :new_use => part.reuse is not none
+  }
+}
+
+// The part that grants the wish, if one does. A builder who is asked for a spire may put in
+// another storey first, but a wish about unfinished work is about that very part.
+pub fn Wish.granted_at(self, cathedral: Cathedral) -> Spot? {
+  for level, part in cathedral.stack(@spot.site).parts {
+    is_in_place = level == @spot.level or (level > @spot.level and @want is :design(_) | :roof)
+    if is_in_place and @want.is_met_by(part) { return Spot { site: @spot.site, level } }
+  }
+
+  none
+}
+
+// The jobs that would give what's wanted, if the building allowed them.
+fn Want.jobs(self) -> List<Job> {
+  match self {
+    :footing =>
+      Design.all.filter(design => design.tier == :footing).map(design => Job.begin(design))
+    :design(design) => [:begin(design)]
+    :roof => Design.all.filter(design => design.tier == :crown).map(design => Job.begin(design))
+    :completion => [:resume]
+    :new_use => Reuse.all.map(reuse => Job.reuse(reuse))
+  }
+}
+
+// The jobs that could be started today, and would give what's wanted.
+pub fn Wish.jobs(self, cathedral: Cathedral) -> List<Job> {
+  @want.jobs().filter(job => job.is_possible(cathedral, @spot.site))
+}
+
+// Whether the wish makes sense for the building as it stands. One that doesn't is never made.
+pub spec fn Wish.suits(self, cathedral: Cathedral) -> Bool {
+  parts = cathedral.stack(@spot.site).parts
+  is_next = @spot.level == parts.size
+  match @want {
+    :footing => is_next and parts.is_empty()
+    :design(design) => is_next and cathedral.can_begin(@spot.site, design)
+    :roof => is_next and cathedral.can_begin(@spot.site, :timber_roof)
+    :completion | :new_use => @spot.level == parts.size - 1 and not parts[@spot.level].is_finished()
+  }
+}
+
+// Nobody is asked for what they have already built.
+pub proof fn suitable_wishes_are_still_open(wish: Wish, cathedral: Cathedral) {
+  claim if wish.suits(cathedral) { wish.granted_at(cathedral) is none }
+}
+
+// All that could be wished for on one site.
+fn wishes_on(cathedral: Cathedral, site: Site) -> List<Wish> {
+  claim every wish in result { wish.suits(cathedral) }
+
+  next = cathedral.next_spot(site)
+  if next.level == 0 { return [Wish { spot: next, want: :footing }] }
+  if cathedral.stack(site).unfinished() is not none {
+    spot = Spot { site, level: next.level - 1 }
+    return [Wish { spot, want: :completion }, Wish { spot, want: :new_use }]
+  }
+
+  var found = List<Wish>()
+  if cathedral.can_begin(site, :timber_roof) { found.push(Wish { spot: next, want: :roof }) }
+  for design in Design.all {
+    if cathedral.can_begin(site, design) { found.push(Wish { spot: next, want: :design(design) }) }
+  }
+
+  found
+}
+
+pub fn all_wishes(cathedral: Cathedral) -> List<Wish> {
+  claim every wish in result { wish.suits(cathedral) }
+
+  var found = List<Wish>()
+  for site in Site.all { found.append(wishes_on(cathedral, site)) }
+  found
+}

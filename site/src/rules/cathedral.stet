@@ -36,6 +36,22 @@ pub spec fn Cathedral.continues(self, earlier: Cathedral) -> Bool {
   }
 }
 
+// Whether whatever was begun since `earlier` is credited to `start`, and whatever was finished is
+// credited to `end`.
+pub spec fn Cathedral.credits_new_work(
+  self,
+  earlier: Cathedral,
+  start: Credit,
+  end: Credit,
+) -> Bool {
+  every spot: Spot {
+    if @part(spot) is some(part) {
+      (earlier.part(spot) is not none or part.begun == start)
+        and (part.finished == earlier.part(spot)?.finished or part.finished == end)
+    }
+  }
+}
+
 pub fn Cathedral.can_begin(self, site: Site, design: Design) -> Bool {
   design.belongs(site, @stack(site).parts.size) and @stack(site).can_carry(design)
 }
@@ -51,7 +67,7 @@ pub fn Cathedral.add(edit self, site: Site, part: Part) {
 
 pub fn Cathedral.finish(edit self, site: Site, credit: Credit, reuse: Reuse?) {
   require @stack(site).unfinished() is not none
-  claim @continues(old self)
+  claim @continues(old self) and @credits_new_work(old self, credit, credit)
 
   @stacks[Int(site)].finish(credit, reuse)
 }

@@ -1,13 +1,23 @@
 // The record of what each builder did, from which the page and the guide tell their stories.
 import ./builders { Credit }
 import ./cathedral { Spot }
+import ./letters { Letter }
+import ./patrons { Request }
 
+// A letter that's obeyed or defied has a spot if it was some work there that settled it.
 pub type Event =
   | began(Spot)
   | left_off(Spot)
   | finished(Spot)
   | collected(marks: Int)
   | charged_interest(marks: Int)
+  | promised(Request)
+  | refused(Request)
+  | kept(Request, Spot)
+  | broke(Request)
+  | sealed(Letter)
+  | obeyed(Letter, Spot?)
+  | defied(Letter, Spot?)
 
 // `purse` is what the works had in hand afterward, and is negative for a debt.
 pub data Entry { by: Credit, event: Event, purse: Int }

@@ -4,16 +4,25 @@ import ./builders { Builder, Credit }
 import ./cathedral { Cathedral, Spot }
 import ./designs { Site }
 import ./estimates { Job, Master, Trouble }
+import ./letters { Instruction, Letter }
+import ./patrons { Patron, Request, Visit }
 import ./stack { Part, Tenths }
+import ./wishes { Wish }
 
 pub const collection_years = 4
 const endowment = 70
 
 pub type Seed = Int where 0 <= it < 1_000_000
 
-pub type Phase = arriving | working | writing | ended
+pub type Phase = arriving | audience(Request) | working | writing | ended
 
-pub type Move = take_office | work(Site, Job) | collect | seal
+pub type Move =
+  | take_office
+  | promise
+  | refuse
+  | work(Site, Job)
+  | collect
+  | seal(Instruction, postscript: Text)
 
 pub type Refusal = out_of_turn | impossible | too_late | too_dear
 
@@ -24,7 +33,14 @@ pub type Game {
   pub readonly purse: Int = endowment,
   pub readonly cathedral: Cathedral = Cathedral(),
   pub readonly annals: List<Entry> = [],
+  // The promises that are still to be kept, and the letter if it's not yet obeyed or defied.
+  pub readonly promises: List<Request> = [],
+  pub readonly letter: Letter? = none,
+  // How many patrons have been due to call on this builder.
+  visits: Size = 0,
 }
+  // A patron who is waiting for an answer is asking about the building as it stands now.
+  claim if @phase is :audience(request) { request.wish.suits(@cathedral) }
 
 pub fn Game.new(seed: Seed) -> Game { Game { seed } }
 
@@ -38,6 +54,10 @@ pub fn Game.master(self) -> Master {
 pub fn Game.years_left(self) -> Int { @now.builder.last_year - @now.year }
 
 pub fn Game.offerings(self) -> Int { @master().offerings(@cathedral) }
+
+pub fn Game.instructions(self) -> List<Instruction> {
+  letters.instructions(@now.builder, @cathedral, @purse)
+}
 
 // What this builder would really put into a job. `share` is less than 10 if their life ends first.
 data Effort { years: Int, marks: Int, share: Tenths }
@@ -62,15 +82,31 @@ pub fn Game.play(edit self, move: Move) {
   claim @cathedral == old @cathedral or @now.builder == old @now.builder
 
   match (@phase, move) {
-    (:arriving, :take_office) => @phase = :working
+    (:arriving, :take_office) => @carry_on()
+    (:audience(request), :promise) => @promise(copy request)
+    (:audience(request), :refuse) => @refuse(copy request)
     (:working, :work(site, job)) => @work(site, job)
     (:working, :collect) => @collect()
-    (:writing, :seal) => @hand_over()
+    (:writing, :seal(instruction, postscript)) => @seal(instruction, postscript)
     else => fail Refusal.out_of_turn
   }
 }
 
+fn Game.promise(edit self, request: Request) {
+  @purse += request.gift
+  @promises.push(request)
+  @record(:promised(request))
+  @phase = :working
+}
+
+fn Game.refuse(edit self, request: Request) {
+  @record(:refused(request))
+  @phase = :working
+}
+
 fn Game.work(edit self, site: Site, job: Job) {
+  require @phase == :working
+
   if not job.is_possible(@cathedral, site) { fail Refusal.impossible }
   effort = @effort(site, job)
   gain = effort.years * @offerings() - effort.marks
@@ -92,7 +128,7 @@ fn Game.work(edit self, site: Site, job: Job) {
   @now = end
   spot = Spot { site, level: @cathedral.stack(site).parts.size - 1 }
   @record(if effort.share == 10 { :finished(spot) } else { :left_off(spot) })
-  @take_stock()
+  @take_stock(spot)
 }
 
 // Touring the parishes with the relics doubles the offerings, while the works stand idle.
@@ -102,11 +138,85 @@ fn Game.collect(edit self) {
   @now = Credit { ..@now, year: @now.year + years }
   @purse += marks
   @record(:collected(marks))
-  @take_stock()
+  @take_stock(none)
 }
 
-fn Game.take_stock(edit self) {
-  if @years_left() == 0 { @phase = :writing }
+// Sees what the passing years have settled. `worked` is the part that they were spent on.
+fn Game.take_stock(edit self, worked: Spot?) {
+  for request in replace(edit @promises, []) { @review_promise(request) }
+  if @letter is some(letter) { @review_letter(copy letter, worked) }
+  @carry_on()
+}
+
+fn Game.is_hopeless(self, wish: Wish) -> Bool {
+  @years_left() == 0 or wish.jobs(@cathedral).is_empty()
+}
+
+fn Game.review_promise(edit self, request: Request) {
+  if request.wish.granted_at(@cathedral) is some(spot) {
+    @record(:kept(request, spot))
+  } else if @is_hopeless(request.wish) {
+    @purse -= request.gift
+    @record(:broke(request))
+  } else {
+    @promises.push(request)
+  }
+}
+
+// Whether the instruction has been obeyed, or none while it's too soon to say.
+fn Game.has_obeyed(self, instruction: Instruction, worked: Spot?) -> Bool? {
+  is_over = @years_left() == 0
+  match instruction {
+    :work(wish) if wish.granted_at(@cathedral) is not none => true
+    :work(wish) if @is_hopeless(wish) => false
+    :spare(site) if worked?.site == site => false
+    :spare(_) if is_over => true
+    :repay if @purse >= 0 => true
+    :repay if is_over => false
+    else => none
+  }
+}
+
+fn Game.review_letter(edit self, letter: Letter, worked: Spot?) {
+  has_obeyed = @has_obeyed(letter.instruction, worked) else return
+  spot = if worked?.site == letter.instruction.site() { worked } else { none }
+  if has_obeyed { @purse += letters.legacy }
+  @record(if has_obeyed { :obeyed(letter, spot) } else { :defied(letter, spot) })
+  @letter = none
+}
+
+// One patron calls when a builder takes office, and another when half of their years are gone.
+fn Game.carry_on(edit self) {
+  has_half_gone = @years_left() <= @now.year - @now.builder.first_year
+  if @years_left() == 0 {
+    @phase = :writing
+  } else if @visits == 0 or (@visits == 1 and has_half_gone) {
+    @phase = if @next_request() is some(request) { :audience(request) } else { :working }
+    @visits += 1
+  }
+}
+
+fn Game.next_request(self) -> Request? {
+  turn = 2 * Int(@now.builder) + @visits
+  patron = Patron.all[(@seed / 42 + 3 * turn) % 7]
+  taken = @promises.map(request => request.wish.spot.site)
+  patron.request(@cathedral, Visit {
+    master: @master(),
+    years_left: @years_left(),
+    taken,
+    whim: @seed / 294 + turn,
+  })
+}
+
+fn Game.seal(edit self, instruction: Instruction, postscript: Str) {
+  if not @instructions().has(instruction) or postscript.char_count() > letters.longest_postscript {
+    fail Refusal.impossible
+  }
+
+  letter = Letter { author: @now.builder, instruction, postscript }
+  @record(:sealed(letter))
+  @letter = letter
+  @hand_over()
 }
 
 // The bankers add a quarter to any debt that passes to a new builder.
@@ -118,6 +228,7 @@ fn Game.hand_over(edit self) {
 
   @now = Credit { builder: next, year: next.first_year }
   @phase = :arriving
+  @visits = 0
   if @purse < 0 {
     interest = (-@purse).ceil_div(4)
     @purse -= interest

@@ -3,16 +3,43 @@ const seed = 0
 
 fn at_work() -> Game {
   var game = Game(seed)
-  game.play(:take_office)
+  game.go(:take_office)
   game
 }
 
-fn Game.build(edit self, site: Site, job: Job) { @play(:work(site, job)) }
-
-fn Game.succeed(edit self) {
-  @play(:seal)
-  @play(:take_office)
+// Makes a move, and turns away any patron who calls after it.
+fn Game.go(edit self, move: Move) {
+  @play(move)
+  if @phase is :audience(_) { @play(:refuse) }
 }
+
+fn Game.build(edit self, site: Site, job: Job) { @go(:work(site, job)) }
+
+fn Game.live_out(edit self) {
+  while @phase == :working { @go(:collect) }
+}
+
+fn Game.succeed(edit self, instruction: Instruction = :repay) {
+  @play(:seal(instruction, ""))
+  @go(:take_office)
+}
+
+fn Game.last_event(self) -> Event? { @annals.last()?.event }
+
+fn Game.verdict(self) -> Entry? {
+  @annals.last_where(entry => entry.event is :obeyed(_, _) | :defied(_, _))
+}
+
+// Odo has just promised a patron a footing, for a gift of 25 marks.
+fn with_promise() -> (Game, Request) {
+  var game = Game(seed)
+  game.play(:take_office)
+  game.play(:promise)
+  request = copy game.promises[0]
+  (game, request)
+}
+
+const dome = Spot { site: :nave, level: 3 }
 
 // Odo spends 16 + 10 + 10 years, and has 6 left for a 15-year dome.
 fn with_dome_abandoned() -> Game {
@@ -42,7 +69,7 @@ test "a builder's last work is left unfinished, and the debt is inherited with i
   expect game.cathedral.stack(:nave).unfinished()?.reached == 4
   expect game.purse == 70 + 42 * 3 - 60 - 55 - 55 - 50
 
-  game.play(:seal)
+  game.play(:seal(:repay, ""))
   expect game.now == Credit { builder: :aveline, year: 1222 } and game.purse == -30
 }
 
@@ -65,7 +92,7 @@ test "a successor can finish abandoned work or reuse it, but not build on it" {
 test "abandoned work isn't taken up by someone who can't live to finish it" {
   var game = with_dome_abandoned()
   game.succeed()
-  while game.years_left() > 5 { game.play(:collect) }
+  while game.years_left() > 5 { game.go(:collect) }
   expect game.build(:nave, :resume) fails Refusal.too_late
 }
 
@@ -82,10 +109,96 @@ test "every builder has a different trouble, and the book ends in 1480" (any_see
   var game = Game(any_seed), troubles = Set<Trouble>()
   for _ in Builder.all {
     troubles.add(game.master().trouble)
-    game.play(:take_office)
-    while game.phase == :working { game.play(:collect) }
-    game.play(:seal)
+    game.go(:take_office)
+    game.live_out()
+    game.play(:seal(game.instructions()[0], ""))
   }
 
   expect troubles.size == 7 and game.phase == :ended and game.now.year == 1480
+}
+
+test "a patron has to be answered before any work is done" {
+  var game = Game(seed)
+  game.play(:take_office)
+  expect game.play(:collect) fails Refusal.out_of_turn
+  game.play(:refuse)
+  expect game.purse == 70 and game.promises.is_empty()
+  expect game.play(:promise) fails Refusal.out_of_turn
+}
+
+test "the second patron calls when half of a life has gone" {
+  var game = at_work()
+  while game.phase == :working { game.play(:collect) }
+  expect game.phase is :audience(_) and game.now.year == 1204
+}
+
+test "a gift is paid at once, and kept when the promise is" {
+  (start, request) = with_promise()
+  var game = copy start
+  expect game.purse == 95
+  game.build(request.wish.spot.site, :begin(:rubble))
+  expect game.last_event() == :kept(request, request.wish.spot)
+  expect game.purse == 95 - 20 + 9 * 3 and game.promises.is_empty()
+}
+
+test "a gift is given back if the builder's life ends first" {
+  (start, request) = with_promise()
+  var game = copy start
+  game.live_out()
+  expect game.last_event() == :broke(request)
+  expect game.purse == 70 + 42 * 6 and game.promises.is_empty()
+}
+
+test "a letter can only say something that suits the building, and briefly" {
+  var game = with_dome_abandoned()
+  expect game.instructions() == [
+    :work(Wish { spot: dome, want: :completion }),
+    :work(Wish { spot: dome, want: :new_use }),
+    :work(Wish { spot: Spot { site: :north_tower, level: 0 }, want: :footing }),
+    :spare(:nave),
+    :repay,
+  ]
+
+  expect game.play(:seal(:spare(:choir), "")) fails Refusal.impossible
+  expect game.play(:seal(:repay, "é".repeat(101))) fails Refusal.impossible
+  game.play(:seal(:repay, "é".repeat(100)))
+}
+
+test "obeying a letter earns the legacy, and doing the opposite forfeits it" {
+  var game = with_dome_abandoned()
+  game.succeed(:work(Wish { spot: dome, want: :new_use }))
+  letter = game.letter else panic("no letter came")
+
+  var defiant = copy game
+  defiant.build(:nave, :resume)
+  expect defiant.verdict()?.event == :defied(letter, dome)
+  expect defiant.purse == -30 + 9 * 3 - 83 and defiant.letter is none
+
+  var obedient = copy game
+  obedient.build(:nave, :reuse(:orchard))
+  expect obedient.verdict()?.event == :obeyed(letter, dome)
+  expect obedient.purse == -30 + 3 * 3 - 10 + 30 and obedient.letter is none
+}
+
+test "a site has been spared only when a whole life has passed without touching it" {
+  var game = with_dome_abandoned()
+  game.succeed(:spare(:nave))
+  game.build(:choir, :begin(:rubble))
+  expect game.verdict() is none
+
+  var meddler = copy game
+  meddler.build(:nave, :reuse(:orchard))
+  expect meddler.verdict()?.event is :defied(_, some(_))
+
+  game.live_out()
+  expect game.verdict()?.event is :obeyed(_, none)
+}
+
+test "the debt is repaid in the year that the purse is no longer empty" {
+  var game = with_dome_abandoned()
+  game.succeed(:repay)
+  game.go(:collect)
+  expect game.purse == -6 and game.verdict() is none
+  game.go(:collect)
+  expect game.purse == 18 + 30 and game.verdict()?.event is :obeyed(_, none)
 }

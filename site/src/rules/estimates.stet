@@ -41,9 +41,9 @@ fn Master.years_for(self, design: Design, level: Size) -> Int {
   design.years + mood + delay
 }
 
-// Wages rise by a tenth of their first rate in each generation.
+// Wages rise by a quarter of their first rate in each generation.
 fn Master.marks_for(self, design: Design) -> Int {
-  usual = design.marks * (10 + Int(@builder)) / 10
+  usual = design.marks * (4 + Int(@builder)) / 4
   priced = match (@trouble, design.tier) {
     (:quarry_feud, :storey) => usual * 4 / 3
     (:dear_lead, :crown) => usual * 3 / 2

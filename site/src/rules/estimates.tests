@@ -11,7 +11,7 @@ test "a builder is quick and cheap at a favourite, and slow at a pet hate" {
   expect cost(:odo, :war_tax, [:piles], :glass_wall) == (15, 85)
 }
 
-test "wages rise with the generations" { expect cost(:lucia, :war_tax, [], :bedrock) == (12, 96) }
+test "wages rise with the generations" { expect cost(:lucia, :war_tax, [], :bedrock) == (12, 150) }
 
 test "each trouble touches only what it says" {
   expect cost(:odo, :floods, [], :piles) == (12, 35)
@@ -27,7 +27,7 @@ test "each trouble touches only what it says" {
 
 test "resuming costs only the share that's left" {
   master = Master { builder: :thibaut, trouble: :war_tax }
-  expect master.estimate(with_stump(:nave, 7), :nave, :resume) == Estimate { years: 3, marks: 20 }
+  expect master.estimate(with_stump(:nave, 7), :nave, :resume) == Estimate { years: 3, marks: 25 }
 }
 
 test "roofs and rents raise the offerings, and the war lowers them" {

@@ -7,9 +7,10 @@ import ./estimates { Job, Master, Trouble }
 import ./letters { Instruction, Letter }
 import ./patrons { Patron, Request, Visit }
 import ./stack { Part, Tenths }
-import ./wishes { Wish }
+import ./wishes { Wish, all_wishes }
 
-pub const collection_years = 4
+const collection_years = 4
+pub const wonder_for_faith = 2
 const endowment = 70
 
 pub type Seed = Int where 0 <= it < 1_000_000
@@ -55,6 +56,12 @@ pub fn Game.years_left(self) -> Int { @now.builder.last_year - @now.year }
 
 pub fn Game.offerings(self) -> Int { @master().offerings(@cathedral) }
 
+// The score. Finished parts earn it, and so does keeping faith with patrons and with the dead.
+pub fn Game.wonder(self) -> Int {
+  times_faithful = @annals.count(entry => entry.event is :kept(_, _) | :obeyed(_, _))
+  @cathedral.parts().sum(((_, part)) => part.wonder()) + times_faithful * wonder_for_faith
+}
+
 pub fn Game.instructions(self) -> List<Instruction> {
   letters.instructions(@now.builder, @cathedral, @purse)
 }
@@ -90,6 +97,13 @@ pub fn Game.play(edit self, move: Move) {
     (:writing, :seal(instruction, postscript)) => @seal(instruction, postscript)
     else => fail Refusal.out_of_turn
   }
+}
+
+// The game as it would be after this move.
+pub fn Game.after(self, move: Move) -> Game {
+  var next = self
+  next.play(move)
+  next
 }
 
 fn Game.promise(edit self, request: Request) {
@@ -131,9 +145,18 @@ fn Game.work(edit self, site: Site, job: Job) {
   @take_stock(spot)
 }
 
+// When there's nothing left to build, a builder needn't be asked again every few years.
+pub fn Game.years_to_collect(self) -> Int {
+  if all_wishes(@cathedral).is_empty() {
+    @years_left()
+  } else {
+    min(collection_years, @years_left())
+  }
+}
+
 // Touring the parishes with the relics doubles the offerings, while the works stand idle.
 fn Game.collect(edit self) {
-  years = min(collection_years, @years_left())
+  years = @years_to_collect()
   marks = 2 * years * @offerings()
   @now = Credit { ..@now, year: @now.year + years }
   @purse += marks

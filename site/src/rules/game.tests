@@ -100,7 +100,7 @@ test "the bankers lend up to their limit" {
   var game = with_dome_abandoned()
   game.succeed()
   game.build(:choir, :begin(:piles))
-  expect game.purse == -44
+  expect game.purse == -30 - 43 + 8 * 3
   expect game.build(:choir, :begin(:rose)) fails Refusal.too_dear
   game.build(:choir, :begin(:arcade))
 }
@@ -172,7 +172,7 @@ test "obeying a letter earns the legacy, and doing the opposite forfeits it" {
   var defiant = copy game
   defiant.build(:nave, :resume)
   expect defiant.verdict()?.event == :defied(letter, dome)
-  expect defiant.purse == -30 + 9 * 3 - 83 and defiant.letter is none
+  expect defiant.purse == -30 + 9 * 3 - 94 and defiant.letter is none
 
   var obedient = copy game
   obedient.build(:nave, :reuse(:orchard))
@@ -201,4 +201,12 @@ test "the debt is repaid in the year that the purse is no longer empty" {
   expect game.purse == -6 and game.verdict() is none
   game.go(:collect)
   expect game.purse == 18 + 30 and game.verdict()?.event is :obeyed(_, none)
+}
+
+test "wonder comes from finished parts, reused ones, and faith kept" {
+  var game = with_dome_abandoned()
+  expect game.wonder() == 3 + 3
+  game.succeed(:work(Wish { spot: dome, want: :new_use }))
+  game.build(:nave, :reuse(:orchard))
+  expect game.wonder() == 3 + 3 + 5 + 2
 }

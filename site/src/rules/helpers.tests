@@ -1,6 +1,10 @@
+import random
+import ./book { Book }
 import ./builders { Credit }
 import ./cathedral { Cathedral }
-import ./designs { Design, Site }
+import ./designs { Design, Reuse, Site }
+import ./estimates { Job }
+import ./game { Game, Move, Seed }
 import ./stack { Part, Tenths }
 
 pub const by_odo = Credit { builder: :odo, year: 1180 }
@@ -20,4 +24,34 @@ pub fn with_stump(site: Site, reached: Tenths) -> Cathedral {
   var cathedral = with_finished(site, [:piles])
   cathedral.add(site, Part { design: :arcade, begun: by_odo, reached })
   cathedral
+}
+
+// Every move that the rules allow just now.
+pub fn legal_moves(game: Game) -> List<Move> {
+  var moves: List<Move> = [:take_office, :promise, :refuse, :collect]
+  if game.phase == :writing { return game.instructions().map(it => Move.seal(it, "")) }
+
+  jobs = Design.all.map(it => Job.begin(it)) + Reuse.all.map(it => Job.reuse(it)) + [Job.resume]
+  for site in Site.all {
+    for job in jobs {
+      if job.is_possible(game.cathedral, site) { moves.push(:work(site, job)) }
+    }
+  }
+
+  moves.filter(move => {
+    _ = game.after(move) catch _ { return false }
+    true
+  })
+}
+
+// A whole book, played by someone who picks each move at random.
+pub fn random_book(seed: Seed) -> Book {
+  var rng = random.new(seed), game = Game(seed), moves = List<Move>()
+  while game.phase != :ended {
+    move = rng.choice(legal_moves(game)) else panic("the game is stuck")
+    game.play(move)
+    moves.push(move)
+  }
+
+  Book { seed, moves }
 }

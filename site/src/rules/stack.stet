@@ -21,6 +21,10 @@ pub fn Part.strength(self) -> Int {
   if @reuse is none { @design.strength } else { @design.strength / 2 }
 }
 
+pub fn Part.wonder(self) -> Int {
+  if @is_finished() { @reuse?.wonder else @design.wonder } else { 0 }
+}
+
 // Whether this is the part that `earlier` was, with all the credits that it had then.
 pub spec fn Part.continues(self, earlier: Part) -> Bool {
   @design == earlier.design

@@ -1,4 +1,59 @@
 @import "stet/look";
 @import "./styles/stone.css";
+@import "./styles/popup.css";
 
 @palette { color: #9c2f27; gray: warm }
+
+:root {
+  --font-sans: "Iowan Old Style", "Palatino Linotype", Palatino, "Book Antiqua", Georgia, "Liberation Serif", serif;
+  --font-heading: var(--font-sans);
+  --font-size: 16.5px;
+  --radius: 4px;
+  --ink: #38271a;
+  --faded-ink: #6b553c;
+  --paper: #f8efd8;
+  --rule: #d6c296;
+  --rubric: #9c2f27;
+  --gold: #e7bf62;
+}
+
+body { background: #17272b }
+
+.desk {
+  display: flex;
+  flex-direction: column;
+  height: 100dvh;
+  min-height: 620px;
+  background: radial-gradient(ellipse at 36% 45%, #30504f, #17272b 70%);
+  color: var(--paper);
+}
+
+.masthead { display: flex; align-items: center; gap: 0.5rem 1.5rem; padding: 0.7rem 1.25rem 0.5rem }
+.masthead h1 { margin: 0; color: var(--gold); font-size: 1.3rem; font-weight: 500; font-variant: small-caps; letter-spacing: 0.04em; white-space: nowrap }
+
+main {
+  display: grid;
+  grid-template-columns: minmax(0, 1fr) clamp(23rem, 31vw, 30rem);
+  gap: 0.75rem;
+  flex: 1;
+  min-height: 0;
+  padding: 0.25rem 1.25rem 1rem 0.75rem;
+}
+
+.theatre { display: flex; flex-direction: column; gap: 0.5rem; min-height: 0 }
+
+.leaf {
+  display: flex;
+  flex-direction: column;
+  min-height: 0;
+  border-radius: 3px;
+  background: var(--paper);
+  box-shadow: inset 0 0 3rem rgb(160 120 50 / 0.18), 3px 3px 0 #cdb98b, 0 0.75rem 1.5rem rgb(0 0 0 / 0.5);
+  color: var(--ink);
+}
+
+@media (max-width: 860px) {
+  .desk { height: auto; min-height: 100dvh }
+  main { display: flex; flex-direction: column; padding: 0 0.6rem 1rem }
+  .stage { flex: none; aspect-ratio: 1075 / 640; margin-inline: -0.6rem }
+}

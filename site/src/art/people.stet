@@ -1,0 +1,38 @@
+// The people in the book. Each stands on the origin, and is about 70 high.
+import ../rules/builders { Builder }
+
+data Costume { robe: Literal, skin: Literal, hat: Literal, hat_shape: Str, beard: Literal? = none }
+
+table costume(builder: Builder) -> Costume {
+  :odo     => Costume { robe: "#7a5a34", skin: "#efc39c", hat: "#cfc8bb", hat_shape: "M -10 -50 q -2 -10 4 -12 q -1 6 -2 12 Z M 10 -50 q 2 -10 -4 -12 q 1 6 2 12 Z", beard: "#cfc8bb" }
+  :aveline => Costume { robe: "#4a6fa5", skin: "#f5d3b3", hat: "#fffaf0", hat_shape: "M -12 -40 V -58 q 0 -9 12 -9 t 12 9 V -40 l -4 -2 V -58 h -16 V -42 Z" }
+  :thibaut => Costume { robe: "#a8455c", skin: "#e9b68e", hat: "#26408b", hat_shape: "M -11 -57 q -3 -11 11 -11 q 10 0 19 -4 q -2 8 -8 15 Z", beard: "#8a4b24" }
+  :margery => Costume { robe: "#4f7f55", skin: "#f3cba6", hat: "#e2a53a", hat_shape: "M -9 -58 a 5 6 0 1 0 0 11 Z M 9 -58 a 5 6 0 1 1 0 11 Z M -10 -58 q 0 -9 10 -9 t 10 9 q -7 0 -10 -4 q -3 4 -10 4 Z" }
+  :wenzel  => Costume { robe: "#a8442f", skin: "#f0bf9e", hat: "#40342e", hat_shape: "M -14 -57 l 4 -4 l 2 -12 h 16 l 2 12 l 4 4 Z", beard: "#d9a441" }
+  :joan    => Costume { robe: "#4b5c78", skin: "#c99268", hat: "#f3e9d2", hat_shape: "M -9 -56 L -17 -72 Q -6 -71 0 -65 Q 6 -71 17 -72 L 9 -56 Q 0 -63 -9 -56 Z" }
+  :lucia   => Costume { robe: "#2f7466", skin: "#dca97e", hat: "#c8502c", hat_shape: "M -10 -57 a 7 6 0 0 1 -1 -11 q 11 -6 22 0 a 7 6 0 0 1 2 10 l 3 18 h -5 l -2 -18 Z" }
+}
+
+view Figure(costume: Costume) {
+  <path fill={costume.robe} d="M -15 0 L -12 -36 Q -11 -45 0 -45 T 12 -36 L 15 0 Z"/>
+  <path class="line" d="M -12 -22 h 24"/>
+  <circle fill={costume.skin} cy="-54" r="9.5"/>
+  if costume.beard is some(beard) {
+    <path fill={beard} d="M -9 -52 q 4 3 9 1 q 5 2 9 -1 q 0 11 -9 13 q -9 -2 -9 -13 Z"/>
+  }
+  <path class="features" d="M -3.5 -55 v 0.4 M 3.5 -55 v 0.4"/>
+  <path class="line" d="M -2.5 -49.5 q 2.5 2 5 0"/>
+  <path fill={costume.hat} d={costume.hat_shape}/>
+}
+
+pub view MasterBuilder(builder: Builder) {
+  <Figure costume={costume(builder)}/>
+  <path class="compasses" d="M 13 -8 L 20 -32 L 28 -8"/>
+  <circle fill={costume(builder).skin} cx="19" cy="-32" r="3.2"/>
+}
+
+pub view Portrait(builder: Builder) {
+  <svg class="drawing portrait by-{builder.name}" viewBox="-22 -77 44 44" aria-hidden="true">
+    <Figure costume={costume(builder)}/>
+  </svg>
+}

@@ -1,0 +1,105 @@
+// The open book, and the paper that stands up from it. Each cut-out is a flat SVG, which
+// styles/popup.css folds up from the page.
+import ./art/parts { PartDrawing }
+import ./art/people { MasterBuilder }
+import ./art/scenery
+import ./art/shapes { plot }
+import ./rules/cathedral { Cathedral, Spot }
+import ./rules/designs { Site }
+import ./rules/spreads { Spread }
+import ./rules/stack { Part }
+
+pub view PopUp(spread: Spread, cathedral: Cathedral) {
+  // The book leans a little toward the pointer, which shows that it has depth.
+  var lean = 0.0
+
+  <div
+    class="stage spread-{spread.number()}"
+    role="img"
+    aria-label="A pop-up cathedral of {cathedral.parts().size.with_noun("part", "parts")}"
+    on.pointermove={if not event.touch { @lean = (event.x / max(event.width, 1.0) - 0.5) * 7.0 }}
+    on.pointerleave={@lean = 0.0}
+  >
+    <div class="camera">
+      <div class="book" key={spread.number()} style.--lean="{@lean}deg">
+        <div class="binding"></div>
+        <svg class="pages" viewBox="0 0 1000 440">
+          <scenery.Meadow/>
+          for site in Site.all {
+            <Footprint site={site} parts={cathedral.stack(site).parts}/>
+          }
+        </svg>
+        <div class="gutter"></div>
+        <div class="turning-leaf"></div>
+        <Surroundings spread={spread}/>
+        for site in Site.all {
+          <SiteCutOut site={site} parts={cathedral.stack(site).parts}/>
+        }
+      </div>
+    </div>
+  </div>
+}
+
+// A piece of paper whose bottom edge is glued at (x, depth). Its drawing's origin is there too.
+view CutOut(x: F64, depth: F64, width: F64, height: F64, children: view(), ...div) {
+  <div
+    class="cut-out"
+    style.--x={x}
+    style.--depth={depth}
+    style.--width={width}
+    style.--height={height}
+    ...
+  >
+    <svg class="drawing" viewBox="{-width / 2.0} {-height} {width} {height}">children()</svg>
+  </div>
+}
+
+view Surroundings(spread: Spread) {
+  <CutOut x={500.0} depth={10.0} width={1000.0} height={470.0}>
+    <scenery.Sky spread_number={spread.number()}/>
+  </CutOut>
+  <CutOut x={500.0} depth={64.0} width={1000.0} height={140.0}>
+    <scenery.Town spread_number={spread.number()}/>
+  </CutOut>
+  <CutOut x={52.0} depth={300.0} width={100.0} height={90.0}><scenery.Grove/></CutOut>
+  <CutOut x={944.0} depth={400.0} width={100.0} height={90.0}><scenery.Grove/></CutOut>
+  if spread is :life(builder) {
+    <CutOut x={128.0} depth={396.0} width={110.0} height={60.0}><scenery.Lodge/></CutOut>
+    <CutOut x={212.0} depth={420.0} width={64.0} height={78.0}>
+      <MasterBuilder builder={builder}/>
+    </CutOut>
+  }
+}
+
+// A site's outline on the page, and the shadow of whatever stands there.
+view Footprint(site: Site, parts: [Part]) {
+  (x, depth, half) = (plot(site).x, plot(site).depth, plot(site).width / 2.0)
+  reach = min(shapes.rise(site, parts) * 0.45, 130.0)
+
+  <g class="footprint">
+    <rect x={x - half} y={depth - 44.0} width={half * 2.0} height="52" rx="4"/>
+    <path
+      class="shadow"
+      d="M {x - half} {depth} h {half * 2.0} l {reach * 0.4} {-reach} h {-half * 2.0} Z"
+    />
+  </g>
+}
+
+view SiteCutOut(site: Site, parts: [Part]) {
+  place = plot(site)
+
+  <CutOut
+    x={place.x}
+    depth={place.depth}
+    width={place.width + 70.0}
+    height={470.0}
+    class="site"
+    data-site={site.name}
+  >
+    for level, part in parts key level {
+      <g transform="translate(0 {-shapes.rise(site, parts[..level])})">
+        <g class="part"><PartDrawing spot={Spot { site, level }} part={part}/></g>
+      </g>
+    }
+  </CutOut>
+}

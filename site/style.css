@@ -1,6 +1,8 @@
 @import "stet/look";
 @import "./styles/stone.css";
 @import "./styles/popup.css";
+@import "./styles/leaf.css";
+@import "./styles/ledger.css";
 
 @palette { color: #9c2f27; gray: warm }
 

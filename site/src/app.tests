@@ -1,7 +1,45 @@
 import test_tabs { css, open_tab }
+import ./reader { figures, open_after, storage_key }
 
-test "the frontispiece is drawn, with both builders' stone in an interrupted part" with test_tabs {
+with test_tabs
+
+test "the frontispiece is drawn, with both builders' stone in an interrupted part" {
   tab = open_tab("/")
   expect tab.count(css(".part")) == 30
   expect tab.count(css(".part > .by-thibaut.as-stout_wall ~ .stump > .by-odo")) == 1
+}
+
+test "a new book starts with Odo in an empty meadow, and is still there after a reload" {
+  tab = open_tab("/")
+  tab.click("Begin in 1180")
+  tab.reload()
+  expect tab.texts(css("h2")) == ["Odo of Caen"]
+  expect tab.texts(css(".inheritance")) == ["A wet meadow, and 70 marks in the purse."]
+  expect tab.count(css(".part")) == 0
+}
+
+test "a saved book that can't be read gives the title page" {
+  tab = open_tab("/")
+  tab.store(:local, storage_key, `{"book":{"seed":-1}}`)
+  tab.reload()
+  expect tab.is_visible("Begin in 1180")
+}
+
+test "a patron describes the site, and pays for a promise" {
+  tab = open_after([])
+  tab.click("Take up the compasses")
+  expect tab.texts(css(".speech")) == [
+    "“I went to see the choir, and found a field. The Archbishop is coming to stay, and he notices things. Lay a footing for the choir.”",
+  ]
+
+  tab.click("Promise")
+  expect figures(tab) == ["42 years left", "95 marks", "3 a year", "0"]
+  expect tab.texts(css(".duties li")) == ["For the Bishop: lay a footing for the choir"]
+}
+
+test "a patron who is refused pays nothing" {
+  tab = open_after([:take_office])
+  tab.click("Refuse")
+  expect figures(tab) == ["42 years left", "70 marks", "3 a year", "0"]
+  expect tab.count(css(".duties li")) == 0
 }

@@ -52,3 +52,14 @@
 }
 
 @keyframes turn { to { rotate: 360deg } }
+
+.shield { color: #fbe08e }
+.shield .field { fill: var(--field); stroke: #f0bf45; stroke-width: 1.6 }
+.shield svg { width: 16px; height: 16px }
+.arms-bishop { --field: #6a3486 }
+.arms-countess { --field: #23232e }
+.arms-fishmonger { --field: #1f6a96 }
+.arms-abbess { --field: #26408b }
+.arms-constable { --field: #ad2a25 }
+.arms-merchant { --field: #2e6e3e }
+.arms-alewife { --field: #8a4b1c }

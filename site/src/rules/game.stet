@@ -13,7 +13,9 @@ const collection_years = 4
 pub const wonder_for_faith = 2
 const endowment = 70
 
-pub type Seed = Int where 0 <= it < 1_000_000
+pub const seed_count = 1_000_000
+
+pub type Seed = Int where 0 <= it < seed_count
 
 pub type Phase = arriving | audience(Request) | working | writing | ended
 

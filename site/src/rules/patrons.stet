@@ -6,8 +6,8 @@ import ./estimates { Master }
 import ./wishes { Wish, all_wishes }
 
 pub table Patron | title: Str              | emblem: Str | fancy: Design | haunt: Site {
-  bishop         | "the Bishop"            | "mitre"     | :vault        | :choir
-  countess       | "the Dowager Countess"  | "swan"      | :rose         | :lady_chapel
+  bishop         | "the Bishop"            | "key"       | :vault        | :choir
+  countess       | "the Dowager Countess"  | "dove"      | :rose         | :lady_chapel
   fishmonger     | "the Master Fishmonger" | "herring"   | :belfry       | :north_tower
   abbess         | "the Abbess"            | "star"      | :glass_wall   | :chapter_house
   constable      | "the King's Constable"  | "crown"     | :battlement   | :south_tower

@@ -1,0 +1,41 @@
+// A patron calls, and waits for an answer.
+import ../art/heraldry { Arms }
+import ../rules/game { Game }
+import ../rules/patrons { Request }
+import ../words/lives
+import ../words/names
+import ./parts { MoveButton, Passage }
+
+pub view Audience(game: Game, request: Request) {
+  gift = names.marks(request.gift)
+
+  <Passage>
+    <div class="patron">
+      <Arms patron={request.patron}/>
+      <h3>"{names.capitalized(request.patron.title)} calls"</h3>
+    </div>
+    <blockquote class="speech">
+      "“{lives.plea(request, game.cathedral, game.now.builder)}”"
+    </blockquote>
+    <MoveButton
+      move={:promise}
+      class="plain choice"
+      aria-label="Promise"
+      aria-describedby="if-promised"
+    >
+      <strong>"Promise, and take {gift}"</strong>
+      <small id="if-promised">
+        "If it isn’t done in your lifetime, the {gift} must be paid back."
+      </small>
+    </MoveButton>
+    <MoveButton
+      move={:refuse}
+      class="plain choice"
+      aria-label="Refuse"
+      aria-describedby="if-refused"
+    >
+      <strong>"Refuse"</strong>
+      <small id="if-refused">"There’s no gift, but the carvers will remember that face."</small>
+    </MoveButton>
+  </Passage>
+}

@@ -1,0 +1,15 @@
+// Pieces that several leaves use.
+import ../reading
+import ../rules/game { Move }
+
+// What's under the pointer changes after a move, so the second half of a double click is ignored.
+pub view MoveButton(move: Move, children: view(), ...button) {
+  <button type="button" on.click={if event.click_count < 2 { reading.play(move) }} ...>
+    children()
+  </button>
+}
+
+// The part of a leaf that scrolls. It takes the focus, since the button that led here has gone.
+pub view Passage(children: view()) {
+  <div class="passage" tabindex="-1" autofocus>children()</div>
+}

@@ -1,0 +1,35 @@
+// The figures under the book, and what the builder has still to honor.
+import ./art/heraldry { Arms }
+import ./rules/game { Game }
+import ./words/names
+
+pub view Ledger(game: Game) {
+  builder = game.now.builder
+  lifetime = builder.last_year - builder.first_year
+
+  <section class="ledger" aria-label="Ledger">
+    <dl>
+      <div class="calendar">
+        <dt>"Year {game.now.year}"</dt>
+        <dd>"{names.years(game.years_left())} left"</dd>
+        <dd class="candle" style.--left="{100 * game.years_left() / lifetime}%"></dd>
+      </div>
+      <div class.in-debt={game.purse < 0}>
+        <dt>
+          if game.purse < 0 { "Debt" } else { "Purse" }
+        </dt>
+        <dd>{names.marks(game.purse.abs())}</dd>
+      </div>
+      <div><dt>"Offerings"</dt><dd>"{game.offerings()} a year"</dd></div>
+      <div><dt>"Wonder"</dt><dd>"{game.wonder()}"</dd></div>
+    </dl>
+    <ul class="duties">
+      for i, request in game.promises key i {
+        <li>
+          <Arms patron={request.patron}/>
+          "For {request.patron.title}: {names.errand(request.wish, game.cathedral)}"
+        </li>
+      }
+    </ul>
+  </section>
+}

@@ -1,0 +1,20 @@
+// What the page tests share.
+import json
+import test_tabs { BrowserTab, css, open_blank_tab }
+import ./rules/book { Book }
+import ./rules/game { Move }
+
+pub const storage_key = "seven-master-builders"
+
+pub fn open_book(book: Book) -> BrowserTab {
+  tab = open_blank_tab()
+  tab.store(:local, storage_key, "\{\"book\":{json.encode(book)}}")
+  tab.visit("/")
+  tab
+}
+
+// With seed 0, Odo has the floods and Aveline has the quarry feud.
+pub fn open_after(moves: List<Move>) -> BrowserTab { open_book(Book { seed: 0, moves }) }
+
+// The years left, the purse or the debt, the offerings and the wonder.
+pub fn figures(tab: BrowserTab) -> List<Text> { tab.texts(css(".ledger dd:not(.candle)")) }

@@ -1,0 +1,31 @@
+// The reader's book, which is saved in the browser, and their place in it.
+import json { Json }
+import storage
+import ./rules/book { Book }
+import ./rules/designs { Site }
+import ./rules/game { Game, Move, seed_count }
+import ./rules/spreads { Spread }
+
+data Shelf { book: Book? = none }
+Shelf is Json
+
+live shelf = storage.slot("seven-master-builders", Shelf {})
+
+pub live book = @shelf.value.book
+pub live game = @book?.game()
+pub live spread: Spread = if @game is some(game) { :life(game.now.builder) } else { :title }
+
+// The site whose jobs are on offer.
+pub var site = Site.choir
+
+pub fn start_book() {
+  @shelf.set(Shelf { book: Book { seed: Random.below(seed_count) } })
+}
+
+pub fn play(move: Move) {
+  if @game?.phase is some(:audience(request)) and move == :promise {
+    @site = request.wish.spot.site
+  }
+
+  @shelf.change(it => if edit it.book is some(book) { book.add(move) })
+}

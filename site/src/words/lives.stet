@@ -1,0 +1,74 @@
+// Who the builders and the patrons are.
+import ../rules/builders { Builder }
+import ../rules/cathedral { Cathedral }
+import ../rules/designs { Site }
+import ../rules/estimates { Trouble }
+import ../rules/patrons { Patron, Request }
+import ./names { capitalized }
+
+pub table arrival(builder: Builder) -> Str {
+  :odo     => "Odo comes up the river with a barge of honey-colored stone. He has seen one church fall down, and does not intend to see another."
+  :aveline => "Aveline learned the pointed arch in France, and brings white chalk to cut it in. She finds Odo’s work very sincere."
+  :thibaut => "Thibaut was a glazier first, and thinks of a wall as the part that’s left over. He orders pink sandstone without asking anyone."
+  :margery => "Margery is the daughter, sister and widow of masons, and better than all three. Her stone is green, and her arches flicker like flames."
+  :wenzel  => "Wenzel comes from a coast that has no stone at all, and sees no reason to start now. The brick kilns are lit before he has unpacked."
+  :joan    => "Joan rules her drawings so finely that the carvers need spectacles. She builds in checkered flint, and flattens every arch she meets."
+  :lucia   => "Lucia has measured the ruins of Rome, and is very polite about all this. She has sent home for striped marble."
+}
+
+pub table trouble_title(trouble: Trouble) -> Str {
+  :floods       => "The river floods"
+  :quarry_feud  => "A feud at the quarry"
+  :fever        => "Fever in the town"
+  :vertigo      => "No head for heights"
+  :war_tax      => "The King is at war"
+  :dear_lead    => "Lead is dear"
+  :wary_bankers => "The bankers are wary"
+}
+
+pub table trouble_effect(trouble: Trouble) -> Str {
+  :floods       => "Footings take 4 years longer."
+  :quarry_feud  => "Storeys cost a third more."
+  :fever        => "Every design takes 2 years longer."
+  :vertigo      => "Anything above the first storey takes 3 years longer."
+  :war_tax      => "Offerings are 1 mark a year less."
+  :dear_lead    => "Roofs of every kind cost half as much again."
+  :wary_bankers => "They will lend nothing more."
+}
+
+// Each patron calls twice in the three centuries, and has a different reason the second time.
+table motive(patron: Patron, is_late: Bool) -> Str {
+  :bishop     | false => "The Archbishop is coming to stay, and he notices things."
+  :bishop     | true  => "I have chosen the place for my tomb, and I dislike the view from it."
+  :countess   | false => "My late husband needs a great deal of praying for."
+  :countess   | true  => "My sister has endowed an abbey, and mentions it daily."
+  :fishmonger | false => "It has been a blessed year for herring, and we’d like it known."
+  :fishmonger | true  => "The Butchers have given a candlestick. A candlestick!"
+  :abbess     | false => "I was shown it in a vision, with measurements."
+  :abbess     | true  => "Forty nuns have prayed about this, and we’re tired of waiting."
+  :constable  | false => "The King has done something that he’s sorry for."
+  :constable  | true  => "The French can see this from the road, and they’re laughing."
+  :merchant   | false => "I’m told there is a difficulty about camels and needles."
+  :merchant   | true  => "I thank God, and ever shall, it is the sheep have paid for all."
+  :alewife    | false => "Your masons drank this money, so you may as well have it back."
+  :alewife    | true  => "Pilgrims who have something to look at stay for a second jug."
+}
+
+// What anyone can see on the site today.
+fn observation(cathedral: Cathedral, site: Site) -> Text {
+  top = cathedral.stack(site).parts.last()
+    else return "I went to see the {site.label}, and found a field."
+
+  finished = top.finished else {
+    work = "{names.owned(top)} {names.place(top.design.tier, site)}"
+    return "{work} has stood unfinished since {top.begun.builder.last_year}."
+  }
+
+  "The {site.label} stops at {names.owned(top)} of {finished.year}, and is open to the sky."
+}
+
+pub fn plea(request: Request, cathedral: Cathedral, builder: Builder) -> Text {
+  seen = observation(cathedral, request.wish.spot.site)
+  errand = capitalized(names.errand(request.wish, cathedral))
+  "{seen} {motive(request.patron, builder.first_year > 1300)} {errand}."
+}

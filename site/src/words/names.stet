@@ -1,0 +1,67 @@
+// What things are called in a sentence.
+import ../rules/builders { Builder }
+import ../rules/cathedral { Cathedral, Spot }
+import ../rules/designs { Site, Tier }
+import ../rules/letters { Instruction }
+import ../rules/stack { Part }
+import ../rules/wishes { Wish }
+
+pub fn capitalized(words: Str) -> Text {
+  if words.is_empty() { "" } else { words[..1].upper_ascii() + words[1..] }
+}
+
+pub fn with_article(noun: Str) -> Text {
+  if noun[0] is 'a' | 'e' | 'i' | 'o' | 'u' { "an {noun}" } else { "a {noun}" }
+}
+
+pub fn marks(count: Int) -> Text { count.with_noun("mark", "marks") }
+
+pub fn years(count: Int) -> Text { count.with_noun("year", "years") }
+
+pub fn balance(purse: Int) -> Text {
+  if purse < 0 { "a debt of {marks(-purse)}" } else { "{marks(purse)} in the purse" }
+}
+
+pub fn place(tier: Tier, site: Site) -> Text {
+  match tier {
+    :footing => "for the {site.label}"
+    :storey => "in the {site.label}"
+    :crown => "on the {site.label}"
+  }
+}
+
+// What the part is today, such as "alehouse".
+pub fn noun(part: Part) -> Str { part.reuse?.label else part.design.label }
+
+// Such as "Odo's arcade". An alehouse belongs to whoever thought of it.
+pub fn owned(part: Part) -> Text {
+  owner = if part.reuse is none { part.begun } else { part.finished else part.begun }
+  "{owner.builder.first_name}’s {noun(part)}"
+}
+
+// The part as it was drawn, such as "my arcade in the nave" if `speaker` began it.
+pub fn drawn_work(cathedral: Cathedral, spot: Spot, speaker: Builder? = none) -> Text {
+  part = cathedral.part(spot) else panic("nothing stands there")
+  owner = if speaker == part.begun.builder { "my" } else { "{part.begun.builder.first_name}’s" }
+  "{owner} {part.design.label} {place(part.design.tier, spot.site)}"
+}
+
+// What has to be done to grant a wish, such as "give the nave a rose window".
+pub fn errand(wish: Wish, cathedral: Cathedral, speaker: Builder? = none) -> Text {
+  site = wish.spot.site.label
+  match wish.want {
+    :footing => "lay a footing for the {site}"
+    :design(design) => "give the {site} {with_article(design.label)}"
+    :roof => "put a roof of any kind on the {site}"
+    :completion => "finish {drawn_work(cathedral, wish.spot, speaker: speaker)}"
+    :new_use => "find a new use for {drawn_work(cathedral, wish.spot, speaker: speaker)}"
+  }
+}
+
+pub fn order(instruction: Instruction, cathedral: Cathedral, speaker: Builder? = none) -> Text {
+  match instruction {
+    :work(wish) => errand(wish, cathedral, speaker: speaker)
+    :spare(site) => "leave the {site.label} alone"
+    :repay => "pay off the debt"
+  }
+}

@@ -2,15 +2,24 @@
 import ./art/people { Portrait }
 import ./leaves/arrival { Arrival }
 import ./leaves/audience { Audience }
+import ./leaves/workshop { Workshop }
 import ./ledger { Ledger }
-import ./popup { PopUp }
-import ./rules/builders { Builder }
+import ./popup { Marks, PopUp }
+import ./reading
 import ./rules/game { Game }
+import ./rules/offers { offers }
 import ./words/lives
+import ./words/news
 
 pub view LifeSpread(game: Game) {
   <div class="theatre">
-    <PopUp spread={:life(game.now.builder)} cathedral={game.cathedral}/>
+    <p class="news" role="status">{latest_news(game)}</p>
+    <PopUp
+      spread={:life(game.now.builder)}
+      cathedral={game.cathedral}
+      marks={marks(game)}
+      on.pick={reading.choose_site(value.site)}
+    />
     <Ledger game={game}/>
   </div>
   <article class="leaf">
@@ -18,9 +27,34 @@ pub view LifeSpread(game: Game) {
     match game.phase {
       :arriving => <Arrival game={game}/>
       :audience(request) => <Audience game={game} request={request}/>
+      :working => <Workshop game={game}/>
       else => {}
     }
   </article>
+}
+
+// All that this builder has seen happen this year.
+fn latest_news(game: Game) -> Text {
+  entries = game.annals.filter(entry => entry.by == game.now)
+  reports = entries.filter_map(entry => news.report(entry, game.cathedral))
+  if reports.is_empty() { "" } else { "{game.now.year}. {reports.join(" ")}" }
+}
+
+fn marks(game: Game) -> Marks {
+  match game.phase {
+    :audience(request) => Marks { site: request.wish.spot.site }
+    :working => {
+      offer = offers(game, reading.site).first_where(offer => offer.job == reading.previewed)
+      ghost = if offer?.outcome is some(:allowed(prospect)) {
+        some((prospect.spot, prospect.part))
+      } else {
+        none
+      }
+
+      Marks { site: reading.site, ghost, can_pick_sites: true }
+    }
+    else => Marks {}
+  }
 }
 
 const ordinals = ["first", "second", "third", "fourth", "fifth", "sixth", "seventh"]
@@ -35,6 +69,10 @@ view Nameplate(game: Game) {
         "The {ordinals[Int(builder)]} builder, {builder.first_year}–{builder.last_year}"
       </p>
       <h2>{builder.full_name}</h2>
+      if game.phase != :arriving {
+        trouble = game.master().trouble
+        <small>"{lives.trouble_title(trouble)}. {lives.trouble_effect(trouble)}"</small>
+      }
     </div>
   </header>
 }

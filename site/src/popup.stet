@@ -9,12 +9,16 @@ import ./rules/designs { Site }
 import ./rules/spreads { Spread }
 import ./rules/stack { Part }
 
-pub view PopUp(spread: Spread, cathedral: Cathedral) {
+// What the pop-up draws attention to: a site, and perhaps a part that isn't built yet.
+pub data Marks { site: Site? = none, ghost: (Spot, Part)? = none, can_pick_sites: Bool = false }
+
+pub view PopUp(spread: Spread, cathedral: Cathedral, marks: Marks = Marks {}, on.pick: Spot) {
   // The book leans a little toward the pointer, which shows that it has depth.
   var lean = 0.0
 
   <div
     class="stage spread-{spread.number()}"
+    class.pickable={marks.can_pick_sites}
     role="img"
     aria-label="A pop-up cathedral of {cathedral.parts().size.with_noun("part", "parts")}"
     on.pointermove={if not event.touch { @lean = (event.x / max(event.width, 1.0) - 0.5) * 7.0 }}
@@ -26,14 +30,24 @@ pub view PopUp(spread: Spread, cathedral: Cathedral) {
         <svg class="pages" viewBox="0 0 1000 440">
           <scenery.Meadow/>
           for site in Site.all {
-            <Footprint site={site} parts={cathedral.stack(site).parts}/>
+            <Footprint
+              site={site}
+              parts={cathedral.stack(site).parts}
+              is_marked={marks.site == site}
+              on.pick={on.pick(value)}
+            />
           }
         </svg>
         <div class="gutter"></div>
         <div class="turning-leaf"></div>
         <Surroundings spread={spread}/>
         for site in Site.all {
-          <SiteCutOut site={site} parts={cathedral.stack(site).parts}/>
+          <SiteCutOut
+            site={site}
+            parts={cathedral.stack(site).parts}
+            marks={marks}
+            on.pick={on.pick(value)}
+          />
         }
       </div>
     </div>
@@ -72,12 +86,21 @@ view Surroundings(spread: Spread) {
 }
 
 // A site's outline on the page, and the shadow of whatever stands there.
-view Footprint(site: Site, parts: [Part]) {
+view Footprint(site: Site, parts: [Part], is_marked: Bool, on.pick: Spot) {
   (x, depth, half) = (plot(site).x, plot(site).depth, plot(site).width / 2.0)
   reach = min(shapes.rise(site, parts) * 0.45, 130.0)
 
-  <g class="footprint">
-    <rect x={x - half} y={depth - 44.0} width={half * 2.0} height="52" rx="4"/>
+  <g
+    class="footprint"
+    class.marked={is_marked}
+    data-site={site.name}
+    on.click={on.pick(Spot { site, level: 0 })}
+  >
+    <rect x={x - half} y={depth - 52.0} width={half * 2.0} height="64" rx="4"/>
+    if parts.is_empty() {
+      // The page is seen at a slant, so the letters are stretched to make up for it.
+      <text transform="translate({x} {depth - 9.0}) scale(1 2.1)">{site.label}</text>
+    }
     <path
       class="shadow"
       d="M {x - half} {depth} h {half * 2.0} l {reach * 0.4} {-reach} h {-half * 2.0} Z"
@@ -85,8 +108,9 @@ view Footprint(site: Site, parts: [Part]) {
   </g>
 }
 
-view SiteCutOut(site: Site, parts: [Part]) {
+view SiteCutOut(site: Site, parts: [Part], marks: Marks, on.pick: Spot) {
   place = plot(site)
+  ghost = if marks.ghost?.0.site == site { marks.ghost } else { none }
 
   <CutOut
     x={place.x}
@@ -94,11 +118,24 @@ view SiteCutOut(site: Site, parts: [Part]) {
     width={place.width + 70.0}
     height={470.0}
     class="site"
+    class.marked={marks.site == site}
     data-site={site.name}
   >
     for level, part in parts key level {
+      spot = Spot { site, level }
       <g transform="translate(0 {-shapes.rise(site, parts[..level])})">
-        <g class="part"><PartDrawing spot={Spot { site, level }} part={part}/></g>
+        <g class="part" key={part.is_finished()} on.click={on.pick(spot)}>
+          <PartDrawing spot={spot} part={part}/>
+        </g>
+      </g>
+    }
+    if ghost is some((spot, part)) {
+      <g class="ghost-part" transform="translate(0 {-shapes.rise(site, parts[..spot.level])})">
+        <PartDrawing spot={spot} part={part} copy_number={1}/>
+      </g>
+    } else if marks.site == site {
+      <g transform="translate(0 {-shapes.rise(site, parts) - 14.0})">
+        <path class="plumb-bob" d="M 0 0 L -10 -18 q 0 -8 8 -9 v -5 h 4 v 5 q 8 1 8 9 Z"/>
       </g>
     }
   </CutOut>

@@ -3,6 +3,7 @@ import json { Json }
 import storage
 import ./rules/book { Book }
 import ./rules/designs { Site }
+import ./rules/estimates { Job }
 import ./rules/game { Game, Move, seed_count }
 import ./rules/spreads { Spread }
 
@@ -18,11 +19,22 @@ pub live spread: Spread = if @game is some(game) { :life(game.now.builder) } els
 // The site whose jobs are on offer.
 pub var site = Site.choir
 
+// The job that the reader is pointing at, which the pop-up shows as a ghost.
+pub var previewed: Job? = none
+
+pub fn choose_site(chosen: Site) {
+  @site = chosen
+  @previewed = none
+}
+
+pub fn preview(job: Job?) { @previewed = job }
+
 pub fn start_book() {
   @shelf.set(Shelf { book: Book { seed: Random.below(seed_count) } })
 }
 
 pub fn play(move: Move) {
+  @previewed = none
   if @game?.phase is some(:audience(request)) and move == :promise {
     @site = request.wish.spot.site
   }

@@ -47,6 +47,7 @@
 
 .choice {
   display: grid;
+  justify-content: stretch;
   gap: 0.1rem;
   width: 100%;
   padding: 0.55rem 0.75rem;

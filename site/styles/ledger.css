@@ -20,3 +20,5 @@
   .ledger dd { font-size: 1.02rem }
   .duties { min-height: 0 }
 }
+
+.news { display: grid; place-items: center; min-height: 2.7rem; max-width: 48rem; margin: 0 auto; font-size: 1.05rem; font-style: italic; line-height: 1.25; text-align: center; text-wrap: balance }

@@ -1,5 +1,13 @@
 /* The book is laid out in units of --u, on pages that are 1000 by 440, and then tipped back. */
-.stage { container-type: size; position: relative; flex: 1; overflow: hidden; user-select: none }
+.stage {
+  container-type: size;
+  position: relative;
+  flex: 1;
+  overflow: hidden;
+  mask-image: linear-gradient(90deg, #0000, #000 1.5% 98.5%, #0000), linear-gradient(#0000, #000 1.5% 97%, #0000);
+  mask-composite: intersect;
+  user-select: none;
+}
 
 .camera {
   --u: min(100cqw / 1075, 100cqh / 640);
@@ -84,6 +92,7 @@
 .pages .road { fill: none; stroke: #ead9ac; stroke-width: 22 }
 .pages .tuft { fill: none; stroke: rgb(60 90 40 / 0.4); stroke-width: 1.6 }
 .footprint rect { fill: #eadcb4; stroke: #7a5a34; stroke-width: 2; stroke-dasharray: 8 6 }
+.footprint text { fill: #6b4e2a; font-size: 17px; font-style: italic; text-anchor: middle; pointer-events: none }
 .footprint .shadow { fill: rgb(40 40 20 / 0.2) }
 
 .drawing .sky { stroke: none; fill: color-mix(in oklab, var(--zenith) var(--share), var(--horizon)) }
@@ -134,3 +143,18 @@
 @keyframes pop-up {
   from { transform: rotateX(-1deg) scale(0.5, 0) }
 }
+
+.pickable .part { pointer-events: auto }
+.pickable .part, .pickable .footprint rect { cursor: pointer }
+.footprint .shadow { pointer-events: none }
+.pickable .footprint:hover rect { fill: #fff4d0 }
+.stage .footprint.marked rect { fill: #ffe59a; stroke: var(--rubric); stroke-width: 3 }
+.cut-out.marked > svg { --edge: #ffd34e }
+.ghost-part { opacity: 0.5 }
+.plumb-bob { fill: var(--rubric) }
+
+@media (prefers-reduced-motion: no-preference) {
+  .part { animation: unfold 0.6s cubic-bezier(0.3, 1.4, 0.5, 1) }
+}
+
+@keyframes unfold { from { scale: 1 0 } }

@@ -49,6 +49,21 @@ pub view PartDrawing(spot: Spot, part: Part, copy_number: Int = 0) {
   }
 }
 
+// A small picture of a part, as it would look on a tower or on the porch.
+pub view Thumbnail(part: Part) {
+  spot = Spot { site: if part.design == :vault { :porch } else { :south_tower }, level: 2 }
+  height = shapes.frame(spot.site, spot.level, part.design).height
+  side = max(height + 14.0, 110.0)
+
+  <svg
+    class="drawing thumbnail"
+    viewBox="{-side / 2.0} {-(side + height) / 2.0} {side} {side}"
+    aria-hidden="true"
+  >
+    <PartDrawing spot={spot} part={part} copy_number={2}/>
+  </svg>
+}
+
 // The fills that the drawings refer to. A page draws this once.
 pub view Patterns() {
   <svg class="patterns" aria-hidden="true">

@@ -2,7 +2,7 @@
 import ../rules/game { Game }
 import ../words/lives
 import ../words/names
-import ./parts { MoveButton, Passage }
+import ./controls { MoveButton, Passage }
 
 pub view Arrival(game: Game) {
   builder = game.now.builder

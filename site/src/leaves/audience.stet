@@ -4,7 +4,7 @@ import ../rules/game { Game }
 import ../rules/patrons { Request }
 import ../words/lives
 import ../words/names
-import ./parts { MoveButton, Passage }
+import ./controls { MoveButton, Passage }
 
 pub view Audience(game: Game, request: Request) {
   gift = names.marks(request.gift)

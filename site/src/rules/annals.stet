@@ -21,3 +21,8 @@ pub type Event =
 
 // `purse` is what the works had in hand afterward, and is negative for a debt.
 pub data Entry { by: Credit, event: Event, purse: Int }
+
+// Whether the event settles a promise or a letter, one way or the other.
+pub fn Event.is_verdict(self) -> Bool {
+  self is :kept(_, _) | :broke(_) | :obeyed(_, _) | :defied(_, _)
+}

@@ -56,6 +56,15 @@ pub fn Cathedral.can_begin(self, site: Site, design: Design) -> Bool {
   design.belongs(site, @stack(site).parts.size) and @stack(site).can_carry(design)
 }
 
+// Whether the site has too little strength left for even the lightest storeys and roof.
+pub fn Cathedral.is_dead_end(self, site: Site) -> Bool {
+  stack = @stack(site)
+  weakest = stack.weakest() else return false
+  if stack.parts.last()?.design.tier == :crown { return false }
+  storeys_needed = max(0, site.fewest_storeys + 1 - stack.parts.size)
+  stack.spare_at(weakest) < storeys_needed * Design.glass_wall.weight + Design.timber_roof.weight
+}
+
 pub fn Cathedral.add(edit self, site: Site, part: Part) {
   require @can_begin(site, part.design)
   spec added = (old self).next_spot(site)

@@ -157,9 +157,10 @@ pub fn Game.years_to_collect(self) -> Int {
 }
 
 // Touring the parishes with the relics doubles the offerings, while the works stand idle.
+pub fn Game.takings(self) -> Int { 2 * @years_to_collect() * @offerings() }
+
 fn Game.collect(edit self) {
-  years = @years_to_collect()
-  marks = 2 * years * @offerings()
+  (years, marks) = (@years_to_collect(), @takings())
   @now = Credit { ..@now, year: @now.year + years }
   @purse += marks
   @record(:collected(marks))

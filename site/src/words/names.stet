@@ -39,6 +39,15 @@ pub fn owned(part: Part) -> Text {
   "{owner.builder.first_name}’s {noun(part)}"
 }
 
+// Such as "1180–1192".
+pub fn dates(part: Part) -> Text {
+  if part.finished is some(finished) {
+    "{part.begun.year}–{finished.year}"
+  } else {
+    "begun {part.begun.year}"
+  }
+}
+
 // The part as it was drawn, such as "my arcade in the nave" if `speaker` began it.
 pub fn drawn_work(cathedral: Cathedral, spot: Spot, speaker: Builder? = none) -> Text {
   part = cathedral.part(spot) else panic("nothing stands there")

@@ -1,0 +1,118 @@
+// One job that the builder might take on, with its price and its consequences.
+import ../art/parts { Thumbnail }
+import ../reading
+import ../rules/designs { Site }
+import ../rules/game { Game, Refusal }
+import ../rules/offers { Offer, Prospect }
+import ../rules/stack { Part }
+import ../words/names
+import ../words/news
+import ./controls { MoveButton }
+
+pub view OfferButton(game: Game, site: Site, offer: Offer) {
+  part = finished_part(game, site, offer)
+  builder = game.now.builder
+  id = "{part.design.name}-{part.reuse?.name else "as-drawn"}"
+
+  <MoveButton
+    move={:work(site, offer.job)}
+    class="plain choice offer"
+    aria-label={title(offer)}
+    aria-describedby="price-{id} terms-{id}"
+    disabled={offer.outcome is :refused(_)}
+    on.pointerenter={reading.preview(offer.job)}
+    on.pointerleave={reading.preview(none)}
+    on.focus={reading.preview(offer.job)}
+    on.blur={reading.preview(none)}
+  >
+    <Thumbnail part={part}/>
+    <strong>
+      {title(offer)}
+      if part.reuse is none and part.design == builder.loves {
+        <small class="taste">" loved"</small>
+      }
+      if part.reuse is none and part.design == builder.loathes {
+        <small class="taste">" loathed"</small>
+      }
+    </strong>
+    <span class="price" id="price-{id}">
+      "{names.years(offer.estimate.years)}, {names.marks(offer.estimate.marks)}"
+    </span>
+    <span class="terms" id="terms-{id}">
+      match offer.outcome {
+        :allowed(prospect) => <Terms part={part} prospect={prospect}/>
+        :refused(refusal) => <small class="objection">{objection(game, site, part, refusal)}</small>
+      }
+    </span>
+  </MoveButton>
+}
+
+view Terms(part: Part, prospect: Prospect) {
+  <small class="qualities">{qualities(part)}</small>
+  <small class="outlook" class.in-debt={prospect.purse < 0}>
+    if prospect.purse < 0 { "→ debt {-prospect.purse}" } else { "→ purse {prospect.purse}" }
+  </small>
+  <span class="omens"><Omens prospect={prospect}/></span>
+}
+
+view Omens(prospect: Prospect) {
+  if not prospect.part.is_finished() {
+    <small class="omen">"You’ll live to build, and pay for, only {prospect.part.reached}0%"</small>
+  }
+  if prospect.is_dead_end {
+    <small class="omen bad">"It could never be roofed after this"</small>
+  }
+  for i, event in prospect.settles key i {
+    <small class={if event is :kept(_, _) | :obeyed(_, _) { "omen good" } else { "omen bad" }}>
+      {news.forecast(event)}
+    </small>
+  }
+}
+
+// The part as it would be if this builder saw the job through.
+fn finished_part(game: Game, site: Site, offer: Offer) -> Part {
+  if offer.job is :begin(design) {
+    return Part { design, begun: game.now, reached: 10, finished: game.now }
+  }
+
+  stump = game.cathedral.stack(site).unfinished() else panic("there's no work to take up")
+  Part {
+    ..stump,
+    finished: game.now,
+    reuse: if offer.job is :reuse(reuse) { some(reuse) } else { none },
+  }
+}
+
+fn title(offer: Offer) -> Text {
+  match offer.job {
+    :begin(design) => names.capitalized(design.label)
+    :resume => "Finish it"
+    :reuse(reuse) => names.capitalized(reuse.label)
+  }
+}
+
+fn qualities(part: Part) -> Text {
+  var found = List<Text>()
+  if part.design.tier != :footing { found.push("weighs {part.design.weight}") }
+  if part.design.tier != :crown { found.push("carries {part.strength()}") }
+  if part.wonder() > 0 { found.push("wonder {part.wonder()}") }
+  rent = part.reuse?.rent else 0
+  income = if part.design.tier == :crown { rent + 1 } else { rent }
+  if income > 0 { found.push("offerings +{income}") }
+  names.capitalized(found.join(", "))
+}
+
+fn objection(game: Game, site: Site, part: Part, refusal: Refusal) -> Text {
+  limit = game.master().credit_limit()
+  match refusal {
+    :too_late => "You wouldn’t live to finish it, and no wall is abandoned twice."
+    :too_dear if limit == 0 => "Too dear. The bankers will lend you nothing."
+    :too_dear => "Too dear. The bankers won’t let the debt pass {names.marks(limit)}."
+    else => {
+      stack = game.cathedral.stack(site)
+      weakest = stack.weakest() else panic("bare ground carries anything")
+      support = names.owned(stack.parts[weakest])
+      "Too heavy. It weighs {part.design.weight}, and {support} has {stack.spare_at(weakest)} to spare."
+    }
+  }
+}

@@ -1,0 +1,68 @@
+import test_tabs { css, role }
+import ./reader { figures, open_after }
+import ./rules/game { Move }
+
+with test_tabs
+
+const at_work: List<Move> = [:take_office, :refuse]
+
+test "building a footing spends what its offer said, and draws it on its site" {
+  tab = open_after(at_work)
+  tab.click(role(:tab, "Nave"))
+  expect tab.texts(css(".price"))
+    == ["9 years, 20 marks", "12 years, 35 marks", "16 years, 60 marks"]
+  expect tab.texts(css(".qualities"))[1] == "Carries 12"
+  expect tab.texts(css(".outlook")) == ["→ purse 77", "→ purse 71", "→ purse 58"]
+
+  tab.click("Piled footing")
+  expect figures(tab) == ["30 years left", "71 marks", "3 a year", "0"]
+  expect tab.texts(css(".news")) == ["1192. The piled footing for the nave is finished."]
+  expect tab.count(css(".part")) == 1
+  expect tab.count(css("[data-site=nave] .part .by-odo.as-piles")) == 1
+}
+
+test "each support shows its load, and a design that's too heavy names the one at fault" {
+  tab = open_after(at_work + [:work(:choir, :begin(:rubble)), :work(:choir, :begin(:stout_wall))])
+  expect tab.texts(css(".supports li > span:first-child"))
+    == ["Odo’s stout wall, 1189–1195", "Odo’s rubble footing, 1180–1189"]
+
+  expect tab.texts(css(".load")) == ["carries 0 of 16", "carries 5 of 7"]
+  expect tab.is_disabled("Stone vault") and tab.is_enabled("Battlement")
+  expect tab.texts(css("[aria-label='Stone vault'] .objection"))
+    == ["Too heavy. It weighs 4, and Odo’s rubble footing has 2 to spare."]
+
+  expect tab.texts(css("[aria-label='Wall of glass'] .omen"))
+    == ["It could never be roofed after this"]
+}
+
+test "an offer says when it would keep a promise, and then it does" {
+  tab = open_after([:take_office, :promise])
+  expect tab.texts(css("[aria-label='Rubble footing'] .omen"))
+    == ["Keeps your promise to the Bishop"]
+  tab.click("Rubble footing")
+  expect tab.count(css(".duties li")) == 0
+  expect figures(tab) == ["33 years left", "102 marks", "3 a year", "2"]
+}
+
+test "pointing at an offer shows a ghost of it, and builds nothing" {
+  tab = open_after(at_work)
+  tab.hover("Bedrock footing")
+  expect tab.count(css("[data-site=choir] .ghost-part .as-bedrock")) == 1
+  tab.hover(css("h2"))
+  expect tab.count(css(".ghost-part")) == 0 and tab.count(css(".part")) == 0
+}
+
+test "a site can be chosen by clicking the pop-up" {
+  tab = open_after(at_work + [:work(:nave, :begin(:rubble))])
+  tab.click(css(".footprint[data-site=porch] rect"))
+  expect tab.texts(css("h3")) == ["Lay a footing for the porch"]
+  tab.click(css("[data-site=nave] .part"))
+  expect tab.texts(css("h3")) == ["Raise the nave"]
+}
+
+test "a double click makes one move" {
+  tab = open_after(at_work)
+  expect tab.texts(css("#takings")) == ["4 years, +24 marks"]
+  tab.double_click("Tour the relics")
+  expect figures(tab) == ["38 years left", "94 marks", "3 a year", "0"]
+}

@@ -1,0 +1,50 @@
+// The jobs that a builder is shown for a site, and what would come of each. An offer is worked out
+// by playing the move on a copy of the game, so it can't promise what the rules wouldn't deliver.
+import ./annals { Event }
+import ./cathedral { Cathedral, Spot }
+import ./designs { Design, Reuse, Site }
+import ./estimates { Estimate, Job }
+import ./game { Game, Refusal }
+import ./stack { Part }
+
+// `purse` is what's in hand when the work stops. `settles` has what becomes of promises and of the
+// letter, which may add to that or take from it.
+pub data Prospect { spot: Spot, part: Part, purse: Int, settles: List<Event>, is_dead_end: Bool }
+
+pub type Outcome = allowed(Prospect) | refused(Refusal)
+
+pub data Offer { job: Job, estimate: Estimate, outcome: Outcome }
+
+// The jobs that have a place on the site, including designs that are too heavy for it.
+fn jobs_for(cathedral: Cathedral, site: Site) -> List<Job> {
+  stack = cathedral.stack(site)
+  if stack.is_roofed() { return [] }
+  if stack.unfinished() is some(stump) {
+    reuses = Reuse.all.filter(reuse => reuse.tier == stump.design.tier)
+    return [Job.resume] + reuses.map(reuse => Job.reuse(reuse))
+  }
+
+  designs = Design.all.filter(design => design.belongs(site, stack.parts.size))
+  designs.map(design => Job.begin(design))
+}
+
+fn outcome_of(game: Game, site: Site, job: Job) -> Outcome {
+  next = game.after(:work(site, job)) catch refusal { return :refused(refusal) }
+  entries = next.annals[game.annals.size..]
+  spot = Spot { site, level: next.cathedral.stack(site).parts.size - 1 }
+  :allowed(Prospect {
+    spot,
+    part: next.cathedral.part(spot) else panic("the work left nothing"),
+    purse: entries[0].purse,
+    settles: entries.map(entry => entry.event).filter(event => event.is_verdict()),
+    is_dead_end: next.cathedral.is_dead_end(site),
+  })
+}
+
+pub fn offers(game: Game, site: Site) -> List<Offer> {
+  jobs_for(game.cathedral, site).map(job => Offer {
+    job,
+    estimate: game.master().estimate(game.cathedral, site, job),
+    outcome: outcome_of(game, site, job),
+  })
+}

@@ -1,0 +1,46 @@
+// What has just happened, and what a job would bring about.
+import ../rules/annals { Entry, Event }
+import ../rules/cathedral { Cathedral, Spot }
+import ../rules/letters
+import ./names { capitalized, marks }
+
+fn completion(cathedral: Cathedral, spot: Spot) -> Text {
+  part = cathedral.part(spot) else panic("nothing stands there")
+  work = "{part.design.label} {names.place(part.design.tier, spot.site)}"
+  if part.reuse is some(reuse) {
+    "{names.drawn_work(cathedral, spot)} becomes {names.with_article(reuse.label)}."
+  } else if part.reached < 10 {
+    "{names.drawn_work(cathedral, spot)} is finished at last."
+  } else {
+    "The {work} is finished."
+  }
+}
+
+// A sentence for the annals, or none if the event goes without saying.
+pub fn report(entry: Entry, cathedral: Cathedral) -> Text? {
+  match entry.event {
+    :began(_) | :sealed(_) => none
+    :finished(spot) => completion(cathedral, spot)
+    :left_off(spot) => "Work stops on {names.drawn_work(cathedral, spot)}."
+    :collected(sum) => "The relics go on tour, and bring home {marks(sum)}."
+    :charged_interest(sum) => "The bankers add {marks(sum)} to the debt."
+    :promised(request) =>
+      "{capitalized(request.patron.title)} gives {marks(request.gift)}, for a promise."
+    :refused(request) => "{capitalized(request.patron.title)} is refused, and leaves in a temper."
+    :kept(request, _) => "{capitalized(request.patron.title)} is delighted, and hangs up a shield."
+    :broke(request) => "{capitalized(request.patron.title)} takes back {marks(request.gift)}."
+    :obeyed(letter, _) => "{letter.author.first_name}’s letter is obeyed, and the legacy of {marks(letters.legacy)} is paid."
+    :defied(letter, _) => "{letter.author.first_name}’s letter goes unheeded."
+  }
+}
+
+// A warning or a temptation, for an event that a job would bring about.
+pub fn forecast(event: Event) -> Text {
+  match event {
+    :kept(request, _) => "Keeps your promise to {request.patron.title}"
+    :broke(request) => "Breaks your promise to {request.patron.title}: −{marks(request.gift)}"
+    :obeyed(letter, _) => "Obeys {letter.author.first_name}’s letter: +{marks(letters.legacy)}"
+    :defied(letter, _) => "Forfeits {letter.author.first_name}’s legacy"
+    else => panic("only a verdict is forecast")
+  }
+}

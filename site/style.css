@@ -3,6 +3,7 @@
 @import "./styles/popup.css";
 @import "./styles/leaf.css";
 @import "./styles/ledger.css";
+@import "./styles/letter.css";
 @import "./styles/workshop.css";
 
 @palette { color: #9c2f27; gray: warm }

@@ -1,5 +1,6 @@
 // The figures under the book, and what the builder has still to honor.
 import ./art/heraldry { Arms }
+import ./leaves/letter { Wax }
 import ./rules/game { Game }
 import ./words/names
 
@@ -24,6 +25,13 @@ pub view Ledger(game: Game) {
       <div><dt>"Wonder"</dt><dd>"{game.wonder()}"</dd></div>
     </dl>
     <ul class="duties">
+      // The letter is still sealed while the builder is arriving.
+      if game.letter is some(letter) and game.phase != :arriving {
+        <li>
+          <Wax letter={letter}/>
+          "For {letter.author.first_name}: {names.order(letter.instruction, game.cathedral)}"
+        </li>
+      }
       for i, request in game.promises key i {
         <li>
           <Arms patron={request.patron}/>

@@ -2,6 +2,7 @@
 import ./art/people { Portrait }
 import ./leaves/arrival { Arrival }
 import ./leaves/audience { Audience }
+import ./leaves/deathbed { Deathbed }
 import ./leaves/workshop { Workshop }
 import ./ledger { Ledger }
 import ./popup { Marks, PopUp }
@@ -22,13 +23,14 @@ pub view LifeSpread(game: Game) {
     />
     <Ledger game={game}/>
   </div>
-  <article class="leaf">
+  <article class="leaf" key={game.now.builder}>
     <Nameplate game={game}/>
     match game.phase {
       :arriving => <Arrival game={game}/>
       :audience(request) => <Audience game={game} request={request}/>
       :working => <Workshop game={game}/>
-      else => {}
+      :writing => <Deathbed game={game}/>
+      :ended => {}
     }
   </article>
 }

@@ -1,5 +1,5 @@
 import test_tabs { css, role }
-import ./reader { figures, open_after }
+import ./reader { figures, odos_life, open_after }
 import ./rules/game { Move }
 
 with test_tabs
@@ -65,4 +65,44 @@ test "a double click makes one move" {
   expect tab.texts(css("#takings")) == ["4 years, +24 marks"]
   tab.double_click("Tour the relics")
   expect figures(tab) == ["38 years left", "94 marks", "3 a year", "0"]
+}
+
+test "an offer warns that a life is too short for it, and the work is drawn unfinished" {
+  tab = open_after(odos_life[..6])
+  tab.click(role(:tab, "Nave"))
+  expect tab.texts(css("[aria-label=Dome] .omen"))
+    == ["You’ll live to build, and pay for, only 40%"]
+  tab.click("Dome")
+  expect tab.texts(css(".news")) == ["1222. Work stops on Odo’s dome on the nave."]
+  expect tab.count(css("[data-site=nave] .scaffolding")) == 1
+  expect tab.texts(css(".in-debt dt")) == ["Debt"] and figures(tab)[1] == "24 marks"
+}
+
+test "a successor inherits the stump, the debt and a letter that stays sealed until it's opened" {
+  tab = open_after(odos_life)
+  tab.type("A postscript in your own words, if you like", "  Mind the <eels>. ")
+  expect tab.is_disabled("Seal it, and turn the page")
+  tab.click("Find a new use for my dome on the nave.")
+  tab.click("Seal it, and turn the page")
+
+  expect tab.texts(css("h2")) == ["Aveline de Sens"]
+  expect tab.texts(css(".inheritance"))
+    == ["Odo’s dome on the nave, still unfinished, and a debt of 30 marks."]
+
+  expect not tab.screen().contains("new use") and tab.is_disabled("Take up the compasses")
+  tab.click("Break the seal")
+  expect tab.texts(css(".letter p"))
+    == ["Find a new use for my dome on the nave.", "P.S. Mind the <eels>."]
+
+  tab.click("Take up the compasses")
+  tab.click("Refuse")
+  expect tab.texts(css(".duties li")) == ["O For Odo: find a new use for Odo’s dome on the nave"]
+  expect tab.texts(css("h3")) == ["What is to become of Odo’s dome?"]
+  expect tab.texts(css(".omen"))
+    == ["Forfeits Odo’s legacy", "Obeys Odo’s letter: +30 marks", "Obeys Odo’s letter: +30 marks"]
+
+  tab.click("Windmill")
+  expect figures(tab) == ["42 years left", "1 mark", "5 a year", "10"]
+  expect tab.count(css("[data-site=nave] .part .as-windmill")) == 1
+  expect tab.count(css("[data-site=nave] .scaffolding")) == 0
 }

@@ -18,3 +18,14 @@ pub fn open_after(moves: List<Move>) -> BrowserTab { open_book(Book { seed: 0, m
 
 // The years left, the purse or the debt, the offerings and the wonder.
 pub fn figures(tab: BrowserTab) -> List<Text> { tab.texts(css(".ledger dd:not(.candle)")) }
+
+// Odo's whole life. He leaves 40% of a dome on the nave, and a debt of 24 marks.
+pub const odos_life: List<Move> = [
+  :take_office,
+  :refuse,
+  :work(:nave, :begin(:bedrock)),
+  :work(:nave, :begin(:arcade)),
+  :refuse,
+  :work(:nave, :begin(:arcade)),
+  :work(:nave, :begin(:dome)),
+]

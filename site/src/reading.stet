@@ -33,11 +33,19 @@ pub fn start_book() {
   @shelf.set(Shelf { book: Book { seed: Random.below(seed_count) } })
 }
 
-pub fn play(move: Move) {
-  @previewed = none
-  if @game?.phase is some(:audience(request)) and move == :promise {
-    @site = request.wish.spot.site
+// The site that a move makes the builder's business, if there is one.
+fn site_in_question(game: Game, move: Move) -> Site? {
+  match (game.phase, move) {
+    (:audience(request), :promise) => request.wish.spot.site
+    (_, :take_office) => match game.letter?.instruction {
+      some(:work(wish)) => wish.spot.site
+      else => none
+    }
+    else => none
   }
+}
 
+pub fn play(move: Move) {
+  choose_site(site_in_question(@game else return, move) else @site)
   @shelf.change(it => if edit it.book is some(book) { book.add(move) })
 }

@@ -16,6 +16,16 @@ pub table arrival(builder: Builder) -> Str {
   :lucia   => "Lucia has measured the ruins of Rome, and is very polite about all this. She has sent home for striped marble."
 }
 
+pub table departure(builder: Builder) -> Str {
+  :odo     => "Odo’s hands have grown too stiff for the compasses. He thumps the nearest stone, is satisfied, and calls for a pen."
+  :aveline => "Aveline can no longer climb a ladder, and is tired of being told what things look like from the top. She calls for a pen."
+  :thibaut => "Thibaut’s eyes have clouded, until everything is colored light. He says it’s what he was aiming for, and calls for a pen."
+  :margery => "The pestilence has come up the river. Margery pays off her crew, bars the door of the lodge from inside, and finds a pen."
+  :wenzel  => "Wenzel has counted his bricks, and makes it eleven short. It troubles him to the last, but he calls for a pen."
+  :joan    => "Joan rolls up her drawings, labels them, and labels the labels. With that done she feels free to go, and picks up a pen."
+  :lucia   => "The chapter has voted that three hundred years is enough. Lucia will have no successor, but she calls for a pen all the same."
+}
+
 pub table trouble_title(trouble: Trouble) -> Str {
   :floods       => "The river floods"
   :quarry_feud  => "A feud at the quarry"

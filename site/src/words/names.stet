@@ -14,6 +14,12 @@ pub fn with_article(noun: Str) -> Text {
   if noun[0] is 'a' | 'e' | 'i' | 'o' | 'u' { "an {noun}" } else { "a {noun}" }
 }
 
+// Such as "a, b and c".
+pub fn list(items: [Text]) -> Text {
+  if items.size < 2 { return items.join("") }
+  "{items[..items.size - 1].join(", ")} and {items[items.size - 1]}"
+}
+
 pub fn marks(count: Int) -> Text { count.with_noun("mark", "marks") }
 
 pub fn years(count: Int) -> Text { count.with_noun("year", "years") }

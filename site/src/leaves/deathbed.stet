@@ -1,0 +1,44 @@
+// A builder's years are over, and there's time for one instruction.
+import unicode
+import ../reading
+import ../rules/game { Game }
+import ../rules/letters
+import ../words/lives
+import ../words/names
+import ./controls { Passage }
+
+pub view Deathbed(game: Game) {
+  var chosen: Size? = none
+  var postscript = ""
+  live instructions = game.instructions()
+
+  fn seal() {
+    instruction = @instructions.get(@chosen else return) else return
+    reading.play(:seal(instruction, unicode.trim(@postscript)))
+  }
+
+  builder = game.now.builder
+
+  <Passage>
+    <p class="opening">{lives.departure(builder)}</p>
+    <fieldset class="instructions">
+      <legend>"Leave one instruction for whoever comes next"</legend>
+      for i, instruction in @instructions key i {
+        <label class="choice">
+          <input type="radio" name="instruction" checked={@chosen == i} on.change={@chosen = i}/>
+          "{names.capitalized(names.order(instruction, game.cathedral, speaker: builder))}."
+        </label>
+      }
+    </fieldset>
+    <label class="postscript-field">
+      "A postscript in your own words, if you like"
+      <input maxlength={letters.longest_postscript} autocomplete="off" value={edit @postscript}/>
+    </label>
+    <small>"Your savings of {names.marks(letters.legacy)} go to the works if you’re obeyed."</small>
+  </Passage>
+  <footer>
+    <button class="primary" disabled={@chosen is none} on.click={seal()}>
+      "Seal it, and turn the page"
+    </button>
+  </footer>
+}

@@ -35,6 +35,26 @@ body { background: #17272b }
 .masthead { display: flex; align-items: center; gap: 0.5rem 1.5rem; padding: 0.7rem 1.25rem 0.5rem }
 .masthead h1 { margin: 0; color: var(--gold); font-size: 1.3rem; font-weight: 500; font-variant: small-caps; letter-spacing: 0.04em; white-space: nowrap }
 
+.contents { display: flex; gap: 3px; margin-left: auto }
+
+/* Each spread is a ribbon that hangs from the top of the page. */
+.contents button {
+  min-width: 2.3rem;
+  padding: 0.25rem 0.5rem 0.6rem;
+  border-radius: 0;
+  background: #e9dab2;
+  clip-path: polygon(0 0, 100% 0, 100% 100%, 50% 84%, 0 100%);
+  color: var(--ink);
+  font-size: 0.9rem;
+  text-align: center;
+  justify-content: center;
+  outline-offset: -4px;
+}
+
+.contents button:hover { background: #fff6dc }
+.contents button[aria-current] { background: #b8372d; color: #fff8e6 }
+.contents button:disabled { background: #2d4446; color: #8fa5a3; opacity: 1 }
+
 main {
   display: grid;
   grid-template-columns: minmax(0, 1fr) clamp(23rem, 31vw, 30rem);
@@ -58,6 +78,9 @@ main {
 
 @media (max-width: 860px) {
   .desk { height: auto; min-height: 100dvh }
+  .masthead { flex-direction: column; padding-inline: 0.6rem }
+  .contents { margin: 0 }
+  .contents button { min-width: 2rem; padding-inline: 0.35rem }
   main { display: flex; flex-direction: column; padding: 0 0.6rem 1rem }
   .stage { flex: none; aspect-ratio: 1075 / 640; margin-inline: -0.6rem }
 }

@@ -1,21 +1,35 @@
+import site
+import widgets/dialog
 import ./art/parts { Patterns }
+import ./contents { Contents }
 import ./frontispiece
 import ./leaves/title { TitleLeaf }
-import ./life { LifeSpread }
+import ./life { LifeSpread, PastSpread }
 import ./popup { PopUp }
 import ./reading
+
+// The page works from any folder of a site.
+const config = site.Config { base: "./" }
 
 view Page() {
   <div class="desk light">
     <Patterns/>
-    <header class="masthead"><h1>"Seven Master Builders"</h1></header>
-    <main>
-      if reading.game is some(game) { <LifeSpread game={game}/> } else { <TitleSpread/> }
-    </main>
+    <header class="masthead"><h1>"Seven Master Builders"</h1> <Contents/></header>
+    <main><OpenSpread/></main>
+    <dialog.ConfirmDialog/>
   </div>
 }
 
-view TitleSpread() {
-  <div class="theatre"><PopUp spread={:title} cathedral={frontispiece.cathedral()}/></div>
-  <article class="leaf"><TitleLeaf/></article>
+view OpenSpread() {
+  match (reading.spread, reading.book, reading.game) {
+    (:life(builder), some(book), some(game)) => if reading.spread == reading.bookmark {
+      <LifeSpread game={game}/>
+    } else {
+      <PastSpread game={book.left_by(builder)} letter={game.opened_letter(builder)}/>
+    }
+    else => {
+      <div class="theatre"><PopUp spread={:title} cathedral={frontispiece.cathedral()}/></div>
+      <article class="leaf"><TitleLeaf/></article>
+    }
+  }
 }

@@ -2,12 +2,14 @@
 import ./art/people { Portrait }
 import ./leaves/arrival { Arrival }
 import ./leaves/audience { Audience }
+import ./leaves/chronicle { Chronicle }
 import ./leaves/deathbed { Deathbed }
 import ./leaves/workshop { Workshop }
 import ./ledger { Ledger }
 import ./popup { Marks, PopUp }
 import ./reading
 import ./rules/game { Game }
+import ./rules/letters { Letter }
 import ./rules/offers { offers }
 import ./words/lives
 import ./words/news
@@ -32,6 +34,19 @@ pub view LifeSpread(game: Game) {
       :writing => <Deathbed game={game}/>
       :ended => {}
     }
+  </article>
+}
+
+// A life that's over. `game` is as that builder left it.
+pub view PastSpread(game: Game, letter: Letter?) {
+  <div class="theatre">
+    <p class="news">"The cathedral as {game.now.builder.first_name} left it"</p>
+    <PopUp spread={:life(game.now.builder)} cathedral={game.cathedral}/>
+    <Ledger game={game}/>
+  </div>
+  <article class="leaf" key={game.now.builder}>
+    <Nameplate game={game}/>
+    <Chronicle game={game} letter={letter}/>
   </article>
 }
 

@@ -1,6 +1,7 @@
 // The reader's book, which is saved in the browser, and their place in it.
 import json { Json }
 import storage
+import widgets/dialog
 import ./rules/book { Book }
 import ./rules/designs { Site }
 import ./rules/estimates { Job }
@@ -14,13 +15,37 @@ live shelf = storage.slot("seven-master-builders", Shelf {})
 
 pub live book = @shelf.value.book
 pub live game = @book?.game()
-pub live spread: Spread = if @game is some(game) { :life(game.now.builder) } else { :title }
+
+// The furthest spread that the reader has reached.
+pub live bookmark = bookmark_in(@game)
+
+var turned_back_to: Spread? = none
+
+// Another tab may have started a new book, which doesn't have that spread yet.
+pub live spread = if @turned_back_to is some(earlier) and earlier.number() < @bookmark.number() {
+  earlier
+} else {
+  @bookmark
+}
+
+pub live can_take_back = @book?.can_take_back() else false
 
 // The site whose jobs are on offer.
 pub var site = Site.choir
 
 // The job that the reader is pointing at, which the pop-up shows as a ghost.
 pub var previewed: Job? = none
+
+fn bookmark_in(game: Game?) -> Spread {
+  begun = game else return :title
+  if begun.phase == :ended { :tour } else { :life(begun.now.builder) }
+}
+
+pub fn turn_to(wanted: Spread) {
+  @turned_back_to = if wanted == @bookmark { none } else { some(wanted) }
+}
+
+pub fn turn_to_bookmark() { @turned_back_to = none }
 
 pub fn choose_site(chosen: Site) {
   @site = chosen
@@ -29,7 +54,23 @@ pub fn choose_site(chosen: Site) {
 
 pub fn preview(job: Job?) { @previewed = job }
 
-pub fn start_book() {
+// If there's a book already, the reader is asked first.
+pub action start_book() {
+  skip if running
+
+  if @book is not none {
+    is_sure = await dialog.confirm(
+      "Start a new book?",
+      detail: "This cathedral will be folded away for good.",
+      accept: "Start again",
+      decline: "Keep this one",
+      is_destructive: true,
+    )
+    if not is_sure { return }
+  }
+
+  turn_to_bookmark()
+  choose_site(:choir)
   @shelf.set(Shelf { book: Book { seed: Random.below(seed_count) } })
 }
 
@@ -46,6 +87,11 @@ fn site_in_question(game: Game, move: Move) -> Site? {
 }
 
 pub fn play(move: Move) {
+  turn_to_bookmark()
   choose_site(site_in_question(@game else return, move) else @site)
   @shelf.change(it => if edit it.book is some(book) { book.add(move) })
+}
+
+pub fn take_back() {
+  @shelf.change(it => if edit it.book is some(book) { book.take_back() })
 }

@@ -62,3 +62,7 @@
 }
 
 .choice:hover:not(:disabled) { border-color: var(--rubric); background: #fff }
+
+.chronicle { display: grid; gap: 0.3rem; padding: 0; list-style: none; font-size: 0.95rem; line-height: 1.3 }
+.chronicle li { display: flex; gap: 0.7rem; margin: 0 }
+.chronicle time { color: var(--rubric) }

@@ -4,7 +4,7 @@ import ../rules/game { Game }
 import ../rules/patrons { Request }
 import ../words/lives
 import ../words/names
-import ./controls { MoveButton, Passage }
+import ./controls { MoveButton, Passage, TakeBack }
 
 pub view Audience(game: Game, request: Request) {
   gift = names.marks(request.gift)
@@ -38,4 +38,5 @@ pub view Audience(game: Game, request: Request) {
       <small id="if-refused">"There’s no gift, but the carvers will remember that face."</small>
     </MoveButton>
   </Passage>
+  <footer><TakeBack/></footer>
 }

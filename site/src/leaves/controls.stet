@@ -1,4 +1,5 @@
 // Pieces that several leaves use.
+import icons { Icon }
 import ../reading
 import ../rules/game { Move }
 
@@ -12,4 +13,11 @@ pub view MoveButton(move: Move, children: view(), ...button) {
 // The part of a leaf that scrolls. It takes the focus, since the button that led here has gone.
 pub view Passage(children: view()) {
   <div class="passage" tabindex="-1" autofocus>children()</div>
+}
+
+pub view TakeBack() {
+  <button type="button" disabled={not reading.can_take_back} on.click={reading.take_back()}>
+    <Icon name={icons.undo_2}/>
+    "Take back"
+  </button>
 }

@@ -5,7 +5,7 @@ import ../rules/game { Game }
 import ../rules/letters
 import ../words/lives
 import ../words/names
-import ./controls { Passage }
+import ./controls { Passage, TakeBack }
 
 pub view Deathbed(game: Game) {
   var chosen: Size? = none
@@ -37,6 +37,7 @@ pub view Deathbed(game: Game) {
     <small>"Your savings of {names.marks(letters.legacy)} go to the works if you’re obeyed."</small>
   </Passage>
   <footer>
+    <TakeBack/>
     <button class="primary" disabled={@chosen is none} on.click={seal()}>
       "Seal it, and turn the page"
     </button>

@@ -1,6 +1,7 @@
+// The title page, which says what the book is.
+import ../art/people { Portrait }
 import ../reading
 import ../rules/builders { Builder }
-import ../art/people { Portrait }
 
 pub view TitleLeaf() {
   <div class="passage title-page">
@@ -21,6 +22,11 @@ pub view TitleLeaf() {
     <p>"On the last spread, a guide has to explain all of it to visitors."</p>
   </div>
   <footer>
-    <button class="primary" on.click={reading.start_book()}>"Begin in 1180"</button>
+    if reading.book is none {
+      <button class="primary" on.click={reading.start_book()}>"Begin in 1180"</button>
+    } else {
+      <button on.click={reading.start_book()}>"Start a new book"</button>
+      <button class="primary" on.click={reading.turn_to_bookmark()}>"Back to your place"</button>
+    }
   </footer>
 }

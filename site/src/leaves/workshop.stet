@@ -7,7 +7,7 @@ import ../rules/offers { offers }
 import ../rules/stack { Stack }
 import ../words/names
 import ./offer { OfferButton }
-import ./controls { MoveButton, Passage }
+import ./controls { MoveButton, Passage, TakeBack }
 
 pub view Workshop(game: Game) {
   site = reading.site
@@ -36,6 +36,7 @@ pub view Workshop(game: Game) {
     </tabs.Panel>
   </Passage>
   <footer>
+    <TakeBack/>
     <MoveButton
       move={:collect}
       class="main"

@@ -64,6 +64,16 @@ pub fn Game.wonder(self) -> Int {
   @cathedral.parts().sum(((_, part)) => part.wonder()) + times_faithful * wonder_for_faith
 }
 
+// The letter that this builder left, once a successor has taken office and read it.
+pub fn Game.opened_letter(self, author: Builder) -> Letter? {
+  if @phase == :arriving and author.successor() == @now.builder { return none }
+  for entry in @annals {
+    if entry.event is :sealed(letter) and letter.author == author { return letter }
+  }
+
+  none
+}
+
 pub fn Game.instructions(self) -> List<Instruction> {
   letters.instructions(@now.builder, @cathedral, @purse)
 }

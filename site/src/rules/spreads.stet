@@ -10,3 +10,7 @@ pub fn Spread.number(self) -> Int {
     :tour => 8
   }
 }
+
+pub fn all() -> List<Spread> {
+  [Spread.title] + Builder.all.map(builder => Spread.life(builder)) + [Spread.tour]
+}

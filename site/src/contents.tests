@@ -1,0 +1,64 @@
+import test_tabs { css, open_tab, role }
+import ./reader { figures, odos_life, open_after }
+import ./rules/game { Move }
+
+with test_tabs
+
+const sealed: List<Move> = odos_life + [:seal(:repay, "Sorry.")]
+
+test "turning back shows a life's chronicle, and the building as that life left it" {
+  tab = open_after(sealed + [:take_office, :refuse, :work(:nave, :reuse(:orchard))])
+  expect tab.is_disabled("III. Thibaut Verrier") and tab.is_disabled("Tour")
+
+  tab.click("I. Odo of Caen")
+  expect tab.texts(css(".chronicle time")) == ["1180", "1196", "1206", "1206", "1216", "1222"]
+  expect tab.texts(css(".chronicle span"))[1] == "The bedrock footing for the nave is finished."
+  expect tab.texts(css(".letter p")) == ["Pay off the debt.", "P.S. Sorry."]
+  expect tab.count(css(".scaffolding")) == 1 and tab.count(css(".part .as-orchard")) == 0
+
+  tab.click("Back to your place")
+  expect tab.texts(css("h2")) == ["Aveline de Sens"] and tab.count(css(".part .as-orchard")) == 1
+}
+
+test "turning back doesn't open a sealed letter" {
+  tab = open_after(sealed)
+  tab.click("I. Odo of Caen")
+  expect tab.count(css(".chronicle")) == 1 and tab.count(css(".letter")) == 0
+}
+
+test "a move can be taken back, but not past the start of a life" {
+  tab = open_after(sealed + [:take_office, :refuse])
+  tab.click("Rubble footing")
+  tab.click("Take back")
+  expect figures(tab) == ["45 years left", "30 marks", "3 a year", "6"]
+  tab.click("Take back")
+  expect tab.is_visible("Promise") and tab.is_disabled("Take back")
+}
+
+test "a new book replaces the old one only after asking" {
+  tab = open_after(sealed)
+  tab.click("Title page")
+  tab.click("Start a new book")
+  tab.click("Keep this one")
+  tab.click("Back to your place")
+  expect tab.texts(css("h2")) == ["Aveline de Sens"]
+
+  tab.click("Title page")
+  tab.click("Start a new book")
+  tab.click(role(:button, "Start again"))
+  expect tab.texts(css("h2")) == ["Odo of Caen"] and tab.count(css(".part")) == 0
+}
+
+test "two tabs share one book, even when one starts again under the other" {
+  first = open_after(sealed + [:take_office])
+  second = open_tab("/")
+  first.click("Refuse")
+  second.click("Tour the relics")
+  expect figures(first) == ["41 years left", "6 marks", "3 a year", "6"]
+
+  first.click("I. Odo of Caen")
+  second.click("Title page")
+  second.click("Start a new book")
+  second.click(role(:button, "Start again"))
+  expect first.is_visible("Take up the compasses")
+}

@@ -32,6 +32,9 @@ test "a patron describes the site, and pays for a promise" {
     "“I went to see the choir, and found a field. The Archbishop is coming to stay, and he notices things. Lay a footing for the choir.”",
   ]
 
+  expect tab.texts(css(".reckoning")) == ["You could do it in 9 years, for 20 marks."]
+  expect tab.count(css(".caller .arms-bishop")) == 1
+
   tab.click("Promise")
   expect figures(tab) == ["42 years left", "95 marks", "3 a year", "0"]
   expect tab.texts(css(".duties li")) == ["For the Bishop: lay a footing for the choir"]

@@ -20,6 +20,7 @@ pub view LifeSpread(game: Game) {
     <PopUp
       spread={:life(game.now.builder)}
       cathedral={game.cathedral}
+      annals={game.annals}
       marks={marks(game)}
       on.pick={reading.choose_site(value.site)}
     />
@@ -41,7 +42,7 @@ pub view LifeSpread(game: Game) {
 pub view PastSpread(game: Game, letter: Letter?) {
   <div class="theatre">
     <p class="news">"The cathedral as {game.now.builder.first_name} left it"</p>
-    <PopUp spread={:life(game.now.builder)} cathedral={game.cathedral}/>
+    <PopUp spread={:life(game.now.builder)} cathedral={game.cathedral} annals={game.annals}/>
     <Ledger game={game}/>
   </div>
   <article class="leaf" key={game.now.builder}>
@@ -59,7 +60,7 @@ fn latest_news(game: Game) -> Text {
 
 fn marks(game: Game) -> Marks {
   match game.phase {
-    :audience(request) => Marks { site: request.wish.spot.site }
+    :audience(request) => Marks { site: request.wish.spot.site, caller: request.patron }
     :working => {
       offer = offers(game, reading.site).first_where(offer => offer.job == reading.previewed)
       ghost = if offer?.outcome is some(:allowed(prospect)) {

@@ -106,3 +106,19 @@ test "a successor inherits the stump, the debt and a letter that stays sealed un
   expect tab.count(css("[data-site=nave] .part .as-windmill")) == 1
   expect tab.count(css("[data-site=nave] .scaffolding")) == 0
 }
+
+test "a kept promise hangs a shield on the part that kept it" {
+  tab = open_after([:take_office, :promise])
+  expect tab.count(css(".site .shield")) == 0
+  tab.click("Rubble footing")
+  expect tab.count(css("[data-site=choir] .shield.arms-bishop")) == 1
+}
+
+test "a refused patron is carved on the next wall that's finished, once" {
+  tab = open_after(at_work + [:work(:choir, :begin(:rubble))])
+  expect tab.count(css(".gargoyle")) == 0
+  tab.click("Stout wall")
+  tab.click("Timber roof")
+  expect tab.count(css(".gargoyle")) == 1
+  expect tab.count(css("[data-site=choir] .gargoyle.arms-bishop")) == 1
+}

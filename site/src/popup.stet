@@ -1,20 +1,36 @@
 // The open book, and the paper that stands up from it. Each cut-out is a flat SVG, which
 // styles/popup.css folds up from the page.
+import ./art/carvings { Ornaments }
 import ./art/parts { PartDrawing }
-import ./art/people { MasterBuilder }
+import ./art/people { Caller, MasterBuilder }
 import ./art/scenery
 import ./art/shapes { plot }
+import ./rules/annals { Entry }
 import ./rules/cathedral { Cathedral, Spot }
 import ./rules/designs { Site }
+import ./rules/ornaments { Ornament, ornaments }
+import ./rules/patrons { Patron }
 import ./rules/spreads { Spread }
 import ./rules/stack { Part }
 
-// What the pop-up draws attention to: a site, and perhaps a part that isn't built yet.
-pub data Marks { site: Site? = none, ghost: (Spot, Part)? = none, can_pick_sites: Bool = false }
+// What the pop-up draws attention to: a site, a part that isn't built yet, or a patron who calls.
+pub data Marks {
+  site: Site? = none,
+  ghost: (Spot, Part)? = none,
+  caller: Patron? = none,
+  can_pick_sites: Bool = false,
+}
 
-pub view PopUp(spread: Spread, cathedral: Cathedral, marks: Marks = Marks {}, on.pick: Spot) {
+pub view PopUp(
+  spread: Spread,
+  cathedral: Cathedral,
+  annals: [Entry] = [],
+  marks: Marks = Marks {},
+  on.pick: Spot,
+) {
   // The book leans a little toward the pointer, which shows that it has depth.
   var lean = 0.0
+  live ornaments_made = ornaments(annals)
 
   <div
     class="stage spread-{spread.number()}"
@@ -41,10 +57,16 @@ pub view PopUp(spread: Spread, cathedral: Cathedral, marks: Marks = Marks {}, on
         <div class="gutter"></div>
         <div class="turning-leaf"></div>
         <Surroundings spread={spread}/>
+        if marks.caller is some(patron) {
+          <CutOut x={274.0} depth={428.0} width={70.0} height={90.0} class="caller">
+            <Caller patron={patron}/>
+          </CutOut>
+        }
         for site in Site.all {
           <SiteCutOut
             site={site}
             parts={cathedral.stack(site).parts}
+            here={@ornaments_made.filter(it => it.spot.site == site)}
             marks={marks}
             on.pick={on.pick(value)}
           />
@@ -108,7 +130,7 @@ view Footprint(site: Site, parts: [Part], is_marked: Bool, on.pick: Spot) {
   </g>
 }
 
-view SiteCutOut(site: Site, parts: [Part], marks: Marks, on.pick: Spot) {
+view SiteCutOut(site: Site, parts: [Part], here: [Ornament], marks: Marks, on.pick: Spot) {
   place = plot(site)
   ghost = if marks.ghost?.0.site == site { marks.ghost } else { none }
 
@@ -127,6 +149,16 @@ view SiteCutOut(site: Site, parts: [Part], marks: Marks, on.pick: Spot) {
         <g class="part" key={part.is_finished()} on.click={on.pick(spot)}>
           <PartDrawing spot={spot} part={part}/>
         </g>
+      </g>
+    }
+    // Ornaments are drawn last, since they overlap the part above.
+    for level, part in parts key level {
+      <g transform="translate(0 {-shapes.rise(site, parts[..level])})">
+        <Ornaments
+          frame={shapes.frame(site, level, part.design)}
+          is_crown={part.design.tier == :crown}
+          ornaments={here.filter(it => it.spot.level == level)}
+        />
       </g>
     }
     if ghost is some((spot, part)) {

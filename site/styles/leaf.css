@@ -41,8 +41,11 @@
 .character dt { color: var(--rubric); font-size: inherit; font-weight: 400; font-variant: small-caps }
 .character dd { margin: 0 }
 
+.patron h3 { font-size: 1.35rem; font-weight: 500 }
 .patron { display: flex; align-items: center; gap: 0.8rem }
-.arms { flex: none; width: 3rem }
+.caller-portrait { flex: none; width: 5.2rem }
+.arms { flex: none }
+.reckoning { color: var(--faded-ink) }
 .speech { margin: 0; padding: 0; border: 0; color: inherit; font-size: 1.15rem; font-style: italic }
 
 .choice {

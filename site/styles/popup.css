@@ -132,6 +132,7 @@
 
   /* The far pieces rise first, once the leaf has gone over. */
   .cut-out { animation: pop-up 0.7s cubic-bezier(0.3, 1.35, 0.5, 1) calc(0.45s + var(--depth) * 1.3ms) backwards }
+  .cut-out.caller { animation-delay: 0.2s }
 }
 
 @keyframes turn-leaf {

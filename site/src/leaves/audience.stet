@@ -1,5 +1,5 @@
 // A patron calls, and waits for an answer.
-import ../art/heraldry { Arms }
+import ../art/people { CallerPortrait }
 import ../rules/game { Game }
 import ../rules/patrons { Request }
 import ../words/lives
@@ -11,12 +11,13 @@ pub view Audience(game: Game, request: Request) {
 
   <Passage>
     <div class="patron">
-      <Arms patron={request.patron}/>
+      <CallerPortrait patron={request.patron}/>
       <h3>"{names.capitalized(request.patron.title)} calls"</h3>
     </div>
     <blockquote class="speech">
       "“{lives.plea(request, game.cathedral, game.now.builder)}”"
     </blockquote>
+    <p class="reckoning">{reckoning(game, request)}</p>
     <MoveButton
       move={:promise}
       class="plain choice"
@@ -39,4 +40,13 @@ pub view Audience(game: Game, request: Request) {
     </MoveButton>
   </Passage>
   <footer><TakeBack/></footer>
+}
+
+// What the request would take, if it were granted in the quickest way.
+fn reckoning(game: Game, request: Request) -> Text {
+  site = request.wish.spot.site
+  jobs = request.wish.jobs(game.cathedral)
+  estimates = jobs.map(job => game.master().estimate(game.cathedral, site, job))
+  quickest = estimates.min_by(estimate => estimate.years) else panic("the request can't be granted")
+  "You could do it in {names.years(quickest.years)}, for {names.marks(quickest.marks)}."
 }

@@ -1,0 +1,28 @@
+// The marks that patrons leave on the building: a shield for a promise kept, and a gargoyle for a
+// refusal.
+import ./annals { Entry }
+import ./builders { Credit }
+import ./cathedral { Spot }
+import ./patrons { Request }
+
+pub type Kind = shield | gargoyle
+
+// `by` is who kept the promise or refused the request, and when.
+pub data Ornament { kind: Kind, spot: Spot, request: Request, by: Credit }
+
+// A gargoyle goes on the next part that's finished above the footings, whoever finishes it.
+pub fn ornaments(annals: [Entry]) -> List<Ornament> {
+  var found = List<Ornament>(), grudges = List<(Request, Credit)>()
+  for entry in annals {
+    match entry.event {
+      :kept(request, spot) => found.push(Ornament { kind: :shield, spot, request, by: entry.by })
+      :refused(request) => grudges.push((request, entry.by))
+      :finished(spot) if spot.level > 0 => for (request, by) in replace(edit grudges, []) {
+        found.push(Ornament { kind: :gargoyle, spot, request, by })
+      }
+      else => {}
+    }
+  }
+
+  found
+}

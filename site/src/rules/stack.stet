@@ -93,6 +93,13 @@ pub fn Stack.can_carry(self, design: Design) -> Bool {
   @unfinished() is none and design.weight <= @spare_at(weakest)
 }
 
+// The stack as it was before the part at this level was begun.
+pub fn Stack.below(self, level: Size) -> Stack {
+  var earlier = Stack()
+  for part in @parts[..level] { earlier.add(part) }
+  earlier
+}
+
 pub fn Stack.add(edit self, part: Part) {
   require @can_carry(part.design)
   claim @parts == old @parts + [part]

@@ -1,0 +1,137 @@
+// What is peculiar about the finished building, and the decision that lies behind each thing.
+import ./annals { Entry }
+import ./builders { Credit }
+import ./cathedral { Cathedral, Spot }
+import ./designs { Design, Reuse, Site }
+import ./game { Game }
+import ./letters { Letter }
+import ./ornaments { Ornament, ornaments }
+import ./stack { Part }
+
+pub type Peculiarity =
+  | never_finished
+  | seam(finisher: Credit)
+  | reused(Reuse, finisher: Credit)
+  | makeshift(wanted: Design, support: Part, spare: Int)
+  | overbuilt(load: Int)
+  | favorite
+  | pet_hate
+  | caused_debt(marks: Int)
+  | obeyed(Letter, reader: Credit)
+  | defied(Letter, reader: Credit)
+  | ornament(Ornament)
+
+// What the guide has to go on for one part.
+pub data Account { spot: Spot, part: Part, plaque: Text, peculiarities: List<Peculiarity> }
+
+pub fn plaque(part: Part) -> Text {
+  claim result.contains("by {part.begun.builder.full_name} in {part.begun.year}")
+  claim if part.finished is some(end) {
+    result.contains("by {end.builder.full_name} in {end.year}")
+      or (end.builder == part.begun.builder and result.contains("finished in {end.year}"))
+  }
+
+  start = "Begun by {part.begun.builder.full_name} in {part.begun.year}"
+  end = part.finished else return "{start}, and never finished."
+  if end.builder == part.begun.builder { return "{start}, and finished in {end.year}." }
+  verb = if part.reuse is none { "finished" } else { "converted" }
+  "{start}, and {verb} by {end.builder.full_name} in {end.year}."
+}
+
+// An account of each part on the site, from the ground up.
+pub fn accounts(game: Game, site: Site) -> List<Account> {
+  spec standing = game.cathedral.stack(site).parts
+  claim result.size == standing.size
+  claim every level, account in result {
+    account.spot == Spot { site, level }
+      and account.part == standing[level]
+      and account.plaque == plaque(standing[level])
+  }
+
+  var found = List<Account>()
+  for level, part in game.cathedral.stack(site).parts {
+    spot = Spot { site, level }
+    found.push(Account {
+      spot,
+      part,
+      plaque: plaque(part),
+      peculiarities: peculiarities(game, spot, part),
+    })
+  }
+
+  found
+}
+
+fn peculiarities(game: Game, spot: Spot, part: Part) -> List<Peculiarity> {
+  of_the_work = [
+    interruption(part),
+    makeshift(game.cathedral, spot, part),
+    overbuilding(game.cathedral, spot, part),
+    taste(part),
+    borrowing(game.annals, spot),
+  ]
+
+  of_letters = game.annals.filter_map(entry => verdict_at(entry, spot))
+  of_patrons = ornaments(game.annals).filter(ornament => ornament.spot == spot)
+  of_the_work.filter_map(it => it) + of_letters + of_patrons.map(it => Peculiarity.ornament(it))
+}
+
+fn interruption(part: Part) -> Peculiarity? {
+  finisher = part.finished else return :never_finished
+  if part.reuse is some(reuse) { return :reused(reuse, finisher) }
+  if finisher.builder == part.begun.builder { none } else { :seam(finisher) }
+}
+
+// The builder's favorite, or a grand roof in place of a humble one, that would have fitted here if
+// only the supports had been stronger.
+fn makeshift(cathedral: Cathedral, spot: Spot, part: Part) -> Peculiarity? {
+  below = cathedral.stack(spot.site).below(spot.level)
+  weakest = try below.weakest()
+  var wishes: List<Design> = [part.begun.builder.loves]
+  if part.design is :timber_roof | :battlement { wishes.extend([:vault, :spire]) }
+
+  wanted = try wishes.first_where(design => {
+    design.tier == part.design.tier
+      and design.belongs(spot.site, spot.level)
+      and not below.can_carry(design)
+  })
+
+  :makeshift(wanted, below.parts[weakest], below.spare_at(weakest))
+}
+
+// A footing that went down to the rock, where the next cheapest would have done.
+fn overbuilding(cathedral: Cathedral, spot: Spot, part: Part) -> Peculiarity? {
+  load = cathedral.stack(spot.site).load_on(spot.level)
+  is_wasted = part.design == :bedrock and part.reached == 10 and load <= Design.piles.strength
+  if is_wasted { :overbuilt(load) } else { none }
+}
+
+fn taste(part: Part) -> Peculiarity? {
+  if part.design == part.begun.builder.loves { return :favorite }
+  if part.design == part.begun.builder.loathes { :pet_hate } else { none }
+}
+
+// Whether beginning this part is what took the works from credit into debt.
+fn borrowing(annals: [Entry], spot: Spot) -> Peculiarity? {
+  at = try annals.find_where(entry => entry.event == :began(spot))
+  was_solvent = at == 0 or annals[at - 1].purse >= 0
+  if was_solvent and annals[at].purse < 0 { :caused_debt(-annals[at].purse) } else { none }
+}
+
+fn verdict_at(entry: Entry, spot: Spot) -> Peculiarity? {
+  match entry.event {
+    :obeyed(letter, at) if at == spot => :obeyed(letter, entry.by)
+    :defied(letter, at) if at == spot => :defied(letter, entry.by)
+    else => none
+  }
+}
+
+// The broken promises and the letters that no part accounts for. Each belongs to a site, or to
+// none if it's about the debt.
+pub fn loose_ends(game: Game, site: Site?) -> List<Entry> {
+  game.annals.filter(entry => match entry.event {
+    :broke(request) => request.wish.spot.site == site
+    :obeyed(letter, none) | :defied(letter, none) => letter.instruction.site() == site
+    else => false
+  })
+}

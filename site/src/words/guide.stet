@@ -1,0 +1,95 @@
+// What the guide says about a whole site, and about the whole building.
+import ../rules/annals { Entry }
+import ../rules/builders { Builder }
+import ../rules/cathedral { Cathedral }
+import ../rules/designs { Site }
+import ../rules/game { Game }
+import ../rules/letters { Instruction }
+import ../rules/survey
+import ./names { marks }
+import ./stories { quote }
+
+pub fn welcome(cathedral: Cathedral) -> Text {
+  parts = cathedral.parts().size
+  if parts == 0 {
+    return "Gather round, everyone. This is the only cathedral in Europe that you can see straight through. Seven builders worked here for three hundred years, and never laid a stone."
+  }
+
+  "Gather round, and mind the paper. This took three hundred years, and comes in {parts.with_noun("part", "parts")}. People ask me who designed it, and I tell them: nobody. But there’s a person behind every odd thing that you can see, and you can tell who by the stone."
+}
+
+// Why the site has no roof, if it hasn't.
+fn rooflessness(cathedral: Cathedral, site: Site) -> Text? {
+  stack = cathedral.stack(site)
+  top = stack.parts.last()
+    else return "Please admire the lawn. Seven builders in a row walked past it, and each had something more pressing to do."
+
+  if stack.is_roofed() or not top.is_finished() { return none }
+  if not cathedral.is_dead_end(site) {
+    return "It could have gone on from {names.owned(top)}, but the years and the money went elsewhere. You may want your umbrellas."
+  }
+
+  weakest = stack.weakest() else panic("a dead end has a part")
+  "It has no roof, and never can have. After {names.owned(top)}, {names.owned(stack.parts[weakest])} had {stack.spare_at(weakest)} to spare. We say that it’s open to heaven."
+}
+
+fn mismatched_towers(cathedral: Cathedral) -> Text? {
+  (north, south) = (cathedral.stack(:north_tower).parts, cathedral.stack(:south_tower).parts)
+  if north.is_empty() or south.is_empty() { return none }
+  level = try List
+    .filled_by(min(north.size, south.size), i => i)
+    .first_where(i => names.noun(north[i]) != names.noun(south[i]))
+  "No, the towers don’t match. They part company where the north has {names.owned(north[level])}, and the south has {names.owned(south[level])}."
+}
+
+fn loose_end(entry: Entry, cathedral: Cathedral) -> Text {
+  builder = entry.by.builder.first_name
+  match entry.event {
+    :broke(request) => "{builder} promised {request.patron.title} to {names.errand(request.wish, cathedral)}, and had to give the {marks(request.gift)} back in {entry.by.year}."
+    :obeyed(letter, _) if letter.instruction == :repay =>
+      "{quote(letter, cathedral)} {builder} had done it by {entry.by.year}."
+    :obeyed(letter, _) => "{quote(letter, cathedral)} {builder} didn’t lay a finger on it."
+    :defied(letter, _) => "{quote(letter, cathedral)} {builder} never got round to it."
+    else => panic("this isn't a loose end")
+  }
+}
+
+// What's left to say about a site after each of its parts has had its story.
+pub fn remarks(game: Game, site: Site) -> List<Text> {
+  towers = if site == :south_tower { mismatched_towers(game.cathedral) } else { none }
+  [rooflessness(game.cathedral, site), towers].filter_map(it => it)
+    + survey.loose_ends(game, site).map(entry => loose_end(entry, game.cathedral))
+}
+
+pub fn finances(game: Game) -> List<Text> {
+  closing: Text = if game.purse < 0 {
+    "The works closed owing {marks(-game.purse)}, which is why the way out is through the gift shop."
+  } else {
+    "The works closed with {marks(game.purse)} in hand, which nobody has been able to find."
+  }
+
+  survey.loose_ends(game, none).map(entry => loose_end(entry, game.cathedral)) + [closing]
+}
+
+// The guide's answer to the last builder's letter, which had no successor to open it.
+pub table reply(instruction: Instruction) -> Str {
+  :work(_)  => "Ah. Well, there’s a collecting box by the door."
+  :spare(_) => "And I’m proud to say that we have."
+  :repay    => "We’re in correspondence with the bank."
+}
+
+pub table verdict(wonder: Int) -> (Int, Str) {
+  110..    => (4, "Worth a pilgrimage")
+  85..=109 => (3, "Worth a journey")
+  55..=84  => (2, "Worth a detour")
+  else     => (1, "Worth a look, if it’s raining")
+}
+
+// How many parts the builder began, and how many of other people's they saw through.
+pub fn tally(cathedral: Cathedral, builder: Builder) -> Text {
+  parts = cathedral.parts().map(((_, part)) => part)
+  begun = parts.count(part => part.begun.builder == builder)
+  inherited =
+    parts.count(part => part.begun.builder != builder and part.finished?.builder == builder)
+  if inherited == 0 { "began {begun}" } else { "began {begun}, took over {inherited}" }
+}

@@ -1,0 +1,68 @@
+import ../rules/book { Book }
+import ../rules/game { Move }
+import ../rules/helpers { random_book }
+
+fn played(moves: List<Move>) -> Game {
+  // A refusal is passed over unless a patron is waiting.
+  Book { seed: 0, moves: [Move.take_office] + moves.flat_map(move => [Move.refuse, move]) }.game()
+}
+
+fn lay(site: Site, design: designs.Design) -> Move { :work(site, :begin(design)) }
+
+test "a site with no roof is explained by what was done there" {
+  game =
+    played([lay(:north_tower, :rubble), lay(:north_tower, :stout_wall), lay(:south_tower, :piles)])
+  expect remarks(game, :north_tower) == [
+    "It has no roof, and never can have. After Odo’s stout wall, Odo’s rubble footing had 2 to spare. We say that it’s open to heaven.",
+  ]
+
+  expect remarks(game, :south_tower) == [
+    "It could have gone on from Odo’s piled footing, but the years and the money went elsewhere. You may want your umbrellas.",
+    "No, the towers don’t match. They part company where the north has Odo’s rubble footing, and the south has Odo’s piled footing.",
+  ]
+
+  expect remarks(game, :nave)[0].starts_with("Please admire the lawn.")
+}
+
+test "reused work is credited to both of its builders, and the letter is quoted" {
+  game = played([
+    lay(:nave, :bedrock),
+    lay(:nave, :arcade),
+    lay(:nave, :arcade),
+    lay(:nave, :dome),
+    :seal(:spare(:nave), "I mean it."),
+    :take_office,
+    :work(:nave, :reuse(:windmill)),
+  ])
+
+  account = survey.accounts(game, :nave)[3]
+  expect account.plaque == "Begun by Odo of Caen in 1216, and converted by Aveline de Sens in 1225."
+  expect stories.story(account, game.cathedral).starts_with(
+    "Yes, that’s a windmill. It was meant to be a dome, but Odo began it with only 6 years left. "
+      + "Aveline went up to inspect the stump, lost a hat, and had an idea. "
+      + "Odo borrowed to build it, and left the works owing 24 marks. "
+      + "Odo’s sealed letter said, “Leave the nave alone. P.S. I mean it.” Aveline read it carefully, and did this."
+  )
+
+  expect tally(game.cathedral, :odo) == "began 4"
+  expect tally(game.cathedral, :aveline) == "began 0, took over 1"
+}
+
+test "in any game, each part's story names whoever began it and whoever finished it" {
+  game = random_book(each(0..20) * 7919).game()
+  for site in Site.all {
+    expect game.cathedral.stack(site).is_roofed()
+      or not remarks(game, site).is_empty()
+      or game.cathedral.stack(site).unfinished() is not none
+
+    for account in survey.accounts(game, site) {
+      told = stories.story(account, game.cathedral)
+      expect told.contains(account.part.begun.builder.first_name)
+      if account.part.finished is some(end) { expect told.contains(end.builder.first_name) }
+    }
+  }
+
+  expect not finances(game).is_empty()
+}
+
+expect [54, 55, 84, 85, 109, 110].map(wonder => verdict(wonder).0) == [1, 2, 2, 3, 3, 4]

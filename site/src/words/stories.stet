@@ -1,0 +1,106 @@
+// The guide's story about each part.
+import ../rules/builders { Builder, Credit }
+import ../rules/cathedral { Cathedral }
+import ../rules/designs { Design, Reuse }
+import ../rules/letters { Letter }
+import ../rules/ornaments { Ornament }
+import ../rules/stack { Part }
+import ../rules/survey { Account, Peculiarity }
+import ./names { capitalized, marks, with_article }
+
+pub table stone(builder: Builder) -> Str {
+  :odo     => "honey limestone"
+  :aveline => "white chalk"
+  :thibaut => "pink sandstone"
+  :margery => "greenstone"
+  :wenzel  => "red brick"
+  :joan    => "checkered flint"
+  :lucia   => "striped marble"
+}
+
+// Why anyone would choose the design. The guide falls back on this for a part with no other story.
+table reason(design: Design) -> Str {
+  :rubble      => "wanted it done quickly, and felt that the weight was somebody else’s problem"
+  :piles       => "sank a small forest here, in a spirit of compromise"
+  :bedrock     => "dug all the way down to the rock, for the sake of people who hadn’t been born"
+  :stout_wall  => "was thinking of what might go on top, and not of anyone who’d want to read inside"
+  :arcade      => "found that arches are mostly air, which weighs less"
+  :belfry      => "thought that the town had been sleeping too well"
+  :rose        => "wanted the congregation to have something to look at during the sermon"
+  :glass_wall  => "wanted light, and was willing to be cold for it"
+  :timber_roof => "decided that dry today was better than glorious some day"
+  :battlement  => "wasn’t expecting an attack, but liked to be thought ready"
+  :vault       => "put a ceiling of stone over everyone’s heads, and asked them to have faith"
+  :spire       => "meant it to be seen from the next diocese"
+  :dome        => "had heard about Italy"
+}
+
+table inspiration(reuse: Reuse) -> Str {
+  :wine_cellar => "noticed how cool the hole stayed in August"
+  :eel_pond    => "found that it had filled with rain, and that the eels had already decided"
+  :alehouse    => "saw that the masons were drinking there anyway, and began to charge"
+  :dovecote    => "couldn’t get the pigeons out, and so made it official"
+  :windmill    => "went up to inspect the stump, lost a hat, and had an idea"
+  :orchard     => "found a pear seedling in the mortar, and hadn’t the heart"
+}
+
+// A letter in its author's own words.
+pub fn quote(letter: Letter, cathedral: Cathedral) -> Text {
+  order = capitalized(names.order(letter.instruction, cathedral, speaker: letter.author))
+  postscript = if letter.postscript.is_empty() { "" } else { " P.S. {letter.postscript}" }
+  "{letter.author.first_name}’s sealed letter said, “{order}.{postscript}”"
+}
+
+fn late_start(part: Part) -> Text {
+  years_left = part.begun.builder.last_year - part.begun.year
+  "{part.begun.builder.first_name} began it with only {names.years(years_left)} left"
+}
+
+fn ornament_story(ornament: Ornament, cathedral: Cathedral) -> Text {
+  (patron, builder) = (ornament.request.patron, ornament.by.builder.first_name)
+  errand = names.errand(ornament.request.wish, cathedral)
+  match ornament.kind {
+    :shield => "The shield with the {patron.emblem} is {patron.title}’s, who paid {builder} {marks(ornament.request.gift)} to {errand}."
+    :gargoyle => "The gargoyle is {patron.title}, who asked {builder} to {errand} in {ornament.by.year}, and was refused. It’s said to be a good likeness."
+  }
+}
+
+fn defiance(part: Part, reader: Credit) -> Text {
+  ran_out = part.begun.builder == reader.builder and part.reached < 10
+  if ran_out {
+    "{reader.builder.first_name} read it, and spent the last years on this."
+  } else {
+    "{reader.builder.first_name} read it carefully, and did this."
+  }
+}
+
+fn explain(peculiarity: Peculiarity, part: Part, cathedral: Cathedral) -> Text {
+  builder = part.begun.builder.first_name
+  match peculiarity {
+    :never_finished =>
+      "{late_start(part)}, and nobody ever took it up. The crane is now a protected monument."
+    :seam(finisher) => "See where {stone(part.begun.builder)} turns into {stone(finisher.builder)}? {late_start(part)}. {finisher.builder.first_name} was willing to finish it, but not to match it."
+    :reused(reuse, finisher) => "Yes, that’s {with_article(reuse.label)}. It was meant to be {with_article(part.design.label)}, but {late_start(part)}. {finisher.builder.first_name} {inspiration(reuse)}."
+    :makeshift(wanted, support, spare) => "{builder} couldn’t have had {with_article(wanted.label)} here. That weighs {wanted.weight}, and {names.owned(support)} had {spare} to spare."
+    :overbuilt(load) => "{builder} dug down to the rock so that it could carry {part.strength()}, and it has only ever been asked for {load}."
+    :favorite => "{builder} loved {with_article(part.design.label)}, and never needed much excuse."
+    :pet_hate =>
+      "{builder} loathed this sort of thing, and took four extra years to make that clear."
+    :caused_debt(debt) => "{builder} borrowed to build it, and left the works owing {marks(debt)}."
+    :obeyed(letter, reader) =>
+      "{quote(letter, cathedral)} {reader.builder.first_name} did as the dead asked."
+    :defied(letter, reader) => "{quote(letter, cathedral)} {defiance(part, reader)}"
+    :ornament(ornament) => ornament_story(ornament, cathedral)
+  }
+}
+
+pub fn story(account: Account, cathedral: Cathedral) -> Text {
+  part = account.part
+  explanations = account.peculiarities.map(it => explain(it, part, cathedral))
+  if not account.peculiarities.all(it => it is :ornament(_) | :caused_debt(_)) {
+    return explanations.join(" ")
+  }
+
+  opening: List<Text> = ["{part.begun.builder.first_name} {reason(part.design)}."]
+  (opening + explanations).join(" ")
+}

@@ -5,6 +5,7 @@
 @import "./styles/ledger.css";
 @import "./styles/letter.css";
 @import "./styles/workshop.css";
+@import "./styles/tour.css";
 
 @palette { color: #9c2f27; gray: warm }
 

@@ -7,6 +7,7 @@ import ./leaves/title { TitleLeaf }
 import ./life { LifeSpread, PastSpread }
 import ./popup { PopUp }
 import ./reading
+import ./tour { TourSpread }
 
 // The page works from any folder of a site.
 const config = site.Config { base: "./" }
@@ -27,6 +28,7 @@ view OpenSpread() {
     } else {
       <PastSpread game={book.left_by(builder)} letter={game.opened_letter(builder)}/>
     }
+    (:tour, _, some(game)) => <TourSpread game={game}/>
     else => {
       <div class="theatre"><PopUp spread={:title} cathedral={frontispiece.cathedral()}/></div>
       <article class="leaf"><TitleLeaf/></article>

@@ -69,7 +69,7 @@ fn marks(game: Game) -> Marks {
         none
       }
 
-      Marks { site: reading.site, ghost, can_pick_sites: true }
+      Marks { site: reading.site, ghost, is_pickable: true }
     }
     else => Marks {}
   }

@@ -13,12 +13,15 @@ import ./rules/patrons { Patron }
 import ./rules/spreads { Spread }
 import ./rules/stack { Part }
 
-// What the pop-up draws attention to: a site, a part that isn't built yet, or a patron who calls.
+// What the pop-up draws attention to. `ghost` is a part that isn't built yet, and `caller` is a
+// patron. On the tour, the reader leans in to see `close_up`, and the guide points at `lit`.
 pub data Marks {
   site: Site? = none,
   ghost: (Spot, Part)? = none,
   caller: Patron? = none,
-  can_pick_sites: Bool = false,
+  close_up: Site? = none,
+  lit: Spot? = none,
+  is_pickable: Bool = false,
 }
 
 pub view PopUp(
@@ -30,17 +33,18 @@ pub view PopUp(
 ) {
   // The book leans a little toward the pointer, which shows that it has depth.
   var lean = 0.0
+  live aim = aim_at(marks.close_up, cathedral)
   live ornaments_made = ornaments(annals)
 
   <div
     class="stage spread-{spread.number()}"
-    class.pickable={marks.can_pick_sites}
+    class.pickable={marks.is_pickable}
     role="img"
     aria-label="A pop-up cathedral of {cathedral.parts().size.with_noun("part", "parts")}"
     on.pointermove={if not event.touch { @lean = (event.x / max(event.width, 1.0) - 0.5) * 7.0 }}
     on.pointerleave={@lean = 0.0}
   >
-    <div class="camera">
+    <div class="camera" style.--zoom={@aim.zoom} style.--aim-x={@aim.x} style.--aim-y={@aim.y}>
       <div class="book" key={spread.number()} style.--lean="{@lean}deg">
         <div class="binding"></div>
         <svg class="pages" viewBox="0 0 1000 440">
@@ -57,6 +61,7 @@ pub view PopUp(
         <div class="gutter"></div>
         <div class="turning-leaf"></div>
         <Surroundings spread={spread}/>
+        if spread == :tour { <Sightseers close_up={marks.close_up}/> }
         if marks.caller is some(patron) {
           <CutOut x={274.0} depth={428.0} width={70.0} height={90.0} class="caller">
             <Caller patron={patron}/>
@@ -74,6 +79,22 @@ pub view PopUp(
       </div>
     </div>
   </div>
+}
+
+// The point to put in the middle of the stage, measured from the middle of the book's near edge.
+data Aim { x: F64, y: F64, zoom: F64 }
+
+fn aim_at(close_up: Site?, cathedral: Cathedral) -> Aim {
+  site = close_up else return Aim { x: 0.0, y: 280.0, zoom: 1.0 }
+  height = shapes.rise(site, cathedral.stack(site).parts)
+
+  // These allow for the tilt and the perspective in styles/popup.css.
+  (foreshortening, shrinking) = (0.44, 0.93)
+  Aim {
+    x: (plot(site).x - 500.0) * shrinking,
+    y: (440.0 - plot(site).depth) * foreshortening + height / 2.0 * shrinking - 10.0,
+    zoom: min(680.0 / (height + 70.0), 2.0),
+  }
 }
 
 // A piece of paper whose bottom edge is glued at (x, depth). Its drawing's origin is there too.
@@ -107,6 +128,25 @@ view Surroundings(spread: Spread) {
   }
 }
 
+// The last spread has a flap that folds out toward the reader, with the present day on it.
+view Sightseers(close_up: Site?) {
+  (x, depth) = if close_up is some(site) {
+    (plot(site).x + plot(site).width / 2.0 + 28.0, plot(site).depth + 52.0)
+  } else {
+    (560.0, 500.0)
+  }
+
+  <div class="flap"></div>
+  <CutOut x={800.0} depth={24.0} width={90.0} height={470.0}><scenery.Balloon/></CutOut>
+  <CutOut x={x} depth={depth} width={80.0} height={110.0} class="guide"><people.Guide/></CutOut>
+  <CutOut x={390.0} depth={548.0} width={220.0} height={80.0}>
+    <people.Visitors first={0} count={5}/>
+  </CutOut>
+  <CutOut x={690.0} depth={556.0} width={140.0} height={80.0}>
+    <people.Visitors first={5} count={3}/>
+  </CutOut>
+}
+
 // A site's outline on the page, and the shadow of whatever stands there.
 view Footprint(site: Site, parts: [Part], is_marked: Bool, on.pick: Spot) {
   (x, depth, half) = (plot(site).x, plot(site).depth, plot(site).width / 2.0)
@@ -114,6 +154,7 @@ view Footprint(site: Site, parts: [Part], is_marked: Bool, on.pick: Spot) {
 
   <g
     class="footprint"
+    role="presentation"
     class.marked={is_marked}
     data-site={site.name}
     on.click={on.pick(Spot { site, level: 0 })}
@@ -141,12 +182,19 @@ view SiteCutOut(site: Site, parts: [Part], here: [Ornament], marks: Marks, on.pi
     height={470.0}
     class="site"
     class.marked={marks.site == site}
+    class.faded={marks.close_up is some(other) and other != site}
     data-site={site.name}
   >
     for level, part in parts key level {
       spot = Spot { site, level }
       <g transform="translate(0 {-shapes.rise(site, parts[..level])})">
-        <g class="part" key={part.is_finished()} on.click={on.pick(spot)}>
+        <g
+          class="part"
+          class.lit={marks.lit == spot}
+          role="presentation"
+          key={part.is_finished()}
+          on.click={on.pick(spot)}
+        >
           <PartDrawing spot={spot} part={part}/>
         </g>
       </g>

@@ -19,6 +19,9 @@
   height: calc(440 * var(--u));
   perspective: calc(2600 * var(--u));
   perspective-origin: 50% 30%;
+  translate: calc(var(--aim-x) * var(--zoom) * -1 * var(--u)) calc((var(--aim-y) * var(--zoom) - 280) * var(--u));
+  scale: var(--zoom);
+  transform-origin: 50% 100%;
 }
 
 .book {

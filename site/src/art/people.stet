@@ -54,6 +54,59 @@ pub view CallerPortrait(patron: Patron) {
   </svg>
 }
 
+const guide_costume = Costume {
+  robe: "#e2a53a",
+  skin: "#a9714b",
+  hat: "#3a3036",
+  hat_shape: "M -10 -53 q -3 -13 6 -13 a 5 5 0 1 1 8 0 q 9 0 6 13 q -4 -7 -10 -8 q -6 1 -10 8 Z",
+}
+
+view Bespectacled() {
+  <Figure costume={guide_costume}/>
+  <path class="line" d="M -1 -55 a 3 3 0 1 0 0 0.1 h 2 a 3 3 0 1 1 0 0.1"/>
+}
+
+pub view Guide() {
+  <path class="pole" d="M -17 -30 L -21 -100"/>
+  <path
+    class="pennant"
+    d="M -41 -84 a 21 17 0 0 1 42 -2 q -7 -4 -14 1 q -7 -5 -14 0 q -7 -4 -14 1 Z"
+  />
+  <Bespectacled/>
+  <circle fill={guide_costume.skin} cx="-17" cy="-34" r="3.2"/>
+}
+
+pub view GuidePortrait() {
+  <svg class="drawing portrait by-joan" viewBox="-22 -77 44 44" aria-hidden="true">
+    <Bespectacled/>
+  </svg>
+}
+
+const coats: List<Literal> = ["#d1403f", "#4f93d2", "#5f9448", "#e58bb0", "#7a5ac0"]
+const skins: List<Literal> = ["#f3cba6", "#8d5a3a", "#dca97e"]
+const hair: List<Literal> = ["#3a2a20", "#d9a441", "#d8d4cc", "#8a4b24"]
+const fringe = "M -10 -54 q -1 -12 10 -12 t 10 12 q -8 -2 -12 -7 q -3 5 -8 7 Z"
+
+pub view Visitors(first: Int, count: Int) {
+  for i in first..first + count {
+    x = F64(i - first) * 38.0 - F64(count - 1) * 19.0
+    <g transform="translate({x} 0) scale({if i % 4 == 2 { 0.62 } else { 0.92 }})">
+      <Figure
+        costume={Costume {
+          robe: coats[i % 5],
+          skin: skins[i % 3],
+          hat: hair[i % 4],
+          hat_shape: fringe,
+        }}
+      />
+      if i % 3 == 0 {
+        <rect class="dark" x="-7" y="-37" width="14" height="9" rx="2"/>
+        <circle class="water" cy="-32.5" r="3"/>
+      }
+    </g>
+  }
+}
+
 pub view Portrait(builder: Builder) {
   <svg class="drawing portrait by-{builder.name}" viewBox="-22 -77 44 44" aria-hidden="true">
     <Figure costume={costume(builder)}/>

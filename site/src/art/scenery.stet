@@ -70,6 +70,17 @@ pub view Grove() {
   <g transform="translate(18 -7) scale(0.9)"><PearTree/></g>
 }
 
+// It floats on a strip of card, as such things do in pop-up books.
+pub view Balloon() {
+  <path class="strip" d="M 0 0 V -360"/>
+  <g transform="translate(0 -360)">
+    <path class="line" d="M -6 -9 L -12 -28 M 6 -9 L 12 -28"/>
+    <path class="pennant" d="M -11 -26 C -56 -62 -28 -100 0 -100 S 56 -62 11 -26 Z"/>
+    <path class="plaster" d="M -4 -26 C -22 -62 -12 -100 0 -100 S 22 -62 4 -26 Z"/>
+    <rect class="oak" x="-7" y="-10" width="14" height="10"/>
+  </g>
+}
+
 // The masons' workshop.
 pub view Lodge() {
   <rect class="dark" x="-34" y="-30" width="62" height="30"/>

@@ -66,7 +66,8 @@ pub fn Game.wonder(self) -> Int {
 
 // The letter that this builder left, once a successor has taken office and read it.
 pub fn Game.opened_letter(self, author: Builder) -> Letter? {
-  if @phase == :arriving and author.successor() == @now.builder { return none }
+  reader = try author.successor()
+  if @phase == :arriving and reader == @now.builder { return none }
   for entry in @annals {
     if entry.event is :sealed(letter) and letter.author == author { return letter }
   }

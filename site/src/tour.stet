@@ -1,0 +1,85 @@
+// The last spread, where a guide takes visitors round the whole building.
+import ./art/people { GuidePortrait }
+import ./leaves/stops { Farewell, SiteStop, Welcome }
+import ./popup { Marks, PopUp }
+import ./reading
+import ./rules/cathedral { Spot }
+import ./rules/designs { Site }
+import ./rules/game { Game }
+import ./words/names
+
+type Stop = welcome | site(Site) | farewell
+
+const route: List<Stop> = [Stop.welcome] + Site.all.map(site => Stop.site(site)) + [Stop.farewell]
+
+fn place(stop: Stop) -> Text {
+  match stop {
+    :welcome => "the whole cathedral"
+    :site(site) => "the {site.label}"
+    :farewell => "the way out"
+  }
+}
+
+pub view TourSpread(game: Game) {
+  var position = 0
+
+  // The part that the guide is pointing at.
+  var lit: Spot? = none
+  live stop = route[@position]
+  live site = if @stop is :site(site) { some(site) } else { none }
+
+  fn walk(steps: Int) {
+    @position = (@position + steps).clamp(0, route.size - 1)
+    @lit = none
+  }
+
+  fn ask_about(spot: Spot) {
+    @position = route.find(:site(spot.site)) else panic("the tour misses a site")
+    @lit = spot
+    await next_draw()
+    Window.scroll_into_view("account-{spot.level}")
+  }
+
+  <div class="theatre">
+    <PopUp
+      spread={:tour}
+      cathedral={game.cathedral}
+      annals={game.annals}
+      marks={Marks { close_up: @site, lit: @lit, is_pickable: true }}
+      on.pick={await ask_about(value)}
+    />
+    <p class="news">"Choose any part of the building to ask the guide about it."</p>
+  </div>
+  <article class="leaf">
+    <header class="nameplate" aria-live="polite">
+      <GuidePortrait/>
+      <div>
+        <p class="kicker">"The tour, stop {@position + 1} of {route.size}"</p>
+        <h2>{names.capitalized(place(@stop))}</h2>
+      </div>
+    </header>
+    <div
+      class="passage"
+      key={@position}
+      tabindex="0"
+      role="region"
+      aria-label="What the guide says"
+    >
+      match @stop {
+        :welcome => <Welcome game={game}/>
+        :site(site) => <SiteStop game={game} site={site} lit={edit @lit}/>
+        :farewell => <Farewell game={game}/>
+      }
+    </div>
+    <footer>
+      <button disabled={@position == 0} on.click={walk(-1)}>"Back"</button>
+      if route.get(@position + 1) is some(next) {
+        <button class="primary" autofocus on.click={walk(1)}>"On to {place(next)}"</button>
+      } else {
+        <button class="main" on.click={if event.click_count < 2 { reading.start_book() }}>
+          "Start a new book"
+        </button>
+      }
+    </footer>
+  </article>
+}

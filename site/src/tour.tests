@@ -1,0 +1,132 @@
+import test_tabs { BrowserTab, css, role }
+import ./reader { odos_life, open_book }
+import ./rules/book { Book }
+import ./rules/estimates { Job }
+import ./rules/game { Move }
+import ./rules/helpers { random_book }
+
+with test_tabs
+
+// Aveline finishes Odo's dome, and after that nobody builds anything.
+fn short_history() -> Book {
+  var book = Book {
+    seed: 0,
+    moves: odos_life + [:seal(:repay, "Sorry."), :take_office, :refuse, :work(:nave, :resume)],
+  }
+
+  while book.game().phase != :ended {
+    for move in [Move.take_office, :refuse, :collect, :seal(:spare(:lady_chapel), "Last word.")] {
+      book.add(move)
+    }
+
+    book.add(:seal(:spare(:north_tower), "Last word."))
+  }
+
+  book
+}
+
+test "the guide credits each builder, and tells each part's story from the ground up" {
+  tab = open_book(short_history())
+  expect tab.texts(css(".legend small"))[..3]
+    == ["Honey limestone; began 4", "White chalk; began 0, took over 1", "Pink sandstone; began 0"]
+
+  for place in ["north tower", "south tower", "porch", "nave"] { tab.click("On to the {place}") }
+  expect tab.texts(css(".account h3")) == ["Bedrock footing", "Arcade", "Arcade", "Dome"]
+  expect tab.texts(css(".plaque")) == [
+    "Begun by Odo of Caen in 1180, and finished in 1196.",
+    "Begun by Odo of Caen in 1196, and finished in 1206.",
+    "Begun by Odo of Caen in 1206, and finished in 1216.",
+    "Begun by Odo of Caen in 1216, and finished by Aveline de Sens in 1231.",
+  ]
+
+  expect tab.texts(css(".account p"))[3]
+    .starts_with("See where honey limestone turns into white chalk?")
+  tab.click("Back")
+  expect tab.texts(css("h2")) == ["The porch"] and tab.count(css(".account")) == 0
+}
+
+test "clicking a part asks the guide about it" {
+  tab = open_book(short_history())
+  tab.click(css("[data-site=nave] .part:has(.as-bedrock)"))
+  expect tab.texts(css("h2")) == ["The nave"]
+  expect tab.texts(css(".account.lit h3")) == ["Bedrock footing"]
+  expect tab.count(css(".part.lit .as-bedrock")) == 1 and tab.count(css(".part.lit")) == 1
+}
+
+test "the tour ends with the guidebook's verdict and the last builder's letter" {
+  tab = open_book(short_history())
+  for _ in 0..9 { tab.click(css("footer .primary")) }
+
+  // Two arcades and a dome make 18, and six letters were obeyed.
+  expect tab.texts(css(".verdict > *"))
+    == ["★☆☆☆", "“Worth a look, if it’s raining”", "says the guidebook, for a wonder of 30"]
+
+  tab.click("VII. Lucia da Siena")
+  expect tab.count(css(".chronicle")) == 1 and tab.count(css(".letter")) == 0
+  tab.click("Tour")
+  for _ in 0..9 { tab.click(css("footer .primary")) }
+  tab.click("Break the seal")
+  expect tab.texts(css(".postscript")) == ["P.S. Last word."]
+}
+
+// The name and the year that the page shows.
+fn in_office(tab: BrowserTab) -> (Text, Text) {
+  (tab.texts(css("h2"))[0], tab.texts(css(".calendar dt"))[0].replace("Year ", ""))
+}
+
+// Does a job by its buttons, and notes what the plaque on it ought to say.
+fn witness(tab: BrowserTab, site: Site, job: Job, edit plaques: List<Text>) {
+  tab.click(role(:tab, names.capitalized(site.label)))
+  (builder, start) = in_office(tab)
+  tab.click(match job {
+    :begin(design) => names.capitalized(design.label)
+    :resume => "Finish it"
+    :reuse(reuse) => names.capitalized(reuse.label)
+  })
+
+  (_, end) = in_office(tab)
+  if job is :begin(_) {
+    ending = if tab.has_text(css(".news"), "Work stops") {
+      "never finished"
+    } else {
+      "finished in {end}"
+    }
+
+    plaques.push("Begun by {builder} in {start}, and {ending}.")
+  } else {
+    stump = plaques.pop() else panic("there was no stump")
+    verb = if job == :resume { "finished" } else { "converted" }
+    plaques.push(stump.replace("never finished", "{verb} by {builder} in {end}"))
+  }
+}
+
+test "the plaques agree with a witness who watched a whole game being played" {
+  set_time_limit(120s)
+  book = random_book(each(1, 4) * 7919)
+  tab = open_book(Book { seed: book.seed })
+  var game = Game(book.seed), plaques = List.filled(Site.all.size, List<Text>())
+  for move in book.moves {
+    match move {
+      :take_office => {
+        if tab.is_visible("Break the seal") { tab.click("Break the seal") }
+        tab.click("Take up the compasses")
+      }
+      :promise => tab.click("Promise")
+      :refuse => tab.click("Refuse")
+      :collect => tab.click("Tour the relics")
+      :work(site, job) => witness(tab, site, job, edit plaques[Int(site)])
+      :seal(instruction, _) => {
+        order = names.order(instruction, game.cathedral, speaker: game.now.builder)
+        tab.click("{names.capitalized(order)}.")
+        tab.click("Seal it, and turn the page")
+      }
+    }
+
+    game.play(move)
+  }
+
+  for site in Site.all {
+    tab.click("On to the {site.label}")
+    expect tab.texts(css(".plaque")) == plaques[Int(site)]
+  }
+}

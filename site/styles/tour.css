@@ -1,0 +1,49 @@
+/* The last spread. */
+.spread-8 { --zenith: #2c74c4; --horizon: #e3f3f7; --meadow: #9fcb74 }
+.spread-8 .camera { --u: min(100cqw / 1075, 100cqh / 720) }
+.spread-8 .book { translate: 0 calc(-24 * var(--u)) }
+.drawing .strip { stroke: rgb(255 255 255 / 0.12); stroke-width: 2 }
+
+.flap {
+  top: 100%;
+  left: 20%;
+  width: 60%;
+  height: calc(140 * var(--u));
+  border: calc(8 * var(--u)) solid #f5ebd0;
+  border-top: 0;
+  border-radius: 0 0 calc(70 * var(--u)) calc(70 * var(--u));
+  background: repeating-conic-gradient(from 45deg, #dccfb2 0 25%, #c6b592 0 50%) 50% 0 / calc(60 * var(--u)) calc(60 * var(--u));
+  transform-origin: top;
+  pointer-events: none;
+}
+
+.cut-out.faded { opacity: 0.3 }
+.site:has(.lit) .part:not(.lit) { filter: brightness(0.72) saturate(0.7) }
+
+.legend { display: grid; gap: 0.35rem; padding: 0; list-style: none }
+.legend li { display: flex; align-items: center; gap: 0.6rem; margin: 0; line-height: 1.15 }
+.legend div { display: grid }
+.legend .portrait { width: 2.6rem }
+
+.account { display: grid; gap: 0.1rem; margin-inline: -0.5rem; padding: 0.3rem 0.5rem 0.3rem 0.7rem; border-left: 0.45rem solid var(--shade); line-height: 1.3 }
+.account.lit { background: #fffaee }
+.account h3 { font-size: 1.05rem }
+.account .plaque { color: var(--rubric) }
+.account p, .remark { overflow-wrap: anywhere }
+.remark { font-style: italic; line-height: 1.3 }
+
+.verdict { padding-bottom: 0.7rem; border-bottom: 1px solid var(--rule); text-align: center }
+.verdict h3 { font-size: 1.5rem; font-weight: 500 }
+.stars { color: #b8862a; font-size: 2rem; line-height: 1.1 }
+
+@media (prefers-reduced-motion: no-preference) {
+  .camera { transition: translate 0.9s ease-in-out, scale 0.9s ease-in-out }
+  .cut-out { transition: opacity 0.6s }
+  .cut-out.guide { transition: left 0.9s ease-in-out, top 0.9s ease-in-out }
+  .flap { animation: fold-out 0.7s 0.45s ease-in-out backwards }
+}
+
+@keyframes fold-out {
+  from { transform: rotateX(178deg); opacity: 0 }
+  10% { opacity: 1 }
+}

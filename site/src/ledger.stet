@@ -13,7 +13,11 @@ pub view Ledger(game: Game) {
       <div class="calendar">
         <dt>"Year {game.now.year}"</dt>
         <dd>"{names.years(game.years_left())} left"</dd>
-        <dd class="candle" style.--left="{100 * game.years_left() / lifetime}%"></dd>
+        <dd
+          class="candle"
+          class.out={game.years_left() == 0}
+          style.--left="{100 * game.years_left() / lifetime}%"
+        ></dd>
       </div>
       <div class.in-debt={game.purse < 0}>
         <dt>

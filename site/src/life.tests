@@ -54,7 +54,7 @@ test "pointing at an offer shows a ghost of it, and builds nothing" {
 
 test "a site can be chosen by clicking the pop-up" {
   tab = open_after(at_work + [:work(:nave, :begin(:rubble))])
-  tab.click(css(".footprint[data-site=porch] rect"))
+  tab.click(css(".footprint[data-site=porch] .plot"))
   expect tab.texts(css("h3")) == ["Lay a footing for the porch"]
   tab.click(css("[data-site=nave] .part"))
   expect tab.texts(css("h3")) == ["Raise the nave"]

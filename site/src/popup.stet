@@ -1,9 +1,11 @@
 // The open book, and the paper that stands up from it. Each cut-out is a flat SVG, which
 // styles/popup.css folds up from the page.
 import ./art/carvings { Ornaments }
+import ./art/cut_outs { CutOut, Sightseers, Surroundings }
+import ./art/pages
 import ./art/parts { PartDrawing }
-import ./art/people { Caller, MasterBuilder }
-import ./art/scenery
+import ./art/people { Caller }
+import ./art/perspective { project }
 import ./art/shapes { plot }
 import ./rules/annals { Entry }
 import ./rules/cathedral { Cathedral, Spot }
@@ -41,25 +43,17 @@ pub view PopUp(
     class.pickable={marks.is_pickable}
     role="img"
     aria-label="A pop-up cathedral of {cathedral.parts().size.with_noun("part", "parts")}"
-    on.pointermove={if not event.touch { @lean = (event.x / max(event.width, 1.0) - 0.5) * 7.0 }}
+    on.pointermove={if not event.touch { @lean = (event.x / max(event.width, 1.0) - 0.5) * 0.22 }}
     on.pointerleave={@lean = 0.0}
   >
     <div class="camera" style.--zoom={@aim.zoom} style.--aim-x={@aim.x} style.--aim-y={@aim.y}>
-      <div class="book" key={spread.number()} style.--lean="{@lean}deg">
-        <div class="binding"></div>
-        <svg class="pages" viewBox="0 0 1000 440">
-          <scenery.Meadow/>
-          for site in Site.all {
-            <Footprint
-              site={site}
-              parts={cathedral.stack(site).parts}
-              is_marked={marks.site == site}
-              on.pick={on.pick(value)}
-            />
-          }
-        </svg>
-        <div class="gutter"></div>
-        <div class="turning-leaf"></div>
+      <div class="spread" key={spread.number()} style.--lean={@lean}>
+        <Pages
+          cathedral={cathedral}
+          marked={marks.site}
+          has_flap={spread == :tour}
+          on.pick={on.pick(value)}
+        />
         <Surroundings spread={spread}/>
         if spread == :tour { <Sightseers close_up={marks.close_up}/> }
         if marks.caller is some(patron) {
@@ -87,88 +81,32 @@ data Aim { x: F64, y: F64, zoom: F64 }
 fn aim_at(close_up: Site?, cathedral: Cathedral) -> Aim {
   site = close_up else return Aim { x: 0.0, y: 280.0, zoom: 1.0 }
   height = shapes.rise(site, cathedral.stack(site).parts)
-
-  // These allow for the tilt and the perspective in styles/popup.css.
-  (foreshortening, shrinking) = (0.44, 0.93)
-  Aim {
-    x: (plot(site).x - 500.0) * shrinking,
-    y: (440.0 - plot(site).depth) * foreshortening + height / 2.0 * shrinking - 10.0,
-    zoom: min(680.0 / (height + 70.0), 2.0),
-  }
+  foot = project(plot(site).x, plot(site).depth)
+  Aim { x: foot.x, y: foot.y + height / 2.0 * foot.scale, zoom: min(640.0 / (height + 70.0), 2.0) }
 }
 
-// A piece of paper whose bottom edge is glued at (x, depth). Its drawing's origin is there too.
-view CutOut(x: F64, depth: F64, width: F64, height: F64, children: view(), ...div) {
-  <div
-    class="cut-out"
-    style.--x={x}
-    style.--depth={depth}
-    style.--width={width}
-    style.--height={height}
-    ...
-  >
-    <svg class="drawing" viewBox="{-width / 2.0} {-height} {width} {height}">children()</svg>
-  </div>
+// Whether one site stands in the way of the other, and has to be folded down to show it.
+fn hides(near: Site, far: Site) -> Bool {
+  plot(near).depth > plot(far).depth + 100.0 and (plot(near).x - plot(far).x).abs() < 130.0
 }
 
-view Surroundings(spread: Spread) {
-  <CutOut x={500.0} depth={10.0} width={1000.0} height={470.0}>
-    <scenery.Sky spread_number={spread.number()}/>
-  </CutOut>
-  <CutOut x={500.0} depth={64.0} width={1000.0} height={140.0}>
-    <scenery.Town spread_number={spread.number()}/>
-  </CutOut>
-  <CutOut x={52.0} depth={300.0} width={100.0} height={90.0}><scenery.Grove/></CutOut>
-  <CutOut x={944.0} depth={400.0} width={100.0} height={90.0}><scenery.Grove/></CutOut>
-  if spread is :life(builder) {
-    <CutOut x={128.0} depth={396.0} width={110.0} height={60.0}><scenery.Lodge/></CutOut>
-    <CutOut x={212.0} depth={420.0} width={64.0} height={78.0}>
-      <MasterBuilder builder={builder}/>
-    </CutOut>
-  }
-}
-
-// The last spread has a flap that folds out toward the reader, with the present day on it.
-view Sightseers(close_up: Site?) {
-  (x, depth) = if close_up is some(site) {
-    (plot(site).x + plot(site).width / 2.0 + 28.0, plot(site).depth + 52.0)
-  } else {
-    (560.0, 500.0)
-  }
-
-  <div class="flap"></div>
-  <CutOut x={800.0} depth={24.0} width={90.0} height={470.0}><scenery.Balloon/></CutOut>
-  <CutOut x={x} depth={depth} width={80.0} height={110.0} class="guide"><people.Guide/></CutOut>
-  <CutOut x={390.0} depth={548.0} width={220.0} height={80.0}>
-    <people.Visitors first={0} count={5}/>
-  </CutOut>
-  <CutOut x={690.0} depth={556.0} width={140.0} height={80.0}>
-    <people.Visitors first={5} count={3}/>
-  </CutOut>
-}
-
-// A site's outline on the page, and the shadow of whatever stands there.
-view Footprint(site: Site, parts: [Part], is_marked: Bool, on.pick: Spot) {
-  (x, depth, half) = (plot(site).x, plot(site).depth, plot(site).width / 2.0)
-  reach = min(shapes.rise(site, parts) * 0.45, 130.0)
-
-  <g
-    class="footprint"
-    role="presentation"
-    class.marked={is_marked}
-    data-site={site.name}
-    on.click={on.pick(Spot { site, level: 0 })}
-  >
-    <rect x={x - half} y={depth - 52.0} width={half * 2.0} height="64" rx="4"/>
-    if parts.is_empty() {
-      // The page is seen at a slant, so the letters are stretched to make up for it.
-      <text transform="translate({x} {depth - 9.0}) scale(1 2.1)">{site.label}</text>
+view Pages(cathedral: Cathedral, marked: Site?, has_flap: Bool, on.pick: Spot) {
+  <svg class="pages" viewBox="-500 -200 1000 200">
+    <pages.Binding/>
+    <pages.Meadow/>
+    for site in Site.all {
+      <pages.Footprint
+        site={site}
+        height={shapes.rise(site, cathedral.stack(site).parts)}
+        class.marked={marked == site}
+        role="presentation"
+        on.click={on.pick(Spot { site, level: 0 })}
+      />
     }
-    <path
-      class="shadow"
-      d="M {x - half} {depth} h {half * 2.0} l {reach * 0.4} {-reach} h {-half * 2.0} Z"
-    />
-  </g>
+    <pages.Gutter/>
+    if has_flap { <pages.Flap/> }
+  </svg>
+  <div class="tabletop"><div class="turning-leaf"></div></div>
 }
 
 view SiteCutOut(site: Site, parts: [Part], here: [Ornament], marks: Marks, on.pick: Spot) {
@@ -183,6 +121,7 @@ view SiteCutOut(site: Site, parts: [Part], here: [Ornament], marks: Marks, on.pi
     class="site"
     class.marked={marks.site == site}
     class.faded={marks.close_up is some(other) and other != site}
+    class.folded={marks.close_up is some(other) and hides(site, other)}
     data-site={site.name}
   >
     for level, part in parts key level {

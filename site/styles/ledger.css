@@ -9,6 +9,7 @@
 .candle { position: relative; width: var(--left); height: 7px; border-radius: 2px; background: #f3e6c4; transition: width 0.8s }
 .ledger .candle { margin-top: 0.3rem }
 .candle::after { content: ""; position: absolute; inset: -1px -12px auto auto; width: 9px; height: 9px; border-radius: 50% 0 50% 50%; background: #ffc34d; box-shadow: 0 0 10px 2px #ff9d2e; rotate: 25deg }
+.candle.out::after { content: none }
 
 .duties { display: flex; flex-wrap: wrap; align-content: start; gap: 0.3rem 0.4rem; min-height: 3.9rem; margin: 0; padding: 0; list-style: none }
 .duties li { display: flex; align-items: center; gap: 0.4rem; margin: 0; padding: 0.2rem 0.6rem 0.2rem 0.4rem; border-radius: 3px; background: var(--paper); color: var(--ink); font-size: 0.92rem; line-height: 1.3 }

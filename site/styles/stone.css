@@ -64,6 +64,6 @@
 .arms-merchant { --field: #2e6e3e }
 .arms-alewife { --field: #8a4b1c }
 
-.gargoyle .rock { fill: #77737a }
+.gargoyle .rock { fill: #9a969c }
 .gargoyle .cap { fill: var(--field) }
 .gargoyle .tongue { fill: none; stroke: #d1403f; stroke-width: 2; stroke-linecap: round }

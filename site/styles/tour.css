@@ -1,24 +1,16 @@
 /* The last spread. */
 .spread-8 { --zenith: #2c74c4; --horizon: #e3f3f7; --meadow: #9fcb74 }
+.stage.spread-8 { border-radius: 3px }
 .spread-8 .camera { --u: min(100cqw / 1075, 100cqh / 720) }
-.spread-8 .book { translate: 0 calc(-24 * var(--u)) }
+.spread-8 .spread { translate: 0 calc(-24 * var(--u)) }
 .drawing .strip { stroke: rgb(255 255 255 / 0.12); stroke-width: 2 }
 
-.flap {
-  top: 100%;
-  left: 20%;
-  width: 60%;
-  height: calc(140 * var(--u));
-  border: calc(8 * var(--u)) solid #f5ebd0;
-  border-top: 0;
-  border-radius: 0 0 calc(70 * var(--u)) calc(70 * var(--u));
-  background: repeating-conic-gradient(from 45deg, #dccfb2 0 25%, #c6b592 0 50%) 50% 0 / calc(60 * var(--u)) calc(60 * var(--u));
-  transform-origin: top;
-  pointer-events: none;
-}
+.paving { fill: #dccfb2 }
+.paving.worn { fill: #c6b592 }
 
-.cut-out.faded { opacity: 0.3 }
-.site:has(.lit) .part:not(.lit) { filter: brightness(0.72) saturate(0.7) }
+.cut-out.faded { filter: saturate(0.25) contrast(0.4) brightness(1.5) sepia(0.25) }
+.cut-out.folded { scale: 1 0.14 }
+.site:has(.lit) .part:not(.lit) { filter: brightness(0.82) saturate(0.75) }
 
 .legend { display: grid; gap: 0.35rem; padding: 0; list-style: none }
 .legend li { display: flex; align-items: center; gap: 0.6rem; margin: 0; line-height: 1.15 }
@@ -38,12 +30,11 @@
 
 @media (prefers-reduced-motion: no-preference) {
   .camera { transition: translate 0.9s ease-in-out, scale 0.9s ease-in-out }
-  .cut-out { transition: opacity 0.6s }
-  .cut-out.guide { transition: left 0.9s ease-in-out, top 0.9s ease-in-out }
+  .cut-out.guide { transition: left 0.9s ease-in-out, bottom 0.9s ease-in-out, translate 0.6s ease-out }
   .flap { animation: fold-out 0.7s 0.45s ease-in-out backwards }
 }
 
 @keyframes fold-out {
-  from { transform: rotateX(178deg); opacity: 0 }
+  from { scale: 1 -1; opacity: 0 }
   10% { opacity: 1 }
 }

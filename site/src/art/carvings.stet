@@ -19,10 +19,10 @@ pub view Ornaments(frame: Frame, is_crown: Bool, ornaments: [Ornament]) {
   // They're set in from the corners, where the next site would hide them.
   for i, gargoyle in gargoyles key i {
     side = if i % 2 == 0 { 1.0 } else { -1.0 }
-    (x, y) = (side * (frame.width / 2.0 - 30.0), top + 14.0 + F64(i / 2 % 4) * 16.0)
+    (x, y) = (side * (frame.width / 2.0 - 26.0), top + 14.0 + F64(i / 2 % 4) * 16.0)
     <g
       class="gargoyle arms-{gargoyle.request.patron.name}"
-      transform="translate({x} {y}) scale({side} 1)"
+      transform="translate({x} {y}) scale({side * 0.8} 0.8)"
     >
       <Gargoyle/>
     </g>

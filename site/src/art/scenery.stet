@@ -91,20 +91,3 @@ pub view Lodge() {
     d="M -27 0 v -10 h 18 v 10 Z M 20 0 v -9 h 15 v 9 Z M 35 0 v -9 h 15 v 9 Z M 27 -9 v -9 h 15 v 9 Z"
   />
 }
-
-// What's printed flat on the two pages, which are 1000 by 440.
-pub view Meadow() {
-  <rect class="paper" width="1000" height="440"/>
-  <path
-    class="meadow"
-    d="M 14 10 H 986 V 318 Q 960 424 830 420 T 560 414 T 290 420 Q 30 440 14 330 Z"
-  />
-  <path class="river" d="M 986 262 C 900 280 960 340 880 372 S 850 420 846 440"/>
-  <path class="road" d="M 372 380 C 380 430 480 400 520 440 M 380 398 C 260 410 200 330 20 350"/>
-  for i in 0..26 {
-    <path
-      class="tuft"
-      d="M {40 + i * 137 % 790} {268 + i * 53 % 130} l -4 -10 m 4 10 v -14 m 0 14 l 4 -10"
-    />
-  }
-}

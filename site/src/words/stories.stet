@@ -61,7 +61,7 @@ fn ornament_story(ornament: Ornament, cathedral: Cathedral) -> Text {
   errand = names.errand(ornament.request.wish, cathedral)
   match ornament.kind {
     :shield => "The shield with the {patron.emblem} is {patron.title}’s, who paid {builder} {marks(ornament.request.gift)} to {errand}."
-    :gargoyle => "The gargoyle is {patron.title}, who asked {builder} to {errand} in {ornament.by.year}, and was refused. It’s said to be a good likeness."
+    :gargoyle => "The gargoyle is {patron.title}, who in {ornament.by.year} asked {builder} to {errand}, and was refused. It’s said to be a good likeness."
   }
 }
 
@@ -84,8 +84,7 @@ fn explain(peculiarity: Peculiarity, part: Part, cathedral: Cathedral) -> Text {
     :makeshift(wanted, support, spare) => "{builder} couldn’t have had {with_article(wanted.label)} here. That weighs {wanted.weight}, and {names.owned(support)} had {spare} to spare."
     :overbuilt(load) => "{builder} dug down to the rock so that it could carry {part.strength()}, and it has only ever been asked for {load}."
     :favorite => "{builder} loved {with_article(part.design.label)}, and never needed much excuse."
-    :pet_hate =>
-      "{builder} loathed this sort of thing, and took four extra years to make that clear."
+    :pet_hate => "{builder} loathed this sort of thing, and dragged it out to make that clear."
     :caused_debt(debt) => "{builder} borrowed to build it, and left the works owing {marks(debt)}."
     :obeyed(letter, reader) =>
       "{quote(letter, cathedral)} {reader.builder.first_name} did as the dead asked."

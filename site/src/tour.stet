@@ -1,5 +1,6 @@
 // The last spread, where a guide takes visitors round the whole building.
 import ./art/people { GuidePortrait }
+import ./leaves/register { Register }
 import ./leaves/stops { Farewell, SiteStop, Welcome }
 import ./popup { Marks, PopUp }
 import ./reading
@@ -22,6 +23,7 @@ fn place(stop: Stop) -> Text {
 
 pub view TourSpread(game: Game) {
   var position = 0
+  var shows_register = false
 
   // The part that the guide is pointing at.
   var lit: Spot? = none
@@ -48,7 +50,10 @@ pub view TourSpread(game: Game) {
       marks={Marks { close_up: @site, lit: @lit, is_pickable: true }}
       on.pick={await ask_about(value)}
     />
-    <p class="news">"Choose any part of the building to ask the guide about it."</p>
+    <div class="aside">
+      <p>"Choose any part of the building to ask the guide about it."</p>
+      <button on.click={@shows_register = true}>"Register of works"</button>
+    </div>
   </div>
   <article class="leaf">
     <header class="nameplate" aria-live="polite">
@@ -82,4 +87,7 @@ pub view TourSpread(game: Game) {
       }
     </footer>
   </article>
+  if @shows_register {
+    <Register cathedral={game.cathedral} on.close={@shows_register = false}/>
+  }
 }

@@ -69,6 +69,19 @@ test "the tour ends with the guidebook's verdict and the last builder's letter" 
   expect tab.texts(css(".postscript")) == ["P.S. Last word."]
 }
 
+test "the register lists each part with its builders, and sorts" {
+  tab = open_book(short_history())
+  tab.click("Register of works")
+  expect tab.texts(css("tbody tr:has(td:nth-child(6)) td:nth-child(1)"))
+    == ["1180", "1196", "1206", "1216"]
+  tab.click(role(:button, "Finished by"))
+  expect tab.texts(css("tbody tr:has(td:nth-child(6)) td"))[..6]
+    == ["1216", "Dome", "Nave", "Odo of Caen", "1231", "Aveline de Sens"]
+
+  tab.click("Close")
+  expect tab.count(role(:dialog)) == 0
+}
+
 // The name and the year that the page shows.
 fn in_office(tab: BrowserTab) -> (Text, Text) {
   (tab.texts(css("h2"))[0], tab.texts(css(".calendar dt"))[0].replace("Year ", ""))

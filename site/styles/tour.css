@@ -12,6 +12,16 @@
 .cut-out.folded { scale: 1 0.14 }
 .site:has(.lit) .part:not(.lit) { filter: brightness(0.82) saturate(0.75) }
 
+.aside { display: flex; flex-wrap: wrap; justify-content: center; align-items: center; gap: 0.4rem 1.25rem; text-align: center }
+.aside p { margin: 0; font-style: italic }
+.aside button { border: 1px solid var(--gold); background: none; color: var(--gold); font-size: 0.95rem }
+
+.register { --background: var(--paper); --card: var(--paper); --row-background: var(--paper); --border: var(--rule); width: min(58rem, 94vw); max-width: none; background: var(--paper); color: var(--ink) }
+.register > header { display: flex; justify-content: space-between; align-items: center; gap: 1rem }
+.register > header button { border: 1px solid #b49c6a; background: #fffaf0 }
+.register h2 { margin: 0; font-size: 1.5rem; font-weight: 500 }
+.register .parts-table { max-height: 70dvh }
+
 .legend { display: grid; gap: 0.35rem; padding: 0; list-style: none }
 .legend li { display: flex; align-items: center; gap: 0.6rem; margin: 0; line-height: 1.15 }
 .legend div { display: grid }

@@ -83,5 +83,14 @@ main {
   .contents { margin: 0 }
   .contents button { min-width: 2rem; padding-inline: 0.35rem }
   main { display: flex; flex-direction: column; padding: 0 0.6rem 1rem }
-  .stage { flex: none; aspect-ratio: 1075 / 640; margin-inline: -0.6rem }
+  .theatre { display: contents }
+  .stage { flex: none; aspect-ratio: 1075 / 680; margin-inline: -0.6rem }
+  .news { order: 1; min-height: 0; font-size: 0.95rem }
+  .leaf { order: 2 }
+}
+
+/* On a phone the pop-up stays in view, so that the reader sees each part go up. */
+@media (max-width: 860px) and (orientation: portrait) {
+  html { scroll-padding-top: 66vw }
+  .stage { position: sticky; top: 0; z-index: 1; background: #1d3335 }
 }

@@ -1,5 +1,7 @@
 import test_tabs { css, open_tab }
-import ./reader { figures, open_after, storage_key }
+import ./reader { figures, open_after, open_book, storage_key }
+import ./rules/book { Book }
+import ./rules/helpers { random_book }
 
 with test_tabs
 
@@ -32,7 +34,7 @@ test "a patron describes the site, and pays for a promise" {
     "“I went to see the choir, and found a field. The Archbishop is coming to stay, and he notices things. Lay a footing for the choir.”",
   ]
 
-  expect tab.texts(css(".reckoning")) == ["You could do it in 9 years, for 20 marks."]
+  expect tab.texts(css(".reckoning")) == ["It would take you 9 years, and cost 20 marks."]
   expect tab.count(css(".caller .arms-bishop")) == 1
 
   tab.click("Promise")
@@ -45,4 +47,24 @@ test "a patron who is refused pays nothing" {
   tab.click("Refuse")
   expect figures(tab) == ["42 years left", "70 marks", "3 a year", "0"]
   expect tab.count(css(".duties li")) == 0
+}
+
+test "no spread is wider than a phone" {
+  book = random_book(7919)
+  last_job = book.moves.find_last_where(move => move is :work(_, _)) else panic("nothing was built")
+  tab = open_book(Book {
+    ..book,
+    moves: book.moves[..each(0, 1, last_job, book.moves.size - 1, book.moves.size)],
+  })
+
+  tab.resize(360, 740)
+  expect not tab.overflows_horizontally(css("html"))
+    and not tab.overflows_horizontally(css(".passage"))
+}
+
+test "clicking at random breaks nothing, early or late in the book" {
+  set_time_limit(120s)
+  book = random_book(7919)
+  tab = open_book(Book { ..book, moves: book.moves[..each(2, 30, book.moves.size)] })
+  tab.run_random_steps(60)
 }

@@ -8,9 +8,11 @@ import ./leaves/workshop { Workshop }
 import ./ledger { Ledger }
 import ./popup { Marks, PopUp }
 import ./reading
+import ./rules/cathedral { Spot }
 import ./rules/game { Game }
 import ./rules/letters { Letter }
-import ./rules/offers { offers }
+import ./rules/offers { outcome_of }
+import ./rules/stack { Part }
 import ./words/lives
 import ./words/news
 
@@ -61,18 +63,15 @@ fn latest_news(game: Game) -> Text {
 fn marks(game: Game) -> Marks {
   match game.phase {
     :audience(request) => Marks { site: request.wish.spot.site, caller: request.patron }
-    :working => {
-      offer = offers(game, reading.site).first_where(offer => offer.job == reading.previewed)
-      ghost = if offer?.outcome is some(:allowed(prospect)) {
-        some((prospect.spot, prospect.part))
-      } else {
-        none
-      }
-
-      Marks { site: reading.site, ghost, is_pickable: true }
-    }
+    :working => Marks { site: reading.site, ghost: ghost(game), is_pickable: true }
     else => Marks {}
   }
+}
+
+// The part that would come of the job that the reader is pointing at.
+fn ghost(game: Game) -> (Spot, Part)? {
+  :allowed(prospect) = outcome_of(game, reading.site, try reading.previewed) else return none
+  (prospect.spot, prospect.part)
 }
 
 const ordinals = ["first", "second", "third", "fourth", "fifth", "sixth", "seventh"]

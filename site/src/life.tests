@@ -62,7 +62,7 @@ test "a site can be chosen by clicking the pop-up" {
 
 test "a double click makes one move" {
   tab = open_after(at_work)
-  expect tab.texts(css("#takings")) == ["4 years, +24 marks"]
+  expect tab.texts(css("#takings")) == ["Spend 4 years to raise 24 marks"]
   tab.double_click("Tour the relics")
   expect figures(tab) == ["38 years left", "94 marks", "3 a year", "0"]
 }

@@ -153,7 +153,7 @@ view SiteCutOut(site: Site, parts: [Part], here: [Ornament], marks: Marks, on.pi
         <PartDrawing spot={spot} part={part} copy_number={1}/>
       </g>
     } else if marks.site == site {
-      <g transform="translate(0 {-shapes.rise(site, parts) - 14.0})">
+      <g transform="translate(0 {-shapes.rise(site, parts) - 22.0})">
         <path class="plumb-bob" d="M 0 0 L -10 -18 q 0 -8 8 -9 v -5 h 4 v 5 q 8 1 8 9 Z"/>
       </g>
     }

@@ -33,6 +33,9 @@ pub view TourSpread(game: Game) {
   fn walk(steps: Int) {
     @position = (@position + steps).clamp(0, route.size - 1)
     @lit = none
+
+    // On a phone the button that was pressed is far below the start of the next stop.
+    Window.scroll_into_view("tour-heading")
   }
 
   fn ask_about(spot: Spot) {
@@ -56,7 +59,7 @@ pub view TourSpread(game: Game) {
     </div>
   </div>
   <article class="leaf">
-    <header class="nameplate" aria-live="polite">
+    <header id="tour-heading" class="nameplate" aria-live="polite">
       <GuidePortrait/>
       <div>
         <p class="kicker">"The tour, stop {@position + 1} of {route.size}"</p>
@@ -67,6 +70,7 @@ pub view TourSpread(game: Game) {
       class="passage"
       key={@position}
       tabindex="0"
+      autofocus={@position == 0}
       role="region"
       aria-label="What the guide says"
     >
@@ -79,7 +83,7 @@ pub view TourSpread(game: Game) {
     <footer>
       <button disabled={@position == 0} on.click={walk(-1)}>"Back"</button>
       if route.get(@position + 1) is some(next) {
-        <button class="primary" autofocus on.click={walk(1)}>"On to {place(next)}"</button>
+        <button class="primary" on.click={walk(1)}>"On to {place(next)}"</button>
       } else {
         <button class="main" on.click={if event.click_count < 2 { reading.start_book() }}>
           "Start a new book"

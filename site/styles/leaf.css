@@ -26,6 +26,9 @@
 .leaf > footer .primary, .leaf > footer .main { flex: 1 }
 .leaf > footer button:not(.primary) { border: 1px solid #b49c6a; background: #fffaf0; color: var(--ink) }
 
+.stacked { display: grid; line-height: 1.1 }
+
+.nameplate small { display: block; margin-top: 0.15rem; line-height: 1.15 }
 .nameplate { display: flex; align-items: center; gap: 0.8rem; margin: 0 1.25rem; padding: 0.9rem 0 0.7rem; border-bottom: 3px double var(--rule) }
 .drawing.portrait { flex: none; width: 3.6rem; border: 2px solid #b8862a; border-radius: 50%; background: var(--stone); overflow: hidden; stroke-width: 0.7 }
 

@@ -52,3 +52,8 @@
 }
 
 @keyframes open-letter { from { transform: perspective(40rem) rotateX(-80deg) } }
+
+.lodge-rules { display: grid; gap: 0.3rem; padding-bottom: 0.8rem; font-size: 0.92rem; line-height: 1.25 }
+.lodge-rules h3 { color: var(--rubric); font-size: 1rem; font-weight: 400; font-variant: small-caps }
+.lodge-rules ul { display: grid; gap: 0.3rem; padding-left: 1rem }
+.lodge-rules li { margin: 0 }

@@ -8,7 +8,7 @@
 }
 
 .camera {
-  --u: min(100cqw / 1075, 100cqh / 640);
+  --u: min(100cqw / 1075, 100cqh / 668);
   position: absolute;
   left: calc(50% - 500 * var(--u));
   bottom: calc(50% - 280 * var(--u));
@@ -61,7 +61,7 @@
 .pages .board-edge { fill: #4a1411; stroke: #4a1411; stroke-width: 6 }
 .pages .board { fill: #7d2620; stroke: #7d2620; stroke-width: 6 }
 .pages .paper { fill: #f5ebd0; stroke: #bfa97c }
-.pages .gutter { fill: rgb(74 44 10 / 0.06); pointer-events: none }
+.pages .gutter { fill: rgb(74 44 10 / 0.035); pointer-events: none }
 .pages .meadow { fill: var(--meadow) }
 .pages .river { fill: none; stroke: #8cc0d6; stroke-width: 15; stroke-linecap: round }
 .pages .road { fill: none; stroke: #f5ebd0; stroke-width: 10; stroke-linecap: round }

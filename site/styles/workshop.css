@@ -33,11 +33,12 @@
 
 .supports { display: grid; gap: 2px; padding: 0 0 0.3rem; list-style: none; font-size: 0.9rem }
 .supports li { display: flex; align-items: center; gap: 0.5rem; margin: 0; padding-left: 0.4rem; border-left: 0.55rem solid var(--shade); line-height: 1.25 }
+.supports small { white-space: nowrap }
 .supports .load { margin-left: auto; white-space: nowrap }
 .gauge { flex: none; width: 2.2rem; height: 0.5rem; border: 1px solid var(--faded-ink); background: linear-gradient(90deg, var(--rubric) var(--used), #fffaee 0) }
 
 .offer { grid-template-columns: 2.4rem 1fr auto; align-items: baseline; gap: 0 0.55rem; padding: 0.35rem 0.6rem 0.35rem 0.4rem; line-height: 1.25 }
-.offer .thumbnail { grid-row: span 2; align-self: center; width: 100% }
+.offer .thumbnail { grid-row: span 2; align-self: center; width: 100%; overflow: hidden }
 .offer .price { font-size: 0.92rem; white-space: nowrap }
 .offer .terms { display: grid; grid-column: 2 / -1; grid-template-columns: 1fr auto; gap: 0 0.25rem }
 .offer .in-debt { color: var(--rubric) }

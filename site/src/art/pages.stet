@@ -45,7 +45,7 @@ pub view Meadow() {
 
 // The shade where the pages curve down into the spine.
 pub view Gutter() {
-  for width in [4, 14, 28, 46] {
+  for width in [2, 6, 11, 17, 24, 32, 41, 51] {
     <path class="gutter" d={patch(500.0 - F64(width), 0.0, 500.0 + F64(width) / 4.0, 466.0)}/>
   }
 }

@@ -9,7 +9,7 @@ pub data Plot { x: F64, depth: F64, width: F64, bays: Int }
 
 pub table plot(site: Site) -> Plot {
   :north_tower   => Plot { x: 122.0, depth: 166.0, width: 96.0, bays: 1 }
-  :south_tower   => Plot { x: 222.0, depth: 232.0, width: 96.0, bays: 1 }
+  :south_tower   => Plot { x: 222.0, depth: 250.0, width: 96.0, bays: 1 }
   :porch         => Plot { x: 372.0, depth: 372.0, width: 88.0, bays: 1 }
   :nave          => Plot { x: 384.0, depth: 214.0, width: 240.0, bays: 4 }
   :crossing      => Plot { x: 560.0, depth: 238.0, width: 120.0, bays: 1 }

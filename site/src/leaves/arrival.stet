@@ -25,6 +25,7 @@ pub view Arrival(game: Game) {
       <dt>"Inherits"</dt>
       <dd class="inheritance">{inheritance(game)}</dd>
     </dl>
+    if builder == :odo { <LodgeRules/> }
     if game.letter is some(letter) {
       if @has_broken_seal {
         <OpenLetter letter={letter} cathedral={game.cathedral}/>
@@ -42,6 +43,26 @@ pub view Arrival(game: Game) {
       "Take up the compasses"
     </MoveButton>
   </footer>
+}
+
+// The first builder has no letter to open, so there's room to say how the work goes.
+view LodgeRules() {
+  <section class="letter lodge-rules">
+    <h3>"Nailed to the lodge door"</h3>
+    <ul>
+      <li>
+        "Each part must carry the weight of "
+        <em>"everything"</em>
+        " above it. Nothing is ever pulled down, so choose footings with care."
+      </li>
+      <li>
+        "Offerings come in every year, and each roof adds to them. The bankers usually lend up to 100 marks, and add a quarter to a debt that’s handed on."
+      </li>
+      <li>
+        "Fine work earns wonder, and so does each promise kept or letter obeyed. Posterity will judge by it."
+      </li>
+    </ul>
+  </section>
 }
 
 fn inheritance(game: Game) -> Text {

@@ -48,5 +48,5 @@ fn reckoning(game: Game, request: Request) -> Text {
   jobs = request.wish.jobs(game.cathedral)
   estimates = jobs.map(job => game.master().estimate(game.cathedral, site, job))
   quickest = estimates.min_by(estimate => estimate.years) else panic("the request can't be granted")
-  "You could do it in {names.years(quickest.years)}, for {names.marks(quickest.marks)}."
+  "It would take you {names.years(quickest.years)}, and cost {names.marks(quickest.marks)}."
 }

@@ -98,7 +98,7 @@ fn qualities(part: Part) -> Text {
   if part.wonder() > 0 { found.push("wonder {part.wonder()}") }
   rent = part.reuse?.rent else 0
   income = if part.design.tier == :crown { rent + 1 } else { rent }
-  if income > 0 { found.push("offerings +{income}") }
+  if income > 0 { found.push("+{income} a year") }
   names.capitalized(found.join(", "))
 }
 

@@ -43,9 +43,11 @@ pub view Workshop(game: Game) {
       aria-label="Tour the relics"
       aria-describedby="takings"
     >
-      <span>
-        "Tour the relics "
-        <small id="takings">"{names.years(years)}, +{names.marks(game.takings())}"</small>
+      <span class="stacked">
+        "Tour the relics"
+        <small id="takings">
+          "Spend {names.years(years)} to raise {names.marks(game.takings())}"
+        </small>
       </span>
     </MoveButton>
   </footer>

@@ -28,7 +28,7 @@ fn jobs_for(cathedral: Cathedral, site: Site) -> List<Job> {
   designs.map(design => Job.begin(design))
 }
 
-fn outcome_of(game: Game, site: Site, job: Job) -> Outcome {
+pub fn outcome_of(game: Game, site: Site, job: Job) -> Outcome {
   next = game.after(:work(site, job)) catch refusal { return :refused(refusal) }
   entries = next.annals[game.annals.size..]
   spot = Spot { site, level: next.cathedral.stack(site).parts.size - 1 }

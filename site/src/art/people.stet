@@ -5,24 +5,104 @@ import ./heraldry { Shield }
 
 data Costume { robe: Literal, skin: Literal, hat: Literal, hat_shape: Str, beard: Literal? = none }
 
-table costume(builder: Builder) -> Costume {
-  :odo     => Costume { robe: "#7a5a34", skin: "#efc39c", hat: "#cfc8bb", hat_shape: "M -10 -50 q -2 -10 4 -12 q -1 6 -2 12 Z M 10 -50 q 2 -10 -4 -12 q 1 6 2 12 Z", beard: "#cfc8bb" }
-  :aveline => Costume { robe: "#4a6fa5", skin: "#f5d3b3", hat: "#fffaf0", hat_shape: "M -12 -40 V -58 q 0 -9 12 -9 t 12 9 V -40 l -4 -2 V -58 h -16 V -42 Z" }
-  :thibaut => Costume { robe: "#a8455c", skin: "#e9b68e", hat: "#26408b", hat_shape: "M -11 -57 q -3 -11 11 -11 q 10 0 19 -4 q -2 8 -8 15 Z", beard: "#8a4b24" }
-  :margery => Costume { robe: "#4f7f55", skin: "#f3cba6", hat: "#e2a53a", hat_shape: "M -9 -58 a 5 6 0 1 0 0 11 Z M 9 -58 a 5 6 0 1 1 0 11 Z M -10 -58 q 0 -9 10 -9 t 10 9 q -7 0 -10 -4 q -3 4 -10 4 Z" }
-  :wenzel  => Costume { robe: "#a8442f", skin: "#f0bf9e", hat: "#40342e", hat_shape: "M -14 -57 l 4 -4 l 2 -12 h 16 l 2 12 l 4 4 Z", beard: "#d9a441" }
-  :joan    => Costume { robe: "#4b5c78", skin: "#c99268", hat: "#f3e9d2", hat_shape: "M -9 -56 L -17 -72 Q -6 -71 0 -65 Q 6 -71 17 -72 L 9 -56 Q 0 -63 -9 -56 Z" }
-  :lucia   => Costume { robe: "#2f7466", skin: "#dca97e", hat: "#c8502c", hat_shape: "M -10 -57 a 7 6 0 0 1 -1 -11 q 11 -6 22 0 a 7 6 0 0 1 2 10 l 3 18 h -5 l -2 -18 Z" }
+fn costume(builder: Builder) -> Costume {
+  match builder {
+    :odo => Costume {
+      robe: "#7a5a34",
+      skin: "#efc39c",
+      hat: "#cfc8bb",
+      hat_shape: "M -10 -50 q -2 -10 4 -12 q -1 6 -2 12 Z M 10 -50 q 2 -10 -4 -12 q 1 6 2 12 Z",
+      beard: "#cfc8bb",
+    }
+    :aveline => Costume {
+      robe: "#4a6fa5",
+      skin: "#f5d3b3",
+      hat: "#fffaf0",
+      hat_shape: "M -12 -40 V -58 q 0 -9 12 -9 t 12 9 V -40 l -4 -2 V -58 h -16 V -42 Z",
+    }
+    :thibaut => Costume {
+      robe: "#a8455c",
+      skin: "#e9b68e",
+      hat: "#26408b",
+      hat_shape: "M -11 -57 q -3 -11 11 -11 q 10 0 19 -4 q -2 8 -8 15 Z",
+      beard: "#8a4b24",
+    }
+    :margery => Costume {
+      robe: "#4f7f55",
+      skin: "#f3cba6",
+      hat: "#e2a53a",
+      hat_shape: "M -9 -58 a 5 6 0 1 0 0 11 Z M 9 -58 a 5 6 0 1 1 0 11 Z M -10 -58 q 0 -9 10 -9 t 10 9 q -7 0 -10 -4 q -3 4 -10 4 Z",
+    }
+    :wenzel => Costume {
+      robe: "#a8442f",
+      skin: "#f0bf9e",
+      hat: "#40342e",
+      hat_shape: "M -14 -57 l 4 -4 l 2 -12 h 16 l 2 12 l 4 4 Z",
+      beard: "#d9a441",
+    }
+    :joan => Costume {
+      robe: "#4b5c78",
+      skin: "#c99268",
+      hat: "#f3e9d2",
+      hat_shape: "M -9 -56 L -17 -72 Q -6 -71 0 -65 Q 6 -71 17 -72 L 9 -56 Q 0 -63 -9 -56 Z",
+    }
+    :lucia => Costume {
+      robe: "#2f7466",
+      skin: "#dca97e",
+      hat: "#c8502c",
+      hat_shape: "M -10 -57 a 7 6 0 0 1 -1 -11 q 11 -6 22 0 a 7 6 0 0 1 2 10 l 3 18 h -5 l -2 -18 Z",
+    }
+  }
 }
 
-table finery(patron: Patron) -> Costume {
-  :bishop     => Costume { robe: "#6a3486", skin: "#f2bfa2", hat: "#fbe9b0", hat_shape: "M -9 -59 q -4 -11 9 -21 q 13 10 9 21 Z M 0 -59 v -21" }
-  :countess   => Costume { robe: "#2c2c3a", skin: "#f7dcc4", hat: "#3d3d52", hat_shape: "M -10 -57 L 6 -82 q 14 10 12 36 q -6 -14 -11 -30 L 10 -57 q -10 -6 -20 0 Z" }
-  :fishmonger => Costume { robe: "#1f6a96", skin: "#e3a67f", hat: "#e2b23a", hat_shape: "M -15 -55 l 6 -6 q 1 -8 9 -8 t 9 8 l 6 6 q -15 -7 -30 0 Z", beard: "#77706a" }
-  :abbess     => Costume { robe: "#26408b", skin: "#efcaa8", hat: "#1c2340", hat_shape: "M -14 -36 L -11 -60 q 0 -7 11 -7 t 11 7 L 14 -36 l -6 -6 V -59 h -16 V -42 Z" }
-  :constable  => Costume { robe: "#ad2a25", skin: "#d9a077", hat: "#aab2bb", hat_shape: "M -14 -57 l 4 -3 q 0 -9 10 -12 q 10 3 10 12 l 4 3 Z", beard: "#3a2a20" }
-  :merchant   => Costume { robe: "#2e6e3e", skin: "#b9805a", hat: "#8f2f28", hat_shape: "M -9 -59 q -9 -4 -3 -9 q 12 -6 24 0 q 6 5 -3 9 Z", beard: "#2a211c" }
-  :alewife    => Costume { robe: "#b06a2a", skin: "#f4b79a", hat: "#4a3526", hat_shape: "M -16 -58 l 8 -3 l 3 -16 h 10 l 3 16 l 8 3 Z" }
+fn finery(patron: Patron) -> Costume {
+  match patron {
+    :bishop => Costume {
+      robe: "#6a3486",
+      skin: "#f2bfa2",
+      hat: "#fbe9b0",
+      hat_shape: "M -9 -59 q -4 -11 9 -21 q 13 10 9 21 Z M 0 -59 v -21",
+    }
+    :countess => Costume {
+      robe: "#2c2c3a",
+      skin: "#f7dcc4",
+      hat: "#3d3d52",
+      hat_shape: "M -10 -57 L 6 -82 q 14 10 12 36 q -6 -14 -11 -30 L 10 -57 q -10 -6 -20 0 Z",
+    }
+    :fishmonger => Costume {
+      robe: "#1f6a96",
+      skin: "#e3a67f",
+      hat: "#e2b23a",
+      hat_shape: "M -15 -55 l 6 -6 q 1 -8 9 -8 t 9 8 l 6 6 q -15 -7 -30 0 Z",
+      beard: "#77706a",
+    }
+    :abbess => Costume {
+      robe: "#26408b",
+      skin: "#efcaa8",
+      hat: "#1c2340",
+      hat_shape: "M -14 -36 L -11 -60 q 0 -7 11 -7 t 11 7 L 14 -36 l -6 -6 V -59 h -16 V -42 Z",
+    }
+    :constable => Costume {
+      robe: "#ad2a25",
+      skin: "#d9a077",
+      hat: "#aab2bb",
+      hat_shape: "M -14 -57 l 4 -3 q 0 -9 10 -12 q 10 3 10 12 l 4 3 Z",
+      beard: "#3a2a20",
+    }
+    :merchant => Costume {
+      robe: "#2e6e3e",
+      skin: "#b9805a",
+      hat: "#8f2f28",
+      hat_shape: "M -9 -59 q -9 -4 -3 -9 q 12 -6 24 0 q 6 5 -3 9 Z",
+      beard: "#2a211c",
+    }
+    :alewife => Costume {
+      robe: "#b06a2a",
+      skin: "#f4b79a",
+      hat: "#4a3526",
+      hat_shape: "M -16 -58 l 8 -3 l 3 -16 h 10 l 3 16 l 8 3 Z",
+    }
+  }
 }
 
 view Figure(costume: Costume) {

@@ -12,25 +12,34 @@ import ./stories { quote }
 pub fn welcome(cathedral: Cathedral) -> Text {
   parts = cathedral.parts().size
   if parts == 0 {
-    return "Gather round, everyone. This is the only cathedral in Europe that you can see straight through. Seven builders worked here for three hundred years, and never laid a stone."
+    return "Gather round, everyone. This is the only cathedral in Europe that you can see "
+      + "straight through. Seven builders worked here for three hundred years, and never "
+      + "laid a stone."
   }
 
-  "Gather round, and mind the paper. This took three hundred years, and comes in {parts.with_noun("part", "parts")}. People ask me who designed it, and I tell them: nobody. But there’s a person behind every odd thing that you can see, and you can tell who by the stone."
+  "Gather round, and mind the paper. This took three hundred years, and comes in "
+    + "{parts.with_noun("part", "parts")}. People ask me who designed it, and I tell them: "
+    + "nobody. But there’s a person behind every odd thing that you can see, and you can tell "
+    + "who by the stone."
 }
 
 // Why the site has no roof, if it hasn't.
 fn rooflessness(cathedral: Cathedral, site: Site) -> Text? {
   stack = cathedral.stack(site)
   top = stack.parts.last()
-    else return "Please admire the lawn. Seven builders in a row walked past it, and each had something more pressing to do."
+    else return "Please admire the lawn. Seven builders in a row walked past it, and each "
+      + "had something more pressing to do."
 
   if stack.is_roofed() or not top.is_finished() { return none }
   if not cathedral.is_dead_end(site) {
-    return "It could have gone on from {names.owned(top)}, but the years and the money went elsewhere. You may want your umbrellas."
+    return "It could have gone on from {names.owned(top)}, but the years and the money went "
+      + "elsewhere. You may want your umbrellas."
   }
 
   weakest = stack.weakest() else panic("a dead end has a part")
-  "It has no roof, and never can have. After {names.owned(top)}, {names.owned(stack.parts[weakest])} had {stack.spare_at(weakest)} to spare. We say that it’s open to heaven."
+  "It has no roof, and never can have. After {names.owned(top)}, "
+    + "{names.owned(stack.parts[weakest])} had {stack.spare_at(weakest)} to spare. We say that "
+    + "it’s open to heaven."
 }
 
 fn mismatched_towers(cathedral: Cathedral) -> Text? {
@@ -39,13 +48,16 @@ fn mismatched_towers(cathedral: Cathedral) -> Text? {
   level = try List
     .filled_by(min(north.size, south.size), i => i)
     .first_where(i => names.noun(north[i]) != names.noun(south[i]))
-  "No, the towers don’t match. They part company where the north has {names.owned(north[level])}, and the south has {names.owned(south[level])}."
+  "No, the towers don’t match. They part company where the north has "
+    + "{names.owned(north[level])}, and the south has {names.owned(south[level])}."
 }
 
 fn loose_end(entry: Entry, cathedral: Cathedral) -> Text {
   builder = entry.by.builder.first_name
   match entry.event {
-    :broke(request) => "{builder} promised {request.patron.title} to {names.errand(request.wish, cathedral)}, and had to give the {marks(request.gift)} back in {entry.by.year}."
+    :broke(request) =>
+      "{builder} promised {request.patron.title} to {names.errand(request.wish, cathedral)}, "
+        + "and had to give the {marks(request.gift)} back in {entry.by.year}."
     :obeyed(letter, _) if letter.instruction == :repay =>
       "{quote(letter, cathedral)} {builder} had done it by {entry.by.year}."
     :obeyed(letter, _) => "{quote(letter, cathedral)} {builder} didn’t lay a finger on it."

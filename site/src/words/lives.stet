@@ -6,24 +6,54 @@ import ../rules/estimates { Trouble }
 import ../rules/patrons { Patron, Request }
 import ./names { capitalized }
 
-pub table arrival(builder: Builder) -> Str {
-  :odo     => "Odo comes up the river with a barge of honey-colored stone. He has seen one church fall down, and does not intend to see another."
-  :aveline => "Aveline learned the pointed arch in France, and brings white chalk to cut it in. She finds Odo’s work very sincere."
-  :thibaut => "Thibaut was a glazier first, and thinks of a wall as the part that’s left over. He orders pink sandstone without asking anyone."
-  :margery => "Margery is the daughter, sister and widow of masons, and better than all three. Her stone is green, and her arches flicker like flames."
-  :wenzel  => "Wenzel comes from a coast that has no stone at all, and sees no reason to start now. The brick kilns are lit before he has unpacked."
-  :joan    => "Joan rules her drawings so finely that the carvers need spectacles. She builds in checkered flint, and flattens every arch she meets."
-  :lucia   => "Lucia has measured the ruins of Rome, and is very polite about all this. She has sent home for striped marble."
+pub fn arrival(builder: Builder) -> Text {
+  match builder {
+    :odo =>
+      "Odo comes up the river with a barge of honey-colored stone. He has seen one church fall "
+        + "down, and does not intend to see another."
+    :aveline =>
+      "Aveline learned the pointed arch in France, and brings white chalk to cut it in. She "
+        + "finds Odo’s work very sincere."
+    :thibaut =>
+      "Thibaut was a glazier first, and thinks of a wall as the part that’s left over. He orders "
+        + "pink sandstone without asking anyone."
+    :margery =>
+      "Margery is the daughter, sister and widow of masons, and better than all three. Her stone "
+        + "is green, and her arches flicker like flames."
+    :wenzel =>
+      "Wenzel comes from a coast that has no stone at all, and sees no reason to start now. The "
+        + "brick kilns are lit before he has unpacked."
+    :joan => "Joan rules her drawings so finely that the carvers need spectacles. She builds in "
+      + "checkered flint, and flattens every arch she meets."
+    :lucia =>
+      "Lucia has measured the ruins of Rome, and is very polite about all this. She has sent "
+        + "home for striped marble."
+  }
 }
 
-pub table departure(builder: Builder) -> Str {
-  :odo     => "Odo’s hands have grown too stiff for the compasses. He thumps the nearest stone, is satisfied, and calls for a pen."
-  :aveline => "Aveline can no longer climb a ladder, and is tired of being told what things look like from the top. She calls for a pen."
-  :thibaut => "Thibaut’s eyes have clouded, until everything is colored light. He says it’s what he was aiming for, and calls for a pen."
-  :margery => "The pestilence has come up the river. Margery pays off her crew, bars the door of the lodge from inside, and finds a pen."
-  :wenzel  => "Wenzel has counted his bricks, and makes it eleven short. It troubles him to the last, but he calls for a pen."
-  :joan    => "Joan rolls up her drawings, labels them, and labels the labels. With that done she feels free to go, and picks up a pen."
-  :lucia   => "The chapter has voted that three hundred years is enough. Lucia will have no successor, but she calls for a pen all the same."
+pub fn departure(builder: Builder) -> Text {
+  match builder {
+    :odo => "Odo’s hands have grown too stiff for the compasses. He thumps the nearest stone, is "
+      + "satisfied, and calls for a pen."
+    :aveline =>
+      "Aveline can no longer climb a ladder, and is tired of being told what things look like "
+        + "from the top. She calls for a pen."
+    :thibaut =>
+      "Thibaut’s eyes have clouded, until everything is colored light. He says it’s what he was "
+        + "aiming for, and calls for a pen."
+    :margery =>
+      "The pestilence has come up the river. Margery pays off her crew, bars the door of the "
+        + "lodge from inside, and finds a pen."
+    :wenzel =>
+      "Wenzel has counted his bricks, and makes it eleven short. It troubles him to the last, "
+        + "but he calls for a pen."
+    :joan =>
+      "Joan rolls up her drawings, labels them, and labels the labels. With that done she feels "
+        + "free to go, and picks up a pen."
+    :lucia =>
+      "The chapter has voted that three hundred years is enough. Lucia will have no successor, "
+        + "but she calls for a pen all the same."
+  }
 }
 
 pub table trouble_title(trouble: Trouble) -> Str {

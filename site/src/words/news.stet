@@ -29,7 +29,8 @@ pub fn report(entry: Entry, cathedral: Cathedral) -> Text? {
     :refused(request) => "{capitalized(request.patron.title)} is refused, and leaves in a temper."
     :kept(request, _) => "{capitalized(request.patron.title)} is delighted, and hangs up a shield."
     :broke(request) => "{capitalized(request.patron.title)} takes back {marks(request.gift)}."
-    :obeyed(letter, _) => "{letter.author.first_name}’s letter is obeyed, and the legacy of {marks(letters.legacy)} is paid."
+    :obeyed(letter, _) => "{letter.author.first_name}’s letter is obeyed, and the legacy of "
+      + "{marks(letters.legacy)} is paid."
     :defied(letter, _) => "{letter.author.first_name}’s letter goes unheeded."
   }
 }

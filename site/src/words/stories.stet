@@ -4,6 +4,7 @@ import ../rules/cathedral { Cathedral }
 import ../rules/designs { Design, Reuse }
 import ../rules/letters { Letter }
 import ../rules/ornaments { Ornament }
+import ../rules/patrons { Patron }
 import ../rules/stack { Part }
 import ../rules/survey { Account, Peculiarity }
 import ./names { capitalized, marks, with_article }
@@ -44,6 +45,16 @@ table inspiration(reuse: Reuse) -> Str {
   :orchard     => "found a pear seedling in the mortar, and hadn’t the heart"
 }
 
+table likeness(patron: Patron) -> Str {
+  :bishop     => "The rain comes out of it at about the length of a sermon."
+  :countess   => "The family still maintains that it’s a spaniel."
+  :fishmonger => "They say that in warm weather you can smell it."
+  :abbess     => "The nuns are known to have waved to it."
+  :constable  => "He tried to have it arrested."
+  :merchant   => "He offered to buy it, and was refused again."
+  :alewife    => "She was delighted, and put it on her sign."
+}
+
 // A letter in its author's own words.
 pub fn quote(letter: Letter, cathedral: Cathedral) -> Text {
   order = capitalized(names.order(letter.instruction, cathedral, speaker: letter.author))
@@ -60,8 +71,11 @@ fn ornament_story(ornament: Ornament, cathedral: Cathedral) -> Text {
   (patron, builder) = (ornament.request.patron, ornament.by.builder.first_name)
   errand = names.errand(ornament.request.wish, cathedral)
   match ornament.kind {
-    :shield => "The shield with the {patron.emblem} is {patron.title}’s, who paid {builder} {marks(ornament.request.gift)} to {errand}."
-    :gargoyle => "The gargoyle is {patron.title}, who in {ornament.by.year} asked {builder} to {errand}, and was refused. It’s said to be a good likeness."
+    :shield => "The shield with the {patron.emblem} is {patron.title}’s, who paid {builder} "
+      + "{marks(ornament.request.gift)} to {errand}."
+    :gargoyle =>
+      "The gargoyle is {patron.title}, who in {ornament.by.year} asked {builder} to {errand}, "
+        + "and was refused. {likeness(patron)}"
   }
 }
 
@@ -79,15 +93,23 @@ fn explain(peculiarity: Peculiarity, part: Part, cathedral: Cathedral) -> Text {
   match peculiarity {
     :never_finished =>
       "{late_start(part)}, and nobody ever took it up. The crane is now a protected monument."
-    :seam(finisher) => "See where {stone(part.begun.builder)} turns into {stone(finisher.builder)}? {late_start(part)}. {finisher.builder.first_name} was willing to finish it, but not to match it."
-    :reused(reuse, finisher) => "Yes, that’s {with_article(reuse.label)}. It was meant to be {with_article(part.design.label)}, but {late_start(part)}. {finisher.builder.first_name} {inspiration(reuse)}."
-    :makeshift(wanted, support, spare) => "{builder} couldn’t have had {with_article(wanted.label)} here. That weighs {wanted.weight}, and {names.owned(support)} had {spare} to spare."
-    :overbuilt(load) => "{builder} dug down to the rock so that it could carry {part.strength()}, and it has only ever been asked for {load}."
+    :seam(finisher) =>
+      "See where {stone(part.begun.builder)} turns into {stone(finisher.builder)}? "
+        + "{late_start(part)}. {finisher.builder.first_name} was willing to finish it, but not to "
+        + "match it."
+    :reused(reuse, finisher) => "Yes, that’s {with_article(reuse.label)}. It was meant to be "
+      + "{with_article(part.design.label)}, but {late_start(part)}. "
+      + "{finisher.builder.first_name} {inspiration(reuse)}."
+    :makeshift(wanted, support, spare) =>
+      "{builder} couldn’t have had {with_article(wanted.label)} here. That weighs "
+        + "{wanted.weight}, and {names.owned(support)} had {spare} to spare."
+    :overbuilt(load) =>
+      "{builder} dug down to the rock so that it could carry {part.strength()}, and it has "
+        + "only ever been asked for {load}."
     :favorite => "{builder} loved {with_article(part.design.label)}, and never needed much excuse."
     :pet_hate => "{builder} loathed this sort of thing, and dragged it out to make that clear."
     :caused_debt(debt) => "{builder} borrowed to build it, and left the works owing {marks(debt)}."
-    :obeyed(letter, reader) =>
-      "{quote(letter, cathedral)} {reader.builder.first_name} did as the dead asked."
+    :obeyed(letter, reader) => "{quote(letter, cathedral)} And so {reader.builder.first_name} did."
     :defied(letter, reader) => "{quote(letter, cathedral)} {defiance(part, reader)}"
     :ornament(ornament) => ornament_story(ornament, cathedral)
   }

@@ -68,3 +68,11 @@ test "clicking at random breaks nothing, early or late in the book" {
   tab = open_book(Book { ..book, moves: book.moves[..each(2, 30, book.moves.size)] })
   tab.run_random_steps(60)
 }
+
+test "the game goes on when the browser can't save it" {
+  tab = open_after([:take_office, :refuse])
+  tab.set_storage_full(true)
+  tab.click("Rubble footing")
+  tab.click("Stout wall")
+  expect tab.count(css(".part")) == 2
+}

@@ -15,9 +15,7 @@ fn short_history() -> Book {
   }
 
   while book.game().phase != :ended {
-    for move in [Move.take_office, :refuse, :collect, :seal(:spare(:lady_chapel), "Last word.")] {
-      book.add(move)
-    }
+    for move in [Move.take_office, :refuse, :collect] { book.add(move) }
 
     book.add(:seal(:spare(:north_tower), "Last word."))
   }
@@ -43,6 +41,21 @@ test "the guide credits each builder, and tells each part's story from the groun
     .starts_with("See where honey limestone turns into white chalk?")
   tab.click("Back")
   expect tab.texts(css("h2")) == ["The porch"] and tab.count(css(".account")) == 0
+}
+
+test "the guide copes with a cathedral that was never begun" {
+  var book = Book { seed: 0 }
+  while book.game().phase != :ended {
+    for move in [Move.take_office, :refuse, :collect, :seal(:spare(:north_tower), "")] {
+      book.add(move)
+    }
+  }
+
+  tab = open_book(book)
+  expect tab.has_text(css(".opening"), "never laid a stone")
+  tab.click("On to the north tower")
+  expect tab.texts(css(".remark"))[1]
+    == "Odo’s sealed letter said, “Leave the north tower alone.” Aveline didn’t lay a finger on it."
 }
 
 test "clicking a part asks the guide about it" {

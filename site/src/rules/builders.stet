@@ -25,6 +25,8 @@ pub table Builder.successor(self) -> Builder? {
 // The seven lives cover three centuries, with no gap and no overlap.
 claim Builder.lucia.last_year - Builder.odo.first_year == 300
 
+claim every builder: Builder { builder.first_year < builder.last_year }
+
 claim every builder: Builder {
   if builder.successor() is some(next) { next.first_year == builder.last_year }
 }

@@ -7,6 +7,10 @@ import ./stack { Part, Stack }
 pub data Spot { site: Site, level: Size }
 
 pub type Cathedral { stacks: List<Stack> } where stacks.size == Site.all.size
+  // Nothing stands on bare ground but a footing, and a footing stands nowhere else.
+  claim every stack in @stacks {
+    every level, part in stack.parts { (level == 0) == (part.design.tier == :footing) }
+  }
 
 pub fn Cathedral.new() -> Cathedral { Cathedral { stacks: List.filled(Site.all.size, Stack()) } }
 

@@ -44,6 +44,7 @@ pub type Game {
 }
   // A patron who is waiting for an answer is asking about the building as it stands now.
   claim if @phase is :audience(request) { request.wish.suits(@cathedral) }
+  claim if @phase is :audience(request) { request.wish.granted_at(@cathedral) is none }
 
 pub fn Game.new(seed: Seed) -> Game { Game { seed } }
 
@@ -99,6 +100,10 @@ pub fn Game.play(edit self, move: Move) {
   claim if fails { identical(self, old self) }
   claim @cathedral.continues(old @cathedral)
   claim @cathedral.credits_new_work(old @cathedral, old @now, @now)
+  claim if succeeds and move is :work(site, :begin(design)) {
+    @cathedral.part((old @cathedral).next_spot(site))?.design == design
+  }
+
   claim @cathedral == old @cathedral or @now.builder == old @now.builder
 
   match (@phase, move) {

@@ -18,6 +18,8 @@ pub fn Part.is_finished(self) -> Bool { @finished is not none }
 
 // An alehouse was never meant to hold up a tower, so reused work has half of its design's strength.
 pub fn Part.strength(self) -> Int {
+  claim result <= @design.strength
+
   if @reuse is none { @design.strength } else { @design.strength / 2 }
 }
 

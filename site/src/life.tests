@@ -1,4 +1,4 @@
-import test_tabs { css, role }
+import test_tabs { css, role, wait }
 import ./reader { figures, odos_life, open_after }
 import ./rules/game { Move }
 
@@ -121,4 +121,31 @@ test "a refused patron is carved on the next wall that's finished, once" {
   tab.click("Timber roof")
   expect tab.count(css(".gargoyle")) == 1
   expect tab.count(css("[data-site=choir] .gargoyle.arms-bishop")) == 1
+}
+
+test "a promise that outlives its builder is paid back" {
+  tab = open_after(
+    [:take_office, :promise]
+      + List.filled(6, Move.collect)
+      + [:refuse]
+      + List.filled(4, Move.collect)
+  )
+  tab.click("Tour the relics")
+  expect tab.texts(css(".news"))
+    == ["1222. The relics go on tour, and bring home 12 marks. The Bishop takes back 25 marks."]
+}
+
+test "a roof adds to the offerings, as its offer says" {
+  tab = open_after(at_work + [:work(:choir, :begin(:rubble)), :work(:choir, :begin(:stout_wall))])
+  expect tab.texts(css("[aria-label=Battlement] .qualities")) == ["Weighs 2, wonder 3, +1 a year"]
+  tab.click("Battlement")
+  expect figures(tab)[2..] == ["4 a year", "5"]
+}
+
+test "each part is drawn on top of the one that carries it" {
+  tab = open_after(odos_life)
+  wait(3s)
+  footing = tab.bounding_box(css("[data-site=nave] .as-bedrock > .masonry"))
+  wall = tab.bounding_box(css("[data-site=nave] g:nth-child(2) > .part .as-arcade > .masonry"))
+  expect (wall.y + wall.height - footing.y).abs() < 2.0
 }

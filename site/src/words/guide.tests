@@ -1,6 +1,10 @@
 import ../rules/book { Book }
+import ../rules/cathedral { Spot }
 import ../rules/game { Move }
 import ../rules/helpers { random_book }
+import ../rules/ornaments { Ornament }
+import ../rules/patrons { Request }
+import ../rules/wishes { Wish }
 
 fn played(moves: List<Move>) -> Game {
   // A refusal is passed over unless a patron is waiting.
@@ -66,3 +70,27 @@ test "in any game, each part's story names whoever began it and whoever finished
 }
 
 expect [54, 55, 84, 85, 109, 110].map(wonder => verdict(wonder).0) == [1, 2, 2, 3, 3, 4]
+
+test "the guide gives the debt that the works were left with" {
+  game = played([lay(:nave, :bedrock), lay(:nave, :arcade), lay(:nave, :arcade), lay(:nave, :dome)])
+  expect finances(game)[0].starts_with("The works closed owing 24 marks,")
+}
+
+test "a shield and a gargoyle are each traced to a patron's visit" {
+  wish = Wish { spot: Spot { site: :choir, level: 1 }, want: :design(:stout_wall) }
+  game = played([lay(:choir, :rubble), lay(:choir, :stout_wall)])
+  account = survey.accounts(game, :choir)[1]
+  expect stories.story(account, game.cathedral).contains(
+    "The gargoyle is the Bishop, who in 1180 asked Odo to lay a footing for the choir, and was refused."
+  )
+
+  request = Request { patron: :fishmonger, wish, gift: 45 }
+  shield = Ornament { kind: :shield, spot: wish.spot, request, by: game.now }
+  expect stories.story(
+    survey.Account { ..account, peculiarities: [:ornament(shield)] },
+    game.cathedral,
+  )
+    .ends_with(
+      "The shield with the herring is the Master Fishmonger’s, who paid Odo 45 marks to give the choir a stout wall."
+    )
+}

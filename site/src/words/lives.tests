@@ -1,0 +1,21 @@
+import ../rules/cathedral { Spot }
+import ../rules/helpers { with_stump }
+import ../rules/builders { Credit }
+import ../rules/wishes { Want, Wish }
+
+fn plea_about(cathedral: Cathedral, level: Size, want: Want) -> Text {
+  wish = Wish { spot: Spot { site: :nave, level }, want }
+  plea(Request { patron: :abbess, wish, gift: 20 }, cathedral, :thibaut)
+}
+
+test "a patron describes what stands on the site, with the right builder and year" {
+  var cathedral = with_stump(:nave, 4)
+  expect plea_about(cathedral, 1, :completion)
+    == "Odo’s arcade in the nave has stood unfinished since 1222. "
+      + "I was shown it in a vision, with measurements. Finish Odo’s arcade in the nave."
+
+  cathedral.finish(:nave, Credit { builder: :aveline, year: 1230 }, :alehouse)
+  expect plea_about(cathedral, 2, :design(:arcade))
+    == "The nave stops at Aveline’s alehouse of 1230, and is open to the sky. "
+      + "I was shown it in a vision, with measurements. Give the nave an arcade."
+}

@@ -111,7 +111,7 @@
   }
 
   /* The far pieces rise first, once the leaf has gone over. */
-  .cut-out { transition: translate 0.6s ease-out, scale 0.6s, filter 0.6s; animation: pop-up 0.7s cubic-bezier(0.3, 1.35, 0.5, 1) calc(0.45s + var(--depth) * 1.3ms) backwards }
+  .cut-out { transition: translate 0.6s ease-out, scale 0.6s, filter 0.6s; animation: pop-up 0.95s cubic-bezier(0.4, 0.3, 0.35, 1.25) calc(0.45s + var(--depth) * 1.3ms) backwards }
   .cut-out.caller { animation-delay: 0.2s }
 }
 

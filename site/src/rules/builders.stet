@@ -31,6 +31,13 @@ claim every builder: Builder {
   if builder.successor() is some(next) { next.first_year == builder.last_year }
 }
 
+// A credit can't be mistaken for another builder's.
+claim every a: Builder {
+  every b: Builder {
+    a == b or (a.full_name != b.full_name and a.first_name != b.first_name)
+  }
+}
+
 // Who did something, and when. Nobody can be credited for a year outside their working life.
 pub data Credit { builder: Builder, year: Int }
   where builder.first_year <= year <= builder.last_year

@@ -24,12 +24,17 @@ pub type Peculiarity =
 // What the guide has to go on for one part.
 pub data Account { spot: Spot, part: Part, plaque: Text, peculiarities: List<Peculiarity> }
 
+// The claim gives the whole text, so that each name and year has its own place and there's no room
+// for another.
 pub fn plaque(part: Part) -> Text {
-  claim result.contains("by {part.begun.builder.full_name} in {part.begun.year}")
-  claim if part.finished is some(end) {
-    result.contains("by {end.builder.full_name} in {end.year}")
-      or (end.builder == part.begun.builder and result.contains("finished in {end.year}"))
-  }
+  spec beginning = "Begun by {part.begun.builder.full_name} in {part.begun.year}, and "
+  claim result
+    == beginning + match part.finished {
+      none => "never finished."
+      some(end) if end.builder == part.begun.builder => "finished in {end.year}."
+      some(end) if part.reuse is none => "finished by {end.builder.full_name} in {end.year}."
+      some(end) => "converted by {end.builder.full_name} in {end.year}."
+    }
 
   start = "Begun by {part.begun.builder.full_name} in {part.begun.year}"
   end = part.finished else return "{start}, and never finished."

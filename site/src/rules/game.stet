@@ -95,16 +95,70 @@ fn Game.effort(self, site: Site, job: Job) -> Effort {
   Effort { years: @years_left(), marks: estimate.marks * share / 10, share }
 }
 
-// A move that's refused changes nothing.
+// Whether doing this job from `start` to `end`, and nothing else, turns a site's parts from
+// `before` into `after`.
+spec fn is_outcome(job: Job, before: [Part], after: [Part], start: Credit, end: Credit) -> Bool {
+  top = after.last() else return false
+  below = after[..after.size - 1]
+  if job is :begin(design) {
+    // Work is left unfinished only when its builder's life ends.
+    is_whole = top == Part { design, begun: start, reached: 10, finished: end }
+    is_cut_short = top == Part { design, begun: start, reached: top.reached }
+      and top.reached < 10
+      and end.year == end.builder.last_year
+    return below == before and (is_whole or is_cut_short)
+  }
+
+  stump = before.last() else return false
+  reuse = if job is :reuse(chosen) { some(chosen) } else { none }
+  below == before[..before.size - 1]
+    and stump.finished is none
+    and top == Part { ..stump, finished: end, reuse }
+}
+
 pub fn Game.play(edit self, move: Move) {
+  // A move that's refused changes nothing.
   claim if fails { identical(self, old self) }
   claim @cathedral.continues(old @cathedral)
   claim @cathedral.credits_new_work(old @cathedral, old @now, @now)
-  claim if succeeds and move is :work(site, :begin(design)) {
-    @cathedral.part((old @cathedral).next_spot(site))?.design == design
+  claim @cathedral == old @cathedral or @now.builder == old @now.builder
+
+  // Only a job builds anything. It does what was chosen, on its own site and no other.
+  claim move is :work(_, _) or @cathedral == old @cathedral
+  claim if move is :work(site, _) {
+    every other: Site {
+      other == site or @cathedral.stack(other) == (old @cathedral).stack(other)
+    }
   }
 
-  claim @cathedral == old @cathedral or @now.builder == old @now.builder
+  claim if succeeds and move is :work(site, job) {
+    is_outcome(
+      job,
+      (old @cathedral).stack(site).parts,
+      @cathedral.stack(site).parts,
+      old @now,
+      @now,
+    )
+  }
+
+  // A job that the building allows is refused only for want of years or of money.
+  claim if old @phase == :working and move is :work(site, job) {
+    if job.is_possible(old @cathedral, site) {
+      succeeds or fails :too_late or fails :too_dear
+    } else {
+      fails :impossible
+    }
+  }
+
+  claim if move is :work(site, job) and (fails :too_late or fails :too_dear) {
+    if (old self).master().estimate(old @cathedral, site, job) returns estimate {
+      if fails :too_late {
+        job is not :begin(_) and estimate.years > (old self).years_left()
+      } else {
+        old @purse < estimate.marks
+      }
+    }
+  }
 
   match (@phase, move) {
     (:arriving, :take_office) => @carry_on()

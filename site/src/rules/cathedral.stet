@@ -56,6 +56,17 @@ pub spec fn Cathedral.credits_new_work(
   }
 }
 
+// Whether each part was begun only after all of its supports had been finished.
+pub spec fn Cathedral.was_built_upward(self) -> Bool {
+  every upper: Spot {
+    every lower: Spot {
+      if lower.site == upper.site and lower.level < upper.level and @part(upper) is some(part) {
+        @part(lower)?.finished is some(ready) and ready.year <= part.begun.year
+      }
+    }
+  }
+}
+
 pub fn Cathedral.can_begin(self, site: Site, design: Design) -> Bool {
   design.belongs(site, @stack(site).parts.size) and @stack(site).can_carry(design)
 }

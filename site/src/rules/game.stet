@@ -45,6 +45,34 @@ pub type Game {
   // A patron who is waiting for an answer is asking about the building as it stands now.
   claim if @phase is :audience(request) { request.wish.suits(@cathedral) }
   claim if @phase is :audience(request) { request.wish.granted_at(@cathedral) is none }
+  // A builder works until their years are gone, and only then writes the letter.
+  claim (@phase is :writing | :ended) == (@now.year == @now.builder.last_year)
+  // The dates on the building are in the past, and in an order in which the work could be done.
+  claim every spot: Spot {
+    if @cathedral.part(spot) is some(part) { part.is_dated_by(@now) }
+  }
+  claim @cathedral.was_built_upward()
+  // The masons work on one part at a time, so the register can tell parts apart by their years.
+  claim every a: Spot {
+    every b: Spot {
+      if a != b and @cathedral.part(a) is some(one) and @cathedral.part(b) is some(other) {
+        one.begun.year != other.begun.year
+      }
+    }
+  }
+  // Time only goes forward, and the past is never rewritten, even by a method that's added later.
+  claim every method {
+    @now.year >= old @now.year and Int(@now.builder) >= Int(old @now.builder)
+  }
+  claim every pub method { @cathedral.continues(old @cathedral) }
+  claim every method except [play, work] { @cathedral == old @cathedral }
+  claim every method { (old @annals).is_prefix_of(@annals) }
+  // What a move adds to the annals is dated to its start or its end.
+  claim every method {
+    every at in old @annals.size..@annals.size {
+      @annals[at].by == old @now or @annals[at].by == @now
+    }
+  }
 
 pub fn Game.new(seed: Seed) -> Game { Game { seed } }
 
@@ -119,9 +147,19 @@ spec fn is_outcome(job: Job, before: [Part], after: [Part], start: Credit, end: 
 pub fn Game.play(edit self, move: Move) {
   // A move that's refused changes nothing.
   claim if fails { identical(self, old self) }
-  claim @cathedral.continues(old @cathedral)
   claim @cathedral.credits_new_work(old @cathedral, old @now, @now)
-  claim @cathedral == old @cathedral or @now.builder == old @now.builder
+
+  // Jobs and collections take time, and only a sealed letter brings the next builder.
+  claim if succeeds {
+    (move is :work(_, _) | :collect) == (@now.year > old @now.year)
+  }
+
+  claim @now.builder
+    == if succeeds and move is :seal(_, _) {
+      (old @now).builder.successor() else old @now.builder
+    } else {
+      old @now.builder
+    }
 
   // Only a job builds anything. It does what was chosen, on its own site and no other.
   claim move is :work(_, _) or @cathedral == old @cathedral
@@ -150,16 +188,6 @@ pub fn Game.play(edit self, move: Move) {
     }
   }
 
-  claim if move is :work(site, job) and (fails :too_late or fails :too_dear) {
-    if (old self).master().estimate(old @cathedral, site, job) returns estimate {
-      if fails :too_late {
-        job is not :begin(_) and estimate.years > (old self).years_left()
-      } else {
-        old @purse < estimate.marks
-      }
-    }
-  }
-
   match (@phase, move) {
     (:arriving, :take_office) => @carry_on()
     (:audience(request), :promise) => @promise(copy request)
@@ -179,6 +207,8 @@ pub fn Game.after(self, move: Move) -> Game {
 }
 
 fn Game.promise(edit self, request: Request) {
+  require @phase is :audience(_)
+
   @purse += request.gift
   @promises.push(request)
   @record(:promised(request))
@@ -186,6 +216,8 @@ fn Game.promise(edit self, request: Request) {
 }
 
 fn Game.refuse(edit self, request: Request) {
+  require @phase is :audience(_)
+
   @record(:refused(request))
   @phase = :working
 }
@@ -193,28 +225,48 @@ fn Game.refuse(edit self, request: Request) {
 fn Game.work(edit self, site: Site, job: Job) {
   require @phase == :working
 
+  // The job takes the years that were estimated, or else the rest of a life. Only abandoned work is
+  // ever refused for want of years, and only what the purse can't cover for want of money.
+  claim if (old self).master().estimate(old @cathedral, site, job) returns estimate {
+    spec is_too_long = estimate.years > (old self).years_left()
+    if succeeds {
+      @now.year == min(old @now.year + estimate.years, @now.builder.last_year)
+        and is_too_long == (@cathedral.stack(site).unfinished() is not none)
+    } else if fails :too_late {
+      is_too_long and job is not :begin(_)
+    } else {
+      fails :impossible or old @purse < estimate.marks
+    }
+  }
+
   if not job.is_possible(@cathedral, site) { fail Refusal.impossible }
   effort = @effort(site, job)
   gain = effort.years * @offerings() - effort.marks
   if gain < 0 and @purse + gain < -@master().credit_limit() { fail Refusal.too_dear }
 
   begun = @now
-  end = Credit { ..begun, year: begun.year + effort.years }
   @purse += gain
+  if job is :begin(_) { @record(:began(@cathedral.next_spot(site))) }
+  @pass_years(effort.years)
   match job {
     :begin(design) => {
-      @record(:began(@cathedral.next_spot(site)))
-      finished = if effort.share == 10 { some(end) } else { none }
+      finished = if effort.share == 10 { some(@now) } else { none }
       @cathedral.add(site, Part { design, begun, reached: effort.share, finished })
     }
-    :resume => @cathedral.finish(site, end, none)
-    :reuse(reuse) => @cathedral.finish(site, end, reuse)
+    :resume => @cathedral.finish(site, @now, none)
+    :reuse(reuse) => @cathedral.finish(site, @now, reuse)
   }
 
-  @now = end
   spot = Spot { site, level: @cathedral.stack(site).parts.size - 1 }
   @record(if effort.share == 10 { :finished(spot) } else { :left_off(spot) })
   @take_stock(spot)
+}
+
+fn Game.pass_years(edit self, years: Int) {
+  proved require @phase == :working and 0 < years <= @years_left()
+
+  if years == @years_left() { @phase = :writing }
+  @now = Credit { ..@now, year: @now.year + years }
 }
 
 // When there's nothing left to build, a builder needn't be asked again every few years.
@@ -230,8 +282,10 @@ pub fn Game.years_to_collect(self) -> Int {
 pub fn Game.takings(self) -> Int { 2 * @years_to_collect() * @offerings() }
 
 fn Game.collect(edit self) {
-  (years, marks) = (@years_to_collect(), @takings())
-  @now = Credit { ..@now, year: @now.year + years }
+  require @phase == :working
+
+  marks = @takings()
+  @pass_years(@years_to_collect())
   @purse += marks
   @record(:collected(marks))
   @take_stock(none)
@@ -239,6 +293,8 @@ fn Game.collect(edit self) {
 
 // Sees what the passing years have settled. `worked` is the part that they were spent on.
 fn Game.take_stock(edit self, worked: Spot?) {
+  claim @now == old @now
+
   for request in replace(edit @promises, []) { @review_promise(request) }
   if @letter is some(letter) { @review_letter(copy letter, worked) }
   @carry_on()
@@ -283,10 +339,9 @@ fn Game.review_letter(edit self, letter: Letter, worked: Spot?) {
 
 // One patron calls when a builder takes office, and another when half of their years are gone.
 fn Game.carry_on(edit self) {
+  if @years_left() == 0 { return }
   has_half_gone = @years_left() <= @now.year - @now.builder.first_year
-  if @years_left() == 0 {
-    @phase = :writing
-  } else if @visits == 0 or (@visits == 1 and has_half_gone) {
+  if @visits == 0 or (@visits == 1 and has_half_gone) {
     @phase = if @next_request() is some(request) { :audience(request) } else { :working }
     @visits += 1
   }
@@ -305,6 +360,8 @@ fn Game.next_request(self) -> Request? {
 }
 
 fn Game.seal(edit self, instruction: Instruction, postscript: Str) {
+  require @phase == :writing
+
   if not @instructions().has(instruction) or postscript.char_count() > letters.longest_postscript {
     fail Refusal.impossible
   }
@@ -317,6 +374,8 @@ fn Game.seal(edit self, instruction: Instruction, postscript: Str) {
 
 // The bankers add a quarter to any debt that passes to a new builder.
 fn Game.hand_over(edit self) {
+  require @phase == :writing
+
   next = @now.builder.successor() else {
     @phase = :ended
     return

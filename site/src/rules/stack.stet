@@ -35,6 +35,21 @@ pub spec fn Part.continues(self, earlier: Part) -> Bool {
     and (not earlier.is_finished() or self == earlier)
 }
 
+// Whether the part's credits tell of something that could have happened by `now`. It was finished
+// after it was begun, and by a successor just if its first builder's life ended first.
+pub spec fn Part.is_dated_by(self, now: Credit) -> Bool {
+  beginner = @begun.builder
+  @begun.year < beginner.last_year and match @finished {
+    none => @reached < 10 and @reuse is none and beginner.last_year <= now.year
+    some(end) => @begun.year < end.year <= now.year
+      and if @reached == 10 {
+        end.builder == beginner and @reuse is none
+      } else {
+        Int(end.builder) > Int(beginner)
+      }
+  }
+}
+
 pub type Stack { pub readonly parts: List<Part> = [] }
   // Whatever has something standing on it is finished.
   claim every level in 0..@parts.size - 1 { @parts[level].is_finished() }

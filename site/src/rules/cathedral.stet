@@ -12,6 +12,12 @@ pub type Cathedral { stacks: List<Stack> } where stacks.size == Site.all.size
     every level, part in stack.parts { (level == 0) == (part.design.tier == :footing) }
   }
 
+// No roof has anything on it.
+pub proof fn roofs_are_on_top(cathedral: Cathedral, site: Site, level: Size) {
+  spec parts = cathedral.stack(site).parts
+  claim if level < parts.size - 1 { parts[level].design.tier != :crown }
+}
+
 pub fn Cathedral.new() -> Cathedral { Cathedral { stacks: List.filled(Site.all.size, Stack()) } }
 
 pub fn Cathedral.stack(self, site: Site) -> read Stack { @stacks[Int(site)] }

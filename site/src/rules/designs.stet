@@ -35,6 +35,11 @@ pub table Design | label: Str | tier: Tier | weight: Int | strength: Int | years
   dome        | "dome"            | :crown   | 7 | 0  | 15 | 125 | 12
 }
 
+// Nothing above the ground is weightless, so nothing can lighten a load or stand on a roof.
+claim every design: Design { design.tier == :footing or design.weight > 0 }
+
+claim every design: Design { design.tier != :crown or design.strength == 0 }
+
 // What abandoned work can be turned into. `rent` is in marks a year.
 pub table Reuse | label: Str     | tier: Tier | rent: Int | wonder: Int {
   wine_cellar   | "wine cellar"  | :footing   | 1         | 1

@@ -348,6 +348,11 @@ fn Game.carry_on(edit self) {
 }
 
 fn Game.next_request(self) -> Request? {
+  claim if result is some(request) {
+    spec today = Visit { master: @master(), years_left: @years_left(), taken: [], whim: 0 }
+    today.allows(request.wish, @cathedral)
+  }
+
   turn = 2 * Int(@now.builder) + @visits
   patron = Patron.all[(@seed / 42 + 3 * turn) % 7]
   taken = @promises.map(request => request.wish.spot.site)

@@ -39,14 +39,33 @@ fn least_price(wish: Wish, cathedral: Cathedral, master: Master, years: Int) -> 
 // already made promises about, and `whim` settles near ties.
 pub data Visit { master: Master, years_left: Int, taken: List<Site>, whim: Size }
 
+// Whether the site isn't spoken for, and the builder would live to finish a job that grants the
+// wish.
+pub spec fn Visit.allows(self, wish: Wish, cathedral: Cathedral) -> Bool {
+  not @taken.has(wish.spot.site) and any job in wish.jobs(cathedral) {
+    @master.estimate(cathedral, wish.spot.site, job).years <= @years_left
+  }
+}
+
 // The patron asks for what they like best, out of what this builder could start today and live to
 // finish. If there's no such thing, they stay away.
 pub fn Patron.request(self, cathedral: Cathedral, visit: Visit) -> Request? {
   claim if result is some(request) { request.wish.suits(cathedral) }
+  claim if result is some(request) { visit.allows(request.wish, cathedral) }
+  claim if result is none {
+    every wish: Wish {
+      not (wish.is_wishable(cathedral) and visit.allows(wish, cathedral))
+    }
+  }
 
   var best: Request? = none
   var best_liking = -1
-  for index, wish in all_wishes(cathedral) {
+  wishes = all_wishes(cathedral)
+  for index, wish in wishes {
+    invariant if best is none {
+      best_liking == -1 and every passed in wishes[..index] { not visit.allows(passed, cathedral) }
+    }
+
     if visit.taken.has(wish.spot.site) { continue }
     price = least_price(wish, cathedral, visit.master, visit.years_left) else continue
     liking = @liking(wish) + (visit.whim + index * 7) % 4

@@ -19,6 +19,11 @@ pub fn Part.is_finished(self) -> Bool { @finished is not none }
 // An alehouse was never meant to hold up a tower, so reused work has half of its design's strength.
 pub fn Part.strength(self) -> Int {
   claim result <= @design.strength
+  claim if @reuse is none {
+    result == @design.strength
+  } else {
+    0 <= @design.strength - 2 * result <= 1
+  }
 
   if @reuse is none { @design.strength } else { @design.strength / 2 }
 }

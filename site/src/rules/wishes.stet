@@ -19,9 +19,26 @@ fn Want.is_met_by(self, part: Part) -> Bool {
   }
 }
 
-// The part that grants the wish, if one does. A builder who is asked for a spire may put in
-// another storey first, but a wish about unfinished work is about that very part.
+// Whether the part at this spot is what was wished for. A builder who is asked for a spire may put
+// in another storey first, but a wish about unfinished work is about that very part.
+pub spec fn Wish.is_granted_by(self, cathedral: Cathedral, spot: Spot) -> Bool {
+  part = cathedral.part(spot) else return false
+  spot.site == @spot.site and part.finished is not none and match @want {
+    :footing => spot == @spot
+    :design(design) => spot.level >= @spot.level and part.design == design and part.reuse is none
+    :roof => spot.level >= @spot.level and part.design.tier == :crown
+    :completion => spot == @spot and part.reuse is none
+    :new_use => spot == @spot and part.reuse is not none
+  }
+}
+
+// The part that grants the wish, if one does.
 pub fn Wish.granted_at(self, cathedral: Cathedral) -> Spot? {
+  claim if result is some(spot) { @is_granted_by(cathedral, spot) }
+  claim if result is none {
+    every spot: Spot { not @is_granted_by(cathedral, spot) }
+  }
+
   for level, part in cathedral.stack(@spot.site).parts {
     is_in_place = level == @spot.level or (level > @spot.level and @want is :design(_) | :roof)
     if is_in_place and @want.is_met_by(part) { return Spot { site: @spot.site, level } }
@@ -59,14 +76,28 @@ pub spec fn Wish.suits(self, cathedral: Cathedral) -> Bool {
   }
 }
 
+// Anything that suits may be wished for, except that nobody minds which kind of footing they get.
+pub spec fn Wish.is_wishable(self, cathedral: Cathedral) -> Bool {
+  @suits(cathedral) and not (@want is :design(design) and design.tier == :footing)
+}
+
 // Nobody is asked for what they have already built.
 pub proof fn suitable_wishes_are_still_open(wish: Wish, cathedral: Cathedral) {
   claim if wish.suits(cathedral) { wish.granted_at(cathedral) is none }
 }
 
+// A patron says that the site is a field, has a stump or is open to the sky, and so must never be
+// asking about one that has its roof.
+pub proof fn suitable_wishes_are_for_open_sites(wish: Wish, cathedral: Cathedral) {
+  claim if wish.suits(cathedral) { not cathedral.stack(wish.spot.site).is_roofed() }
+}
+
 // All that could be wished for on one site.
 fn wishes_on(cathedral: Cathedral, site: Site) -> List<Wish> {
   claim every wish in result { wish.suits(cathedral) }
+  claim every wish: Wish {
+    if wish.spot.site == site and wish.is_wishable(cathedral) { result.has(wish) }
+  }
 
   next = cathedral.next_spot(site)
   if next.level == 0 { return [Wish { spot: next, want: :footing }] }
@@ -86,6 +117,9 @@ fn wishes_on(cathedral: Cathedral, site: Site) -> List<Wish> {
 
 pub fn all_wishes(cathedral: Cathedral) -> List<Wish> {
   claim every wish in result { wish.suits(cathedral) }
+  claim every wish: Wish {
+    if wish.is_wishable(cathedral) { result.has(wish) }
+  }
 
   var found = List<Wish>()
   for site in Site.all { found.append(wishes_on(cathedral, site)) }

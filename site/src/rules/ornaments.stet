@@ -10,8 +10,20 @@ pub type Kind = shield | gargoyle
 // `by` is who kept the promise or refused the request, and when.
 pub data Ornament { kind: Kind, spot: Spot, request: Request, by: Credit }
 
+// Whether the annals have the promise or the refusal, under the ornament's own builder and year.
+pub spec fn Ornament.is_recorded_in(self, annals: [Entry]) -> Bool {
+  any entry in annals {
+    entry.by == @by and match @kind {
+      :shield => entry.event == :kept(@request, @spot)
+      :gargoyle => entry.event == :refused(@request)
+    }
+  }
+}
+
 // A gargoyle goes on the next part that's finished above the footings, whoever finishes it.
 pub fn ornaments(annals: [Entry]) -> List<Ornament> {
+  claim every ornament in result { ornament.is_recorded_in(annals) }
+
   var found = List<Ornament>(), grudges = List<(Request, Credit)>()
   for entry in annals {
     match entry.event {

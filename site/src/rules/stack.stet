@@ -117,6 +117,8 @@ pub fn Stack.can_carry(self, design: Design) -> Bool {
 
 // The stack as it was before the part at this level was begun.
 pub fn Stack.below(self, level: Size) -> Stack {
+  claim result.parts == @parts[..level]
+
   var earlier = Stack()
   for part in @parts[..level] { earlier.add(part) }
   earlier

@@ -43,6 +43,53 @@ pub fn plaque(part: Part) -> Text {
   "{start}, and {verb} by {end.builder.full_name} in {end.year}."
 }
 
+// What the part at this level of `parts` has left, after carrying all that's above it.
+spec fn spare_in(parts: [Part], level: Int) -> Int {
+  require 0 <= level < parts.size
+
+  parts[level].strength() - parts[level + 1..].sum(part => part.design.weight)
+}
+
+// Whether `support` is one of `below`, has `spare` left, and none of the others has less.
+spec fn is_weakest(support: Part, spare: Int, below: [Part]) -> Bool {
+  (any level in 0..below.size { below[level] == support and spare_in(below, level) == spare })
+    and every level in 0..below.size { spare <= spare_in(below, level) }
+}
+
+// Whether the building and the annals bear the peculiarity out, for the part at this spot.
+pub spec fn Peculiarity.is_true_of(self, game: Game, spot: Spot) -> Bool {
+  part = game.cathedral.part(spot) else return false
+  parts = game.cathedral.stack(spot.site).parts
+  match self {
+    :never_finished => part.finished is none
+    :seam(finisher) =>
+      part.finished == finisher and finisher.builder != part.begun.builder and part.reuse is none
+    :reused(reuse, finisher) => part.finished == finisher and part.reuse == reuse
+    :makeshift(wanted, support, spare) =>
+      is_weakest(support, spare, parts[..spot.level]) and spare < wanted.weight
+    :overbuilt(load) =>
+      part.design == :bedrock and load == parts[spot.level + 1..].sum(above => above.design.weight)
+    :favorite => part.design == part.begun.builder.loves
+    :pet_hate => part.design == part.begun.builder.loathes
+    :caused_debt(marks) => marks > 0
+      and any entry in game.annals { entry.event == :began(spot) and entry.purse == -marks }
+    :obeyed(letter, reader) => any entry in game.annals {
+      entry.event == :obeyed(letter, spot) and entry.by == reader
+    }
+    :defied(letter, reader) => any entry in game.annals {
+      entry.event == :defied(letter, spot) and entry.by == reader
+    }
+    :ornament(ornament) => ornament.spot == spot and ornament.is_recorded_in(game.annals)
+  }
+}
+
+// Whether a second builder's hand in the part, or the lack of any, is among the peculiarities.
+pub spec fn Account.tells_of_interruption(self) -> Bool {
+  finisher = @part.finished else return @peculiarities.has(:never_finished)
+  if @part.reuse is some(reuse) { return @peculiarities.has(:reused(reuse, finisher)) }
+  finisher.builder == @part.begun.builder or @peculiarities.has(:seam(finisher))
+}
+
 // An account of each part on the site, from the ground up.
 pub fn accounts(game: Game, site: Site) -> List<Account> {
   spec standing = game.cathedral.stack(site).parts
@@ -52,6 +99,12 @@ pub fn accounts(game: Game, site: Site) -> List<Account> {
       and account.part == standing[level]
       and account.plaque == plaque(standing[level])
   }
+
+  claim every account in result {
+    every peculiarity in account.peculiarities { peculiarity.is_true_of(game, account.spot) }
+  }
+
+  claim every account in result { account.tells_of_interruption() }
 
   var found = List<Account>()
   for level, part in game.cathedral.stack(site).parts {
@@ -68,6 +121,9 @@ pub fn accounts(game: Game, site: Site) -> List<Account> {
 }
 
 fn peculiarities(game: Game, spot: Spot, part: Part) -> List<Peculiarity> {
+  require game.cathedral.part(spot) == part
+  claim every peculiarity in result { peculiarity.is_true_of(game, spot) }
+
   of_the_work = [
     interruption(part),
     makeshift(game.cathedral, spot, part),
@@ -90,6 +146,13 @@ fn interruption(part: Part) -> Peculiarity? {
 // The builder's favorite, or a grand roof in place of a humble one, that would have fitted here if
 // only the supports had been stronger.
 fn makeshift(cathedral: Cathedral, spot: Spot, part: Part) -> Peculiarity? {
+  require cathedral.part(spot) == part
+  claim if result is some(found) {
+    found is :makeshift(wanted, support, spare)
+      and is_weakest(support, spare, cathedral.stack(spot.site).parts[..spot.level])
+      and spare < wanted.weight
+  }
+
   below = cathedral.stack(spot.site).below(spot.level)
   weakest = try below.weakest()
   var wishes: List<Design> = [part.begun.builder.loves]

@@ -1,0 +1,218 @@
+// A witness watches a game being played, and keeps notes of their own by the rules in README.md.
+// They see each move, who is in office, what patrons ask and what each job is said to cost. They
+// never read the game's building or its annals, so those and the guide can be checked against them.
+import ./book { Book }
+import ./builders { Credit }
+import ./designs { Design, Reuse, Site }
+import ./estimates { Job }
+import ./game { Game, Move, seed_count }
+import ./helpers { random_book }
+import ./letters { Letter }
+import ./patrons { Request }
+import ./wishes { Want, Wish }
+
+pub type Deed =
+  | borrowed(marks: Int)
+  | kept(Request)
+  | broke(Request)
+  | refused(Request)
+  | obeyed(Letter)
+  | defied(Letter)
+
+pub data Note { by: Credit, deed: Deed }
+
+// `notes` has the deeds that left their mark on this part.
+pub data Work {
+  design: Design,
+  begun: Credit,
+  finished: Credit? = none,
+  reuse: Reuse? = none,
+  notes: List<Note> = [],
+}
+
+pub data Witness {
+  sites: List<List<Work>> = List.filled(Site.all.size, List<Work>()),
+  purse: Int = 70,
+  promises: List<Request> = [],
+  letter: Letter? = none,
+  grudges: List<Note> = [],
+  // The deeds that left no mark on any part.
+  loose_notes: List<Note> = [],
+}
+
+pub fn Work.strength(self) -> Int {
+  @design.strength / if @reuse is none { 1 } else { 2 }
+}
+
+pub fn load_on(works: [Work], level: Size) -> Int {
+  works[level + 1..].sum(work => work.design.weight)
+}
+
+// The lowest of the works that have the least to spare, and how much that is.
+pub fn weakest(works: [Work]) -> (Work, Int)? {
+  spares = List.filled_by(works.size, level => works[level].strength() - load_on(works, level))
+  least = try spares.min()
+  (works[try spares.find(least)], least)
+}
+
+pub fn fits(works: [Work], site: Site, design: Design) -> Bool {
+  design.belongs(site, works.size)
+    and works.all(work => work.finished is not none)
+    and (weakest(works)?.1 else 0) >= design.weight
+}
+
+pub fn Witness.on(self, site: Site) -> List<Work> { @sites[Int(site)] }
+
+// Whether the work that has just been done on the site is what the wish asked for.
+fn Witness.has_granted(self, wish: Wish, worked: Site?) -> Bool {
+  if worked != wish.spot.site { return false }
+  top = @on(wish.spot.site).last() else panic("the job left nothing")
+  top.finished is not none and match wish.want {
+    :footing => top.design.tier == :footing
+    :design(design) => top.design == design
+    :roof => top.design.tier == :crown
+    :completion => top.reuse is none
+    :new_use => top.reuse is not none
+  }
+}
+
+fn Witness.could_still_grant(self, wish: Wish, now: Credit) -> Bool {
+  works = @on(wish.spot.site)
+  now.year < now.builder.last_year and match wish.want {
+    :footing => works.is_empty()
+    :design(design) => fits(works, wish.spot.site, design)
+    :roof => fits(works, wish.spot.site, :timber_roof)
+    :completion | :new_use => works[wish.spot.level].finished is none
+  }
+}
+
+pub fn site_of(letter: Letter) -> Site? {
+  match letter.instruction {
+    :work(wish) => wish.spot.site
+    :spare(site) => site
+    :repay => none
+  }
+}
+
+fn Witness.note(edit self, on_top_of: Site?, note: Note) {
+  site = on_top_of else return @loose_notes.push(note)
+  edit works = @sites[Int(site)]
+  works[works.size - 1].notes.push(note)
+}
+
+fn Witness.settle(edit self, worked: Site?, now: Credit) {
+  for request in replace(edit @promises, []) {
+    if @has_granted(request.wish, worked) {
+      @note(worked, Note { by: now, deed: :kept(request) })
+    } else if @could_still_grant(request.wish, now) {
+      @promises.push(request)
+    } else {
+      @purse -= request.gift
+      @note(none, Note { by: now, deed: :broke(request) })
+    }
+  }
+
+  letter = copy @letter else return
+  is_last_year = now.year == now.builder.last_year
+  (is_obeyed, is_defied) = match letter.instruction {
+    :work(wish) => (@has_granted(wish, worked), not @could_still_grant(wish, now))
+    :spare(spared) => (is_last_year and worked != spared, worked == spared)
+    :repay => (@purse >= 0, is_last_year)
+  }
+
+  if not is_obeyed and not is_defied { return }
+  if is_obeyed { @purse += 30 }
+  deed: Deed = if is_obeyed { :obeyed(letter) } else { :defied(letter) }
+  @note(if worked == site_of(letter) { worked } else { none }, Note { by: now, deed })
+  @letter = none
+}
+
+fn Witness.see_job(edit self, game: Game, site: Site, job: Job) {
+  start = game.now
+  price = game.master().estimate(game.cathedral, site, job)
+  years = min(price.years, start.builder.last_year - start.year)
+  end = Credit { ..start, year: start.year + years }
+  was_solvent = @purse >= 0
+  @purse += years * game.offerings() - price.marks * max(1, 10 * years / price.years) / 10
+
+  if job is :begin(design) {
+    expect fits(@on(site), site, design)
+    @sites[Int(site)].push(Work { design, begun: start })
+    if was_solvent and @purse < 0 { @note(site, Note { by: start, deed: :borrowed(-@purse) }) }
+  }
+
+  if years == price.years {
+    edit works = @sites[Int(site)]
+    edit top = works[works.size - 1]
+    top.finished = end
+    if job is :reuse(reuse) { top.reuse = reuse }
+    if top.design.tier != :footing { top.notes.append(replace(edit @grudges, [])) }
+  }
+
+  @settle(site, end)
+}
+
+// `game` is as it was just before the move.
+pub fn Witness.see(edit self, game: Game, move: Move) {
+  now = game.now
+  match (game.phase, move) {
+    (:audience(request), :promise) => {
+      @purse += request.gift
+      @promises.push(request)
+    }
+    (:audience(request), :refuse) => @grudges.push(Note { by: now, deed: :refused(request) })
+    (_, :work(site, job)) => @see_job(game, site, job)
+    (_, :collect) => {
+      @purse += game.takings()
+      @settle(none, Credit { ..now, year: now.year + game.years_to_collect() })
+    }
+    (_, :seal(instruction, postscript)) => {
+      @letter = Letter { author: now.builder, instruction, postscript }
+      if @purse < 0 and now.builder != :lucia { @purse = (@purse * 5).floor_div(4) }
+    }
+    else => {}
+  }
+}
+
+// Plays the book, and calls `check` after each move.
+pub fn watch(book: Book, check: fn(Game, Witness)) -> Witness {
+  var game = Game(book.seed), witness = Witness {}
+  for move in book.moves {
+    witness.see(game, move)
+    game.play(move)
+    check(game, witness)
+  }
+
+  witness
+}
+
+pub fn witness_of(book: Book) -> Witness {
+  watch(book, (_, _) => {})
+}
+
+pub fn Witness.notes(self) -> List<Note> {
+  @sites.flat_map(works => works.flat_map(work => work.notes)) + @loose_notes
+}
+
+// The whole games that the guide and the patrons are checked on.
+pub const sample_count = 150
+
+pub fn sample_book(number: Int) -> Book { random_book(number * 7919 % seed_count) }
+
+fn expect_agreement(game: Game, witness: Witness) {
+  expect game.purse == witness.purse
+  expect game.promises == witness.promises and game.letter == witness.letter
+  for site in Site.all {
+    expect game.cathedral.stack(site).parts.map(it => (it.design, it.begun, it.finished, it.reuse))
+      == witness.on(site).map(it => (it.design, it.begun, it.finished, it.reuse))
+  }
+
+  finished = witness.sites.flat_map(works => works.filter(work => work.finished is not none))
+  faithful = witness.notes().count(note => note.deed is :kept(_) | :obeyed(_))
+  expect game.wonder()
+    == finished.sum(work => work.reuse?.wonder else work.design.wonder) + 2 * faithful
+}
+
+test "the building, the purse, the duties and the score agree with a witness after each move" {
+  _ = watch(sample_book(each(0..sample_count)), expect_agreement)
+}

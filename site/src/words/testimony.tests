@@ -1,0 +1,159 @@
+// Whatever the guide says of a person, a year or a sum is checked against a witness, over whole
+// games. Each phrase here ties a name to what that person did, and leaves the jokes out.
+import ../rules/builders { Builder }
+import ../rules/designs { Design, Site }
+import ../rules/letters { Letter }
+import ../rules/patrons { Patron }
+import ../rules/survey
+import ../rules/wishes { Wish }
+import ../rules/witness {
+  Note, Witness, Work, fits, load_on, sample_book, sample_count, site_of, weakest, witness_of,
+}
+import ./guide
+import ./names { capitalized, marks, with_article }
+import ./stories { stone }
+
+// The text has each of the phrases, and outside them it has no name, no stone and no number.
+fn expect_only(text: Str, phrases: [Text]) {
+  var rest = Text(text)
+  for phrase in phrases.sorted_by(it => -it.size) {
+    expect rest.contains(phrase)
+    (before, after) = rest.cut_text(phrase)
+    rest = "{before}…{after else ""}"
+  }
+
+  for builder in Builder.all {
+    expect not rest.contains(builder.first_name) and not rest.contains(stone(builder))
+  }
+
+  for patron in Patron.all { expect not rest.contains(patron.title) }
+  expect not rest.bytes.any(byte => byte.is_digit())
+}
+
+fn finisher(work: Work) -> Str {
+  work.finished?.builder.first_name else panic("it was never finished")
+}
+
+// Such as "Odo’s arcade", or "Aveline’s alehouse" once she has made one of it.
+fn called(work: Work) -> Text {
+  if work.reuse is some(reuse) { return "{finisher(work)}’s {reuse.label}" }
+  "{work.begun.builder.first_name}’s {work.design.label}"
+}
+
+// Such as "Odo’s arcade in the nave", whatever became of it.
+fn stump(witness: Witness, wish: Wish, speaker: Builder?) -> Text {
+  work = witness.on(wish.spot.site)[wish.spot.level]
+  owner = if speaker == work.begun.builder { "my" } else { "{work.begun.builder.first_name}’s" }
+  "{owner} {work.design.label} {names.place(work.design.tier, wish.spot.site)}"
+}
+
+fn errand(witness: Witness, wish: Wish, speaker: Builder? = none) -> Text {
+  site = wish.spot.site.label
+  match wish.want {
+    :footing => "lay a footing for the {site}"
+    :design(design) => "give the {site} {with_article(design.label)}"
+    :roof => "put a roof of any kind on the {site}"
+    :completion => "finish {stump(witness, wish, speaker)}"
+    :new_use => "find a new use for {stump(witness, wish, speaker)}"
+  }
+}
+
+fn quoted(witness: Witness, letter: Letter) -> Text {
+  order = match letter.instruction {
+    :work(wish) => capitalized(errand(witness, wish, speaker: letter.author))
+    :spare(site) => "Leave the {site.label} alone"
+    :repay => "Pay off the debt"
+  }
+
+  "{letter.author.first_name}’s sealed letter said, “{order}.”"
+}
+
+// What the story of a part has to say about a deed that left its mark there.
+fn of_mark(witness: Witness, work: Work, note: Note) -> Text {
+  (who, year) = (note.by.builder.first_name, note.by.year)
+  match note.deed {
+    :borrowed(debt) => "{who} borrowed to build it, and left the works owing {marks(debt)}."
+    :kept(request) => "The shield with the {request.patron.emblem} is {request.patron.title}’s, "
+      + "who paid {who} {marks(request.gift)} to {errand(witness, request.wish)}."
+    :refused(request) => "The gargoyle is {request.patron.title}, who in {year} asked {who} to "
+      + "{errand(witness, request.wish)}, and was refused."
+    :obeyed(letter) => "{quoted(witness, letter)} And so {who} did."
+    :defied(letter) if work.finished?.builder == note.by.builder =>
+      "{quoted(witness, letter)} {who} read it carefully, and did this."
+    :defied(letter) => "{quoted(witness, letter)} {who} read it, and spent the last years on this."
+    :broke(_) => panic("a broken promise leaves no mark")
+  }
+}
+
+fn of_interruption(work: Work) -> List<Text> {
+  beginner = work.begun.builder
+  years_left = names.years(beginner.last_year - work.begun.year)
+  late = "{beginner.first_name} began it with only {years_left} left"
+  end = work.finished else return ["{late}, and nobody ever took it up."]
+  if work.reuse is some(reuse) {
+    return [
+      "that’s {with_article(reuse.label)}. It was meant to be {with_article(work.design.label)}, "
+        + "but {late}. {finisher(work)} ",
+    ]
+  }
+
+  if end.builder == beginner { return [] }
+  [
+    "{stone(beginner)} turns into {stone(end.builder)}",
+    "{late}. {finisher(work)} was willing to finish it",
+  ]
+}
+
+// The things that the first builder of the part at this level chose, or had to settle for.
+fn of_choices(works: [Work], site: Site, level: Size) -> List<Text> {
+  (work, below) = (works[level], works[..level])
+  builder = work.begun.builder
+  who = builder.first_name
+  var phrases = List<Text>()
+  if work.design == builder.loves {
+    phrases.push("{who} loved {with_article(work.design.label)}")
+  }
+
+  if work.design == builder.loathes { phrases.push("{who} loathed this") }
+
+  load = load_on(works, level)
+  if work.design == :bedrock and work.finished?.builder == builder and load <= 12 {
+    phrases.push("{who} dug down to the rock so that it could carry 21")
+    phrases.push("asked for {load}.")
+  }
+
+  is_humble = work.design is :timber_roof | :battlement
+  dreams: List<Design> = if is_humble { [builder.loves, :vault, :spire] } else { [builder.loves] }
+  too_heavy = dreams.first_where(it => {
+    it.tier == work.design.tier and it.belongs(site, level) and not fits(below, site, it)
+  })
+
+  if too_heavy is some(dream) and weakest(below) is some((support, spare)) {
+    phrases.push("{who} couldn’t have had {with_article(dream.label)} here.")
+    phrases.push("That weighs {dream.weight}, and {called(support)} had {spare} to spare.")
+  }
+
+  phrases
+}
+
+fn story_phrases(witness: Witness, site: Site, level: Size) -> List<Text> {
+  work = witness.on(site)[level]
+  var phrases = of_interruption(work) + of_choices(witness.on(site), site, level)
+
+  // With no other reason to give, the guide says why its builder would choose such a thing.
+  has_letter = work.notes.any(note => note.deed is :obeyed(_) | :defied(_))
+  if phrases.is_empty() and not has_letter { phrases.push(work.begun.builder.first_name) }
+  phrases + work.notes.map(note => of_mark(witness, work, note))
+}
+
+test "each part's story credits just the people, years and sums that the witness saw" {
+  book = sample_book(each(0..sample_count))
+  (game, witness) = (book.game(), witness_of(book))
+  for site in Site.all {
+    accounts = survey.accounts(game, site)
+    expect accounts.size == witness.on(site).size
+    for level, account in accounts {
+      expect_only(stories.story(account, game.cathedral), story_phrases(witness, site, level))
+    }
+  }
+}

@@ -44,11 +44,14 @@ pub fn legal_moves(game: Game) -> List<Move> {
   })
 }
 
-// A whole book, played by someone who picks each move at random.
-pub fn random_book(seed: Seed) -> Book {
+// A whole book, played by someone who picks each move at random. If they're idle, they would
+// usually rather tour the relics, and so leave some sites empty.
+pub fn random_book(seed: Seed, is_idle: Bool = false) -> Book {
   var rng = random.new(seed), game = Game(seed), moves = List<Move>()
   while game.phase != :ended {
-    move = rng.choice(legal_moves(game)) else panic("the game is stuck")
+    would_rather_not = is_idle and game.phase == :working and rng.below(4) > 0
+    moves_to_try: List<Move> = if would_rather_not { [:collect] } else { legal_moves(game) }
+    move = rng.choice(moves_to_try) else panic("the game is stuck")
     game.play(move)
     moves.push(move)
   }

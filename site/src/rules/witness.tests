@@ -195,9 +195,11 @@ pub fn Witness.notes(self) -> List<Note> {
 }
 
 // The whole games that the guide and the patrons are checked on.
-pub const sample_count = 150
+pub const sample_count = 200
 
-pub fn sample_book(number: Int) -> Book { random_book(number * 7919 % seed_count) }
+pub fn sample_book(number: Int) -> Book {
+  random_book(number * 7919 % seed_count, is_idle: number % 5 == 4)
+}
 
 fn expect_agreement(game: Game, witness: Witness) {
   expect game.purse == witness.purse

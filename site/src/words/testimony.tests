@@ -157,3 +157,118 @@ test "each part's story credits just the people, years and sums that the witness
     }
   }
 }
+
+// Tries every way of building on.
+fn can_be_roofed(works: [Work], site: Site) -> Bool {
+  top = works.last() else return true
+  top.design.tier == :crown or Design.all.any(design => {
+    next = Work { design, begun: top.begun, finished: top.begun }
+    fits(works, site, design) and can_be_roofed(works + [next], site)
+  })
+}
+
+// The phrases of the remark on a site that has no roof. A stump's own story explains it.
+fn of_roof(works: [Work], site: Site) -> List<Text>? {
+  top = works.last() else return ["admire the lawn"]
+  if top.finished is none or top.design.tier == :crown { return none }
+  if can_be_roofed(works, site) { return ["could have gone on from {called(top)},"] }
+  (support, spare) = weakest(works) else panic("something stands here")
+  ["never can have. After {called(top)}, {called(support)} had {spare} to spare."]
+}
+
+fn of_towers(witness: Witness) -> List<Text>? {
+  (north, south) = (witness.on(:north_tower), witness.on(:south_tower))
+  for level in 0..min(north.size, south.size) {
+    (left, right) = (north[level], south[level])
+    if left.reuse != right.reuse or (left.reuse is none and left.design != right.design) {
+      return ["the north has {called(left)}, and the south has {called(right)}."]
+    }
+  }
+
+  none
+}
+
+// The phrases of each remark on a broken promise or a letter about this site, or about the debt.
+fn of_loose_ends(witness: Witness, site: Site?) -> List<List<Text>> {
+  var remarks = List<List<Text>>()
+  for note in witness.loose_notes {
+    (who, year) = (note.by.builder.first_name, note.by.year)
+    phrase = match note.deed {
+      :broke(request) if request.wish.spot.site == site =>
+        "{who} promised {request.patron.title} to {errand(witness, request.wish)}, and had to give "
+          + "the {marks(request.gift)} back in {year}."
+      :obeyed(letter) if site_of(letter) == site => if site is none {
+        "{quoted(witness, letter)} {who} had done it by {year}."
+      } else {
+        "{quoted(witness, letter)} {who} didn’t lay a finger on it."
+      }
+      :defied(letter) if site_of(letter) == site =>
+        "{quoted(witness, letter)} {who} never got round to it."
+      else => continue
+    }
+
+    remarks.push([phrase])
+  }
+
+  remarks
+}
+
+fn expect_each(remarks: [Text], expected: [List<Text>]) {
+  expect remarks.size == expected.size
+  for i, remark in remarks { expect_only(remark, expected[i]) }
+}
+
+test "the remarks on each site credit just the people, years and sums that the witness saw" {
+  book = sample_book(each(0..sample_count))
+  (game, witness) = (book.game(), witness_of(book))
+  for site in Site.all {
+    towers = if site == :south_tower { of_towers(witness) } else { none }
+    of_building = [of_roof(witness.on(site), site), towers].filter_map(it => it)
+    expect_each(guide.remarks(game, site), of_building + of_loose_ends(witness, site))
+  }
+
+  closing: List<Text> = if witness.purse < 0 {
+    ["closed owing {marks(-witness.purse)}"]
+  } else {
+    ["closed with {marks(witness.purse)} in hand"]
+  }
+
+  expect_each(guide.finances(game), of_loose_ends(witness, none) + [closing])
+}
+
+test "the welcome counts the parts that the witness saw each builder begin and take over" {
+  book = sample_book(each(0..sample_count))
+  (cathedral, works) = (book.game().cathedral, witness_of(book).sites.flat_map(it => it))
+  expect_only(guide.welcome(cathedral), ["comes in {works.size} parts"])
+  for builder in Builder.all {
+    begun = works.count(work => work.begun.builder == builder)
+    finished = works.filter(work => work.finished?.builder == builder)
+    taken = finished.count(work => work.begun.builder != builder)
+    rest = if taken > 0 { ", took over {taken}" } else { "" }
+    expect guide.tally(cathedral, builder) == "began {begun}{rest}"
+  }
+}
+
+// Without this, a change to the prices could leave some of the checks above with nothing to check.
+test "the sample games have every kind of thing that the guide can say" {
+  var said = ""
+  for number in 0..sample_count {
+    game = sample_book(number).game()
+    said.add(guide.finances(game).join(" "))
+    for site in Site.all {
+      said.add(guide.remarks(game, site).join(" "))
+      for account in survey.accounts(game, site) {
+        said.add(stories.story(account, game.cathedral))
+      }
+    }
+  }
+
+  kinds = [
+    "nobody ever took it up", "turns into", "It was meant to be", "couldn’t have had", "asked for",
+    "loved", "loathed", "borrowed", "And so", "read it carefully", "spent the last years", "shield",
+    "gargoyle", "lawn", "could have gone on", "never can have", "towers don’t match", "had to give",
+    "had done it by", "didn’t lay a finger", "never got round", "closed owing", "closed with",
+  ]
+
+  expect kinds.filter(kind => not said.contains(kind)).is_empty()
+}

@@ -76,7 +76,7 @@ fn Witness.has_granted(self, wish: Wish, worked: Site?) -> Bool {
   }
 }
 
-fn Witness.could_still_grant(self, wish: Wish, now: Credit) -> Bool {
+pub fn Witness.could_still_grant(self, wish: Wish, now: Credit) -> Bool {
   works = @on(wish.spot.site)
   now.year < now.builder.last_year and match wish.want {
     :footing => works.is_empty()

@@ -104,7 +104,14 @@ fn observation(cathedral: Cathedral, site: Site) -> Text {
     return "{work} has stood unfinished since {top.begun.builder.last_year}."
   }
 
-  "The {site.label} stops at {names.owned(top)} of {finished.year}, and is open to the sky."
+  // A part that was finished as drawn keeps its first builder's name, but the year isn't theirs.
+  date = if top.reuse is none and finished.builder != top.begun.builder {
+    ", which {finished.builder.first_name} finished in {finished.year}"
+  } else {
+    " of {finished.year}"
+  }
+
+  "The {site.label} stops at {names.owned(top)}{date}, and is open to the sky."
 }
 
 pub fn plea(request: Request, cathedral: Cathedral, builder: Builder) -> Text {

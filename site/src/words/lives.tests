@@ -19,3 +19,11 @@ test "a patron describes what stands on the site, with the right builder and yea
     == "The nave stops at Aveline’s alehouse of 1230, and is open to the sky. "
       + "I was shown it in a vision, with measurements. Give the nave an arcade."
 }
+
+test "a patron doesn't date a builder's work to the year in which a successor finished it" {
+  var cathedral = with_stump(:nave, 4)
+  cathedral.finish(:nave, Credit { builder: :aveline, year: 1230 }, none)
+  expect plea_about(cathedral, 2, :roof)
+    == "The nave stops at Odo’s arcade, which Aveline finished in 1230, and is open to the sky. "
+      + "I was shown it in a vision, with measurements. Put a roof of any kind on the nave."
+}

@@ -1,5 +1,5 @@
-// Whatever the guide says of a person, a year or a sum is checked against a witness, over whole
-// games. Each phrase here ties a name to what that person did, and leaves the jokes out.
+// Whatever the guide or a patron says of a person, a year or a sum is checked against a witness,
+// over whole games. Each phrase here ties a name to what that person did, and leaves the jokes out.
 import ../rules/builders { Builder }
 import ../rules/designs { Design, Site }
 import ../rules/letters { Letter }
@@ -7,9 +7,11 @@ import ../rules/patrons { Patron }
 import ../rules/survey
 import ../rules/wishes { Wish }
 import ../rules/witness {
-  Note, Witness, Work, fits, load_on, sample_book, sample_count, site_of, weakest, witness_of,
+  Note, Witness, Work, fits, load_on, sample_book, sample_count, site_of, watch, weakest,
+  witness_of,
 }
 import ./guide
+import ./lives
 import ./names { capitalized, marks, with_article }
 import ./stories { stone }
 
@@ -271,4 +273,50 @@ test "the sample games have every kind of thing that the guide can say" {
   ]
 
   expect kinds.filter(kind => not said.contains(kind)).is_empty()
+}
+
+// What a patron who walked round the site would have seen.
+fn sight(witness: Witness, site: Site) -> Text {
+  works = witness.on(site)
+  top = works.last() else return "I went to see the {site.label}, and found a field."
+  end = top.finished else {
+    place = names.place(top.design.tier, site)
+    return "{called(top)} {place} has stood unfinished since {top.begun.builder.last_year}."
+  }
+
+  expect top.design.tier != :crown
+  stops = "The {site.label} stops at {called(top)}"
+  if top.reuse is none and end.year > top.begun.builder.last_year {
+    return "{stops}, which {finisher(top)} finished in {end.year}, and is open to the sky."
+  }
+
+  "{stops} of {end.year}, and is open to the sky."
+}
+
+test "each patron describes the site as the witness sees it, and asks for what could be done there" {
+  _ = watch(sample_book(each(0..sample_count)), (game, witness) => {
+    :audience(request) = game.phase else return
+    speech = lives.plea(request, game.cathedral, game.now.builder)
+    seen = sight(witness, request.wish.spot.site)
+    asked = "{capitalized(errand(witness, request.wish))}."
+    expect speech.starts_with(seen) and speech.ends_with(asked)
+    expect_only(speech, [seen, asked])
+    expect witness.could_still_grant(request.wish, game.now)
+  })
+}
+
+test "no patron dates a builder's work to a year outside that builder's life" {
+  _ = watch(sample_book(each(0..sample_count)), (game, _) => {
+    :audience(request) = game.phase else return
+    speech = lives.plea(request, game.cathedral, game.now.builder)
+
+    // A year belongs to whoever was named last.
+    var named: Builder? = none
+    for word in speech.words() {
+      named = Builder.all.first_where(it => word.starts_with(it.first_name)) else named
+      year = word.first_bytes(4).to_int() else continue
+      builder = named else panic("the year is nobody's")
+      expect builder.first_year <= year <= builder.last_year
+    }
+  })
 }

@@ -4,6 +4,11 @@ import ./rules/book { Book }
 import ./rules/estimates { Job }
 import ./rules/game { Move }
 import ./rules/helpers { random_book }
+import ./rules/builders { Builder }
+import ./rules/survey
+import ./rules/witness { sample_book, witness_of }
+import ./words/guide
+import ./words/stories
 
 with test_tabs
 
@@ -93,6 +98,101 @@ test "the register lists each part with its builders, and sorts" {
 
   tab.click("Close")
   expect tab.count(role(:dialog)) == 0
+}
+
+// A whole game that has a part which was never finished, one with a seam and one that was reused.
+fn eventful_book() -> Book {
+  for number in 0..50 {
+    parts = sample_book(number).game().cathedral.parts().map(((_, part)) => part)
+    has_seam = parts.any(it => it.is_finished() and it.reached < 10 and it.reuse is none)
+    if has_seam
+        and parts.any(it => not it.is_finished())
+        and parts.any(it => it.reuse is not none) {
+      return sample_book(number)
+    }
+  }
+
+  panic("no sample game has all three")
+}
+
+test "every cell of a whole game's register shows what the witness saw" {
+  book = eventful_book()
+  seen = witness_of(book)
+  var rows = List<List<Text>>()
+  for site in Site.all {
+    for work in seen.on(site) {
+      ending: List<Text> = if work.finished is some(end) {
+        ["{end.year}", end.builder.full_name]
+      } else {
+        ["Never", "Nobody"]
+      }
+
+      name = names.capitalized(work.reuse?.label else work.design.label)
+      rows.push(
+        ["{work.begun.year}", name, names.capitalized(site.label), work.begun.builder.full_name]
+          + ending
+      )
+    }
+  }
+
+  tab = open_book(book)
+  tab.click("Register of works")
+  expect tab.texts(css("thead button"))
+    == ["Begun", "Part", "Site", "Begun by", "Finished", "Finished by"]
+  expect tab.texts(css("tbody tr:has(td:nth-child(6)) td")) == rows.sorted().flat_map(row => row)
+}
+
+// words/testimony.tests checks the words themselves.
+test "each stop of the tour shows all of the guide's words, under the right part or builder" {
+  book = eventful_book()
+  (game, seen) = (book.game(), witness_of(book))
+  tab = open_book(book)
+  expect tab.texts(css(".opening")) == [guide.welcome(game.cathedral)]
+  expect tab.texts(css(".legend strong")) == Builder.all.map(it => Text(it.full_name))
+  expect tab.texts(css(".legend small")) == Builder.all.map(it => {
+    "{names.capitalized(stories.stone(it))}; {guide.tally(game.cathedral, it)}"
+  })
+
+  for site in Site.all {
+    tab.click("On to the {site.label}")
+    expect tab.texts(css(".account h3"))
+      == seen.on(site).map(work => names.capitalized(work.reuse?.label else work.design.label))
+    expect tab.texts(css(".account p"))
+      == survey.accounts(game, site).map(account => stories.story(account, game.cathedral))
+    expect tab.texts(css(".remark")) == guide.remarks(game, site)
+  }
+
+  tab.click("On to the way out")
+  finances = guide.finances(game)
+  expect tab.texts(css(".remark"))[..finances.size] == finances
+}
+
+// The guide tells visitors that they can tell who built a part by its stone.
+test "each part of a whole game is drawn in the stone of those who worked on it" {
+  book = eventful_book()
+  seen = witness_of(book)
+  tab = open_book(book)
+  for site in Site.all {
+    for level, work in seen.on(site) {
+      part = "[data-site={site.name}] g:nth-child({level + 1}) > .part"
+      first = ".work.by-{work.begun.builder.name}.as-{work.design.name}"
+      if work.finished?.builder == work.begun.builder {
+        expect tab.count(css("{part} > {first}")) == 1
+        continue
+      }
+
+      above = if work.reuse is some(reuse) {
+        ".reuse.as-{reuse.name}"
+      } else if work.finished is some(end) {
+        ".work.by-{end.builder.name}.as-{work.design.name}"
+      } else {
+        "g > .scaffolding"
+      }
+
+      expect tab.count(css("{part} > .stump > {first}")) == 1
+      expect tab.count(css("{part} > {above}")) == 1
+    }
+  }
 }
 
 // The name and the year that the page shows.

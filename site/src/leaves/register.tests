@@ -1,0 +1,29 @@
+import ../rules/designs { Site }
+import ../rules/witness { sample_book, sample_count, witness_of }
+
+test "the register has a line for each part, with the builders and years that the witness saw" {
+  book = sample_book(each(0..sample_count))
+  witness = witness_of(book)
+  var expected = List<Line>()
+  for site in Site.all {
+    for work in witness.on(site) {
+      var line = Line {
+        part: names.capitalized(work.reuse?.label else work.design.label),
+        site: names.capitalized(site.label),
+        begun_by: work.begun.builder.full_name,
+        begun: work.begun.year,
+        finished_by: "Nobody",
+        finished: none,
+      }
+
+      if work.finished is some(end) {
+        line.finished_by = end.builder.full_name
+        line.finished = end.year
+      }
+
+      expected.push(line)
+    }
+  }
+
+  expect lines(book.game().cathedral) == expected
+}

@@ -1,6 +1,11 @@
 import test_tabs { css, role, wait }
-import ./reader { figures, odos_life, open_after }
-import ./rules/game { Move }
+import ./reader { figures, odos_life, open_after, open_book }
+import ./rules/book { Book }
+import ./rules/builders { Builder }
+import ./rules/designs { Design, Site }
+import ./rules/game { Game, Move, Phase }
+import ./rules/witness { Work, fits, load_on, sample_book, witness_of }
+import ./words/names
 
 with test_tabs
 
@@ -33,6 +38,76 @@ test "each support shows its load, and a design that's too heavy names the one a
 
   expect tab.texts(css("[aria-label='Wall of glass'] .omen"))
     == ["It could never be roofed after this"]
+}
+
+test "a design that's too heavy is blamed on the weakest support, though it's in the middle" {
+  tab = open_after([
+    :take_office,
+    :refuse,
+    :work(:crossing, :begin(:piles)),
+    :work(:crossing, :begin(:glass_wall)),
+    :refuse,
+    :work(:crossing, :begin(:arcade)),
+  ])
+
+  tab.click(role(:tab, "Crossing"))
+  expect tab.texts(css("[aria-label=Battlement] .objection"))
+    == ["Too heavy. It weighs 2, and Odo’s wall of glass has 1 to spare."]
+}
+
+// The book up to the first time that this builder is in the phase.
+fn book_until(book: Book, builder: Builder, is_wanted: fn(Phase) -> Bool) -> Book {
+  var game = Game(book.seed)
+  for count, move in book.moves {
+    if game.now.builder == builder and is_wanted(game.phase) {
+      return Book { ..book, moves: book.moves[..count] }
+    }
+
+    game.play(move)
+  }
+
+  panic("that never happens in this book")
+}
+
+fn load_label(works: [Work], level: Size) -> Text? {
+  work = works[level]
+  if work.finished is none { return "unfinished" }
+  if work.design.tier == :crown { return none }
+  "carries {load_on(works, level)} of {work.strength()}"
+}
+
+test "late in a game, each site shows the witness's loads, and bars just what's too heavy" {
+  set_time_limit(120s)
+  book = book_until(sample_book(each(1, 2)), :joan, phase => phase == :working)
+  seen = witness_of(book)
+  tab = open_book(book)
+  for site in Site.all {
+    works = seen.on(site)
+    tab.click(role(:tab, names.capitalized(site.label)))
+    labels = List.filled_by(works.size, level => load_label(works, level))
+    expect tab.texts(css(".load")) == labels.filter_map(it => it).reversed()
+
+    if works.any(work => work.finished is none or work.design.tier == :crown) { continue }
+    designs = Design.all.filter(design => design.belongs(site, works.size))
+    expect tab.count(css(".offer")) == designs.size
+    for design in designs {
+      label = names.capitalized(design.label)
+      objections = tab.texts(css("[aria-label='{label}'] .objection"))
+      expect tab.is_disabled(label) == not objections.is_empty()
+      expect objections.any(it => it.starts_with("Too heavy.")) == not fits(works, site, design)
+    }
+  }
+}
+
+// words/testimony.tests checks the words themselves.
+test "a later patron's speech is about the building that's on the page" {
+  builder = each(Builder.thibaut, Builder.wenzel, Builder.lucia)
+  book = book_until(sample_book(1), builder, phase => phase is :audience(_))
+  game = book.game()
+  :audience(request) = game.phase else panic("nobody is calling")
+  tab = open_book(book)
+  expect tab.texts(css(".speech")) == ["“{lives.plea(request, game.cathedral, builder)}”"]
+  expect tab.attribute(css(".site.marked"), "data-site") == request.wish.spot.site.name
 }
 
 test "an offer says when it would keep a promise, and then it does" {

@@ -28,6 +28,8 @@ pub fn Book.left_by(self, builder: Builder) -> Game {
 
 // Adds the move if the rules allow it.
 pub fn Book.add(edit self, move: Move) {
+  claim @seed == old @seed and (@moves == old @moves or @moves == old @moves + [move])
+
   _ = @game().after(move) catch _ { return }
   @moves.push(move)
 }
@@ -38,5 +40,8 @@ pub fn Book.can_take_back(self) -> Bool {
 }
 
 pub fn Book.take_back(edit self) {
+  claim @seed == old @seed and @moves.is_prefix_of(old @moves)
+  claim every move in (old @moves)[@moves.size..] { move is not :seal(_, _) | :take_office }
+
   if @can_take_back() { @moves.pop() }
 }

@@ -1,4 +1,5 @@
 import ./helpers { random_book }
+import ./witness { Witness, expect_agreement }
 
 test "a whole book reads back as it was saved" {
   seed = each(0..5) * 7919
@@ -14,6 +15,23 @@ test "moves that break the rules are neither saved nor played" {
   book.moves.push(:work(:nave, :begin(:dome)))
   book.add(:work(:nave, :begin(:rubble)))
   expect book.game().cathedral.parts().map(((_, part)) => part.design) == [:rubble]
+}
+
+test "a saved book with stray moves in it plays as if it had only those that the rules allow" (
+  strays: List<(u8, Move)>,
+) {
+  var edited = random_book(each(0..3) * 7919)
+  for (place, move) in strays { edited.moves.insert(place % edited.moves.size, move) }
+
+  var game = Game(edited.seed), witness = Witness {}
+  for move in edited.moves {
+    next = game.after(move) catch _ { continue }
+    witness.see(game, move)
+    game = next
+  }
+
+  expect edited.game() == game
+  expect_agreement(game, witness)
 }
 
 test "moves can be taken back as far as the start of a life" {

@@ -201,7 +201,7 @@ pub fn sample_book(number: Int) -> Book {
   random_book(number * 7919 % seed_count, is_idle: number % 5 == 4)
 }
 
-fn expect_agreement(game: Game, witness: Witness) {
+pub fn expect_agreement(game: Game, witness: Witness) {
   expect game.purse == witness.purse
   expect game.promises == witness.promises and game.letter == witness.letter
   for site in Site.all {

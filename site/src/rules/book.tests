@@ -79,3 +79,19 @@ test "nobody builds their way past the bankers' limit" {
     expect game.annals[first_new].purse >= min(purse, -limit)
   }
 }
+
+test "each builder's own letter is the one that's shown for their life, once it has been opened" {
+  book = random_book(7919)
+  sealed = book.moves.filter_map(move => if move is :seal(instruction, _) {
+    some(instruction)
+  } else {
+    none
+  })
+
+  for i, builder in Builder.all[..6] {
+    letter = book.game().opened_letter(builder) else panic("it was never opened")
+    expect letter.author == builder and letter.instruction == sealed[i]
+  }
+
+  expect book.game().opened_letter(:lucia) is none
+}

@@ -74,3 +74,12 @@ expect Design.all.filter(design => design.belongs(:nave, 3))
 
 expect not Design.spire.belongs(:crossing, 2) and Design.spire.belongs(:crossing, 3)
 expect not Design.belfry.belongs(:crossing, 1) and Design.belfry.belongs(:crossing, 2)
+expect not Design.vault.belongs(:crossing, 3) and not Design.belfry.belongs(:nave, 2)
+
+test "a site takes storeys up to its limit, and a roof once it has enough of them" {
+  site = each(Site.all)
+  levels = List.filled_by(7, level => level)
+  expect levels.filter(level => Design.arcade.belongs(site, level))
+    == levels[1..site.most_storeys + 1]
+  expect levels.first_where(level => Design.dome.belongs(site, level)) == site.fewest_storeys + 1
+}

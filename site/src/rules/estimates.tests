@@ -30,6 +30,11 @@ test "resuming costs only the share that's left" {
   expect master.estimate(with_stump(:nave, 7), :nave, :resume) == Estimate { years: 3, marks: 25 }
 }
 
+test "a builder with no head for heights isn't slowed by resuming a first storey" {
+  master = Master { builder: :thibaut, trouble: :vertigo }
+  expect master.estimate(with_stump(:nave, 1), :nave, :resume).years == 9
+}
+
 test "roofs and rents raise the offerings, and the war lowers them" {
   master = Master { builder: :odo, trouble: :floods }
   expect master.offerings(with_finished(:nave, [:piles, :arcade])) == 3

@@ -271,6 +271,12 @@ fn Game.pass_years(edit self, years: Int) {
 
 // When there's nothing left to build, a builder needn't be asked again every few years.
 pub fn Game.years_to_collect(self) -> Int {
+  claim if any wish: Wish { wish.is_wishable(@cathedral) } {
+    result == min(collection_years, @years_left())
+  }
+
+  claim if every wish: Wish { not wish.suits(@cathedral) } { result == @years_left() }
+
   if all_wishes(@cathedral).is_empty() {
     @years_left()
   } else {

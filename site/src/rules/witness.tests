@@ -2,10 +2,10 @@
 // They see each move, who is in office, what patrons ask and what each job is said to cost. They
 // never read the game's building or its annals, so those and the guide can be checked against them.
 import ./book { Book }
-import ./builders { Credit }
+import ./builders { Builder, Credit }
 import ./designs { Design, Reuse, Site }
 import ./estimates { Job }
-import ./game { Game, Move, seed_count }
+import ./game { Game, Move, Refusal, seed_count }
 import ./helpers { random_book }
 import ./letters { Letter }
 import ./patrons { Request }
@@ -127,13 +127,37 @@ fn Witness.settle(edit self, worked: Site?, now: Credit) {
   @letter = none
 }
 
+// The years that a job would run for, what the purse would gain, and whether it would be finished.
+fn terms(game: Game, site: Site, job: Job) -> (Int, Int, Bool) {
+  price = game.master().estimate(game.cathedral, site, job)
+  years = min(price.years, game.now.builder.last_year - game.now.year)
+  paid = price.marks * max(1, 10 * years / price.years) / 10
+  (years, years * game.offerings() - paid, years == price.years)
+}
+
+// Why the builder couldn't take on this job, if they couldn't.
+fn Witness.objection(self, game: Game, site: Site, job: Job) -> Refusal? {
+  works = @on(site)
+  stump = works.last_where(work => work.finished is none)
+  is_possible = match job {
+    :begin(design) => fits(works, site, design)
+    :resume => stump is not none
+    :reuse(reuse) => stump?.design.tier == reuse.tier
+  }
+
+  if not is_possible { return :impossible }
+  (_, gain, is_finished) = terms(game, site, job)
+  if stump is not none and not is_finished { return :too_late }
+  limit = if game.master().trouble == :wary_bankers { 0 } else { 100 }
+  if @purse + gain < min(@purse, -limit) { :too_dear } else { none }
+}
+
 fn Witness.see_job(edit self, game: Game, site: Site, job: Job) {
   start = game.now
-  price = game.master().estimate(game.cathedral, site, job)
-  years = min(price.years, start.builder.last_year - start.year)
+  (years, gain, is_finished) = terms(game, site, job)
   end = Credit { ..start, year: start.year + years }
   was_solvent = @purse >= 0
-  @purse += years * game.offerings() - price.marks * max(1, 10 * years / price.years) / 10
+  @purse += gain
 
   if job is :begin(design) {
     expect fits(@on(site), site, design)
@@ -141,7 +165,7 @@ fn Witness.see_job(edit self, game: Game, site: Site, job: Job) {
     if was_solvent and @purse < 0 { @note(site, Note { by: start, deed: :borrowed(-@purse) }) }
   }
 
-  if years == price.years {
+  if is_finished {
     edit works = @sites[Int(site)]
     edit top = works[works.size - 1]
     top.finished = end
@@ -217,4 +241,37 @@ pub fn expect_agreement(game: Game, witness: Witness) {
 
 test "the building, the purse, the duties and the score agree with a witness after each move" {
   _ = watch(sample_book(each(0..sample_count)), expect_agreement)
+}
+
+fn refusal_of(game: Game, move: Move) -> Refusal? {
+  _ = game.after(move) catch refusal { return refusal }
+  none
+}
+
+test "at each turn, every job is allowed or refused just as the witness expects" {
+  jobs = Design.all.map(it => Job.begin(it)) + Reuse.all.map(it => Job.reuse(it)) + [Job.resume]
+  _ = watch(sample_book(each(0..40)), (game, witness) => {
+    if game.phase != :working { return }
+    for site in Site.all {
+      for job in jobs {
+        expect refusal_of(game, :work(site, job)) == witness.objection(game, site, job)
+      }
+    }
+  })
+}
+
+test "a builder hears at most two patrons, and none about a site that's already promised" {
+  var callers = List<Credit>()
+  _ = watch(sample_book(each(0..sample_count)), (game, witness) => {
+    :audience(request) = game.phase else return
+    expect not witness.promises.any(it => it.wish.spot.site == request.wish.spot.site)
+    callers.push(game.now)
+  })
+
+  for builder in Builder.all {
+    later = callers.filter(it => it.builder == builder and it.year > builder.first_year)
+    expect callers.count(it => it.builder == builder and it.year == builder.first_year) <= 1
+    expect later.size <= 1
+      and later.all(it => 2 * it.year >= builder.first_year + builder.last_year)
+  }
 }

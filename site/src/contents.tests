@@ -20,6 +20,22 @@ test "turning back shows a life's chronicle, and the building as that life left 
   expect tab.texts(css("h2")) == ["Aveline de Sens"] and tab.count(css(".part .as-orchard")) == 1
 }
 
+test "a later chronicle has only that builder's years, and that builder's letter" {
+  // Aveline finishes the dome, and then tours the relics. A refusal is passed over unless it's due.
+  touring = List.filled(9, [Move.collect, Move.refuse]).flat_map(moves => moves)
+  avelines_life = [Move.take_office, :refuse, :work(:nave, :resume)] + touring
+  tab = open_after(sealed + avelines_life + [:seal(:spare(:north_tower), "")])
+  expect tab.texts(css(".inheritance"))[0].starts_with("A tidy site, and ")
+
+  tab.click("Break the seal")
+  tab.click("Take up the compasses")
+  tab.click("II. Aveline de Sens")
+  years = tab.texts(css(".chronicle time"))
+  expect years[..3] == ["1222", "1222", "1231"] and years.last() == "1267"
+  expect tab.texts(css(".letter p")) == ["Leave the north tower alone."]
+  expect tab.has_text(css(".letter figcaption"), "Aveline de Sens, 1267")
+}
+
 test "turning back doesn't open a sealed letter" {
   tab = open_after(sealed)
   tab.click("I. Odo of Caen")

@@ -173,6 +173,7 @@ test "a successor inherits the stump, the debt and a letter that stays sealed un
   tab.click("Refuse")
   expect tab.texts(css(".duties li")) == ["O For Odo: find a new use for Odo’s dome on the nave"]
   expect tab.texts(css("h3")) == ["What is to become of Odo’s dome?"]
+  expect tab.texts(css(".supports li > span:first-child"))[0] == "Odo’s dome, begun 1216"
   expect tab.texts(css(".omen"))
     == ["Forfeits Odo’s legacy", "Obeys Odo’s letter: +30 marks", "Obeys Odo’s letter: +30 marks"]
 

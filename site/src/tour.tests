@@ -160,6 +160,9 @@ test "each stop of the tour shows all of the guide's words, under the right part
     expect tab.texts(css(".account p"))
       == survey.accounts(game, site).map(account => stories.story(account, game.cathedral))
     expect tab.texts(css(".remark")) == guide.remarks(game, site)
+    for level, work in seen.on(site) {
+      expect tab.count(css("#account-{level}.by-{work.begun.builder.name}")) == 1
+    }
   }
 
   tab.click("On to the way out")

@@ -1,0 +1,27 @@
+import ../rules/builders { Credit }
+import ../rules/designs { Reuse }
+import ../rules/helpers { with_stump }
+import ../rules/letters { Letter }
+
+const by_aveline = Credit { builder: :aveline, year: 1230 }
+const arcade = Spot { site: :nave, level: 1 }
+
+// What the annals say after Aveline has dealt with Odo's arcade.
+fn told(event: Event, reuse: Reuse? = none) -> Text? {
+  var cathedral = with_stump(:nave, 4)
+  cathedral.finish(:nave, by_aveline, reuse)
+  report(Entry { by: by_aveline, event, purse: 0 }, cathedral)
+}
+
+test "inherited work is known by its first builder's name" {
+  expect told(:finished(arcade)) == "Odo’s arcade in the nave is finished at last."
+  expect told(:finished(arcade), reuse: :alehouse)
+    == "Odo’s arcade in the nave becomes an alehouse."
+}
+
+test "a letter is known by its author's name, and not its reader's" {
+  letter = Letter { author: :odo, instruction: :repay, postscript: "" }
+  expect told(:obeyed(letter, none))
+    == "Odo’s letter is obeyed, and the legacy of 30 marks is paid."
+  expect told(:defied(letter, none)) == "Odo’s letter goes unheeded."
+}

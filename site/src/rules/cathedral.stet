@@ -97,6 +97,10 @@ pub fn Cathedral.add(edit self, site: Site, part: Part) {
 
 pub fn Cathedral.finish(edit self, site: Site, credit: Credit, reuse: Reuse?) {
   require @stack(site).unfinished() is not none
+  spec top = Spot { site, level: (old self).stack(site).parts.size - 1 }
+  claim (old self).part(top) is some(stump)
+    and @part(top) == Part { ..stump, finished: credit, reuse }
+  claim every spot: Spot { spot == top or @part(spot) == (old self).part(spot) }
   claim @continues(old self) and @credits_new_work(old self, credit, credit)
 
   @stacks[Int(site)].finish(credit, reuse)

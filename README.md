@@ -32,33 +32,65 @@ patrons afresh.
 
 ## The rules that it keeps
 
+The proofs are about site/src/rules, and cover every call there that doesn't panic. None is about
+what the page draws, or about any wording but a plaque's.
+
+Many of the tests use a witness (rules/witness.tests), who watches 200 whole games of random moves
+and keeps notes of their own, without reading the game's building or its annals. The witness does
+take prices, offerings, the length of a collection, and which designs suit which site from the
+game. Those have tests of their own, with fixed cases.
+
 **Nothing is built without finished supports that can carry it.**
-- Proved, of every building that the code can make: only a footing stands on the ground, whatever
-  has something on it is finished, and the whole-number weight above a part is never more than its
-  strength. Work that's only begun counts at its full weight, and reuse never adds strength.
-- Proved: a design counts as too heavy only if some support is unfinished or would be overloaded.
-- Only tested: that the page offers every job that the rules allow, and shows the right loads.
+- Proved, of every building that the code can make: only a footing stands on the ground, nothing
+  stands on a roof, whatever has something on it is finished, and the whole-number weight above a
+  part is never more than its strength. Work that's only begun counts at its full weight, and
+  reused work has half its strength, rounded down.
+- Proved, of every game: a part's supports were all finished by the year in which it was begun.
+- Proved: a design counts as too heavy only if some support is unfinished or would be overloaded. A
+  job that the building allows is refused only if the purse can't cover its price, or if it's
+  abandoned work that the builder wouldn't live to finish.
+- Only tested: which designs suit which site, how far the bankers will lend, and that the page
+  offers every job that the rules allow and shows the right loads.
 
 **Patrons ask about the building as it stands.**
-- Proved: whenever a patron is waiting for an answer, their request hasn't been granted already. It
-  is for a footing on an empty site, for a part or a roof that could be begun there today, or about
-  work that really is unfinished.
-- Only tested: that patrons do call, that the builder has the years to grant the request, and that
-  the patron's speech describes the site correctly. Nothing says that the builder has the money.
+- Proved: whenever a patron is waiting for an answer, their request hasn't been granted already,
+  and its site has no finished roof. It is for a footing on an empty site, for a part or a roof
+  that could be begun there today, or about work that really is unfinished.
+- Proved: a request is chosen only if the builder has the years for one of the jobs that are listed
+  for it. A patron who is due stays away only if there's no such request, on any site that isn't
+  already promised.
+- Only tested: that those jobs do grant the request, when patrons are due, and that the speech
+  describes the site correctly, which is compared with the witness at every audience. Nothing says
+  that the builder has the money.
 
 **Every part keeps its builder and date, and the guide credits them correctly.**
 - Proved: no move removes a part, or changes its design, who began it and when, or anything about a
   finished part. New work is credited to the builder in office, with the years that the move began
   and ended in. A move that's refused changes nothing.
-- Proved: the guide has one account for each part of a site. Its plaque has the name and the year of
-  whoever began the part, and of whoever finished it.
-- Only tested: that a plaque names nobody else, that the stories and the register are right, and
-  that the page shows them. One test plays whole games by their buttons, notes who was in office at
-  each click, and compares its notes with the plaques.
+- Proved: only a job builds anything, and only on its own site. It begins the design that was
+  chosen, or else finishes that site's unfinished part, as drawn or for the use that was chosen.
+- Proved: time only goes forward, and the builders follow in order. A part is finished in a later
+  year than it's begun, and no two are begun in the same year. Work is left unfinished only when a
+  life is too short for it, and only a later builder finishes it.
+- Proved: the annals are only added to, and each entry has the builder and the year at the start or
+  the end of its move. That the right events are entered is only tested.
+- Proved: the guide has one account for each part of a site. Its plaque says, word for word, who
+  began the part and when, and then who finished it and when, or that nobody did.
+- Proved: each peculiarity in an account agrees with the building or the annals. For instance, a
+  seam has the real finisher, and a design that was too heavy is blamed on the weakest support
+  under it. No seam, reuse or unfinished part is left out. That no other kind is left out is only
+  tested.
+- Only tested: the sentences that are made of those facts, the remarks, the tallies and the
+  register. Each name, year and sum in them is compared with the witness, and there may be no
+  others. Page tests read back a whole game's tour, register and stonework. Another plays whole
+  games by their buttons, notes who was in office at each click, and compares that with the plaques.
+
+It's also proved that taking back a move never reaches a sealed letter or the start of a life.
 
 Prices, debts, the score, the verdicts on promises and letters, saving and the drawings are only
-tested. Only the moves are saved, and they're played again through the rules, so editing a saved
-book can't break any of the above.
+tested. The purse, the verdicts and the score are compared with the witness after every move. Only
+the moves are saved, and they're played again through the rules, so editing a saved book can't
+break any of the above.
 
 ## The code
 

@@ -46,9 +46,9 @@ game. Those have tests of their own, with fixed cases.
   part is never more than its strength. Work that's only begun counts at its full weight, and
   reused work has half its strength, rounded down.
 - Proved, of every game: a part's supports were all finished by the year in which it was begun.
-- Proved: a design counts as too heavy only if some support is unfinished or would be overloaded. A
-  job that the building allows is refused only if the purse can't cover its price, or if it's
-  abandoned work that the builder wouldn't live to finish.
+- Proved: a design counts as too heavy only if some support is unfinished or would be overloaded.
+  While a builder is at work, a job that the building allows is refused only if the purse can't
+  cover its price, or if it's abandoned work that the builder wouldn't live to finish.
 - Only tested: which designs suit which site, how far the bankers will lend, and that the page
   offers every job that the rules allow and shows the right loads.
 

@@ -28,6 +28,19 @@ test "a site with no roof is explained by what was done there" {
   expect remarks(game, :nave)[0].starts_with("Please admire the lawn.")
 }
 
+test "a site that can't be roofed isn't blamed on a builder who found it past saving" {
+  game = played(
+    [lay(:north_tower, :rubble), lay(:north_tower, :stout_wall)]
+      + List.filled(7, Move.collect)
+      + [:seal(:spare(:north_tower), ""), :take_office, lay(:north_tower, :glass_wall)]
+  )
+
+  expect game.cathedral.stack(:north_tower).parts.last()?.begun.builder == :aveline
+  expect remarks(game, :north_tower) == [
+    "It has no roof, and never can have. After Odo’s stout wall, Odo’s rubble footing had 2 to spare. We say that it’s open to heaven.",
+  ]
+}
+
 test "reused work is credited to both of its builders, and the letter is quoted" {
   game = played([
     lay(:nave, :bedrock),

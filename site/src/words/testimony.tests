@@ -1,5 +1,6 @@
 // Whatever the guide or a patron says of a person, a year or a sum is checked against a witness,
 // over whole games. Each phrase here ties a name to what that person did, and leaves the jokes out.
+import ../rules/book { Book }
 import ../rules/builders { Builder }
 import ../rules/designs { Design, Site }
 import ../rules/letters { Letter }
@@ -160,22 +161,36 @@ test "each part's story credits just the people, years and sums that the witness
   }
 }
 
-// Tries every way of building on.
+// Tries every way of building on. A stump is strongest if it's finished as it was drawn.
 fn can_be_roofed(works: [Work], site: Site) -> Bool {
   top = works.last() else return true
+  ready = works.map(work => Work { ..work, finished: work.begun })
   top.design.tier == :crown or Design.all.any(design => {
-    next = Work { design, begun: top.begun, finished: top.begun }
-    fits(works, site, design) and can_be_roofed(works + [next], site)
+    fits(ready, site, design) and can_be_roofed(ready + [Work { design, begun: top.begun }], site)
   })
 }
 
+// Each site that can never be roofed, as it stood just after the move that made it so.
+fn last_straws(book: Book) -> Map<Site, List<Work>> {
+  var found = Map<Site, List<Work>>()
+  _ = watch(book, (_, witness) => {
+    for site in Site.all {
+      works = witness.on(site)
+      if not found.has(site) and not can_be_roofed(works, site) { found[site] = works }
+    }
+  })
+
+  found
+}
+
 // The phrases of the remark on a site that has no roof. A stump's own story explains it.
-fn of_roof(works: [Work], site: Site) -> List<Text>? {
+fn of_roof(works: [Work], last_straw: List<Work>?) -> List<Text>? {
   top = works.last() else return ["admire the lawn"]
   if top.finished is none or top.design.tier == :crown { return none }
-  if can_be_roofed(works, site) { return ["could have gone on from {called(top)},"] }
-  (support, spare) = weakest(works) else panic("something stands here")
-  ["never can have. After {called(top)}, {called(support)} had {spare} to spare."]
+  doomed = last_straw else return ["could have gone on from {called(top)},"]
+  culprit = doomed[doomed.size - 1]
+  (support, spare) = weakest(doomed) else panic("something stands here")
+  ["never can have. After {called(culprit)}, {called(support)} had {spare} to spare."]
 }
 
 fn of_towers(witness: Witness) -> List<Text>? {
@@ -223,9 +238,10 @@ fn expect_each(remarks: [Text], expected: [List<Text>]) {
 test "the remarks on each site credit just the people, years and sums that the witness saw" {
   book = sample_book(each(0..sample_count))
   (game, witness) = (book.game(), witness_of(book))
+  straws = last_straws(book)
   for site in Site.all {
     towers = if site == :south_tower { of_towers(witness) } else { none }
-    of_building = [of_roof(witness.on(site), site), towers].filter_map(it => it)
+    of_building = [of_roof(witness.on(site), straws.get(site)), towers].filter_map(it => it)
     expect_each(guide.remarks(game, site), of_building + of_loose_ends(witness, site))
   }
 

@@ -77,13 +77,29 @@ pub fn Cathedral.can_begin(self, site: Site, design: Design) -> Bool {
   design.belongs(site, @stack(site).parts.size) and @stack(site).can_carry(design)
 }
 
-// Whether the site has too little strength left for even the lightest storeys and roof.
-pub fn Cathedral.is_dead_end(self, site: Site) -> Bool {
-  stack = @stack(site)
+// Whether the stack has too little strength left for even the lightest storeys and roof.
+fn rules_out_roof(stack: Stack, site: Site) -> Bool {
   weakest = stack.weakest() else return false
   if stack.parts.last()?.design.tier == :crown { return false }
   storeys_needed = max(0, site.fewest_storeys + 1 - stack.parts.size)
   stack.spare_at(weakest) < storeys_needed * Design.glass_wall.weight + Design.timber_roof.weight
+}
+
+pub fn Cathedral.is_dead_end(self, site: Site) -> Bool { rules_out_roof(@stack(site), site) }
+
+// A dead end up to the part that made it one, since later builders may have added to it anyway. A
+// reused part is given as it was drawn, unless it was the reuse that did the harm.
+pub fn Cathedral.up_to_last_straw(self, site: Site) -> Stack? {
+  stack = @stack(site)
+  for level, part in stack.parts {
+    for decision in [Part { ..part, reuse: none }, part] {
+      var then = stack.below(level)
+      then.add(decision)
+      if rules_out_roof(then, site) { return then }
+    }
+  }
+
+  none
 }
 
 pub fn Cathedral.add(edit self, site: Site, part: Part) {

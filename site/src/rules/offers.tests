@@ -1,5 +1,5 @@
 import ./game { Move }
-import ./helpers { legal_moves, random_book, with_finished }
+import ./helpers { by_odo, legal_moves, random_book, with_finished }
 
 test "the builder is offered every job that the rules allow" {
   seed = each(0..5) * 7919
@@ -38,3 +38,12 @@ test "a dead end is a site that no choice of parts could roof" (site: Site, choi
 
 expect with_finished(:north_tower, [:rubble, :stout_wall]).is_dead_end(:north_tower)
 expect not with_finished(:nave, [:rubble, :stout_wall]).is_dead_end(:nave)
+
+test "a dead end is put down to a reuse only if the part as it was drawn could have been roofed" {
+  (design, blamed) = each<(Design, Reuse?)>((:stout_wall, none), (:glass_wall, :dovecote))
+  var cathedral = with_finished(:crossing, [:rubble])
+  cathedral.add(:crossing, Part { design, begun: by_odo, reached: 4 })
+  cathedral.finish(:crossing, by_odo, :dovecote)
+  doomed = cathedral.up_to_last_straw(:crossing) else panic("it could be roofed")
+  expect doomed.parts.size == 2 and doomed.parts[1].reuse == blamed
+}

@@ -31,15 +31,20 @@ fn rooflessness(cathedral: Cathedral, site: Site) -> Text? {
       + "had something more pressing to do."
 
   if stack.is_roofed() or not top.is_finished() { return none }
-  if not cathedral.is_dead_end(site) {
-    return "It could have gone on from {names.owned(top)}, but the years and the money went "
+  doomed = cathedral.up_to_last_straw(site)
+    else return "It could have gone on from {names.owned(top)}, but the years and the money went "
       + "elsewhere. You may want your umbrellas."
+
+  weakest = doomed.weakest() else panic("a dead end has a part")
+  (culprit, support) = (doomed.parts[doomed.parts.size - 1], doomed.parts[weakest])
+  spare = doomed.spare_at(weakest)
+  reason = if culprit == support {
+    "{names.owned(culprit)} can carry only {spare}."
+  } else {
+    "After {names.owned(culprit)}, {names.owned(support)} had {spare} to spare."
   }
 
-  weakest = stack.weakest() else panic("a dead end has a part")
-  "It has no roof, and never can have. After {names.owned(top)}, "
-    + "{names.owned(stack.parts[weakest])} had {stack.spare_at(weakest)} to spare. We say that "
-    + "it’s open to heaven."
+  "It has no roof, and never can have. {reason} We say that it’s open to heaven."
 }
 
 fn mismatched_towers(cathedral: Cathedral) -> Text? {

@@ -190,6 +190,10 @@ fn of_roof(works: [Work], last_straw: List<Work>?) -> List<Text>? {
   doomed = last_straw else return ["could have gone on from {called(top)},"]
   culprit = doomed[doomed.size - 1]
   (support, spare) = weakest(doomed) else panic("something stands here")
+  if support == culprit {
+    return ["never can have. {called(culprit)} can carry only {spare}."]
+  }
+
   ["never can have. After {called(culprit)}, {called(support)} had {spare} to spare."]
 }
 
@@ -286,6 +290,7 @@ test "the sample games have every kind of thing that the guide can say" {
     "loved", "loathed", "borrowed", "And so", "read it carefully", "spent the last years", "shield",
     "gargoyle", "lawn", "could have gone on", "never can have", "towers don’t match", "had to give",
     "had done it by", "didn’t lay a finger", "never got round", "closed owing", "closed with",
+    "never can have. After", "can carry only",
   ]
 
   expect kinds.filter(kind => not said.contains(kind)).is_empty()

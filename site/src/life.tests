@@ -6,6 +6,7 @@ import ./rules/designs { Design, Site }
 import ./rules/game { Game, Move, Phase }
 import ./rules/witness { Work, fits, load_on, sample_book, witness_of }
 import ./words/names
+import ./rules/estimates { Job }
 
 with test_tabs
 
@@ -181,6 +182,17 @@ test "a successor inherits the stump, the debt and a letter that stays sealed un
   expect figures(tab) == ["42 years left", "1 mark", "5 a year", "10"]
   expect tab.count(css("[data-site=nave] .part .as-windmill")) == 1
   expect tab.count(css("[data-site=nave] .scaffolding")) == 0
+}
+
+test "a support that took two builders gives each of them their own year" {
+  (job, expected) = each<(Job, Text)>(
+    (:resume, "Odo’s dome, begun 1216, finished by Aveline in 1231"),
+    (:reuse(:windmill), "Aveline’s windmill, 1225, from work that Odo began in 1216"),
+  )
+
+  tab = open_after(odos_life + [:seal(:repay, ""), :take_office, :refuse, :work(:nave, job)])
+  tab.click(role(:tab, "Nave"))
+  expect tab.texts(css(".supports li > span:first-child"))[0] == expected
 }
 
 test "a kept promise hangs a shield on the part that kept it" {

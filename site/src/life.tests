@@ -3,10 +3,11 @@ import ./reader { figures, odos_life, open_after, open_book }
 import ./rules/book { Book }
 import ./rules/builders { Builder }
 import ./rules/designs { Design, Site }
+import ./rules/estimates { Job }
 import ./rules/game { Game, Move, Phase }
+import ./rules/helpers { credits_in }
 import ./rules/witness { Work, fits, load_on, sample_book, witness_of }
 import ./words/names
-import ./rules/estimates { Job }
 
 with test_tabs
 
@@ -97,6 +98,20 @@ test "late in a game, each site shows the witness's loads, and bars just what's 
       expect tab.is_disabled(label) == not objections.is_empty()
       expect objections.any(it => it.starts_with("Too heavy.")) == not fits(works, site, design)
     }
+  }
+}
+
+test "however a support is worded, its years go to those who the witness saw begin and finish it" {
+  set_time_limit(120s)
+  book = book_until(sample_book(each(0..8)), :lucia, phase => phase == :working)
+  seen = witness_of(book)
+  tab = open_book(book)
+  for site in Site.all {
+    tab.click(role(:tab, names.capitalized(site.label)))
+    credits = seen.on(site).map(work => [some(work.begun), work.finished].filter_map(it => it))
+    lines = tab.texts(css(".supports li > span:first-child"))
+    expect lines.map(line => credits_in(line).sorted_by(((_, year)) => year))
+      == credits.map(both => both.map(it => (it.builder, it.year))).reversed()
   }
 }
 

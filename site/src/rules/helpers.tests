@@ -1,6 +1,6 @@
 import random
 import ./book { Book }
-import ./builders { Credit }
+import ./builders { Builder, Credit }
 import ./cathedral { Cathedral }
 import ./designs { Design, Reuse, Site }
 import ./estimates { Job }
@@ -57,4 +57,16 @@ pub fn random_book(seed: Seed, is_idle: Bool = false) -> Book {
   }
 
   Book { seed, moves }
+}
+
+// Each year in the text, with the builder whom a reader would give it to: whoever was named last.
+pub fn credits_in(text: Str) -> List<(Builder, Int)> {
+  var found = List<(Builder, Int)>(), named: Builder? = none
+  for word in text.replace("–", " ").words() {
+    named = Builder.all.first_where(it => word.starts_with(it.first_name)) else named
+    year = word.first_bytes(4).to_int() else continue
+    found.push((named else panic("the year is nobody's"), year))
+  }
+
+  found
 }

@@ -3,6 +3,7 @@
 import ../rules/book { Book }
 import ../rules/builders { Builder }
 import ../rules/designs { Design, Site }
+import ../rules/helpers { credits_in }
 import ../rules/letters { Letter }
 import ../rules/patrons { Patron }
 import ../rules/survey
@@ -330,13 +331,7 @@ test "no patron dates a builder's work to a year outside that builder's life" {
   _ = watch(sample_book(each(0..sample_count)), (game, _) => {
     :audience(request) = game.phase else return
     speech = lives.plea(request, game.cathedral, game.now.builder)
-
-    // A year belongs to whoever was named last.
-    var named: Builder? = none
-    for word in speech.words() {
-      named = Builder.all.first_where(it => word.starts_with(it.first_name)) else named
-      year = word.first_bytes(4).to_int() else continue
-      builder = named else panic("the year is nobody's")
+    for (builder, year) in credits_in(speech) {
       expect builder.first_year <= year <= builder.last_year
     }
   })

@@ -33,7 +33,7 @@
 
 .supports { display: grid; gap: 2px; padding: 0 0 0.3rem; list-style: none; font-size: 0.9rem }
 .supports li { display: flex; align-items: center; gap: 0.5rem; margin: 0; padding-left: 0.4rem; border-left: 0.55rem solid var(--shade); line-height: 1.25 }
-.supports small { white-space: nowrap }
+.supports small { display: inline-block }
 .supports .load { margin-left: auto; white-space: nowrap }
 .gauge { flex: none; width: 2.2rem; height: 0.5rem; border: 1px solid var(--faded-ink); background: linear-gradient(90deg, var(--rubric) var(--used), #fffaee 0) }
 

@@ -82,7 +82,7 @@ view Supports(stack: Stack) {
     <ol class="supports" reversed aria-label="What stands here">
       for level, part in reverse stack.parts key level {
         <li class="by-{part.begun.builder.name}">
-          <span>"{names.owned(part)}" <small>", {names.dates(part)}"</small></span>
+          <span>"{names.owned(part)}, " <small>{names.dates(part)}</small></span>
           if not part.is_finished() {
             <small class="load">"unfinished"</small>
           } else if part.design.tier != :crown {

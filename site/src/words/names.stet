@@ -45,12 +45,16 @@ pub fn owned(part: Part) -> Text {
   "{owner.builder.first_name}’s {noun(part)}"
 }
 
-// Such as "1180–1192".
+// The dates to put after `owned`, such as "1180–1192". A year that isn't the owner's has a name.
 pub fn dates(part: Part) -> Text {
-  if part.finished is some(finished) {
-    "{part.begun.year}–{finished.year}"
+  start = part.begun
+  end = part.finished else return "begun {start.year}"
+  if part.reuse is not none {
+    "{end.year}, from work that {start.builder.first_name} began in {start.year}"
+  } else if end.builder != start.builder {
+    "begun {start.year}, finished by {end.builder.first_name} in {end.year}"
   } else {
-    "begun {part.begun.year}"
+    "{start.year}–{end.year}"
   }
 }
 

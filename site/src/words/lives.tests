@@ -1,5 +1,5 @@
 import ../rules/cathedral { Spot }
-import ../rules/helpers { with_stump }
+import ../rules/helpers { with_finished, with_stump }
 import ../rules/builders { Credit }
 import ../rules/wishes { Want, Wish }
 
@@ -26,4 +26,10 @@ test "a patron doesn't date a builder's work to the year in which a successor fi
   expect plea_about(cathedral, 2, :roof)
     == "The nave stops at Odo’s arcade, which Aveline finished in 1230, and is open to the sky. "
       + "I was shown it in a vision, with measurements. Put a roof of any kind on the nave."
+}
+
+test "a patron who can see a rose window asks for another, and not as if there were none" {
+  expect plea_about(with_finished(:nave, [:piles, :rose]), 2, :design(:rose))
+    == "The nave stops at Odo’s rose window of 1180, and is open to the sky. "
+      + "I was shown it in a vision, with measurements. Give the nave another rose window."
 }

@@ -51,11 +51,21 @@ fn stump(witness: Witness, wish: Wish, speaker: Builder?) -> Text {
   "{owner} {work.design.label} {names.place(work.design.tier, wish.spot.site)}"
 }
 
+// Whether whoever made the wish could see such a thing on the site. An alehouse isn't an arcade.
+fn stood_already(witness: Witness, wish: Wish, design: Design) -> Bool {
+  first = witness.on(wish.spot.site).find_where(work => called(work).ends_with(design.label))
+  first is some(level) and level < wish.spot.level
+}
+
 fn errand(witness: Witness, wish: Wish, speaker: Builder? = none) -> Text {
   site = wish.spot.site.label
   match wish.want {
     :footing => "lay a footing for the {site}"
-    :design(design) => "give the {site} {with_article(design.label)}"
+    :design(design) => if stood_already(witness, wish, design) {
+      "give the {site} another {design.label}"
+    } else {
+      "give the {site} {with_article(design.label)}"
+    }
     :roof => "put a roof of any kind on the {site}"
     :completion => "finish {stump(witness, wish, speaker)}"
     :new_use => "find a new use for {stump(witness, wish, speaker)}"
@@ -291,7 +301,7 @@ test "the sample games have every kind of thing that the guide can say" {
     "loved", "loathed", "borrowed", "And so", "read it carefully", "spent the last years", "shield",
     "gargoyle", "lawn", "could have gone on", "never can have", "towers don’t match", "had to give",
     "had done it by", "didn’t lay a finger", "never got round", "closed owing", "closed with",
-    "never can have. After", "can carry only",
+    "never can have. After", "can carry only", "another arcade",
   ]
 
   expect kinds.filter(kind => not said.contains(kind)).is_empty()

@@ -70,7 +70,15 @@ pub fn errand(wish: Wish, cathedral: Cathedral, speaker: Builder? = none) -> Tex
   site = wish.spot.site.label
   match wish.want {
     :footing => "lay a footing for the {site}"
-    :design(design) => "give the {site} {with_article(design.label)}"
+    :design(design) => {
+      // These are the parts that stood on the day of the wish, whatever has been built since.
+      standing = cathedral.stack(wish.spot.site).parts[..wish.spot.level]
+      if standing.any(part => part.design == design and part.reuse is none) {
+        "give the {site} another {design.label}"
+      } else {
+        "give the {site} {with_article(design.label)}"
+      }
+    }
     :roof => "put a roof of any kind on the {site}"
     :completion => "finish {drawn_work(cathedral, wish.spot, speaker: speaker)}"
     :new_use => "find a new use for {drawn_work(cathedral, wish.spot, speaker: speaker)}"

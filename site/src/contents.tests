@@ -5,6 +5,7 @@ import ./rules/game { Move }
 with test_tabs
 
 const sealed: List<Move> = odos_life + [:seal(:repay, "Sorry.")]
+const postscript_field = "A postscript in your own words, if you like"
 
 test "turning back shows a life's chronicle, and the building as that life left it" {
   tab = open_after(sealed + [:take_office, :refuse, :work(:nave, :reuse(:orchard))])
@@ -40,6 +41,15 @@ test "turning back doesn't open a sealed letter" {
   tab = open_after(sealed)
   tab.click("I. Odo of Caen")
   expect tab.count(css(".chronicle")) == 1 and tab.count(css(".letter")) == 0
+}
+
+test "a letter that's half written is still there after turning back to look at something" {
+  tab = open_after(odos_life)
+  tab.click("Pay off the debt.")
+  tab.type(postscript_field, "Mind the eels.")
+  tab.click("Title page")
+  tab.click("Back to your place")
+  expect tab.value(postscript_field) == "Mind the eels." and tab.is_checked("Pay off the debt.")
 }
 
 test "a move can be taken back, but not past the start of a life" {

@@ -52,6 +52,44 @@ test "a letter that's half written is still there after turning back to look at 
   expect tab.value(postscript_field) == "Mind the eels." and tab.is_checked("Pay off the debt.")
 }
 
+// Each way of leaving a letter on the table, and coming back to it.
+type Interruption = turn_back | reload | new_tab | take_back | nearly_start_again
+
+test "whatever interrupts a letter, the successor reads what was written" {
+  var tab = open_after(odos_life)
+  tab.click("Pay off the debt.")
+  tab.type(postscript_field, "Mind the eels.")
+  for interruption in [each(Interruption.all), each(Interruption.all)] {
+    match interruption {
+      :turn_back => {
+        tab.click("Title page")
+        tab.click("Back to your place")
+      }
+      :reload => tab.reload()
+      :new_tab => {
+        tab.close()
+        tab = open_tab("/")
+      }
+      :take_back => {
+        tab.click("Take back")
+        tab.click(role(:tab, "Nave"))
+        tab.click("Dome")
+      }
+      :nearly_start_again => {
+        for label in ["Title page", "Start a new book", "Keep this one", "Back to your place"] {
+          tab.click(label)
+        }
+      }
+    }
+
+    expect tab.value(postscript_field) == "Mind the eels." and tab.is_checked("Pay off the debt.")
+  }
+
+  tab.click("Seal it, and turn the page")
+  tab.click("Break the seal")
+  expect tab.texts(css(".letter p")) == ["Pay off the debt.", "P.S. Mind the eels."]
+}
+
 test "a move can be taken back, but not past the start of a life" {
   tab = open_after(sealed + [:take_office, :refuse])
   tab.click("Rubble footing")

@@ -90,6 +90,51 @@ test "whatever interrupts a letter, the successor reads what was written" {
   expect tab.texts(css(".letter p")) == ["Pay off the debt.", "P.S. Mind the eels."]
 }
 
+test "a drafted instruction that no longer suits the building can't be sealed" {
+  tab = open_after(odos_life)
+  tab.click("Finish my dome on the nave.")
+  tab.type(postscript_field, "Mind the eels.")
+  tab.click("Take back")
+  tab.click("Rubble footing")
+  expect tab.value(postscript_field) == "Mind the eels."
+  expect tab.count(css("input:checked")) == 0 and tab.is_disabled("Seal it, and turn the page")
+}
+
+test "the next builder's letter starts blank" {
+  tab = open_after(odos_life)
+  tab.click("Leave the nave alone.")
+  tab.type(postscript_field, "Mind the eels.")
+  for label in ["Seal it, and turn the page", "Break the seal", "Take up the compasses"] {
+    tab.click(label)
+  }
+
+  while not tab.is_visible(postscript_field) {
+    tab.click(if tab.is_visible("Refuse") { "Refuse" } else { "Tour the relics" })
+  }
+
+  expect tab.value(postscript_field) == "" and not tab.is_checked("Leave the nave alone.")
+}
+
+test "a double click on the way back to a draft doesn't seal it" {
+  tab = open_after(odos_life)
+  tab.click("Pay off the debt.")
+  seal = tab.bounding_box("Seal it, and turn the page")
+  tab.click("Title page")
+  expect (tab.bounding_box("Back to your place").y - seal.y).abs() < seal.height / 2.0
+  tab.double_click("Back to your place")
+  expect tab.texts(css("h2")) == ["Odo of Caen"]
+}
+
+test "a letter can be written in two tabs, or when the browser can't save it" {
+  (first, second) = (open_after(odos_life), open_tab("/"))
+  first.click("Pay off the debt.")
+  second.set_storage_full(each(false, true))
+  second.type(postscript_field, "Mind the eels.")
+  second.click("Seal it, and turn the page")
+  second.click("Break the seal")
+  expect second.texts(css(".letter p")) == ["Pay off the debt.", "P.S. Mind the eels."]
+}
+
 test "a move can be taken back, but not past the start of a life" {
   tab = open_after(sealed + [:take_office, :refuse])
   tab.click("Rubble footing")

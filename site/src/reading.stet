@@ -6,15 +6,20 @@ import ./rules/book { Book }
 import ./rules/designs { Site }
 import ./rules/estimates { Job }
 import ./rules/game { Game, Move, seed_count }
+import ./rules/letters { Instruction }
 import ./rules/spreads { Spread }
 
-data Shelf { book: Book? = none }
+// The letter that the reader is writing, until it's sealed.
+pub data Draft { instruction: Instruction? = none, postscript: Text = "" }
+
+data Shelf { book: Book? = none, draft: Draft = Draft {} }
 Shelf is Json
 
 live shelf = storage.slot("seven-master-builders", Shelf {})
 
 pub live book = @shelf.value.book
 pub live game = @book?.game()
+pub live draft = @shelf.value.draft
 
 // The furthest spread that the reader has reached.
 pub live bookmark = bookmark_in(@game)
@@ -89,8 +94,17 @@ fn site_in_question(game: Game, move: Move) -> Site? {
 pub fn play(move: Move) {
   turn_to_bookmark()
   choose_site(site_in_question(@game else return, move) else @site)
-  @shelf.change(it => if edit it.book is some(book) { book.add(move) })
+  @shelf.change(it => if edit it.book is some(book) {
+    book.add(move)
+    if book.moves.last() is some(:seal(_, _)) { it.draft = Draft {} }
+  })
 }
+
+pub fn choose_instruction(chosen: Instruction) {
+  @shelf.change(it => it.draft.instruction = chosen)
+}
+
+pub fn write_postscript(words: Str) { @shelf.change(it => it.draft.postscript = words) }
 
 pub fn take_back() {
   @shelf.change(it => if edit it.book is some(book) { book.take_back() })

@@ -8,13 +8,14 @@ import ../words/names
 import ./controls { Passage, TakeBack }
 
 pub view Deathbed(game: Game) {
-  var chosen: Size? = none
-  var postscript = ""
   live instructions = game.instructions()
 
+  // After a move has been taken back, the draft's instruction may no longer be on offer.
+  live chosen = @instructions.first_where(it => it == reading.draft.instruction)
+
   fn seal() {
-    instruction = @instructions.get(@chosen else return) else return
-    reading.play(:seal(instruction, unicode.trim(@postscript)))
+    instruction = @chosen else return
+    reading.play(:seal(instruction, unicode.trim(reading.draft.postscript)))
   }
 
   builder = game.now.builder
@@ -25,14 +26,24 @@ pub view Deathbed(game: Game) {
       <legend>"Leave one instruction for whoever comes next"</legend>
       for i, instruction in @instructions key i {
         <label class="choice">
-          <input type="radio" name="instruction" checked={@chosen == i} on.change={@chosen = i}/>
+          <input
+            type="radio"
+            name="instruction"
+            checked={@chosen == instruction}
+            on.change={reading.choose_instruction(instruction)}
+          />
           "{names.capitalized(names.order(instruction, game.cathedral, speaker: builder))}."
         </label>
       }
     </fieldset>
     <label class="postscript-field">
       "A postscript in your own words, if you like"
-      <input maxlength={letters.longest_postscript} autocomplete="off" value={edit @postscript}/>
+      <input
+        maxlength={letters.longest_postscript}
+        autocomplete="off"
+        value={reading.draft.postscript}
+        on.input={reading.write_postscript(value)}
+      />
     </label>
     <small>"Your savings of {names.marks(letters.legacy)} go to the works if you’re obeyed."</small>
   </Passage>

@@ -71,6 +71,13 @@ test "clicking a part asks the guide about it" {
   expect tab.count(css(".part.lit .as-bedrock")) == 1 and tab.count(css(".part.lit")) == 1
 }
 
+test "the guide points at a part for a reader who has only a keyboard" {
+  tab = open_book(short_history())
+  for _ in 0..4 { tab.press_in(css("footer .primary"), "enter") }
+  tab.press_in(role(:region, "What the guide says"), "tab")
+  expect tab.count(css("[data-site=nave] .part.lit .as-bedrock")) == 1
+}
+
 test "the tour ends with the guidebook's verdict and the last builder's letter" {
   tab = open_book(short_history())
   for _ in 0..9 { tab.click(css("footer .primary")) }

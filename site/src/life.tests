@@ -143,6 +143,15 @@ test "pointing at an offer shows a ghost of it, and builds nothing" {
   expect tab.count(css(".ghost-part")) == 0 and tab.count(css(".part")) == 0
 }
 
+test "the keyboard can choose a site, and see each offer's ghost, as the pointer can" {
+  tab = open_after(at_work)
+  tab.press_in(role(:tab, "Choir"), "left")
+  for design in [Design.rubble, Design.piles, Design.bedrock] {
+    tab.focus(names.capitalized(design.label))
+    expect tab.count(css("[data-site=crossing] .ghost-part .as-{design.name}")) == 1
+  }
+}
+
 test "a site can be chosen by clicking the pop-up" {
   tab = open_after(at_work + [:work(:nave, :begin(:rubble))])
   tab.click(css(".footprint[data-site=porch] .plot"))

@@ -177,6 +177,21 @@ test "each stop of the tour shows all of the guide's words, under the right part
   expect tab.texts(css(".remark"))[..finances.size] == finances
 }
 
+test "the keyboard alone leads round a whole game's tour, and lights up each part in turn" {
+  book = eventful_book()
+  seen = witness_of(book)
+  tab = open_book(book)
+  for site in Site.all {
+    tab.press_in("On to the {site.label}", "enter")
+    tab.focus(role(:region, "What the guide says"))
+    for level in 0..seen.on(site).size {
+      tab.press("tab")
+      expect tab.count(css("[data-site={site.name}] g:nth-child({level + 1}) > .part.lit")) == 1
+      expect tab.count(css("#account-{level}.lit")) == 1 and tab.count(css(".lit")) == 2
+    }
+  }
+}
+
 // The guide tells visitors that they can tell who built a part by its stone.
 test "each part of a whole game is drawn in the stone of those who worked on it" {
   book = eventful_book()

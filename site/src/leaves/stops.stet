@@ -33,7 +33,9 @@ pub view SiteStop(game: Game, site: Site, edit lit: Spot?) {
       id="account-{account.spot.level}"
       class="account by-{account.part.begun.builder.name}"
       class.lit={@lit == account.spot}
+      tabindex="0"
       on.pointerenter={@lit = account.spot}
+      on.focus={@lit = account.spot}
     >
       <h3>{names.capitalized(names.noun(account.part))}</h3>
       <small class="plaque">{account.plaque}</small>

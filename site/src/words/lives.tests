@@ -2,6 +2,7 @@ import ../rules/cathedral { Spot }
 import ../rules/helpers { with_finished, with_stump }
 import ../rules/builders { Credit }
 import ../rules/wishes { Want, Wish }
+import ../rules/witness { sample_book, watch }
 
 fn plea_about(cathedral: Cathedral, level: Size, want: Want) -> Text {
   wish = Wish { spot: Spot { site: :nave, level }, want }
@@ -32,4 +33,19 @@ test "a patron who can see a rose window asks for another, and not as if there w
   expect plea_about(with_finished(:nave, [:piles, :rose]), 2, :design(:rose))
     == "The nave stops at Odo’s rose window of 1180, and is open to the sky. "
       + "I was shown it in a vision, with measurements. Give the nave another rose window."
+}
+
+// All that the patrons say in a sample game.
+fn speeches(number: Int) -> List<Text> {
+  var heard = List<Text>()
+  _ = watch(sample_book(number), (game, _) => {
+    :audience(request) = game.phase else return
+    heard.push(plea(request, game.cathedral, game.now.builder))
+  })
+
+  heard
+}
+
+test "the Constable doesn't give Lucia the reason that he gave Margery" {
+  expect speeches(0).count(speech => speech.contains("The French can see this")) == 1
 }

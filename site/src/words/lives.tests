@@ -2,7 +2,7 @@ import ../rules/cathedral { Spot }
 import ../rules/helpers { with_finished, with_stump }
 import ../rules/builders { Credit }
 import ../rules/wishes { Want, Wish }
-import ../rules/witness { sample_book, watch }
+import ../rules/witness { sample_book, sample_count, watch }
 
 fn plea_about(cathedral: Cathedral, level: Size, want: Want) -> Text {
   wish = Wish { spot: Spot { site: :nave, level }, want }
@@ -48,4 +48,13 @@ fn speeches(number: Int) -> List<Text> {
 
 test "the Constable doesn't give Lucia the reason that he gave Margery" {
   expect speeches(0).count(speech => speech.contains("The French can see this")) == 1
+}
+
+test "no reason is given twice in a book" {
+  heard = speeches(each(0..sample_count))
+  for patron in Patron.all {
+    for is_late in [false, true] {
+      expect heard.count(speech => speech.contains(motive(patron, is_late))) <= 1
+    }
+  }
 }

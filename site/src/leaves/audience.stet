@@ -14,9 +14,7 @@ pub view Audience(game: Game, request: Request) {
       <CallerPortrait patron={request.patron}/>
       <h3>"{names.capitalized(request.patron.title)} calls"</h3>
     </div>
-    <blockquote class="speech">
-      "“{lives.plea(request, game.cathedral, game.now.builder)}”"
-    </blockquote>
+    <blockquote class="speech">"“{lives.plea(request, game.cathedral, game.now.year)}”"</blockquote>
     <p class="reckoning">{reckoning(game, request)}</p>
     <MoveButton
       move={:promise}

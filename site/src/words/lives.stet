@@ -76,6 +76,9 @@ pub table trouble_effect(trouble: Trouble) -> Str {
   :wary_bankers => "They will lend nothing more."
 }
 
+// All seven patrons have had their first turn by the middle of the middle life.
+const second_round = (Builder.margery.first_year + Builder.margery.last_year) / 2
+
 // Each patron calls twice in the three centuries, and has a different reason the second time.
 table motive(patron: Patron, is_late: Bool) -> Str {
   :bishop     | false => "The Archbishop is coming to stay, and he notices things."
@@ -114,8 +117,8 @@ fn observation(cathedral: Cathedral, site: Site) -> Text {
   "The {site.label} stops at {names.owned(top)}{date}, and is open to the sky."
 }
 
-pub fn plea(request: Request, cathedral: Cathedral, builder: Builder) -> Text {
+pub fn plea(request: Request, cathedral: Cathedral, year: Int) -> Text {
   seen = observation(cathedral, request.wish.spot.site)
   errand = capitalized(names.errand(request.wish, cathedral))
-  "{seen} {motive(request.patron, builder.first_year > 1300)} {errand}."
+  "{seen} {motive(request.patron, year >= second_round)} {errand}."
 }

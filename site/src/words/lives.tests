@@ -6,7 +6,7 @@ import ../rules/witness { sample_book, sample_count, watch }
 
 fn plea_about(cathedral: Cathedral, level: Size, want: Want) -> Text {
   wish = Wish { spot: Spot { site: :nave, level }, want }
-  plea(Request { patron: :abbess, wish, gift: 20 }, cathedral, :thibaut)
+  plea(Request { patron: :abbess, wish, gift: 20 }, cathedral, 1267)
 }
 
 test "a patron describes what stands on the site, with the right builder and year" {
@@ -40,7 +40,7 @@ fn speeches(number: Int) -> List<Text> {
   var heard = List<Text>()
   _ = watch(sample_book(number), (game, _) => {
     :audience(request) = game.phase else return
-    heard.push(plea(request, game.cathedral, game.now.builder))
+    heard.push(plea(request, game.cathedral, game.now.year))
   })
 
   heard

@@ -328,7 +328,7 @@ fn sight(witness: Witness, site: Site) -> Text {
 test "each patron describes the site as the witness sees it, and asks for what could be done there" {
   _ = watch(sample_book(each(0..sample_count)), (game, witness) => {
     :audience(request) = game.phase else return
-    speech = lives.plea(request, game.cathedral, game.now.builder)
+    speech = lives.plea(request, game.cathedral, game.now.year)
     seen = sight(witness, request.wish.spot.site)
     asked = "{capitalized(errand(witness, request.wish))}."
     expect speech.starts_with(seen) and speech.ends_with(asked)
@@ -340,7 +340,7 @@ test "each patron describes the site as the witness sees it, and asks for what c
 test "no patron dates a builder's work to a year outside that builder's life" {
   _ = watch(sample_book(each(0..sample_count)), (game, _) => {
     :audience(request) = game.phase else return
-    speech = lives.plea(request, game.cathedral, game.now.builder)
+    speech = lives.plea(request, game.cathedral, game.now.year)
     for (builder, year) in credits_in(speech) {
       expect builder.first_year <= year <= builder.last_year
     }

@@ -60,6 +60,15 @@ pub type Game {
       }
     }
   }
+  // A patron who falls due asks for something that may be asked, unless there's no such thing.
+  claim every method {
+    if @phase != old @phase and @phase is :audience(request) { @may_be_asked(request.wish) }
+  }
+  claim every method {
+    if @visits > old @visits and @phase is not :audience(_) {
+      every wish: Wish { not (wish.is_wishable(@cathedral) and @may_be_asked(wish)) }
+    }
+  }
   // Time only goes forward, and the past is never rewritten, even by a method that's added later.
   claim every method {
     @now.year >= old @now.year and Int(@now.builder) >= Int(old @now.builder)
@@ -144,6 +153,15 @@ spec fn is_outcome(job: Job, before: [Part], after: [Part], start: Credit, end: 
     and top == Part { ..stump, finished: end, reuse }
 }
 
+// Whether the builder has made no promise about the wish's site, and has the years to grant it.
+spec fn Game.may_be_asked(self, wish: Wish) -> Bool {
+  site = wish.spot.site
+  (every promise in @promises { promise.wish.spot.site != site })
+    and any job in wish.jobs(@cathedral) {
+      @master().estimate(@cathedral, site, job).years <= @years_left()
+    }
+}
+
 pub fn Game.play(edit self, move: Move) {
   // A move that's refused changes nothing.
   claim if fails { identical(self, old self) }
@@ -188,6 +206,22 @@ pub fn Game.play(edit self, move: Move) {
     }
   }
 
+  // A job takes the years that were estimated, or else the rest of a life. Only abandoned work is
+  // ever refused for want of years, and only what the purse can't cover for want of money.
+  claim if old @phase == :working and move is :work(site, job) {
+    if (old self).master().estimate(old @cathedral, site, job) returns estimate {
+      spec is_too_long = estimate.years > (old self).years_left()
+      if succeeds {
+        @now.year == min(old @now.year + estimate.years, @now.builder.last_year)
+          and is_too_long == (@cathedral.stack(site).unfinished() is not none)
+      } else if fails :too_late {
+        is_too_long and job is not :begin(_)
+      } else {
+        fails :impossible or old @purse < estimate.marks
+      }
+    }
+  }
+
   match (@phase, move) {
     (:arriving, :take_office) => @carry_on()
     (:audience(request), :promise) => @promise(copy request)
@@ -224,20 +258,6 @@ fn Game.refuse(edit self, request: Request) {
 
 fn Game.work(edit self, site: Site, job: Job) {
   require @phase == :working
-
-  // The job takes the years that were estimated, or else the rest of a life. Only abandoned work is
-  // ever refused for want of years, and only what the purse can't cover for want of money.
-  claim if (old self).master().estimate(old @cathedral, site, job) returns estimate {
-    spec is_too_long = estimate.years > (old self).years_left()
-    if succeeds {
-      @now.year == min(old @now.year + estimate.years, @now.builder.last_year)
-        and is_too_long == (@cathedral.stack(site).unfinished() is not none)
-    } else if fails :too_late {
-      is_too_long and job is not :begin(_)
-    } else {
-      fails :impossible or old @purse < estimate.marks
-    }
-  }
 
   if not job.is_possible(@cathedral, site) { fail Refusal.impossible }
   effort = @effort(site, job)
@@ -354,9 +374,9 @@ fn Game.carry_on(edit self) {
 }
 
 fn Game.next_request(self) -> Request? {
-  claim if result is some(request) {
-    spec today = Visit { master: @master(), years_left: @years_left(), taken: [], whim: 0 }
-    today.allows(request.wish, @cathedral)
+  claim if result is some(request) { @may_be_asked(request.wish) }
+  claim if result is none {
+    every wish: Wish { not (wish.is_wishable(@cathedral) and @may_be_asked(wish)) }
   }
 
   turn = 2 * Int(@now.builder) + @visits

@@ -28,7 +28,12 @@ pub fn Book.left_by(self, builder: Builder) -> Game {
 
 // Adds the move if the rules allow it.
 pub fn Book.add(edit self, move: Move) {
-  claim @seed == old @seed and (@moves == old @moves or @moves == old @moves + [move])
+  claim @seed == old @seed
+  claim if (old self).game().after(move) succeeds {
+    @moves == old @moves + [move]
+  } else {
+    @moves == old @moves
+  }
 
   _ = @game().after(move) catch _ { return }
   @moves.push(move)
@@ -41,6 +46,7 @@ pub fn Book.can_take_back(self) -> Bool {
 
 pub fn Book.take_back(edit self) {
   claim @seed == old @seed and @moves.is_prefix_of(old @moves)
+  claim @moves.size == old @moves.size - if (old self).can_take_back() { 1 } else { 0 }
   claim every move in (old @moves)[@moves.size..] { move is not :seal(_, _) | :take_office }
 
   if @can_take_back() { @moves.pop() }

@@ -23,6 +23,11 @@ pub spec fn Ornament.is_recorded_in(self, annals: [Entry]) -> Bool {
 // A gargoyle goes on the next part that's finished above the footings, whoever finishes it.
 pub fn ornaments(annals: [Entry]) -> List<Ornament> {
   claim every ornament in result { ornament.is_recorded_in(annals) }
+  claim every entry in annals {
+    if entry.event is :kept(request, spot) {
+      result.has(Ornament { kind: :shield, spot, request, by: entry.by })
+    }
+  }
 
   var found = List<Ornament>(), grudges = List<(Request, Credit)>()
   for entry in annals {

@@ -192,9 +192,25 @@ test "the keyboard alone leads round a whole game's tour, and lights up each par
   }
 }
 
+// A whole game in which this builder finishes another's part as it was drawn.
+fn book_with_seam(finisher: Builder) -> Book {
+  for number in 0..50 {
+    parts = sample_book(number).game().cathedral.parts().map(((_, part)) => part)
+    if parts.any(it => it.finished?.builder == finisher and it.reached < 10 and it.reuse is none) {
+      return sample_book(number)
+    }
+  }
+
+  panic("no sample game has one")
+}
+
 // The guide tells visitors that they can tell who built a part by its stone.
 test "each part of a whole game is drawn in the stone of those who worked on it" {
-  book = eventful_book()
+  set_time_limit(120s)
+
+  // Odo has nobody's work to finish.
+  finisher = each(Builder.all)
+  book = if finisher == :odo { eventful_book() } else { book_with_seam(finisher) }
   seen = witness_of(book)
   tab = open_book(book)
   for site in Site.all {

@@ -12,6 +12,23 @@ own stone, or turn into an alehouse. On the last spread, a guide explains all of
 It's written in Stet, whose pages are experimental. It needs Node 22.15 or later to build, and has
 been tried only in Chromium.
 
+## Open questions
+
+The spec doesn't settle these. A different answer to the first two would change how saved books
+play out. The counts are from the 200 sample games.
+
+1. **Does a patron's gift pay off a debt?** "Pay off the debt" is judged only after a job or a
+   collection, so a gift that clears the debt doesn't count if the next job spends it. A gift cleared
+   it 35 times, and in 14 of those the guide says that the builder "never got round to it". It could
+   be judged at the promise too, but a gift may have to be paid back.
+2. **May a patron ask for what the builder can't afford?** They look at the years, and not the purse.
+   For 23 of 2,654 requests, touring the relics wouldn't raise the money in time. The patron could
+   ask for something else, or the page could warn the reader.
+3. **Should troubles affect reuse?** It always takes 3 years and 10 marks, as its offer says, though
+   one trouble reads "Anything above the first storey takes 3 years longer".
+4. **Should the register say what a reused part was meant to be?** It lists a windmill as begun by
+   whoever began the dome under it. Only the guide tells of the dome.
+
 ## Playing
 
 Pick a site by its tab or in the pop-up, and then pick a job. Each job says what it takes in years
@@ -27,8 +44,9 @@ and marks, and which promises or letters it would settle. Pointing at one shows 
 - Moves can be taken back to the start of a life, but a sealed letter is final. The ribbons at the
   top turn back to earlier spreads.
 
-The book is saved in the browser after each move. Each new book deals out the troubles and the
-patrons afresh.
+The book is saved in the browser after each move, and so is a letter as it's being written. Each new
+book deals out the troubles and the patrons afresh. On the tour, pointing at a story or tabbing to
+it lights up its part.
 
 ## The rules that it keeps
 
@@ -53,15 +71,15 @@ game. Those have tests of their own, with fixed cases.
   offers every job that the rules allow and shows the right loads.
 
 **Patrons ask about the building as it stands.**
-- Proved: whenever a patron is waiting for an answer, their request hasn't been granted already,
-  and its site has no finished roof. It is for a footing on an empty site, for a part or a roof
-  that could be begun there today, or about work that really is unfinished.
-- Proved: a request is chosen only if the builder has the years for one of the jobs that are listed
-  for it. A patron who is due stays away only if there's no such request, on any site that isn't
-  already promised.
+- Proved: whenever a patron is waiting for an answer, their request needs new work, and its site
+  has no finished roof. It is for a footing on an empty site, for a part or a roof that could be
+  begun there today, or about work that really is unfinished.
+- Proved: a request is chosen only if its site isn't already promised, and the builder has the years
+  for one of the jobs that are listed for it. A patron who is due stays away only if there's no such
+  request.
 - Only tested: that those jobs do grant the request, when patrons are due, and that the speech
-  describes the site correctly, which is compared with the witness at every audience. Nothing says
-  that the builder has the money.
+  describes the site correctly, and asks for "another" of a part that the site already has. The
+  speech is compared with the witness at every audience. Nothing says that the builder has the money.
 
 **Every part keeps its builder and date, and the guide credits them correctly.**
 - Proved: no move removes a part, or changes its design, who began it and when, or anything about a
@@ -80,16 +98,20 @@ game. Those have tests of their own, with fixed cases.
   seam has the real finisher, and a design that was too heavy is blamed on the weakest support
   under it. No seam, reuse or unfinished part is left out. That no other kind is left out is only
   tested.
+- Only tested: a site that can never be roofed is blamed on the move after which the witness could
+  find no way to roof it. In the workshop's list of supports, each year is beside its own builder.
 - Only tested: the sentences that are made of those facts, the remarks, the tallies and the
   register. Each name, year and sum in them is compared with the witness, and there may be no
-  others. Page tests read back a whole game's tour, register and stonework. Another plays whole
-  games by their buttons, notes who was in office at each click, and compares that with the plaques.
+  others. Page tests read back a whole game's tour and register, and the stonework of games in which
+  each successor finishes another's part. Another plays whole games by their buttons, notes who was
+  in office at each click, and compares that with the plaques.
 
-It's also proved that taking back a move never reaches a sealed letter or the start of a life.
+It's also proved that the book adds a move to its list just when the rules allow it, and that taking
+back removes at most one, and never a sealed letter or the start of a life.
 
 Prices, debts, the score, the verdicts on promises and letters, saving and the drawings are only
-tested. The purse, the verdicts and the score are compared with the witness after every move. Only
-the moves are saved, and they're played again through the rules, so editing a saved book can't
+tested. The purse, the verdicts and the score are compared with the witness after every move. A game
+is saved as its moves, which are played again through the rules, so editing a saved book can't
 break any of the above.
 
 ## The code

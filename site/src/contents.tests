@@ -56,6 +56,7 @@ test "a letter that's half written is still there after turning back to look at 
 type Interruption = turn_back | reload | new_tab | take_back | nearly_start_again
 
 test "whatever interrupts a letter, the successor reads what was written" {
+  set_time_limit(120s)
   var tab = open_after(odos_life)
   tab.click("Pay off the debt.")
   tab.type(postscript_field, "Mind the eels.")

@@ -12,23 +12,6 @@ own stone, or turn into an alehouse. On the last spread, a guide explains all of
 It's written in Stet, whose pages are experimental. It needs Node 22.15 or later to build, and has
 been tried only in Chromium.
 
-## Open questions
-
-The spec doesn't settle these. A different answer to the first two would change how saved books
-play out. The counts are from the 200 sample games.
-
-1. **Does a patron's gift pay off a debt?** "Pay off the debt" is judged only after a job or a
-   collection, so a gift that clears the debt doesn't count if the next job spends it. A gift cleared
-   it 35 times, and in 14 of those the guide says that the builder "never got round to it". It could
-   be judged at the promise too, but a gift may have to be paid back.
-2. **May a patron ask for what the builder can't afford?** They look at the years, and not the purse.
-   For 23 of 2,654 requests, touring the relics wouldn't raise the money in time. The patron could
-   ask for something else, or the page could warn the reader.
-3. **Should troubles affect reuse?** It always takes 3 years and 10 marks, as its offer says, though
-   one trouble reads "Anything above the first storey takes 3 years longer".
-4. **Should the register say what a reused part was meant to be?** It lists a windmill as begun by
-   whoever began the dome under it. Only the guide tells of the dome.
-
 ## Playing
 
 Pick a site by its tab or in the pop-up, and then pick a job. Each job says what it takes in years
@@ -36,17 +19,24 @@ and marks, and which promises or letters it would settle. Pointing at one shows 
 
 - A site is a footing, some storeys and a roof. Each part carries the weight of all that's above it.
 - Work that a life is too short for is left unfinished. A successor can finish it, or reuse it
-  cheaply at half the strength, but only if they'd live to see that through.
+  at half the strength, but only if they'd live to see that through. A new use always takes 3 years
+  and 10 marks, whatever the builder's troubles.
 - A patron pays for a promise at once, and takes the money back if it's broken. A kept promise
   hangs a shield on the building. A refusal puts a gargoyle on the next wall or roof to be finished.
+- A patron may ask for what the builder can't afford. Unless one job could keep the promise at once,
+  the audience warns that the relics would have to be toured first, or that even touring wouldn't
+  raise the money in time. That supposes that later callers are refused.
 - Obeying a letter earns its author's savings. A debt grows by a quarter when it's handed on.
+- "Pay off the debt" is judged only after a job or a tour of the relics, since a gift may have to be
+  paid back. The ledger says so while a gift has left nothing owing. If the letter then goes
+  unheeded, the guide tells of the first gift that cleared the debt.
 - Wonder is the score. Finished parts earn it, and a kept promise or an obeyed letter earns 2.
 - Moves can be taken back to the start of a life, but a sealed letter is final. The ribbons at the
   top turn back to earlier spreads.
 
 The book is saved in the browser after each move, and so is a letter as it's being written. Each new
 book deals out the troubles and the patrons afresh. On the tour, pointing at a story or tabbing to
-it lights up its part.
+it lights up its part. The register and the guide say what a reused part was begun as.
 
 ## The rules that it keeps
 

@@ -1,10 +1,73 @@
+import ./designs { Site }
 import ./helpers { random_book }
-import ./witness { Witness, expect_agreement }
+import ./witness { Witness, expect_agreement, sample_book, sample_count }
 
 test "a whole book reads back as it was saved" {
   seed = each(0..5) * 7919
   book = random_book(seed)
   expect json.decode<Book>(json.encode(book)) == book
+}
+
+// A whole book, as an earlier version saved it.
+const old_book = [
+  `{"seed":7919,"moves":["take_office","refuse","collect",`,
+  `{"work":["south_tower",{"begin":"rubble"}]},`,
+  `{"work":["south_tower",{"begin":"glass_wall"}]},"promise",`,
+  `{"work":["choir",{"begin":"rubble"}]},{"work":["nave",{"begin":"bedrock"}]},`,
+  `{"seal":[{"spare":"south_tower"},""]},"take_office","promise",`,
+  `{"work":["south_tower",{"begin":"rose"}]},{"work":["nave",{"reuse":"eel_pond"}]},`,
+  `"collect","collect","refuse",{"work":["chapter_house",{"begin":"piles"}]},`,
+  `"collect","collect",{"work":["nave",{"begin":"rose"}]},`,
+  `{"seal":[{"work":{"spot":{"site":"nave","level":1},"want":"new_use"}},""]},`,
+  `"take_office","refuse",{"work":["porch",{"begin":"rubble"}]},`,
+  `{"work":["north_tower",{"begin":"rubble"}]},{"work":["chapter_house",{"begin":"rose"}]},`,
+  `{"work":["nave",{"reuse":"alehouse"}]},"promise",{"work":["choir",{"begin":"arcade"}]},`,
+  `{"work":["chapter_house",{"begin":"battlement"}]},`,
+  `{"seal":[{"work":{"spot":{"site":"nave","level":2},"want":{"design":"rose"}}},""]},`,
+  `"take_office","refuse",{"work":["nave",{"begin":"timber_roof"}]},`,
+  `{"work":["choir",{"begin":"timber_roof"}]},{"work":["lady_chapel",{"begin":"piles"}]},`,
+  `"refuse",{"work":["south_tower",{"begin":"timber_roof"}]},{"seal":["repay",""]},`,
+  `"take_office","promise",{"work":["north_tower",{"begin":"rose"}]},`,
+  `{"work":["chapter_house",{"reuse":"windmill"}]},`,
+  `{"work":["lady_chapel",{"begin":"stout_wall"}]},"promise",`,
+  `{"work":["north_tower",{"begin":"glass_wall"}]},{"work":["crossing",{"begin":"bedrock"}]},`,
+  `{"seal":[{"work":{"spot":{"site":"north_tower","level":3},"want":"roof"}},""]},`,
+  `"take_office","refuse",{"work":["crossing",{"reuse":"eel_pond"}]},`,
+  `{"work":["north_tower",{"begin":"timber_roof"}]},`,
+  `{"work":["lady_chapel",{"begin":"timber_roof"}]},"collect",`,
+  `{"work":["porch",{"begin":"arcade"}]},"refuse",{"work":["porch",{"begin":"timber_roof"}]},`,
+  `{"work":["crossing",{"begin":"arcade"}]},`,
+  `{"seal":[{"work":{"spot":{"site":"crossing","level":1},"want":"new_use"}},""]},`,
+  `"take_office","promise",{"work":["crossing",{"reuse":"dovecote"}]},"collect",`,
+  `{"work":["crossing",{"begin":"belfry"}]},{"work":["crossing",{"begin":"timber_roof"}]},`,
+  `"collect",{"seal":[{"spare":"north_tower"},""]}]}`,
+]
+
+test "a book that was saved earlier opens with the same building, purse and wonder" {
+  game = json.decode<Book>(old_book.join("")).game()
+  expect game.phase == :ended and game.purse == 549 and game.wonder() == 71
+  expect Site.all.map(site => {
+    game.cathedral.stack(site).parts.map(it => it.reuse?.label else it.design.label).join(", ")
+  })
+    == [
+      "rubble footing, rose window, wall of glass, timber roof",
+      "rubble footing, wall of glass, rose window, timber roof",
+      "rubble footing, arcade, timber roof",
+      "eel pond, alehouse, timber roof",
+      "eel pond, dovecote, belfry, timber roof",
+      "rubble footing, arcade, timber roof",
+      "piled footing, rose window, windmill",
+      "piled footing, stout wall, timber roof",
+    ]
+}
+
+// Each move is drawn from those that the rules allow, so any change to them shows in these totals.
+// If one is meant, saved books need a new storage key.
+test "the sample games play out as they always have" {
+  games = List.filled_by(sample_count, number => sample_book(number).game())
+  parts = games.flat_map(game => game.cathedral.parts())
+  expect games.sum(game => game.purse) == 121_215 and games.sum(game => game.wonder()) == 11_017
+  expect parts.size == 4_765 and parts.sum(((_, part)) => part.finished?.year else 0) == 6_180_907
 }
 
 test "moves that break the rules are neither saved nor played" {

@@ -70,3 +70,43 @@ pub fn credits_in(text: Str) -> List<(Builder, Int)> {
 
   found
 }
+
+// A book of these moves, in which any patron whom they don't answer is refused.
+pub fn scripted(seed: Seed, moves: [Move]) -> Book {
+  var game = Game(seed), made = List<Move>()
+  for move in moves {
+    is_ignored = game.phase is :audience(_) and move is not :promise | :refuse
+    for step in if is_ignored { [Move.refuse, move][..] } else { [move][..] } {
+      game.play(step)
+      made.push(step)
+    }
+  }
+
+  Book { seed, moves: made }
+}
+
+// Plays on until `should_stop`, or to the tour. Each builder refuses every patron, only tours the
+// relics, and asks that a site be left alone.
+pub fn idle_until(take book: Book, should_stop: fn(Game) -> Bool) -> Book {
+  var game = book.game()
+  while game.phase != :ended and not should_stop(game) {
+    move: Move = match game.phase {
+      :arriving => :take_office
+      :audience(_) => :refuse
+      :writing => :seal(
+        game.instructions().first_where(it => it is :spare(_)) else panic("it's always there"),
+        "",
+      )
+      else => :collect
+    }
+
+    game.play(move)
+    book.moves.push(move)
+  }
+
+  book
+}
+
+pub fn idle_to_the_tour(book: Book) -> Book { idle_until(book, _ => false) }
+
+pub fn lay(site: Site, design: Design) -> Move { :work(site, :begin(design)) }

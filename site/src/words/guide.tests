@@ -1,7 +1,7 @@
 import ../rules/book { Book }
 import ../rules/cathedral { Spot }
 import ../rules/game { Move }
-import ../rules/helpers { random_book }
+import ../rules/helpers { lay, random_book }
 import ../rules/ornaments { Ornament }
 import ../rules/patrons { Request }
 import ../rules/wishes { Wish }
@@ -10,8 +10,6 @@ fn played(moves: List<Move>) -> Game {
   // A refusal is passed over unless a patron is waiting.
   Book { seed: 0, moves: [Move.take_office] + moves.flat_map(move => [Move.refuse, move]) }.game()
 }
-
-fn lay(site: Site, design: designs.Design) -> Move { :work(site, :begin(design)) }
 
 test "a site with no roof is explained by what was done there" {
   game =

@@ -8,7 +8,7 @@ import ./estimates { Job }
 import ./game { Game, Move, Refusal, seed_count }
 import ./helpers { random_book }
 import ./letters { Letter }
-import ./patrons { Request }
+import ./patrons { Patron, Request }
 import ./wishes { Want, Wish }
 
 pub type Deed =
@@ -38,6 +38,8 @@ pub data Witness {
   grudges: List<Note> = [],
   // The deeds that left no mark on any part.
   loose_notes: List<Note> = [],
+  // Each time that a gift took the works out of debt, while a letter was asking for that.
+  rescues: List<(Credit, Patron)> = [],
 }
 
 pub fn Work.strength(self) -> Int {
@@ -181,6 +183,10 @@ pub fn Witness.see(edit self, game: Game, move: Move) {
   now = game.now
   match (game.phase, move) {
     (:audience(request), :promise) => {
+      if @letter?.instruction == :repay and @purse < 0 <= @purse + request.gift {
+        @rescues.push((now, request.patron))
+      }
+
       @purse += request.gift
       @promises.push(request)
     }

@@ -220,6 +220,14 @@ fn of_towers(witness: Witness) -> List<Text>? {
   none
 }
 
+// A builder "never got round to it" only if the witness never saw it done.
+fn of_neglect(witness: Witness, builder: Builder) -> Text {
+  (when, patron) = witness.rescues.first_where(((by, _)) => by.builder == builder)
+    else return "never got round to it."
+
+  "was out of debt in {when.year}, on {patron.title}’s gift, but it didn’t last."
+}
+
 // The phrases of each remark on a broken promise or a letter about this site, or about the debt.
 fn of_loose_ends(witness: Witness, site: Site?) -> List<List<Text>> {
   var remarks = List<List<Text>>()
@@ -235,7 +243,7 @@ fn of_loose_ends(witness: Witness, site: Site?) -> List<List<Text>> {
         "{quoted(witness, letter)} {who} didn’t lay a finger on it."
       }
       :defied(letter) if site_of(letter) == site =>
-        "{quoted(witness, letter)} {who} never got round to it."
+        "{quoted(witness, letter)} {who} {of_neglect(witness, note.by.builder)}"
       else => continue
     }
 
@@ -267,6 +275,19 @@ test "the remarks on each site credit just the people, years and sums that the w
   }
 
   expect_each(guide.finances(game), of_loose_ends(witness, none) + [closing])
+}
+
+// In game 1 two gifts clear the debt in one life, and in game 230 a gift clears it to the mark.
+test "the guide tells of the first gift that left nothing owing" {
+  book = sample_book(each(1, 230))
+  (game, witness) = (book.game(), witness_of(book))
+  expect witness.rescues.any(((by, _)) => {
+    witness.rescues.count(((other, _)) => other.builder == by.builder) == 2
+      or game.annals.any(it => it.by == by and it.event is :promised(_) and it.purse == 0)
+  })
+
+  expected = of_loose_ends(witness, none)
+  expect_each(guide.finances(game)[..expected.size], expected)
 }
 
 test "the welcome counts the parts that the witness saw each builder begin and take over" {
@@ -301,7 +322,7 @@ test "the sample games have every kind of thing that the guide can say" {
     "loved", "loathed", "borrowed", "And so", "read it carefully", "spent the last years", "shield",
     "gargoyle", "lawn", "could have gone on", "never can have", "towers don’t match", "had to give",
     "had done it by", "didn’t lay a finger", "never got round", "closed owing", "closed with",
-    "never can have. After", "can carry only", "another arcade",
+    "never can have. After", "can carry only", "another arcade", "was out of debt",
   ]
 
   expect kinds.filter(kind => not said.contains(kind)).is_empty()

@@ -57,8 +57,20 @@ fn mismatched_towers(cathedral: Cathedral) -> Text? {
     + "{names.owned(north[level])}, and the south has {names.owned(south[level])}."
 }
 
-fn loose_end(entry: Entry, cathedral: Cathedral) -> Text {
-  builder = entry.by.builder.first_name
+// What became of a letter about the debt, in a life that ended with the works still owing.
+fn unpaid_debt(builder: Builder, annals: [Entry]) -> Text {
+  for entry in annals {
+    if entry.by.builder == builder and entry.event is :promised(request) and entry.purse >= 0 {
+      return "{builder.first_name} was out of debt in {entry.by.year}, on "
+        + "{request.patron.title}’s gift, but it didn’t last."
+    }
+  }
+
+  "{builder.first_name} never got round to it."
+}
+
+fn loose_end(entry: Entry, game: Game) -> Text {
+  (builder, cathedral) = (entry.by.builder.first_name, game.cathedral)
   match entry.event {
     :broke(request) =>
       "{builder} promised {request.patron.title} to {names.errand(request.wish, cathedral)}, "
@@ -66,6 +78,8 @@ fn loose_end(entry: Entry, cathedral: Cathedral) -> Text {
     :obeyed(letter, _) if letter.instruction == :repay =>
       "{quote(letter, cathedral)} {builder} had done it by {entry.by.year}."
     :obeyed(letter, _) => "{quote(letter, cathedral)} {builder} didn’t lay a finger on it."
+    :defied(letter, _) if letter.instruction == :repay =>
+      "{quote(letter, cathedral)} {unpaid_debt(entry.by.builder, game.annals)}"
     :defied(letter, _) => "{quote(letter, cathedral)} {builder} never got round to it."
     else => panic("this isn't a loose end")
   }
@@ -75,7 +89,7 @@ fn loose_end(entry: Entry, cathedral: Cathedral) -> Text {
 pub fn remarks(game: Game, site: Site) -> List<Text> {
   towers = if site == :south_tower { mismatched_towers(game.cathedral) } else { none }
   [rooflessness(game.cathedral, site), towers].filter_map(it => it)
-    + survey.loose_ends(game, site).map(entry => loose_end(entry, game.cathedral))
+    + survey.loose_ends(game, site).map(entry => loose_end(entry, game))
 }
 
 pub fn finances(game: Game) -> List<Text> {
@@ -85,7 +99,7 @@ pub fn finances(game: Game) -> List<Text> {
     "The works closed with {marks(game.purse)} in hand, which nobody has been able to find."
   }
 
-  survey.loose_ends(game, none).map(entry => loose_end(entry, game.cathedral)) + [closing]
+  survey.loose_ends(game, none).map(entry => loose_end(entry, game)) + [closing]
 }
 
 // The guide's answer to the last builder's letter, which had no successor to open it.

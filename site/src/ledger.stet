@@ -2,6 +2,7 @@
 import ./art/heraldry { Arms }
 import ./leaves/letter { Wax }
 import ./rules/game { Game }
+import ./rules/letters { Letter }
 import ./words/names
 
 pub view Ledger(game: Game) {
@@ -31,10 +32,7 @@ pub view Ledger(game: Game) {
     <ul class="duties">
       // The letter is still sealed while the builder is arriving.
       if game.letter is some(letter) and game.phase != :arriving {
-        <li>
-          <Wax letter={letter}/>
-          "For {letter.author.first_name}: {names.order(letter.instruction, game.cathedral)}"
-        </li>
+        <li><Wax letter={letter}/> {reminder(game, letter)}</li>
       }
       for i, request in game.promises key i {
         <li>
@@ -44,4 +42,12 @@ pub view Ledger(game: Game) {
       }
     </ul>
   </section>
+}
+
+fn reminder(game: Game, letter: Letter) -> Text {
+  duty = "For {letter.author.first_name}: {names.order(letter.instruction, game.cathedral)}"
+  if letter.instruction != :repay or game.purse < 0 { return duty }
+
+  // Only a gift can have cleared the debt, since anything else would have settled the letter.
+  "{duty}. A gift alone doesn’t count. End a job or a tour of the relics owing nothing."
 }

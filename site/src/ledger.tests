@@ -1,9 +1,10 @@
 // What the ledger and the guide say of a letter about the debt.
-import test_tabs { css }
+import test_tabs { css, role }
 import ./reader { figures, open_book }
 import ./rules/book { Book }
 import ./rules/game { Move }
 import ./rules/helpers { idle_to_the_tour, lay, scripted }
+import ./rules/witness { sample_book, watch }
 
 with test_tabs
 
@@ -46,4 +47,28 @@ test "a gift that outlasts a tour of the relics has paid off the debt" {
   expect tab.has_text(css(".news"), "Odo’s letter is obeyed") and figures(tab)[1] == "76 marks"
   expect said_at_the_way_out(book)
     == "Odo’s sealed letter said, “Pay off the debt.” Aveline had done it by 1226."
+}
+
+test "the reminder says that a gift doesn't count, for as long as it has left nothing owing" {
+  plain = "O For Odo: pay off the debt"
+  tab = open_book(after_the_alewife_calls([]))
+  expect figures(tab)[1] == "18 marks" and tab.texts(css(".duties li")) == [plain]
+
+  tab.click("Promise")
+  expect figures(tab)[1] == "22 marks" and not tab.screen().contains("legacy of")
+  expect tab.texts(css(".duties li"))[0]
+    == "{plain}. A gift alone doesn’t count. End a job or a tour of the relics owing nothing."
+
+  tab.click(role(:tab, "Nave"))
+  tab.click("Stone vault")
+  expect tab.texts(css(".in-debt dd")) == ["69 marks"] and tab.texts(css(".duties li"))[0] == plain
+}
+
+// In game 230 a gift clears the debt to the mark.
+test "a reminder speaks of a gift just when the witness has seen one clear the debt this year" {
+  _ = watch(sample_book(each(0..=230)), (game, witness) => {
+    letter = game.letter else return
+    is_rescued = witness.rescues.last()?.0 == game.now
+    expect reminder(game, letter).contains("A gift alone doesn’t count.") == is_rescued
+  })
 }

@@ -2,7 +2,10 @@
 import json
 import test_tabs { BrowserTab, css, open_blank_tab }
 import ./rules/book { Book }
+import ./rules/cathedral { Spot }
 import ./rules/game { Move }
+import ./rules/helpers { lay, scripted }
+import ./rules/wishes { Wish }
 
 pub const storage_key = "seven-master-builders"
 
@@ -29,3 +32,11 @@ pub const odos_life: List<Move> = [
   :work(:nave, :begin(:arcade)),
   :work(:nave, :begin(:dome)),
 ]
+
+// Odo begins a wall of glass in the nave, which he loathes, and asks that it be put to a new use.
+// Aveline has no head for heights, and these are her moves.
+pub fn after_the_wall_of_glass(moves: List<Move>) -> Book {
+  odos_work = [lay(:nave, :bedrock), lay(:nave, :rose), lay(:nave, :glass_wall)]
+  wish = Wish { spot: Spot { site: :nave, level: 2 }, want: :new_use }
+  scripted(2, [Move.take_office] + odos_work + [:seal(:work(wish), ""), :take_office] + moves)
+}

@@ -1,9 +1,9 @@
 import test_tabs { BrowserTab, css, role }
-import ./reader { odos_life, open_book }
+import ./reader { after_the_wall_of_glass, odos_life, open_book }
 import ./rules/book { Book }
 import ./rules/estimates { Job }
 import ./rules/game { Move }
-import ./rules/helpers { random_book }
+import ./rules/helpers { idle_to_the_tour, random_book }
 import ./rules/builders { Builder }
 import ./rules/survey
 import ./rules/witness { sample_book, witness_of }
@@ -105,6 +105,23 @@ test "the register lists each part with its builders, and sorts" {
 
   tab.click("Close")
   expect tab.count(role(:dialog)) == 0
+}
+
+fn with_dovecote() -> Book {
+  idle_to_the_tour(after_the_wall_of_glass([:work(:nave, :reuse(:dovecote))]))
+}
+
+test "the register doesn't have Odo beginning Aveline's dovecote" {
+  tab = open_book(with_dovecote())
+  tab.click("Register of works")
+  expect tab.texts(css("tbody tr:has(td:nth-child(6)) td"))[12..] == [
+    "1208",
+    "Dovecote, begun as a wall of glass",
+    "Nave",
+    "Odo of Caen",
+    "1225",
+    "Aveline de Sens",
+  ]
 }
 
 // A whole game that has a part which was never finished, one with a seam and one that was reused.

@@ -6,6 +6,8 @@ import ./rules/cathedral { Spot }
 import ./rules/game { Move }
 import ./rules/helpers { lay, scripted }
 import ./rules/wishes { Wish }
+import ./rules/witness { Work }
+import ./words/names { capitalized, with_article }
 
 pub const storage_key = "seven-master-builders"
 
@@ -21,6 +23,12 @@ pub fn open_after(moves: List<Move>) -> BrowserTab { open_book(Book { seed: 0, m
 
 // The years left, the purse or the debt, the offerings and the wonder.
 pub fn figures(tab: BrowserTab) -> List<Text> { tab.texts(css(".ledger dd:not(.candle)")) }
+
+// A line of the register credits whoever began the work, so it has to say what they chose to begin.
+pub fn registered_as(work: Work) -> Text {
+  reuse = work.reuse else return capitalized(work.design.label)
+  "{capitalized(reuse.label)}, begun as {with_article(work.design.label)}"
+}
 
 // Odo's whole life. He leaves 40% of a dome on the nave, and a debt of 24 marks.
 pub const odos_life: List<Move> = [

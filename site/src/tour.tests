@@ -1,5 +1,5 @@
 import test_tabs { BrowserTab, css, role }
-import ./reader { after_the_wall_of_glass, odos_life, open_book }
+import ./reader { after_the_wall_of_glass, odos_life, open_book, registered_as }
 import ./rules/book { Book }
 import ./rules/estimates { Job }
 import ./rules/game { Move }
@@ -151,7 +151,7 @@ test "every cell of a whole game's register shows what the witness saw" {
         ["Never", "Nobody"]
       }
 
-      name = names.capitalized(work.reuse?.label else work.design.label)
+      name = registered_as(work)
       rows.push(
         ["{work.begun.year}", name, names.capitalized(site.label), work.begun.builder.full_name]
           + ending

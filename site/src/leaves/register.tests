@@ -1,3 +1,4 @@
+import ../reader { registered_as }
 import ../rules/designs { Site }
 import ../rules/witness { sample_book, sample_count, witness_of }
 
@@ -8,7 +9,7 @@ test "the register has a line for each part, with the builders and years that th
   for site in Site.all {
     for work in witness.on(site) {
       var line = Line {
-        part: names.capitalized(work.reuse?.label else work.design.label),
+        part: registered_as(work),
         site: names.capitalized(site.label),
         begun_by: work.begun.builder.full_name,
         begun: work.begun.year,

@@ -6,7 +6,7 @@ import ./rules/game { Move }
 import ./rules/helpers { idle_to_the_tour, random_book }
 import ./rules/builders { Builder }
 import ./rules/survey
-import ./rules/witness { sample_book, witness_of }
+import ./rules/witness { sample_book, sample_count, witness_of }
 import ./words/guide
 import ./words/stories
 
@@ -164,6 +164,28 @@ test "every cell of a whole game's register shows what the witness saw" {
   expect tab.texts(css("thead button"))
     == ["Begun", "Part", "Site", "Begun by", "Finished", "Finished by"]
   expect tab.texts(css("tbody tr:has(td:nth-child(6)) td")) == rows.sorted().flat_map(row => row)
+}
+
+// A whole game that has the register's longest entry.
+fn with_cellar_on_bedrock() -> Book {
+  for number in 0..sample_count {
+    parts = sample_book(number).game().cathedral.parts()
+    if parts.any(((_, it)) => it.design == :bedrock and it.reuse == :wine_cellar) {
+      return sample_book(number)
+    }
+  }
+
+  panic("no sample game has one")
+}
+
+test "no entry in the register is cut short, on a desk or a phone" {
+  tab = open_book(with_cellar_on_bedrock())
+  tab.click("Register of works")
+  for width in [1920, 1366, 1024, 800, 390, 320] {
+    tab.resize(width, 768)
+    expect tab.is_visible("Wine cellar, begun as a bedrock footing")
+    expect not tab.overflows_horizontally(css(".register td"))
+  }
 }
 
 // words/testimony.tests checks the words themselves.

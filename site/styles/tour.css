@@ -21,6 +21,7 @@
 .register > header button { border: 1px solid #b49c6a; background: #fffaf0 }
 .register h2 { margin: 0; font-size: 1.5rem; font-weight: 500 }
 .register .parts-table { max-height: 70dvh }
+.register .parts-table td { white-space: normal }
 
 .legend { display: grid; gap: 0.35rem; padding: 0; list-style: none }
 .legend li { display: flex; align-items: center; gap: 0.6rem; margin: 0; line-height: 1.15 }

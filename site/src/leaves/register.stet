@@ -3,14 +3,21 @@ import fields
 import extra/data_table
 import widgets/dialog
 import ../rules/cathedral { Cathedral }
+import ../rules/stack { Part }
 import ../words/names
 
 data Line { part: Text, site: Text, begun_by: Text, begun: Int, finished_by: Text, finished: Int? }
 Line is fields.Fields
 
+// A new use wasn't the idea of whoever began the work, so the entry says what they did begin.
+fn entry(part: Part) -> Text {
+  name = names.capitalized(names.noun(part))
+  if part.reuse is none { name } else { "{name}, begun as {names.with_article(part.design.label)}" }
+}
+
 fn lines(cathedral: Cathedral) -> List<Line> {
   cathedral.parts().map(((spot, part)) => Line {
-    part: names.capitalized(names.noun(part)),
+    part: entry(part),
     site: names.capitalized(spot.site.label),
     begun_by: part.begun.builder.full_name,
     begun: part.begun.year,

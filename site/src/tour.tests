@@ -1,4 +1,4 @@
-import test_tabs { BrowserTab, css, role }
+import test_tabs { BrowserTab, css, role, wait }
 import ./reader { after_the_wall_of_glass, odos_life, open_book, registered_as }
 import ./rules/book { Book }
 import ./rules/estimates { Job }
@@ -186,6 +186,20 @@ test "no entry in the register is cut short, on a desk or a phone" {
     expect tab.is_visible("Wine cellar, begun as a bedrock footing")
     expect not tab.overflows_horizontally(css(".register td"))
   }
+}
+
+// The tests' browser draws no scroll bars, so the window is narrowed until the register has lost
+// the room that its upright one would take.
+test "the register of a full cathedral doesn't scroll sideways at 1366 by 768" {
+  (scroll_bar, share_of_window) = (17.0, 0.94)
+  tab = open_book(eventful_book())
+  tab.resize(1366, 768)
+  tab.click("Register of works")
+  wait(1s)
+  room = tab.bounding_box(css(".register")).width - scroll_bar
+  tab.resize((room / share_of_window).to_int_clamped(0, 1366), 768)
+  expect (tab.bounding_box(css(".register")).width - room).abs() < 1.0
+  expect not tab.overflows_horizontally(css(".parts-table"))
 }
 
 // words/testimony.tests checks the words themselves.

@@ -178,13 +178,15 @@ fn with_cellar_on_bedrock() -> Book {
   panic("no sample game has one")
 }
 
-test "no entry in the register is cut short, on a desk or a phone" {
+test "at any width, the register cuts no entry short and doesn't scroll sideways" {
+  set_time_limit(120s)
   tab = open_book(with_cellar_on_bedrock())
   tab.click("Register of works")
-  for width in [1920, 1366, 1024, 800, 390, 320] {
+  for width in [1920, 1366, 1100, 1024, 960, 900, 830, 769, 768, 600, 390, 360, 320] {
     tab.resize(width, 768)
     expect tab.is_visible("Wine cellar, begun as a bedrock footing")
-    expect not tab.overflows_horizontally(css(".register td"))
+    expect not tab.overflows_horizontally(css(".register :is(td, th)"))
+    expect not tab.overflows_horizontally(css(".register, .parts-table"))
   }
 }
 

@@ -16,12 +16,16 @@
 .aside p { margin: 0; font-style: italic }
 .aside button { border: 1px solid var(--gold); background: none; color: var(--gold); font-size: 0.95rem }
 
-.register { --background: var(--paper); --card: var(--paper); --row-background: var(--paper); --border: var(--rule); width: min(58rem, 94vw); max-width: none; background: var(--paper); color: var(--ink) }
+.register { --background: var(--paper); --card: var(--paper); --row-background: var(--paper); --border: var(--rule); width: min(66rem, 94vw); max-width: none; background: var(--paper); color: var(--ink) }
 .register > header { display: flex; justify-content: space-between; align-items: center; gap: 1rem }
 .register > header button { border: 1px solid #b49c6a; background: #fffaf0 }
 .register h2 { margin: 0; font-size: 1.5rem; font-weight: 500 }
 .register .parts-table { max-height: 70dvh }
+
+/* Each column takes the room that its words need, and they wrap when there isn't enough. */
+.register .parts-table table { table-layout: auto; min-width: 0 }
 .register .parts-table td { white-space: normal }
+.register .parts-table th:last-child { padding-right: 6px }
 
 .legend { display: grid; gap: 0.35rem; padding: 0; list-style: none }
 .legend li { display: flex; align-items: center; gap: 0.6rem; margin: 0; line-height: 1.15 }

@@ -28,12 +28,12 @@ fn lines(cathedral: Cathedral) -> List<Line> {
 
 pub view Register(cathedral: Cathedral, on.close) {
   live columns = [
-    data_table.column("begun", "Begun", width: 84),
-    data_table.column("part", "Part", width: 190),
-    data_table.column("site", "Site", width: 140),
-    data_table.column("begun_by", "Begun by", width: 160),
-    data_table.column("finished", "Finished", width: 100),
-    data_table.column("finished_by", "Finished by", width: 190),
+    data_table.column("begun", "Begun"),
+    data_table.column("part", "Part"),
+    data_table.column("site", "Site"),
+    data_table.column("begun_by", "Begun by"),
+    data_table.column("finished", "Finished"),
+    data_table.column("finished_by", "Finished by"),
   ]
 
   // No two parts are begun in the same year, since the masons work on one at a time.

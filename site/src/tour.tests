@@ -124,6 +124,16 @@ test "the register doesn't have Odo beginning Aveline's dovecote" {
   ]
 }
 
+test "the guide says that Odo loathed his wall of glass, and not Aveline's dovecote" {
+  tab = open_book(with_dovecote())
+  for _ in 0..4 { tab.click(css("footer .primary")) }
+  expect tab.texts(css("#account-2 h3")) == ["Dovecote"]
+  expect tab.texts(css("#account-2 .plaque"))
+    == ["Begun by Odo of Caen in 1208, and converted by Aveline de Sens in 1225."]
+  expect tab.texts(css("#account-2 p"))[0]
+    .contains("Odo loathed a wall of glass, and dragged it out to make that clear.")
+}
+
 // A whole game that has a part which was never finished, one with a seam and one that was reused.
 fn eventful_book() -> Book {
   for number in 0..50 {

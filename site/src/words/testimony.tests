@@ -128,7 +128,16 @@ fn of_choices(works: [Work], site: Site, level: Size) -> List<Text> {
     phrases.push("{who} loved {with_article(work.design.label)}")
   }
 
-  if work.design == builder.loathes { phrases.push("{who} loathed this") }
+  // "This" is what a visitor sees, so it won't do once a successor has made something else of it.
+  if work.design == builder.loathes {
+    thing = if work.reuse is none {
+      Text("this sort of thing")
+    } else {
+      with_article(work.design.label)
+    }
+
+    phrases.push("{who} loathed {thing},")
+  }
 
   load = load_on(works, level)
   if work.design == :bedrock and work.finished?.builder == builder and load <= 12 {
@@ -318,11 +327,34 @@ test "the sample games have every kind of thing that the guide can say" {
   }
 
   kinds = [
-    "nobody ever took it up", "turns into", "It was meant to be", "couldn’t have had", "asked for",
-    "loved", "loathed", "borrowed", "And so", "read it carefully", "spent the last years", "shield",
-    "gargoyle", "lawn", "could have gone on", "never can have", "towers don’t match", "had to give",
-    "had done it by", "didn’t lay a finger", "never got round", "closed owing", "closed with",
-    "never can have. After", "can carry only", "another arcade", "was out of debt",
+    "nobody ever took it up",
+    "turns into",
+    "It was meant to be",
+    "couldn’t have had",
+    "asked for",
+    "loved",
+    "loathed this",
+    "loathed a",
+    "borrowed",
+    "And so",
+    "read it carefully",
+    "spent the last years",
+    "shield",
+    "gargoyle",
+    "lawn",
+    "could have gone on",
+    "never can have",
+    "towers don’t match",
+    "had to give",
+    "had done it by",
+    "didn’t lay a finger",
+    "never got round",
+    "closed owing",
+    "closed with",
+    "never can have. After",
+    "can carry only",
+    "another arcade",
+    "was out of debt",
   ]
 
   expect kinds.filter(kind => not said.contains(kind)).is_empty()

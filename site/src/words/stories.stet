@@ -107,6 +107,8 @@ fn explain(peculiarity: Peculiarity, part: Part, cathedral: Cathedral) -> Text {
       "{builder} dug down to the rock so that it could carry {part.strength()}, and it has "
         + "only ever been asked for {load}."
     :favorite => "{builder} loved {with_article(part.design.label)}, and never needed much excuse."
+    :pet_hate if part.reuse is not none =>
+      "{builder} loathed {with_article(part.design.label)}, and dragged it out to make that clear."
     :pet_hate => "{builder} loathed this sort of thing, and dragged it out to make that clear."
     :caused_debt(debt) => "{builder} borrowed to build it, and left the works owing {marks(debt)}."
     :obeyed(letter, reader) => "{quote(letter, cathedral)} And so {reader.builder.first_name} did."

@@ -1,5 +1,5 @@
 import test_tabs { css, role, wait }
-import ./reader { figures, odos_life, open_after, open_book }
+import ./reader { after_the_wall_of_glass, figures, odos_life, open_after, open_book }
 import ./rules/book { Book }
 import ./rules/builders { Builder }
 import ./rules/designs { Design, Site }
@@ -206,6 +206,20 @@ test "a successor inherits the stump, the debt and a letter that stays sealed un
   expect figures(tab) == ["42 years left", "1 mark", "5 a year", "10"]
   expect tab.count(css("[data-site=nave] .part .as-windmill")) == 1
   expect tab.count(css("[data-site=nave] .scaffolding")) == 0
+}
+
+test "a trouble doesn't say that a dovecote takes longer" {
+  tab = open_book(after_the_wall_of_glass([:refuse]))
+  tab.click(role(:tab, "Nave"))
+  expect tab.texts(css("[aria-label=Dovecote] .price")) == ["3 years, 10 marks"]
+  expect tab.texts(css(".nameplate small"))
+    == ["No head for heights. Any design above the first storey takes 3 years longer."]
+
+  expect tab.texts(css(".site-panel p"))
+    == ["A new use always takes 3 years and 10 marks, whatever your troubles."]
+
+  tab.click(role(:tab, "Choir"))
+  expect not tab.screen().contains("A new use")
 }
 
 test "a support that took two builders gives each of them their own year" {

@@ -2,11 +2,11 @@ import test_tabs { css, role, wait }
 import ./reader { after_the_wall_of_glass, figures, odos_life, open_after, open_book }
 import ./rules/book { Book }
 import ./rules/builders { Builder }
-import ./rules/designs { Design, Site }
-import ./rules/estimates { Job }
+import ./rules/designs { Design, Reuse, Site, Tier }
+import ./rules/estimates { Job, Trouble }
 import ./rules/game { Game, Move, Phase }
 import ./rules/helpers { credits_in }
-import ./rules/witness { Work, fits, load_on, sample_book, witness_of }
+import ./rules/witness { Work, fits, load_on, sample_book, sample_count, witness_of }
 import ./words/names
 
 with test_tabs
@@ -220,6 +220,44 @@ test "a trouble doesn't say that a dovecote takes longer" {
 
   tab.click(role(:tab, "Choir"))
   expect not tab.screen().contains("A new use")
+}
+
+// A book in which a builder who has this trouble is at work, beside a stump of this tier.
+fn facing_a_stump(trouble: Trouble, tier: Tier) -> Book {
+  for number in 0..sample_count {
+    book = sample_book(number)
+    var game = Game(book.seed)
+    for count, move in book.moves {
+      has_stump = Site.all.any(it => game.cathedral.stack(it).unfinished()?.design.tier == tier)
+      if has_stump and game.phase == :working and game.master().trouble == trouble {
+        return Book { ..book, moves: book.moves[..count] }
+      }
+
+      game.play(move)
+    }
+  }
+
+  panic("no sample game has one")
+}
+
+// The other troubles say "footings", "storeys" or "roofs of every kind", which a reader might take
+// to include a wine cellar, an alehouse or a windmill.
+test "whatever the trouble, a workshop says what new uses take just where they're on offer" {
+  set_time_limit(120s)
+  (trouble, tier) = (each(Trouble.all), each(Tier.all))
+  book = facing_a_stump(trouble, tier)
+  tab = open_book(book)
+  for site in Site.all {
+    tab.click(role(:tab, names.capitalized(site.label)))
+    reuses = Reuse.all.map(it => "[aria-label='{names.capitalized(it.label)}']").join(", ")
+    prices = tab.texts(css(":is({reuses}) .price"))
+    has_stump = book.game().cathedral.stack(site).unfinished() is not none
+    expect prices == List.filled(if has_stump { 2 } else { 0 }, Text("3 years, 10 marks"))
+    expect tab.texts(css(".site-panel p")) == List.filled(
+      if has_stump { 1 } else { 0 },
+      Text("A new use always takes 3 years and 10 marks, whatever your troubles."),
+    )
+  }
 }
 
 test "a support that took two builders gives each of them their own year" {

@@ -30,6 +30,7 @@
 
 .site-panel { display: grid; gap: 0.35rem; margin: 0; padding: 0 }
 .site-panel h3 { font-size: 1.05rem }
+.footnote { color: var(--faded-ink); font-size: 0.87rem; font-style: italic; line-height: 1.25 }
 
 .supports { display: grid; gap: 2px; padding: 0 0 0.3rem; list-style: none; font-size: 0.9rem }
 .supports li { display: flex; align-items: center; gap: 0.5rem; margin: 0; padding-left: 0.4rem; border-left: 0.55rem solid var(--shade); line-height: 1.25 }

@@ -2,6 +2,7 @@
 import widgets/tabs
 import ../reading
 import ../rules/designs { Site }
+import ../rules/estimates { reuse_estimate }
 import ../rules/game { Game }
 import ../rules/offers { offers }
 import ../rules/stack { Stack }
@@ -32,6 +33,12 @@ pub view Workshop(game: Game) {
       <h3>{prompt(game, site)}</h3>
       for offer in offers(game, site) key offer.job {
         <OfferButton game={game} site={site} offer={offer}/>
+      }
+      if game.cathedral.stack(site).unfinished() is not none {
+        <p class="footnote">
+          "A new use always takes {names.years(reuse_estimate.years)} and "
+          "{names.marks(reuse_estimate.marks)}, whatever your troubles."
+        </p>
       }
     </tabs.Panel>
   </Passage>

@@ -14,7 +14,7 @@ pub data Estimate { years: Int, marks: Int }
 pub data Master { builder: Builder, trouble: Trouble }
 
 const usual_credit = 100
-const reuse_estimate = Estimate { years: 3, marks: 10 }
+pub const reuse_estimate = Estimate { years: 3, marks: 10 }
 
 // The most that this builder may borrow up to.
 pub fn Master.credit_limit(self) -> Int {

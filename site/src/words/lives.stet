@@ -70,7 +70,7 @@ pub table trouble_effect(trouble: Trouble) -> Str {
   :floods       => "Footings take 4 years longer."
   :quarry_feud  => "Storeys cost a third more."
   :fever        => "Every design takes 2 years longer."
-  :vertigo      => "Anything above the first storey takes 3 years longer."
+  :vertigo      => "Any design above the first storey takes 3 years longer."
   :war_tax      => "Offerings are 1 mark a year less."
   :dear_lead    => "Roofs of every kind cost half as much again."
   :wary_bankers => "They will lend nothing more."

@@ -49,6 +49,7 @@
 .caller-portrait { flex: none; width: 5.2rem }
 .arms { flex: none }
 .reckoning { color: var(--faded-ink) }
+.warning { padding: 0.25rem 0.6rem; border-radius: 3px; background: #f6d5c9; color: #7f2219; font-size: 0.92rem; line-height: 1.25 }
 .speech { margin: 0; padding: 0; border: 0; color: inherit; font-size: 1.15rem; font-style: italic }
 
 .choice {

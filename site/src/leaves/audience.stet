@@ -1,6 +1,7 @@
 // A patron calls, and waits for an answer.
 import ../art/people { CallerPortrait }
 import ../rules/game { Game }
+import ../rules/means { Means, means }
 import ../rules/patrons { Request }
 import ../words/lives
 import ../words/names
@@ -16,6 +17,7 @@ pub view Audience(game: Game, request: Request) {
     </div>
     <blockquote class="speech">"“{lives.plea(request, game.cathedral, game.now.year)}”"</blockquote>
     <p class="reckoning">{reckoning(game, request)}</p>
+    if warning(means(game)) is some(words) { <p class="warning">{words}</p> }
     <MoveButton
       move={:promise}
       class="plain choice"
@@ -47,4 +49,10 @@ fn reckoning(game: Game, request: Request) -> Text {
   estimates = jobs.map(job => game.master().estimate(game.cathedral, site, job))
   quickest = estimates.min_by(estimate => estimate.years) else panic("the request can't be granted")
   "It would take you {names.years(quickest.years)}, and cost {names.marks(quickest.marks)}."
+}
+
+table warning(found: Means) -> Str? {
+  :enough               => none
+  :enough_after_touring => "Even with the gift, you’d have to tour the relics first."
+  :too_little           => "Even with the gift, touring the relics wouldn’t raise the money in time."
 }

@@ -59,8 +59,22 @@ fn Want.jobs(self) -> List<Job> {
   }
 }
 
+pub spec fn Want.is_answered_by(self, job: Job) -> Bool {
+  match (self, job) {
+    (:footing, :begin(design)) => design.tier == :footing
+    (:design(wanted), :begin(design)) => design == wanted
+    (:roof, :begin(design)) => design.tier == :crown
+    (:completion, :resume) | (:new_use, :reuse(_)) => true
+    else => false
+  }
+}
+
 // The jobs that could be started today, and would give what's wanted.
 pub fn Wish.jobs(self, cathedral: Cathedral) -> List<Job> {
+  claim every job: Job {
+    result.has(job) == (@want.is_answered_by(job) and job.is_possible(cathedral, @spot.site))
+  }
+
   @want.jobs().filter(job => job.is_possible(cathedral, @spot.site))
 }
 

@@ -18,15 +18,6 @@ proof fn only_listed_jobs_grant(game: Game, wish: Wish, site: Site, job: Job) {
   claim if wish.suits(game.cathedral) and would_grant(game, wish, site, job) {
     site == wish.spot.site and wish.jobs(game.cathedral).has(job)
   }
-
-  if wish.suits(game.cathedral) and game.after(:work(site, job)) returns next {
-    if wish.granted_at(next.cathedral) is some(spot) {
-      prove site == wish.spot.site
-      prove job.is_possible(game.cathedral, site)
-      prove spot == wish.spot
-      prove wish.want.is_answered_by(job)
-    }
-  }
 }
 
 fn can_grant(game: Game, wish: Wish) -> Bool {

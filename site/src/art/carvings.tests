@@ -1,0 +1,39 @@
+import test_tabs { BrowserTab, css, wait }
+import ../reader { open_book }
+import ../rules/book { Book }
+import ../rules/designs { Site }
+import ../rules/game { Move }
+import ../rules/helpers { idle_to_the_tour, idle_until, lay, scripted }
+
+with test_tabs
+
+// Idles until the book's last patron has called, and been refused.
+fn to_the_last_refusal(book: Book) -> Book {
+  idle_until(
+    book,
+    game => game.now.builder == :lucia and game.now.year > 1458 and game.phase == :working,
+  )
+}
+
+fn then(book: Book, moves: List<Move>) -> Book { scripted(book.seed, book.moves + moves) }
+
+fn open_at_stop(book: Book, site: Site) -> BrowserTab {
+  tab = open_book(idle_to_the_tour(book))
+  tab.set_reduced_motion(true)
+  tab.resize(1366, 768)
+  for _ in 0..=Int(site) { tab.click(css("footer .primary")) }
+  wait(3s)
+  tab
+}
+
+test "the guide tells of 14 gargoyles on one part, and all 14 caps show" {
+  lucia_arrives = idle_until(Book { seed: 1 }, game => game.now.builder == :lucia)
+  waited = to_the_last_refusal(then(lucia_arrives, [:take_office, lay(:porch, :rubble)]))
+  expect waited.game().now.year == 1462
+
+  tab = open_at_stop(then(waited, [lay(:porch, :arcade)]), :porch)
+  expect tab.texts(css("#account-1 p"))[0].split_text("The gargoyle is").list().size == 14 + 1
+  caps = tab.bounding_boxes(css("[data-site=porch] .gargoyle .cap"))
+  expect caps.size == 14
+  expect caps.count(cap => caps.count(other => other.overlaps(cap)) == 1) == 14
+}

@@ -1,9 +1,11 @@
 import test_tabs { BrowserTab, css, wait }
 import ../reader { open_book }
 import ../rules/book { Book }
+import ../rules/builders { Builder }
 import ../rules/designs { Site }
 import ../rules/game { Move }
 import ../rules/helpers { idle_to_the_tour, idle_until, lay, scripted }
+import ../rules/witness { sample_book }
 
 with test_tabs
 
@@ -36,4 +38,34 @@ test "the guide tells of 14 gargoyles on one part, and all 14 caps show" {
   caps = tab.bounding_boxes(css("[data-site=porch] .gargoyle .cap"))
   expect caps.size == 14
   expect caps.count(cap => caps.count(other => other.overlaps(cap)) == 1) == 14
+}
+
+// No gargoyle or shield on the site touches another, even one that's on the part above or below.
+fn expect_own_places(tab: BrowserTab, site: Site) {
+  boxes = tab.bounding_boxes(css("[data-site={site.name}] :is(.gargoyle, .shield)"))
+  expect boxes.count(box => boxes.count(other => other.overlaps(box)) > 1) == 0
+}
+
+// Every patron is refused, and the only work is on this site. One builder raises its walls, and
+// Lucia adds a battlement, which is the lowest of the roofs.
+fn crowded(site: Site, raiser: Builder) -> Book {
+  arrival = idle_until(Book { seed: 1 }, game => game.now.builder == raiser)
+  walls = List.filled(site.fewest_storeys, lay(site, :arcade))
+  raised = then(arrival, [Move.take_office, lay(site, :piles)] + walls)
+  then(to_the_last_refusal(raised), [lay(site, :battlement)])
+}
+
+test "however the 14 gargoyles are shared between a wall and a roof, each has its own place" {
+  set_time_limit(120s)
+  site = each(Site.porch, Site.north_tower, Site.nave)
+  tab = open_at_stop(crowded(site, each(Builder.odo, Builder.margery, Builder.joan)), site)
+  expect tab.count(css("[data-site={site.name}] .gargoyle")) == 14
+  expect_own_places(tab, site)
+}
+
+test "each gargoyle and shield of a whole game has its own place" {
+  set_time_limit(120s)
+  tab = open_book(sample_book(each(0..4)))
+  tab.set_reduced_motion(true)
+  for site in Site.all { expect_own_places(tab, site) }
 }

@@ -65,5 +65,7 @@
 .arms-alewife { --field: #8a4b1c }
 
 .gargoyle .rock { fill: #9a969c }
-.gargoyle .cap { fill: var(--field) }
+
+/* The pale edge sets a dark cap off from a dark window. */
+.gargoyle .cap { fill: var(--field); stroke: #fffaf0; stroke-width: 3; paint-order: stroke }
 .gargoyle .tongue { fill: none; stroke: #d1403f; stroke-width: 2; stroke-linecap: round }

@@ -12,6 +12,9 @@
 .cut-out.folded { scale: 1 0.14 }
 .site:has(.lit) .part:not(.lit) { filter: brightness(0.82) saturate(0.75) }
 
+/* At its own stop a site comes in front of its neighbors, whose doves and signs might hide a gargoyle. */
+.spread:has(.faded) .site:not(.faded) { z-index: calc(var(--depth) + 100) }
+
 .aside { display: flex; flex-wrap: wrap; justify-content: center; align-items: center; gap: 0.4rem 1.25rem; text-align: center }
 .aside p { margin: 0; font-style: italic }
 .aside button { border: 1px solid var(--gold); background: none; color: var(--gold); font-size: 0.95rem }

@@ -3,28 +3,58 @@ import ../rules/ornaments { Ornament }
 import ./heraldry { Shield }
 import ./shapes { Frame }
 
-pub view Ornaments(frame: Frame, is_crown: Bool, ornaments: [Ornament]) {
-  shields = ornaments.filter(it => it.kind == :shield)
-  gargoyles = ornaments.filter(it => it.kind == :gargoyle)
+// The room that one ornament needs at a scale of 1, and the scale that it's drawn at if it fits.
+const place_width = 48.0
+const place_height = 33.0
+const usual_scale = 0.8
 
-  // A crown narrows toward its top, so its ornaments hang from its foot.
-  top = if is_crown { -24.0 } else { -frame.height }
+// A crown narrows toward its top, so its ornaments are piled up from its foot, to this height at
+// most.
+const highest_pile = 64.0
 
-  for i, shield in shields key i {
-    <g transform="translate({-frame.width / 2.0 + 18.0 + F64(i) * 24.0} {top + 1.0}) scale(0.82)">
-      <Shield patron={shield.request.patron}/>
-    </g>
+// The middle of an ornament.
+data Place { x: F64, y: F64, scale: F64 }
+
+// Rows of places from right to left, which don't overlap each other or reach into another part.
+// They're in as few rows as will do, and shrink only if the part is too small for so many.
+fn places(frame: Frame, is_crown: Bool, count: Size) -> List<Place> {
+  // They're set in from the corners, where the next site would hide them.
+  width = frame.width - 6.0
+  height = if is_crown { highest_pile } else { frame.height }
+
+  var columns = 2, scale = 0.0
+  for tried in 2..=max(count, 2) {
+    rows = max(count.ceil_div(tried), 1)
+    room = min(width / F64(tried) / place_width, height / F64(rows) / place_height)
+    fit = min(room, usual_scale)
+    if fit >= scale { (columns, scale) = (tried, fit) }
   }
 
-  // They're set in from the corners, where the next site would hide them.
-  for i, gargoyle in gargoyles key i {
-    side = if i % 2 == 0 { 1.0 } else { -1.0 }
-    (x, y) = (side * (frame.width / 2.0 - 26.0), top + 14.0 + F64(i / 2 % 4) * 16.0)
-    <g
-      class="gargoyle arms-{gargoyle.request.patron.name}"
-      transform="translate({x} {y}) scale({side * 0.8} 0.8)"
-    >
-      <Gargoyle/>
+  List.filled_by(count, i => {
+    x = (width - place_width * scale) * (0.5 - F64(i % columns) / F64(columns - 1))
+    offset = (F64(i / columns) + 0.5) * place_height * scale
+    Place { x, y: if is_crown { -offset } else { offset - frame.height }, scale }
+  })
+}
+
+pub view Ornaments(frame: Frame, is_crown: Bool, ornaments: [Ornament]) {
+  shields = ornaments.filter(it => it.kind == :shield)
+  in_order = shields + ornaments.filter(it => it.kind == :gargoyle)
+
+  for i, place in places(frame, is_crown, in_order.size) key i {
+    // A shield hangs on the left, so the rows then run the other way.
+    x = if shields.is_empty() { place.x } else { -place.x }
+    (kind, patron) = (in_order[i].kind, in_order[i].request.patron)
+    <g transform="translate({x} {place.y}) scale({place.scale})">
+      match kind {
+        :shield => <g transform="translate(0 -14.5)"><Shield patron={patron}/></g>
+        :gargoyle => <g
+          class="gargoyle arms-{patron.name}"
+          transform="scale({if x < 0.0 { -1 } else { 1 }} 1) translate(-17 6.5)"
+        >
+          <Gargoyle/>
+        </g>
+      }
     </g>
   }
 }

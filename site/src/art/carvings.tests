@@ -2,7 +2,7 @@ import test_tabs { BrowserTab, css, wait }
 import ../reader { open_book }
 import ../rules/book { Book }
 import ../rules/builders { Builder }
-import ../rules/designs { Site }
+import ../rules/designs { Design, Site }
 import ../rules/game { Move }
 import ../rules/helpers { idle_to_the_tour, idle_until, lay, scripted }
 import ../rules/witness { sample_book }
@@ -42,7 +42,9 @@ test "the guide tells of 14 gargoyles on one part, and all 14 caps show" {
 
 // No gargoyle or shield on the site touches another, even one that's on the part above or below.
 fn expect_own_places(tab: BrowserTab, site: Site) {
-  boxes = tab.bounding_boxes(css("[data-site={site.name}] :is(.gargoyle, .shield)"))
+  carvings = css("[data-site={site.name}] :is(.gargoyle, .shield)")
+  if tab.count(carvings) == 0 { return }
+  boxes = tab.bounding_boxes(carvings)
   expect boxes.count(box => boxes.count(other => other.overlaps(box)) > 1) == 0
 }
 
@@ -68,4 +70,25 @@ test "each gargoyle and shield of a whole game has its own place" {
   tab = open_book(sample_book(each(0..4)))
   tab.set_reduced_motion(true)
   for site in Site.all { expect_own_places(tab, site) }
+}
+
+test "on any part, up to 14 ornaments have places of their own, at half their usual size or more" {
+  (site, design) = (each(Site.all), each(Design.all))
+  for level in 1..=site.most_storeys + 1 {
+    if not design.belongs(site, level) { continue }
+    (frame, is_crown) = (shapes.frame(site, level, design), design.tier == :crown)
+    for count in 0..=14 {
+      found = places(frame, is_crown, count)
+      expect found.size == count
+      for i, place in found {
+        // A gargoyle is 46 by 31, and a shield is smaller.
+        (width, height) = (46.0 * place.scale, 31.0 * place.scale)
+        expect place.scale >= 0.4 and place.x.abs() + width / 2.0 < frame.width / 2.0
+        expect place.y + height / 2.0 < 0.0 and (is_crown or place.y - height / 2.0 > -frame.height)
+        expect found[..i].all(
+          it => (it.x - place.x).abs() > width or (it.y - place.y).abs() > height
+        )
+      }
+    }
+  }
 }

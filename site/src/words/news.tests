@@ -2,6 +2,8 @@ import ../rules/builders { Credit }
 import ../rules/designs { Reuse }
 import ../rules/helpers { with_stump }
 import ../rules/letters { Letter }
+import ../rules/patrons { Request }
+import ../rules/wishes { Wish }
 
 const by_aveline = Credit { builder: :aveline, year: 1230 }
 const arcade = Spot { site: :nave, level: 1 }
@@ -24,4 +26,9 @@ test "a letter is known by its author's name, and not its reader's" {
   expect told(:obeyed(letter, none))
     == "Odo’s letter is obeyed, and the legacy of 30 marks is paid."
   expect told(:defied(letter, none)) == "Odo’s letter goes unheeded."
+}
+
+test "the Constable's apostrophe is curly, like all the others" {
+  request = Request { patron: :constable, wish: Wish { spot: arcade, want: :completion }, gift: 20 }
+  expect told(:refused(request)) == "The King’s Constable is refused, and leaves in a temper."
 }

@@ -3,6 +3,7 @@
 import ../rules/book { Book }
 import ../rules/builders { Builder }
 import ../rules/designs { Design, Site }
+import ../rules/game { Game }
 import ../rules/helpers { credits_in }
 import ../rules/letters { Letter }
 import ../rules/patrons { Patron }
@@ -15,6 +16,7 @@ import ../rules/witness {
 import ./guide
 import ./lives
 import ./names { capitalized, marks, with_article }
+import ./news
 import ./stories { stone }
 
 // The text has each of the phrases, and outside them it has no name, no stone and no number.
@@ -312,18 +314,21 @@ test "the welcome counts the parts that the witness saw each builder begin and t
   }
 }
 
+fn all_that_the_guide_says(game: Game) -> Text {
+  var said = guide.finances(game).join(" ")
+  for site in Site.all {
+    said.add(guide.remarks(game, site).join(" "))
+    for account in survey.accounts(game, site) { said.add(stories.story(account, game.cathedral)) }
+  }
+
+  said
+}
+
 // Without this, a change to the prices could leave some of the checks above with nothing to check.
 test "the sample games have every kind of thing that the guide can say" {
   var said = ""
   for number in 0..sample_count {
-    game = sample_book(number).game()
-    said.add(guide.finances(game).join(" "))
-    for site in Site.all {
-      said.add(guide.remarks(game, site).join(" "))
-      for account in survey.accounts(game, site) {
-        said.add(stories.story(account, game.cathedral))
-      }
-    }
+    said.add(all_that_the_guide_says(sample_book(number).game()))
   }
 
   kinds = [
@@ -398,4 +403,30 @@ test "no patron dates a builder's work to a year outside that builder's life" {
       expect builder.first_year <= year <= builder.last_year
     }
   })
+}
+
+test "nothing that's told of a whole game has a straight quotation mark" {
+  var said = List<Text>()
+  _ = watch(sample_book(each(0..sample_count)), (game, _) => {
+    (builder, trouble) = (game.now.builder, game.master().trouble)
+    match game.phase {
+      :arriving => said.extend([
+        lives.arrival(builder),
+        lives.trouble_title(trouble),
+        lives.trouble_effect(trouble),
+      ])
+      :audience(request) => said.push(lives.plea(request, game.cathedral, game.now.year))
+      :working => {}
+      :writing => said.push(lives.departure(builder))
+      :ended => {
+        said.extend([guide.welcome(game.cathedral), all_that_the_guide_says(game)])
+        said.append(game.annals.filter_map(entry => news.report(entry, game.cathedral)))
+      }
+    }
+  })
+
+  expect said
+    .flat_map(text => text.words().list())
+    .filter(word => word.has('\'') or word.has('"'))
+    .is_empty()
 }

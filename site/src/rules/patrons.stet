@@ -10,7 +10,7 @@ pub table Patron | title: Str              | emblem: Str | fancy: Design | haunt
   countess       | "the Dowager Countess"  | "dove"      | :rose         | :lady_chapel
   fishmonger     | "the Master Fishmonger" | "herring"   | :belfry       | :north_tower
   abbess         | "the Abbess"            | "star"      | :glass_wall   | :chapter_house
-  constable      | "the King's Constable"  | "crown"     | :battlement   | :south_tower
+  constable      | "the King’s Constable"  | "crown"     | :battlement   | :south_tower
   merchant       | "the Wool Merchant"     | "shears"    | :spire        | :crossing
   alewife        | "the Alewife"           | "tankard"   | :arcade       | :porch
 }

@@ -22,6 +22,9 @@
 .spread, .tabletop { position: absolute; inset: 0 }
 .tabletop { display: none }
 
+/* The book sits a little below the middle, so that the peak of the sky is on the stage. */
+.spread { translate: 0 calc(10 * var(--u)) }
+
 .pages {
   position: absolute;
   bottom: 0;

@@ -2,7 +2,7 @@
 .spread-8 { --zenith: #2c74c4; --horizon: #e3f3f7; --meadow: #9fcb74 }
 .stage.spread-8 { border-radius: 3px }
 .spread-8 .camera { --u: min(100cqw / 1075, 100cqh / 720) }
-.spread-8 .spread { translate: 0 calc(-24 * var(--u)) }
+.spread-8 .spread { translate: 0 calc(-12 * var(--u)) }
 .drawing .strip { stroke: rgb(255 255 255 / 0.12); stroke-width: 2 }
 
 .paving { fill: #dccfb2 }

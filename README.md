@@ -69,7 +69,13 @@ game. Those have tests of their own, with fixed cases.
   request.
 - Only tested: that those jobs do grant the request, when patrons are due, and that the speech
   describes the site correctly, and asks for "another" of a part that the site already has. The
-  speech is compared with the witness at every audience. Nothing says that the builder has the money.
+  speech is compared with the witness at every audience.
+
+**An audience has no warning just when its promise could be kept at once.**
+- Proved: the builder's means are found to be enough just when, straight after promising, the rules
+  would allow some job, on any site, that leaves the request granted by a finished part.
+- Only tested: which of the two warnings is due otherwise, which is compared with the witness's own
+  sums at every audience, and that the page shows the right words for each answer.
 
 **Every part keeps its builder and date, and the guide credits them correctly.**
 - Proved: no move removes a part, or changes its design, who began it and when, or anything about a
@@ -92,17 +98,24 @@ game. Those have tests of their own, with fixed cases.
   find no way to roof it. In the workshop's list of supports, each year is beside its own builder.
 - Only tested: the sentences that are made of those facts, the remarks, the tallies and the
   register. Each name, year and sum in them is compared with the witness, and there may be no
-  others. Page tests read back a whole game's tour and register, and the stonework of games in which
-  each successor finishes another's part. Another plays whole games by their buttons, notes who was
-  in office at each click, and compares that with the plaques.
+  others. That includes the gift that cleared a debt, and that neither the guide nor the register
+  credits a new use to whoever began the work. Page tests read back a whole game's tour and
+  register, and the stonework of games in which each successor finishes another's part. Another
+  plays whole games by their buttons, notes who was in office at each click, and compares that with
+  the plaques.
 
 It's also proved that the book adds a move to its list just when the rules allow it, and that taking
-back removes at most one, and never a sealed letter or the start of a life.
+back removes at most one, and never a sealed letter or the start of a life. So is the estimate of
+3 years and 10 marks for a new use, whoever the builder is and whatever their trouble.
 
-Prices, debts, the score, the verdicts on promises and letters, saving and the drawings are only
-tested. The purse, the verdicts and the score are compared with the witness after every move. A game
-is saved as its moves, which are played again through the rules, so editing a saved book can't
-break any of the above.
+Other prices, debts, the score, the verdicts on promises and letters, saving and the drawings are
+only tested. The purse, the verdicts and the score are compared with the witness after every move. A
+game is saved as its moves, which are played again through the rules, so editing a saved book can't
+break any of the above. Tests open a book from an earlier version, and pin the sample games' totals,
+so that saved books go on playing as they did.
+
+Tests of the layout check that up to 14 gargoyles and shields each have their own place on any part,
+that the register cuts nothing short and never scrolls sideways, and that the book fits its stage.
 
 ## The code
 

@@ -48,7 +48,10 @@ fn suppose(edit game: Game, move: Move) {
 pub fn means(game: Game) -> Means {
   claim if game.phase is :audience(request) and game.after(:promise) returns promised {
     (result == :enough) == any site: Site {
-      any job: Job { would_grant(promised, request.wish, site, job) }
+      any job: Job {
+        promised.after(:work(site, job)) returns done
+          and request.wish.granted_at(done.cathedral) is not none
+      }
     }
   }
 

@@ -64,9 +64,6 @@ pub fn Job.is_possible(self, cathedral: Cathedral, site: Site) -> Bool {
 
 // What it would take to see the job through.
 pub fn Master.estimate(self, cathedral: Cathedral, site: Site, job: Job) -> Estimate {
-  // The workshop tells the reader that no trouble, taste or wage touches a new use.
-  claim if job is :reuse(_) { result == Estimate { years: 3, marks: 10 } }
-
   stack = cathedral.stack(site)
   match job {
     :begin(design) => Estimate {
@@ -83,4 +80,14 @@ pub fn Master.estimate(self, cathedral: Cathedral, site: Site, job: Job) -> Esti
       }
     }
   }
+}
+
+// The workshop tells the reader that no trouble, taste or wage touches a new use.
+pub proof fn new_uses_cost_the_same(
+  master: Master,
+  cathedral: Cathedral,
+  site: Site,
+  reuse: Reuse,
+) {
+  claim master.estimate(cathedral, site, :reuse(reuse)) == Estimate { years: 3, marks: 10 }
 }

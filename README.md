@@ -21,12 +21,28 @@ and marks, and which promises or letters it would settle. Pointing at one shows 
 - Work that a life is too short for is left unfinished. A successor can finish it, or reuse it
   at half the strength, but only if they'd live to see that through. A new use always takes 3 years
   and 10 marks, whatever the builder's troubles.
+- A site with a finished storey can have buttresses, and with those and a second finished storey,
+  flying buttresses. Each set adds 3 to the strength of the footing and every storey, after any
+  halving. They weigh nothing and get no gargoyles. Only wages and fever change their terms, and
+  they're refused to a builder who wouldn't live to finish them.
+- A site that only buttresses could save is said to need them, or to need flying buttresses if it
+  has the first set. Their story names the first part that needed them, even if it's gone since.
+- A roof that an earlier builder finished can be built over, with any storey or other roof that
+  could go in its place. That takes 3 years longer. The old roof comes down as the job begins, and
+  stays down if the job is left unfinished. Its wonder is lost, and so are its offerings once the
+  job ends. Its shields and gargoyles move to the storey below, and their stories go with them.
+- A patron with nothing else to ask for asks for the new roof that would gain the most wonder over
+  an old one, if the builder could begin it today and live to finish it. A tie goes to the first
+  site. A letter with no design to ask for offers the same, of any roof and however long it'd take.
 - A patron pays for a promise at once, and takes the money back if it's broken. A kept promise
   hangs a shield on the building. A refusal puts a gargoyle on the next wall or roof to be finished.
+  A promise is broken as soon as no one job could keep it, even if buttresses might have helped.
 - A patron may ask for what the builder can't afford. Unless one job could keep the promise at once,
   the audience warns that the relics would have to be toured first, or that even touring wouldn't
   raise the money in time. That supposes that later callers are refused.
-- Obeying a letter earns its author's savings. A debt grows by a quarter when it's handed on.
+- Obeying a letter earns its author's savings. Any job on a site defies a letter that says to leave
+  it alone. A debt grows by a quarter when it's handed on.
+- A tour of the relics takes 4 years, or what's left of the life.
 - "Pay off the debt" is judged only after a job or a tour of the relics, since a gift may have to be
   paid back. The ledger says so while a gift has left nothing owing. If the letter then goes
   unheeded, the guide tells of the first gift that cleared the debt.
@@ -36,7 +52,12 @@ and marks, and which promises or letters it would settle. Pointing at one shows 
 
 The book is saved in the browser after each move, and so is a letter as it's being written. Each new
 book deals out the troubles and the patrons afresh. On the tour, pointing at a story or tabbing to
-it lights up its part. The register and the guide say what a reused part was begun as.
+it lights up its part. The register and the guide say what a reused part was begun as, and who took
+down a lost roof and when. A lost roof counts among the parts that its builder began, but not among
+those that the cathedral comes in.
+
+A book that was saved before there were buttresses opens where it was left, and plays on by today's
+rules. So does a move that's taken back and made again.
 
 ## The rules that it keeps
 

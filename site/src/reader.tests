@@ -3,7 +3,7 @@ import json
 import test_tabs { BrowserTab, css, open_blank_tab }
 import ./rules/book { Book }
 import ./rules/cathedral { Spot }
-import ./rules/game { Move }
+import ./rules/game { Move, Seed }
 import ./rules/helpers { lay, scripted }
 import ./rules/wishes { Wish }
 import ./rules/witness { Work }
@@ -11,11 +11,20 @@ import ./words/names { capitalized, with_article }
 
 pub const storage_key = "seven-master-builders"
 
-pub fn open_book(book: Book) -> BrowserTab {
+fn open_saved(saved: Str) -> BrowserTab {
   tab = open_blank_tab()
-  tab.store(:local, storage_key, "\{\"book\":{json.encode(book)}}")
+  tab.store(:local, storage_key, "\{\"book\":{saved}}")
   tab.visit("/")
   tab
+}
+
+pub fn open_book(book: Book) -> BrowserTab {
+  open_saved(`{"stet_version":2,` + json.encode(book)[1..])
+}
+
+// Opens a book that the first edition saved.
+pub fn open_old_book(seed: Seed, moves: List<Move>) -> BrowserTab {
+  open_saved(json.encode(Book { seed, moves }).replace(`,"old_moves":0`, ""))
 }
 
 // With seed 0, Odo has the floods and Aveline has the quarry feud.

@@ -13,7 +13,7 @@ import ./rules/spreads { Spread }
 pub data Draft { instruction: Instruction? = none, postscript: Text = "" }
 
 data Shelf { book: Book? = none, draft: Draft = Draft {} }
-Shelf is Json
+Shelf is Json { is_saved = true }
 
 live shelf = storage.slot("seven-master-builders", Shelf {})
 

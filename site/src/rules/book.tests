@@ -44,7 +44,7 @@ const old_book = [
 ]
 
 test "a book that was saved earlier opens with the same building, purse and wonder" {
-  game = json.decode<Book>(old_book.join("")).game()
+  game = Book.upgrade(json.decode<BookV1>(old_book.join(""))).game()
   expect game.phase == :ended and game.purse == 549 and game.wonder() == 71
   expect Site.all.map(site => {
     game.cathedral.stack(site).parts.map(it => it.reuse?.label else it.design.label).join(", ")
@@ -62,9 +62,8 @@ test "a book that was saved earlier opens with the same building, purse and wond
 }
 
 // Each move is drawn from those that the rules allow, so any change to them shows in these totals.
-// If one is meant, saved books need a new storage key.
-test "the sample games play out as they always have" {
-  games = List.filled_by(sample_count, number => sample_book(number).game())
+test "the first edition's sample games play out as they always have" {
+  games = List.filled_by(sample_count, number => sample_book(number, edition: :first).game())
   parts = games.flat_map(game => game.cathedral.parts())
   expect games.sum(game => game.purse) == 121_215 and games.sum(game => game.wonder()) == 11_017
   expect parts.size == 4_765 and parts.sum(((_, part)) => part.finished?.year else 0) == 6_180_907

@@ -29,8 +29,12 @@ pub type Move =
 
 pub type Refusal = out_of_turn | impossible | too_late | too_dear
 
+// The first edition's rules are kept only for playing again the moves that were saved under them.
+pub type Edition = first | second
+
 pub type Game {
   pub readonly seed: Seed,
+  pub readonly edition: Edition,
   pub readonly now: Credit = Credit { builder: :odo, year: Builder.odo.first_year },
   pub readonly phase: Phase = :arriving,
   pub readonly purse: Int = endowment,
@@ -83,7 +87,14 @@ pub type Game {
     }
   }
 
-pub fn Game.new(seed: Seed) -> Game { Game { seed } }
+pub fn Game.new(seed: Seed, edition: Edition = :second) -> Game { Game { seed, edition } }
+
+// From here on, the game is played by today's rules.
+pub fn Game.revise(edit self) {
+  claim identical(self, Game { ..old self, edition: :second })
+
+  @edition = :second
+}
 
 // The seed deals out the seven troubles. Seven is prime, so any stride gives each builder their
 // own.
@@ -289,15 +300,17 @@ fn Game.pass_years(edit self, years: Int) {
   @now = Credit { ..@now, year: @now.year + years }
 }
 
-// When there's nothing left to build, a builder needn't be asked again every few years.
+// In the first edition, a builder who had nothing left to build toured for the rest of their life.
 pub fn Game.years_to_collect(self) -> Int {
-  claim if any wish: Wish { wish.is_wishable(@cathedral) } {
-    result == min(collection_years, @years_left())
+  claim if @edition == :second or any wish: Wish { wish.is_wishable(@cathedral) } {
+    result == min(4, @years_left())
   }
 
-  claim if every wish: Wish { not wish.suits(@cathedral) } { result == @years_left() }
+  claim if @edition == :first and every wish: Wish { not wish.suits(@cathedral) } {
+    result == @years_left()
+  }
 
-  if all_wishes(@cathedral).is_empty() {
+  if @edition == :first and all_wishes(@cathedral).is_empty() {
     @years_left()
   } else {
     min(collection_years, @years_left())

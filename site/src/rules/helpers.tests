@@ -4,7 +4,7 @@ import ./builders { Builder, Credit }
 import ./cathedral { Cathedral }
 import ./designs { Design, Reuse, Site }
 import ./estimates { Job }
-import ./game { Game, Move, Seed }
+import ./game { Edition, Game, Move, Seed }
 import ./stack { Part, Tenths }
 
 pub const by_odo = Credit { builder: :odo, year: 1180 }
@@ -46,8 +46,8 @@ pub fn legal_moves(game: Game) -> List<Move> {
 
 // A whole book, played by someone who picks each move at random. If they're idle, they would
 // usually rather tour the relics, and so leave some sites empty.
-pub fn random_book(seed: Seed, is_idle: Bool = false) -> Book {
-  var rng = random.new(seed), game = Game(seed), moves = List<Move>()
+pub fn random_book(seed: Seed, is_idle: Bool = false, edition: Edition = :second) -> Book {
+  var rng = random.new(seed), game = Game(seed, edition: edition), moves = List<Move>()
   while game.phase != :ended {
     would_rather_not = is_idle and game.phase == :working and rng.below(4) > 0
     moves_to_try: List<Move> = if would_rather_not { [:collect] } else { legal_moves(game) }
@@ -56,7 +56,7 @@ pub fn random_book(seed: Seed, is_idle: Bool = false) -> Book {
     moves.push(move)
   }
 
-  Book { seed, moves }
+  Book { seed, moves, old_moves: if edition == :first { moves.size } else { 0 } }
 }
 
 // Each year in the text, with the builder whom a reader would give it to: whoever was named last.
@@ -108,5 +108,25 @@ pub fn idle_until(take book: Book, should_stop: fn(Game) -> Bool) -> Book {
 }
 
 pub fn idle_to_the_tour(book: Book) -> Book { idle_until(book, _ => false) }
+
+// The builders take the sites in order, and give each a piled footing, as few arcades as allow a
+// roof, and a timber roof. They tour whenever the next job is too dear or would be left unfinished.
+// Joan finishes the last roof in 1425.
+pub fn all_roofed() -> Book {
+  var book = Book { seed: 6 }
+  for site in Site.all {
+    arcades = List.filled(site.fewest_storeys, Design.arcade)
+    for design in [Design.piles] + arcades + [Design.timber_roof] {
+      book = idle_until(book, game => {
+        next = game.after(lay(site, design)) catch _ { return false }
+        next.cathedral.stack(site).unfinished() is none
+      })
+
+      book.moves.push(lay(site, design))
+    }
+  }
+
+  book
+}
 
 pub fn lay(site: Site, design: Design) -> Move { :work(site, :begin(design)) }

@@ -5,7 +5,7 @@ import ./book { Book }
 import ./builders { Builder, Credit }
 import ./designs { Design, Reuse, Site }
 import ./estimates { Job }
-import ./game { Game, Move, Refusal, seed_count }
+import ./game { Edition, Game, Move, Refusal, seed_count }
 import ./helpers { random_book }
 import ./letters { Letter }
 import ./patrons { Patron, Request }
@@ -193,8 +193,9 @@ pub fn Witness.see(edit self, game: Game, move: Move) {
     (:audience(request), :refuse) => @grudges.push(Note { by: now, deed: :refused(request) })
     (_, :work(site, job)) => @see_job(game, site, job)
     (_, :collect) => {
-      @purse += game.takings()
-      @settle(none, Credit { ..now, year: now.year + game.years_to_collect() })
+      years = min(4, now.builder.last_year - now.year)
+      @purse += 2 * years * game.offerings()
+      @settle(none, Credit { ..now, year: now.year + years })
     }
     (_, :seal(instruction, postscript)) => {
       @letter = Letter { author: now.builder, instruction, postscript }
@@ -227,8 +228,8 @@ pub fn Witness.notes(self) -> List<Note> {
 // The whole games that the guide and the patrons are checked on.
 pub const sample_count = 200
 
-pub fn sample_book(number: Int) -> Book {
-  random_book(number * 7919 % seed_count, is_idle: number % 5 == 4)
+pub fn sample_book(number: Int, edition: Edition = :second) -> Book {
+  random_book(number * 7919 % seed_count, is_idle: number % 5 == 4, edition: edition)
 }
 
 pub fn expect_agreement(game: Game, witness: Witness) {

@@ -1,0 +1,51 @@
+// Books that the first edition saved, and how they play on.
+import test_tabs { BrowserTab, css }
+import ./reader { figures, open_book, open_old_book }
+import ./rules/helpers { all_roofed }
+
+with test_tabs
+
+// With every site roofed, Joan toured once for her last 12 years. Lucia has just taken office.
+fn open_at_lucia(moves: List<Move> = []) -> BrowserTab {
+  handover: List<Move> = [:collect, :seal(:spare(:north_tower), ""), :take_office]
+  open_old_book(6, all_roofed().moves + handover + moves)
+}
+
+test "a tour of the relics takes 4 years, though every site is roofed" {
+  tab = open_book(all_roofed())
+  expect figures(tab)[..2] == ["12 years left", "141 marks"]
+  tab.click("Tour the relics")
+  expect figures(tab)[0] == "8 years left"
+}
+
+test "an old book opens where it was left, and plays on by the new rules, even after a reload" {
+  tab = open_at_lucia()
+  expect tab.texts(css(".calendar dt")) == ["Year 1437"] and not tab.is_visible("Promise")
+  expect figures(tab) == ["43 years left", "381 marks", "11 a year", "41"]
+
+  tab.click("Tour the relics")
+  tab.reload()
+  expect figures(tab) == ["39 years left", "469 marks", "11 a year", "41"]
+
+  tab.click("VI. Joan Wynford")
+  expect tab.texts(css(".chronicle time")).reversed()[..2] == ["1437", "1425"]
+  expect tab.texts(css(".chronicle span")).last()
+    == "The relics go on tour, and bring home 240 marks."
+}
+
+test "an old move that's taken back is made again by the new rules" {
+  tab = open_at_lucia(moves: [:collect])
+  expect figures(tab)[0] == "0 years left"
+  tab.click("Take back")
+  tab.click("Tour the relics")
+  tab.reload()
+  expect figures(tab)[0] == "39 years left"
+}
+
+test "an old book that was finished opens at the tour, as it was" {
+  tab = open_at_lucia(moves: [:collect, :seal(:spare(:north_tower), "")])
+  expect tab.count(css(".gargoyle")) == 12
+  for _ in 0..9 { tab.click(css("footer .primary")) }
+  expect tab.has_text(css(".verdict"), "for a wonder of 43")
+  expect tab.texts(css(".remark"))[0].starts_with("The works closed with 1,357 marks in hand")
+}

@@ -244,7 +244,7 @@ fn facing_a_stump(trouble: Trouble, tier: Tier) -> Book {
 // to include a wine cellar, an alehouse or a windmill.
 test "whatever the trouble, a workshop says what new uses take just where they're on offer" {
   set_time_limit(120s)
-  (trouble, tier) = (each(Trouble.all), each(Tier.all))
+  (trouble, tier) = (each(Trouble.all), each(Tier.footing, Tier.storey, Tier.crown))
   book = facing_a_stump(trouble, tier)
   tab = open_book(book)
   for site in Site.all {

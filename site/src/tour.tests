@@ -313,6 +313,7 @@ fn witness(tab: BrowserTab, site: Site, job: Job, edit plaques: List<Text>) {
   tab.click(match job {
     :begin(design) => names.capitalized(design.label)
     :resume => "Finish it"
+    :buttress => "Buttresses"
     :reuse(reuse) => names.capitalized(reuse.label)
   })
 

@@ -17,6 +17,7 @@ pub view Work(spot: Spot, design: Design, builder: Builder) {
       :footing => <Footing design={design} frame={frame}/>
       :storey => <Storey design={design} builder={builder} frame={frame}/>
       :crown => <Crown design={design} builder={builder} frame={frame}/>
+      :buttress => {}
     }
     if spot.site == :porch and spot.level == 1 { <Door builder={builder}/> }
   </g>

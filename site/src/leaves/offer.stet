@@ -87,6 +87,7 @@ fn title(offer: Offer) -> Text {
   match offer.job {
     :begin(design) => names.capitalized(design.label)
     :resume => "Finish it"
+    :buttress => "Buttresses"
     :reuse(reuse) => names.capitalized(reuse.label)
   }
 }

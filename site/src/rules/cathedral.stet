@@ -3,13 +3,17 @@ import ./builders { Credit }
 import ./designs { Design, Reuse, Site }
 import ./stack { Part, Stack }
 
-// Where a part is. Parts are never moved or taken down, so a spot names the same one for good.
-pub data Spot { site: Site, level: Size }
+// Where a part is. Parts are never moved or taken down, so a spot names the same one for good. For
+// buttresses, the level is 0 for the site's first set and 1 for its second.
+pub data Spot { site: Site, level: Size, is_buttress: Bool = false }
 
 pub type Cathedral { stacks: List<Stack> } where stacks.size == Site.all.size
   // Nothing stands on bare ground but a footing, and a footing stands nowhere else.
   claim every stack in @stacks {
     every level, part in stack.parts { (level == 0) == (part.design.tier == :footing) }
+  }
+  claim every stack in @stacks {
+    every part in stack.parts { part.design.tier != :buttress }
   }
 
 // No roof has anything on it.
@@ -22,18 +26,30 @@ pub fn Cathedral.new() -> Cathedral { Cathedral { stacks: List.filled(Site.all.s
 
 pub fn Cathedral.stack(self, site: Site) -> read Stack { @stacks[Int(site)] }
 
-pub fn Cathedral.part(self, spot: Spot) -> Part? { @stack(spot.site).parts.get(spot.level) }
+pub fn Cathedral.part(self, spot: Spot) -> Part? {
+  stack = @stack(spot.site)
+  if spot.is_buttress { stack.buttresses.get(spot.level) } else { stack.parts.get(spot.level) }
+}
 
 // Where the next part on this site would go.
 pub fn Cathedral.next_spot(self, site: Site) -> Spot {
   Spot { site, level: @stack(site).parts.size }
 }
 
-// Every part with its spot, site by site and from the ground up.
+// Where the site's next set of buttresses would go.
+pub fn Cathedral.next_buttress_spot(self, site: Site) -> Spot {
+  Spot { site, level: @stack(site).buttresses.size, is_buttress: true }
+}
+
+// Every part with its spot, site by site. Each site's go from the ground up, and then its
+// buttresses.
 pub fn Cathedral.parts(self) -> List<(Spot, Part)> {
   var found = List<(Spot, Part)>()
   for site in Site.all {
     for level, part in @stack(site).parts { found.push((Spot { site, level }, part)) }
+    for level, set in @stack(site).buttresses {
+      found.push((Spot { site, level, is_buttress: true }, set))
+    }
   }
 
   found
@@ -62,12 +78,14 @@ pub spec fn Cathedral.credits_new_work(
   }
 }
 
-// Whether each part was begun only after all of its supports had been finished.
+// Whether each part was begun only after all of its supports had been finished. Those of buttresses
+// are the footing, and one storey for each set.
 pub spec fn Cathedral.was_built_upward(self) -> Bool {
   every upper: Spot {
-    every lower: Spot {
-      if lower.site == upper.site and lower.level < upper.level and @part(upper) is some(part) {
-        @part(lower)?.finished is some(ready) and ready.year <= part.begun.year
+    every level in 0..upper.level + if upper.is_buttress { 2 } else { 0 } {
+      if @part(upper) is some(part) {
+        @stack(upper.site).parts.get(level)?.finished is some(ready)
+          and ready.year <= part.begun.year
       }
     }
   }
@@ -109,6 +127,15 @@ pub fn Cathedral.add(edit self, site: Site, part: Part) {
   claim every spot: Spot { spot == added or @part(spot) == (old self).part(spot) }
 
   @stacks[Int(site)].add(part)
+}
+
+pub fn Cathedral.buttress(edit self, site: Site, set: Part) {
+  require @stack(site).next_buttresses() == set.design and set.is_finished()
+  spec added = (old self).next_buttress_spot(site)
+  claim @part(added) == set
+  claim every spot: Spot { spot == added or @part(spot) == (old self).part(spot) }
+
+  @stacks[Int(site)].buttress(set)
 }
 
 pub fn Cathedral.finish(edit self, site: Site, credit: Credit, reuse: Reuse?) {

@@ -1,7 +1,8 @@
 // The pattern book: where a builder can build, and what.
 
 // A site is built from the ground up: one footing, then storeys, and then a crown to close it.
-pub type Tier = footing | storey | crown
+// Buttresses stand beside those.
+pub type Tier = footing | storey | crown | buttress
 
 pub type Form = tower | hall | annex
 
@@ -20,23 +21,30 @@ pub table Site  | label: Str      | form: Form | fewest_storeys: Int | most_stor
 // may stand on it. Only the ground is under a footing, so its weight isn't counted.
 pub table Design | label: Str | tier: Tier | weight: Int | strength: Int | years: Int | marks: Int
     | wonder: Int {
-  rubble      | "rubble footing"  | :footing | 0 | 7  | 5  | 20  | 0
-  piles       | "piled footing"   | :footing | 0 | 12 | 8  | 35  | 0
-  bedrock     | "bedrock footing" | :footing | 0 | 21 | 12 | 60  | 0
-  stout_wall  | "stout wall"      | :storey  | 5 | 16 | 9  | 45  | 2
-  arcade      | "arcade"          | :storey  | 3 | 10 | 10 | 55  | 3
-  belfry      | "belfry"          | :storey  | 4 | 7  | 10 | 65  | 5
-  rose        | "rose window"     | :storey  | 3 | 6  | 12 | 90  | 6
-  glass_wall  | "wall of glass"   | :storey  | 2 | 4  | 11 | 85  | 5
-  timber_roof | "timber roof"     | :crown   | 1 | 0  | 5  | 20  | 1
-  battlement  | "battlement"      | :crown   | 2 | 0  | 7  | 35  | 3
-  vault       | "stone vault"     | :crown   | 4 | 0  | 11 | 75  | 7
-  spire       | "spire"           | :crown   | 6 | 0  | 14 | 110 | 11
-  dome        | "dome"            | :crown   | 7 | 0  | 15 | 125 | 12
+  rubble            | "rubble footing"    | :footing  | 0 | 7  | 5  | 20  | 0
+  piles             | "piled footing"     | :footing  | 0 | 12 | 8  | 35  | 0
+  bedrock           | "bedrock footing"   | :footing  | 0 | 21 | 12 | 60  | 0
+  stout_wall        | "stout wall"        | :storey   | 5 | 16 | 9  | 45  | 2
+  arcade            | "arcade"            | :storey   | 3 | 10 | 10 | 55  | 3
+  belfry            | "belfry"            | :storey   | 4 | 7  | 10 | 65  | 5
+  rose              | "rose window"       | :storey   | 3 | 6  | 12 | 90  | 6
+  glass_wall        | "wall of glass"     | :storey   | 2 | 4  | 11 | 85  | 5
+  timber_roof       | "timber roof"       | :crown    | 1 | 0  | 5  | 20  | 1
+  battlement        | "battlement"        | :crown    | 2 | 0  | 7  | 35  | 3
+  vault             | "stone vault"       | :crown    | 4 | 0  | 11 | 75  | 7
+  spire             | "spire"             | :crown    | 6 | 0  | 14 | 110 | 11
+  dome              | "dome"              | :crown    | 7 | 0  | 15 | 125 | 12
+  buttresses        | "buttresses"        | :buttress | 0 | 0  | 6  | 40  | 1
+  flying_buttresses | "flying buttresses" | :buttress | 0 | 0  | 9  | 80  | 3
 }
 
-// Nothing above the ground is weightless, so nothing can lighten a load or stand on a roof.
-claim every design: Design { design.tier == :footing or design.weight > 0 }
+// A site's sets of buttresses, in the order that they're built, and what each adds to the strength
+// of its footing and its storeys.
+pub const buttress_sets: List<Design> = [:buttresses, :flying_buttresses]
+pub const buttress_strength = 3
+
+// No storey or roof is weightless, so nothing can lighten a load or stand on a roof.
+claim every design: Design { design.tier is :footing | :buttress or design.weight > 0 }
 
 claim every design: Design { design.tier != :crown or design.strength == 0 }
 
@@ -57,6 +65,7 @@ pub fn Design.belongs(self, site: Site, level: Size) -> Bool {
     :footing => level == 0
     :storey => 1 <= level <= site.most_storeys
     :crown => level > site.fewest_storeys
+    :buttress => false
   }
 
   is_in_order and match self {

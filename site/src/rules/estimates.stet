@@ -1,13 +1,14 @@
 // What a job costs in years and marks, which depends on who is asked to do it.
 import ./builders { Builder }
-import ./cathedral { Cathedral }
+import ./cathedral { Cathedral, Spot }
 import ./designs { Design, Reuse, Site }
 
 // Each builder has one of these for life.
 pub type Trouble = floods | quarry_feud | fever | vertigo | war_tax | dear_lead | wary_bankers
 
-// What can be done on a site: begin the next part, or deal with an unfinished one.
-pub type Job = begin(Design) | resume | reuse(Reuse)
+// What can be done on a site: begin the next part, deal with an unfinished one, or build the next
+// set of buttresses.
+pub type Job = begin(Design) | resume | reuse(Reuse) | buttress
 
 pub data Estimate { years: Int, marks: Int }
 
@@ -59,6 +60,16 @@ pub fn Job.is_possible(self, cathedral: Cathedral, site: Site) -> Bool {
     :begin(design) => cathedral.can_begin(site, design)
     :resume => cathedral.stack(site).unfinished() is not none
     :reuse(reuse) => cathedral.stack(site).unfinished()?.design.tier == reuse.tier
+    :buttress => cathedral.stack(site).next_buttresses() is not none
+  }
+}
+
+// The part that a possible job would work on.
+pub fn Job.spot(self, cathedral: Cathedral, site: Site) -> Spot {
+  match self {
+    :begin(_) => cathedral.next_spot(site)
+    :resume | :reuse(_) => Spot { site, level: cathedral.stack(site).parts.size - 1 }
+    :buttress => cathedral.next_buttress_spot(site)
   }
 }
 
@@ -71,6 +82,11 @@ pub fn Master.estimate(self, cathedral: Cathedral, site: Site, job: Job) -> Esti
       marks: @marks_for(design),
     }
     :reuse(_) => reuse_estimate
+    :buttress => {
+      // Buttresses rise from the ground, so a fear of heights doesn't slow them.
+      design = stack.next_buttresses() else panic("there's nothing to buttress")
+      Estimate { years: @years_for(design, 0), marks: @marks_for(design) }
+    }
     :resume => {
       part = stack.unfinished() else panic("there's nothing to resume")
       tenths_left = 10 - part.reached
@@ -90,4 +106,15 @@ pub proof fn new_uses_cost_the_same(
   reuse: Reuse,
 ) {
   claim master.estimate(cathedral, site, :reuse(reuse)) == Estimate { years: 3, marks: 10 }
+}
+
+// Nothing changes the terms of buttresses but wages and the fever.
+pub proof fn buttresses_cost_what_is_listed(master: Master, cathedral: Cathedral, site: Site) {
+  claim if cathedral.stack(site).next_buttresses() is some(design) {
+    spec is_flying = design == :flying_buttresses
+    spec estimate = master.estimate(cathedral, site, :buttress)
+    estimate.years
+        == (if is_flying { 9 } else { 6 }) + (if master.trouble == :fever { 2 } else { 0 })
+      and estimate.marks == (if is_flying { 20 } else { 10 }) * (4 + Int(master.builder))
+  }
 }

@@ -45,3 +45,9 @@ test "roofs and rents raise the offerings, and the war lowers them" {
   cathedral.finish(:nave, by_odo, :alehouse)
   expect master.offerings(cathedral) == 4
 }
+
+test "no trouble but the fever touches buttresses, however tall the site" (trouble: Trouble) {
+  tower = with_finished(:crossing, [:bedrock, :arcade, :arcade, :arcade])
+  expect Master { builder: :aveline, trouble }.estimate(tower, :crossing, :buttress)
+    == Estimate { years: if trouble == :fever { 8 } else { 6 }, marks: 50 }
+}

@@ -6,7 +6,7 @@ import ./designs { Site }
 import ./estimates { Job, Master, Trouble }
 import ./letters { Instruction, Letter }
 import ./patrons { Patron, Request, Visit }
-import ./stack { Part, Tenths }
+import ./stack { Part, Stack, Tenths }
 import ./wishes { Wish, all_wishes }
 
 const collection_years = 4
@@ -137,15 +137,23 @@ fn Game.effort(self, site: Site, job: Job) -> Effort {
     return Effort { years: estimate.years, marks: estimate.marks, share: 10 }
   }
 
-  // The masons think it bad luck to abandon the same wall twice.
+  // The masons think it bad luck to abandon the same wall twice, or a buttress even once.
   if job is not :begin(_) { fail Refusal.too_late }
   share = max(1, 10 * @years_left() / estimate.years)
   Effort { years: @years_left(), marks: estimate.marks * share / 10, share }
 }
 
-// Whether doing this job from `start` to `end`, and nothing else, turns a site's parts from
-// `before` into `after`.
-spec fn is_outcome(job: Job, before: [Part], after: [Part], start: Credit, end: Credit) -> Bool {
+// Whether doing this job from `start` to `end`, and nothing else, turns a site from `was` into
+// `now`.
+spec fn is_outcome(job: Job, was: Stack, now: Stack, start: Credit, end: Credit) -> Bool {
+  (before, after) = (was.parts, now.parts)
+  if job == :buttress {
+    design = was.next_buttresses() else return false
+    set = Part { design, begun: start, reached: 10, finished: end }
+    return after == before and now.buttresses == was.buttresses + [set]
+  }
+
+  if now.buttresses != was.buttresses { return false }
   top = after.last() else return false
   below = after[..after.size - 1]
   if job is :begin(design) {
@@ -199,13 +207,7 @@ pub fn Game.play(edit self, move: Move) {
   }
 
   claim if succeeds and move is :work(site, job) {
-    is_outcome(
-      job,
-      (old @cathedral).stack(site).parts,
-      @cathedral.stack(site).parts,
-      old @now,
-      @now,
-    )
+    is_outcome(job, (old @cathedral).stack(site), @cathedral.stack(site), old @now, @now)
   }
 
   // A job that the building allows is refused only for want of years or of money.
@@ -217,14 +219,15 @@ pub fn Game.play(edit self, move: Move) {
     }
   }
 
-  // A job takes the years that were estimated, or else the rest of a life. Only abandoned work is
-  // ever refused for want of years, and only what the purse can't cover for want of money.
+  // A job takes the years that were estimated, or else the rest of a life. Only abandoned work and
+  // buttresses are ever refused for want of years, and only what the purse can't cover for want of
+  // money.
   claim if old @phase == :working and move is :work(site, job) {
     if (old self).master().estimate(old @cathedral, site, job) returns estimate {
       spec is_too_long = estimate.years > (old self).years_left()
       if succeeds {
         @now.year == min(old @now.year + estimate.years, @now.builder.last_year)
-          and is_too_long == (@cathedral.stack(site).unfinished() is not none)
+          and is_too_long == (job != :buttress and @cathedral.stack(site).unfinished() is not none)
       } else if fails :too_late {
         is_too_long and job is not :begin(_)
       } else {
@@ -276,8 +279,9 @@ fn Game.work(edit self, site: Site, job: Job) {
   if gain < 0 and @purse + gain < -@master().credit_limit() { fail Refusal.too_dear }
 
   begun = @now
+  spot = job.spot(@cathedral, site)
   @purse += gain
-  if job is :begin(_) { @record(:began(@cathedral.next_spot(site))) }
+  if job is :begin(_) | :buttress { @record(:began(spot)) }
   @pass_years(effort.years)
   match job {
     :begin(design) => {
@@ -286,9 +290,12 @@ fn Game.work(edit self, site: Site, job: Job) {
     }
     :resume => @cathedral.finish(site, @now, none)
     :reuse(reuse) => @cathedral.finish(site, @now, reuse)
+    :buttress => {
+      design = @cathedral.stack(site).next_buttresses() else panic("there's nothing to buttress")
+      @cathedral.buttress(site, Part { design, begun, reached: 10, finished: @now })
+    }
   }
 
-  spot = Spot { site, level: @cathedral.stack(site).parts.size - 1 }
   @record(if effort.share == 10 { :finished(spot) } else { :left_off(spot) })
   @take_stock(spot)
 }

@@ -210,3 +210,20 @@ test "wonder comes from finished parts, reused ones, and faith kept" {
   game.build(:nave, :reuse(:orchard))
   expect game.wonder() == 3 + 3 + 5 + 2
 }
+
+test "buttresses can go up beside unfinished work, and defy a letter to leave their site alone" {
+  var game = with_dome_abandoned()
+  game.succeed(:spare(:nave))
+  game.build(:nave, :buttress)
+  expect game.now.year == 1228 and game.purse == -30 + 6 * 3 - 50 and game.wonder() == 3 + 3 + 1
+  expect game.cathedral.stack(:nave).unfinished()?.design == :dome
+  expect game.verdict()?.event is :defied(_, some(spot)) and spot.is_buttress
+}
+
+test "buttresses are refused to a builder who wouldn't live to finish them" {
+  var game = with_dome_abandoned()
+  game.succeed()
+  while game.years_left() > 5 { game.go(:collect) }
+  expect game.build(:nave, :buttress) fails Refusal.too_late
+  expect game.build(:choir, :buttress) fails Refusal.impossible
+}

@@ -26,14 +26,19 @@ pub fn with_stump(site: Site, reached: Tenths) -> Cathedral {
   cathedral
 }
 
+pub const all_jobs: List<Job> = Design.all.map(it => Job.begin(it))
+  + Reuse.all.map(it => Job.reuse(it))
+  + [Job.resume, Job.buttress]
+
 // Every move that the rules allow just now.
 pub fn legal_moves(game: Game) -> List<Move> {
   var moves: List<Move> = [:take_office, :promise, :refuse, :collect]
   if game.phase == :writing { return game.instructions().map(it => Move.seal(it, "")) }
 
-  jobs = Design.all.map(it => Job.begin(it)) + Reuse.all.map(it => Job.reuse(it)) + [Job.resume]
   for site in Site.all {
-    for job in jobs {
+    for job in all_jobs {
+      // The sample games have no buttresses yet, since the workshop doesn't offer them.
+      if job == :buttress { continue }
       if job.is_possible(game.cathedral, site) { moves.push(:work(site, job)) }
     }
   }

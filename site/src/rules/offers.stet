@@ -31,7 +31,7 @@ fn jobs_for(cathedral: Cathedral, site: Site) -> List<Job> {
 pub fn outcome_of(game: Game, site: Site, job: Job) -> Outcome {
   next = game.after(:work(site, job)) catch refusal { return :refused(refusal) }
   entries = next.annals[game.annals.size..]
-  spot = Spot { site, level: next.cathedral.stack(site).parts.size - 1 }
+  spot = job.spot(game.cathedral, site)
   :allowed(Prospect {
     spot,
     part: next.cathedral.part(spot) else panic("the work left nothing"),

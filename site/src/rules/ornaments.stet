@@ -20,7 +20,7 @@ pub spec fn Ornament.is_recorded_in(self, annals: [Entry]) -> Bool {
   }
 }
 
-// A gargoyle goes on the next part that's finished above the footings, whoever finishes it.
+// A gargoyle goes on the next storey or roof that's finished, whoever finishes it.
 pub fn ornaments(annals: [Entry]) -> List<Ornament> {
   claim every ornament in result { ornament.is_recorded_in(annals) }
   claim every entry in annals {
@@ -34,7 +34,10 @@ pub fn ornaments(annals: [Entry]) -> List<Ornament> {
     match entry.event {
       :kept(request, spot) => found.push(Ornament { kind: :shield, spot, request, by: entry.by })
       :refused(request) => grudges.push((request, entry.by))
-      :finished(spot) if spot.level > 0 => for (request, by) in replace(edit grudges, []) {
+      :finished(spot) if spot.level > 0 and not spot.is_buttress => for (request, by) in replace(
+        edit grudges,
+        [],
+      ) {
         found.push(Ornament { kind: :gargoyle, spot, request, by })
       }
       else => {}

@@ -1,6 +1,6 @@
 // The rules of load. A Stack is all that stands on one site, from the footing up.
 import ./builders { Credit }
-import ./designs { Design, Reuse }
+import ./designs { Design, Reuse, buttress_sets, buttress_strength }
 
 pub type Tenths = Int where 1 <= it <= 10
 
@@ -55,13 +55,29 @@ pub spec fn Part.is_dated_by(self, now: Credit) -> Bool {
   }
 }
 
-pub type Stack { pub readonly parts: List<Part> = [] }
+// What the part can carry, on a site that has this many finished sets of buttresses.
+pub fn Part.strength_with(self, sets: Size) -> Int {
+  claim result == @strength() + if @design.tier is :footing | :storey { 3 * sets } else { 0 }
+
+  if @design.tier is :footing | :storey {
+    @strength() + sets * buttress_strength
+  } else {
+    @strength()
+  }
+}
+
+// `parts` stand on each other, and `buttresses` stand against them.
+pub type Stack { pub readonly parts: List<Part> = [], pub readonly buttresses: List<Part> = [] }
   // Whatever has something standing on it is finished.
   claim every level in 0..@parts.size - 1 { @parts[level].is_finished() }
   // No part carries more than its strength. Work that's only begun counts at its full weight.
   claim every level in 0..@parts.size {
-    @parts[level + 1..].sum(part => part.design.weight) <= @parts[level].strength()
+    @parts[level + 1..].sum(part => part.design.weight)
+      <= @parts[level].strength_with(@buttresses.size)
   }
+  // Each set of buttresses is there once at most, and is finished.
+  claim @buttresses.size <= buttress_sets.size
+  claim every index, set in @buttresses { set.design == buttress_sets[index] and set.is_finished() }
 
 pub fn Stack.new() -> Stack { Stack {} }
 
@@ -71,11 +87,17 @@ pub fn Stack.load_on(self, level: Size) -> Int {
   @parts[level + 1..].sum(part => part.design.weight)
 }
 
+pub fn Stack.strength_at(self, level: Size) -> Int {
+  require level < @parts.size
+
+  @parts[level].strength_with(@buttresses.size)
+}
+
 // How much more the part at this level could carry.
 pub fn Stack.spare_at(self, level: Size) -> Int {
   require level < @parts.size
 
-  @parts[level].strength() - @load_on(level)
+  @strength_at(level) - @load_on(level)
 }
 
 // The level that has the least to spare, and so limits what can be added.
@@ -108,34 +130,48 @@ pub fn Stack.is_roofed(self) -> Bool {
 
 pub fn Stack.can_carry(self, design: Design) -> Bool {
   claim result == every level in 0..@parts.size {
-    @parts[level].is_finished() and @load_on(level) + design.weight <= @parts[level].strength()
+    @parts[level].is_finished() and @load_on(level) + design.weight <= @strength_at(level)
   }
 
   weakest = @weakest() else return true
   @unfinished() is none and design.weight <= @spare_at(weakest)
 }
 
-// The stack as it was before the part at this level was begun.
-pub fn Stack.below(self, level: Size) -> Stack {
-  claim result.parts == @parts[..level]
+// The set of buttresses that could be built next. Each set needs one more finished storey.
+pub fn Stack.next_buttresses(self) -> Design? {
+  storey = try @parts.get(@buttresses.size + 1)
+  if storey.design.tier != :storey or not storey.is_finished() { return none }
+  buttress_sets.get(@buttresses.size)
+}
 
-  var earlier = Stack()
+// The parts under this level, with the buttresses that the site has today.
+pub fn Stack.below(self, level: Size) -> Stack {
+  claim result.parts == @parts[..level] and result.buttresses == @buttresses
+
+  var earlier = Stack { buttresses: @buttresses }
   for part in @parts[..level] { earlier.add(part) }
   earlier
 }
 
 pub fn Stack.add(edit self, part: Part) {
   require @can_carry(part.design)
-  claim @parts == old @parts + [part]
+  claim @parts == old @parts + [part] and @buttresses == old @buttresses
 
   @parts.push(part)
+}
+
+pub fn Stack.buttress(edit self, set: Part) {
+  require @next_buttresses() == set.design and set.is_finished()
+  claim @parts == old @parts and @buttresses == old @buttresses + [set]
+
+  @buttresses.push(set)
 }
 
 // Finishes the part on top, either as it was drawn or as something else.
 pub fn Stack.finish(edit self, credit: Credit, reuse: Reuse?) {
   require @unfinished() is not none
   spec top = old @parts.size - 1
-  claim @parts.size == old @parts.size
+  claim @parts.size == old @parts.size and @buttresses == old @buttresses
   claim every level in 0..top { @parts[level] == (old @parts)[level] }
   claim @parts[top] == Part { ..(old @parts)[top], finished: credit, reuse }
 

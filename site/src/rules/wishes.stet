@@ -23,7 +23,7 @@ fn Want.is_met_by(self, part: Part) -> Bool {
 // in another storey first, but a wish about unfinished work is about that very part.
 pub spec fn Wish.is_granted_by(self, cathedral: Cathedral, spot: Spot) -> Bool {
   part = cathedral.part(spot) else return false
-  spot.site == @spot.site and part.finished is not none and match @want {
+  spot.site == @spot.site and not spot.is_buttress and part.finished is not none and match @want {
     :footing => spot == @spot
     :design(design) => spot.level >= @spot.level and part.design == design and part.reuse is none
     :roof => spot.level >= @spot.level and part.design.tier == :crown
@@ -41,7 +41,9 @@ pub fn Wish.granted_at(self, cathedral: Cathedral) -> Spot? {
 
   for level, part in cathedral.stack(@spot.site).parts {
     is_in_place = level == @spot.level or (level > @spot.level and @want is :design(_) | :roof)
-    if is_in_place and @want.is_met_by(part) { return Spot { site: @spot.site, level } }
+    if is_in_place and @want.is_met_by(part) {
+      return Spot { site: @spot.site, level, is_buttress: false }
+    }
   }
 
   none
@@ -81,12 +83,14 @@ pub fn Wish.jobs(self, cathedral: Cathedral) -> List<Job> {
 // Whether the wish makes sense for the building as it stands. One that doesn't is never made.
 pub spec fn Wish.suits(self, cathedral: Cathedral) -> Bool {
   parts = cathedral.stack(@spot.site).parts
-  is_next = @spot.level == parts.size
+  is_next = @spot == cathedral.next_spot(@spot.site)
   match @want {
     :footing => is_next and parts.is_empty()
     :design(design) => is_next and cathedral.can_begin(@spot.site, design)
     :roof => is_next and cathedral.can_begin(@spot.site, :timber_roof)
-    :completion | :new_use => @spot.level == parts.size - 1 and not parts[@spot.level].is_finished()
+    :completion | :new_use => not @spot.is_buttress
+      and @spot.level == parts.size - 1
+      and not parts[@spot.level].is_finished()
   }
 }
 

@@ -6,7 +6,7 @@ import ./builders { Builder, Credit }
 import ./designs { Design, Reuse, Site }
 import ./estimates { Job }
 import ./game { Edition, Game, Move, Refusal, seed_count }
-import ./helpers { random_book }
+import ./helpers { all_jobs, random_book }
 import ./letters { Letter }
 import ./patrons { Patron, Request }
 import ./wishes { Want, Wish }
@@ -21,17 +21,20 @@ pub type Deed =
 
 pub data Note { by: Credit, deed: Deed }
 
-// `notes` has the deeds that left their mark on this part.
+// `notes` has the deeds that left their mark on this part, and `propped` is the strength that
+// buttresses have added to it.
 pub data Work {
   design: Design,
   begun: Credit,
   finished: Credit? = none,
   reuse: Reuse? = none,
   notes: List<Note> = [],
+  propped: Int = 0,
 }
 
 pub data Witness {
   sites: List<List<Work>> = List.filled(Site.all.size, List<Work>()),
+  buttresses: List<List<Work>> = List.filled(Site.all.size, List<Work>()),
   purse: Int = 70,
   promises: List<Request> = [],
   letter: Letter? = none,
@@ -43,7 +46,7 @@ pub data Witness {
 }
 
 pub fn Work.strength(self) -> Int {
-  @design.strength / if @reuse is none { 1 } else { 2 }
+  @propped + @design.strength / if @reuse is none { 1 } else { 2 }
 }
 
 pub fn load_on(works: [Work], level: Size) -> Int {
@@ -65,9 +68,26 @@ pub fn fits(works: [Work], site: Site, design: Design) -> Bool {
 
 pub fn Witness.on(self, site: Site) -> List<Work> { @sites[Int(site)] }
 
+pub fn Witness.against(self, site: Site) -> List<Work> { @buttresses[Int(site)] }
+
+// All the work that was ever begun on the site, in the order that the guide tells of it.
+pub fn Witness.all_on(self, site: Site) -> List<Work> { @on(site) + @against(site) }
+
+pub fn Witness.next_buttresses(self, site: Site) -> Design? {
+  storeys = @on(site).count(work => work.design.tier == :storey and work.finished is not none)
+  match @against(site).size {
+    0 if storeys >= 1 => :buttresses
+    1 if storeys >= 2 => :flying_buttresses
+    else => none
+  }
+}
+
+// A job that has just been done.
+data Worked { site: Site, job: Job }
+
 // Whether the work that has just been done on the site is what the wish asked for.
-fn Witness.has_granted(self, wish: Wish, worked: Site?) -> Bool {
-  if worked != wish.spot.site { return false }
+fn Witness.has_granted(self, wish: Wish, worked: Worked?) -> Bool {
+  if worked?.site != wish.spot.site or worked?.job == :buttress { return false }
   top = @on(wish.spot.site).last() else panic("the job left nothing")
   top.finished is not none and match wish.want {
     :footing => top.design.tier == :footing
@@ -96,13 +116,14 @@ pub fn site_of(letter: Letter) -> Site? {
   }
 }
 
-fn Witness.note(edit self, on_top_of: Site?, note: Note) {
-  site = on_top_of else return @loose_notes.push(note)
-  edit works = @sites[Int(site)]
+fn Witness.note(edit self, marked: Worked?, note: Note) {
+  worked = marked else return @loose_notes.push(note)
+  at = Int(worked.site)
+  edit works = if worked.job == :buttress { @buttresses[at] } else { @sites[at] }
   works[works.size - 1].notes.push(note)
 }
 
-fn Witness.settle(edit self, worked: Site?, now: Credit) {
+fn Witness.settle(edit self, worked: Worked?, now: Credit) {
   for request in replace(edit @promises, []) {
     if @has_granted(request.wish, worked) {
       @note(worked, Note { by: now, deed: :kept(request) })
@@ -118,14 +139,14 @@ fn Witness.settle(edit self, worked: Site?, now: Credit) {
   is_last_year = now.year == now.builder.last_year
   (is_obeyed, is_defied) = match letter.instruction {
     :work(wish) => (@has_granted(wish, worked), not @could_still_grant(wish, now))
-    :spare(spared) => (is_last_year and worked != spared, worked == spared)
+    :spare(spared) => (is_last_year and worked?.site != spared, worked?.site == spared)
     :repay => (@purse >= 0, is_last_year)
   }
 
   if not is_obeyed and not is_defied { return }
   if is_obeyed { @purse += 30 }
   deed: Deed = if is_obeyed { :obeyed(letter) } else { :defied(letter) }
-  @note(if worked == site_of(letter) { worked } else { none }, Note { by: now, deed })
+  @note(if worked?.site == site_of(letter) { worked } else { none }, Note { by: now, deed })
   @letter = none
 }
 
@@ -145,11 +166,12 @@ fn Witness.objection(self, game: Game, site: Site, job: Job) -> Refusal? {
     :begin(design) => fits(works, site, design)
     :resume => stump is not none
     :reuse(reuse) => stump?.design.tier == reuse.tier
+    :buttress => @next_buttresses(site) is not none
   }
 
   if not is_possible { return :impossible }
   (_, gain, is_finished) = terms(game, site, job)
-  if stump is not none and not is_finished { return :too_late }
+  if (stump is not none or job == :buttress) and not is_finished { return :too_late }
   limit = if game.master().trouble == :wary_bankers { 0 } else { 100 }
   if @purse + gain < min(@purse, -limit) { :too_dear } else { none }
 }
@@ -163,11 +185,23 @@ fn Witness.see_job(edit self, game: Game, site: Site, job: Job) {
 
   if job is :begin(design) {
     expect fits(@on(site), site, design)
-    @sites[Int(site)].push(Work { design, begun: start })
-    if was_solvent and @purse < 0 { @note(site, Note { by: start, deed: :borrowed(-@purse) }) }
+    propped = if design.tier == :crown { 0 } else { 3 * @against(site).size }
+    @sites[Int(site)].push(Work { design, begun: start, propped })
   }
 
-  if is_finished {
+  if job == :buttress {
+    design = @next_buttresses(site) else panic("there was nothing to buttress")
+    @buttresses[Int(site)].push(Work { design, begun: start, finished: end })
+    for edit work in @sites[Int(site)] {
+      if work.design.tier != :crown { work.propped += 3 }
+    }
+  }
+
+  if job is :begin(_) | :buttress and was_solvent and @purse < 0 {
+    @note(Worked { site, job }, Note { by: start, deed: :borrowed(-@purse) })
+  }
+
+  if is_finished and job != :buttress {
     edit works = @sites[Int(site)]
     edit top = works[works.size - 1]
     top.finished = end
@@ -175,7 +209,7 @@ fn Witness.see_job(edit self, game: Game, site: Site, job: Job) {
     if top.design.tier != :footing { top.notes.append(replace(edit @grudges, [])) }
   }
 
-  @settle(site, end)
+  @settle(Worked { site, job }, end)
 }
 
 // `game` is as it was just before the move.
@@ -222,7 +256,7 @@ pub fn witness_of(book: Book) -> Witness {
 }
 
 pub fn Witness.notes(self) -> List<Note> {
-  @sites.flat_map(works => works.flat_map(work => work.notes)) + @loose_notes
+  Site.all.flat_map(site => @all_on(site)).flat_map(work => work.notes) + @loose_notes
 }
 
 // The whole games that the guide and the patrons are checked on.
@@ -238,9 +272,12 @@ pub fn expect_agreement(game: Game, witness: Witness) {
   for site in Site.all {
     expect game.cathedral.stack(site).parts.map(it => (it.design, it.begun, it.finished, it.reuse))
       == witness.on(site).map(it => (it.design, it.begun, it.finished, it.reuse))
+    expect game.cathedral.stack(site).buttresses.map(it => (it.design, it.begun, it.finished))
+      == witness.against(site).map(it => (it.design, it.begun, it.finished))
   }
 
-  finished = witness.sites.flat_map(works => works.filter(work => work.finished is not none))
+  standing = (witness.sites + witness.buttresses).flat_map(works => works)
+  finished = standing.filter(work => work.finished is not none)
   faithful = witness.notes().count(note => note.deed is :kept(_) | :obeyed(_))
   expect game.wonder()
     == finished.sum(work => work.reuse?.wonder else work.design.wonder) + 2 * faithful
@@ -256,11 +293,10 @@ fn refusal_of(game: Game, move: Move) -> Refusal? {
 }
 
 test "at each turn, every job is allowed or refused just as the witness expects" {
-  jobs = Design.all.map(it => Job.begin(it)) + Reuse.all.map(it => Job.reuse(it)) + [Job.resume]
   _ = watch(sample_book(each(0..40)), (game, witness) => {
     if game.phase != :working { return }
     for site in Site.all {
-      for job in jobs {
+      for job in all_jobs {
         expect refusal_of(game, :work(site, job)) == witness.objection(game, site, job)
       }
     }

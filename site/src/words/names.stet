@@ -33,6 +33,7 @@ pub fn place(tier: Tier, site: Site) -> Text {
     :footing => "for the {site.label}"
     :storey => "in the {site.label}"
     :crown => "on the {site.label}"
+    :buttress => "against the {site.label}"
   }
 }
 

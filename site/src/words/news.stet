@@ -11,6 +11,8 @@ fn completion(cathedral: Cathedral, spot: Spot) -> Text {
     "{names.drawn_work(cathedral, spot)} becomes {names.with_article(reuse.label)}."
   } else if part.reached < 10 {
     "{names.drawn_work(cathedral, spot)} is finished at last."
+  } else if spot.is_buttress {
+    "The {work} are finished."
   } else {
     "The {work} is finished."
   }

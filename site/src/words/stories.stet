@@ -21,19 +21,21 @@ pub table stone(builder: Builder) -> Str {
 
 // Why anyone would choose the design. The guide falls back on this for a part with no other story.
 table reason(design: Design) -> Str {
-  :rubble      => "wanted it done quickly, and felt that the weight was somebody else’s problem"
-  :piles       => "sank a small forest here, in a spirit of compromise"
-  :bedrock     => "dug all the way down to the rock, for the sake of people who hadn’t been born"
-  :stout_wall  => "was thinking of what might go on top, and not of anyone who’d want to read inside"
-  :arcade      => "found that arches are mostly air, which weighs less"
-  :belfry      => "thought that the town had been sleeping too well"
-  :rose        => "wanted the congregation to have something to look at during the sermon"
-  :glass_wall  => "wanted light, and was willing to be cold for it"
-  :timber_roof => "decided that dry today was better than glorious some day"
-  :battlement  => "wasn’t expecting an attack, but liked to be thought ready"
-  :vault       => "put a ceiling of stone over everyone’s heads, and asked them to have faith"
-  :spire       => "meant it to be seen from the next diocese"
-  :dome        => "had heard about Italy"
+  :rubble            => "wanted it done quickly, and felt that the weight was somebody else’s problem"
+  :piles             => "sank a small forest here, in a spirit of compromise"
+  :bedrock           => "dug all the way down to the rock, for the sake of people who hadn’t been born"
+  :stout_wall        => "was thinking of what might go on top, and not of anyone who’d want to read inside"
+  :arcade            => "found that arches are mostly air, which weighs less"
+  :belfry            => "thought that the town had been sleeping too well"
+  :rose              => "wanted the congregation to have something to look at during the sermon"
+  :glass_wall        => "wanted light, and was willing to be cold for it"
+  :timber_roof       => "decided that dry today was better than glorious some day"
+  :battlement        => "wasn’t expecting an attack, but liked to be thought ready"
+  :vault             => "put a ceiling of stone over everyone’s heads, and asked them to have faith"
+  :spire             => "meant it to be seen from the next diocese"
+  :dome              => "had heard about Italy"
+  :buttresses        => "had been listening to the walls at night"
+  :flying_buttresses => "saw no reason why a prop shouldn’t show off"
 }
 
 table inspiration(reuse: Reuse) -> Str {

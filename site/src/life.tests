@@ -91,7 +91,8 @@ test "late in a game, each site shows the witness's loads, and bars just what's 
 
     if works.any(work => work.finished is none or work.design.tier == :crown) { continue }
     designs = Design.all.filter(design => design.belongs(site, works.size))
-    expect tab.count(css(".offer")) == designs.size
+    sets = if seen.next_buttresses(site) is none { 0 } else { 1 }
+    expect tab.count(css(".offer")) == designs.size + sets
     for design in designs {
       label = names.capitalized(design.label)
       objections = tab.texts(css("[aria-label='{label}'] .objection"))

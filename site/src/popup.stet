@@ -13,7 +13,7 @@ import ./rules/designs { Site }
 import ./rules/ornaments { Ornament, ornaments }
 import ./rules/patrons { Patron }
 import ./rules/spreads { Spread }
-import ./rules/stack { Part }
+import ./rules/stack { Part, Stack }
 
 // What the pop-up draws attention to. `ghost` is a part that isn't built yet, and `caller` is a
 // patron. On the tour, the reader leans in to see `close_up`, and the guide points at `lit`.
@@ -64,7 +64,7 @@ pub view PopUp(
         for site in Site.all {
           <SiteCutOut
             site={site}
-            parts={cathedral.stack(site).parts}
+            stack={cathedral.stack(site)}
             here={@ornaments_made.filter(it => it.spot.site == site)}
             marks={marks}
             on.pick={on.pick(value)}
@@ -109,8 +109,20 @@ view Pages(cathedral: Cathedral, marked: Site?, has_flap: Bool, on.pick: Spot) {
   <div class="tabletop"><div class="turning-leaf"></div></div>
 }
 
-view SiteCutOut(site: Site, parts: [Part], here: [Ornament], marks: Marks, on.pick: Spot) {
-  place = plot(site)
+view StandingPart(spot: Spot, part: Part, marks: Marks, on.pick: Spot) {
+  <g
+    class="part"
+    class.lit={marks.lit == spot}
+    role="presentation"
+    key={part.is_finished()}
+    on.click={on.pick(spot)}
+  >
+    <PartDrawing spot={spot} part={part}/>
+  </g>
+}
+
+view SiteCutOut(site: Site, stack: Stack, here: [Ornament], marks: Marks, on.pick: Spot) {
+  (place, parts) = (plot(site), stack.parts)
   ghost = if marks.ghost?.0.site == site { marks.ghost } else { none }
 
   <CutOut
@@ -125,18 +137,13 @@ view SiteCutOut(site: Site, parts: [Part], here: [Ornament], marks: Marks, on.pi
     data-site={site.name}
   >
     for level, part in parts key level {
-      spot = Spot { site, level }
       <g transform="translate(0 {-shapes.rise(site, parts[..level])})">
-        <g
-          class="part"
-          class.lit={marks.lit == spot}
-          role="presentation"
-          key={part.is_finished()}
-          on.click={on.pick(spot)}
-        >
-          <PartDrawing spot={spot} part={part}/>
-        </g>
+        <StandingPart spot={Spot { site, level }} part={part} marks={marks} on.pick={on.pick(value)}/>
       </g>
+    }
+    for level, set in stack.buttresses key level {
+      spot = Spot { site, level, is_buttress: true }
+      <StandingPart spot={spot} part={set} marks={marks} on.pick={on.pick(value)}/>
     }
     // Ornaments are drawn last, since they overlap the part above.
     for level, part in parts key level {
@@ -149,7 +156,8 @@ view SiteCutOut(site: Site, parts: [Part], here: [Ornament], marks: Marks, on.pi
       </g>
     }
     if ghost is some((spot, part)) {
-      <g class="ghost-part" transform="translate(0 {-shapes.rise(site, parts[..spot.level])})">
+      rise = if spot.is_buttress { 0.0 } else { shapes.rise(site, parts[..spot.level]) }
+      <g class="ghost-part" transform="translate(0 {-rise})">
         <PartDrawing spot={spot} part={part} copy_number={1}/>
       </g>
     } else if marks.site == site {

@@ -1,10 +1,11 @@
 // What the page tests share.
 import json
-import test_tabs { BrowserTab, css, open_blank_tab }
+import test_tabs { BrowserTab, css, open_blank_tab, role }
 import ./rules/book { Book }
 import ./rules/cathedral { Spot }
+import ./rules/designs { Site }
 import ./rules/game { Move, Seed }
-import ./rules/helpers { lay, scripted }
+import ./rules/helpers { idle_until, lay, scripted }
 import ./rules/wishes { Wish }
 import ./rules/witness { Work }
 import ./words/names { capitalized, with_article }
@@ -25,6 +26,29 @@ pub fn open_book(book: Book) -> BrowserTab {
 // Opens a book that the first edition saved.
 pub fn open_old_book(seed: Seed, moves: List<Move>) -> BrowserTab {
   open_saved(json.encode(Book { seed, moves }).replace(`,"old_moves":0`, ""))
+}
+
+// Opens the workshop at this site, once any patron who is waiting has been refused.
+pub fn open_workshop(book: Book, site: Site) -> BrowserTab {
+  tab = open_book(idle_until(book, game => game.phase == :working))
+  tab.click(role(:tab, capitalized(site.label)))
+  tab
+}
+
+// Takes a job by its button, and refuses any patron who calls after it.
+pub fn build(tab: BrowserTab, title: Str) {
+  tab.click(title)
+  if tab.is_visible("Refuse") { tab.click("Refuse") }
+}
+
+// The titles of the jobs that are on offer, whether or not they could be taken.
+pub fn offered(tab: BrowserTab) -> List<Text> {
+  tab.texts(css(".offer > strong")).map(it => it.replace(" loved", "").replace(" loathed", ""))
+}
+
+// The texts of this class in one job's offer.
+pub fn terms(tab: BrowserTab, title: Str, class: Str) -> List<Text> {
+  tab.texts(css("[aria-label='{title}'] .{class}"))
 }
 
 // With seed 0, Odo has the floods and Aveline has the quarry feud.

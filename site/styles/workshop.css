@@ -26,6 +26,7 @@
 .courses i { width: 10px; background: var(--stone); box-shadow: inset 0 0 0 1px rgb(40 25 10 / 0.55) }
 .courses .footing { margin-top: 4px }
 .courses .crown { border-radius: 50% 50% 0 0 / 100% 100% 0 0 }
+.courses .buttress { width: 6px; border-radius: 0 100% 0 0 }
 .courses .unfinished { background: repeating-linear-gradient(45deg, var(--stone) 0 2px, #45301f 2px 3px) }
 
 .site-panel { display: grid; gap: 0.35rem; margin: 0; padding: 0 }
@@ -35,7 +36,7 @@
 .supports { display: grid; gap: 2px; padding: 0 0 0.3rem; list-style: none; font-size: 0.9rem }
 .supports li { display: flex; align-items: center; gap: 0.5rem; margin: 0; padding-left: 0.4rem; border-left: 0.55rem solid var(--shade); line-height: 1.25 }
 .supports small { display: inline-block }
-.supports .load { margin-left: auto; white-space: nowrap }
+.supports :is(.load, .help) { margin-left: auto; white-space: nowrap }
 .gauge { flex: none; width: 2.2rem; height: 0.5rem; border: 1px solid var(--faded-ink); background: linear-gradient(90deg, var(--rubric) var(--used), #fffaee 0) }
 
 .offer { grid-template-columns: 2.4rem 1fr auto; align-items: baseline; gap: 0 0.55rem; padding: 0.35rem 0.6rem 0.35rem 0.4rem; line-height: 1.25 }

@@ -4,7 +4,7 @@ import ../rules/book { Book }
 import ../rules/builders { Builder }
 import ../rules/designs { Design, Site }
 import ../rules/game { Move }
-import ../rules/helpers { idle_to_the_tour, idle_until, lay, scripted }
+import ../rules/helpers { idle_to_the_tour, idle_until, lay, then }
 import ../rules/witness { sample_book }
 
 with test_tabs
@@ -16,8 +16,6 @@ fn to_the_last_refusal(book: Book) -> Book {
     game => game.now.builder == :lucia and game.now.year > 1458 and game.phase == :working,
   )
 }
-
-fn then(book: Book, moves: List<Move>) -> Book { scripted(book.seed, book.moves + moves) }
 
 fn open_at_stop(book: Book, site: Site) -> BrowserTab {
   tab = open_book(idle_to_the_tour(book))

@@ -3,6 +3,7 @@ import ../rules/builders { Builder }
 import ../rules/cathedral { Spot }
 import ../rules/designs { Design }
 import ../rules/stack { Part }
+import ./buttresses { Buttresses, FlyingButtresses }
 import ./crowns { Crown }
 import ./reuses { Contents, NewUse, Scaffolding }
 import ./shapes
@@ -17,7 +18,11 @@ pub view Work(spot: Spot, design: Design, builder: Builder) {
       :footing => <Footing design={design} frame={frame}/>
       :storey => <Storey design={design} builder={builder} frame={frame}/>
       :crown => <Crown design={design} builder={builder} frame={frame}/>
-      :buttress => {}
+      :buttress if design == :buttresses => <Buttresses frame={frame}/>
+      :buttress => <FlyingButtresses
+        frame={frame}
+        propped={shapes.frame(spot.site, 0, :buttresses).height}
+      />
     }
     if spot.site == :porch and spot.level == 1 { <Door builder={builder}/> }
   </g>
@@ -53,14 +58,18 @@ pub view PartDrawing(spot: Spot, part: Part, copy_number: Int = 0) {
 // A small picture of a part, as it would look on a tower or on the porch.
 pub view Thumbnail(part: Part) {
   spot = Spot { site: if part.design == :vault { :porch } else { :south_tower }, level: 2 }
-  height = shapes.frame(spot.site, spot.level, part.design).height
-  side = max(height + 14.0, 110.0)
+  frame = shapes.frame(spot.site, spot.level, part.design)
+  (height, is_buttress) = (frame.height, part.design.tier == :buttress)
+  side = max(height + 14.0, if is_buttress { 146.0 } else { 110.0 })
 
   <svg
     class="drawing thumbnail"
     viewBox="{-side / 2.0} {-(side + height) / 2.0} {side} {side}"
     aria-hidden="true"
   >
+    if is_buttress {
+      <rect class="rock" x={-frame.width / 2.0} y={-height - 7.0} width={frame.width} height={height + 7.0}/>
+    }
     <PartDrawing spot={spot} part={part} copy_number={2}/>
   </svg>
 }

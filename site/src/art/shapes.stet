@@ -28,6 +28,9 @@ pub fn frame(site: Site, level: Size, design: Design) -> Frame {
 fn height_of(site: Site, level: Size, design: Design) -> F64 {
   match (design, site.form) {
     (:rubble | :piles | :bedrock, _) => 24.0
+    // Buttresses reach from the ground, to most of the way up the storey that they prop.
+    (:buttresses, _) => 24.0 + 0.72 * storey_height(site, 1)
+    (:flying_buttresses, _) => 24.0 + storey_height(site, 1) + 0.72 * storey_height(site, 2)
     (:timber_roof, :tower) => 66.0
     (:timber_roof, _) => 44.0
     (:battlement, _) => 30.0
@@ -36,9 +39,15 @@ fn height_of(site: Site, level: Size, design: Design) -> F64 {
     (:spire, _) => 104.0
     (:dome, :tower) => 118.0
     (:dome, _) => 88.0
-    (_, :tower) => 104.0 - 8.0 * F64(level)
-    (_, :hall) => 108.0 - 20.0 * F64(level)
-    (_, :annex) => 66.0
+    else => storey_height(site, level)
+  }
+}
+
+fn storey_height(site: Site, level: Size) -> F64 {
+  match site.form {
+    :tower => 104.0 - 8.0 * F64(level)
+    :hall => 108.0 - 20.0 * F64(level)
+    :annex => 66.0
   }
 }
 

@@ -48,7 +48,7 @@ pub view Storey(design: Design, builder: Builder, frame: Frame) {
       <Opening d={arch(builder, x, -height * 0.36, 10.0, height * 0.34)}/>
     }
   }
-  <Buttresses
+  <Pilasters
     frame={frame}
     thickness={if design == :stout_wall { 13.0 } else { 7.0 }}
     is_between_bays={design != :arcade}
@@ -61,7 +61,7 @@ view Opening(d: Str) {
   <path class="dark" d={d}/>
 }
 
-view Buttresses(frame: Frame, thickness: F64, is_between_bays: Bool) {
+view Pilasters(frame: Frame, thickness: F64, is_between_bays: Bool) {
   count = if is_between_bays { frame.bays } else { 1 }
 
   for i in 0..=count {

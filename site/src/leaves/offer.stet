@@ -1,7 +1,7 @@
 // One job that the builder might take on, with its price and its consequences.
 import ../art/parts { Thumbnail }
 import ../reading
-import ../rules/designs { Site }
+import ../rules/designs { Site, buttress_strength }
 import ../rules/game { Game, Refusal }
 import ../rules/offers { Offer, Prospect }
 import ../rules/stack { Part }
@@ -17,7 +17,7 @@ pub view OfferButton(game: Game, site: Site, offer: Offer) {
   <MoveButton
     move={:work(site, offer.job)}
     class="plain choice offer"
-    aria-label={title(offer)}
+    aria-label={title(offer, part)}
     aria-describedby="price-{id} terms-{id}"
     disabled={offer.outcome is :refused(_)}
     on.pointerenter={reading.preview(offer.job)}
@@ -27,7 +27,7 @@ pub view OfferButton(game: Game, site: Site, offer: Offer) {
   >
     <Thumbnail part={part}/>
     <strong>
-      {title(offer)}
+      {title(offer, part)}
       if part.reuse is none and part.design == builder.loves {
         <small class="taste">" loved"</small>
       }
@@ -40,15 +40,16 @@ pub view OfferButton(game: Game, site: Site, offer: Offer) {
     </span>
     <span class="terms" id="terms-{id}">
       match offer.outcome {
-        :allowed(prospect) => <Terms part={part} prospect={prospect}/>
+        :allowed(prospect) => <Terms part={part} sets={game.cathedral.stack(site).buttresses.size} prospect={prospect}/>
         :refused(refusal) => <small class="objection">{objection(game, site, part, refusal)}</small>
       }
     </span>
   </MoveButton>
 }
 
-view Terms(part: Part, prospect: Prospect) {
-  <small class="qualities">{qualities(part)}</small>
+// `sets` is how many sets of buttresses the site has.
+view Terms(part: Part, sets: Size, prospect: Prospect) {
+  <small class="qualities">{qualities(part, sets)}</small>
   <small class="outlook" class.in-debt={prospect.purse < 0}>
     if prospect.purse < 0 { "→ debt {-prospect.purse}" } else { "→ purse {prospect.purse}" }
   </small>
@@ -71,11 +72,18 @@ view Omens(prospect: Prospect) {
 
 // The part as it would be if this builder saw the job through.
 fn finished_part(game: Game, site: Site, offer: Offer) -> Part {
-  if offer.job is :begin(design) {
+  stack = game.cathedral.stack(site)
+  begun = match offer.job {
+    :begin(design) => some(design)
+    :buttress => stack.next_buttresses()
+    else => none
+  }
+
+  if begun is some(design) {
     return Part { design, begun: game.now, reached: 10, finished: game.now }
   }
 
-  stump = game.cathedral.stack(site).unfinished() else panic("there's no work to take up")
+  stump = stack.unfinished() else panic("there's no work to take up")
   Part {
     ..stump,
     finished: game.now,
@@ -83,19 +91,16 @@ fn finished_part(game: Game, site: Site, offer: Offer) -> Part {
   }
 }
 
-fn title(offer: Offer) -> Text {
-  match offer.job {
-    :begin(design) => names.capitalized(design.label)
-    :resume => "Finish it"
-    :buttress => "Buttresses"
-    :reuse(reuse) => names.capitalized(reuse.label)
-  }
+fn title(offer: Offer, part: Part) -> Text {
+  if offer.job == :resume { "Finish it" } else { names.capitalized(names.noun(part)) }
 }
 
-fn qualities(part: Part) -> Text {
+fn qualities(part: Part, sets: Size) -> Text {
+  tier = part.design.tier
   var found = List<Text>()
-  if part.design.tier != :footing { found.push("weighs {part.design.weight}") }
-  if part.design.tier != :crown { found.push("carries {part.strength()}") }
+  if tier is :storey | :crown { found.push("weighs {part.design.weight}") }
+  if tier is :footing | :storey { found.push("carries {part.strength_with(sets)}") }
+  if tier == :buttress { found.push("supports carry {buttress_strength} more") }
   if part.wonder() > 0 { found.push("wonder {part.wonder()}") }
   rent = part.reuse?.rent else 0
   income = if part.design.tier == :crown { rent + 1 } else { rent }
@@ -106,6 +111,7 @@ fn qualities(part: Part) -> Text {
 fn objection(game: Game, site: Site, part: Part, refusal: Refusal) -> Text {
   limit = game.master().credit_limit()
   match refusal {
+    :too_late if part.design.tier == :buttress => "You wouldn’t live to finish them."
     :too_late => "You wouldn’t live to finish it, and no wall is abandoned twice."
     :too_dear if limit == 0 => "Too dear. The bankers will lend you nothing."
     :too_dear => "Too dear. The bankers won’t let the debt pass {names.marks(limit)}."

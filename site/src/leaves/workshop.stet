@@ -1,7 +1,7 @@
 // The builder picks a site, and chooses what to do there.
 import widgets/tabs
 import ../reading
-import ../rules/designs { Site }
+import ../rules/designs { Site, buttress_strength }
 import ../rules/estimates { reuse_estimate }
 import ../rules/game { Game }
 import ../rules/offers { offers }
@@ -74,7 +74,7 @@ fn prompt(game: Game, site: Site) -> Text {
 // A site at a glance, with a block of its builder's stone for each part.
 view Courses(stack: Stack) {
   <span class="courses" aria-hidden="true">
-    for level, part in stack.parts key level {
+    for i, part in stack.parts + stack.buttresses key i {
       <i
         class="by-{part.begun.builder.name} {part.design.tier.name}"
         class.unfinished={not part.is_finished()}
@@ -84,6 +84,7 @@ view Courses(stack: Stack) {
 }
 
 // What stands on the site, from the top down, and how much of each part's strength is in use.
+// Its buttresses come last.
 view Supports(stack: Stack) {
   if not stack.parts.is_empty() {
     <ol class="supports" reversed aria-label="What stands here">
@@ -93,12 +94,18 @@ view Supports(stack: Stack) {
           if not part.is_finished() {
             <small class="load">"unfinished"</small>
           } else if part.design.tier != :crown {
-            <small class="load">"carries {stack.load_on(level)} of {part.strength()}"</small>
+            <small class="load">"carries {stack.load_on(level)} of {stack.strength_at(level)}"</small>
             <span
               class="gauge"
-              style.--used="{100 * stack.load_on(level) / part.strength()}%"
+              style.--used="{100 * stack.load_on(level) / stack.strength_at(level)}%"
             ></span>
           }
+        </li>
+      }
+      for i, set in stack.buttresses key i {
+        <li class="by-{set.begun.builder.name}">
+          <span>"{names.owned(set)}, " <small>{names.dates(set)}</small></span>
+          <small class="help">"+{buttress_strength} to each"</small>
         </li>
       }
     </ol>

@@ -134,4 +134,16 @@ pub fn all_roofed() -> Book {
   book
 }
 
+// The book with these moves added, and any patron whom they don't answer refused.
+pub fn then(book: Book, moves: List<Move>) -> Book { scripted(book.seed, book.moves + moves) }
+
+// Plays on idly until this builder is first free to choose a job.
+pub fn idle_until_at_work(book: Book, builder: Builder) -> Book {
+  idle_until(book, game => game.now.builder == builder and game.phase == :working)
+}
+
+pub fn tours(count: Size) -> List<Move> { List.filled(count, Move.collect) }
+
+pub fn prop(site: Site) -> Move { :work(site, :buttress) }
+
 pub fn lay(site: Site, design: Design) -> Move { :work(site, :begin(design)) }

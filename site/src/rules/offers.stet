@@ -15,7 +15,7 @@ pub type Outcome = allowed(Prospect) | refused(Refusal)
 
 pub data Offer { job: Job, estimate: Estimate, outcome: Outcome }
 
-// The jobs that have a place on the site, including designs that are too heavy for it.
+// The jobs that have a place on top of the site, including designs that are too heavy for it.
 fn jobs_for(cathedral: Cathedral, site: Site) -> List<Job> {
   stack = cathedral.stack(site)
   if stack.is_roofed() { return [] }
@@ -42,7 +42,9 @@ pub fn outcome_of(game: Game, site: Site, job: Job) -> Outcome {
 }
 
 pub fn offers(game: Game, site: Site) -> List<Offer> {
-  jobs_for(game.cathedral, site).map(job => Offer {
+  var jobs = jobs_for(game.cathedral, site)
+  if Job.buttress.is_possible(game.cathedral, site) { jobs.push(:buttress) }
+  jobs.map(job => Offer {
     job,
     estimate: game.master().estimate(game.cathedral, site, job),
     outcome: outcome_of(game, site, job),

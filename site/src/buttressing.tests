@@ -1,0 +1,62 @@
+// Buttresses, from the workshop to the tour.
+import test_tabs { css }
+import ./reader { build, figures, offered, open_workshop, terms }
+import ./rules/book { Book }
+import ./rules/helpers { idle_until_at_work, lay, prop, scripted, then, tours }
+
+with test_tabs
+
+test "buttresses let a rubble footing carry a vault" {
+  tab = open_workshop(scripted(1, [:take_office, lay(:porch, :rubble)]), :porch)
+  expect not offered(tab).has("Buttresses")
+  build(tab, "Stout wall")
+  expect terms(tab, "Stone vault", "objection")[0].starts_with("Too heavy.")
+  expect terms(tab, "Buttresses", "price") == ["6 years, 40 marks"]
+  expect terms(tab, "Buttresses", "qualities") == ["Supports carry 3 more, wonder 1"]
+  tab.hover("Buttresses")
+  expect tab.count(css("[data-site=porch] .ghost-part .as-buttresses")) == 1
+
+  build(tab, "Buttresses")
+  expect tab.texts(css(".news")) == ["1197. The buttresses against the porch are finished."]
+  expect figures(tab) == ["25 years left", "16 marks", "3 a year", "3"]
+  expect tab.texts(css(".load")) == ["carries 0 of 19", "carries 5 of 10"]
+  expect tab.texts(css(".supports li")).last() == "Odo’s buttresses, 1191–1197 +3 to each"
+  expect terms(tab, "Spire", "objection")
+    == ["Too heavy. It weighs 6, and Odo’s rubble footing has 5 to spare."]
+  expect offered(tab) == ["Timber roof", "Battlement", "Stone vault", "Spire", "Dome"]
+
+  build(tab, "Stone vault")
+  expect tab.texts(css(".calendar dt")) == ["Year 1208"]
+  expect tab.texts(css(".in-debt dd")) == ["26 marks"] and figures(tab)[3] == "10"
+}
+
+// Odo has propped up a wall of glass in the north tower, and Aveline, who has the fever, is at
+// work.
+fn with_glass_tower() -> Book {
+  walls = [
+    lay(:north_tower, :rubble), lay(:north_tower, :stout_wall), lay(:north_tower, :glass_wall),
+  ]
+  idle_until_at_work(then(scripted(1, [:take_office]), walls + [prop(:north_tower)]), :aveline)
+}
+
+test "flying buttresses add 3 more, and each set is drawn in its own builder's stone" {
+  tab = open_workshop(with_glass_tower(), :north_tower)
+  expect terms(tab, "Arcade", "qualities") == ["Weighs 3, carries 13, wonder 3"]
+  expect terms(tab, "Flying buttresses", "price") == ["11 years, 100 marks"]
+  build(tab, "Flying buttresses")
+  expect tab.texts(css(".load")) == ["carries 0 of 10", "carries 2 of 22", "carries 7 of 13"]
+  expect terms(tab, "Dome", "objection")[0].starts_with("Too heavy.")
+  expect not offered(tab).any(it => it.contains("uttresses"))
+  expect tab.count(css("[data-site=north_tower] .part > .by-odo.as-buttresses")) == 1
+  expect tab.count(css("[data-site=north_tower] .part > .by-aveline.as-flying_buttresses")) == 1
+
+  for title in ["Tour the relics", "Tour the relics", "Spire"] { build(tab, title) }
+  expect tab.texts(css(".calendar dt")) == ["Year 1257"]
+  expect tab.texts(css(".in-debt dd")) == ["100 marks"] and figures(tab)[3] == "22"
+}
+
+test "buttresses are refused to a builder who wouldn't live to finish them" {
+  tab = open_workshop(then(with_glass_tower(), tours(9)), :north_tower)
+  expect figures(tab)[0] == "9 years left" and tab.is_disabled("Flying buttresses")
+  expect terms(tab, "Flying buttresses", "objection") == ["You wouldn’t live to finish them."]
+}

@@ -1,7 +1,8 @@
 // Buttresses, from the workshop to the tour.
 import test_tabs { css }
-import ./reader { build, figures, offered, open_workshop, terms }
+import ./reader { build, figures, offered, open_stop, open_workshop, terms }
 import ./rules/book { Book }
+import ./rules/game { Move }
 import ./rules/helpers { idle_until_at_work, lay, prop, scripted, then, tours }
 
 with test_tabs
@@ -59,4 +60,38 @@ test "buttresses are refused to a builder who wouldn't live to finish them" {
   tab = open_workshop(then(with_glass_tower(), tours(9)), :north_tower)
   expect figures(tab)[0] == "9 years left" and tab.is_disabled("Flying buttresses")
   expect terms(tab, "Flying buttresses", "objection") == ["You wouldn’t live to finish them."]
+}
+
+test "a site that buttresses would save is said to need them" {
+  footing = scripted(1, [:take_office, lay(:north_tower, :rubble)])
+  tab = open_workshop(footing, :north_tower)
+  expect terms(tab, "Stout wall", "omen")
+    == ["The site would need buttresses before it could be roofed"]
+  build(tab, "Stout wall")
+  expect tab.texts(css("h3")) == ["The north tower needs buttresses before it can be roofed"]
+  build(tab, "Buttresses")
+  expect tab.texts(css("h3")) == ["Raise the north tower"]
+  expect terms(tab, "Stout wall", "omen")
+    == ["The site would need flying buttresses before it could be roofed"]
+
+  stop = open_stop(then(footing, [lay(:north_tower, :stout_wall)]), :north_tower)
+  expect stop.texts(css(".remark"))[0].starts_with(
+    "It has no roof, and needs buttresses before it can have one. After Odo’s stout wall, "
+  )
+}
+
+// Odo has used up both sets on the north tower, which has 3 to spare.
+fn with_both_sets() -> Book {
+  course = [lay(:north_tower, :stout_wall), prop(:north_tower)]
+  scripted(5, [Move.take_office, lay(:north_tower, :rubble)] + course + course)
+}
+
+test "a site that has both sets can still be a dead end" {
+  tab = open_workshop(with_both_sets(), :north_tower)
+  expect terms(tab, "Arcade", "omen") == ["It could never be roofed after this"]
+
+  stop = open_stop(then(with_both_sets(), [lay(:north_tower, :arcade)]), :north_tower)
+  expect stop.texts(css(".remark"))[0].starts_with(
+    "It has no roof, and never can have. After Odo’s arcade, Odo’s rubble footing had 0 to spare."
+  )
 }

@@ -39,7 +39,7 @@ test "each support shows its load, and a design that's too heavy names the one a
     == ["Too heavy. It weighs 4, and Odo’s rubble footing has 2 to spare."]
 
   expect tab.texts(css("[aria-label='Wall of glass'] .omen"))
-    == ["It could never be roofed after this"]
+    == ["The site would need buttresses before it could be roofed"]
 }
 
 test "a design that's too heavy is blamed on the weakest support, though it's in the middle" {

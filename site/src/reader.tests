@@ -5,7 +5,7 @@ import ./rules/book { Book }
 import ./rules/cathedral { Spot }
 import ./rules/designs { Site }
 import ./rules/game { Move, Seed }
-import ./rules/helpers { idle_until, lay, scripted }
+import ./rules/helpers { idle_to_the_tour, idle_until, lay, scripted }
 import ./rules/wishes { Wish }
 import ./rules/witness { Work }
 import ./words/names { capitalized, with_article }
@@ -32,6 +32,13 @@ pub fn open_old_book(seed: Seed, moves: List<Move>) -> BrowserTab {
 pub fn open_workshop(book: Book, site: Site) -> BrowserTab {
   tab = open_book(idle_until(book, game => game.phase == :working))
   tab.click(role(:tab, capitalized(site.label)))
+  tab
+}
+
+// Idles to the end of the book, and follows the guide to this site.
+pub fn open_stop(book: Book, site: Site) -> BrowserTab {
+  tab = open_book(idle_to_the_tour(book))
+  for _ in 0..=Int(site) { tab.click(css("footer .primary")) }
   tab
 }
 

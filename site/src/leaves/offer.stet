@@ -60,8 +60,11 @@ view Omens(prospect: Prospect) {
   if not prospect.part.is_finished() {
     <small class="omen">"You’ll live to build, and pay for, only {prospect.part.reached}0%"</small>
   }
-  if prospect.is_dead_end {
-    <small class="omen bad">"It could never be roofed after this"</small>
+  match prospect.roof_obstacle {
+    some(:needs(set)) =>
+      <small class="omen">"The site would need {set.label} before it could be roofed"</small>
+    some(:dead_end) => <small class="omen bad">"It could never be roofed after this"</small>
+    none => {}
   }
   for i, event in prospect.settles key i {
     <small class={if event is :kept(_, _) | :obeyed(_, _) { "omen good" } else { "omen bad" }}>

@@ -65,7 +65,12 @@ fn prompt(game: Game, site: Site) -> Text {
   if stack.is_roofed() { return "The {site.label} is complete." }
   if stack.unfinished() is some(stump) { return "What is to become of {names.owned(stump)}?" }
   if stack.parts.is_empty() { return "Lay a footing for the {site.label}" }
-  if game.cathedral.is_dead_end(site) { return "The {site.label} can never be roofed" }
+  match game.cathedral.roof_obstacle(site) {
+    some(:needs(set)) => return "The {site.label} needs {set.label} before it can be roofed"
+    some(:dead_end) => return "The {site.label} can never be roofed"
+    none => {}
+  }
+
   if stack.parts.size <= site.fewest_storeys { return "Raise the {site.label}" }
   if stack.parts.size <= site.most_storeys { return "Raise the {site.label}, or roof it" }
   "Roof the {site.label}"

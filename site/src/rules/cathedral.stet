@@ -1,6 +1,6 @@
 // The whole building: a stack on each site.
 import ./builders { Credit }
-import ./designs { Design, Reuse, Site }
+import ./designs { Design, Reuse, Site, buttress_sets }
 import ./stack { Part, Stack }
 
 // Where a part is. Parts are never moved or taken down, so a spot names the same one for good. For
@@ -103,10 +103,19 @@ fn rules_out_roof(stack: Stack, site: Site) -> Bool {
   stack.spare_at(weakest) < storeys_needed * Design.glass_wall.weight + Design.timber_roof.weight
 }
 
-pub fn Cathedral.is_dead_end(self, site: Site) -> Bool { rules_out_roof(@stack(site), site) }
+// Why a site couldn't be roofed as it stands.
+pub type Obstacle = needs(buttresses: Design) | dead_end
 
-// A dead end up to the part that made it one, since later builders may have added to it anyway. A
-// reused part is given as it was drawn, unless it was the reuse that did the harm.
+// A site is never short of more strength than its next set of buttresses would give it.
+pub fn Cathedral.roof_obstacle(self, site: Site) -> Obstacle? {
+  stack = @stack(site)
+  if not rules_out_roof(stack, site) { return none }
+  next = buttress_sets.get(stack.buttresses.size) else return :dead_end
+  :needs(next)
+}
+
+// A site that has such an obstacle, up to the part that caused it, since later builders may have
+// added to it anyway. A reused part is given as it was drawn, unless it was the reuse that did the harm.
 pub fn Cathedral.up_to_last_straw(self, site: Site) -> Stack? {
   stack = @stack(site)
   for level, part in stack.parts {

@@ -1,7 +1,7 @@
 // The jobs that a builder is shown for a site, and what would come of each. An offer is worked out
 // by playing the move on a copy of the game, so it can't promise what the rules wouldn't deliver.
 import ./annals { Event }
-import ./cathedral { Cathedral, Spot }
+import ./cathedral { Cathedral, Obstacle, Spot }
 import ./designs { Design, Reuse, Site }
 import ./estimates { Estimate, Job }
 import ./game { Game, Refusal }
@@ -9,7 +9,13 @@ import ./stack { Part }
 
 // `purse` is what's in hand when the work stops. `settles` has what becomes of promises and of the
 // letter, which may add to that or take from it.
-pub data Prospect { spot: Spot, part: Part, purse: Int, settles: List<Event>, is_dead_end: Bool }
+pub data Prospect {
+  spot: Spot,
+  part: Part,
+  purse: Int,
+  settles: List<Event>,
+  roof_obstacle: Obstacle?,
+}
 
 pub type Outcome = allowed(Prospect) | refused(Refusal)
 
@@ -37,7 +43,7 @@ pub fn outcome_of(game: Game, site: Site, job: Job) -> Outcome {
     part: next.cathedral.part(spot) else panic("the work left nothing"),
     purse: entries[0].purse,
     settles: entries.map(entry => entry.event).filter(event => event.is_verdict()),
-    is_dead_end: next.cathedral.is_dead_end(site),
+    roof_obstacle: next.cathedral.roof_obstacle(site),
   })
 }
 

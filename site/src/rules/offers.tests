@@ -20,28 +20,57 @@ test "the builder is offered every job that the rules allow" {
   }
 }
 
-// Tries every way of building on.
-fn can_be_roofed(cathedral: Cathedral, site: Site) -> Bool {
-  cathedral.stack(site).is_roofed() or Design.all.any(design => {
-    designs = cathedral.stack(site).parts.map(part => part.design) + [design]
-    cathedral.can_begin(site, design) and can_be_roofed(with_finished(site, designs), site)
-  })
-}
-
-test "a dead end is a site that no choice of parts could roof" (site: Site, choices: List<Design>) {
-  var designs: List<Design> = [each(Design.rubble, Design.piles)]
-  for design in choices {
-    if with_finished(site, designs).can_begin(site, design) { designs.push(design) }
+// Each way in which one more finished job could leave the site.
+fn ways_on(cathedral: Cathedral, site: Site, may_buttress: Bool) -> List<Cathedral> {
+  var found = List<Cathedral>()
+  for design in Design.all {
+    if not cathedral.can_begin(site, design) { continue }
+    for reuse in [none, Reuse.all.first_where(it => it.tier == design.tier)] {
+      var next = cathedral
+      next.add(site, Part { design, begun: by_odo, reached: 4, finished: by_odo, reuse })
+      found.push(next)
+    }
   }
 
-  cathedral = with_finished(site, designs)
-  expect cathedral.is_dead_end(site) == not can_be_roofed(cathedral, site)
+  if may_buttress and cathedral.stack(site).next_buttresses() is some(design) {
+    var next = cathedral
+    next.buttress(site, Part { design, begun: by_odo, reached: 10, finished: by_odo })
+    found.push(next)
+  }
+
+  found
 }
 
-expect with_finished(:north_tower, [:rubble, :stout_wall]).is_dead_end(:north_tower)
-expect not with_finished(:nave, [:rubble, :stout_wall]).is_dead_end(:nave)
+// Tries every way of building on, until the site has at most this many sets of buttresses.
+fn can_be_roofed(cathedral: Cathedral, site: Site, sets: Size) -> Bool {
+  may_buttress = cathedral.stack(site).buttresses.size < sets
+  cathedral.stack(site).is_roofed()
+    or ways_on(cathedral, site, may_buttress).any(next => can_be_roofed(next, site, sets))
+}
 
-test "a dead end is put down to a reuse only if the part as it was drawn could have been roofed" {
+test "whatever is built on a site, its obstacle is what a search for a way to roof it finds" {
+  set_time_limit(120s)
+  site = each(Site.north_tower, Site.porch, Site.nave, Site.crossing)
+  var to_try: List<Cathedral> = [Cathedral()]
+  while to_try.pop() is some(cathedral) {
+    fewest = [0, 1, 2].first_where(sets => can_be_roofed(cathedral, site, sets))
+    expect cathedral.roof_obstacle(site) == match fewest {
+      none => some(:dead_end)
+      some(0) => none
+      some(1) => some(:needs(:buttresses))
+      else => some(:needs(:flying_buttresses))
+    }
+
+    if not cathedral.stack(site).is_roofed() { to_try.append(ways_on(cathedral, site, true)) }
+  }
+}
+
+expect with_finished(:north_tower, [:rubble, :stout_wall]).roof_obstacle(:north_tower)
+  == :needs(:buttresses)
+
+expect with_finished(:nave, [:rubble, :stout_wall]).roof_obstacle(:nave) is none
+
+test "an obstacle is put down to a reuse only if the part as it was drawn could have been roofed" {
   (design, blamed) = each<(Design, Reuse?)>((:stout_wall, none), (:glass_wall, :dovecote))
   var cathedral = with_finished(:crossing, [:rubble])
   cathedral.add(:crossing, Part { design, begun: by_odo, reached: 4 })

@@ -31,10 +31,11 @@ fn rooflessness(cathedral: Cathedral, site: Site) -> Text? {
       + "had something more pressing to do."
 
   if stack.is_roofed() or not top.is_finished() { return none }
-  doomed = cathedral.up_to_last_straw(site)
+  obstacle = cathedral.roof_obstacle(site)
     else return "It could have gone on from {names.owned(top)}, but the years and the money went "
       + "elsewhere. You may want your umbrellas."
 
+  doomed = cathedral.up_to_last_straw(site) else panic("some part is to blame")
   weakest = doomed.weakest() else panic("a dead end has a part")
   (culprit, support) = (doomed.parts[doomed.parts.size - 1], doomed.parts[weakest])
   spare = doomed.spare_at(weakest)
@@ -44,7 +45,12 @@ fn rooflessness(cathedral: Cathedral, site: Site) -> Text? {
     "After {names.owned(culprit)}, {names.owned(support)} had {spare} to spare."
   }
 
-  "It has no roof, and never can have. {reason} We say that it’s open to heaven."
+  outlook: Text = match obstacle {
+    :needs(set) => "needs {set.label} before it can have one"
+    :dead_end => "never can have"
+  }
+
+  "It has no roof, and {outlook}. {reason} We say that it’s open to heaven."
 }
 
 fn mismatched_towers(cathedral: Cathedral) -> Text? {

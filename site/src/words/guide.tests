@@ -15,7 +15,7 @@ test "a site with no roof is explained by what was done there" {
   game =
     played([lay(:north_tower, :rubble), lay(:north_tower, :stout_wall), lay(:south_tower, :piles)])
   expect remarks(game, :north_tower) == [
-    "It has no roof, and never can have. After Odo’s stout wall, Odo’s rubble footing had 2 to spare. We say that it’s open to heaven.",
+    "It has no roof, and needs buttresses before it can have one. After Odo’s stout wall, Odo’s rubble footing had 2 to spare. We say that it’s open to heaven.",
   ]
 
   expect remarks(game, :south_tower) == [
@@ -26,7 +26,7 @@ test "a site with no roof is explained by what was done there" {
   expect remarks(game, :nave)[0].starts_with("Please admire the lawn.")
 }
 
-test "a site that can't be roofed isn't blamed on a builder who found it past saving" {
+test "a site that needs buttresses isn't blamed on a builder who found it so" {
   game = played(
     [lay(:north_tower, :rubble), lay(:north_tower, :stout_wall)]
       + List.filled(7, Move.collect)
@@ -35,7 +35,7 @@ test "a site that can't be roofed isn't blamed on a builder who found it past sa
 
   expect game.cathedral.stack(:north_tower).parts.last()?.begun.builder == :aveline
   expect remarks(game, :north_tower) == [
-    "It has no roof, and never can have. After Odo’s stout wall, Odo’s rubble footing had 2 to spare. We say that it’s open to heaven.",
+    "It has no roof, and needs buttresses before it can have one. After Odo’s stout wall, Odo’s rubble footing had 2 to spare. We say that it’s open to heaven.",
   ]
 }
 

@@ -183,22 +183,28 @@ test "each part's story credits just the people, years and sums that the witness
   }
 }
 
-// Tries every way of building on. A stump is strongest if it's finished as it was drawn.
+// Tries every way of building on, with no more buttresses. A stump is strongest if it's finished as
+// it was drawn.
 fn can_be_roofed(works: [Work], site: Site) -> Bool {
   top = works.last() else return true
   ready = works.map(work => Work { ..work, finished: work.begun })
   top.design.tier == :crown or Design.all.any(design => {
-    fits(ready, site, design) and can_be_roofed(ready + [Work { design, begun: top.begun }], site)
+    next = Work { design, begun: top.begun, propped: top.propped }
+    fits(ready, site, design) and can_be_roofed(ready + [next], site)
   })
 }
 
-// Each site that can never be roofed, as it stood just after the move that made it so.
+// Each site that can't be roofed as it stands, as it stood just after the move that made it so.
 fn last_straws(book: Book) -> Map<Site, List<Work>> {
   var found = Map<Site, List<Work>>()
   _ = watch(book, (_, witness) => {
     for site in Site.all {
       works = witness.on(site)
-      if not found.has(site) and not can_be_roofed(works, site) { found[site] = works }
+      if can_be_roofed(works, site) {
+        _ = found.swap_remove(site)
+      } else if not found.has(site) {
+        found[site] = works
+      }
     }
   })
 
@@ -206,17 +212,25 @@ fn last_straws(book: Book) -> Map<Site, List<Work>> {
 }
 
 // The phrases of the remark on a site that has no roof. A stump's own story explains it.
-fn of_roof(works: [Work], last_straw: List<Work>?) -> List<Text>? {
+fn of_roof(works: [Work], sets: Size, last_straw: List<Work>?) -> List<Text>? {
   top = works.last() else return ["admire the lawn"]
   if top.finished is none or top.design.tier == :crown { return none }
   doomed = last_straw else return ["could have gone on from {called(top)},"]
   culprit = doomed[doomed.size - 1]
   (support, spare) = weakest(doomed) else panic("something stands here")
+
+  // rules/offers.tests checks that one more set would always do.
+  outlook = [
+    "needs buttresses before it can have one",
+    "needs flying buttresses before it can have one",
+    "never can have",
+  ][sets]
+
   if support == culprit {
-    return ["never can have. {called(culprit)} can carry only {spare}."]
+    return ["{outlook}. {called(culprit)} can carry only {spare}."]
   }
 
-  ["never can have. After {called(culprit)}, {called(support)} had {spare} to spare."]
+  ["{outlook}. After {called(culprit)}, {called(support)} had {spare} to spare."]
 }
 
 fn of_towers(witness: Witness) -> List<Text>? {
@@ -275,7 +289,8 @@ test "the remarks on each site credit just the people, years and sums that the w
   straws = last_straws(book)
   for site in Site.all {
     towers = if site == :south_tower { of_towers(witness) } else { none }
-    of_building = [of_roof(witness.on(site), straws.get(site)), towers].filter_map(it => it)
+    roof = of_roof(witness.on(site), witness.against(site).size, straws.get(site))
+    of_building = [roof, towers].filter_map(it => it)
     expect_each(guide.remarks(game, site), of_building + of_loose_ends(witness, site))
   }
 
@@ -348,7 +363,7 @@ test "the sample games have every kind of thing that the guide can say" {
     "gargoyle",
     "lawn",
     "could have gone on",
-    "never can have",
+    "needs buttresses",
     "towers don’t match",
     "had to give",
     "had done it by",
@@ -356,7 +371,7 @@ test "the sample games have every kind of thing that the guide can say" {
     "never got round",
     "closed owing",
     "closed with",
-    "never can have. After",
+    "can have one. After",
     "can carry only",
     "another arcade",
     "was out of debt",

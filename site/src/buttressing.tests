@@ -95,3 +95,51 @@ test "a site that has both sets can still be a dead end" {
     "It has no roof, and never can have. After Odo’s arcade, Odo’s rubble footing had 0 to spare."
   )
 }
+
+test "buttresses have a plaque, a story that names what needed them, and a row in the register" {
+  walls = [lay(:porch, :rubble), lay(:porch, :stout_wall), prop(:porch), lay(:porch, :vault)]
+  tab = open_stop(scripted(1, [Move.take_office] + walls), :porch)
+  expect tab.texts(css(".account h3"))
+    == ["Rubble footing", "Stout wall", "Stone vault", "Buttresses"]
+  expect tab.texts(css(".plaque"))[3] == "Begun by Odo of Caen in 1191, and finished in 1197."
+  expect tab.texts(css(".account p"))[3]
+    == "Odo had been listening to the walls at night. The first part to need them was Odo’s stone vault."
+
+  tab.click(css("[data-site=porch] .as-buttresses > g:first-child > .masonry"))
+  expect tab.texts(css(".account.lit h3")) == ["Buttresses"]
+  expect tab.count(css(".part.lit .as-buttresses")) == 1 and tab.count(css(".part.lit")) == 1
+
+  tab.click("Register of works")
+  expect tab.texts(css("tbody tr:has(td:nth-child(6)) td"))[12..18]
+    == ["1191", "Buttresses", "Porch", "Odo of Caen", "1197", "Odo of Caen"]
+}
+
+// The sentences of the sets' stories that say what needed them.
+fn needs_in(tower: Book) -> List<Text> {
+  stories = open_stop(tower, :north_tower).texts(css("[id^=account-buttresses] p"))
+  sentences = stories.flat_map(story => story.split('.').list().map(it => Text(it.trim())))
+  sentences.filter(it => it.contains("need"))
+}
+
+test "a part that needed both sets is named in both stories" {
+  spire = [prop(:north_tower)] + tours(2) + [lay(:north_tower, :spire)]
+  expect needs_in(then(with_glass_tower(), spire))
+    == List.filled(2, Text("The first part to need them was Aveline’s spire"))
+}
+
+test "each set's story names the part that first needed it, and tells like parts apart" {
+  expect needs_in(with_both_sets())[1] == "As it turned out, nothing needed them"
+
+  expect needs_in(then(with_both_sets(), [lay(:north_tower, :arcade)])) == [
+    "The first part to need them was Odo’s second stout wall",
+    "The first part to need them was Odo’s arcade",
+  ]
+}
+
+test "a humble roof is explained by the strength that there was at the time" {
+  walls = [lay(:porch, :rubble), lay(:porch, :stout_wall), lay(:porch, :timber_roof), prop(:porch)]
+  tab = open_stop(scripted(1, [Move.take_office] + walls), :porch)
+  expect tab.texts(css("#account-2 p"))[0].starts_with(
+    "Odo couldn’t have had a stone vault here. That weighs 4, and Odo’s rubble footing had 2 to spare."
+  )
+}

@@ -14,6 +14,7 @@ import ./rules/letters { Letter }
 import ./rules/offers { outcome_of }
 import ./rules/stack { Part }
 import ./words/lives
+import ./words/names
 import ./words/news
 
 pub view LifeSpread(game: Game) {
@@ -74,8 +75,6 @@ fn ghost(game: Game) -> (Spot, Part)? {
   (prospect.spot, prospect.part)
 }
 
-const ordinals = ["first", "second", "third", "fourth", "fifth", "sixth", "seventh"]
-
 view Nameplate(game: Game) {
   builder = game.now.builder
 
@@ -83,7 +82,7 @@ view Nameplate(game: Game) {
     <Portrait builder={builder}/>
     <div>
       <p class="kicker">
-        "The {ordinals[Int(builder)]} builder, {builder.first_year}–{builder.last_year}"
+        "The {names.ordinals[Int(builder)]} builder, {builder.first_year}–{builder.last_year}"
       </p>
       <h2>{builder.full_name}</h2>
       if game.phase != :arriving {

@@ -1,7 +1,7 @@
 // The last spread, where a guide takes visitors round the whole building.
 import ./art/people { GuidePortrait }
 import ./leaves/register { Register }
-import ./leaves/stops { Farewell, SiteStop, Welcome }
+import ./leaves/stops { Farewell, SiteStop, Welcome, account_id }
 import ./popup { Marks, PopUp }
 import ./reading
 import ./rules/cathedral { Spot }
@@ -42,7 +42,7 @@ pub view TourSpread(game: Game) {
     @position = route.find(:site(spot.site)) else panic("the tour misses a site")
     @lit = spot
     await next_draw()
-    Window.scroll_into_view("account-{spot.level}")
+    Window.scroll_into_view(account_id(spot))
   }
 
   <div class="theatre">

@@ -27,10 +27,14 @@ pub view Welcome(game: Game) {
   </ul>
 }
 
+pub fn account_id(spot: Spot) -> HtmlName {
+  if spot.is_buttress { "account-buttresses-{spot.level}" } else { "account-{spot.level}" }
+}
+
 pub view SiteStop(game: Game, site: Site, edit lit: Spot?) {
-  for account in survey.accounts(game, site) key account.spot.level {
+  for account in survey.accounts(game, site) key account.spot {
     <section
-      id="account-{account.spot.level}"
+      id={account_id(account.spot)}
       class="account by-{account.part.begun.builder.name}"
       class.lit={@lit == account.spot}
       tabindex="0"

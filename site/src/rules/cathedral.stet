@@ -7,6 +7,10 @@ import ./stack { Part, Stack }
 // buttresses, the level is 0 for the site's first set and 1 for its second.
 pub data Spot { site: Site, level: Size, is_buttress: Bool = false }
 
+pub spec fn Spot.is_told_before(self, other: Spot) -> Bool {
+  if @is_buttress != other.is_buttress { other.is_buttress } else { @level < other.level }
+}
+
 pub type Cathedral { stacks: List<Stack> } where stacks.size == Site.all.size
   // Nothing stands on bare ground but a footing, and a footing stands nowhere else.
   claim every stack in @stacks {
@@ -41,19 +45,28 @@ pub fn Cathedral.next_buttress_spot(self, site: Site) -> Spot {
   Spot { site, level: @stack(site).buttresses.size, is_buttress: true }
 }
 
-// Every part with its spot, site by site. Each site's go from the ground up, and then its
-// buttresses.
-pub fn Cathedral.parts(self) -> List<(Spot, Part)> {
+// The site's parts with their spots, from the ground up, and then its buttresses.
+pub fn Cathedral.history(self, site: Site) -> List<(Spot, Part)> {
+  claim every (spot, part) in result { spot.site == site and @part(spot) == part }
+  claim every spot: Spot {
+    if spot.site == site and @part(spot) is some(part) { result.has((spot, part)) }
+  }
+
+  claim every later in 0..result.size {
+    every earlier in 0..later { result[earlier].0.is_told_before(result[later].0) }
+  }
+
   var found = List<(Spot, Part)>()
-  for site in Site.all {
-    for level, part in @stack(site).parts { found.push((Spot { site, level }, part)) }
-    for level, set in @stack(site).buttresses {
-      found.push((Spot { site, level, is_buttress: true }, set))
-    }
+  for level, part in @stack(site).parts { found.push((Spot { site, level }, part)) }
+  for level, set in @stack(site).buttresses {
+    found.push((Spot { site, level, is_buttress: true }, set))
   }
 
   found
 }
+
+// Every part with its spot, site by site.
+pub fn Cathedral.parts(self) -> List<(Spot, Part)> { Site.all.flat_map(site => @history(site)) }
 
 // Whether every part of `earlier` is still here, with the credits that it had then.
 pub spec fn Cathedral.continues(self, earlier: Cathedral) -> Bool {
@@ -115,7 +128,8 @@ pub fn Cathedral.roof_obstacle(self, site: Site) -> Obstacle? {
 }
 
 // A site that has such an obstacle, up to the part that caused it, since later builders may have
-// added to it anyway. A reused part is given as it was drawn, unless it was the reuse that did the harm.
+// added to it anyway. A reused part is given as it was drawn, unless it was the reuse that did the
+// harm.
 pub fn Cathedral.up_to_last_straw(self, site: Site) -> Stack? {
   stack = @stack(site)
   for level, part in stack.parts {

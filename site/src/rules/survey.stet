@@ -2,7 +2,7 @@
 import ./annals { Entry }
 import ./builders { Credit }
 import ./cathedral { Cathedral, Spot }
-import ./designs { Design, Reuse, Site }
+import ./designs { Design, Reuse, Site, buttress_strength }
 import ./game { Game }
 import ./letters { Letter }
 import ./ornaments { Ornament, ornaments }
@@ -14,6 +14,8 @@ pub type Peculiarity =
   | reused(Reuse, finisher: Credit)
   | makeshift(wanted: Design, support: Part, spare: Int)
   | overbuilt(load: Int)
+  | first_needed_by(Spot)
+  | never_needed
   | favorite
   | pet_hate
   | caused_debt(marks: Int)
@@ -43,17 +45,32 @@ pub fn plaque(part: Part) -> Text {
   "{start}, and {verb} by {end.builder.full_name} in {end.year}."
 }
 
-// What the part at this level of `parts` has left, after carrying all that's above it.
-spec fn spare_in(parts: [Part], level: Int) -> Int {
+// What the part at this level of `parts` has left, after carrying all that's above it with the help
+// of this many sets of buttresses.
+spec fn spare_in(parts: [Part], level: Int, sets: Int) -> Int {
   require 0 <= level < parts.size
 
-  parts[level].strength() - parts[level + 1..].sum(part => part.design.weight)
+  parts[level].strength() + 3 * sets - parts[level + 1..].sum(part => part.design.weight)
 }
 
 // Whether `support` is one of `below`, has `spare` left, and none of the others has less.
-spec fn is_weakest(support: Part, spare: Int, below: [Part]) -> Bool {
-  (any level in 0..below.size { below[level] == support and spare_in(below, level) == spare })
-    and every level in 0..below.size { spare <= spare_in(below, level) }
+spec fn is_weakest(support: Part, spare: Int, below: [Part], sets: Int) -> Bool {
+  (any level in 0..below.size {
+    below[level] == support and spare_in(below, level, sets) == spare
+  }) and every level in 0..below.size { spare <= spare_in(below, level, sets) }
+}
+
+// Whether the part at `spot` would have overloaded a support, but for the buttresses at `set`.
+spec fn has_needed(cathedral: Cathedral, spot: Spot, set: Spot) -> Bool {
+  part = cathedral.part(spot) else return false
+  spot.site == set.site and not spot.is_buttress and any level in 0..spot.level {
+    spare_in(cathedral.stack(spot.site).parts[..spot.level], level, set.level) < part.design.weight
+  }
+}
+
+// How many sets of buttresses the part's site had when it was begun.
+fn sets_at_start(cathedral: Cathedral, spot: Spot, part: Part) -> Size {
+  cathedral.stack(spot.site).buttresses.count(set => set.begun.year < part.begun.year)
 }
 
 // Whether the building and the annals bear the peculiarity out, for the part at this spot.
@@ -65,8 +82,21 @@ pub spec fn Peculiarity.is_true_of(self, game: Game, spot: Spot) -> Bool {
     :seam(finisher) =>
       part.finished == finisher and finisher.builder != part.begun.builder and part.reuse is none
     :reused(reuse, finisher) => part.finished == finisher and part.reuse == reuse
-    :makeshift(wanted, support, spare) =>
-      is_weakest(support, spare, parts[..spot.level]) and spare < wanted.weight
+    :makeshift(wanted, support, spare) => is_weakest(
+      support,
+      spare,
+      parts[..spot.level],
+      sets_at_start(game.cathedral, spot, part),
+    ) and spare < wanted.weight
+    :first_needed_by(first) => spot.is_buttress
+      and has_needed(game.cathedral, first, spot)
+      and every other: Spot {
+        if has_needed(game.cathedral, other, spot) and game.cathedral.part(other) is some(later) {
+          game.cathedral.part(first) is some(earliest) and earliest.begun.year <= later.begun.year
+        }
+      }
+    :never_needed => spot.is_buttress
+      and every other: Spot { not has_needed(game.cathedral, other, spot) }
     :overbuilt(load) =>
       part.design == :bedrock and load == parts[spot.level + 1..].sum(above => above.design.weight)
     :favorite => part.design == part.begun.builder.loves
@@ -90,14 +120,22 @@ pub spec fn Account.tells_of_interruption(self) -> Bool {
   finisher.builder == @part.begun.builder or @peculiarities.has(:seam(finisher))
 }
 
-// An account of each part on the site, from the ground up.
+// One account of each part that the site has had, from the ground up, and then of its buttresses.
 pub fn accounts(game: Game, site: Site) -> List<Account> {
-  spec standing = game.cathedral.stack(site).parts
-  claim result.size == standing.size
-  claim every level, account in result {
-    account.spot == Spot { site, level }
-      and account.part == standing[level]
-      and account.plaque == plaque(standing[level])
+  claim every spot: Spot {
+    if spot.site == site and game.cathedral.part(spot) is not none {
+      any account in result { account.spot == spot }
+    }
+  }
+
+  claim every later in 0..result.size {
+    every earlier in 0..later { result[earlier].spot.is_told_before(result[later].spot) }
+  }
+
+  claim every account in result {
+    account.spot.site == site
+      and game.cathedral.part(account.spot) == account.part
+      and account.plaque == plaque(account.part)
   }
 
   claim every account in result {
@@ -107,8 +145,7 @@ pub fn accounts(game: Game, site: Site) -> List<Account> {
   claim every account in result { account.tells_of_interruption() }
 
   var found = List<Account>()
-  for level, part in game.cathedral.stack(site).parts {
-    spot = Spot { site, level }
+  for (spot, part) in game.cathedral.history(site) {
     found.push(Account {
       spot,
       part,
@@ -128,6 +165,7 @@ fn peculiarities(game: Game, spot: Spot, part: Part) -> List<Peculiarity> {
     interruption(part),
     makeshift(game.cathedral, spot, part),
     overbuilding(game.cathedral, spot, part),
+    need(game.cathedral, spot),
     taste(part),
     borrowing(game.annals, spot),
   ]
@@ -143,35 +181,68 @@ fn interruption(part: Part) -> Peculiarity? {
   if finisher.builder == part.begun.builder { none } else { :seam(finisher) }
 }
 
-// The builder's favorite, or a grand roof in place of a humble one, that would have fitted here if
-// only the supports had been stronger.
-fn makeshift(cathedral: Cathedral, spot: Spot, part: Part) -> Peculiarity? {
-  require cathedral.part(spot) == part
-  claim if result is some(found) {
-    found is :makeshift(wanted, support, spare)
-      and is_weakest(support, spare, cathedral.stack(spot.site).parts[..spot.level])
-      and spare < wanted.weight
+// The weakest of the supports under this spot, and what it had to spare for a part there when the
+// site had this many sets of buttresses.
+fn weakest_under(cathedral: Cathedral, spot: Spot, sets: Size) -> (Part, Int)? {
+  require cathedral.part(spot) is not none and not spot.is_buttress
+  claim (result is none) == (spot.level == 0)
+  claim if result is some((support, spare)) {
+    is_weakest(support, spare, cathedral.stack(spot.site).parts[..spot.level], sets)
   }
 
   below = cathedral.stack(spot.site).below(spot.level)
   weakest = try below.weakest()
+  added_since = (below.buttresses.size - sets) * buttress_strength
+  (below.parts[weakest], below.spare_at(weakest) - added_since)
+}
+
+// The builder's favorite, or a grand roof in place of a humble one, that would have fitted here if
+// only the supports had been stronger at the time.
+fn makeshift(cathedral: Cathedral, spot: Spot, part: Part) -> Peculiarity? {
+  require cathedral.part(spot) == part
+  claim if result is some(found) {
+    found is :makeshift(wanted, support, spare)
+      and is_weakest(
+        support,
+        spare,
+        cathedral.stack(spot.site).parts[..spot.level],
+        sets_at_start(cathedral, spot, part),
+      )
+      and spare < wanted.weight
+  }
+
+  if spot.is_buttress { return none }
+  (support, spare) = try weakest_under(cathedral, spot, sets_at_start(cathedral, spot, part))
   var wishes: List<Design> = [part.begun.builder.loves]
   if part.design is :timber_roof | :battlement { wishes.extend([:vault, :spire]) }
 
   wanted = try wishes.first_where(design => {
     design.tier == part.design.tier
       and design.belongs(spot.site, spot.level)
-      and not below.can_carry(design)
+      and spare < design.weight
   })
 
-  :makeshift(wanted, below.parts[weakest], below.spare_at(weakest))
+  :makeshift(wanted, support, spare)
 }
 
 // A footing that went down to the rock, where the next cheapest would have done.
 fn overbuilding(cathedral: Cathedral, spot: Spot, part: Part) -> Peculiarity? {
+  if part.design != :bedrock or part.reached < 10 { return none }
   load = cathedral.stack(spot.site).load_on(spot.level)
-  is_wasted = part.design == :bedrock and part.reached == 10 and load <= Design.piles.strength
-  if is_wasted { :overbuilt(load) } else { none }
+  if load <= Design.piles.strength { :overbuilt(load) } else { none }
+}
+
+// Of the parts that couldn't have been begun without this set of buttresses, the earliest.
+fn need(cathedral: Cathedral, set: Spot) -> Peculiarity? {
+  if not set.is_buttress { return none }
+  needy = cathedral.history(set.site).filter(((spot, part)) => {
+    not spot.is_buttress
+      and weakest_under(cathedral, spot, set.level) is some((_, spare))
+      and spare < part.design.weight
+  })
+
+  (first, _) = needy.min_by(((_, part)) => part.begun.year) else return :never_needed
+  :first_needed_by(first)
 }
 
 fn taste(part: Part) -> Peculiarity? {

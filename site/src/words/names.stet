@@ -6,6 +6,8 @@ import ../rules/letters { Instruction }
 import ../rules/stack { Part }
 import ../rules/wishes { Wish }
 
+pub const ordinals = ["first", "second", "third", "fourth", "fifth", "sixth", "seventh"]
+
 pub fn capitalized(words: Str) -> Text {
   if words.is_empty() { "" } else { words[..1].upper_ascii() + words[1..] }
 }

@@ -1,6 +1,6 @@
 // The guide's story about each part.
 import ../rules/builders { Builder, Credit }
-import ../rules/cathedral { Cathedral }
+import ../rules/cathedral { Cathedral, Spot }
 import ../rules/designs { Design, Reuse }
 import ../rules/letters { Letter }
 import ../rules/ornaments { Ornament }
@@ -90,6 +90,19 @@ fn defiance(part: Part, reader: Credit) -> Text {
   }
 }
 
+// Such as "Odo’s second stout wall". It's named as it was drawn, since that's what had the weight.
+fn burden(spot: Spot, cathedral: Cathedral) -> Text {
+  part = cathedral.part(spot) else panic("nothing was built there")
+  alike = cathedral.history(spot.site).filter(((_, other)) => {
+    other.design == part.design and other.begun.builder == part.begun.builder
+  })
+
+  earlier = alike.count(((_, other)) => other.begun.year < part.begun.year)
+  ordinal = if alike.size > 1 { "{names.ordinals[earlier]} " } else { "" }
+  name = "{part.begun.builder.first_name}’s {ordinal}{part.design.label}"
+  if part.reuse is some(reuse) { "{name}, which became {with_article(reuse.label)}" } else { name }
+}
+
 fn explain(peculiarity: Peculiarity, part: Part, cathedral: Cathedral) -> Text {
   builder = part.begun.builder.first_name
   match peculiarity {
@@ -108,11 +121,16 @@ fn explain(peculiarity: Peculiarity, part: Part, cathedral: Cathedral) -> Text {
     :overbuilt(load) =>
       "{builder} dug down to the rock so that it could carry {part.strength()}, and it has "
         + "only ever been asked for {load}."
+    :first_needed_by(spot) => "The first part to need them was {burden(spot, cathedral)}."
+    :never_needed => "As it turned out, nothing needed them."
     :favorite => "{builder} loved {with_article(part.design.label)}, and never needed much excuse."
     :pet_hate if part.reuse is not none =>
       "{builder} loathed {with_article(part.design.label)}, and dragged it out to make that clear."
     :pet_hate => "{builder} loathed this sort of thing, and dragged it out to make that clear."
-    :caused_debt(debt) => "{builder} borrowed to build it, and left the works owing {marks(debt)}."
+    :caused_debt(debt) => {
+      it = if part.design.tier == :buttress { "them" } else { "it" }
+      "{builder} borrowed to build {it}, and left the works owing {marks(debt)}."
+    }
     :obeyed(letter, reader) => "{quote(letter, cathedral)} And so {reader.builder.first_name} did."
     :defied(letter, reader) => "{quote(letter, cathedral)} {defiance(part, reader)}"
     :ornament(ornament) => ornament_story(ornament, cathedral)
@@ -122,7 +140,9 @@ fn explain(peculiarity: Peculiarity, part: Part, cathedral: Cathedral) -> Text {
 pub fn story(account: Account, cathedral: Cathedral) -> Text {
   part = account.part
   explanations = account.peculiarities.map(it => explain(it, part, cathedral))
-  if not account.peculiarities.all(it => it is :ornament(_) | :caused_debt(_)) {
+  if not account.peculiarities.all(
+    it => it is :ornament(_) | :caused_debt(_) | :first_needed_by(_) | :never_needed
+  ) {
     return explanations.join(" ")
   }
 

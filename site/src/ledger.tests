@@ -4,7 +4,7 @@ import ./reader { figures, open_book }
 import ./rules/book { Book }
 import ./rules/game { Move }
 import ./rules/helpers { idle_to_the_tour, lay, scripted }
-import ./rules/witness { sample_book, watch }
+import ./rules/witness { sample_book, watch, with_exact_rescue }
 
 with test_tabs
 
@@ -64,11 +64,14 @@ test "the reminder says that a gift doesn't count, for as long as it has left no
   expect tab.texts(css(".in-debt dd")) == ["69 marks"] and tab.texts(css(".duties li"))[0] == plain
 }
 
-// In game 230 a gift clears the debt to the mark.
 test "a reminder speaks of a gift just when the witness has seen one clear the debt this year" {
-  _ = watch(sample_book(each(0..=230)), (game, witness) => {
-    letter = game.letter else return
-    is_rescued = witness.rescues.last()?.0 == game.now
-    expect reminder(game, letter).contains("A gift alone doesn’t count.") == is_rescued
-  })
+  number = each(0..=231)
+  _ = watch(
+    if number == 231 { with_exact_rescue() } else { sample_book(number) },
+    (game, witness) => {
+      letter = game.letter else return
+      is_rescued = witness.rescues.last()?.0 == game.now
+      expect reminder(game, letter).contains("A gift alone doesn’t count.") == is_rescued
+    },
+  )
 }

@@ -109,10 +109,11 @@ test "however a support is worded, its years go to those who the witness saw beg
   tab = open_book(book)
   for site in Site.all {
     tab.click(role(:tab, names.capitalized(site.label)))
-    credits = seen.on(site).map(work => [some(work.begun), work.finished].filter_map(it => it))
+    listed = seen.on(site).reversed() + seen.against(site)
+    credits = listed.map(work => [some(work.begun), work.finished].filter_map(it => it))
     lines = tab.texts(css(".supports li > span:first-child"))
     expect lines.map(line => credits_in(line).sorted_by(((_, year)) => year))
-      == credits.map(both => both.map(it => (it.builder, it.year))).reversed()
+      == credits.map(both => both.map(it => (it.builder, it.year)))
   }
 }
 

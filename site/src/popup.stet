@@ -138,7 +138,12 @@ view SiteCutOut(site: Site, stack: Stack, here: [Ornament], marks: Marks, on.pic
   >
     for level, part in parts key level {
       <g transform="translate(0 {-shapes.rise(site, parts[..level])})">
-        <StandingPart spot={Spot { site, level }} part={part} marks={marks} on.pick={on.pick(value)}/>
+        <StandingPart
+          spot={Spot { site, level }}
+          part={part}
+          marks={marks}
+          on.pick={on.pick(value)}
+        />
       </g>
     }
     for level, set in stack.buttresses key level {

@@ -154,7 +154,7 @@ test "every cell of a whole game's register shows what the witness saw" {
   seen = witness_of(book)
   var rows = List<List<Text>>()
   for site in Site.all {
-    for work in seen.on(site) {
+    for work in seen.all_on(site) {
       ending: List<Text> = if work.finished is some(end) {
         ["{end.year}", end.builder.full_name]
       } else {
@@ -228,12 +228,12 @@ test "each stop of the tour shows all of the guide's words, under the right part
   for site in Site.all {
     tab.click("On to the {site.label}")
     expect tab.texts(css(".account h3"))
-      == seen.on(site).map(work => names.capitalized(work.reuse?.label else work.design.label))
+      == seen.all_on(site).map(work => names.capitalized(work.reuse?.label else work.design.label))
     expect tab.texts(css(".account p"))
       == survey.accounts(game, site).map(account => stories.story(account, game.cathedral))
     expect tab.texts(css(".remark")) == guide.remarks(game, site)
-    for level, work in seen.on(site) {
-      expect tab.count(css("#account-{level}.by-{work.begun.builder.name}")) == 1
+    for i, work in seen.all_on(site) {
+      expect tab.count(css(".account:nth-child({i + 1}).by-{work.begun.builder.name}")) == 1
     }
   }
 
@@ -253,6 +253,12 @@ test "the keyboard alone leads round a whole game's tour, and lights up each par
       tab.press("tab")
       expect tab.count(css("[data-site={site.name}] g:nth-child({level + 1}) > .part.lit")) == 1
       expect tab.count(css("#account-{level}.lit")) == 1 and tab.count(css(".lit")) == 2
+    }
+
+    for set in seen.against(site) {
+      tab.press("tab")
+      expect tab.count(css("[data-site={site.name}] .part.lit > .as-{set.design.name}")) == 1
+      expect tab.texts(css(".account.lit h3")) == [names.capitalized(set.design.label)]
     }
   }
 }
@@ -279,6 +285,11 @@ test "each part of a whole game is drawn in the stone of those who worked on it"
   seen = witness_of(book)
   tab = open_book(book)
   for site in Site.all {
+    for set in seen.against(site) {
+      stone = ".by-{set.begun.builder.name}.as-{set.design.name}"
+      expect tab.count(css("[data-site={site.name}] .part > {stone}")) == 1
+    }
+
     for level, work in seen.on(site) {
       part = "[data-site={site.name}] g:nth-child({level + 1}) > .part"
       first = ".work.by-{work.begun.builder.name}.as-{work.design.name}"
@@ -306,19 +317,23 @@ fn in_office(tab: BrowserTab) -> (Text, Text) {
   (tab.texts(css("h2"))[0], tab.texts(css(".calendar dt"))[0].replace("Year ", ""))
 }
 
+// What a site's plaques ought to say.
+data Plaques { parts: List<Text> = [], buttresses: List<Text> = [] }
+
 // Does a job by its buttons, and notes what the plaque on it ought to say.
-fn witness(tab: BrowserTab, site: Site, job: Job, edit plaques: List<Text>) {
+fn witness(tab: BrowserTab, site: Site, job: Job, edit all: Plaques) {
+  edit plaques = if job == :buttress { all.buttresses } else { all.parts }
   tab.click(role(:tab, names.capitalized(site.label)))
   (builder, start) = in_office(tab)
   tab.click(match job {
     :begin(design) => names.capitalized(design.label)
     :resume => "Finish it"
-    :buttress => "Buttresses"
+    :buttress => if plaques.is_empty() { "Buttresses" } else { "Flying buttresses" }
     :reuse(reuse) => names.capitalized(reuse.label)
   })
 
   (_, end) = in_office(tab)
-  if job is :begin(_) {
+  if job is :begin(_) | :buttress {
     ending = if tab.has_text(css(".news"), "Work stops") {
       "never finished"
     } else {
@@ -337,7 +352,7 @@ test "the plaques agree with a witness who watched a whole game being played" {
   set_time_limit(120s)
   book = random_book(each(1, 4) * 7919)
   tab = open_book(Book { seed: book.seed })
-  var game = Game(book.seed), plaques = List.filled(Site.all.size, List<Text>())
+  var game = Game(book.seed), plaques = List.filled(Site.all.size, Plaques {})
   for move in book.moves {
     match move {
       :take_office => {
@@ -360,6 +375,6 @@ test "the plaques agree with a witness who watched a whole game being played" {
 
   for site in Site.all {
     tab.click("On to the {site.label}")
-    expect tab.texts(css(".plaque")) == plaques[Int(site)]
+    expect tab.texts(css(".plaque")) == plaques[Int(site)].parts + plaques[Int(site)].buttresses
   }
 }

@@ -36,7 +36,10 @@ pub view FlyingButtresses(frame: Frame, propped: F64) {
 
   for side in [-1, 1] {
     <g transform="scale({side} 1) translate({wall} 0)">
-      <path class="masonry" d="M -7 {top} L 26 {shoulder} v 40 Q 22 {top + 22.0} -7 {top + 19.0} Z"/>
+      <path
+        class="masonry"
+        d="M -7 {top} L 26 {shoulder} v 40 Q 22 {top + 22.0} -7 {top + 19.0} Z"
+      />
       <path class="trim" d="M -7 {top - 4.0} L 26 {shoulder - 4.0} v 5 L -7 {top + 1.0} Z"/>
       <rect class="masonry" x="23" y={shoulder - 8.0} width="12" height={8.0 - shoulder}/>
       <path class="trim" d={spike(29.0, shoulder - 8.0, 15.0, 24.0)}/>

@@ -68,7 +68,13 @@ pub view Thumbnail(part: Part) {
     aria-hidden="true"
   >
     if is_buttress {
-      <rect class="rock" x={-frame.width / 2.0} y={-height - 7.0} width={frame.width} height={height + 7.0}/>
+      <rect
+        class="rock"
+        x={-frame.width / 2.0}
+        y={-height - 7.0}
+        width={frame.width}
+        height={height + 7.0}
+      />
     }
     <PartDrawing spot={spot} part={part} copy_number={2}/>
   </svg>

@@ -40,7 +40,11 @@ pub view OfferButton(game: Game, site: Site, offer: Offer) {
     </span>
     <span class="terms" id="terms-{id}">
       match offer.outcome {
-        :allowed(prospect) => <Terms part={part} sets={game.cathedral.stack(site).buttresses.size} prospect={prospect}/>
+        :allowed(prospect) => <Terms
+          part={part}
+          sets={game.cathedral.stack(site).buttresses.size}
+          prospect={prospect}
+        />
         :refused(refusal) => <small class="objection">{objection(game, site, part, refusal)}</small>
       }
     </span>
@@ -61,8 +65,9 @@ view Omens(prospect: Prospect) {
     <small class="omen">"You’ll live to build, and pay for, only {prospect.part.reached}0%"</small>
   }
   match prospect.roof_obstacle {
-    some(:needs(set)) =>
-      <small class="omen">"The site would need {set.label} before it could be roofed"</small>
+    some(:needs(set)) => <small class="omen">
+      "The site would need {set.label} before it could be roofed"
+    </small>
     some(:dead_end) => <small class="omen bad">"It could never be roofed after this"</small>
     none => {}
   }

@@ -7,7 +7,7 @@ test "the register has a line for each part, with the builders and years that th
   witness = witness_of(book)
   var expected = List<Line>()
   for site in Site.all {
-    for work in witness.on(site) {
+    for work in witness.all_on(site) {
       var line = Line {
         part: registered_as(work),
         site: names.capitalized(site.label),

@@ -99,7 +99,9 @@ view Supports(stack: Stack) {
           if not part.is_finished() {
             <small class="load">"unfinished"</small>
           } else if part.design.tier != :crown {
-            <small class="load">"carries {stack.load_on(level)} of {stack.strength_at(level)}"</small>
+            <small class="load">
+              "carries {stack.load_on(level)} of {stack.strength_at(level)}"
+            </small>
             <span
               class="gauge"
               style.--used="{100 * stack.load_on(level) / stack.strength_at(level)}%"

@@ -37,8 +37,7 @@ pub fn legal_moves(game: Game) -> List<Move> {
 
   for site in Site.all {
     for job in all_jobs {
-      // The sample games have no buttresses yet, since the workshop doesn't offer them.
-      if job == :buttress { continue }
+      if game.edition == :first and job == :buttress { continue }
       if job.is_possible(game.cathedral, site) { moves.push(:work(site, job)) }
     }
   }
@@ -49,14 +48,23 @@ pub fn legal_moves(game: Game) -> List<Move> {
   })
 }
 
-// A whole book, played by someone who picks each move at random. If they're idle, they would
-// usually rather tour the relics, and so leave some sites empty.
-pub fn random_book(seed: Seed, is_idle: Bool = false, edition: Edition = :second) -> Book {
+// An idle player would usually rather tour the relics, and so leaves some sites empty. A dogged one
+// keeps to the first site that has any job, and so builds it as high and as often as it can be.
+pub type Temper = even | idle | dogged
+
+fn doggedly(moves: List<Move>) -> List<Move> {
+  some(:work(first, _)) = moves.first_where(it => it is :work(_, _)) else return moves
+  moves.filter(it => it == :collect or (it is :work(site, _) and site == first))
+}
+
+// A whole book, played by someone who picks each move at random.
+pub fn random_book(seed: Seed, temper: Temper = :even, edition: Edition = :second) -> Book {
   var rng = random.new(seed), game = Game(seed, edition: edition), moves = List<Move>()
   while game.phase != :ended {
-    would_rather_not = is_idle and game.phase == :working and rng.below(4) > 0
+    would_rather_not = temper == :idle and game.phase == :working and rng.below(4) > 0
     moves_to_try: List<Move> = if would_rather_not { [:collect] } else { legal_moves(game) }
-    move = rng.choice(moves_to_try) else panic("the game is stuck")
+    move = rng.choice(if temper == :dogged { doggedly(moves_to_try) } else { moves_to_try })
+      else panic("the game is stuck")
     game.play(move)
     moves.push(move)
   }

@@ -10,9 +10,7 @@ test "the builder is offered every job that the rules allow" {
     var offered = List<Move>()
     for site in Site.all {
       for offer in offers(game, site) {
-        if offer.outcome is :allowed(_) and offer.job != :buttress {
-          offered.push(:work(site, offer.job))
-        }
+        if offer.outcome is :allowed(_) { offered.push(:work(site, offer.job)) }
       }
     }
 

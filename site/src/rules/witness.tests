@@ -6,7 +6,7 @@ import ./builders { Builder, Credit }
 import ./designs { Design, Reuse, Site }
 import ./estimates { Job }
 import ./game { Edition, Game, Move, Refusal, seed_count }
-import ./helpers { all_jobs, random_book }
+import ./helpers { Temper, all_jobs, random_book }
 import ./letters { Letter }
 import ./patrons { Patron, Request }
 import ./wishes { Want, Wish }
@@ -22,7 +22,8 @@ pub type Deed =
 pub data Note { by: Credit, deed: Deed }
 
 // `notes` has the deeds that left their mark on this part, and `propped` is the strength that
-// buttresses have added to it.
+// buttresses have added to it. `supports` is what stood under it, as that was on the day it was
+// begun.
 pub data Work {
   design: Design,
   begun: Credit,
@@ -30,6 +31,7 @@ pub data Work {
   reuse: Reuse? = none,
   notes: List<Note> = [],
   propped: Int = 0,
+  supports: List<Work> = [],
 }
 
 pub data Witness {
@@ -186,7 +188,7 @@ fn Witness.see_job(edit self, game: Game, site: Site, job: Job) {
   if job is :begin(design) {
     expect fits(@on(site), site, design)
     propped = if design.tier == :crown { 0 } else { 3 * @against(site).size }
-    @sites[Int(site)].push(Work { design, begun: start, propped })
+    @sites[Int(site)].push(Work { design, begun: start, propped, supports: @on(site) })
   }
 
   if job == :buttress {
@@ -263,7 +265,30 @@ pub fn Witness.notes(self) -> List<Note> {
 pub const sample_count = 200
 
 pub fn sample_book(number: Int, edition: Edition = :second) -> Book {
-  random_book(number * 7919 % seed_count, is_idle: number % 5 == 4, edition: edition)
+  temper: Temper = match number % 5 {
+    3 if edition == :second => :dogged
+    4 => :idle
+    else => :even
+  }
+
+  random_book(number * 7919 % seed_count, temper: temper, edition: edition)
+}
+
+// The first sample game that ends in this way.
+pub fn sample_where(is_wanted: fn(Game, Witness) -> Bool) -> Book {
+  for number in 0..2000 {
+    book = sample_book(number)
+    if is_wanted(book.game(), witness_of(book)) { return book }
+  }
+
+  panic("no sample game does")
+}
+
+// A game in which a gift clears the debt to the mark, while a letter is asking for that.
+pub fn with_exact_rescue() -> Book {
+  sample_where((game, witness) => witness.rescues.any(((by, _)) => {
+    game.annals.any(it => it.by == by and it.event is :promised(_) and it.purse == 0)
+  }))
 }
 
 pub fn expect_agreement(game: Game, witness: Witness) {

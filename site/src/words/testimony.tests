@@ -10,8 +10,8 @@ import ../rules/patrons { Patron }
 import ../rules/survey
 import ../rules/wishes { Wish }
 import ../rules/witness {
-  Note, Witness, Work, fits, load_on, sample_book, sample_count, site_of, watch, weakest,
-  witness_of,
+  Note, Witness, Work, fits, load_on, sample_book, sample_count, sample_where, site_of, watch,
+  weakest, with_exact_rescue, witness_of,
 }
 import ./guide
 import ./lives
@@ -88,6 +88,8 @@ fn quoted(witness: Witness, letter: Letter) -> Text {
 fn of_mark(witness: Witness, work: Work, note: Note) -> Text {
   (who, year) = (note.by.builder.first_name, note.by.year)
   match note.deed {
+    :borrowed(debt) if work.design.tier == :buttress =>
+      "{who} borrowed to build them, and left the works owing {marks(debt)}."
     :borrowed(debt) => "{who} borrowed to build it, and left the works owing {marks(debt)}."
     :kept(request) => "The shield with the {request.patron.emblem} is {request.patron.title}’s, "
       + "who paid {who} {marks(request.gift)} to {errand(witness, request.wish)}."
@@ -120,9 +122,9 @@ fn of_interruption(work: Work) -> List<Text> {
   ]
 }
 
-// The things that the first builder of the part at this level chose, or had to settle for.
-fn of_choices(works: [Work], site: Site, level: Size) -> List<Text> {
-  (work, below) = (works[level], works[..level])
+// The things that the first builder of the part chose, or had to settle for.
+fn of_choices(witness: Witness, site: Site, work: Work) -> List<Text> {
+  (below, level) = (work.supports, work.supports.size)
   builder = work.begun.builder
   who = builder.first_name
   var phrases = List<Text>()
@@ -141,7 +143,7 @@ fn of_choices(works: [Work], site: Site, level: Size) -> List<Text> {
     phrases.push("{who} loathed {thing},")
   }
 
-  load = load_on(works, level)
+  load = load_on(witness.on(site), 0)
   if work.design == :bedrock and work.finished?.builder == builder and load <= 12 {
     phrases.push("{who} dug down to the rock so that it could carry 21")
     phrases.push("asked for {load}.")
@@ -161,13 +163,37 @@ fn of_choices(works: [Work], site: Site, level: Size) -> List<Text> {
   phrases
 }
 
-fn story_phrases(witness: Witness, site: Site, level: Size) -> List<Text> {
-  work = witness.on(site)[level]
-  var phrases = of_interruption(work) + of_choices(witness.on(site), site, level)
+// The first work that wouldn't have fitted if the site had had only the sets before this one.
+fn of_need(witness: Witness, site: Site, set: Work) -> Text {
+  works = witness.all_on(site).filter(it => it.design.tier is :storey | :crown)
+  propped = if set.design == :buttresses { 0 } else { 3 }
+  first = works
+      .sorted_by(it => it.begun.year)
+      .first_where(
+        it => not fits(it.supports.map(under => Work { ..under, propped }), site, it.design)
+      )
+    else return "nothing needed them."
+
+  (builder, label) = (first.begun.builder, first.design.label)
+  alike = works.filter(it => it.design == first.design and it.begun.builder == builder)
+  place = alike.find(first) else panic("it's like itself")
+  which = if alike.size == 1 { "" } else { ["first ", "second ", "third ", "fourth "][place] }
+  became: Text = if first.reuse is some(reuse) {
+    ", which became {with_article(reuse.label)}"
+  } else {
+    ""
+  }
+
+  "need them was {builder.first_name}’s {which}{label}{became}."
+}
+
+fn story_phrases(witness: Witness, site: Site, work: Work) -> List<Text> {
+  var phrases = of_interruption(work) + of_choices(witness, site, work)
 
   // With no other reason to give, the guide says why its builder would choose such a thing.
   has_letter = work.notes.any(note => note.deed is :obeyed(_) | :defied(_))
   if phrases.is_empty() and not has_letter { phrases.push(work.begun.builder.first_name) }
+  if work.design.tier == :buttress { phrases.push(of_need(witness, site, work)) }
   phrases + work.notes.map(note => of_mark(witness, work, note))
 }
 
@@ -176,9 +202,10 @@ test "each part's story credits just the people, years and sums that the witness
   (game, witness) = (book.game(), witness_of(book))
   for site in Site.all {
     accounts = survey.accounts(game, site)
-    expect accounts.size == witness.on(site).size
-    for level, account in accounts {
-      expect_only(stories.story(account, game.cathedral), story_phrases(witness, site, level))
+    works = witness.all_on(site)
+    expect accounts.size == works.size
+    for i, account in accounts {
+      expect_only(stories.story(account, game.cathedral), story_phrases(witness, site, works[i]))
     }
   }
 }
@@ -303,22 +330,24 @@ test "the remarks on each site credit just the people, years and sums that the w
   expect_each(guide.finances(game), of_loose_ends(witness, none) + [closing])
 }
 
-// In game 1 two gifts clear the debt in one life, and in game 230 a gift clears it to the mark.
-test "the guide tells of the first gift that left nothing owing" {
-  book = sample_book(each(1, 230))
-  (game, witness) = (book.game(), witness_of(book))
-  expect witness.rescues.any(((by, _)) => {
+// A game in which two gifts clear the debt in one life.
+fn with_two_rescues() -> Book {
+  sample_where((_, witness) => witness.rescues.any(((by, _)) => {
     witness.rescues.count(((other, _)) => other.builder == by.builder) == 2
-      or game.annals.any(it => it.by == by and it.event is :promised(_) and it.purse == 0)
-  })
+  }))
+}
 
+test "the guide tells of the first gift that left nothing owing" {
+  book = if each(true, false) { with_two_rescues() } else { with_exact_rescue() }
+  (game, witness) = (book.game(), witness_of(book))
   expected = of_loose_ends(witness, none)
   expect_each(guide.finances(game)[..expected.size], expected)
 }
 
 test "the welcome counts the parts that the witness saw each builder begin and take over" {
   book = sample_book(each(0..sample_count))
-  (cathedral, works) = (book.game().cathedral, witness_of(book).sites.flat_map(it => it))
+  (cathedral, witness) = (book.game().cathedral, witness_of(book))
+  works = Site.all.flat_map(site => witness.all_on(site))
   expect_only(guide.welcome(cathedral), ["comes in {works.size} parts"])
   for builder in Builder.all {
     begun = works.count(work => work.begun.builder == builder)
@@ -364,6 +393,11 @@ test "the sample games have every kind of thing that the guide can say" {
     "lawn",
     "could have gone on",
     "needs buttresses",
+    "needs flying buttresses",
+    "never can have",
+    "first part to need",
+    "nothing needed",
+    "borrowed to build them",
     "towers don’t match",
     "had to give",
     "had done it by",

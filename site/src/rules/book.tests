@@ -121,7 +121,7 @@ test "patrons ask only for what could be granted on the spot" {
     // Money is the builder's problem, so a job that's only too dear still counts.
     site = request.wish.spot.site
     promised = game.after(:promise)
-    expect request.wish.jobs(game.cathedral).any(job => {
+    expect request.wish.jobs(game.cathedral, game.now.builder).any(job => {
       next = promised.after(:work(site, job)) catch e { return e == :too_dear }
       request.wish.granted_at(next.cathedral) is not none
     })

@@ -3,12 +3,14 @@ import ./builders { Credit }
 import ./designs { Design, Reuse, Site, buttress_sets }
 import ./stack { Part, Stack }
 
-// Where a part is. Parts are never moved or taken down, so a spot names the same one for good. For
-// buttresses, the level is 0 for the site's first set and 1 for its second.
-pub data Spot { site: Site, level: Size, is_buttress: Bool = false }
+// Where a part is, or was. `generation` is how many roofs had stood at its level before it, so a
+// spot names the same part for good. For buttresses, the level is 0 for a site's first set and 1
+// for its second.
+pub data Spot { site: Site, level: Size, generation: Size = 0, is_buttress: Bool = false }
 
 pub spec fn Spot.is_told_before(self, other: Spot) -> Bool {
-  if @is_buttress != other.is_buttress { other.is_buttress } else { @level < other.level }
+  if @is_buttress != other.is_buttress { return other.is_buttress }
+  @level < other.level or (@level == other.level and @generation < other.generation)
 }
 
 pub type Cathedral { stacks: List<Stack> } where stacks.size == Site.all.size
@@ -30,14 +32,36 @@ pub fn Cathedral.new() -> Cathedral { Cathedral { stacks: List.filled(Site.all.s
 
 pub fn Cathedral.stack(self, site: Site) -> read Stack { @stacks[Int(site)] }
 
+// The part that the spot names, even if it has been taken down.
 pub fn Cathedral.part(self, spot: Spot) -> Part? {
   stack = @stack(spot.site)
-  if spot.is_buttress { stack.buttresses.get(spot.level) } else { stack.parts.get(spot.level) }
+  if spot.is_buttress {
+    return if spot.generation == 0 { stack.buttresses.get(spot.level) } else { none }
+  }
+
+  lost = try stack.lost.get(spot.level)
+  if spot.generation == lost.size { stack.parts[spot.level] } else { lost.get(spot.generation) }
 }
 
-// Where the next part on this site would go.
+// The spot of the part that stands at this level today.
+pub fn Cathedral.spot_at(self, site: Site, level: Size) -> Spot {
+  require level < @stack(site).parts.size
+
+  Spot { site, level, generation: @stack(site).lost[level].size }
+}
+
+// Who took down the part at this spot and when, which was as they began the next in its place.
+pub fn Cathedral.taken_down(self, spot: Spot) -> Credit? {
+  lost = try @stack(spot.site).lost.get(spot.level)
+  if spot.is_buttress or spot.generation >= lost.size { return none }
+  @part(Spot { ..spot, generation: spot.generation + 1 })?.begun
+}
+
+// Where the next part on this site would go, which is in the roof's place if there is one.
 pub fn Cathedral.next_spot(self, site: Site) -> Spot {
-  Spot { site, level: @stack(site).parts.size }
+  stack = @stack(site)
+  level = stack.next_level()
+  Spot { site, level, generation: if stack.is_roofed() { stack.lost[level].size + 1 } else { 0 } }
 }
 
 // Where the site's next set of buttresses would go.
@@ -45,7 +69,8 @@ pub fn Cathedral.next_buttress_spot(self, site: Site) -> Spot {
   Spot { site, level: @stack(site).buttresses.size, is_buttress: true }
 }
 
-// The site's parts with their spots, from the ground up, and then its buttresses.
+// Every part that the site has had, with its spot. They go from the ground up, and then its
+// buttresses.
 pub fn Cathedral.history(self, site: Site) -> List<(Spot, Part)> {
   claim every (spot, part) in result { spot.site == site and @part(spot) == part }
   claim every spot: Spot {
@@ -57,7 +82,14 @@ pub fn Cathedral.history(self, site: Site) -> List<(Spot, Part)> {
   }
 
   var found = List<(Spot, Part)>()
-  for level, part in @stack(site).parts { found.push((Spot { site, level }, part)) }
+  for level, part in @stack(site).parts {
+    for generation, roof in @stack(site).lost[level] {
+      found.push((Spot { site, level, generation }, roof))
+    }
+
+    found.push((@spot_at(site, level), part))
+  }
+
   for level, set in @stack(site).buttresses {
     found.push((Spot { site, level, is_buttress: true }, set))
   }
@@ -65,10 +97,15 @@ pub fn Cathedral.history(self, site: Site) -> List<(Spot, Part)> {
   found
 }
 
-// Every part with its spot, site by site.
-pub fn Cathedral.parts(self) -> List<(Spot, Part)> { Site.all.flat_map(site => @history(site)) }
+// Every part that was ever begun, site by site.
+pub fn Cathedral.works(self) -> List<(Spot, Part)> { Site.all.flat_map(site => @history(site)) }
 
-// Whether every part of `earlier` is still here, with the credits that it had then.
+// Those that stand today.
+pub fn Cathedral.parts(self) -> List<(Spot, Part)> {
+  @works().filter(((spot, _)) => @taken_down(spot) is none)
+}
+
+// Whether every part of `earlier` is still on record, with the credits that it had then.
 pub spec fn Cathedral.continues(self, earlier: Cathedral) -> Bool {
   every spot: Spot {
     if earlier.part(spot) is some(before) { @part(spot) is some(now) and now.continues(before) }
@@ -108,6 +145,15 @@ pub fn Cathedral.can_begin(self, site: Site, design: Design) -> Bool {
   design.belongs(site, @stack(site).parts.size) and @stack(site).can_carry(design)
 }
 
+// Whether the design could take the place of the site's roof, whoever finished that.
+pub fn Cathedral.can_build_over(self, site: Site, design: Design) -> Bool {
+  stack = @stack(site)
+  roof = stack.roof() else return false
+  design.belongs(site, stack.next_level())
+    and not roof.is_a(design)
+    and stack.below(stack.next_level()).can_carry(design)
+}
+
 // Whether the stack has too little strength left for even the lightest storeys and roof.
 fn rules_out_roof(stack: Stack, site: Site) -> Bool {
   weakest = stack.weakest() else return false
@@ -143,13 +189,15 @@ pub fn Cathedral.up_to_last_straw(self, site: Site) -> Stack? {
   none
 }
 
+// If the site has a roof, that comes down.
 pub fn Cathedral.add(edit self, site: Site, part: Part) {
-  require @can_begin(site, part.design)
+  require @can_begin(site, part.design) or @can_build_over(site, part.design)
   spec added = (old self).next_spot(site)
   claim @part(added) == part
   claim every spot: Spot { spot == added or @part(spot) == (old self).part(spot) }
 
-  @stacks[Int(site)].add(part)
+  edit stack = @stacks[Int(site)]
+  if stack.is_roofed() { stack.build_over(part) } else { stack.add(part) }
 }
 
 pub fn Cathedral.buttress(edit self, site: Site, set: Part) {
@@ -163,7 +211,7 @@ pub fn Cathedral.buttress(edit self, site: Site, set: Part) {
 
 pub fn Cathedral.finish(edit self, site: Site, credit: Credit, reuse: Reuse?) {
   require @stack(site).unfinished() is not none
-  spec top = Spot { site, level: (old self).stack(site).parts.size - 1 }
+  spec top = (old self).spot_at(site, (old self).stack(site).parts.size - 1)
   claim (old self).part(top) is some(stump)
     and @part(top) == Part { ..stump, finished: credit, reuse }
   claim every spot: Spot { spot == top or @part(spot) == (old self).part(spot) }

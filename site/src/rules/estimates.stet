@@ -6,8 +6,8 @@ import ./designs { Design, Reuse, Site }
 // Each builder has one of these for life.
 pub type Trouble = floods | quarry_feud | fever | vertigo | war_tax | dear_lead | wary_bankers
 
-// What can be done on a site: begin the next part, deal with an unfinished one, or build the next
-// set of buttresses.
+// What can be done on a site: begin the next part, which on a roofed site is in the roof's place,
+// deal with an unfinished one, or build the next set of buttresses.
 pub type Job = begin(Design) | resume | reuse(Reuse) | buttress
 
 pub data Estimate { years: Int, marks: Int }
@@ -15,6 +15,7 @@ pub data Estimate { years: Int, marks: Int }
 pub data Master { builder: Builder, trouble: Trouble }
 
 const usual_credit = 100
+const years_to_take_down = 3
 pub const reuse_estimate = Estimate { years: 3, marks: 10 }
 
 // The most that this builder may borrow up to.
@@ -54,10 +55,14 @@ fn Master.marks_for(self, design: Design) -> Int {
   if design == @builder.loves { priced * 3 / 4 } else { priced }
 }
 
-// Whether the building allows this job, leaving time and money aside.
-pub fn Job.is_possible(self, cathedral: Cathedral, site: Site) -> Bool {
+// Whether the building allows the builder this job, leaving time and money aside.
+pub fn Job.is_possible(self, cathedral: Cathedral, site: Site, builder: Builder) -> Bool {
   match self {
-    :begin(design) => cathedral.can_begin(site, design)
+    :begin(design) => if cathedral.stack(site).roof() is some(roof) {
+      roof.is_roof_older_than(builder) and cathedral.can_build_over(site, design)
+    } else {
+      cathedral.can_begin(site, design)
+    }
     :resume => cathedral.stack(site).unfinished() is not none
     :reuse(reuse) => cathedral.stack(site).unfinished()?.design.tier == reuse.tier
     :buttress => cathedral.stack(site).next_buttresses() is not none
@@ -68,7 +73,7 @@ pub fn Job.is_possible(self, cathedral: Cathedral, site: Site) -> Bool {
 pub fn Job.spot(self, cathedral: Cathedral, site: Site) -> Spot {
   match self {
     :begin(_) => cathedral.next_spot(site)
-    :resume | :reuse(_) => Spot { site, level: cathedral.stack(site).parts.size - 1 }
+    :resume | :reuse(_) => cathedral.spot_at(site, cathedral.stack(site).parts.size - 1)
     :buttress => cathedral.next_buttress_spot(site)
   }
 }
@@ -78,7 +83,8 @@ pub fn Master.estimate(self, cathedral: Cathedral, site: Site, job: Job) -> Esti
   stack = cathedral.stack(site)
   match job {
     :begin(design) => Estimate {
-      years: @years_for(design, stack.parts.size),
+      years: @years_for(design, stack.next_level())
+        + if stack.is_roofed() { years_to_take_down } else { 0 },
       marks: @marks_for(design),
     }
     :reuse(_) => reuse_estimate

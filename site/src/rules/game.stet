@@ -56,6 +56,16 @@ pub type Game {
     if @cathedral.part(spot) is some(part) { part.is_dated_by(@now) }
   }
   claim @cathedral.was_built_upward()
+  // Nothing has been taken down but a roof that an earlier builder had finished.
+  claim every spot: Spot {
+    if @cathedral.taken_down(spot) is some(by) {
+      @cathedral.part(spot) is some(roof)
+        and roof.design.tier == :crown
+        and roof.finished is some(end)
+        and Int(end.builder) < Int(by.builder)
+        and end.year <= by.year
+    }
+  }
   // The masons work on one part at a time, so the register can tell parts apart by their years.
   claim every a: Spot {
     every b: Spot {
@@ -162,7 +172,8 @@ spec fn is_outcome(job: Job, was: Stack, now: Stack, start: Credit, end: Credit)
     is_cut_short = top == Part { design, begun: start, reached: top.reached }
       and top.reached < 10
       and end.year == end.builder.last_year
-    return below == before and (is_whole or is_cut_short)
+    kept = if was.is_roofed() { before[..before.size - 1] } else { before[..] }
+    return below == kept and (is_whole or is_cut_short)
   }
 
   stump = before.last() else return false
@@ -176,7 +187,7 @@ spec fn is_outcome(job: Job, was: Stack, now: Stack, start: Credit, end: Credit)
 spec fn Game.may_be_asked(self, wish: Wish) -> Bool {
   site = wish.spot.site
   (every promise in @promises { promise.wish.spot.site != site })
-    and any job in wish.jobs(@cathedral) {
+    and any job in wish.jobs(@cathedral, @now.builder) {
       @master().estimate(@cathedral, site, job).years <= @years_left()
     }
 }
@@ -212,7 +223,7 @@ pub fn Game.play(edit self, move: Move) {
 
   // A job that the building allows is refused only for want of years or of money.
   claim if old @phase == :working and move is :work(site, job) {
-    if job.is_possible(old @cathedral, site) {
+    if job.is_possible(old @cathedral, site, (old @now).builder) {
       succeeds or fails :too_late or fails :too_dear
     } else {
       fails :impossible
@@ -273,7 +284,7 @@ fn Game.refuse(edit self, request: Request) {
 fn Game.work(edit self, site: Site, job: Job) {
   require @phase == :working
 
-  if not job.is_possible(@cathedral, site) { fail Refusal.impossible }
+  if not job.is_possible(@cathedral, site, @now.builder) { fail Refusal.impossible }
   effort = @effort(site, job)
   gain = effort.years * @offerings() - effort.marks
   if gain < 0 and @purse + gain < -@master().credit_limit() { fail Refusal.too_dear }
@@ -347,7 +358,7 @@ fn Game.take_stock(edit self, worked: Spot?) {
 }
 
 fn Game.is_hopeless(self, wish: Wish) -> Bool {
-  @years_left() == 0 or wish.jobs(@cathedral).is_empty()
+  @years_left() == 0 or wish.jobs(@cathedral, @now.builder).is_empty()
 }
 
 fn Game.review_promise(edit self, request: Request) {

@@ -227,3 +227,50 @@ test "buttresses are refused to a builder who wouldn't live to finish them" {
   expect game.build(:nave, :buttress) fails Refusal.too_late
   expect game.build(:choir, :buttress) fails Refusal.impossible
 }
+
+// Aveline has made a windmill of Odo's dome. The nave's lower arcade has 7 to spare without it.
+fn with_windmill() -> Game {
+  var game = with_dome_abandoned()
+  game.succeed()
+  game.build(:nave, :reuse(:windmill))
+  game
+}
+
+fn Game.hand_on(edit self, instruction: Instruction = :spare(:north_tower)) {
+  @live_out()
+  @succeed(instruction)
+}
+
+test "a roof can be built over only by someone who comes after its finisher" {
+  var game = with_windmill()
+  expect game.build(:nave, :begin(:vault)) fails Refusal.impossible
+  game.hand_on()
+  expect game.after(:work(:nave, :begin(:dome))) succeeds
+  expect game.build(:nave, :begin(:arcade)) fails Refusal.impossible
+
+  game.build(:nave, :begin(:vault))
+  game.hand_on()
+  expect game.build(:nave, :begin(:vault)) fails Refusal.impossible
+}
+
+test "a roof comes down as the job begins, but its offerings last until the job ends" {
+  var game = with_windmill()
+  game.hand_on()
+  (before, windmill) = (copy game, game.cathedral.part(dome))
+  game.build(:nave, :begin(:timber_roof))
+
+  // Thibaut has the fever, and the windmill brought in 2 a year.
+  expect game.now.year == 1267 + 5 + 2 + 3 and game.purse == before.purse + 10 * 5 - 30
+  expect game.offerings() == 4 and game.wonder() == before.wonder() - 2 + 1
+  expect game.cathedral.part(dome) == windmill and game.cathedral.taken_down(dome) == before.now
+  expect game.cathedral.part(Spot { ..dome, generation: 1 })?.design == :timber_roof
+}
+
+test "a letter that was obeyed stays so when its roof comes down" {
+  var game = with_dome_abandoned()
+  game.succeed(:work(Wish { spot: dome, want: :new_use }))
+  game.build(:nave, :reuse(:orchard))
+  game.hand_on()
+  game.build(:nave, :begin(:timber_roof))
+  expect game.wonder() == 3 + 3 + 1 + 2
+}

@@ -38,7 +38,10 @@ pub fn legal_moves(game: Game) -> List<Move> {
   for site in Site.all {
     for job in all_jobs {
       if game.edition == :first and job == :buttress { continue }
-      if job.is_possible(game.cathedral, site) { moves.push(:work(site, job)) }
+
+      // The sample games don't build over roofs yet, since the workshop doesn't offer that.
+      if job != :buttress and game.cathedral.stack(site).is_roofed() { continue }
+      if job.is_possible(game.cathedral, site, game.now.builder) { moves.push(:work(site, job)) }
     }
   }
 

@@ -16,7 +16,7 @@ fn would_grant(game: Game, wish: Wish, site: Site, job: Job) -> Bool {
 // No job grants a wish but those that are listed for it.
 proof fn only_listed_jobs_grant(game: Game, wish: Wish, site: Site, job: Job) {
   claim if wish.suits(game.cathedral) and would_grant(game, wish, site, job) {
-    site == wish.spot.site and wish.jobs(game.cathedral).has(job)
+    site == wish.spot.site and wish.jobs(game.cathedral, game.now.builder).has(job)
   }
 }
 
@@ -30,14 +30,15 @@ fn can_grant(game: Game, wish: Wish) -> Bool {
   prove every site: Site {
     every job: Job {
       if wish.suits(game.cathedral) and would_grant(game, wish, site, job) {
-        site == wish.spot.site and wish.jobs(game.cathedral).has(job)
+        site == wish.spot.site and wish.jobs(game.cathedral, game.now.builder).has(job)
       }
     }
   } by {
     only_listed_jobs_grant(game, wish, site, job)
   }
 
-  wish.jobs(game.cathedral).any(job => would_grant(game, wish, wish.spot.site, job))
+  wish.jobs(game.cathedral, game.now.builder)
+    .any(job => would_grant(game, wish, wish.spot.site, job))
 }
 
 fn suppose(edit game: Game, move: Move) {

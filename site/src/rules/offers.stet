@@ -49,7 +49,7 @@ pub fn outcome_of(game: Game, site: Site, job: Job) -> Outcome {
 
 pub fn offers(game: Game, site: Site) -> List<Offer> {
   var jobs = jobs_for(game.cathedral, site)
-  if Job.buttress.is_possible(game.cathedral, site) { jobs.push(:buttress) }
+  if Job.buttress.is_possible(game.cathedral, site, game.now.builder) { jobs.push(:buttress) }
   jobs.map(job => Offer {
     job,
     estimate: game.master().estimate(game.cathedral, site, job),

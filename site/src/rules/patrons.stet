@@ -31,7 +31,8 @@ fn Patron.liking(self, wish: Wish) -> Int {
 
 // The price of the cheapest way to grant the wish within these years, if there is one.
 fn least_price(wish: Wish, cathedral: Cathedral, master: Master, years: Int) -> Int? {
-  estimates = wish.jobs(cathedral).map(job => master.estimate(cathedral, wish.spot.site, job))
+  estimates =
+    wish.jobs(cathedral, master.builder).map(job => master.estimate(cathedral, wish.spot.site, job))
   estimates.filter(estimate => estimate.years <= years).map(estimate => estimate.marks).min()
 }
 
@@ -42,7 +43,7 @@ pub data Visit { master: Master, years_left: Int, taken: List<Site>, whim: Size 
 // Whether the site isn't spoken for, and the builder would live to finish a job that grants the
 // wish.
 pub spec fn Visit.allows(self, wish: Wish, cathedral: Cathedral) -> Bool {
-  not @taken.has(wish.spot.site) and any job in wish.jobs(cathedral) {
+  not @taken.has(wish.spot.site) and any job in wish.jobs(cathedral, @master.builder) {
     @master.estimate(cathedral, wish.spot.site, job).years <= @years_left
   }
 }

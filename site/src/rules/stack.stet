@@ -1,5 +1,5 @@
 // The rules of load. A Stack is all that stands on one site, from the footing up.
-import ./builders { Credit }
+import ./builders { Builder, Credit }
 import ./designs { Design, Reuse, buttress_sets, buttress_strength }
 
 pub type Tenths = Int where 1 <= it <= 10
@@ -15,6 +15,9 @@ pub data Part {
 }
 
 pub fn Part.is_finished(self) -> Bool { @finished is not none }
+
+// Whether the part is of this design today. A windmill isn't a vault, though it was begun as one.
+pub fn Part.is_a(self, design: Design) -> Bool { @design == design and @reuse is none }
 
 // An alehouse was never meant to hold up a tower, so reused work has half of its design's strength.
 pub fn Part.strength(self) -> Int {
@@ -66,8 +69,19 @@ pub fn Part.strength_with(self, sets: Size) -> Int {
   }
 }
 
-// `parts` stand on each other, and `buttresses` stand against them.
-pub type Stack { pub readonly parts: List<Part> = [], pub readonly buttresses: List<Part> = [] }
+// Whether this is a roof that was finished by someone who came before the builder.
+pub fn Part.is_roof_older_than(self, builder: Builder) -> Bool {
+  @design.tier == :crown and @finished is some(end) and Int(end.builder) < Int(builder)
+}
+
+// `parts` stand on each other, and `buttresses` stand against them. For each level, `lost` has the
+// roofs that were there before today's part, oldest first.
+pub type Stack {
+  pub readonly parts: List<Part> = [],
+  pub readonly buttresses: List<Part> = [],
+  pub readonly lost: List<List<Part>> = [],
+}
+  claim @lost.size == @parts.size
   // Whatever has something standing on it is finished.
   claim every level in 0..@parts.size - 1 { @parts[level].is_finished() }
   // No part carries more than its strength. Work that's only begun counts at its full weight.
@@ -123,9 +137,17 @@ pub fn Stack.unfinished(self) -> Part? {
   if top.is_finished() { none } else { top }
 }
 
-pub fn Stack.is_roofed(self) -> Bool {
-  top = @parts.last() else return false
-  top.design.tier == :crown and top.is_finished()
+// The part on top, if it's a finished roof.
+pub fn Stack.roof(self) -> Part? {
+  top = try @parts.last()
+  if top.design.tier == :crown and top.is_finished() { top } else { none }
+}
+
+pub fn Stack.is_roofed(self) -> Bool { @roof() is not none }
+
+// The level that the next part would have, which is the roof's if there is one.
+pub fn Stack.next_level(self) -> Size {
+  if @is_roofed() { @parts.size - 1 } else { @parts.size }
 }
 
 pub fn Stack.can_carry(self, design: Design) -> Bool {
@@ -156,13 +178,26 @@ pub fn Stack.below(self, level: Size) -> Stack {
 pub fn Stack.add(edit self, part: Part) {
   require @can_carry(part.design)
   claim @parts == old @parts + [part] and @buttresses == old @buttresses
+  claim @lost == old @lost + [[]]
 
   @parts.push(part)
+  @lost.push([])
+}
+
+// Takes down the roof, and puts the part in its place.
+pub fn Stack.build_over(edit self, part: Part) {
+  require @is_roofed() and @below(@parts.size - 1).can_carry(part.design)
+  spec top = old @parts.size - 1
+  claim @parts == (old @parts)[..top] + [part] and @buttresses == old @buttresses
+  claim @lost == (old @lost)[..top] + [(old @lost)[top] + [(old @parts)[top]]]
+
+  level = @parts.size - 1
+  @lost[level].push(replace(edit @parts[level], part))
 }
 
 pub fn Stack.buttress(edit self, set: Part) {
   require @next_buttresses() == set.design and set.is_finished()
-  claim @parts == old @parts and @buttresses == old @buttresses + [set]
+  claim @parts == old @parts and @buttresses == old @buttresses + [set] and @lost == old @lost
 
   @buttresses.push(set)
 }
@@ -171,7 +206,7 @@ pub fn Stack.buttress(edit self, set: Part) {
 pub fn Stack.finish(edit self, credit: Credit, reuse: Reuse?) {
   require @unfinished() is not none
   spec top = old @parts.size - 1
-  claim @parts.size == old @parts.size and @buttresses == old @buttresses
+  claim @parts.size == old @parts.size and @buttresses == old @buttresses and @lost == old @lost
   claim every level in 0..top { @parts[level] == (old @parts)[level] }
   claim @parts[top] == Part { ..(old @parts)[top], finished: credit, reuse }
 

@@ -1,4 +1,5 @@
 // Something that a patron, or a builder's letter, wants done to the building.
+import ./builders { Builder }
 import ./cathedral { Cathedral, Spot }
 import ./designs { Design, Reuse, Site }
 import ./estimates { Job }
@@ -23,13 +24,17 @@ fn Want.is_met_by(self, part: Part) -> Bool {
 // in another storey first, but a wish about unfinished work is about that very part.
 pub spec fn Wish.is_granted_by(self, cathedral: Cathedral, spot: Spot) -> Bool {
   part = cathedral.part(spot) else return false
-  spot.site == @spot.site and not spot.is_buttress and part.finished is not none and match @want {
-    :footing => spot == @spot
-    :design(design) => spot.level >= @spot.level and part.design == design and part.reuse is none
-    :roof => spot.level >= @spot.level and part.design.tier == :crown
-    :completion => spot == @spot and part.reuse is none
-    :new_use => spot == @spot and part.reuse is not none
-  }
+  spot.site == @spot.site
+    and not spot.is_buttress
+    and cathedral.taken_down(spot) is none
+    and part.finished is not none
+    and match @want {
+      :footing => spot == @spot
+      :design(design) => spot.level >= @spot.level and part.design == design and part.reuse is none
+      :roof => spot.level >= @spot.level and part.design.tier == :crown
+      :completion => spot == @spot and part.reuse is none
+      :new_use => spot == @spot and part.reuse is not none
+    }
 }
 
 // The part that grants the wish, if one does.
@@ -40,10 +45,9 @@ pub fn Wish.granted_at(self, cathedral: Cathedral) -> Spot? {
   }
 
   for level, part in cathedral.stack(@spot.site).parts {
-    is_in_place = level == @spot.level or (level > @spot.level and @want is :design(_) | :roof)
-    if is_in_place and @want.is_met_by(part) {
-      return Spot { site: @spot.site, level, is_buttress: false }
-    }
+    spot = cathedral.spot_at(@spot.site, level)
+    is_in_place = if @want is :design(_) | :roof { level >= @spot.level } else { spot == @spot }
+    if is_in_place and @want.is_met_by(part) { return spot }
   }
 
   none
@@ -71,13 +75,14 @@ pub spec fn Want.is_answered_by(self, job: Job) -> Bool {
   }
 }
 
-// The jobs that could be started today, and would give what's wanted.
-pub fn Wish.jobs(self, cathedral: Cathedral) -> List<Job> {
+// The jobs that the builder could start today, and would give what's wanted.
+pub fn Wish.jobs(self, cathedral: Cathedral, builder: Builder) -> List<Job> {
   claim every job: Job {
-    result.has(job) == (@want.is_answered_by(job) and job.is_possible(cathedral, @spot.site))
+    result.has(job)
+      == (@want.is_answered_by(job) and job.is_possible(cathedral, @spot.site, builder))
   }
 
-  @want.jobs().filter(job => job.is_possible(cathedral, @spot.site))
+  @want.jobs().filter(job => job.is_possible(cathedral, @spot.site, builder))
 }
 
 // Whether the wish makes sense for the building as it stands. One that doesn't is never made.
@@ -88,9 +93,8 @@ pub spec fn Wish.suits(self, cathedral: Cathedral) -> Bool {
     :footing => is_next and parts.is_empty()
     :design(design) => is_next and cathedral.can_begin(@spot.site, design)
     :roof => is_next and cathedral.can_begin(@spot.site, :timber_roof)
-    :completion | :new_use => not @spot.is_buttress
-      and @spot.level == parts.size - 1
-      and not parts[@spot.level].is_finished()
+    :completion | :new_use => cathedral.stack(@spot.site).unfinished() is not none
+      and @spot == cathedral.spot_at(@spot.site, parts.size - 1)
   }
 }
 
@@ -118,9 +122,9 @@ fn wishes_on(cathedral: Cathedral, site: Site) -> List<Wish> {
   }
 
   next = cathedral.next_spot(site)
-  if next.level == 0 { return [Wish { spot: next, want: :footing }] }
+  if cathedral.stack(site).parts.is_empty() { return [Wish { spot: next, want: :footing }] }
   if cathedral.stack(site).unfinished() is not none {
-    spot = Spot { site, level: next.level - 1 }
+    spot = cathedral.spot_at(site, next.level - 1)
     return [Wish { spot, want: :completion }, Wish { spot, want: :new_use }]
   }
 

@@ -19,7 +19,8 @@ pub type Deed =
   | obeyed(Letter)
   | defied(Letter)
 
-pub data Note { by: Credit, deed: Deed }
+// If a shield or a gargoyle has been moved, `moved_from` is when the roof that it was on was begun.
+pub data Note { by: Credit, deed: Deed, moved_from: Credit? = none }
 
 // `notes` has the deeds that left their mark on this part, and `propped` is the strength that
 // buttresses have added to it. `supports` is what stood under it, as that was on the day it was
@@ -32,11 +33,13 @@ pub data Work {
   notes: List<Note> = [],
   propped: Int = 0,
   supports: List<Work> = [],
+  taken_down: Credit? = none,
 }
 
 pub data Witness {
   sites: List<List<Work>> = List.filled(Site.all.size, List<Work>()),
   buttresses: List<List<Work>> = List.filled(Site.all.size, List<Work>()),
+  lost_roofs: List<List<Work>> = List.filled(Site.all.size, List<Work>()),
   purse: Int = 70,
   promises: List<Request> = [],
   letter: Letter? = none,
@@ -73,7 +76,19 @@ pub fn Witness.on(self, site: Site) -> List<Work> { @sites[Int(site)] }
 pub fn Witness.against(self, site: Site) -> List<Work> { @buttresses[Int(site)] }
 
 // All the work that was ever begun on the site, in the order that the guide tells of it.
-pub fn Witness.all_on(self, site: Site) -> List<Work> { @on(site) + @against(site) }
+pub fn Witness.all_on(self, site: Site) -> List<Work> {
+  (@on(site) + @lost_roofs[Int(site)]).sorted_by(work => work.begun.year) + @against(site)
+}
+
+// Whether the builder could begin the design on the site, either on top or in place of its roof.
+pub fn Witness.allows(self, site: Site, design: Design, builder: Builder) -> Bool {
+  works = @on(site)
+  roof = works.last_where(work => work.design.tier == :crown) else return fits(works, site, design)
+  end = roof.finished else return false
+  end.year <= builder.first_year
+    and (roof.reuse?.label else roof.design.label) != design.label
+    and fits(works[..works.size - 1], site, design)
+}
 
 pub fn Witness.next_buttresses(self, site: Site) -> Design? {
   storeys = @on(site).count(work => work.design.tier == :storey and work.finished is not none)
@@ -104,7 +119,7 @@ pub fn Witness.could_still_grant(self, wish: Wish, now: Credit) -> Bool {
   works = @on(wish.spot.site)
   now.year < now.builder.last_year and match wish.want {
     :footing => works.is_empty()
-    :design(design) => fits(works, wish.spot.site, design)
+    :design(design) => @allows(wish.spot.site, design, now.builder)
     :roof => fits(works, wish.spot.site, :timber_roof)
     :completion | :new_use => works[wish.spot.level].finished is none
   }
@@ -165,7 +180,7 @@ fn Witness.objection(self, game: Game, site: Site, job: Job) -> Refusal? {
   works = @on(site)
   stump = works.last_where(work => work.finished is none)
   is_possible = match job {
-    :begin(design) => fits(works, site, design)
+    :begin(design) => @allows(site, design, game.now.builder)
     :resume => stump is not none
     :reuse(reuse) => stump?.design.tier == reuse.tier
     :buttress => @next_buttresses(site) is not none
@@ -178,6 +193,21 @@ fn Witness.objection(self, game: Game, site: Site, job: Job) -> Refusal? {
   if @purse + gain < min(@purse, -limit) { :too_dear } else { none }
 }
 
+fn Witness.see_roof_come_down(edit self, site: Site, now: Credit) {
+  edit works = @sites[Int(site)]
+  var roof = works.pop() else panic("there's no roof")
+  for note in replace(edit roof.notes, []) {
+    if note.deed is :kept(_) | :refused(_) {
+      works[works.size - 1].notes.push(Note { ..note, moved_from: roof.begun })
+    } else {
+      roof.notes.push(note)
+    }
+  }
+
+  roof.taken_down = now
+  @lost_roofs[Int(site)].push(roof)
+}
+
 fn Witness.see_job(edit self, game: Game, site: Site, job: Job) {
   start = game.now
   (years, gain, is_finished) = terms(game, site, job)
@@ -186,7 +216,8 @@ fn Witness.see_job(edit self, game: Game, site: Site, job: Job) {
   @purse += gain
 
   if job is :begin(design) {
-    expect fits(@on(site), site, design)
+    expect @allows(site, design, start.builder)
+    if @on(site).last()?.design.tier == :crown { @see_roof_come_down(site, start) }
     propped = if design.tier == :crown { 0 } else { 3 * @against(site).size }
     @sites[Int(site)].push(Work { design, begun: start, propped, supports: @on(site) })
   }
@@ -297,8 +328,10 @@ pub fn expect_agreement(game: Game, witness: Witness) {
   for site in Site.all {
     expect game.cathedral.stack(site).parts.map(it => (it.design, it.begun, it.finished, it.reuse))
       == witness.on(site).map(it => (it.design, it.begun, it.finished, it.reuse))
-    expect game.cathedral.stack(site).buttresses.map(it => (it.design, it.begun, it.finished))
-      == witness.against(site).map(it => (it.design, it.begun, it.finished))
+    expect game.cathedral.history(site).map(((spot, it)) => {
+      (it.design, it.begun, it.finished, it.reuse, game.cathedral.taken_down(spot))
+    })
+      == witness.all_on(site).map(it => (it.design, it.begun, it.finished, it.reuse, it.taken_down))
   }
 
   standing = (witness.sites + witness.buttresses).flat_map(works => works)

@@ -13,7 +13,7 @@ import ./rules/designs { Site }
 import ./rules/ornaments { Ornament, ornaments }
 import ./rules/patrons { Patron }
 import ./rules/spreads { Spread }
-import ./rules/stack { Part, Stack }
+import ./rules/stack { Part }
 
 // What the pop-up draws attention to. `ghost` is a part that isn't built yet, and `caller` is a
 // patron. On the tour, the reader leans in to see `close_up`, and the guide points at `lit`.
@@ -64,7 +64,7 @@ pub view PopUp(
         for site in Site.all {
           <SiteCutOut
             site={site}
-            stack={cathedral.stack(site)}
+            cathedral={cathedral}
             here={@ornaments_made.filter(it => it.spot.site == site)}
             marks={marks}
             on.pick={on.pick(value)}
@@ -113,16 +113,18 @@ view StandingPart(spot: Spot, part: Part, marks: Marks, on.pick: Spot) {
   <g
     class="part"
     class.lit={marks.lit == spot}
+    class.making-way={marks.ghost?.0 == Spot { ..spot, generation: spot.generation + 1 }}
     role="presentation"
-    key={part.is_finished()}
+    key={(spot, part.is_finished())}
     on.click={on.pick(spot)}
   >
     <PartDrawing spot={spot} part={part}/>
   </g>
 }
 
-view SiteCutOut(site: Site, stack: Stack, here: [Ornament], marks: Marks, on.pick: Spot) {
-  (place, parts) = (plot(site), stack.parts)
+view SiteCutOut(site: Site, cathedral: Cathedral, here: [Ornament], marks: Marks, on.pick: Spot) {
+  (place, stack) = (plot(site), cathedral.stack(site))
+  parts = stack.parts
   ghost = if marks.ghost?.0.site == site { marks.ghost } else { none }
 
   <CutOut
@@ -139,7 +141,7 @@ view SiteCutOut(site: Site, stack: Stack, here: [Ornament], marks: Marks, on.pic
     for level, part in parts key level {
       <g transform="translate(0 {-shapes.rise(site, parts[..level])})">
         <StandingPart
-          spot={Spot { site, level }}
+          spot={cathedral.spot_at(site, level)}
           part={part}
           marks={marks}
           on.pick={on.pick(value)}
@@ -156,7 +158,7 @@ view SiteCutOut(site: Site, stack: Stack, here: [Ornament], marks: Marks, on.pic
         <Ornaments
           frame={shapes.frame(site, level, part.design)}
           is_crown={part.design.tier == :crown}
-          ornaments={here.filter(it => it.spot.level == level)}
+          ornaments={here.filter(it => it.place(cathedral).level == level)}
         />
       </g>
     }

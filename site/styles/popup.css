@@ -137,6 +137,7 @@
 .stage .footprint.marked .plot { fill: #ffe59a; stroke: var(--rubric); stroke-width: 2 }
 .cut-out.marked > svg { --edge: #ffd34e }
 .ghost-part { opacity: 0.5 }
+.making-way { opacity: 0.12 }
 .plumb-bob { fill: var(--rubric) }
 
 @media (prefers-reduced-motion: no-preference) {

@@ -50,4 +50,5 @@
 .offer .omen.good { background: #d9e8c2; color: #2b4d1c }
 .offer .omen.bad { background: #f6d5c9; color: #7f2219 }
 .offer:disabled { border-style: dashed; background: none; box-shadow: none; color: var(--faded-ink); opacity: 1; cursor: not-allowed }
+.offer .loss { grid-column: 1 / -1; font-style: italic }
 .offer:disabled .thumbnail { opacity: 0.45; filter: grayscale(1) }

@@ -53,7 +53,7 @@ view LodgeRules() {
       <li>
         "Each part must carry the weight of "
         <em>"everything"</em>
-        " above it. Nothing is ever pulled down, so choose footings with care."
+        " above it. Buttresses help a little, but only a predecessor’s roof can be pulled down, so choose footings with care."
       </li>
       <li>
         "Offerings come in every year, and each roof adds to them. The bankers usually lend up to 100 marks, and add a quarter to a debt that’s handed on."

@@ -39,6 +39,9 @@ pub view OfferButton(game: Game, site: Site, offer: Offer) {
       "{names.years(offer.estimate.years)}, {names.marks(offer.estimate.marks)}"
     </span>
     <span class="terms" id="terms-{id}">
+      if offer.job is :begin(_) and game.cathedral.stack(site).roof() is some(roof) {
+        <small class="loss">{loss(roof)}</small>
+      }
       match offer.outcome {
         :allowed(prospect) => <Terms
           part={part}
@@ -103,6 +106,15 @@ fn title(offer: Offer, part: Part) -> Text {
   if offer.job == :resume { "Finish it" } else { names.capitalized(names.noun(part)) }
 }
 
+fn income(part: Part) -> Int {
+  rent = part.reuse?.rent else 0
+  if part.design.tier == :crown { rent + 1 } else { rent }
+}
+
+fn loss(roof: Part) -> Text {
+  "Takes down {names.owned(roof)}: −{roof.wonder()} wonder, −{income(roof)} a year"
+}
+
 fn qualities(part: Part, sets: Size) -> Text {
   tier = part.design.tier
   var found = List<Text>()
@@ -110,9 +122,7 @@ fn qualities(part: Part, sets: Size) -> Text {
   if tier is :footing | :storey { found.push("carries {part.strength_with(sets)}") }
   if tier == :buttress { found.push("supports carry {buttress_strength} more") }
   if part.wonder() > 0 { found.push("wonder {part.wonder()}") }
-  rent = part.reuse?.rent else 0
-  income = if part.design.tier == :crown { rent + 1 } else { rent }
-  if income > 0 { found.push("+{income} a year") }
+  if income(part) > 0 { found.push("+{income(part)} a year") }
   names.capitalized(found.join(", "))
 }
 
@@ -124,7 +134,8 @@ fn objection(game: Game, site: Site, part: Part, refusal: Refusal) -> Text {
     :too_dear if limit == 0 => "Too dear. The bankers will lend you nothing."
     :too_dear => "Too dear. The bankers won’t let the debt pass {names.marks(limit)}."
     else => {
-      stack = game.cathedral.stack(site)
+      standing = game.cathedral.stack(site)
+      stack = standing.below(standing.next_level())
       weakest = stack.weakest() else panic("bare ground carries anything")
       support = names.owned(stack.parts[weakest])
       "Too heavy. It weighs {part.design.weight}, and {support} has {stack.spare_at(weakest)} to spare."

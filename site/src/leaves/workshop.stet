@@ -62,6 +62,10 @@ pub view Workshop(game: Game) {
 
 fn prompt(game: Game, site: Site) -> Text {
   stack = game.cathedral.stack(site)
+  if stack.roof() is some(roof) and roof.is_roof_older_than(game.now.builder) {
+    return "Build over {names.owned(roof)}, or let it stand"
+  }
+
   if stack.is_roofed() { return "The {site.label} is complete." }
   if stack.unfinished() is some(stump) { return "What is to become of {names.owned(stump)}?" }
   if stack.parts.is_empty() { return "Lay a footing for the {site.label}" }

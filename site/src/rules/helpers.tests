@@ -37,10 +37,8 @@ pub fn legal_moves(game: Game) -> List<Move> {
 
   for site in Site.all {
     for job in all_jobs {
-      if game.edition == :first and job == :buttress { continue }
-
-      // The sample games don't build over roofs yet, since the workshop doesn't offer that.
-      if job != :buttress and game.cathedral.stack(site).is_roofed() { continue }
+      is_new = job == :buttress or game.cathedral.stack(site).is_roofed()
+      if is_new and game.edition == :first { continue }
       if job.is_possible(game.cathedral, site, game.now.builder) { moves.push(:work(site, job)) }
     }
   }
@@ -48,6 +46,13 @@ pub fn legal_moves(game: Game) -> List<Move> {
   moves.filter(move => {
     _ = game.after(move) catch _ { return false }
     true
+  })
+}
+
+// The sample games don't build over roofs yet, since the guide doesn't tell of that.
+fn told_moves(game: Game) -> List<Move> {
+  legal_moves(game).filter(it => {
+    not (it is :work(site, :begin(_)) and game.cathedral.stack(site).is_roofed())
   })
 }
 
@@ -65,7 +70,7 @@ pub fn random_book(seed: Seed, temper: Temper = :even, edition: Edition = :secon
   var rng = random.new(seed), game = Game(seed, edition: edition), moves = List<Move>()
   while game.phase != :ended {
     would_rather_not = temper == :idle and game.phase == :working and rng.below(4) > 0
-    moves_to_try: List<Move> = if would_rather_not { [:collect] } else { legal_moves(game) }
+    moves_to_try: List<Move> = if would_rather_not { [:collect] } else { told_moves(game) }
     move = rng.choice(if temper == :dogged { doggedly(moves_to_try) } else { moves_to_try })
       else panic("the game is stuck")
     game.play(move)

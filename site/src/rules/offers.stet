@@ -1,6 +1,7 @@
 // The jobs that a builder is shown for a site, and what would come of each. An offer is worked out
 // by playing the move on a copy of the game, so it can't promise what the rules wouldn't deliver.
 import ./annals { Event }
+import ./builders { Builder }
 import ./cathedral { Cathedral, Obstacle, Spot }
 import ./designs { Design, Reuse, Site }
 import ./estimates { Estimate, Job }
@@ -21,16 +22,20 @@ pub type Outcome = allowed(Prospect) | refused(Refusal)
 
 pub data Offer { job: Job, estimate: Estimate, outcome: Outcome }
 
-// The jobs that have a place on top of the site, including designs that are too heavy for it.
-fn jobs_for(cathedral: Cathedral, site: Site) -> List<Job> {
+// The jobs that have a place on top of the site or in its roof's stead, including designs that are
+// too heavy for it.
+fn jobs_for(cathedral: Cathedral, site: Site, builder: Builder) -> List<Job> {
   stack = cathedral.stack(site)
-  if stack.is_roofed() { return [] }
   if stack.unfinished() is some(stump) {
     reuses = Reuse.all.filter(reuse => reuse.tier == stump.design.tier)
     return [Job.resume] + reuses.map(reuse => Job.reuse(reuse))
   }
 
-  designs = Design.all.filter(design => design.belongs(site, stack.parts.size))
+  var designs = Design.all.filter(design => design.belongs(site, stack.next_level()))
+  if stack.roof() is some(roof) {
+    designs.retain(design => roof.is_roof_older_than(builder) and not roof.is_a(design))
+  }
+
   designs.map(design => Job.begin(design))
 }
 
@@ -48,7 +53,7 @@ pub fn outcome_of(game: Game, site: Site, job: Job) -> Outcome {
 }
 
 pub fn offers(game: Game, site: Site) -> List<Offer> {
-  var jobs = jobs_for(game.cathedral, site)
+  var jobs = jobs_for(game.cathedral, site, game.now.builder)
   if Job.buttress.is_possible(game.cathedral, site, game.now.builder) { jobs.push(:buttress) }
   jobs.map(job => Offer {
     job,

@@ -2,13 +2,22 @@
 // refusal.
 import ./annals { Entry }
 import ./builders { Credit }
-import ./cathedral { Spot }
+import ./cathedral { Cathedral, Spot }
 import ./patrons { Request }
 
 pub type Kind = shield | gargoyle
 
-// `by` is who kept the promise or refused the request, and when.
+// `spot` is where it was first put. `by` is who kept the promise or refused the request, and when.
 pub data Ornament { kind: Kind, spot: Spot, request: Request, by: Credit }
+
+// Where it is today. When a roof comes down, its ornaments are moved to the storey below.
+pub fn Ornament.place(self, cathedral: Cathedral) -> Spot {
+  if cathedral.taken_down(@spot) is none {
+    @spot
+  } else {
+    cathedral.spot_at(@spot.site, @spot.level - 1)
+  }
+}
 
 // Whether the annals have the promise or the refusal, under the ornament's own builder and year.
 pub spec fn Ornament.is_recorded_in(self, annals: [Entry]) -> Bool {

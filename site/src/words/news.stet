@@ -18,9 +18,17 @@ fn completion(cathedral: Cathedral, spot: Spot) -> Text {
   }
 }
 
+// What came down when work began at this spot.
+fn demolition(cathedral: Cathedral, spot: Spot) -> Text {
+  roof = cathedral.part(Spot { ..spot, generation: spot.generation - 1 })
+    else panic("no roof stood there")
+  "{names.owned(roof)} {names.place(:crown, spot.site)} is taken down."
+}
+
 // A sentence for the annals, or none if the event goes without saying.
 pub fn report(entry: Entry, cathedral: Cathedral) -> Text? {
   match entry.event {
+    :began(spot) if spot.generation > 0 => demolition(cathedral, spot)
     :began(_) | :sealed(_) => none
     :finished(spot) => completion(cathedral, spot)
     :left_off(spot) => "Work stops on {names.drawn_work(cathedral, spot)}."

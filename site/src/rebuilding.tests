@@ -1,0 +1,113 @@
+// Building over a roof, from the workshop to the tour.
+import test_tabs { css }
+import ./reader { build, figures, offered, open_book, open_workshop, terms }
+import ./rules/book { Book }
+import ./rules/game { Move }
+import ./rules/helpers { all_roofed, idle_until_at_work, lay, scripted, then, tours }
+
+with test_tabs
+
+const odos_nave: List<Move> = [
+  :take_office, lay(:nave, :piles), lay(:nave, :arcade), :collect, lay(:nave, :timber_roof),
+]
+
+// Aveline, who has the fever, inherits Odo's timber roof and makes these moves.
+fn after_odo(moves: List<Move>) -> Book {
+  then(idle_until_at_work(scripted(1, odos_nave), :aveline), moves)
+}
+
+test "a builder can't build over their own roof" {
+  tab = open_workshop(scripted(1, odos_nave), :nave)
+  expect offered(tab) == ["Buttresses"] and tab.texts(css("h3")) == ["The nave is complete."]
+}
+
+test "a successor is offered all that could go in the roof's place, and builds a vault there" {
+  tab = open_workshop(after_odo([]), :nave)
+  expect figures(tab)[1] == "155 marks"
+  expect tab.texts(css("h3")) == ["Build over Odo’s timber roof, or let it stand"]
+  expect offered(tab) == [
+    "Stout wall", "Arcade", "Rose window", "Wall of glass", "Battlement", "Stone vault", "Dome",
+    "Buttresses",
+  ]
+
+  expect tab.texts(css(".loss"))
+    == List.filled(7, Text("Takes down Odo’s timber roof: −1 wonder, −1 a year"))
+  expect terms(tab, "Stone vault", "price") == ["16 years, 93 marks"]
+  tab.hover("Stone vault")
+  expect tab.count(css(".ghost-part .as-vault")) == 1
+  expect tab.count(css(".making-way")) == 1 and tab.count(css(".making-way .as-timber_roof")) == 1
+
+  build(tab, "Stone vault")
+  expect tab.texts(css(".calendar dt")) == ["Year 1238"]
+  expect figures(tab)[1..] == ["126 marks", "4 a year", "10"]
+  expect tab.texts(css(".load")) == ["carries 4 of 10", "carries 7 of 12"]
+  expect tab.count(css(".part .as-timber_roof")) == 0 and tab.count(css(".part .as-vault")) == 1
+  expect terms(tab, "Buttresses", "price") == ["8 years, 50 marks"]
+}
+
+test "a storey in a roof's place leaves the site open, and the next roof takes no longer" {
+  tab = open_workshop(after_odo([]), :nave)
+  expect terms(tab, "Rose window", "price") == ["17 years, 112 marks"]
+  build(tab, "Rose window")
+  expect tab.texts(css(".calendar dt")) == ["Year 1239"]
+  expect figures(tab)[1..] == ["111 marks", "3 a year", "9"]
+  expect tab.texts(css("h3")) == ["Roof the nave"] and tab.count(css(".loss")) == 0
+  expect terms(tab, "Timber roof", "price")[0].starts_with("7 years")
+  expect terms(tab, "Dome", "objection")[0].starts_with("Too heavy.")
+}
+
+test "the old roof's weight doesn't count against what would replace it" {
+  odos_porch = [lay(:porch, :rubble), lay(:porch, :arcade), lay(:porch, :battlement)]
+  book = idle_until_at_work(scripted(1, [Move.take_office] + odos_porch), :aveline)
+  tab = open_workshop(book, :porch)
+  expect offered(tab) == ["Timber roof", "Stone vault", "Spire", "Dome", "Buttresses"]
+  expect tab.is_enabled("Stone vault")
+  expect terms(tab, "Spire", "objection")
+    == ["Too heavy. It weighs 6, and Odo’s rubble footing has 4 to spare."]
+}
+
+// Aveline pulls down the roof with 5 years left, and Thibaut is at work.
+fn after_the_vault_is_begun(moves: List<Move>) -> Book {
+  after_odo(tours(10) + [lay(:nave, :vault), :seal(:spare(:nave), ""), :take_office] + moves)
+}
+
+test "a life that's too short leaves the new part unfinished, and the old roof gone" {
+  tab = open_workshop(after_odo(tours(10)), :nave)
+  expect tab.texts(css(".calendar dt")) == ["Year 1262"]
+  expect terms(tab, "Buttresses", "objection") == ["You wouldn’t live to finish them."]
+  expect terms(tab, "Stone vault", "omen")[0] == "You’ll live to build, and pay for, only 30%"
+  tab.click("Stone vault")
+  expect figures(tab)[1..] == ["498 marks", "3 a year", "5"]
+  expect tab.count(css(".part .as-timber_roof")) == 0 and tab.count(css(".scaffolding")) == 1
+
+  heir = open_workshop(after_the_vault_is_begun([]), :nave)
+  expect terms(heir, "Finish it", "price") == ["10 years, 79 marks"]
+  expect terms(heir, "Buttresses", "omen") == ["Forfeits Aveline’s legacy"]
+  build(heir, "Windmill")
+  expect offered(heir) == ["Buttresses"]
+}
+
+fn with_windmill() -> Book {
+  idle_until_at_work(after_the_vault_is_begun([:work(:nave, :reuse(:windmill))]), :margery)
+}
+
+test "a windmill can be built over, even with the vault that it was begun as" {
+  tab = open_workshop(with_windmill(), :nave)
+  expect offered(tab).has("Stone vault")
+  expect terms(tab, "Battlement", "price") == ["10 years, 61 marks"]
+  expect terms(tab, "Battlement", "loss") == ["Takes down Thibaut’s windmill: −2 wonder, −2 a year"]
+}
+
+test "building over a roof defies a letter that says to leave its site alone" {
+  tab = open_workshop(idle_until_at_work(all_roofed(), :lucia), :north_tower)
+  expect tab.has_text(css(".duties"), "leave the north tower alone")
+  expect terms(tab, "Battlement", "omen") == ["Forfeits Joan’s legacy"]
+}
+
+test "an earlier spread still shows a lost roof, and the chronicle says when it came down" {
+  tab = open_book(idle_until_at_work(after_odo([lay(:nave, :vault)]), :thibaut))
+  tab.click("I. Odo of Caen")
+  expect tab.count(css(".part .as-timber_roof")) == 1 and tab.count(css(".part .as-vault")) == 0
+  tab.click("II. Aveline de Sens")
+  expect tab.texts(css(".chronicle li")).has("1222 Odo’s timber roof on the nave is taken down.")
+}

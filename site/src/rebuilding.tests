@@ -1,9 +1,9 @@
 // Building over a roof, from the workshop to the tour.
 import test_tabs { css }
-import ./reader { build, figures, offered, open_book, open_workshop, terms }
+import ./reader { build, figures, offered, open_book, open_stop, open_workshop, terms }
 import ./rules/book { Book }
 import ./rules/game { Move }
-import ./rules/helpers { all_roofed, idle_until_at_work, lay, scripted, then, tours }
+import ./rules/helpers { all_roofed, idle_until_at_work, lay, prop, scripted, then, tours }
 
 with test_tabs
 
@@ -110,4 +110,71 @@ test "an earlier spread still shows a lost roof, and the chronicle says when it 
   expect tab.count(css(".part .as-timber_roof")) == 1 and tab.count(css(".part .as-vault")) == 0
   tab.click("II. Aveline de Sens")
   expect tab.texts(css(".chronicle li")).has("1222 Odo’s timber roof on the nave is taken down.")
+}
+
+test "the guide tells of a lost roof, whose gargoyle has moved to the storey below" {
+  tab = open_stop(after_odo([lay(:nave, :vault), prop(:nave)]), :nave)
+  expect tab.texts(css(".account h3"))
+    == ["Piled footing", "Arcade", "Timber roof, taken down", "Stone vault", "Buttresses"]
+  expect tab.texts(css(".plaque"))[2..4] == [
+    "Begun by Odo of Caen in 1202, and finished in 1207. Taken down by Aveline de Sens in 1222.",
+    "Begun by Aveline de Sens in 1222, and finished in 1238.",
+  ]
+
+  [_, arcade, roof, vault, buttresses] = tab.texts(css(".account p")) else panic("there are five")
+  expect roof
+    == "There was once a timber roof here. Odo decided that dry today was better than "
+      + "glorious some day. Aveline took it down to make way for a stone vault."
+  expect arcade.contains("The gargoyle is the Abbess,")
+    and arcade.ends_with("It was moved here when Odo’s timber roof came down.")
+  expect vault.contains("The gargoyle is the Alewife,") and not vault.contains("Abbess")
+  expect buttresses.contains("nothing needed them")
+
+  // The cut-out has its three parts, its buttresses, and then the ornaments of each part.
+  expect tab.count(css("[data-site=nave] g:nth-child(6) .gargoyle.arms-abbess")) == 1
+  expect tab.count(css("[data-site=nave] g:nth-child(7) .gargoyle.arms-alewife")) == 1
+
+  tab.click("Register of works")
+  expect tab.texts(css("tbody tr:has(td:nth-child(6)) td"))[12..18] == [
+    "1202",
+    "Timber roof, taken down by Aveline de Sens in 1222",
+    "Nave",
+    "Odo of Caen",
+    "1207",
+    "Odo of Caen",
+  ]
+}
+
+test "a lost roof's story lights up nothing, and the part in its place has a story of its own" {
+  tab = open_stop(after_odo([lay(:nave, :vault)]), :nave)
+  tab.hover(css(".account.lost"))
+  expect tab.count(css(".account.lost.lit")) == 1 and tab.count(css(".part.lit")) == 0
+  tab.click(css("[data-site=nave] .as-vault > .lead"))
+  expect tab.texts(css(".account.lit h3")) == ["Stone vault"]
+}
+
+test "each of two lost roofs keeps its own story" {
+  tab = open_stop(then(with_windmill(), [lay(:nave, :battlement)]), :nave)
+  plaques = tab.texts(css(".plaque"))
+  expect plaques[2].ends_with("Taken down by Aveline de Sens in 1262.")
+  expect plaques[3]
+    == "Begun by Aveline de Sens in 1262, and converted by Thibaut Verrier in 1270. "
+      + "Taken down by Margery Ramsey in 1310."
+
+  stories = tab.texts(css(".account p"))
+  expect stories[3].starts_with("There was once a windmill here. It was meant to be a stone vault,")
+  expect not tab.screen().contains("Yes, that’s a windmill")
+  expect stories.map(it => it.contains("Aveline’s sealed letter said, “Leave the nave alone.”"))
+    == [false, false, false, true, false]
+  expect stories[1].split_text("The gargoyle is").list().size == 5 + 1
+  expect tab.count(css("[data-site=nave] g:nth-child(5) .gargoyle")) == 5
+}
+
+test "bedrock that once carried a vault isn't said to have been wasted" {
+  odos_work = [
+    lay(:nave, :bedrock), lay(:nave, :stout_wall), lay(:nave, :stout_wall), lay(:nave, :vault),
+  ]
+  book = idle_until_at_work(scripted(1, [Move.take_office] + odos_work), :thibaut)
+  tab = open_stop(then(book, [lay(:nave, :timber_roof)]), :nave)
+  expect tab.count(css(".account.lost")) == 1 and not tab.screen().contains("only ever been asked")
 }

@@ -37,6 +37,8 @@
 
 .account { display: grid; gap: 0.1rem; margin-inline: -0.5rem; padding: 0.3rem 0.5rem 0.3rem 0.7rem; border-left: 0.45rem solid var(--shade); line-height: 1.3 }
 .account.lit { background: #fffaee }
+.account.lost { border-left-style: double }
+.account.lost h3 { color: var(--faded-ink) }
 .account h3 { font-size: 1.05rem }
 .account .plaque { color: var(--rubric) }
 .account p, .remark { overflow-wrap: anywhere }

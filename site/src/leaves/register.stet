@@ -2,6 +2,7 @@
 import fields
 import extra/data_table
 import widgets/dialog
+import ../rules/builders { Credit }
 import ../rules/cathedral { Cathedral }
 import ../rules/stack { Part }
 import ../words/names
@@ -10,14 +11,22 @@ data Line { part: Text, site: Text, begun_by: Text, begun: Int, finished_by: Tex
 Line is fields.Fields
 
 // A new use wasn't the idea of whoever began the work, so the entry says what they did begin.
-fn entry(part: Part) -> Text {
-  name = names.capitalized(names.noun(part))
-  if part.reuse is none { name } else { "{name}, begun as {names.with_article(part.design.label)}" }
+fn entry(part: Part, taken_down: Credit?) -> Text {
+  var words = names.capitalized(names.noun(part))
+  if part.reuse is not none {
+    words.add(", begun as {names.with_article(part.design.label)}")
+  }
+
+  if taken_down is some(by) {
+    words.add(", taken down by {by.builder.full_name} in {by.year}")
+  }
+
+  words
 }
 
 fn lines(cathedral: Cathedral) -> List<Line> {
-  cathedral.parts().map(((spot, part)) => Line {
-    part: entry(part),
+  cathedral.works().map(((spot, part)) => Line {
+    part: entry(part, cathedral.taken_down(spot)),
     site: names.capitalized(spot.site.label),
     begun_by: part.begun.builder.full_name,
     begun: part.begun.year,

@@ -28,7 +28,12 @@ pub view Welcome(game: Game) {
 }
 
 pub fn account_id(spot: Spot) -> HtmlName {
-  if spot.is_buttress { "account-buttresses-{spot.level}" } else { "account-{spot.level}" }
+  if spot.is_buttress { return "account-buttresses-{spot.level}" }
+  if spot.generation == 0 {
+    "account-{spot.level}"
+  } else {
+    "account-{spot.level}-{spot.generation}"
+  }
 }
 
 pub view SiteStop(game: Game, site: Site, edit lit: Spot?) {
@@ -37,11 +42,15 @@ pub view SiteStop(game: Game, site: Site, edit lit: Spot?) {
       id={account_id(account.spot)}
       class="account by-{account.part.begun.builder.name}"
       class.lit={@lit == account.spot}
+      class.lost={account.taken_down is not none}
       tabindex="0"
       on.pointerenter={@lit = account.spot}
       on.focus={@lit = account.spot}
     >
-      <h3>{names.capitalized(names.noun(account.part))}</h3>
+      <h3>
+        {names.capitalized(names.noun(account.part))}
+        if account.taken_down is not none { ", taken down" }
+      </h3>
       <small class="plaque">{account.plaque}</small>
       <p>{stories.story(account, game.cathedral)}</p>
     </section>

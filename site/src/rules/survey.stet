@@ -24,11 +24,17 @@ pub type Peculiarity =
   | ornament(Ornament)
 
 // What the guide has to go on for one part.
-pub data Account { spot: Spot, part: Part, plaque: Text, peculiarities: List<Peculiarity> }
+pub data Account {
+  spot: Spot,
+  part: Part,
+  taken_down: Credit?,
+  plaque: Text,
+  peculiarities: List<Peculiarity>,
+}
 
 // The claim gives the whole text, so that each name and year has its own place and there's no room
 // for another.
-pub fn plaque(part: Part) -> Text {
+fn making(part: Part) -> Text {
   spec beginning = "Begun by {part.begun.builder.full_name} in {part.begun.year}, and "
   claim result
     == beginning + match part.finished {
@@ -43,6 +49,17 @@ pub fn plaque(part: Part) -> Text {
   if end.builder == part.begun.builder { return "{start}, and finished in {end.year}." }
   verb = if part.reuse is none { "finished" } else { "converted" }
   "{start}, and {verb} by {end.builder.full_name} in {end.year}."
+}
+
+pub fn plaque(part: Part, taken_down: Credit?) -> Text {
+  claim result
+    == making(part) + match taken_down {
+      none => ""
+      some(by) => " Taken down by {by.builder.full_name} in {by.year}."
+    }
+
+  by = taken_down else return making(part)
+  "{making(part)} Taken down by {by.builder.full_name} in {by.year}."
 }
 
 // What the part at this level of `parts` has left, after carrying all that's above it with the help
@@ -66,6 +83,29 @@ spec fn has_needed(cathedral: Cathedral, spot: Spot, set: Spot) -> Bool {
   spot.site == set.site and not spot.is_buttress and any level in 0..spot.level {
     spare_in(cathedral.stack(spot.site).parts[..spot.level], level, set.level) < part.design.weight
   }
+}
+
+// What the site's footing carried once this part had been begun.
+fn load_with(cathedral: Cathedral, spot: Spot, part: Part) -> Int {
+  require cathedral.part(spot) == part and not spot.is_buttress
+
+  cathedral.stack(spot.site).parts[..spot.level].sum(below => below.design.weight)
+    + part.design.weight
+}
+
+// Whether `load` is the most that the site's footing has ever carried.
+spec fn is_heaviest(load: Int, cathedral: Cathedral, site: Site) -> Bool {
+  (any spot: Spot {
+    spot.site == site
+      and not spot.is_buttress
+      and cathedral.part(spot) is some(part)
+      and load_with(cathedral, spot, part) == load
+  })
+    and every spot: Spot {
+      if spot.site == site and not spot.is_buttress and cathedral.part(spot) is some(part) {
+        load_with(cathedral, spot, part) <= load
+      }
+    }
 }
 
 // How many sets of buttresses the part's site had when it was begun.
@@ -97,8 +137,7 @@ pub spec fn Peculiarity.is_true_of(self, game: Game, spot: Spot) -> Bool {
       }
     :never_needed => spot.is_buttress
       and every other: Spot { not has_needed(game.cathedral, other, spot) }
-    :overbuilt(load) =>
-      part.design == :bedrock and load == parts[spot.level + 1..].sum(above => above.design.weight)
+    :overbuilt(load) => part.design == :bedrock and is_heaviest(load, game.cathedral, spot.site)
     :favorite => part.design == part.begun.builder.loves
     :pet_hate => part.design == part.begun.builder.loathes
     :caused_debt(marks) => marks > 0
@@ -109,7 +148,8 @@ pub spec fn Peculiarity.is_true_of(self, game: Game, spot: Spot) -> Bool {
     :defied(letter, reader) => any entry in game.annals {
       entry.event == :defied(letter, spot) and entry.by == reader
     }
-    :ornament(ornament) => ornament.spot == spot and ornament.is_recorded_in(game.annals)
+    :ornament(ornament) =>
+      ornament.place(game.cathedral) == spot and ornament.is_recorded_in(game.annals)
   }
 }
 
@@ -135,7 +175,8 @@ pub fn accounts(game: Game, site: Site) -> List<Account> {
   claim every account in result {
     account.spot.site == site
       and game.cathedral.part(account.spot) == account.part
-      and account.plaque == plaque(account.part)
+      and account.taken_down == game.cathedral.taken_down(account.spot)
+      and account.plaque == plaque(account.part, account.taken_down)
   }
 
   claim every account in result {
@@ -146,10 +187,12 @@ pub fn accounts(game: Game, site: Site) -> List<Account> {
 
   var found = List<Account>()
   for (spot, part) in game.cathedral.history(site) {
+    taken_down = game.cathedral.taken_down(spot)
     found.push(Account {
       spot,
       part,
-      plaque: plaque(part),
+      taken_down,
+      plaque: plaque(part, taken_down),
       peculiarities: peculiarities(game, spot, part),
     })
   }
@@ -171,7 +214,7 @@ fn peculiarities(game: Game, spot: Spot, part: Part) -> List<Peculiarity> {
   ]
 
   of_letters = game.annals.filter_map(entry => verdict_at(entry, spot))
-  of_patrons = ornaments(game.annals).filter(ornament => ornament.spot == spot)
+  of_patrons = ornaments(game.annals).filter(ornament => ornament.place(game.cathedral) == spot)
   of_the_work.filter_map(it => it) + of_letters + of_patrons.map(it => Peculiarity.ornament(it))
 }
 
@@ -225,10 +268,12 @@ fn makeshift(cathedral: Cathedral, spot: Spot, part: Part) -> Peculiarity? {
   :makeshift(wanted, support, spare)
 }
 
-// A footing that went down to the rock, where the next cheapest would have done.
+// A footing that went down to the rock, where the next cheapest would have done, even for a roof
+// that has since come down.
 fn overbuilding(cathedral: Cathedral, spot: Spot, part: Part) -> Peculiarity? {
   if part.design != :bedrock or part.reached < 10 { return none }
-  load = cathedral.stack(spot.site).load_on(spot.level)
+  stacked = cathedral.history(spot.site).filter(((at, _)) => not at.is_buttress)
+  load = try stacked.map(((at, it)) => load_with(cathedral, at, it)).max()
   if load <= Design.piles.strength { :overbuilt(load) } else { none }
 }
 

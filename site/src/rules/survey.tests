@@ -15,7 +15,7 @@ fn on_nave(designs: [Design]) -> List<Move> {
 
 test "a plaque names nobody who had no hand in the part" (part: Part, builder: Builder) {
   had_a_hand = builder == part.begun.builder or builder == part.finished?.builder
-  expect plaque(part).contains(builder.first_name) == had_a_hand
+  expect plaque(part, none).contains(builder.first_name) == had_a_hand
 }
 
 test "a humble roof is blamed on the support that ruled out a grand one" {

@@ -122,9 +122,10 @@ pub table verdict(wonder: Int) -> (Int, Str) {
   else     => (1, "Worth a look, if it’s raining")
 }
 
-// How many parts the builder began, and how many of other people's they saw through.
+// How many parts the builder began, and how many of other people's they saw through. Lost roofs
+// still count.
 pub fn tally(cathedral: Cathedral, builder: Builder) -> Text {
-  parts = cathedral.parts().map(((_, part)) => part)
+  parts = cathedral.works().map(((_, part)) => part)
   begun = parts.count(part => part.begun.builder == builder)
   inherited =
     parts.count(part => part.begun.builder != builder and part.finished?.builder == builder)

@@ -72,21 +72,27 @@ fn late_start(part: Part) -> Text {
 fn ornament_story(ornament: Ornament, cathedral: Cathedral) -> Text {
   (patron, builder) = (ornament.request.patron, ornament.by.builder.first_name)
   errand = names.errand(ornament.request.wish, cathedral)
-  match ornament.kind {
+  origin = match ornament.kind {
     :shield => "The shield with the {patron.emblem} is {patron.title}’s, who paid {builder} "
       + "{marks(ornament.request.gift)} to {errand}."
     :gargoyle =>
       "The gargoyle is {patron.title}, who in {ornament.by.year} asked {builder} to {errand}, "
         + "and was refused. {likeness(patron)}"
   }
+
+  if cathedral.taken_down(ornament.spot) is none { return origin }
+  roof = cathedral.part(ornament.spot) else panic("no roof stood there")
+  "{origin} It was moved here when {names.owned(roof)} came down."
 }
 
-fn defiance(part: Part, reader: Credit) -> Text {
+fn defiance(part: Part, reader: Credit, is_lost: Bool) -> Text {
   ran_out = part.begun.builder == reader.builder and part.reached < 10
-  if ran_out {
-    "{reader.builder.first_name} read it, and spent the last years on this."
-  } else {
-    "{reader.builder.first_name} read it carefully, and did this."
+  name = reader.builder.first_name
+  match (ran_out, is_lost) {
+    (true, false) => "{name} read it, and spent the last years on this."
+    (true, true) => "{name} read it, and spent the last years on that roof."
+    (false, false) => "{name} read it carefully, and did this."
+    (false, true) => "{name} read it carefully, and went ahead."
   }
 }
 
@@ -100,21 +106,35 @@ fn burden(spot: Spot, cathedral: Cathedral) -> Text {
   earlier = alike.count(((_, other)) => other.begun.year < part.begun.year)
   ordinal = if alike.size > 1 { "{names.ordinals[earlier]} " } else { "" }
   name = "{part.begun.builder.first_name}’s {ordinal}{part.design.label}"
-  if part.reuse is some(reuse) { "{name}, which became {with_article(reuse.label)}" } else { name }
+  var fates = List<Text>()
+  if part.reuse is some(reuse) { fates.push("became {with_article(reuse.label)}") }
+  if cathedral.taken_down(spot) is not none { fates.push("has since been taken down") }
+  if fates.is_empty() { name } else { "{name}, which {names.list(fates)}" }
 }
 
-fn explain(peculiarity: Peculiarity, part: Part, cathedral: Cathedral) -> Text {
+// The guide doesn't point at a roof that's lost.
+fn explain(peculiarity: Peculiarity, account: Account, cathedral: Cathedral) -> Text {
+  (part, is_lost) = (account.part, account.taken_down is not none)
   builder = part.begun.builder.first_name
   match peculiarity {
     :never_finished =>
       "{late_start(part)}, and nobody ever took it up. The crane is now a protected monument."
-    :seam(finisher) =>
-      "See where {stone(part.begun.builder)} turns into {stone(finisher.builder)}? "
-        + "{late_start(part)}. {finisher.builder.first_name} was willing to finish it, but not to "
-        + "match it."
-    :reused(reuse, finisher) => "Yes, that’s {with_article(reuse.label)}. It was meant to be "
-      + "{with_article(part.design.label)}, but {late_start(part)}. "
-      + "{finisher.builder.first_name} {inspiration(reuse)}."
+    :seam(finisher) => {
+      (lower, upper) = (stone(part.begun.builder), stone(finisher.builder))
+      seam: Text = if is_lost {
+        "It was {lower} below, and {upper} above."
+      } else {
+        "See where {lower} turns into {upper}?"
+      }
+
+      "{seam} {late_start(part)}. {finisher.builder.first_name} was willing to finish it, but not "
+        + "to match it."
+    }
+    :reused(reuse, finisher) => {
+      origin = "It was meant to be {with_article(part.design.label)}, but {late_start(part)}. "
+        + "{finisher.builder.first_name} {inspiration(reuse)}."
+      if is_lost { origin } else { "Yes, that’s {with_article(reuse.label)}. {origin}" }
+    }
     :makeshift(wanted, support, spare) =>
       "{builder} couldn’t have had {with_article(wanted.label)} here. That weighs "
         + "{wanted.weight}, and {names.owned(support)} had {spare} to spare."
@@ -124,7 +144,7 @@ fn explain(peculiarity: Peculiarity, part: Part, cathedral: Cathedral) -> Text {
     :first_needed_by(spot) => "The first part to need them was {burden(spot, cathedral)}."
     :never_needed => "As it turned out, nothing needed them."
     :favorite => "{builder} loved {with_article(part.design.label)}, and never needed much excuse."
-    :pet_hate if part.reuse is not none =>
+    :pet_hate if part.reuse is not none or is_lost =>
       "{builder} loathed {with_article(part.design.label)}, and dragged it out to make that clear."
     :pet_hate => "{builder} loathed this sort of thing, and dragged it out to make that clear."
     :caused_debt(debt) => {
@@ -132,14 +152,14 @@ fn explain(peculiarity: Peculiarity, part: Part, cathedral: Cathedral) -> Text {
       "{builder} borrowed to build {it}, and left the works owing {marks(debt)}."
     }
     :obeyed(letter, reader) => "{quote(letter, cathedral)} And so {reader.builder.first_name} did."
-    :defied(letter, reader) => "{quote(letter, cathedral)} {defiance(part, reader)}"
+    :defied(letter, reader) => "{quote(letter, cathedral)} {defiance(part, reader, is_lost)}"
     :ornament(ornament) => ornament_story(ornament, cathedral)
   }
 }
 
-pub fn story(account: Account, cathedral: Cathedral) -> Text {
+fn explanation(account: Account, cathedral: Cathedral) -> Text {
   part = account.part
-  explanations = account.peculiarities.map(it => explain(it, part, cathedral))
+  explanations = account.peculiarities.map(it => explain(it, account, cathedral))
   if not account.peculiarities.all(
     it => it is :ornament(_) | :caused_debt(_) | :first_needed_by(_) | :never_needed
   ) {
@@ -148,4 +168,13 @@ pub fn story(account: Account, cathedral: Cathedral) -> Text {
 
   opening: List<Text> = ["{part.begun.builder.first_name} {reason(part.design)}."]
   (opening + explanations).join(" ")
+}
+
+pub fn story(account: Account, cathedral: Cathedral) -> Text {
+  told = explanation(account, cathedral)
+  by = account.taken_down else return told
+  next = Spot { ..account.spot, generation: account.spot.generation + 1 }
+  wanted = cathedral.part(next)?.design else panic("nothing took its place")
+  "There was once {with_article(names.noun(account.part))} here. {told} "
+    + "{by.builder.first_name} took it down to make way for {with_article(wanted.label)}."
 }

@@ -6,7 +6,7 @@ import ./rules/designs { Design, Reuse, Site, Tier }
 import ./rules/estimates { Job, Trouble }
 import ./rules/game { Game, Move, Phase }
 import ./rules/helpers { credits_in }
-import ./rules/witness { Work, fits, load_on, sample_book, sample_count, witness_of }
+import ./rules/witness { Work, load_on, sample_book, sample_count, witness_of }
 import ./words/names
 
 with test_tabs
@@ -89,15 +89,22 @@ test "late in a game, each site shows the witness's loads, and bars just what's 
     labels = List.filled_by(works.size, level => load_label(works, level))
     expect tab.texts(css(".load")) == labels.filter_map(it => it).reversed()
 
-    if works.any(work => work.finished is none or work.design.tier == :crown) { continue }
-    designs = Design.all.filter(design => design.belongs(site, works.size))
+    if works.any(work => work.finished is none) { continue }
+    roof = works.last_where(work => work.design.tier == :crown)
+    level = if roof is none { works.size } else { works.size - 1 }
+    designs = Design.all.filter(design => {
+      is_there = roof?.design == design and roof?.reuse is none
+      design.belongs(site, level) and not is_there and roof?.finished?.builder != :joan
+    })
+
     sets = if seen.next_buttresses(site) is none { 0 } else { 1 }
     expect tab.count(css(".offer")) == designs.size + sets
     for design in designs {
       label = names.capitalized(design.label)
       objections = tab.texts(css("[aria-label='{label}'] .objection"))
       expect tab.is_disabled(label) == not objections.is_empty()
-      expect objections.any(it => it.starts_with("Too heavy.")) == not fits(works, site, design)
+      expect objections.any(it => it.starts_with("Too heavy."))
+        == not seen.allows(site, design, :joan)
     }
   }
 }

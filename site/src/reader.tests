@@ -66,8 +66,14 @@ pub fn figures(tab: BrowserTab) -> List<Text> { tab.texts(css(".ledger dd:not(.c
 
 // A line of the register credits whoever began the work, so it has to say what they chose to begin.
 pub fn registered_as(work: Work) -> Text {
-  reuse = work.reuse else return capitalized(work.design.label)
-  "{capitalized(reuse.label)}, begun as {with_article(work.design.label)}"
+  name = if work.reuse is some(reuse) {
+    "{capitalized(reuse.label)}, begun as {with_article(work.design.label)}"
+  } else {
+    capitalized(work.design.label)
+  }
+
+  by = work.taken_down else return name
+  "{name}, taken down by {by.builder.full_name} in {by.year}"
 }
 
 // Odo's whole life. He leaves 40% of a dome on the nave, and a debt of 24 marks.

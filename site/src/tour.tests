@@ -6,7 +6,7 @@ import ./rules/game { Move }
 import ./rules/helpers { idle_to_the_tour, random_book }
 import ./rules/builders { Builder }
 import ./rules/survey
-import ./rules/witness { sample_book, sample_count, witness_of }
+import ./rules/witness { sample_book, sample_where, witness_of }
 import ./words/guide
 import ./words/stories
 
@@ -134,19 +134,17 @@ test "the guide says that Odo loathed his wall of glass, and not Aveline's dovec
     .contains("Odo loathed a wall of glass, and dragged it out to make that clear.")
 }
 
-// A whole game that has a part which was never finished, one with a seam and one that was reused.
+// A whole game that has a part which was never finished, one with a seam, one that was reused,
+// buttresses and a lost roof.
 fn eventful_book() -> Book {
-  for number in 0..50 {
-    parts = sample_book(number).game().cathedral.parts().map(((_, part)) => part)
-    has_seam = parts.any(it => it.is_finished() and it.reached < 10 and it.reuse is none)
-    if has_seam
-        and parts.any(it => not it.is_finished())
-        and parts.any(it => it.reuse is not none) {
-      return sample_book(number)
-    }
-  }
-
-  panic("no sample game has all three")
+  sample_where((game, _) => {
+    parts = game.cathedral.parts().map(((_, part)) => part)
+    parts.any(it => it.is_finished() and it.reached < 10 and it.reuse is none)
+      and parts.any(it => not it.is_finished())
+      and parts.any(it => it.reuse is not none)
+      and parts.any(it => it.design == :flying_buttresses)
+      and parts.size < game.cathedral.works().size
+  })
 }
 
 test "every cell of a whole game's register shows what the witness saw" {
@@ -176,21 +174,20 @@ test "every cell of a whole game's register shows what the witness saw" {
   expect tab.texts(css("tbody tr:has(td:nth-child(6)) td")) == rows.sorted().flat_map(row => row)
 }
 
-// A whole game that has the register's longest entry.
-fn with_cellar_on_bedrock() -> Book {
-  for number in 0..sample_count {
-    parts = sample_book(number).game().cathedral.parts()
-    if parts.any(((_, it)) => it.design == :bedrock and it.reuse == :wine_cellar) {
-      return sample_book(number)
-    }
-  }
-
-  panic("no sample game has one")
+// A whole game that has the register's longest kinds of entry.
+fn with_longest_entries() -> Book {
+  sample_where((_, witness) => {
+    entries = Site.all.flat_map(site => witness.all_on(site)).map(work => registered_as(work))
+    entries.has("Wine cellar, begun as a bedrock footing")
+      and entries.any(
+        it => it.starts_with("Pear orchard, begun as a") and it.contains("taken down")
+      )
+  })
 }
 
 test "at any width, the register cuts no entry short and doesn't scroll sideways" {
   set_time_limit(120s)
-  tab = open_book(with_cellar_on_bedrock())
+  tab = open_book(with_longest_entries())
   tab.click("Register of works")
   for width in [1920, 1366, 1100, 1024, 960, 900, 830, 769, 768, 600, 390, 360, 320] {
     tab.resize(width, 768)
@@ -227,8 +224,11 @@ test "each stop of the tour shows all of the guide's words, under the right part
 
   for site in Site.all {
     tab.click("On to the {site.label}")
-    expect tab.texts(css(".account h3"))
-      == seen.all_on(site).map(work => names.capitalized(work.reuse?.label else work.design.label))
+    expect tab.texts(css(".account h3")) == seen.all_on(site).map(work => {
+      name = names.capitalized(work.reuse?.label else work.design.label)
+      if work.taken_down is none { name } else { "{name}, taken down" }
+    })
+
     expect tab.texts(css(".account p"))
       == survey.accounts(game, site).map(account => stories.story(account, game.cathedral))
     expect tab.texts(css(".remark")) == guide.remarks(game, site)
@@ -249,16 +249,18 @@ test "the keyboard alone leads round a whole game's tour, and lights up each par
   for site in Site.all {
     tab.press_in("On to the {site.label}", "enter")
     tab.focus(role(:region, "What the guide says"))
-    for level in 0..seen.on(site).size {
+    for i, work in seen.all_on(site) {
       tab.press("tab")
-      expect tab.count(css("[data-site={site.name}] g:nth-child({level + 1}) > .part.lit")) == 1
-      expect tab.count(css("#account-{level}.lit")) == 1 and tab.count(css(".lit")) == 2
-    }
+      expect tab.count(css(".account:nth-child({i + 1}).lit")) == 1
+      expect tab.count(css(".lit")) == if work.taken_down is none { 2 } else { 1 }
+      if work.taken_down is not none { continue }
+      part: Text = if work.design.tier == :buttress {
+        ".part.lit > .as-{work.design.name}"
+      } else {
+        "g:nth-child({work.supports.size + 1}) > .part.lit"
+      }
 
-    for set in seen.against(site) {
-      tab.press("tab")
-      expect tab.count(css("[data-site={site.name}] .part.lit > .as-{set.design.name}")) == 1
-      expect tab.texts(css(".account.lit h3")) == [names.capitalized(set.design.label)]
+      expect tab.count(css("[data-site={site.name}] {part}")) == 1
     }
   }
 }
@@ -325,6 +327,10 @@ fn witness(tab: BrowserTab, site: Site, job: Job, edit all: Plaques) {
   edit plaques = if job == :buttress { all.buttresses } else { all.parts }
   tab.click(role(:tab, names.capitalized(site.label)))
   (builder, start) = in_office(tab)
+  if job is :begin(_) and tab.texts(css("h3"))[0].starts_with("Build over") {
+    plaques[plaques.size - 1].add(" Taken down by {builder} in {start}.")
+  }
+
   tab.click(match job {
     :begin(design) => names.capitalized(design.label)
     :resume => "Finish it"

@@ -1,6 +1,6 @@
 import ./designs { Site }
 import ./helpers { random_book }
-import ./witness { Witness, expect_agreement, sample_book, sample_count }
+import ./witness { Witness, expect_agreement, sample_book, sample_count, witness_of }
 
 test "a whole book reads back as it was saved" {
   seed = each(0..5) * 7919
@@ -105,9 +105,14 @@ test "moves can be taken back as far as the start of a life" {
 test "an earlier spread has only what had been done by then" {
   (seed, builder) = (each(0..3), each(Builder.all))
   book = random_book(seed)
-  begun = book.game().cathedral.parts().count(((_, part)) => part.begun.year < builder.last_year)
+  begun = book.game().cathedral.works().count(((_, part)) => part.begun.year < builder.last_year)
   expect book.left_by(builder).now.year == builder.last_year
-  expect book.left_by(builder).cathedral.parts().size == begun
+  lost = Site.all
+    .flat_map(site => witness_of(book).all_on(site))
+    .count(work => { work.taken_down is some(by) and by.year < builder.last_year })
+
+  expect book.left_by(builder).cathedral.works().size == begun
+  expect book.left_by(builder).cathedral.parts().size == begun - lost
 }
 
 test "patrons ask only for what could be granted on the spot" {

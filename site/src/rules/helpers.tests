@@ -49,13 +49,6 @@ pub fn legal_moves(game: Game) -> List<Move> {
   })
 }
 
-// The sample games don't build over roofs yet, since the guide doesn't tell of that.
-fn told_moves(game: Game) -> List<Move> {
-  legal_moves(game).filter(it => {
-    not (it is :work(site, :begin(_)) and game.cathedral.stack(site).is_roofed())
-  })
-}
-
 // An idle player would usually rather tour the relics, and so leaves some sites empty. A dogged one
 // keeps to the first site that has any job, and so builds it as high and as often as it can be.
 pub type Temper = even | idle | dogged
@@ -70,7 +63,7 @@ pub fn random_book(seed: Seed, temper: Temper = :even, edition: Edition = :secon
   var rng = random.new(seed), game = Game(seed, edition: edition), moves = List<Move>()
   while game.phase != :ended {
     would_rather_not = temper == :idle and game.phase == :working and rng.below(4) > 0
-    moves_to_try: List<Move> = if would_rather_not { [:collect] } else { told_moves(game) }
+    moves_to_try: List<Move> = if would_rather_not { [:collect] } else { legal_moves(game) }
     move = rng.choice(if temper == :dogged { doggedly(moves_to_try) } else { moves_to_try })
       else panic("the game is stuck")
     game.play(move)

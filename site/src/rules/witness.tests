@@ -80,6 +80,9 @@ pub fn Witness.all_on(self, site: Site) -> List<Work> {
   (@on(site) + @lost_roofs[Int(site)]).sorted_by(work => work.begun.year) + @against(site)
 }
 
+// What stands today, including buttresses.
+pub fn Witness.standing(self) -> List<Work> { (@sites + @buttresses).flat_map(works => works) }
+
 // Whether the builder could begin the design on the site, either on top or in place of its roof.
 pub fn Witness.allows(self, site: Site, design: Design, builder: Builder) -> Bool {
   works = @on(site)
@@ -334,8 +337,7 @@ pub fn expect_agreement(game: Game, witness: Witness) {
       == witness.all_on(site).map(it => (it.design, it.begun, it.finished, it.reuse, it.taken_down))
   }
 
-  standing = (witness.sites + witness.buttresses).flat_map(works => works)
-  finished = standing.filter(work => work.finished is not none)
+  finished = witness.standing().filter(work => work.finished is not none)
   faithful = witness.notes().count(note => note.deed is :kept(_) | :obeyed(_))
   expect game.wonder()
     == finished.sum(work => work.reuse?.wonder else work.design.wonder) + 2 * faithful

@@ -48,7 +48,8 @@ fn called(work: Work) -> Text {
 
 // Such as "Odo’s arcade in the nave", whatever became of it.
 fn stump(witness: Witness, wish: Wish, speaker: Builder?) -> Text {
-  work = witness.on(wish.spot.site)[wish.spot.level]
+  at_level = witness.all_on(wish.spot.site).filter(it => it.supports.size == wish.spot.level)
+  work = at_level[wish.spot.generation]
   owner = if speaker == work.begun.builder { "my" } else { "{work.begun.builder.first_name}’s" }
   "{owner} {work.design.label} {names.place(work.design.tier, wish.spot.site)}"
 }
@@ -96,9 +97,20 @@ fn of_mark(witness: Witness, work: Work, note: Note) -> Text {
     :refused(request) => "The gargoyle is {request.patron.title}, who in {year} asked {who} to "
       + "{errand(witness, request.wish)}, and was refused."
     :obeyed(letter) => "{quoted(witness, letter)} And so {who} did."
-    :defied(letter) if work.finished?.builder == note.by.builder =>
-      "{quoted(witness, letter)} {who} read it carefully, and did this."
-    :defied(letter) => "{quoted(witness, letter)} {who} read it, and spent the last years on this."
+    :defied(letter) => {
+      is_lost = work.taken_down is not none
+      deed = if work.finished?.builder == note.by.builder {
+        if is_lost { " carefully, and went ahead" } else { " carefully, and did this" }
+      } else {
+        if is_lost {
+          ", and spent the last years on that roof"
+        } else {
+          ", and spent the last years on this"
+        }
+      }
+
+      "{quoted(witness, letter)} {who} read it{deed}."
+    }
     :broke(_) => panic("a broken promise leaves no mark")
   }
 }
@@ -109,15 +121,16 @@ fn of_interruption(work: Work) -> List<Text> {
   late = "{beginner.first_name} began it with only {years_left} left"
   end = work.finished else return ["{late}, and nobody ever took it up."]
   if work.reuse is some(reuse) {
+    sight: Text = if work.taken_down is none { "that’s {with_article(reuse.label)}. " } else { "" }
     return [
-      "that’s {with_article(reuse.label)}. It was meant to be {with_article(work.design.label)}, "
-        + "but {late}. {finisher(work)} ",
+      "{sight}It was meant to be {with_article(work.design.label)}, but {late}. {finisher(work)} ",
     ]
   }
 
   if end.builder == beginner { return [] }
+  join = if work.taken_down is none { "turns into" } else { "below, and" }
   [
-    "{stone(beginner)} turns into {stone(end.builder)}",
+    "{stone(beginner)} {join} {stone(end.builder)}",
     "{late}. {finisher(work)} was willing to finish it",
   ]
 }
@@ -132,9 +145,10 @@ fn of_choices(witness: Witness, site: Site, work: Work) -> List<Text> {
     phrases.push("{who} loved {with_article(work.design.label)}")
   }
 
-  // "This" is what a visitor sees, so it won't do once a successor has made something else of it.
+  // "This" is what a visitor sees, so it won't do once a successor has made something else of it,
+  // or taken it down.
   if work.design == builder.loathes {
-    thing = if work.reuse is none {
+    thing = if work.reuse is none and work.taken_down is none {
       Text("this sort of thing")
     } else {
       with_article(work.design.label)
@@ -143,7 +157,8 @@ fn of_choices(witness: Witness, site: Site, work: Work) -> List<Text> {
     phrases.push("{who} loathed {thing},")
   }
 
-  load = load_on(witness.on(site), 0)
+  loads = witness.all_on(site).map(it => load_on(it.supports + [it], 0))
+  load = loads.max() else panic("something was built here")
   if work.design == :bedrock and work.finished?.builder == builder and load <= 12 {
     phrases.push("{who} dug down to the rock so that it could carry 21")
     phrases.push("asked for {load}.")
@@ -178,13 +193,35 @@ fn of_need(witness: Witness, site: Site, set: Work) -> Text {
   alike = works.filter(it => it.design == first.design and it.begun.builder == builder)
   place = alike.find(first) else panic("it's like itself")
   which = if alike.size == 1 { "" } else { ["first ", "second ", "third ", "fourth "][place] }
-  became: Text = if first.reuse is some(reuse) {
-    ", which became {with_article(reuse.label)}"
-  } else {
-    ""
+  fate: Text = match (first.reuse, first.taken_down) {
+    (none, none) => ""
+    (none, some(_)) => ", which has since been taken down"
+    (some(reuse), none) => ", which became {with_article(reuse.label)}"
+    (some(reuse), some(_)) =>
+      ", which became {with_article(reuse.label)} and has since been taken down"
   }
 
-  "need them was {builder.first_name}’s {which}{label}{became}."
+  "need them was {builder.first_name}’s {which}{label}{fate}."
+}
+
+// What a lost roof's story says of its end, and what a storey's says of the roofs that it has lost.
+fn of_losses(witness: Witness, site: Site, work: Work) -> List<Text> {
+  works = witness.all_on(site)
+  var phrases = List<Text>()
+  for note in work.notes {
+    roof = works.first_where(it => it.begun == note.moved_from) else continue
+    phrases.push("It was moved here when {called(roof)} came down.")
+  }
+
+  if work.taken_down is some(by) {
+    next = works.first_where(it => it.begun == by) else panic("nothing took its place")
+    phrases.push("There was once {with_article(work.reuse?.label else work.design.label)} here.")
+    phrases.push(
+      "{by.builder.first_name} took it down to make way for {with_article(next.design.label)}."
+    )
+  }
+
+  phrases
 }
 
 fn story_phrases(witness: Witness, site: Site, work: Work) -> List<Text> {
@@ -194,7 +231,7 @@ fn story_phrases(witness: Witness, site: Site, work: Work) -> List<Text> {
   has_letter = work.notes.any(note => note.deed is :obeyed(_) | :defied(_))
   if phrases.is_empty() and not has_letter { phrases.push(work.begun.builder.first_name) }
   if work.design.tier == :buttress { phrases.push(of_need(witness, site, work)) }
-  phrases + work.notes.map(note => of_mark(witness, work, note))
+  phrases + of_losses(witness, site, work) + work.notes.map(note => of_mark(witness, work, note))
 }
 
 test "each part's story credits just the people, years and sums that the witness saw" {
@@ -207,6 +244,16 @@ test "each part's story credits just the people, years and sums that the witness
     for i, account in accounts {
       expect_only(stories.story(account, game.cathedral), story_phrases(witness, site, works[i]))
     }
+  }
+}
+
+test "the guide never points at a lost roof" {
+  game = sample_book(each(0..sample_count)).game()
+  for account in Site.all.flat_map(site => survey.accounts(game, site)) {
+    if account.taken_down is none { continue }
+    told = stories.story(account, game.cathedral)
+    pointers = ["See ", "that’s", " this.", "this sort", "is now", "The gargoyle", "The shield"]
+    expect pointers.filter(it => told.contains(it)).is_empty()
   }
 }
 
@@ -348,7 +395,7 @@ test "the welcome counts the parts that the witness saw each builder begin and t
   book = sample_book(each(0..sample_count))
   (cathedral, witness) = (book.game().cathedral, witness_of(book))
   works = Site.all.flat_map(site => witness.all_on(site))
-  expect_only(guide.welcome(cathedral), ["comes in {works.size} parts"])
+  expect_only(guide.welcome(cathedral), ["comes in {witness.standing().size} parts"])
   for builder in Builder.all {
     begun = works.count(work => work.begun.builder == builder)
     finished = works.filter(work => work.finished?.builder == builder)
@@ -398,6 +445,13 @@ test "the sample games have every kind of thing that the guide can say" {
     "first part to need",
     "nothing needed",
     "borrowed to build them",
+    "which became",
+    "has since been taken down",
+    "There was once a windmill",
+    "below, and",
+    "went ahead",
+    "on that roof",
+    "It was moved here",
     "towers don’t match",
     "had to give",
     "had done it by",

@@ -1,5 +1,5 @@
 // Books that the first edition saved, and how they play on.
-import test_tabs { BrowserTab, css }
+import test_tabs { BrowserTab, css, role }
 import ./reader { figures, open_book, open_old_book }
 import ./rules/helpers { all_roofed }
 
@@ -31,6 +31,17 @@ test "an old book opens where it was left, and plays on by the new rules, even a
   expect tab.texts(css(".chronicle time")).reversed()[..2] == ["1437", "1425"]
   expect tab.texts(css(".chronicle span")).last()
     == "The relics go on tour, and bring home 240 marks."
+}
+
+test "in an old book, the roofs can be built over, and the next patron asks for a better one" {
+  tab = open_at_lucia()
+  tab.click(role(:tab, "Porch"))
+  expect tab.is_enabled("Dome")
+  for _ in 0..6 { tab.click("Tour the relics") }
+  tab.reload()
+  expect tab.texts(css(".calendar dt")) == ["Year 1461"]
+  expect tab.is_visible("The King’s Constable calls")
+  expect tab.texts(css(".speech"))[0].ends_with("Give the porch a dome.”")
 }
 
 test "an old move that's taken back is made again by the new rules" {

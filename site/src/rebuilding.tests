@@ -1,5 +1,5 @@
 // Building over a roof, from the workshop to the tour.
-import test_tabs { css }
+import test_tabs { BrowserTab, css }
 import ./reader { build, figures, offered, open_book, open_stop, open_workshop, terms }
 import ./rules/book { Book }
 import ./rules/game { Move }
@@ -177,4 +177,42 @@ test "bedrock that once carried a vault isn't said to have been wasted" {
   book = idle_until_at_work(scripted(1, [Move.take_office] + odos_work), :thibaut)
   tab = open_stop(then(book, [lay(:nave, :timber_roof)]), :nave)
   expect tab.count(css(".account.lost")) == 1 and not tab.screen().contains("only ever been asked")
+}
+
+// Every site is roofed, and Joan has toured the relics for her last 12 years.
+fn open_at_lucias_audience() -> BrowserTab {
+  tab = open_book(then(all_roofed(), tours(3)))
+  for label in [
+    "Give the porch a dome.",
+    "Seal it, and turn the page",
+    "Break the seal",
+    "Take up the compasses",
+  ] {
+    tab.click(label)
+  }
+
+  tab
+}
+
+test "when every site is roofed, a letter and a patron ask for a better roof" {
+  tab = open_at_lucias_audience()
+  expect tab.is_visible("The Dowager Countess calls")
+  speech = tab.texts(css(".speech"))[0]
+  expect speech.starts_with("“The porch has to make do with Aveline’s timber roof of 1265. ")
+  expect speech.ends_with("Give the porch a dome.”") and not speech.contains("open to the sky")
+  expect tab.is_visible("Promise, and take 190 marks") and tab.count(css(".warning")) == 0
+  expect tab.texts(css(".reckoning")) == ["It would take you 15 years, and cost 351 marks."]
+
+  tab.click("Promise")
+  tab.click("Dome")
+  expect tab.texts(css(".calendar dt")) == ["Year 1452"]
+  expect figures(tab)[1] == "415 marks" and figures(tab)[3] == "56"
+}
+
+test "a promise of a better roof is broken by building a different one, but not by buttresses" {
+  tab = open_at_lucias_audience()
+  tab.click("Promise")
+  expect terms(tab, "Battlement", "omen")
+    == ["Breaks your promise to the Dowager Countess: −190 marks", "Forfeits Joan’s legacy"]
+  expect terms(tab, "Buttresses", "omen").is_empty() and tab.is_enabled("Buttresses")
 }

@@ -1,5 +1,5 @@
 import ./designs { Site }
-import ./helpers { random_book }
+import ./helpers { idle_to_the_tour, random_book }
 import ./witness { Witness, expect_agreement, sample_book, sample_count, witness_of }
 
 test "a whole book reads back as it was saved" {
@@ -67,6 +67,26 @@ test "the first edition's sample games play out as they always have" {
   parts = games.flat_map(game => game.cathedral.parts())
   expect games.sum(game => game.purse) == 121_215 and games.sum(game => game.wonder()) == 11_017
   expect parts.size == 4_765 and parts.sum(((_, part)) => part.finished?.year else 0) == 6_180_907
+}
+
+// If a change to these is meant, saved books need a new edition.
+test "today's sample games play out as they always have" {
+  games = List.filled_by(sample_count, number => sample_book(number).game())
+  works = games.flat_map(game => game.cathedral.works())
+  expect games.sum(game => game.purse) == 26_453 and games.sum(game => game.wonder()) == 9_239
+  expect works.size == 5_312 and works.sum(((_, part)) => part.finished?.year else 0) == 6_789_194
+}
+
+test "an old book that's left at any move opens as it stood, and can be played on to the tour" {
+  book = sample_book(each(0..10), edition: :first)
+  var game = Game(book.seed, edition: :first)
+  for count, move in book.moves {
+    opened = Book.upgrade(BookV1 { seed: book.seed, moves: book.moves[..count] })
+    var expected = copy game
+    expected.revise()
+    expect opened.game() == expected and idle_to_the_tour(opened).game().phase == :ended
+    game.play(move)
+  }
 }
 
 test "moves that break the rules are neither saved nor played" {

@@ -47,7 +47,7 @@ pub type Game {
   visits: Size = 0,
 }
   // A patron who is waiting for an answer is asking about the building as it stands now.
-  claim if @phase is :audience(request) { request.wish.suits(@cathedral) }
+  claim if @phase is :audience(request) { request.wish.makes_sense(@cathedral) }
   claim if @phase is :audience(request) { request.wish.granted_at(@cathedral) is none }
   // A builder works until their years are gone, and only then writes the letter.
   claim (@phase is :writing | :ended) == (@now.year == @now.builder.last_year)
@@ -76,12 +76,10 @@ pub type Game {
   }
   // A patron who falls due asks for something that may be asked, unless there's no such thing.
   claim every method {
-    if @phase != old @phase and @phase is :audience(request) { @may_be_asked(request.wish) }
+    if @phase != old @phase and @phase is :audience(request) { @is_right_to_ask(request.wish) }
   }
   claim every method {
-    if @visits > old @visits and @phase is not :audience(_) {
-      every wish: Wish { not (wish.is_wishable(@cathedral) and @may_be_asked(wish)) }
-    }
+    if @visits > old @visits and @phase is not :audience(_) { @has_nothing_to_ask() }
   }
   // Time only goes forward, and the past is never rewritten, even by a method that's added later.
   claim every method {
@@ -190,6 +188,32 @@ spec fn Game.may_be_asked(self, wish: Wish) -> Bool {
     and any job in wish.jobs(@cathedral, @now.builder) {
       @master().estimate(@cathedral, site, job).years <= @years_left()
     }
+}
+
+spec fn Game.has_nothing_to_add(self) -> Bool {
+  every wish: Wish { not (wish.is_wishable(@cathedral) and @may_be_asked(wish)) }
+}
+
+// A better roof is asked for only when nothing else could be, and then it's the best that may be.
+spec fn Game.is_right_to_ask(self, wish: Wish) -> Bool {
+  @may_be_asked(wish)
+    and if wish.is_for_better_roof(@cathedral) {
+      @has_nothing_to_add() and every other: Wish {
+        if other.is_for_better_roof(@cathedral) and @may_be_asked(other) {
+          wish.is_no_worse_than(other, @cathedral)
+        }
+      }
+    } else {
+      true
+    }
+}
+
+// In the first edition, nobody asked for a better roof.
+spec fn Game.has_nothing_to_ask(self) -> Bool {
+  @has_nothing_to_add()
+    and (@edition == :first or every wish: Wish {
+      not (wish.is_for_better_roof(@cathedral) and @may_be_asked(wish))
+    })
 }
 
 pub fn Game.play(edit self, move: Move) {
@@ -405,20 +429,18 @@ fn Game.carry_on(edit self) {
 }
 
 fn Game.next_request(self) -> Request? {
-  claim if result is some(request) { @may_be_asked(request.wish) }
-  claim if result is none {
-    every wish: Wish { not (wish.is_wishable(@cathedral) and @may_be_asked(wish)) }
+  claim if result is some(request) {
+    request.wish.makes_sense(@cathedral) and @is_right_to_ask(request.wish)
   }
+
+  claim if result is none { @has_nothing_to_ask() }
 
   turn = 2 * Int(@now.builder) + @visits
   patron = Patron.all[(@seed / 42 + 3 * turn) % 7]
   taken = @promises.map(request => request.wish.spot.site)
-  patron.request(@cathedral, Visit {
-    master: @master(),
-    years_left: @years_left(),
-    taken,
-    whim: @seed / 294 + turn,
-  })
+  visit = Visit { master: @master(), years_left: @years_left(), taken, whim: @seed / 294 + turn }
+  if patron.request(@cathedral, visit) is some(request) { return request }
+  if @edition == :first { none } else { patron.request_better_roof(@cathedral, visit) }
 }
 
 fn Game.seal(edit self, instruction: Instruction, postscript: Str) {

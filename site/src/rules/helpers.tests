@@ -9,13 +9,16 @@ import ./stack { Part, Tenths }
 
 pub const by_odo = Credit { builder: :odo, year: 1180 }
 
-// A cathedral in which Odo has finished these parts on one site.
-pub fn with_finished(site: Site, designs: [Design]) -> Cathedral {
-  var cathedral = Cathedral()
+pub fn finish_on(edit cathedral: Cathedral, site: Site, designs: [Design]) {
   for design in designs {
     cathedral.add(site, Part { design, begun: by_odo, reached: 10, finished: by_odo })
   }
+}
 
+// A cathedral in which Odo has finished these parts on one site.
+pub fn with_finished(site: Site, designs: [Design]) -> Cathedral {
+  var cathedral = Cathedral()
+  finish_on(edit cathedral, site, designs)
   cathedral
 }
 
@@ -33,7 +36,13 @@ pub const all_jobs: List<Job> = Design.all.map(it => Job.begin(it))
 // Every move that the rules allow just now.
 pub fn legal_moves(game: Game) -> List<Move> {
   var moves: List<Move> = [:take_office, :promise, :refuse, :collect]
-  if game.phase == :writing { return game.instructions().map(it => Move.seal(it, "")) }
+  if game.phase == :writing {
+    instructions = game.instructions().filter(it => {
+      game.edition == :second or not (it is :work(wish) and wish.spot.generation > 0)
+    })
+
+    return instructions.map(it => Move.seal(it, ""))
+  }
 
   for site in Site.all {
     for job in all_jobs {
@@ -51,21 +60,43 @@ pub fn legal_moves(game: Game) -> List<Move> {
 
 // An idle player would usually rather tour the relics, and so leaves some sites empty. A dogged one
 // keeps to the first site that has any job, and so builds it as high and as often as it can be.
-pub type Temper = even | idle | dogged
+// A hasty one roofs every site cheaply before doing anything else.
+pub type Temper = even | idle | dogged | hasty
 
 fn doggedly(moves: List<Move>) -> List<Move> {
   some(:work(first, _)) = moves.first_where(it => it is :work(_, _)) else return moves
   moves.filter(it => it == :collect or (it is :work(site, _) and site == first))
 }
 
+fn hastily(game: Game, moves: List<Move>) -> List<Move> {
+  open = Site.all.filter(site => not game.cathedral.stack(site).is_roofed())
+  if game.phase != :working or open.is_empty() { return moves }
+  cheap = moves.filter(move => {
+    :work(site, job) = move else return false
+    is_tall_enough = game.cathedral.stack(site).parts.size > site.fewest_storeys
+    open.has(site) and match job {
+      :begin(:rubble | :piles | :timber_roof) | :resume | :reuse(_) => true
+      :begin(:arcade) => not is_tall_enough
+      :buttress => game.cathedral.roof_obstacle(site) is not none
+      else => false
+    }
+  })
+
+  if cheap.is_empty() { [:collect] } else { cheap }
+}
+
 // A whole book, played by someone who picks each move at random.
 pub fn random_book(seed: Seed, temper: Temper = :even, edition: Edition = :second) -> Book {
   var rng = random.new(seed), game = Game(seed, edition: edition), moves = List<Move>()
   while game.phase != :ended {
-    would_rather_not = temper == :idle and game.phase == :working and rng.below(4) > 0
-    moves_to_try: List<Move> = if would_rather_not { [:collect] } else { legal_moves(game) }
-    move = rng.choice(if temper == :dogged { doggedly(moves_to_try) } else { moves_to_try })
-      else panic("the game is stuck")
+    moves_to_try: List<Move> = match temper {
+      :idle if game.phase == :working and rng.below(4) > 0 => [:collect]
+      :dogged => doggedly(legal_moves(game))
+      :hasty => hastily(game, legal_moves(game))
+      else => legal_moves(game)
+    }
+
+    move = rng.choice(moves_to_try) else panic("the game is stuck")
     game.play(move)
     moves.push(move)
   }

@@ -2,7 +2,7 @@
 import ./builders { Builder }
 import ./cathedral { Cathedral }
 import ./designs { Site }
-import ./wishes { Wish, all_wishes }
+import ./wishes { Wish, all_wishes, best_of, better_roofs }
 
 // A builder's savings go with the letter, and are paid to the works when it has been obeyed.
 pub const legacy = 30
@@ -45,7 +45,8 @@ pub fn instructions(author: Builder, cathedral: Cathedral, purse: Int) -> List<I
   dearest = [
     stump,
     stump.map(wish => Wish { ..wish, want: :new_use }),
-    wishes.first_where(wish => wish.want is :design(_)),
+    wishes.first_where(wish => wish.want is :design(_))
+      else best_of(better_roofs(cathedral), cathedral),
     wishes.first_where(wish => wish.want == :roof),
     wishes.first_where(wish => wish.want == :footing),
   ]

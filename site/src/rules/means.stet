@@ -15,13 +15,13 @@ fn would_grant(game: Game, wish: Wish, site: Site, job: Job) -> Bool {
 
 // No job grants a wish but those that are listed for it.
 proof fn only_listed_jobs_grant(game: Game, wish: Wish, site: Site, job: Job) {
-  claim if wish.suits(game.cathedral) and would_grant(game, wish, site, job) {
+  claim if wish.makes_sense(game.cathedral) and would_grant(game, wish, site, job) {
     site == wish.spot.site and wish.jobs(game.cathedral, game.now.builder).has(job)
   }
 }
 
 fn can_grant(game: Game, wish: Wish) -> Bool {
-  claim if wish.suits(game.cathedral) {
+  claim if wish.makes_sense(game.cathedral) {
     result == any site: Site {
       any job: Job { would_grant(game, wish, site, job) }
     }
@@ -29,7 +29,7 @@ fn can_grant(game: Game, wish: Wish) -> Bool {
 
   prove every site: Site {
     every job: Job {
-      if wish.suits(game.cathedral) and would_grant(game, wish, site, job) {
+      if wish.makes_sense(game.cathedral) and would_grant(game, wish, site, job) {
         site == wish.spot.site and wish.jobs(game.cathedral, game.now.builder).has(job)
       }
     }

@@ -3,7 +3,7 @@
 import ./cathedral { Cathedral }
 import ./designs { Design, Site }
 import ./estimates { Master }
-import ./wishes { Wish, all_wishes }
+import ./wishes { Wish, all_wishes, best_of, better_roofs }
 
 pub table Patron | title: Str              | emblem: Str | fancy: Design | haunt: Site {
   bishop         | "the Bishop"            | "key"       | :vault        | :choir
@@ -48,8 +48,17 @@ pub spec fn Visit.allows(self, wish: Wish, cathedral: Cathedral) -> Bool {
   }
 }
 
+// What a patron would give for the wish, if it's one that they may ask for.
+fn Visit.gift_for(self, wish: Wish, cathedral: Cathedral) -> Int? {
+  claim (result is not none) == @allows(wish, cathedral)
+
+  if @taken.has(wish.spot.site) { return none }
+  price = try least_price(wish, cathedral, @master, @years_left)
+  15 + price / 10 * 5
+}
+
 // The patron asks for what they like best, out of what this builder could start today and live to
-// finish. If there's no such thing, they stay away.
+// finish. That leaves out building over a roof.
 pub fn Patron.request(self, cathedral: Cathedral, visit: Visit) -> Request? {
   claim if result is some(request) { request.wish.suits(cathedral) }
   claim if result is some(request) { visit.allows(request.wish, cathedral) }
@@ -67,14 +76,30 @@ pub fn Patron.request(self, cathedral: Cathedral, visit: Visit) -> Request? {
       best_liking == -1 and every passed in wishes[..index] { not visit.allows(passed, cathedral) }
     }
 
-    if visit.taken.has(wish.spot.site) { continue }
-    price = least_price(wish, cathedral, visit.master, visit.years_left) else continue
+    gift = visit.gift_for(wish, cathedral) else continue
     liking = @liking(wish) + (visit.whim + index * 7) % 4
     if liking > best_liking {
-      best = Request { patron: self, wish, gift: 15 + price / 10 * 5 }
+      best = Request { patron: self, wish, gift }
       best_liking = liking
     }
   }
 
   best
+}
+
+// A patron who has nothing else to ask for falls back on this, whatever their tastes.
+pub fn Patron.request_better_roof(self, cathedral: Cathedral, visit: Visit) -> Request? {
+  claim if result is some(request) {
+    request.wish.is_for_better_roof(cathedral) and visit.allows(request.wish, cathedral)
+  }
+
+  claim every wish: Wish {
+    if wish.is_for_better_roof(cathedral) and visit.allows(wish, cathedral) {
+      result is some(request) and request.wish.is_no_worse_than(wish, cathedral)
+    }
+  }
+
+  allowed = better_roofs(cathedral).filter(wish => visit.gift_for(wish, cathedral) is not none)
+  wish = try best_of(allowed, cathedral)
+  Request { patron: self, wish, gift: try visit.gift_for(wish, cathedral) }
 }

@@ -1,5 +1,7 @@
 import ./cathedral { Spot }
-import ./helpers { by_odo, with_finished, with_stump }
+import ./stack { Part }
+import ./wishes { Want }
+import ./helpers { by_odo, finish_on, with_finished, with_stump }
 
 const visit = Visit {
   master: Master { builder: :odo, trouble: :war_tax },
@@ -52,4 +54,39 @@ test "a roof still counts when another storey went in under it" {
   cathedral = with_finished(:nave, [:piles, :arcade, :arcade, :vault])
   wish = Wish { spot: Spot { site: :nave, level: 2 }, want: :roof }
   expect wish.granted_at(cathedral) == Spot { site: :nave, level: 3 }
+}
+
+const avelines_visit = Visit { ..visit, master: Master { builder: :aveline, trouble: :war_tax } }
+
+fn roof_wanted(cathedral: Cathedral, at: Visit) -> (Site, Want)? {
+  wish = (try Patron.bishop.request_better_roof(cathedral, at)).wish
+  (wish.spot.site, wish.want)
+}
+
+test "the better roof is the one that gains the most, of those that may be asked for" {
+  var cathedral = with_finished(:north_tower, [:bedrock, :arcade, :arcade, :battlement])
+  finish_on(edit cathedral, :nave, [:piles, :arcade, :timber_roof])
+  finish_on(edit cathedral, :choir, [:piles, :arcade, :timber_roof])
+
+  // A dome gains 9 on the tower, and 11 on the nave or the choir. It takes 18 years.
+  expect roof_wanted(cathedral, avelines_visit) == (:nave, :design(:dome))
+  expect roof_wanted(cathedral, Visit { ..avelines_visit, taken: [:nave] })
+    == (:choir, :design(:dome))
+  expect roof_wanted(cathedral, Visit { ..avelines_visit, years_left: 17 })
+    == (:north_tower, :design(:spire))
+  expect roof_wanted(cathedral, Visit { ..avelines_visit, years_left: 9 }) is none
+
+  // The roofs are Odo's own.
+  expect roof_wanted(cathedral, visit) is none
+}
+
+test "nobody asks for a roof that's too heavy, or that would gain nothing" {
+  expect roof_wanted(with_finished(:porch, [:rubble, :arcade, :timber_roof]), avelines_visit)
+    == (:porch, :design(:vault))
+  expect roof_wanted(with_finished(:porch, [:rubble, :arcade, :vault]), avelines_visit) is none
+
+  var orchard = with_finished(:porch, [:rubble, :stout_wall])
+  orchard.add(:porch, Part { design: :timber_roof, begun: by_odo, reached: 4 })
+  orchard.finish(:porch, by_odo, :orchard)
+  expect roof_wanted(orchard, avelines_visit) is none
 }

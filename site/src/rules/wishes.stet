@@ -85,7 +85,7 @@ pub fn Wish.jobs(self, cathedral: Cathedral, builder: Builder) -> List<Job> {
   @want.jobs().filter(job => job.is_possible(cathedral, @spot.site, builder))
 }
 
-// Whether the wish makes sense for the building as it stands. One that doesn't is never made.
+// Whether the wish makes sense for the building as it stands, with nothing taken down.
 pub spec fn Wish.suits(self, cathedral: Cathedral) -> Bool {
   parts = cathedral.stack(@spot.site).parts
   is_next = @spot == cathedral.next_spot(@spot.site)
@@ -103,13 +103,40 @@ pub spec fn Wish.is_wishable(self, cathedral: Cathedral) -> Bool {
   @suits(cathedral) and not (@want is :design(design) and design.tier == :footing)
 }
 
-// Nobody is asked for what they have already built.
-pub proof fn suitable_wishes_are_still_open(wish: Wish, cathedral: Cathedral) {
-  claim if wish.suits(cathedral) { wish.granted_at(cathedral) is none }
+// How much more wonder the wished-for design has than the site's roof, if it has one.
+pub fn Wish.gain(self, cathedral: Cathedral) -> Int {
+  roof = cathedral.stack(@spot.site).roof() else return 0
+  if @want is :design(design) { design.wonder - roof.wonder() } else { 0 }
 }
 
-// A patron says that the site is a field, has a stump or is open to the sky, and so must never be
-// asking about one that has its roof.
+// Whether the wish is for a roof that could take the place of one with less wonder.
+pub spec fn Wish.is_for_better_roof(self, cathedral: Cathedral) -> Bool {
+  :design(design) = @want else return false
+  roof = cathedral.stack(@spot.site).roof() else return false
+  @spot == cathedral.next_spot(@spot.site)
+    and design.tier == :crown
+    and design.wonder > roof.wonder()
+    and cathedral.can_build_over(@spot.site, design)
+}
+
+// Whether this roof gains more than the other, or as much and on a site that comes no later.
+pub spec fn Wish.is_no_worse_than(self, other: Wish, cathedral: Cathedral) -> Bool {
+  (mine, theirs) = (@gain(cathedral), other.gain(cathedral))
+  mine > theirs or (mine == theirs and Int(@spot.site) <= Int(other.spot.site))
+}
+
+// A wish that's neither of these is never made.
+pub spec fn Wish.makes_sense(self, cathedral: Cathedral) -> Bool {
+  @suits(cathedral) or @is_for_better_roof(cathedral)
+}
+
+// Nobody is asked for what they have already built.
+pub proof fn sensible_wishes_are_still_open(wish: Wish, cathedral: Cathedral) {
+  claim if wish.makes_sense(cathedral) { wish.granted_at(cathedral) is none }
+}
+
+// Unless they want a better roof, a patron says that the site is a field, has a stump or is open to
+// the sky, and so must not be asking about one that has its roof.
 pub proof fn suitable_wishes_are_for_open_sites(wish: Wish, cathedral: Cathedral) {
   claim if wish.suits(cathedral) { not cathedral.stack(wish.spot.site).is_roofed() }
 }
@@ -146,4 +173,24 @@ pub fn all_wishes(cathedral: Cathedral) -> List<Wish> {
   var found = List<Wish>()
   for site in Site.all { found.append(wishes_on(cathedral, site)) }
   found
+}
+
+pub fn better_roofs(cathedral: Cathedral) -> List<Wish> {
+  claim every wish: Wish { result.has(wish) == wish.is_for_better_roof(cathedral) }
+
+  Site.all.flat_map(site => {
+    roofs = Design.all.filter(it => it.tier == :crown and cathedral.can_build_over(site, it))
+    wishes = roofs.map(design => Wish { spot: cathedral.next_spot(site), want: :design(design) })
+    wishes.filter(wish => wish.gain(cathedral) > 0)
+  })
+}
+
+// Of these roofs, the one that would gain the most wonder. A tie goes to the first site.
+pub fn best_of(roofs: [Wish], cathedral: Cathedral) -> Wish? {
+  claim (result is none) == roofs.is_empty()
+  claim if result is some(best) {
+    roofs.has(best) and every other in roofs { best.is_no_worse_than(other, cathedral) }
+  }
+
+  roofs.max_by(wish => (wish.gain(cathedral), -Int(wish.spot.site)))
 }

@@ -300,6 +300,7 @@ pub const sample_count = 200
 
 pub fn sample_book(number: Int, edition: Edition = :second) -> Book {
   temper: Temper = match number % 5 {
+    2 if edition == :second => :hasty
     3 if edition == :second => :dogged
     4 => :idle
     else => :even
@@ -377,4 +378,62 @@ test "a builder hears at most two patrons, and none about a site that's already 
     expect later.size <= 1
       and later.all(it => 2 * it.year >= builder.first_year + builder.last_year)
   }
+}
+
+// The roof that would gain the most, out of those that the builder could begin and `is_allowed`
+// lets by.
+fn Witness.best_roof(
+  self,
+  builder: Builder,
+  is_allowed: fn(Site, Design) -> Bool,
+) -> (Site, Want)? {
+  var best: (Site, Want)? = none, most = 0
+  for site in Site.all {
+    roof = @on(site).last_where(work => work.design.tier == :crown) else continue
+    for design in Design.all {
+      if design.tier != :crown or not @allows(site, design, builder) { continue }
+      gain = design.wonder - (roof.reuse?.wonder else roof.design.wonder)
+      if gain > most and is_allowed(site, design) { (best, most) = ((site, :design(design)), gain) }
+    }
+  }
+
+  best
+}
+
+test "a better roof that a patron or a letter asks for is the one that the witness would choose" {
+  var requests = 0, letters = 0
+  for number in 0..sample_count {
+    _ = watch(sample_book(number), (game, witness) => {
+      builder = game.now.builder
+      if game.phase is :audience(request) and request.wish.spot.generation > 0 {
+        best = witness.best_roof(builder, (site, design) => {
+          (_, _, is_finished) = terms(game, site, :begin(design))
+          is_finished and not witness.promises.any(it => it.wish.spot.site == site)
+        })
+
+        is_stump = request.wish.want is :completion | :new_use
+        expect is_stump or best == (request.wish.spot.site, request.wish.want)
+        if not is_stump { requests += 1 }
+      }
+
+      if game.phase == :writing and builder.successor() is some(reader) {
+        asked = game.instructions()
+          .filter_map(it => if it is :work(wish) and wish.want is :design(_) {
+            some((wish.spot.site, wish.want))
+          } else {
+            none
+          })
+
+        has_design = Site.all.any(site => {
+          not witness.on(site).is_empty() and Design.all.any(it => fits(witness.on(site), site, it))
+        })
+
+        if has_design { return }
+        expect asked.first() == witness.best_roof(reader, (_, _) => true)
+        letters += asked.size
+      }
+    })
+  }
+
+  expect requests >= 10 and letters >= 10
 }

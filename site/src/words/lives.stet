@@ -114,6 +114,10 @@ fn observation(cathedral: Cathedral, site: Site) -> Text {
     " of {finished.year}"
   }
 
+  if top.design.tier == :crown {
+    return "The {site.label} has to make do with {names.owned(top)}{date}."
+  }
+
   "The {site.label} stops at {names.owned(top)}{date}, and is open to the sky."
 }
 

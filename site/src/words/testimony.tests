@@ -477,13 +477,17 @@ fn sight(witness: Witness, site: Site) -> Text {
     return "{called(top)} {place} has stood unfinished since {top.begun.builder.last_year}."
   }
 
-  expect top.design.tier != :crown
-  stops = "The {site.label} stops at {called(top)}"
-  if top.reuse is none and end.year > top.begun.builder.last_year {
-    return "{stops}, which {finisher(top)} finished in {end.year}, and is open to the sky."
+  date = if top.reuse is none and end.year > top.begun.builder.last_year {
+    ", which {finisher(top)} finished in {end.year}"
+  } else {
+    " of {end.year}"
   }
 
-  "{stops} of {end.year}, and is open to the sky."
+  if top.design.tier == :crown {
+    return "The {site.label} has to make do with {called(top)}{date}."
+  }
+
+  "The {site.label} stops at {called(top)}{date}, and is open to the sky."
 }
 
 test "each patron describes the site as the witness sees it, and asks for what could be done there" {

@@ -83,7 +83,11 @@ pub fn Cathedral.history(self, site: Site) -> List<(Spot, Part)> {
 
   var found = List<(Spot, Part)>()
   for level, part in @stack(site).parts {
+    invariant @is_history_before(found, Spot { site, level })
+
     for generation, roof in @stack(site).lost[level] {
+      invariant @is_history_before(found, Spot { site, level, generation })
+
       found.push((Spot { site, level, generation }, roof))
     }
 
@@ -91,10 +95,27 @@ pub fn Cathedral.history(self, site: Site) -> List<(Spot, Part)> {
   }
 
   for level, set in @stack(site).buttresses {
+    invariant @is_history_before(found, Spot { site, level, is_buttress: true })
+
     found.push((Spot { site, level, is_buttress: true }, set))
   }
 
   found
+}
+
+// Whether `found` has, in order, just those parts of a site that are told of before `next`.
+spec fn Cathedral.is_history_before(self, found: [(Spot, Part)], next: Spot) -> Bool {
+  (every (spot, part) in found {
+    spot.site == next.site and @part(spot) == part and spot.is_told_before(next)
+  })
+    and (every spot: Spot {
+      if spot.site == next.site and spot.is_told_before(next) and @part(spot) is some(part) {
+        found.has((spot, part))
+      }
+    })
+    and every later in 0..found.size {
+      every earlier in 0..later { found[earlier].0.is_told_before(found[later].0) }
+    }
 }
 
 // Every part that was ever begun, site by site.
@@ -128,13 +149,45 @@ pub spec fn Cathedral.credits_new_work(
   }
 }
 
+pub spec fn Cathedral.is_dated_by(self, now: Credit) -> Bool {
+  every spot: Spot {
+    if @part(spot) is some(part) { part.is_dated_by(now) }
+  }
+}
+
+// The masons work on one part at a time, so the register can tell parts apart by their years.
+pub spec fn Cathedral.was_built_in_turn(self) -> Bool {
+  every a: Spot {
+    every b: Spot {
+      if a != b and @part(a) is some(one) and @part(b) is some(other) {
+        one.begun.year != other.begun.year
+      }
+    }
+  }
+}
+
+// Whether nothing has been taken down but a roof that an earlier builder had finished.
+pub spec fn Cathedral.lost_only_older_roofs(self) -> Bool {
+  every spot: Spot {
+    if @taken_down(spot) is some(by) {
+      @part(spot) is some(roof)
+        and roof.design.tier == :crown
+        and roof.finished is some(end)
+        and Int(end.builder) < Int(by.builder)
+        and end.year <= by.year
+    }
+  }
+}
+
 // Whether each part was begun only after all of its supports had been finished. Those of buttresses
 // are the footing, and one storey for each set.
 pub spec fn Cathedral.was_built_upward(self) -> Bool {
   every upper: Spot {
     every level in 0..upper.level + if upper.is_buttress { 2 } else { 0 } {
       if @part(upper) is some(part) {
-        @stack(upper.site).parts.get(level)?.finished is some(ready)
+        @stack(upper.site).parts.get(level) is some(support)
+          and support.design.tier != :crown
+          and support.finished is some(ready)
           and ready.year <= part.begun.year
       }
     }
@@ -147,6 +200,18 @@ pub fn Cathedral.can_begin(self, site: Site, design: Design) -> Bool {
 
 // Whether the design could take the place of the site's roof, whoever finished that.
 pub fn Cathedral.can_build_over(self, site: Site, design: Design) -> Bool {
+  // The old roof's weight doesn't count.
+  claim if @stack(site).roof() is some(old_roof) {
+    spec under = @stack(site).parts[..@stack(site).parts.size - 1]
+    result
+      == (design.belongs(site, under.size)
+        and (design != old_roof.design or old_roof.reuse is not none)
+        and every level, support in under {
+          under[level + 1..].sum(part => part.design.weight) + design.weight
+            <= support.strength_with(@stack(site).buttresses.size)
+        })
+  }
+
   stack = @stack(site)
   roof = stack.roof() else return false
   design.belongs(site, stack.next_level())
@@ -195,6 +260,8 @@ pub fn Cathedral.add(edit self, site: Site, part: Part) {
   spec added = (old self).next_spot(site)
   claim @part(added) == part
   claim every spot: Spot { spot == added or @part(spot) == (old self).part(spot) }
+  claim @stack(site).parts == (old self).stack(site).parts[..added.level] + [part]
+  claim @stack(site).buttresses == (old self).stack(site).buttresses
 
   edit stack = @stacks[Int(site)]
   if stack.is_roofed() { stack.build_over(part) } else { stack.add(part) }

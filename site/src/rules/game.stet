@@ -52,28 +52,10 @@ pub type Game {
   // A builder works until their years are gone, and only then writes the letter.
   claim (@phase is :writing | :ended) == (@now.year == @now.builder.last_year)
   // The dates on the building are in the past, and in an order in which the work could be done.
-  claim every spot: Spot {
-    if @cathedral.part(spot) is some(part) { part.is_dated_by(@now) }
-  }
+  claim @cathedral.is_dated_by(@now)
   claim @cathedral.was_built_upward()
-  // Nothing has been taken down but a roof that an earlier builder had finished.
-  claim every spot: Spot {
-    if @cathedral.taken_down(spot) is some(by) {
-      @cathedral.part(spot) is some(roof)
-        and roof.design.tier == :crown
-        and roof.finished is some(end)
-        and Int(end.builder) < Int(by.builder)
-        and end.year <= by.year
-    }
-  }
-  // The masons work on one part at a time, so the register can tell parts apart by their years.
-  claim every a: Spot {
-    every b: Spot {
-      if a != b and @cathedral.part(a) is some(one) and @cathedral.part(b) is some(other) {
-        one.begun.year != other.begun.year
-      }
-    }
-  }
+  claim @cathedral.was_built_in_turn()
+  claim @cathedral.lost_only_older_roofs()
   // A patron who falls due asks for something that may be asked, unless there's no such thing.
   claim every method {
     if @phase != old @phase and @phase is :audience(request) { @is_right_to_ask(request.wish) }
@@ -140,6 +122,18 @@ pub fn Game.instructions(self) -> List<Instruction> {
 data Effort { years: Int, marks: Int, share: Tenths }
 
 fn Game.effort(self, site: Site, job: Job) -> Effort {
+  claim if @master().estimate(@cathedral, site, job) returns estimate {
+    spec is_too_long = estimate.years > @years_left()
+    if succeeds {
+      result.years == min(estimate.years, @years_left())
+        and is_too_long == (result.share < 10)
+        and (job is :begin(_) or not is_too_long)
+        and 0 <= result.marks <= estimate.marks
+    } else {
+      fails :too_late and is_too_long and job is not :begin(_)
+    }
+  }
+
   estimate = @master().estimate(@cathedral, site, job)
   if estimate.years <= @years_left() {
     return Effort { years: estimate.years, marks: estimate.marks, share: 10 }
@@ -307,6 +301,7 @@ fn Game.refuse(edit self, request: Request) {
 
 fn Game.work(edit self, site: Site, job: Job) {
   require @phase == :working
+  claim @cathedral.continues(old @cathedral)
 
   if not job.is_possible(@cathedral, site, @now.builder) { fail Refusal.impossible }
   effort = @effort(site, job)
@@ -318,21 +313,54 @@ fn Game.work(edit self, site: Site, job: Job) {
   @purse += gain
   if job is :begin(_) | :buttress { @record(:began(spot)) }
   @pass_years(effort.years)
-  match job {
-    :begin(design) => {
-      finished = if effort.share == 10 { some(@now) } else { none }
-      @cathedral.add(site, Part { design, begun, reached: effort.share, finished })
-    }
-    :resume => @cathedral.finish(site, @now, none)
-    :reuse(reuse) => @cathedral.finish(site, @now, reuse)
-    :buttress => {
-      design = @cathedral.stack(site).next_buttresses() else panic("there's nothing to buttress")
-      @cathedral.buttress(site, Part { design, begun, reached: 10, finished: @now })
-    }
-  }
-
+  carry_out(edit @cathedral, site, job, begun, @now, effort.share)
   @record(if effort.share == 10 { :finished(spot) } else { :left_off(spot) })
   @take_stock(spot)
+}
+
+// Does `share` tenths of the job, from `start` to `end`.
+fn carry_out(
+  edit cathedral: Cathedral,
+  site: Site,
+  job: Job,
+  start: Credit,
+  end: Credit,
+  share: Tenths,
+) {
+  proved require job.is_possible(cathedral, site, start.builder)
+  proved require start.builder == end.builder and start.year < end.year
+  proved require share == 10 or (job is :begin(_) and end.year == end.builder.last_year)
+  proved require cathedral.is_dated_by(start) and cathedral.was_built_upward()
+  proved require cathedral.was_built_in_turn() and cathedral.lost_only_older_roofs()
+  claim cathedral.is_dated_by(end)
+  claim cathedral.was_built_upward()
+  claim cathedral.was_built_in_turn()
+  claim cathedral.lost_only_older_roofs()
+  claim cathedral.continues(old cathedral)
+  claim cathedral.credits_new_work(old cathedral, start, end)
+  claim every other: Site {
+    other == site or cathedral.stack(other) == (old cathedral).stack(other)
+  }
+
+  claim is_outcome(job, (old cathedral).stack(site), cathedral.stack(site), start, end)
+  claim (share < 10) == (job != :buttress and cathedral.stack(site).unfinished() is not none)
+
+  prove every level, part in cathedral.stack(site).parts {
+    cathedral.part(cathedral.spot_at(site, level)) == part and part.is_dated_by(start)
+  }
+
+  match job {
+    :begin(design) => {
+      finished = if share == 10 { some(end) } else { none }
+      cathedral.add(site, Part { design, begun: start, reached: share, finished })
+    }
+    :resume => cathedral.finish(site, end, none)
+    :reuse(reuse) => cathedral.finish(site, end, reuse)
+    :buttress => {
+      design = cathedral.stack(site).next_buttresses() else panic("there's nothing to buttress")
+      cathedral.buttress(site, Part { design, begun: start, reached: 10, finished: end })
+    }
+  }
 }
 
 fn Game.pass_years(edit self, years: Int) {
@@ -439,6 +467,7 @@ fn Game.next_request(self) -> Request? {
   patron = Patron.all[(@seed / 42 + 3 * turn) % 7]
   taken = @promises.map(request => request.wish.spot.site)
   visit = Visit { master: @master(), years_left: @years_left(), taken, whim: @seed / 294 + turn }
+  prove every wish: Wish { visit.allows(wish, @cathedral) == @may_be_asked(wish) }
   if patron.request(@cathedral, visit) is some(request) { return request }
   if @edition == :first { none } else { patron.request_better_roof(@cathedral, visit) }
 }

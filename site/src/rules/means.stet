@@ -18,6 +18,12 @@ proof fn only_listed_jobs_grant(game: Game, wish: Wish, site: Site, job: Job) {
   claim if wish.makes_sense(game.cathedral) and would_grant(game, wish, site, job) {
     site == wish.spot.site and wish.jobs(game.cathedral, game.now.builder).has(job)
   }
+
+  if wish.makes_sense(game.cathedral) and would_grant(game, wish, site, job) {
+    prove site == wish.spot.site
+    prove job.is_possible(game.cathedral, site, game.now.builder)
+    prove wish.want.is_answered_by(job) by { cases wish.want }
+  }
 }
 
 fn can_grant(game: Game, wish: Wish) -> Bool {

@@ -168,11 +168,10 @@ pub fn Stack.next_buttresses(self) -> Design? {
 
 // The parts under this level, with the buttresses that the site has today.
 pub fn Stack.below(self, level: Size) -> Stack {
+  require level <= @parts.size
   claim result.parts == @parts[..level] and result.buttresses == @buttresses
 
-  var earlier = Stack { buttresses: @buttresses }
-  for part in @parts[..level] { earlier.add(part) }
-  earlier
+  Stack { parts: @parts[..level], buttresses: @buttresses, lost: @lost[..level] }
 }
 
 pub fn Stack.add(edit self, part: Part) {

@@ -85,6 +85,19 @@ spec fn has_needed(cathedral: Cathedral, spot: Spot, set: Spot) -> Bool {
   }
 }
 
+spec fn was_first_to_need(cathedral: Cathedral, spot: Spot, set: Spot) -> Bool {
+  first = cathedral.part(spot) else return false
+  has_needed(cathedral, spot, set) and every other: Spot {
+    if has_needed(cathedral, other, set) and cathedral.part(other) is some(part) {
+      first.begun.year <= part.begun.year
+    }
+  }
+}
+
+spec fn was_never_needed(cathedral: Cathedral, set: Spot) -> Bool {
+  every spot: Spot { not has_needed(cathedral, spot, set) }
+}
+
 // What the site's footing carried once this part had been begun.
 fn load_with(cathedral: Cathedral, spot: Spot, part: Part) -> Int {
   require cathedral.part(spot) == part and not spot.is_buttress
@@ -128,15 +141,8 @@ pub spec fn Peculiarity.is_true_of(self, game: Game, spot: Spot) -> Bool {
       parts[..spot.level],
       sets_at_start(game.cathedral, spot, part),
     ) and spare < wanted.weight
-    :first_needed_by(first) => spot.is_buttress
-      and has_needed(game.cathedral, first, spot)
-      and every other: Spot {
-        if has_needed(game.cathedral, other, spot) and game.cathedral.part(other) is some(later) {
-          game.cathedral.part(first) is some(earliest) and earliest.begun.year <= later.begun.year
-        }
-      }
-    :never_needed => spot.is_buttress
-      and every other: Spot { not has_needed(game.cathedral, other, spot) }
+    :first_needed_by(first) => spot.is_buttress and was_first_to_need(game.cathedral, first, spot)
+    :never_needed => spot.is_buttress and was_never_needed(game.cathedral, spot)
     :overbuilt(load) => part.design == :bedrock and is_heaviest(load, game.cathedral, spot.site)
     :favorite => part.design == part.begun.builder.loves
     :pet_hate => part.design == part.begun.builder.loathes
@@ -185,24 +191,26 @@ pub fn accounts(game: Game, site: Site) -> List<Account> {
 
   claim every account in result { account.tells_of_interruption() }
 
-  var found = List<Account>()
-  for (spot, part) in game.cathedral.history(site) {
-    taken_down = game.cathedral.taken_down(spot)
-    found.push(Account {
-      spot,
-      part,
-      taken_down,
-      plaque: plaque(part, taken_down),
-      peculiarities: peculiarities(game, spot, part),
-    })
-  }
+  game.cathedral.history(site).map(((spot, part)) => account_of(game, spot, part))
+}
 
-  found
+fn account_of(game: Game, spot: Spot, part: Part) -> Account {
+  require game.cathedral.part(spot) == part
+
+  taken_down = game.cathedral.taken_down(spot)
+  Account {
+    spot,
+    part,
+    taken_down,
+    plaque: plaque(part, taken_down),
+    peculiarities: peculiarities(game, spot, part),
+  }
 }
 
 fn peculiarities(game: Game, spot: Spot, part: Part) -> List<Peculiarity> {
   require game.cathedral.part(spot) == part
   claim every peculiarity in result { peculiarity.is_true_of(game, spot) }
+  claim if interruption(part) is some(found) { result.has(found) }
 
   of_the_work = [
     interruption(part),
@@ -271,21 +279,37 @@ fn makeshift(cathedral: Cathedral, spot: Spot, part: Part) -> Peculiarity? {
 // A footing that went down to the rock, where the next cheapest would have done, even for a roof
 // that has since come down.
 fn overbuilding(cathedral: Cathedral, spot: Spot, part: Part) -> Peculiarity? {
+  claim if result is some(found) {
+    found is :overbuilt(load)
+      and part.design == :bedrock
+      and is_heaviest(load, cathedral, spot.site)
+  }
+
   if part.design != :bedrock or part.reached < 10 { return none }
   stacked = cathedral.history(spot.site).filter(((at, _)) => not at.is_buttress)
   load = try stacked.map(((at, it)) => load_with(cathedral, at, it)).max()
   if load <= Design.piles.strength { :overbuilt(load) } else { none }
 }
 
+fn needs(cathedral: Cathedral, spot: Spot, part: Part, set: Spot) -> Bool {
+  require cathedral.part(spot) == part and spot.site == set.site
+  claim result == has_needed(cathedral, spot, set)
+
+  if spot.is_buttress { return false }
+  (_, spare) = weakest_under(cathedral, spot, set.level) else return false
+  spare < part.design.weight
+}
+
 // Of the parts that couldn't have been begun without this set of buttresses, the earliest.
 fn need(cathedral: Cathedral, set: Spot) -> Peculiarity? {
-  if not set.is_buttress { return none }
-  needy = cathedral.history(set.site).filter(((spot, part)) => {
-    not spot.is_buttress
-      and weakest_under(cathedral, spot, set.level) is some((_, spare))
-      and spare < part.design.weight
-  })
+  claim (result is not none) == set.is_buttress
+  claim if result is some(found) {
+    (found is :first_needed_by(spot) and was_first_to_need(cathedral, spot, set))
+      or (found == :never_needed and was_never_needed(cathedral, set))
+  }
 
+  if not set.is_buttress { return none }
+  needy = cathedral.history(set.site).filter(((spot, part)) => needs(cathedral, spot, part, set))
   (first, _) = needy.min_by(((_, part)) => part.begun.year) else return :never_needed
   :first_needed_by(first)
 }

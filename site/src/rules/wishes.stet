@@ -23,18 +23,14 @@ fn Want.is_met_by(self, part: Part) -> Bool {
 // Whether the part at this spot is what was wished for. A builder who is asked for a spire may put
 // in another storey first, but a wish about unfinished work is about that very part.
 pub spec fn Wish.is_granted_by(self, cathedral: Cathedral, spot: Spot) -> Bool {
-  part = cathedral.part(spot) else return false
-  spot.site == @spot.site
-    and not spot.is_buttress
-    and cathedral.taken_down(spot) is none
-    and part.finished is not none
-    and match @want {
-      :footing => spot == @spot
-      :design(design) => spot.level >= @spot.level and part.design == design and part.reuse is none
-      :roof => spot.level >= @spot.level and part.design.tier == :crown
-      :completion => spot == @spot and part.reuse is none
-      :new_use => spot == @spot and part.reuse is not none
-    }
+  part = cathedral.stack(@spot.site).parts.get(spot.level) else return false
+  spot == cathedral.spot_at(@spot.site, spot.level) and part.finished is not none and match @want {
+    :footing => spot == @spot
+    :design(design) => spot.level >= @spot.level and part.design == design and part.reuse is none
+    :roof => spot.level >= @spot.level and part.design.tier == :crown
+    :completion => spot == @spot and part.reuse is none
+    :new_use => spot == @spot and part.reuse is not none
+  }
 }
 
 // The part that grants the wish, if one does.
@@ -175,14 +171,31 @@ pub fn all_wishes(cathedral: Cathedral) -> List<Wish> {
   found
 }
 
-pub fn better_roofs(cathedral: Cathedral) -> List<Wish> {
-  claim every wish: Wish { result.has(wish) == wish.is_for_better_roof(cathedral) }
+fn better_roofs_on(cathedral: Cathedral, site: Site) -> List<Wish> {
+  claim every wish in result { wish.is_for_better_roof(cathedral) }
+  claim every wish: Wish {
+    if wish.spot.site == site and wish.is_for_better_roof(cathedral) { result.has(wish) }
+  }
 
-  Site.all.flat_map(site => {
-    roofs = Design.all.filter(it => it.tier == :crown and cathedral.can_build_over(site, it))
-    wishes = roofs.map(design => Wish { spot: cathedral.next_spot(site), want: :design(design) })
-    wishes.filter(wish => wish.gain(cathedral) > 0)
-  })
+  var found = List<Wish>()
+  for design in Design.all {
+    wish = Wish { spot: cathedral.next_spot(site), want: :design(design) }
+    is_better = design.tier == :crown and wish.gain(cathedral) > 0
+    if is_better and cathedral.can_build_over(site, design) { found.push(wish) }
+  }
+
+  found
+}
+
+pub fn better_roofs(cathedral: Cathedral) -> List<Wish> {
+  claim every wish in result { wish.is_for_better_roof(cathedral) }
+  claim every wish: Wish {
+    if wish.is_for_better_roof(cathedral) { result.has(wish) }
+  }
+
+  var found = List<Wish>()
+  for site in Site.all { found.append(better_roofs_on(cathedral, site)) }
+  found
 }
 
 // Of these roofs, the one that would gain the most wonder. A tie goes to the first site.

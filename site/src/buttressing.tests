@@ -1,5 +1,5 @@
 // Buttresses, from the workshop to the tour.
-import test_tabs { css }
+import test_tabs { css, wait }
 import ./reader { build, figures, offered, open_stop, open_workshop, terms }
 import ./rules/book { Book }
 import ./rules/game { Move }
@@ -142,4 +142,17 @@ test "a humble roof is explained by the strength that there was at the time" {
   expect tab.texts(css("#account-2 p"))[0].starts_with(
     "Odo couldn’t have had a stone vault here. That weighs 4, and Odo’s rubble footing had 2 to spare."
   )
+}
+
+test "at a site's stop, both sets are on the stage, and neither hides the guide" {
+  tab = open_stop(with_both_sets(), :north_tower)
+  tab.set_reduced_motion(true)
+  tab.resize(1366, 768)
+  wait(3s)
+  (stage, guide) = (tab.bounding_box(css(".stage")), tab.bounding_box(css(".guide > svg")))
+  for set in ["buttresses", "flying_buttresses"] {
+    box = tab.bounding_box(css(".part > .as-{set}"))
+    expect box.x >= stage.x and box.y + box.height <= stage.y + stage.height
+    expect box.x + box.width <= guide.x
+  }
 }

@@ -55,7 +55,9 @@ pub view PopUp(
           on.pick={on.pick(value)}
         />
         <Surroundings spread={spread}/>
-        if spread == :tour { <Sightseers close_up={marks.close_up}/> }
+        if spread == :tour {
+          <Sightseers close_up={marks.close_up} cathedral={cathedral}/>
+        }
         if marks.caller is some(patron) {
           <CutOut x={274.0} depth={428.0} width={70.0} height={90.0} class="caller">
             <Caller patron={patron}/>

@@ -1,4 +1,5 @@
 // Pieces of paper that stand up from the page, and those that make up the cathedral's setting.
+import ../rules/cathedral { Cathedral }
 import ../rules/designs { Site }
 import ../rules/spreads { Spread }
 import ./people
@@ -40,10 +41,12 @@ pub view Surroundings(spread: Spread) {
   }
 }
 
-// The present day, most of which stands on the last spread's flap.
-pub view Sightseers(close_up: Site?) {
+// The present day, most of which stands on the last spread's flap. At a site, the guide stands
+// clear of its buttresses.
+pub view Sightseers(close_up: Site?, cathedral: Cathedral) {
   (x, depth) = if close_up is some(site) {
-    (plot(site).x + plot(site).width / 2.0 + 40.0, plot(site).depth + 52.0)
+    clearance = 40.0 + 24.0 * F64(cathedral.stack(site).buttresses.size)
+    (plot(site).x + plot(site).width / 2.0 + clearance, plot(site).depth + 52.0)
   } else {
     (560.0, 500.0)
   }

@@ -66,31 +66,43 @@ what the page draws, or about any wording but a plaque's.
 
 Many of the tests use a witness (rules/witness.tests), who watches 200 whole games of random moves
 and keeps notes of their own, without reading the game's building or its annals. The witness does
-take prices, offerings, the length of a collection, and which designs suit which site from the
-game. Those have tests of their own, with fixed cases.
+take prices, offerings, and which designs suit which site from the game. Those have tests of their
+own, with fixed cases.
 
 **Nothing is built without finished supports that can carry it.**
 - Proved, of every building that the code can make: only a footing stands on the ground, nothing
   stands on a roof, whatever has something on it is finished, and the whole-number weight above a
   part is never more than its strength. Work that's only begun counts at its full weight, and
-  reused work has half its strength, rounded down.
-- Proved, of every game: a part's supports were all finished by the year in which it was begun.
-- Proved: a design counts as too heavy only if some support is unfinished or would be overloaded.
-  While a builder is at work, a job that the building allows is refused only if the purse can't
-  cover its price, or if it's abandoned work that the builder wouldn't live to finish.
-- Only tested: which designs suit which site, how far the bankers will lend, and that the page
-  offers every job that the rules allow and shows the right loads.
+  reused work has half its strength, rounded down. Each set of buttresses then adds 3 to a footing
+  or a storey. A site has each set once at most, and never an unfinished one.
+- Proved, of every game: a part's supports were all finished by the year in which it was begun. For
+  buttresses those are the footing and one storey, and for flying buttresses two.
+- Proved: a design counts as too heavy only if some support is unfinished or would be overloaded,
+  leaving out the weight of a roof that it would replace. While a builder is at work, a job that the
+  building allows is refused only if the purse can't cover its price, or if it's abandoned work or
+  buttresses that the builder wouldn't live to finish.
+- Only tested: which designs suit which site, that a site is offered buttresses as soon as it may
+  have them, how far the bankers will lend, and that the page offers every job that the rules allow
+  and shows the right loads. Whether a site needs buttresses, or can never be roofed, is compared
+  with a search of all that one site of each size could hold.
+
+**Nothing is taken down but a roof that an earlier builder finished.**
+- Proved, of every game. The roof stays on record as it was, and comes down in the year that the
+  part in its place is begun, which is credited to the builder in office.
+- Only tested: the 3 extra years, the loss of wonder and offerings, where shields and gargoyles
+  move to, that the guide never points at a lost roof, and that earlier spreads still show it.
 
 **Patrons ask about the building as it stands.**
-- Proved: whenever a patron is waiting for an answer, their request needs new work, and its site
-  has no finished roof. It is for a footing on an empty site, for a part or a roof that could be
-  begun there today, or about work that really is unfinished.
+- Proved: whenever a patron is waiting for an answer, their request needs new work. It is for a
+  footing on an empty site, for a part or a roof that could be begun there today, or about work that
+  really is unfinished. If the site has a finished roof, it's for one with more wonder in its place.
 - Proved: a request is chosen only if its site isn't already promised, and the builder has the years
   for one of the jobs that are listed for it. A patron who is due stays away only if there's no such
-  request.
-- Only tested: that those jobs do grant the request, when patrons are due, and that the speech
-  describes the site correctly, and asks for "another" of a part that the site already has. The
-  speech is compared with the witness at every audience.
+  request. A better roof is asked for only if nothing else could be, and is then the one that gains
+  the most, on the first site if there's a tie. In an old book's saved moves, nobody asks for one.
+- Only tested: which roof a letter offers, that a request's jobs do grant it, when patrons are due,
+  and that the speech describes the site correctly, and asks for "another" of a part that the site
+  already has. The speech is compared with the witness at every audience.
 
 **An audience has no warning just when its promise could be kept at once.**
 - Proved: the builder's means are found to be enough just when, straight after promising, the rules
@@ -99,24 +111,29 @@ game. Those have tests of their own, with fixed cases.
   sums at every audience, and that the page shows the right words for each answer.
 
 **Every part keeps its builder and date, and the guide credits them correctly.**
-- Proved: no move removes a part, or changes its design, who began it and when, or anything about a
-  finished part. New work is credited to the builder in office, with the years that the move began
-  and ended in. A move that's refused changes nothing.
+- Proved: no move removes a part from the record, or changes its design, who began it and when, or
+  anything about a finished part. New work is credited to the builder in office, with the years that
+  the move began and ended in. A move that's refused changes nothing.
 - Proved: only a job builds anything, and only on its own site. It begins the design that was
-  chosen, or else finishes that site's unfinished part, as drawn or for the use that was chosen.
+  chosen, builds the next set of buttresses, or else finishes that site's unfinished part, as drawn
+  or for the use that was chosen.
 - Proved: time only goes forward, and the builders follow in order. A part is finished in a later
   year than it's begun, and no two are begun in the same year. Work is left unfinished only when a
   life is too short for it, and only a later builder finishes it.
 - Proved: the annals are only added to, and each entry has the builder and the year at the start or
   the end of its move. That the right events are entered is only tested.
-- Proved: the guide has one account for each part of a site. Its plaque says, word for word, who
-  began the part and when, and then who finished it and when, or that nobody did.
+- Proved: the guide has one account for each part of a site, including its buttresses and lost
+  roofs. Its plaque says, word for word, who began the part and when, then who finished it and when
+  or that nobody did, and then who took it down and when, if anyone did.
 - Proved: each peculiarity in an account agrees with the building or the annals. For instance, a
   seam has the real finisher, and a design that was too heavy is blamed on the weakest support
-  under it. No seam, reuse or unfinished part is left out. That no other kind is left out is only
-  tested.
-- Only tested: a site that can never be roofed is blamed on the move after which the witness could
-  find no way to roof it. In the workshop's list of supports, each year is beside its own builder.
+  under it. Buttresses are put down to the earliest part that would have overloaded a support
+  without them, or to none only if there's none. No seam, reuse or unfinished part is left out. That
+  no other kind is left out is only tested, and so are two sums that the claims share with the code:
+  how many sets of buttresses a part had when it was begun, and the load that it put on its footing.
+- Only tested: a site that can't be roofed as it stands is blamed on the move after which the
+  witness could find no way to roof it. In the workshop's list of supports, each year is beside its
+  own builder.
 - Only tested: the sentences that are made of those facts, the remarks, the tallies and the
   register. Each name, year and sum in them is compared with the witness, and there may be no
   others. That includes the gift that cleared a debt, and that neither the guide nor the register
@@ -126,14 +143,16 @@ game. Those have tests of their own, with fixed cases.
   the plaques.
 
 It's also proved that the book adds a move to its list just when the rules allow it, and that taking
-back removes at most one, and never a sealed letter or the start of a life. So is the estimate of
-3 years and 10 marks for a new use, whoever the builder is and whatever their trouble.
+back removes at most one, and never a sealed letter or the start of a life. So are the estimates for
+a new use and for buttresses, whoever the builder is and whatever their trouble, and that by today's
+rules a tour of the relics is reckoned at 4 years or the rest of the life.
 
 Other prices, debts, the score, the verdicts on promises and letters, saving and the drawings are
 only tested. The purse, the verdicts and the score are compared with the witness after every move. A
 game is saved as its moves, which are played again through the rules, so editing a saved book can't
-break any of the above. Tests open a book from an earlier version, and pin the sample games' totals,
-so that saved books go on playing as they did.
+break any of the above. It's proved that an opened book plays on by today's rules. That an old one
+opens as it was left is only tested: tests open books of the first edition, and pin the totals of
+200 sample games of each edition.
 
 Tests of the layout check that up to 14 gargoyles and shields each have their own place on any part,
 that the register cuts nothing short and never scrolls sideways, and that the book fits its stage.
@@ -150,9 +169,11 @@ that the register cuts nothing short and never scrolls sideways, and that the bo
 | life.stet, tour.stet, popup.stet | The two kinds of spread, and the pop-up that they share |
 
 The styles are in site/styles. A change to the prices or the rules changes how a saved book plays
-out, so it should come with a new storage key in reading.stet.
+out, so it needs a new `Edition` in rules/game.stet. A book records how many of its moves were made
+in the first edition, and those are played again by that edition's rules for tours and patrons.
 
 It uses Stet's look, tabs, dialogs, icons and data table. It leaves out these parts:
 - extra/undo, because the saved list of moves is already the history, and outlasts a reload.
-- extra/zoomable, because the tour's close-ups are aimed by the guide, and not dragged by the reader.
+- extra/zoomable, because the tour's close-ups are aimed by the guide, and not dragged by the
+  reader.
 - Toasts and tooltips, because the news and each job's terms have to stay on the page to be read.

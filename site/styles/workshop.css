@@ -22,7 +22,8 @@
 
 .sites [role="tab"][aria-selected="true"] { border-color: var(--rubric); background: var(--rubric); color: #fff8e6 }
 
-.courses { display: flex; gap: 2px; height: 9px }
+/* The blocks of a tall site with buttresses are squeezed, so that its tab still fits on a phone. */
+.courses { display: flex; gap: 2px; max-width: 70px; height: 9px }
 .courses i { width: 10px; background: var(--stone); box-shadow: inset 0 0 0 1px rgb(40 25 10 / 0.55) }
 .courses .footing { margin-top: 4px }
 .courses .crown { border-radius: 50% 50% 0 0 / 100% 100% 0 0 }

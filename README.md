@@ -40,6 +40,15 @@ and marks, and which promises or letters it would settle. Pointing at one shows 
 - A patron may ask for what the builder can't afford. Unless one job could keep the promise at once,
   the audience warns that the relics would have to be toured first, or that even touring wouldn't
   raise the money in time. That supposes that later callers are refused.
+- A patron can be told to come back later, once. That takes no time, and brings no gift, promise or
+  gargoyle. They wait in the ledger until the next job or tour of the relics ends, and then come
+  back with the same request, reason and gift. The years, the price and any warning are that day's.
+  If the life's second patron is due by then, they're heard straight after, and can be put off too.
+- A patron doesn't come back if the life has ended, if what they asked for has been done, or if no
+  one job that the builder would live to finish could now do it. They just leave the ledger, with no
+  shield, gargoyle or word from the guide, and the successor never hears of them. Another storey on
+  their site doesn't keep them away if their request can still go on top. Nor does it matter if the
+  better roof that they chose is no longer the best, or no longer all that there is to ask for.
 - Obeying a letter earns its author's savings. Any job on a site defies a letter that says to leave
   it alone. A debt grows by a quarter when it's handed on.
 - A tour of the relics takes 4 years, or what's left of the life.

@@ -367,6 +367,7 @@ test "the plaques agree with a witness who watched a whole game being played" {
       }
       :promise => tab.click("Promise")
       :refuse => tab.click("Refuse")
+      :put_off => tab.click("Come back later")
       :collect => tab.click("Tour the relics")
       :work(site, job) => witness(tab, site, job, edit plaques[Int(site)])
       :seal(instruction, _) => {

@@ -13,6 +13,7 @@ pub type Event =
   | charged_interest(marks: Int)
   | promised(Request)
   | refused(Request)
+  | put_off(Request)
   | kept(Request, Spot)
   | broke(Request)
   | sealed(Letter)

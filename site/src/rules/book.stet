@@ -59,7 +59,7 @@ pub fn Book.add(edit self, move: Move) {
 
 // A builder may think again, but can't reach back past the seal into another's life.
 pub fn Book.can_take_back(self) -> Bool {
-  @moves.last() is some(:promise | :refuse | :work(_, _) | :collect)
+  @moves.last() is some(:promise | :refuse | :put_off | :work(_, _) | :collect)
 }
 
 pub fn Book.take_back(edit self) {

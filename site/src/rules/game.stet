@@ -23,6 +23,7 @@ pub type Move =
   | take_office
   | promise
   | refuse
+  | put_off
   | work(Site, Job)
   | collect
   | seal(Instruction, postscript: Text)
@@ -31,6 +32,9 @@ pub type Refusal = out_of_turn | impossible | too_late | too_dear
 
 // The first edition's rules are kept only for playing again the moves that were saved under them.
 pub type Edition = first | second
+
+// A request whose patron was told to come back later, and the year in which they were told.
+pub data Postponed { request: Request, year: Int }
 
 pub type Game {
   pub readonly seed: Seed,
@@ -43,6 +47,8 @@ pub type Game {
   // The promises that are still to be kept, and the letter if it's not yet obeyed or defied.
   pub readonly promises: List<Request> = [],
   pub readonly letter: Letter? = none,
+  // This is kept while the patron is away, and until they're answered if they come back.
+  pub readonly postponed: Postponed? = none,
   // How many patrons have been due to call on this builder.
   visits: Size = 0,
 }
@@ -57,8 +63,11 @@ pub type Game {
   claim @cathedral.was_built_in_turn()
   claim @cathedral.lost_only_older_roofs()
   // A patron who falls due asks for something that may be asked, unless there's no such thing.
+  // One who comes back doesn't choose again, but it must still be something that may be asked.
   claim every method {
-    if @phase != old @phase and @phase is :audience(request) { @is_right_to_ask(request.wish) }
+    if @phase != old @phase and @phase is :audience(request) {
+      if @has_come_back() { @may_be_asked(request.wish) } else { @is_right_to_ask(request.wish) }
+    }
   }
   claim every method {
     if @visits > old @visits and @phase is not :audience(_) { @has_nothing_to_ask() }
@@ -96,6 +105,14 @@ pub fn Game.master(self) -> Master {
 pub fn Game.years_left(self) -> Int { @now.builder.last_year - @now.year }
 
 pub fn Game.offerings(self) -> Int { @master().offerings(@cathedral) }
+
+// The request of a patron who has been put off, and is still away.
+pub fn Game.waiting(self) -> Request? {
+  if @phase == :working { @postponed?.request } else { none }
+}
+
+// Whether the patron who is being heard has been put off already.
+pub fn Game.has_come_back(self) -> Bool { @phase is :audience(_) and @postponed is not none }
 
 // The score. Finished parts earn it, and so does keeping faith with patrons and with the dead.
 pub fn Game.wonder(self) -> Int {
@@ -269,6 +286,7 @@ pub fn Game.play(edit self, move: Move) {
     (:arriving, :take_office) => @carry_on()
     (:audience(request), :promise) => @promise(copy request)
     (:audience(request), :refuse) => @refuse(copy request)
+    (:audience(request), :put_off) if not @has_come_back() => @put_off(copy request)
     (:working, :work(site, job)) => @work(site, job)
     (:working, :collect) => @collect()
     (:writing, :seal(instruction, postscript)) => @seal(instruction, postscript)
@@ -289,14 +307,30 @@ fn Game.promise(edit self, request: Request) {
   @purse += request.gift
   @promises.push(request)
   @record(:promised(request))
-  @phase = :working
+  @end_audience()
 }
 
 fn Game.refuse(edit self, request: Request) {
   require @phase is :audience(_)
 
   @record(:refused(request))
+  @end_audience()
+}
+
+fn Game.put_off(edit self, request: Request) {
+  require @phase is :audience(_)
+
+  @record(:put_off(request))
   @phase = :working
+  @postponed = Postponed { request, year: @now.year }
+}
+
+// A patron who came back may have kept the life's second patron at the door.
+fn Game.end_audience(edit self) {
+  require @phase is :audience(_)
+
+  @phase = :working
+  if @postponed.take() is not none { @carry_on() }
 }
 
 fn Game.work(edit self, site: Site, job: Job) {
@@ -366,7 +400,11 @@ fn carry_out(
 fn Game.pass_years(edit self, years: Int) {
   proved require @phase == :working and 0 < years <= @years_left()
 
-  if years == @years_left() { @phase = :writing }
+  if years == @years_left() {
+    @phase = :writing
+    @postponed = none
+  }
+
   @now = Credit { ..@now, year: @now.year + years }
 }
 
@@ -406,7 +444,18 @@ fn Game.take_stock(edit self, worked: Spot?) {
 
   for request in replace(edit @promises, []) { @review_promise(request) }
   if @letter is some(letter) { @review_letter(copy letter, worked) }
-  @carry_on()
+  @call_back()
+  if @postponed is none { @carry_on() }
+}
+
+// A patron who was put off comes back, or else is never heard of again.
+fn Game.call_back(edit self) {
+  request = @waiting() else return
+  if request.renewed(@cathedral, @visit()) is some(renewed) {
+    @phase = :audience(renewed)
+  } else {
+    @postponed = none
+  }
 }
 
 fn Game.is_hopeless(self, wish: Wish) -> Bool {
@@ -456,6 +505,16 @@ fn Game.carry_on(edit self) {
   }
 }
 
+// Each life has two turns for a patron to call.
+fn Game.turn(self) -> Size { 2 * Int(@now.builder) + @visits }
+
+fn Game.visit(self) -> Visit {
+  claim every wish: Wish { result.allows(wish, @cathedral) == @may_be_asked(wish) }
+
+  taken = @promises.map(request => request.wish.spot.site)
+  Visit { master: @master(), years_left: @years_left(), taken, whim: @seed / 294 + @turn() }
+}
+
 fn Game.next_request(self) -> Request? {
   claim if result is some(request) {
     request.wish.makes_sense(@cathedral) and @is_right_to_ask(request.wish)
@@ -463,11 +522,8 @@ fn Game.next_request(self) -> Request? {
 
   claim if result is none { @has_nothing_to_ask() }
 
-  turn = 2 * Int(@now.builder) + @visits
-  patron = Patron.all[(@seed / 42 + 3 * turn) % 7]
-  taken = @promises.map(request => request.wish.spot.site)
-  visit = Visit { master: @master(), years_left: @years_left(), taken, whim: @seed / 294 + turn }
-  prove every wish: Wish { visit.allows(wish, @cathedral) == @may_be_asked(wish) }
+  patron = Patron.all[(@seed / 42 + 3 * @turn()) % 7]
+  visit = @visit()
   if patron.request(@cathedral, visit) is some(request) { return request }
   if @edition == :first { none } else { patron.request_better_roof(@cathedral, visit) }
 }

@@ -120,7 +120,7 @@ pub fn credits_in(text: Str) -> List<(Builder, Int)> {
 pub fn scripted(seed: Seed, moves: [Move]) -> Book {
   var game = Game(seed), made = List<Move>()
   for move in moves {
-    is_ignored = game.phase is :audience(_) and move is not :promise | :refuse
+    is_ignored = game.phase is :audience(_) and move is not :promise | :refuse | :put_off
     for step in if is_ignored { [Move.refuse, move][..] } else { [move][..] } {
       game.play(step)
       made.push(step)

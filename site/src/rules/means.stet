@@ -47,27 +47,33 @@ fn can_grant(game: Game, wish: Wish) -> Bool {
     .any(job => would_grant(game, wish, wish.spot.site, job))
 }
 
+// Makes the move, and refuses any patron who calls after it.
 fn suppose(edit game: Game, move: Move) {
   game.play(move) catch _ { panic("the move was out of turn") }
+  if game.phase is :audience(_) {
+    game.play(:refuse) catch _ { panic("any patron can be refused") }
+  }
 }
 
 // The means of a builder who promises the waiting patron, and refuses any who calls later.
 pub fn means(game: Game) -> Means {
   claim if game.phase is :audience(request) and game.after(:promise) returns promised {
+    // A patron who has come back may be followed at once by another.
+    spec free = if promised.after(:refuse) returns refused { refused } else { promised }
     (result == :enough) == any site: Site {
       any job: Job {
-        promised.after(:work(site, job)) returns done
+        free.after(:work(site, job)) returns done
           and request.wish.granted_at(done.cathedral) is not none
       }
     }
   }
 
   :audience(request) = game.phase else panic("no patron is waiting")
-  var later = game.after(:promise) catch _ { panic("a waiting patron takes any promise") }
+  var later = game
+  suppose(edit later, :promise)
   if can_grant(later, request.wish) { return :enough }
   while later.phase == :working {
     suppose(edit later, :collect)
-    if later.phase is :audience(_) { suppose(edit later, :refuse) }
     if can_grant(later, request.wish) { return :enough_after_touring }
   }
 

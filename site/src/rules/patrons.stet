@@ -18,6 +18,12 @@ pub table Patron | title: Str              | emblem: Str | fancy: Design | haunt
 // The gift is paid as soon as the builder promises, and is owed back if the promise isn't kept.
 pub data Request { patron: Patron, wish: Wish, gift: Int }
 
+// Whether both ask the same thing of the same site, for the same patron and the same gift. The work
+// may be at another level.
+pub spec fn Request.repeats(self, first: Request) -> Bool {
+  @patron == first.patron and @gift == first.gift and @wish.is_same_errand(first.wish)
+}
+
 // How much the patron likes the idea. An eyesore catches anyone's attention first.
 fn Patron.liking(self, wish: Wish) -> Int {
   for_site = if wish.spot.site == @haunt { 3 } else { 0 }
@@ -102,4 +108,14 @@ pub fn Patron.request_better_roof(self, cathedral: Cathedral, visit: Visit) -> R
   allowed = better_roofs(cathedral).filter(wish => visit.gift_for(wish, cathedral) is not none)
   wish = try best_of(allowed, cathedral)
   Request { patron: self, wish, gift: try visit.gift_for(wish, cathedral) }
+}
+
+// The request as a patron who was put off would make it today, which is a level higher if the site
+// has gained a storey. It's none if it has been granted meanwhile, or may no longer be asked.
+pub fn Request.renewed(self, cathedral: Cathedral, visit: Visit) -> Request? {
+  if @wish.granted_at(cathedral) is not none { return none }
+  wish = try (all_wishes(cathedral) + better_roofs(cathedral)).first_where(
+    it => it.is_same_errand(@wish) and visit.gift_for(it, cathedral) is not none
+  )
+  Request { ..self, wish }
 }

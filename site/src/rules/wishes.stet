@@ -10,6 +10,11 @@ pub type Want = footing | design(Design) | roof | completion | new_use
 // The spot is where the work would be done on the day of the wish.
 pub data Wish { spot: Spot, want: Want }
 
+// Whether both want the same thing done to the same site, at whatever level.
+pub fn Wish.is_same_errand(self, other: Wish) -> Bool {
+  @spot.site == other.spot.site and @want == other.want
+}
+
 fn Want.is_met_by(self, part: Part) -> Bool {
   part.is_finished() and match self {
     :footing => true

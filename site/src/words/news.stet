@@ -37,6 +37,7 @@ pub fn report(entry: Entry, cathedral: Cathedral) -> Text? {
     :promised(request) =>
       "{capitalized(request.patron.title)} gives {marks(request.gift)}, for a promise."
     :refused(request) => "{capitalized(request.patron.title)} is refused, and leaves in a temper."
+    :put_off(request) => "{capitalized(request.patron.title)} is asked to come back later."
     :kept(request, _) => "{capitalized(request.patron.title)} is delighted, and hangs up a shield."
     :broke(request) => "{capitalized(request.patron.title)} takes back {marks(request.gift)}."
     :obeyed(letter, _) => "{letter.author.first_name}’s letter is obeyed, and the legacy of "

@@ -40,6 +40,13 @@ pub view Ledger(game: Game) {
           "For {request.patron.title}: {names.errand(request.wish, game.cathedral)}"
         </li>
       }
+      if game.waiting() is some(request) {
+        patron = names.capitalized(request.patron.title)
+        <li>
+          <Arms patron={request.patron}/>
+          "{patron} is waiting: {names.errand(request.wish, game.cathedral)}"
+        </li>
+      }
     </ul>
   </section>
 }

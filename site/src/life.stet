@@ -33,7 +33,8 @@ pub view LifeSpread(game: Game) {
     <Nameplate game={game}/>
     match game.phase {
       :arriving => <Arrival game={game}/>
-      :audience(request) => <Audience game={game} request={request}/>
+      // One audience can follow another, and the second starts at the top, with a fresh focus.
+      :audience(request) => <Audience game={game} request={request} key={request.patron}/>
       :working => <Workshop game={game}/>
       :writing => <Deathbed game={game}/>
       :ended => {}

@@ -131,7 +131,7 @@ test "a later patron's speech is about the building that's on the page" {
   game = book.game()
   :audience(request) = game.phase else panic("nobody is calling")
   tab = open_book(book)
-  expect tab.texts(css(".speech")) == ["“{lives.plea(request, game.cathedral, game.now.year)}”"]
+  expect tab.texts(css(".speech")) == ["“{lives.speech(game, request)}”"]
   expect tab.attribute(css(".site.marked"), "data-site") == request.wish.spot.site.name
 }
 

@@ -70,6 +70,14 @@
 
 .choice:hover:not(:disabled) { border-color: var(--rubric); background: #fff }
 
+/* On a short screen an audience closes up, so that its last answer isn't out of sight. */
+@media (min-width: 861px) and (max-height: 860px) {
+  .passage:has(.patron) { gap: 0.4rem; padding-block: 0.5rem }
+  .passage:has(.patron) .choice { padding-block: 0.35rem }
+  .caller-portrait { width: 2.8rem }
+  .speech { font-size: 1.05rem; line-height: 1.3 }
+}
+
 .chronicle { display: grid; gap: 0.3rem; padding: 0; list-style: none; font-size: 0.95rem; line-height: 1.3 }
 .chronicle li { display: flex; gap: 0.7rem; margin: 0 }
 .chronicle time { color: var(--rubric) }

@@ -15,7 +15,7 @@ pub view Audience(game: Game, request: Request) {
       <CallerPortrait patron={request.patron}/>
       <h3>"{names.capitalized(request.patron.title)} calls"</h3>
     </div>
-    <blockquote class="speech">"“{lives.plea(request, game.cathedral, game.now.year)}”"</blockquote>
+    <blockquote class="speech">"“{lives.speech(game, request)}”"</blockquote>
     <p class="reckoning">{reckoning(game, request)}</p>
     if warning(means(game)) is some(words) { <p class="warning">{words}</p> }
     <MoveButton
@@ -38,6 +38,17 @@ pub view Audience(game: Game, request: Request) {
       <strong>"Refuse"</strong>
       <small id="if-refused">"There’s no gift, but the carvers will remember that face."</small>
     </MoveButton>
+    if not game.has_come_back() {
+      <MoveButton
+        move={:put_off}
+        class="plain choice"
+        aria-label="Come back later"
+        aria-describedby="if-put-off"
+      >
+        <strong>"Come back later"</strong>
+        <small id="if-put-off">"You’ll be asked once more, if it can still be done."</small>
+      </MoveButton>
+    }
   </Passage>
   <footer><TakeBack/></footer>
 }

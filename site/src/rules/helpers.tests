@@ -174,6 +174,14 @@ pub fn all_roofed() -> Book {
   book
 }
 
+// Odo has roofed the porch, and the Constable is asking Margery for a footing in 1310.
+pub fn with_constable_calling() -> Book {
+  odos_work = [lay(:porch, :piles), lay(:porch, :arcade), lay(:porch, :timber_roof)]
+  idle_until(scripted(6, [Move.take_office] + odos_work), game => {
+    game.now.builder == :margery and game.phase is :audience(_)
+  })
+}
+
 // The book with these moves added, and any patron whom they don't answer refused.
 pub fn then(book: Book, moves: List<Move>) -> Book { scripted(book.seed, book.moves + moves) }
 

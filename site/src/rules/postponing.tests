@@ -2,7 +2,7 @@
 import ./book { Book }
 import ./designs { Design }
 import ./game { Game, Move, Refusal }
-import ./helpers { all_roofed, idle_until, lay, scripted, then, tours }
+import ./helpers { all_roofed, idle_until, lay, scripted, then, tours, with_constable_calling }
 import ./means { means }
 import ./patrons { Request }
 
@@ -92,11 +92,7 @@ test "a patron doesn't come back to ask that the builder's own new roof be taken
 }
 
 // Margery has spent 20 years on a dome, and the Constable has come back.
-fn with_both_due() -> Game {
-  odos_work = [lay(:porch, :piles), lay(:porch, :arcade), lay(:porch, :timber_roof)]
-  book = idle_until(scripted(6, [Move.take_office] + odos_work), it => it.now.builder == :margery)
-  put_off_for(at_next_audience(book), lay(:porch, :dome))
-}
+fn with_both_due() -> Game { put_off_for(with_constable_calling(), lay(:porch, :dome)) }
 
 test "the second patron is heard straight after one who came back, whatever the answer" {
   game = with_both_due()

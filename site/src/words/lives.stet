@@ -3,6 +3,7 @@ import ../rules/builders { Builder }
 import ../rules/cathedral { Cathedral }
 import ../rules/designs { Site }
 import ../rules/estimates { Trouble }
+import ../rules/game { Game }
 import ../rules/patrons { Patron, Request }
 import ./names { capitalized }
 
@@ -125,4 +126,10 @@ pub fn plea(request: Request, cathedral: Cathedral, year: Int) -> Text {
   seen = observation(cathedral, request.wish.spot.site)
   errand = capitalized(names.errand(request.wish, cathedral))
   "{seen} {motive(request.patron, year >= second_round)} {errand}."
+}
+
+// What the patron says at today's audience. One who has come back keeps the reason that they gave.
+pub fn speech(game: Game, request: Request) -> Text {
+  first_call = game.postponed else return plea(request, game.cathedral, game.now.year)
+  "I was told to come back. {plea(request, game.cathedral, first_call.year)}"
 }

@@ -4,7 +4,7 @@ import ./reader { figures, open_book }
 import ./rules/book { Book }
 import ./rules/game { Move }
 import ./rules/helpers { idle_to_the_tour, lay, scripted }
-import ./rules/witness { sample_book, watch, with_exact_rescue }
+import ./rules/witness { sample_book, sample_count, watch, with_exact_rescue }
 
 with test_tabs
 
@@ -65,9 +65,9 @@ test "the reminder says that a gift doesn't count, for as long as it has left no
 }
 
 test "a reminder speaks of a gift just when the witness has seen one clear the debt this year" {
-  number = each(0..=231)
+  number = each(0..=sample_count)
   _ = watch(
-    if number == 231 { with_exact_rescue() } else { sample_book(number) },
+    if number == sample_count { with_exact_rescue() } else { sample_book(number) },
     (game, witness) => {
       letter = game.letter else return
       is_rescued = witness.rescues.last()?.0 == game.now

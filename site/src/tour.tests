@@ -356,7 +356,8 @@ fn witness(tab: BrowserTab, site: Site, job: Job, edit all: Plaques) {
 
 test "the plaques agree with a witness who watched a whole game being played" {
   set_time_limit(120s)
-  book = random_book(each(1, 4) * 7919)
+  (number, puts_off) = each((1, false), (4, false), (2, true))
+  book = random_book(number * 7919, puts_off: puts_off)
   tab = open_book(Book { seed: book.seed })
   var game = Game(book.seed), plaques = List.filled(Site.all.size, Plaques {})
   for move in book.moves {

@@ -1,10 +1,10 @@
 import ./designs { Site }
 import ./helpers { idle_to_the_tour, random_book }
-import ./witness { Witness, expect_agreement, sample_book, sample_count, witness_of }
+import ./witness { Witness, expect_agreement, sample_book, pinned_count, witness_of }
 
 test "a whole book reads back as it was saved" {
   seed = each(0..5) * 7919
-  book = random_book(seed)
+  book = random_book(seed, puts_off: each(false, true))
   expect json.decode<Book>(json.encode(book)) == book
 }
 
@@ -63,7 +63,7 @@ test "a book that was saved earlier opens with the same building, purse and wond
 
 // Each move is drawn from those that the rules allow, so any change to them shows in these totals.
 test "the first edition's sample games play out as they always have" {
-  games = List.filled_by(sample_count, number => sample_book(number, edition: :first).game())
+  games = List.filled_by(pinned_count, number => sample_book(number, edition: :first).game())
   parts = games.flat_map(game => game.cathedral.parts())
   expect games.sum(game => game.purse) == 121_215 and games.sum(game => game.wonder()) == 11_017
   expect parts.size == 4_765 and parts.sum(((_, part)) => part.finished?.year else 0) == 6_180_907
@@ -71,7 +71,7 @@ test "the first edition's sample games play out as they always have" {
 
 // If a change to these is meant, saved books need a new edition.
 test "today's sample games play out as they always have" {
-  games = List.filled_by(sample_count, number => sample_book(number).game())
+  games = List.filled_by(pinned_count, number => sample_book(number).game())
   works = games.flat_map(game => game.cathedral.works())
   expect games.sum(game => game.purse) == 26_453 and games.sum(game => game.wonder()) == 9_239
   expect works.size == 5_312 and works.sum(((_, part)) => part.finished?.year else 0) == 6_789_194
@@ -138,14 +138,15 @@ test "an earlier spread has only what had been done by then" {
 test "patrons ask only for what could be granted on the spot" {
   seed = each(0..30) * 7919
   var game = Game(seed), audiences = 0
-  for move in random_book(seed).moves {
+  for move in random_book(seed, puts_off: each(false, true)).moves {
     game.play(move)
     :audience(request) = game.phase else continue
     audiences += 1
 
     // Money is the builder's problem, so a job that's only too dear still counts.
     site = request.wish.spot.site
-    promised = game.after(:promise)
+    var promised = game.after(:promise)
+    if promised.phase is :audience(_) { promised.play(:refuse) }
     expect request.wish.jobs(game.cathedral, game.now.builder).any(job => {
       next = promised.after(:work(site, job)) catch e { return e == :too_dear }
       request.wish.granted_at(next.cathedral) is not none

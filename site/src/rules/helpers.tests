@@ -35,7 +35,7 @@ pub const all_jobs: List<Job> = Design.all.map(it => Job.begin(it))
 
 // Every move that the rules allow just now.
 pub fn legal_moves(game: Game) -> List<Move> {
-  var moves: List<Move> = [:take_office, :promise, :refuse, :collect]
+  var moves: List<Move> = [:take_office, :promise, :refuse, :put_off, :collect]
   if game.phase == :writing {
     instructions = game.instructions().filter(it => {
       game.edition == :second or not (it is :work(wish) and wish.spot.generation > 0)
@@ -86,7 +86,12 @@ fn hastily(game: Game, moves: List<Move>) -> List<Move> {
 }
 
 // A whole book, played by someone who picks each move at random.
-pub fn random_book(seed: Seed, temper: Temper = :even, edition: Edition = :second) -> Book {
+pub fn random_book(
+  seed: Seed,
+  temper: Temper = :even,
+  edition: Edition = :second,
+  puts_off: Bool = false,
+) -> Book {
   var rng = random.new(seed), game = Game(seed, edition: edition), moves = List<Move>()
   while game.phase != :ended {
     moves_to_try: List<Move> = match temper {
@@ -96,7 +101,8 @@ pub fn random_book(seed: Seed, temper: Temper = :even, edition: Edition = :secon
       else => legal_moves(game)
     }
 
-    move = rng.choice(moves_to_try) else panic("the game is stuck")
+    move = rng.choice(moves_to_try.filter(it => puts_off or it != :put_off))
+      else panic("the game is stuck")
     game.play(move)
     moves.push(move)
   }

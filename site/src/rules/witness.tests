@@ -3,10 +3,13 @@
 // never read the game's building or its annals, so those and the guide can be checked against them.
 import ./book { Book }
 import ./builders { Builder, Credit }
+import ./cathedral { Spot }
 import ./designs { Design, Reuse, Site }
 import ./estimates { Job }
 import ./game { Edition, Game, Move, Refusal, seed_count }
-import ./helpers { Temper, all_jobs, random_book }
+import ./helpers {
+  Temper, all_jobs, idle_to_the_tour, lay, random_book, then, with_constable_calling,
+}
 import ./letters { Letter }
 import ./patrons { Patron, Request }
 import ./wishes { Want, Wish }
@@ -43,6 +46,9 @@ pub data Witness {
   purse: Int = 70,
   promises: List<Request> = [],
   letter: Letter? = none,
+  // The request of a patron who has been put off, while they're away and then once they're back.
+  waiting: Request? = none,
+  come_back: Request? = none,
   grudges: List<Note> = [],
   // The deeds that left no mark on any part.
   loose_notes: List<Note> = [],
@@ -248,9 +254,38 @@ fn Witness.see_job(edit self, game: Game, site: Site, job: Job) {
   @settle(Worked { site, job }, end)
 }
 
+// Whether the builder would live to finish some job that grants the wish.
+fn Witness.has_years_for(self, game: Game, wish: Wish) -> Bool {
+  all_jobs.any(job => {
+    is_wanted = match (wish.want, job) {
+      (:footing, :begin(_)) | (:completion, :resume) | (:new_use, :reuse(_)) => true
+      (:design(wanted), :begin(design)) => design == wanted
+      (:roof, :begin(design)) => design.tier == :crown
+      else => false
+    }
+
+    is_wanted
+      and @objection(game, wish.spot.site, job) != :impossible
+      and terms(game, wish.spot.site, job).2
+  })
+}
+
+// `game` is as it is once the job or the tour has ended.
+fn Witness.look_for_patron(edit self, game: Game, worked: Worked?) {
+  var request = @waiting.take() else return
+  if @has_granted(request.wish, worked) or not @has_years_for(game, request.wish) { return }
+  site = request.wish.spot.site
+  if worked?.site == site and worked?.job is some(:begin(_)) {
+    request.wish.spot = Spot { site, level: @on(site).size }
+  }
+
+  @come_back = request
+}
+
 // `game` is as it was just before the move.
 pub fn Witness.see(edit self, game: Game, move: Move) {
   now = game.now
+  was_back = @come_back.take() is not none
   match (game.phase, move) {
     (:audience(request), :promise) => {
       if @letter?.instruction == :repay and @purse < 0 <= @purse + request.gift {
@@ -261,6 +296,10 @@ pub fn Witness.see(edit self, game: Game, move: Move) {
       @promises.push(request)
     }
     (:audience(request), :refuse) => @grudges.push(Note { by: now, deed: :refused(request) })
+    (:audience(request), :put_off) => {
+      expect not was_back and @waiting is none
+      @waiting = request
+    }
     (_, :work(site, job)) => @see_job(game, site, job)
     (_, :collect) => {
       years = min(4, now.builder.last_year - now.year)
@@ -272,6 +311,11 @@ pub fn Witness.see(edit self, game: Game, move: Move) {
       if @purse < 0 and now.builder != :lucia { @purse = (@purse * 5).floor_div(4) }
     }
     else => {}
+  }
+
+  if @waiting is not none and move != :put_off {
+    worked = if move is :work(site, job) { some(Worked { site, job }) } else { none }
+    @look_for_patron(game.after(move), worked)
   }
 }
 
@@ -295,10 +339,18 @@ pub fn Witness.notes(self) -> List<Note> {
   Site.all.flat_map(site => @all_on(site)).flat_map(work => work.notes) + @loose_notes
 }
 
-// The whole games that the guide and the patrons are checked on.
-pub const sample_count = 200
+// The whole games that the guide and the patrons are checked on. Nobody is put off in the first
+// `pinned_count`, whose totals date from before that was possible.
+pub const sample_count = 280
+pub const pinned_count = 200
 
 pub fn sample_book(number: Int, edition: Edition = :second) -> Book {
+  // Only a job of half a life brings two patrons at once, which chance seldom arranges.
+  if number == sample_count - 1 {
+    moves: List<Move> = [:put_off, lay(:porch, :dome), :promise, :put_off]
+    return idle_to_the_tour(then(with_constable_calling(), moves))
+  }
+
   temper: Temper = match number % 5 {
     2 if edition == :second => :hasty
     3 if edition == :second => :dogged
@@ -306,7 +358,12 @@ pub fn sample_book(number: Int, edition: Edition = :second) -> Book {
     else => :even
   }
 
-  random_book(number * 7919 % seed_count, temper: temper, edition: edition)
+  random_book(
+    number * 7919 % seed_count,
+    temper: temper,
+    edition: edition,
+    puts_off: number >= pinned_count,
+  )
 }
 
 // The first sample game that ends in this way.
@@ -329,6 +386,9 @@ pub fn with_exact_rescue() -> Book {
 pub fn expect_agreement(game: Game, witness: Witness) {
   expect game.purse == witness.purse
   expect game.promises == witness.promises and game.letter == witness.letter
+  expect game.waiting() == witness.waiting
+    and game.has_come_back() == (witness.come_back is not none)
+  if witness.come_back is some(request) { expect game.phase == :audience(request) }
   for site in Site.all {
     expect game.cathedral.stack(site).parts.map(it => (it.design, it.begun, it.finished, it.reuse))
       == witness.on(site).map(it => (it.design, it.begun, it.finished, it.reuse))
@@ -369,7 +429,7 @@ test "a builder hears at most two patrons, and none about a site that's already 
   _ = watch(sample_book(each(0..sample_count)), (game, witness) => {
     :audience(request) = game.phase else return
     expect not witness.promises.any(it => it.wish.spot.site == request.wish.spot.site)
-    callers.push(game.now)
+    if witness.come_back is none { callers.push(game.now) }
   })
 
   for builder in Builder.all {
@@ -378,6 +438,62 @@ test "a builder hears at most two patrons, and none about a site that's already 
     expect later.size <= 1
       and later.all(it => 2 * it.year >= builder.first_year + builder.last_year)
   }
+}
+
+test "the second patron is never kept waiting, once half of a life has gone and the door is free" {
+  var callers = Set<(Builder, Patron)>()
+  _ = watch(sample_book(each(0..sample_count)), (game, witness) => {
+    (builder, year) = (game.now.builder, game.now.year)
+    if game.phase is :audience(request) { callers.add((builder, request.patron)) }
+    if game.phase != :working or 2 * year < builder.first_year + builder.last_year { return }
+
+    // A patron could always ask for a footing on an empty site, given 9 years.
+    has_field = Site.all.any(site => {
+      witness.on(site).is_empty() and not witness.promises.any(it => it.wish.spot.site == site)
+    })
+
+    if has_field and game.years_left() >= 9 {
+      expect Patron.all.count(patron => callers.has((builder, patron))) == 2
+    }
+  })
+}
+
+test "the sample games have every way in which putting a patron off can end" {
+  var endings = Set<Text>()
+  for number in pinned_count..sample_count {
+    var waited: Request? = none, was_back = false
+    _ = watch(sample_book(number), (game, witness) => {
+      if was_back and game.phase is :audience(_) { endings.add("followed by another") }
+      if waited is some(first) {
+        endings.add(
+          if witness.come_back is some(again) {
+            if again == first { "back" } else { "back, a level higher" }
+          } else if game.phase == :writing {
+            "life ended"
+          } else if first.wish.granted_at(game.cathedral) is not none {
+            "done meanwhile"
+          } else if witness.could_still_grant(first.wish, game.now) {
+            "too few years"
+          } else {
+            "impossible"
+          }
+        )
+      }
+
+      (waited, was_back) = (witness.waiting, witness.come_back is not none)
+    })
+  }
+
+  expected = [
+    "back",
+    "back, a level higher",
+    "followed by another",
+    "life ended",
+    "done meanwhile",
+    "too few years",
+    "impossible",
+  ]
+  expect expected.filter(it => not endings.has(it)).is_empty()
 }
 
 // The roof that would gain the most, out of those that the builder could begin and `is_allowed`
@@ -405,7 +521,8 @@ test "a better roof that a patron or a letter asks for is the one that the witne
   for number in 0..sample_count {
     _ = watch(sample_book(number), (game, witness) => {
       builder = game.now.builder
-      if game.phase is :audience(request) and request.wish.spot.generation > 0 {
+      is_choosing = witness.come_back is none
+      if is_choosing and game.phase is :audience(request) and request.wish.spot.generation > 0 {
         best = witness.best_roof(builder, (site, design) => {
           (_, _, is_finished) = terms(game, site, :begin(design))
           is_finished and not witness.promises.any(it => it.wish.spot.site == site)

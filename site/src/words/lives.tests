@@ -35,26 +35,33 @@ test "a patron who can see a rose window asks for another, and not as if there w
       + "I was shown it in a vision, with measurements. Give the nave another rose window."
 }
 
-// All that the patrons say in a sample game.
+// All that the patrons say in a sample game, when they first call.
 fn speeches(number: Int) -> List<Text> {
   var heard = List<Text>()
-  _ = watch(sample_book(number), (game, _) => {
+  _ = watch(sample_book(number), (game, witness) => {
     :audience(request) = game.phase else return
-    heard.push(plea(request, game.cathedral, game.now.year))
+    said = speech(game, request)
+    if witness.come_back is none { return heard.push(said) }
+
+    // A patron who comes back gives the same reason as before.
+    for is_late in [false, true] {
+      reason = motive(request.patron, is_late)
+      expect said.contains(reason) == heard[heard.size - 1].contains(reason)
+    }
   })
 
   heard
 }
 
 test "the Constable doesn't give Lucia the reason that he gave Margery" {
-  expect speeches(0).count(speech => speech.contains("The French can see this")) == 1
+  expect speeches(0).count(it => it.contains("The French can see this")) == 1
 }
 
 test "no reason is given twice in a book" {
   heard = speeches(each(0..sample_count))
   for patron in Patron.all {
     for is_late in [false, true] {
-      expect heard.count(speech => speech.contains(motive(patron, is_late))) <= 1
+      expect heard.count(it => it.contains(motive(patron, is_late))) <= 1
     }
   }
 }

@@ -493,8 +493,9 @@ fn sight(witness: Witness, site: Site) -> Text {
 test "each patron describes the site as the witness sees it, and asks for what could be done there" {
   _ = watch(sample_book(each(0..sample_count)), (game, witness) => {
     :audience(request) = game.phase else return
-    speech = lives.plea(request, game.cathedral, game.now.year)
-    seen = sight(witness, request.wish.spot.site)
+    speech = lives.speech(game, request)
+    greeting = if witness.come_back is none { "" } else { "I was told to come back. " }
+    seen = "{greeting}{sight(witness, request.wish.spot.site)}"
     asked = "{capitalized(errand(witness, request.wish))}."
     expect speech.starts_with(seen) and speech.ends_with(asked)
     expect_only(speech, [seen, asked])
@@ -505,7 +506,7 @@ test "each patron describes the site as the witness sees it, and asks for what c
 test "no patron dates a builder's work to a year outside that builder's life" {
   _ = watch(sample_book(each(0..sample_count)), (game, _) => {
     :audience(request) = game.phase else return
-    speech = lives.plea(request, game.cathedral, game.now.year)
+    speech = lives.speech(game, request)
     for (builder, year) in credits_in(speech) {
       expect builder.first_year <= year <= builder.last_year
     }
@@ -522,7 +523,7 @@ test "nothing that's told of a whole game has a straight quotation mark" {
         lives.trouble_title(trouble),
         lives.trouble_effect(trouble),
       ])
-      :audience(request) => said.push(lives.plea(request, game.cathedral, game.now.year))
+      :audience(request) => said.push(lives.speech(game, request))
       :working => {}
       :writing => said.push(lives.departure(builder))
       :ended => {

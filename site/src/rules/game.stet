@@ -7,7 +7,7 @@ import ./estimates { Job, Master, Trouble }
 import ./letters { Instruction, Letter }
 import ./patrons { Patron, Request, Visit }
 import ./stack { Part, Stack, Tenths }
-import ./wishes { Wish, all_wishes }
+import ./wishes { Wish, all_wishes, sensible_wishes_are_still_open }
 
 const collection_years = 4
 pub const wonder_for_faith = 2
@@ -55,6 +55,10 @@ pub type Game {
   // A patron who is waiting for an answer is asking about the building as it stands now.
   claim if @phase is :audience(request) { request.wish.makes_sense(@cathedral) }
   claim if @phase is :audience(request) { request.wish.granted_at(@cathedral) is none }
+  // A patron who was put off is away or is back with the same request, and never outlasts a life.
+  claim if @postponed is some(first) {
+    @phase == :working or (@phase is :audience(again) and again.repeats(first.request))
+  }
   // A builder works until their years are gone, and only then writes the letter.
   claim (@phase is :writing | :ended) == (@now.year == @now.builder.last_year)
   // The dates on the building are in the past, and in an order in which the work could be done.
@@ -71,6 +75,12 @@ pub type Game {
   }
   claim every method {
     if @visits > old @visits and @phase is not :audience(_) { @has_nothing_to_ask() }
+  }
+  // Nobody can come back as if for the first time, since a first call uses up a turn.
+  claim every method {
+    if @phase != old @phase and @phase is :audience(_) and not @has_come_back() {
+      @visits == old @visits + 1
+    }
   }
   // Time only goes forward, and the past is never rewritten, even by a method that's added later.
   claim every method {
@@ -227,6 +237,25 @@ spec fn Game.has_nothing_to_ask(self) -> Bool {
     })
 }
 
+// Whether the wish is still to be granted, and the same thing may be asked of the site today.
+spec fn Game.may_be_asked_again(self, first: Wish) -> Bool {
+  first.granted_at(@cathedral) is none and any wish: Wish {
+    wish.spot.site == first.spot.site
+      and wish.want == first.want
+      and (wish.is_wishable(@cathedral) or wish.is_for_better_roof(@cathedral))
+      and @may_be_asked(wish)
+  }
+}
+
+// Whether the patron who was put off, if any, is back just if they may be, and otherwise forgotten.
+spec fn Game.has_called_back(self, away: Postponed?) -> Bool {
+  if away is some(first) and @years_left() > 0 and @may_be_asked_again(first.request.wish) {
+    @phase is :audience(_) and @postponed == away
+  } else {
+    @postponed is none
+  }
+}
+
 pub fn Game.play(edit self, move: Move) {
   // A move that's refused changes nothing.
   claim if fails { identical(self, old self) }
@@ -279,6 +308,33 @@ pub fn Game.play(edit self, move: Move) {
       } else {
         fails :impossible or old @purse < estimate.marks
       }
+    }
+  }
+
+  // A patron can be put off just when they haven't been already, and is then left waiting.
+  claim if move == :put_off {
+    succeeds == (old @phase is :audience(_) and old @postponed is none)
+  }
+
+  claim if succeeds and move == :put_off and old @phase is :audience(request) {
+    @waiting() == request
+      and @postponed?.year == @now.year
+      and @promises == old @promises
+      and @annals == old @annals + [Entry { by: @now, event: :put_off(request), purse: @purse }]
+  }
+
+  // They come back when the next job or tour ends, ahead of anyone else, if they still may.
+  claim if succeeds and move is :work(_, _) | :collect { @has_called_back(old @postponed) }
+
+  // Nobody else ever comes back.
+  claim if succeeds and move is not :put_off | :work(_, _) | :collect { @postponed is none }
+
+  // No answer but a promise brings a gift.
+  claim if succeeds and old @phase is :audience(request) {
+    if move == :promise {
+      @purse == old @purse + request.gift and @promises == old @promises + [request]
+    } else {
+      @purse == old @purse and @promises == old @promises
     }
   }
 
@@ -336,6 +392,7 @@ fn Game.end_audience(edit self) {
 fn Game.work(edit self, site: Site, job: Job) {
   require @phase == :working
   claim @cathedral.continues(old @cathedral)
+  claim if succeeds { @has_called_back(old @postponed) }
 
   if not job.is_possible(@cathedral, site, @now.builder) { fail Refusal.impossible }
   effort = @effort(site, job)
@@ -430,6 +487,7 @@ pub fn Game.takings(self) -> Int { 2 * @years_to_collect() * @offerings() }
 
 fn Game.collect(edit self) {
   require @phase == :working
+  claim @has_called_back(old @postponed)
 
   marks = @takings()
   @pass_years(@years_to_collect())
@@ -440,7 +498,9 @@ fn Game.collect(edit self) {
 
 // Sees what the passing years have settled. `worked` is the part that they were spent on.
 fn Game.take_stock(edit self, worked: Spot?) {
+  proved require @phase is :working | :writing
   claim @now == old @now
+  claim @has_called_back(old @postponed)
 
   for request in replace(edit @promises, []) { @review_promise(request) }
   if @letter is some(letter) { @review_letter(copy letter, worked) }
@@ -450,8 +510,15 @@ fn Game.take_stock(edit self, worked: Spot?) {
 
 // A patron who was put off comes back, or else is never heard of again.
 fn Game.call_back(edit self) {
+  proved require @phase is :working | :writing
+  claim @has_called_back(old @postponed)
+
+  // Either way, no money changes hands and nothing goes on record.
+  claim identical(self, Game { ..old self, phase: @phase, postponed: @postponed })
+
   request = @waiting() else return
   if request.renewed(@cathedral, @visit()) is some(renewed) {
+    proof sensible_wishes_are_still_open(renewed.wish, @cathedral)
     @phase = :audience(renewed)
   } else {
     @postponed = none
@@ -497,6 +564,8 @@ fn Game.review_letter(edit self, letter: Letter, worked: Spot?) {
 
 // One patron calls when a builder takes office, and another when half of their years are gone.
 fn Game.carry_on(edit self) {
+  proved require @postponed is none
+
   if @years_left() == 0 { return }
   has_half_gone = @years_left() <= @now.year - @now.builder.first_year
   if @visits == 0 or (@visits == 1 and has_half_gone) {

@@ -47,19 +47,24 @@ fn can_grant(game: Game, wish: Wish) -> Bool {
     .any(job => would_grant(game, wish, wish.spot.site, job))
 }
 
-// Makes the move, and refuses any patron who calls after it.
 fn suppose(edit game: Game, move: Move) {
   game.play(move) catch _ { panic("the move was out of turn") }
-  if game.phase is :audience(_) {
-    game.play(:refuse) catch _ { panic("any patron can be refused") }
-  }
 }
 
-// The means of a builder who promises the waiting patron, and refuses any who calls later.
+// The game once any patron who is calling has been refused.
+fn undisturbed(take game: Game) -> Game {
+  claim result == if old game.phase is :audience(_) { (old game).after(:refuse) } else { old game }
+
+  if game.phase is :audience(_) { suppose(edit game, :refuse) }
+  game
+}
+
+// The means of a builder who promises the waiting patron, and refuses any who calls later. If the
+// patron has come back, that may be straight after.
 pub fn means(game: Game) -> Means {
-  claim if game.phase is :audience(request) and game.after(:promise) returns promised {
-    // A patron who has come back may be followed at once by another.
-    spec free = if promised.after(:refuse) returns refused { refused } else { promised }
+  claim if game.phase is :audience(request)
+      and game.after(:promise) returns promised
+      and undisturbed(promised) returns free {
     (result == :enough) == any site: Site {
       any job: Job {
         free.after(:work(site, job)) returns done
@@ -69,11 +74,12 @@ pub fn means(game: Game) -> Means {
   }
 
   :audience(request) = game.phase else panic("no patron is waiting")
-  var later = game
-  suppose(edit later, :promise)
+  answered = game.after(:promise) catch _ { panic("a waiting patron takes any promise") }
+  var later = undisturbed(answered)
   if can_grant(later, request.wish) { return :enough }
   while later.phase == :working {
     suppose(edit later, :collect)
+    later = undisturbed(later)
     if can_grant(later, request.wish) { return :enough_after_touring }
   }
 

@@ -21,7 +21,10 @@ pub data Request { patron: Patron, wish: Wish, gift: Int }
 // Whether both ask the same thing of the same site, for the same patron and the same gift. The work
 // may be at another level.
 pub spec fn Request.repeats(self, first: Request) -> Bool {
-  @patron == first.patron and @gift == first.gift and @wish.is_same_errand(first.wish)
+  @patron == first.patron
+    and @gift == first.gift
+    and @wish.spot.site == first.wish.spot.site
+    and @wish.want == first.wish.want
 }
 
 // How much the patron likes the idea. An eyesore catches anyone's attention first.
@@ -113,6 +116,19 @@ pub fn Patron.request_better_roof(self, cathedral: Cathedral, visit: Visit) -> R
 // The request as a patron who was put off would make it today, which is a level higher if the site
 // has gained a storey. It's none if it has been granted meanwhile, or may no longer be asked.
 pub fn Request.renewed(self, cathedral: Cathedral, visit: Visit) -> Request? {
+  claim if result is some(again) {
+    again.repeats(self)
+      and again.wish.makes_sense(cathedral)
+      and visit.allows(again.wish, cathedral)
+  }
+
+  claim (result is not none)
+    == (@wish.granted_at(cathedral) is none and any wish: Wish {
+      wish.is_same_errand(@wish)
+        and (wish.is_wishable(cathedral) or wish.is_for_better_roof(cathedral))
+        and visit.allows(wish, cathedral)
+    })
+
   if @wish.granted_at(cathedral) is not none { return none }
   wish = try (all_wishes(cathedral) + better_roofs(cathedral)).first_where(
     it => it.is_same_errand(@wish) and visit.gift_for(it, cathedral) is not none

@@ -144,7 +144,7 @@ pub proof fn suitable_wishes_are_for_open_sites(wish: Wish, cathedral: Cathedral
 
 // All that could be wished for on one site.
 fn wishes_on(cathedral: Cathedral, site: Site) -> List<Wish> {
-  claim every wish in result { wish.suits(cathedral) }
+  claim every wish in result { wish.is_wishable(cathedral) }
   claim every wish: Wish {
     if wish.spot.site == site and wish.is_wishable(cathedral) { result.has(wish) }
   }
@@ -166,7 +166,7 @@ fn wishes_on(cathedral: Cathedral, site: Site) -> List<Wish> {
 }
 
 pub fn all_wishes(cathedral: Cathedral) -> List<Wish> {
-  claim every wish in result { wish.suits(cathedral) }
+  claim every wish in result { wish.is_wishable(cathedral) }
   claim every wish: Wish {
     if wish.is_wishable(cathedral) { result.has(wish) }
   }

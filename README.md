@@ -73,10 +73,10 @@ rules. So does a move that's taken back and made again.
 The proofs are about site/src/rules, and cover every call there that doesn't panic. None is about
 what the page draws, or about any wording but a plaque's.
 
-Many of the tests use a witness (rules/witness.tests), who watches 200 whole games of random moves
-and keeps notes of their own, without reading the game's building or its annals. The witness does
-take prices, offerings, and which designs suit which site from the game. Those have tests of their
-own, with fixed cases.
+Many of the tests use a witness (rules/witness.tests), who watches 280 whole games, all but one of
+random moves, and keeps notes of their own, without reading the game's building or its annals.
+Patrons are put off in the last 80. The witness does take prices, offerings, and which designs suit
+which site from the game. Those have tests of their own, with fixed cases.
 
 **Nothing is built without finished supports that can carry it.**
 - Proved, of every building that the code can make: only a footing stands on the ground, nothing
@@ -105,17 +105,32 @@ own, with fixed cases.
 - Proved: whenever a patron is waiting for an answer, their request needs new work. It is for a
   footing on an empty site, for a part or a roof that could be begun there today, or about work that
   really is unfinished. If the site has a finished roof, it's for one with more wonder in its place.
-- Proved: a request is chosen only if its site isn't already promised, and the builder has the years
-  for one of the jobs that are listed for it. A patron who is due stays away only if there's no such
-  request. A better roof is asked for only if nothing else could be, and is then the one that gains
-  the most, on the first site if there's a tie. In an old book's saved moves, nobody asks for one.
+- Proved: a request is made, or made again, only if its site isn't already promised, and the builder
+  has the years for one of the jobs that are listed for it. A patron who is due stays away only if
+  there's no such request. At a first call, a better roof is asked for only if nothing else could
+  be, and is then the one that gains the most, on the first site if there's a tie. In an old book's
+  saved moves, nobody asks for one.
 - Only tested: which roof a letter offers, that a request's jobs do grant it, when patrons are due,
   and that the speech describes the site correctly, and asks for "another" of a part that the site
   already has. The speech is compared with the witness at every audience.
 
+**A request is put off once at most, and no gift is paid without a promise.**
+- Proved: a patron can be put off at a first call, and not on coming back. Each first call uses up
+  one of the life's turns. Putting off takes no time, and adds only itself to the annals.
+- Proved: a promise adds the gift to the purse. Neither of the other answers changes the purse or
+  the promises, and nor does a patron's coming back or staying away.
+- Proved: when the next job or tour ends, the patron comes back, ahead of anyone else, just if the
+  life isn't over, the request is still to be granted, and it may be made again on that site. The
+  patron, the site, what's wanted and the gift are the same. Otherwise they're forgotten, with no
+  entry in the annals. Nobody is still waiting when a letter is written.
+- Only tested: that the second patron is heard straight after, the ledger, the news and the speech,
+  and that the guide says nothing of a patron who stayed away. So is the rule that a book in which
+  nobody is put off plays as it did, by the pinned totals of 200 sample games of each edition.
+
 **An audience has no warning just when its promise could be kept at once.**
-- Proved: the builder's means are found to be enough just when, straight after promising, the rules
-  would allow some job, on any site, that leaves the request granted by a finished part.
+- Proved: the builder's means are found to be enough just when, straight after promising and
+  refusing any patron who calls next, the rules would allow some job, on any site, that leaves the
+  request granted by a finished part.
 - Only tested: which of the two warnings is due otherwise, which is compared with the witness's own
   sums at every audience, and that the page shows the right words for each answer.
 
@@ -164,7 +179,8 @@ opens as it was left is only tested: tests open books of the first edition, and 
 200 sample games of each edition.
 
 Tests of the layout check that up to 14 gargoyles and shields each have their own place on any part,
-that the register cuts nothing short and never scrolls sideways, and that the book fits its stage.
+that the register cuts nothing short and never scrolls sideways, that the book fits its stage, and
+that an audience with a warning shows all three answers on a laptop.
 
 ## The code
 

@@ -71,7 +71,8 @@ rules. So does a move that's taken back and made again.
 ## The rules that it keeps
 
 The proofs are about site/src/rules, and cover every call there that doesn't panic. None is about
-what the page draws, or about any wording but a plaque's.
+what the page draws, or about any wording but a plaque's. The annals, below, are the game's record
+of what happened, from which the news and the guide's stories are told.
 
 Many of the tests use a witness (rules/witness.tests), who watches 280 whole games, all but one of
 random moves, and keeps notes of their own, without reading the game's building or its annals.
@@ -105,32 +106,29 @@ which site from the game. Those have tests of their own, with fixed cases.
 - Proved: whenever a patron is waiting for an answer, their request needs new work. It is for a
   footing on an empty site, for a part or a roof that could be begun there today, or about work that
   really is unfinished. If the site has a finished roof, it's for one with more wonder in its place.
-- Proved: a request is made, or made again, only if its site isn't already promised, and the builder
-  has the years for one of the jobs that are listed for it. A patron who is due stays away only if
-  there's no such request. At a first call, a better roof is asked for only if nothing else could
-  be, and is then the one that gains the most, on the first site if there's a tie. In an old book's
-  saved moves, nobody asks for one.
-- Only tested: which roof a letter offers, that a request's jobs do grant it, when patrons are due,
-  and that the speech describes the site correctly, and asks for "another" of a part that the site
-  already has. The speech is compared with the witness at every audience.
+- Proved: a patron asks, or asks again, only about a site that isn't already promised, and only for
+  a job that the builder has the years to finish. A patron who is due stays away only if there's
+  nothing of the kind to ask for. At a first call, a better roof is asked for only if nothing else
+  could be, and is then the one that gains the most, on the first site if there's a tie.
+- Only tested: that doing the job counts as keeping the promise, when patrons are due, and which
+  roof a letter offers. So is the speech, which has to describe the site correctly, and ask for
+  "another" of a part that the site already has. It's compared with the witness at every audience.
 
 **A request is put off once at most, and no gift is paid without a promise.**
 - Proved: a patron can be put off at a first call, and not on coming back. Each first call uses up
   one of the life's turns. Putting off takes no time, and adds only itself to the annals.
-- Proved: a promise adds the gift to the purse. Neither of the other answers changes the purse or
-  the promises, and nor does a patron's coming back or staying away.
-- Proved: when the next job or tour ends, the patron comes back, ahead of anyone else, just if the
-  life isn't over, the request is still to be granted, and it may be made again on that site. The
-  patron, the site, what's wanted and the gift are the same. Otherwise they're forgotten, with no
-  entry in the annals. Nobody is still waiting when a letter is written.
-- Only tested: that the second patron is heard straight after, the ledger, the news and the speech,
-  and that the guide says nothing of a patron who stayed away. So is the rule that a book in which
-  nobody is put off plays as it did, by the pinned totals of 200 sample games of each edition.
+- Proved: a promise adds the gift to the purse. Refusing or putting off changes neither the purse
+  nor the promises.
+- Proved: when the next job or tour ends, the patron comes back, ahead of anyone else, with the same
+  request and gift. If the life is over, or the request has been met or can no longer be made, they
+  stay away instead. Nobody is still waiting when a letter is written.
+- Only tested: that no gift is paid while a patron is away or as they come back, that the second
+  patron is heard straight after, the ledger, the news and the speech, and that the guide says
+  nothing of a patron who stayed away.
 
-**An audience has no warning just when its promise could be kept at once.**
-- Proved: the builder's means are found to be enough just when, straight after promising and
-  refusing any patron who calls next, the rules would allow some job, on any site, that leaves the
-  request granted by a finished part.
+**An audience warns the builder unless the promise could be kept at once.**
+- Proved: the rules call for a warning when no one job could keep the promise straight after it's
+  made, and at no other time. That supposes that a patron who calls straight after is refused.
 - Only tested: which of the two warnings is due otherwise, which is compared with the witness's own
   sums at every audience, and that the page shows the right words for each answer.
 
@@ -149,12 +147,13 @@ which site from the game. Those have tests of their own, with fixed cases.
 - Proved: the guide has one account for each part of a site, including its buttresses and lost
   roofs. Its plaque says, word for word, who began the part and when, then who finished it and when
   or that nobody did, and then who took it down and when, if anyone did.
-- Proved: each peculiarity in an account agrees with the building or the annals. For instance, a
-  seam has the real finisher, and a design that was too heavy is blamed on the weakest support
-  under it. Buttresses are put down to the earliest part that would have overloaded a support
-  without them, or to none only if there's none. No seam, reuse or unfinished part is left out. That
-  no other kind is left out is only tested, and so are two sums that the claims share with the code:
-  how many sets of buttresses a part had when it was begun, and the load that it put on its footing.
+- Proved: the facts behind each story agree with the building or the annals. For instance, a change
+  of stone is put down to whoever really finished the part, a design that was too heavy to the
+  weakest support under it, and buttresses to the first part that needed them, if any did. The guide
+  never leaves out that a part was finished by another, reused or left unfinished.
+- Only tested: that no other oddity is left out, and which part a gargoyle goes on. So are two sums
+  that those proofs take on trust: how many sets of buttresses a part had when it was begun, and the
+  load that it put on its footing.
 - Only tested: a site that can't be roofed as it stands is blamed on the move after which the
   witness could find no way to roof it. In the workshop's list of supports, each year is beside its
   own builder.
@@ -166,21 +165,26 @@ which site from the game. Those have tests of their own, with fixed cases.
   plays whole games by their buttons, notes who was in office at each click, and compares that with
   the plaques.
 
-It's also proved that the book adds a move to its list just when the rules allow it, and that taking
-back removes at most one, and never a sealed letter or the start of a life. So are the estimates for
-a new use and for buttresses, whoever the builder is and whatever their trouble, and that by today's
-rules a tour of the relics is reckoned at 4 years or the rest of the life.
+**A saved book opens as it was left, and plays on by today's rules.**
+- Proved: the book records every move that the rules allow, and no other. Taking back removes one
+  move at most, and never a sealed letter or the start of a life. A game is saved as its moves,
+  which are played again through the rules, so editing a saved book can't break what's proved above.
+- Only tested: saving itself, that moves from before there were buttresses keep their old rules and
+  all later ones get today's, and that a book in which nobody is put off plays as it did. Tests open
+  old books, and pin the totals of 200 sample games under each set of rules.
 
-Other prices, debts, the score, the verdicts on promises and letters, saving and the drawings are
-only tested. The purse, the verdicts and the score are compared with the witness after every move. A
-game is saved as its moves, which are played again through the rules, so editing a saved book can't
-break any of the above. It's proved that an opened book plays on by today's rules. That an old one
-opens as it was left is only tested: tests open books of the first edition, and pin the totals of
-200 sample games of each edition.
+**Years, money and the score.**
+- Proved: the years and the price that are quoted for a new use and for buttresses, whoever the
+  builder is and whatever their trouble. A tour of the relics is quoted at 4 years or the rest of
+  the life.
+- Only tested: that a tour takes the years quoted, other prices, what a job or a tour does to the
+  purse, debts, the score, and the verdicts on promises and letters. The purse, the verdicts and the
+  score are compared with the witness after every move.
 
-Tests of the layout check that up to 14 gargoyles and shields each have their own place on any part,
-that the register cuts nothing short and never scrolls sideways, that the book fits its stage, and
-that an audience with a warning shows all three answers on a laptop.
+The drawings are only tested. Tests of the layout check that up to 14 gargoyles and shields each
+have their own place on any part, that the register cuts nothing short and never scrolls sideways,
+that the book fits its stage, and that an audience with a warning shows all three answers on a
+laptop.
 
 ## The code
 

@@ -36,7 +36,8 @@ and marks, and which promises or letters it would settle. Pointing at one shows 
   site. A letter with no design to ask for offers the same, of any roof and however long it'd take.
 - A patron pays for a promise at once, and takes the money back if it's broken. A kept promise
   hangs a shield on the building. A refusal puts a gargoyle on the next wall or roof to be finished.
-  A promise is broken as soon as no one job could keep it, even if buttresses might have helped.
+  A promise is broken once the building allows no one job that would keep it, even if buttresses
+  might have helped. One that there are only too few years for stands until the life ends.
 - A patron may ask for what the builder can't afford. Unless one job could keep the promise at once,
   the audience warns that the relics would have to be toured first, or that even touring wouldn't
   raise the money in time. That supposes that later callers are refused.
@@ -50,14 +51,18 @@ and marks, and which promises or letters it would settle. Pointing at one shows 
   their site doesn't keep them away if their request can still go on top. Nor does it matter if the
   better roof that they chose is no longer the best, or no longer all that there is to ask for.
 - Obeying a letter earns its author's savings. Any job on a site defies a letter that says to leave
-  it alone. A debt grows by a quarter when it's handed on.
+  it alone. A letter that asks for work is judged as a promise is. So it's forfeit once no one job
+  could obey it, even if buttresses later let it be carried out.
+- A debt grows by a quarter when it's handed on. The guide doesn't tell of a debt that came of
+  finishing another's work.
 - A tour of the relics takes 4 years, or what's left of the life.
 - "Pay off the debt" is judged only after a job or a tour of the relics, since a gift may have to be
   paid back. The ledger says so while a gift has left nothing owing. If the letter then goes
   unheeded, the guide tells of the first gift that cleared the debt.
 - Wonder is the score. Finished parts earn it, and a kept promise or an obeyed letter earns 2.
 - Moves can be taken back to the start of a life, but a sealed letter is final. The ribbons at the
-  top turn back to earlier spreads.
+  top turn back to earlier spreads. On the tour, "Back to your place" then starts it again.
+- Quick taps count as double clicks, so a run of them on "Tour the relics" makes fewer tours.
 
 The book is saved in the browser after each move, and so is a letter as it's being written. Each new
 book deals out the troubles and the patrons afresh. On the tour, pointing at a story or tabbing to

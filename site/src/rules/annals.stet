@@ -27,3 +27,11 @@ pub data Entry { by: Credit, event: Event, purse: Int }
 pub fn Event.is_verdict(self) -> Bool {
   self is :kept(_, _) | :broke(_) | :obeyed(_, _) | :defied(_, _)
 }
+
+// Whether `last` is the final entry of the job that was begun at `first`. A job enters its
+// beginning and its end, and then any verdicts.
+pub spec fn is_whole_job(annals: [Entry], first: Int, last: Int) -> Bool {
+  0 <= first < last < annals.size
+    and (every at in first + 2..=last { annals[at].event.is_verdict() })
+    and (last + 1 == annals.size or not annals[last + 1].event.is_verdict())
+}

@@ -1,5 +1,5 @@
 // Three centuries of building, one move at a time.
-import ./annals { Entry, Event }
+import ./annals { Entry, Event, is_whole_job }
 import ./builders { Builder, Credit }
 import ./cathedral { Cathedral, Spot }
 import ./designs { Site }
@@ -256,6 +256,19 @@ spec fn Game.has_called_back(self, away: Postponed?) -> Bool {
   }
 }
 
+// Whether the entries from `first` on can't be taken for the end of an earlier job, and any job
+// that they begin ends with the last of them, which has today's purse.
+spec fn Game.has_entered_one_move(self, first: Size) -> Bool {
+  every at in first..@annals.size {
+    (at > first or not @annals[at].event.is_verdict())
+      and if @annals[at].event is :began(_) {
+        is_whole_job(@annals, at, @annals.size - 1) and @annals.last()?.purse == @purse
+      } else {
+        true
+      }
+  }
+}
+
 pub fn Game.play(edit self, move: Move) {
   // A move that's refused changes nothing.
   claim if fails { identical(self, old self) }
@@ -310,6 +323,9 @@ pub fn Game.play(edit self, move: Move) {
       }
     }
   }
+
+  // What the guide takes for a job's final purse is the one that the move leaves in the ledger.
+  claim @has_entered_one_move(old @annals.size)
 
   // A patron can be put off just when they haven't been already, and is then left waiting.
   claim if move == :put_off {
@@ -393,6 +409,7 @@ fn Game.work(edit self, site: Site, job: Job) {
   require @phase == :working
   claim @cathedral.continues(old @cathedral)
   claim if succeeds { @has_called_back(old @postponed) }
+  claim @has_entered_one_move(old @annals.size)
 
   if not job.is_possible(@cathedral, site, @now.builder) { fail Refusal.impossible }
   effort = @effort(site, job)
@@ -501,6 +518,8 @@ fn Game.take_stock(edit self, worked: Spot?) {
   proved require @phase is :working | :writing
   claim @now == old @now
   claim @has_called_back(old @postponed)
+  claim every at in old @annals.size..@annals.size { @annals[at].event.is_verdict() }
+  claim if (old @annals).last()?.purse == old @purse { @annals.last()?.purse == @purse }
 
   for request in replace(edit @promises, []) { @review_promise(request) }
   if @letter is some(letter) { @review_letter(copy letter, worked) }

@@ -1,5 +1,5 @@
 // What is peculiar about the finished building, and the decision that lies behind each thing.
-import ./annals { Entry }
+import ./annals { Entry, is_whole_job }
 import ./builders { Credit }
 import ./cathedral { Cathedral, Spot }
 import ./designs { Design, Reuse, Site, buttress_strength }
@@ -126,6 +126,15 @@ fn sets_at_start(cathedral: Cathedral, spot: Spot, part: Part) -> Size {
   cathedral.stack(spot.site).buttresses.count(set => set.begun.year < part.begun.year)
 }
 
+// Whether the part was begun on borrowed money, and this was the debt once that job was all over.
+spec fn was_left_owing(annals: [Entry], spot: Spot, marks: Int) -> Bool {
+  any first, start in annals {
+    start.event == :began(spot)
+      and start.purse < 0
+      and any last, end in annals { is_whole_job(annals, first, last) and end.purse == -marks }
+  }
+}
+
 // Whether the building and the annals bear the peculiarity out, for the part at this spot.
 pub spec fn Peculiarity.is_true_of(self, game: Game, spot: Spot) -> Bool {
   part = game.cathedral.part(spot) else return false
@@ -146,8 +155,7 @@ pub spec fn Peculiarity.is_true_of(self, game: Game, spot: Spot) -> Bool {
     :overbuilt(load) => part.design == :bedrock and is_heaviest(load, game.cathedral, spot.site)
     :favorite => part.design == part.begun.builder.loves
     :pet_hate => part.design == part.begun.builder.loathes
-    :caused_debt(marks) => marks > 0
-      and any entry in game.annals { entry.event == :began(spot) and entry.purse == -marks }
+    :caused_debt(marks) => marks > 0 and was_left_owing(game.annals, spot, marks)
     :obeyed(letter, reader) => any entry in game.annals {
       entry.event == :obeyed(letter, spot) and entry.by == reader
     }

@@ -223,6 +223,7 @@ fn Witness.see_job(edit self, game: Game, site: Site, job: Job) {
   end = Credit { ..start, year: start.year + years }
   was_solvent = @purse >= 0
   @purse += gain
+  has_borrowed = job is :begin(_) | :buttress and was_solvent and @purse < 0
 
   if job is :begin(design) {
     expect @allows(site, design, start.builder)
@@ -239,10 +240,6 @@ fn Witness.see_job(edit self, game: Game, site: Site, job: Job) {
     }
   }
 
-  if job is :begin(_) | :buttress and was_solvent and @purse < 0 {
-    @note(Worked { site, job }, Note { by: start, deed: :borrowed(-@purse) })
-  }
-
   if is_finished and job != :buttress {
     edit works = @sites[Int(site)]
     edit top = works[works.size - 1]
@@ -252,6 +249,9 @@ fn Witness.see_job(edit self, game: Game, site: Site, job: Job) {
   }
 
   @settle(Worked { site, job }, end)
+  if has_borrowed and @purse < 0 {
+    @note(Worked { site, job }, Note { by: start, deed: :borrowed(-@purse) })
+  }
 }
 
 // Whether the builder would live to finish some job that grants the wish.

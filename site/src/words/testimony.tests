@@ -415,6 +415,17 @@ fn all_that_the_guide_says(game: Game) -> Text {
   said
 }
 
+// This asks nothing of the witness, who might make the same slip as the guide.
+test "every debt that the guide gives is one that the ledger showed" {
+  book = sample_book(each(0..sample_count))
+  var shown = Set<Int>()
+  _ = watch(book, (game, _) => { _ = shown.add(game.purse) })
+  for rest in all_that_the_guide_says(book.game()).split_text(" owing ").list()[1..] {
+    debt = rest.cut(' ').0.to_int() else panic("that's no sum")
+    expect debt > 0 and shown.has(-debt)
+  }
+}
+
 // Without this, a change to the prices could leave some of the checks above with nothing to check.
 test "the sample games have every kind of thing that the guide can say" {
   var said = ""

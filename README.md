@@ -53,8 +53,10 @@ and marks, and which promises or letters it would settle. Pointing at one shows 
 - Obeying a letter earns its author's savings. Any job on a site defies a letter that says to leave
   it alone. A letter that asks for work is judged as a promise is. So it's forfeit once no one job
   could obey it, even if buttresses later let it be carried out.
-- A debt grows by a quarter when it's handed on. The guide doesn't tell of a debt that came of
-  finishing another's work.
+- A debt grows by a quarter when it's handed on.
+- If paying for a new part took the works into debt, its story gives the ledger's debt when that job
+  ended, with any legacy paid or gift taken back. It gives none if nothing was owing by then. Nor
+  does the guide tell of a debt that came of finishing another's work, or only of a gift taken back.
 - A tour of the relics takes 4 years, or what's left of the life.
 - "Pay off the debt" is judged only after a job or a tour of the relics, since a gift may have to be
   paid back. The ledger says so while a gift has left nothing owing. If the letter then goes
@@ -156,6 +158,8 @@ which site from the game. Those have tests of their own, with fixed cases.
   of stone is put down to whoever really finished the part, a design that was too heavy to the
   weakest support under it, and buttresses to the first part that needed them, if any did. The guide
   never leaves out that a part was finished by another, reused or left unfinished.
+- Proved: a debt in a part's story is the one in the last entry that the annals have for its job,
+  and that entry has the purse which the move left. That the page shows those sums is only tested.
 - Only tested: that no other oddity is left out, and which part a gargoyle goes on. So are two sums
   that those proofs take on trust: how many sets of buttresses a part had when it was begun, and the
   load that it put on its footing.

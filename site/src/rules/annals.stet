@@ -35,3 +35,12 @@ pub spec fn is_whole_job(annals: [Entry], first: Int, last: Int) -> Bool {
     and (every at in first + 2..=last { annals[at].event.is_verdict() })
     and (last + 1 == annals.size or not annals[last + 1].event.is_verdict())
 }
+
+pub fn end_of_job(annals: [Entry], first: Size) -> Size {
+  require first + 1 < annals.size
+  claim is_whole_job(annals, first, result)
+
+  var last = first + 1
+  while annals.get(last + 1) is some(next) and next.event.is_verdict() { last += 1 }
+  last
+}

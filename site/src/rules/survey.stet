@@ -1,5 +1,5 @@
 // What is peculiar about the finished building, and the decision that lies behind each thing.
-import ./annals { Entry, is_whole_job }
+import ./annals { Entry, end_of_job, is_whole_job }
 import ./builders { Credit }
 import ./cathedral { Cathedral, Spot }
 import ./designs { Design, Reuse, Site, buttress_strength }
@@ -327,11 +327,18 @@ fn taste(part: Part) -> Peculiarity? {
   if part.design == part.begun.builder.loathes { :pet_hate } else { none }
 }
 
-// Whether beginning this part is what took the works from credit into debt.
+// The debt that was left when the job ended, if beginning this part is what took the works from
+// credit into debt. A legacy may have paid it off by then, or a gift taken back added to it.
 fn borrowing(annals: [Entry], spot: Spot) -> Peculiarity? {
-  at = try annals.find_where(entry => entry.event == :began(spot))
-  was_solvent = at == 0 or annals[at - 1].purse >= 0
-  if was_solvent and annals[at].purse < 0 { :caused_debt(-annals[at].purse) } else { none }
+  claim if result is some(found) {
+    found is :caused_debt(marks) and marks > 0 and was_left_owing(annals, spot, marks)
+  }
+
+  first = try annals.find_where(entry => entry.event == :began(spot))
+  was_solvent = first == 0 or annals[first - 1].purse >= 0
+  if not was_solvent or annals[first].purse >= 0 { return none }
+  purse = annals[end_of_job(annals, first)].purse
+  if purse < 0 { :caused_debt(-purse) } else { none }
 }
 
 fn verdict_at(entry: Entry, spot: Spot) -> Peculiarity? {

@@ -1,10 +1,13 @@
 // What a job or a tour of the relics says that it would mean for patrons and for the letter.
 import test_tabs { BrowserTab, css, role }
-import ./reader { figures, open_workshop, terms }
+import ./reader { figures, open_book, open_workshop, terms }
+import ./rules/book { Book }
 import ./rules/cathedral { Spot }
-import ./rules/game { Move }
-import ./rules/helpers { idle_until, lay, scripted, then, tours }
+import ./rules/game { Game, Move }
+import ./rules/helpers { idle_until, lay, legal_moves, scripted, then, tours }
 import ./rules/wishes { Wish }
+import ./rules/witness { Witness, sample_book, sample_count, witness_of }
+import ./words/names { capitalized }
 
 with test_tabs
 
@@ -56,4 +59,79 @@ test "a job or a tour warns that it leaves too few years for a letter, unless it
   tab.click(tour)
   expect tab.is_visible("Year 1254") and duties(tab) == ["O For Odo: give the nave a stout wall"]
   expect omens(tab, tour).is_empty() and omens(tab, "Rubble footing").is_empty()
+}
+
+// What the move should say, in any order. The witness finds that out by watching it being made.
+fn foreseen(game: Game, before: Witness, move: Move) -> List<Text> {
+  var after = before
+  after.see(game, move)
+  next = game.after(move)
+
+  var due = after.notes().filter(note => note.by == next.now).filter_map(note => match note.deed {
+    :kept(request) => some("Keeps your promise to {request.patron.title}")
+    :broke(request) => "Breaks your promise to {request.patron.title}: −{request.gift} marks"
+    :obeyed(letter) => "Obeys {letter.author.first_name}’s letter: +30 marks"
+    :defied(letter) => "Forfeits {letter.author.first_name}’s legacy"
+    else => none
+  })
+
+  for request in after.promises {
+    if before.has_years_for(game, request.wish) and not after.has_years_for(next, request.wish) {
+      due.push("Leaves too few years to keep your promise to {request.patron.title}")
+    }
+  }
+
+  if after.letter is some(letter) and letter.instruction is :work(wish) {
+    if before.has_years_for(game, wish) and not after.has_years_for(next, wish) {
+      due.push("Leaves too few years to obey {letter.author.first_name}’s letter")
+    }
+  }
+
+  due.sorted()
+}
+
+// The last sample game in which a tour, or else a job, should say this, up to just before that.
+fn about_to_say(phrase: Str, by_tour: Bool) -> Book {
+  for number in reverse 0..sample_count {
+    book = sample_book(number)
+    var game = Game(book.seed), witness = Witness {}
+    for count, move in book.moves {
+      is_wanted = if by_tour { move == :collect } else { move is :work(_, _) }
+      if is_wanted and foreseen(game, witness, move).any(it => it.contains(phrase)) {
+        return Book { ..book, moves: book.moves[..count] }
+      }
+
+      witness.see(game, move)
+      game.play(move)
+    }
+  }
+
+  panic("no sample game has one")
+}
+
+// Turns to the move's button, and leaves out what it says about the building itself.
+fn said_of(tab: BrowserTab, witness: Witness, move: Move) -> List<Text> {
+  :work(site, job) = move else return omens(tab, tour).sorted()
+  tab.click(role(:tab, capitalized(site.label)))
+  title = capitalized(match job {
+    :begin(design) => design.label
+    :resume => "finish it"
+    :reuse(reuse) => reuse.label
+    :buttress => witness.next_buttresses(site)?.label else panic("there's nothing to buttress")
+  })
+
+  omens(tab, title).filter(it => not it.contains("roofed") and not it.contains("live to")).sorted()
+}
+
+test "wherever any omen is due, each job and the tour show just what the witness foresees" {
+  set_time_limit(120s)
+  phrase = each("Keeps", "Breaks", "Obeys", "Forfeits", "years to keep", "years to obey")
+
+  // No tour keeps a promise.
+  book = about_to_say(phrase, each(false, true) and phrase != "Keeps")
+  (game, witness) = (book.game(), witness_of(book))
+  tab = open_book(book)
+  for move in legal_moves(game) {
+    expect said_of(tab, witness, move) == foreseen(game, witness, move)
+  }
 }

@@ -255,7 +255,7 @@ fn Witness.see_job(edit self, game: Game, site: Site, job: Job) {
 }
 
 // Whether the builder would live to finish some job that grants the wish.
-fn Witness.has_years_for(self, game: Game, wish: Wish) -> Bool {
+pub fn Witness.has_years_for(self, game: Game, wish: Wish) -> Bool {
   all_jobs.any(job => {
     is_wanted = match (wish.want, job) {
       (:footing, :begin(_)) | (:completion, :resume) | (:new_use, :reuse(_)) => true

@@ -15,7 +15,8 @@ been tried only in Chromium.
 ## Playing
 
 Pick a site by its tab or in the pop-up, and then pick a job. Each job says what it takes in years
-and marks, and which promises or letters it would settle. Pointing at one shows it in place.
+and marks, and which promises or letters it would settle. So does a tour of the relics. Pointing at
+a job shows it in place.
 
 - A site is a footing, some storeys and a roof. Each part carries the weight of all that's above it.
 - Work that a life is too short for is left unfinished. A successor can finish it, or reuse it
@@ -38,6 +39,9 @@ and marks, and which promises or letters it would settle. Pointing at one shows 
   hangs a shield on the building. A refusal puts a gargoyle on the next wall or roof to be finished.
   A promise is broken once the building allows no one job that would keep it, even if buttresses
   might have helped. One that there are only too few years for stands until the life ends.
+- A job or a tour warns if it would leave a promise standing, or a letter that asks for work, with
+  too few years for any one job to fulfill it. It doesn't if there were too few already. Only the
+  years count, and not the money.
 - A patron may ask for what the builder can't afford. Unless one job could keep the promise at once,
   the audience warns that the relics would have to be toured first, or that even touring wouldn't
   raise the money in time. That supposes that later callers are refused.

@@ -5,9 +5,11 @@ import ./rules/book { Book }
 import ./rules/cathedral { Spot }
 import ./rules/game { Game, Move }
 import ./rules/helpers { idle_until, lay, legal_moves, scripted, then, tours }
+import ./rules/offers { outcome_of, tour_omens }
 import ./rules/wishes { Wish }
-import ./rules/witness { Witness, sample_book, sample_count, witness_of }
+import ./rules/witness { Witness, sample_book, sample_count, watch, witness_of }
 import ./words/names { capitalized }
+import ./words/news { forecast }
 
 with test_tabs
 
@@ -134,4 +136,20 @@ test "wherever any omen is due, each job and the tour show just what the witness
   for move in legal_moves(game) {
     expect said_of(tab, witness, move) == foreseen(game, witness, move)
   }
+}
+
+test "at every turn of the sample games, every move forecasts just what the witness foresees" {
+  set_time_limit(120s)
+  _ = watch(sample_book(each(0..sample_count)), (game, witness) => {
+    if game.phase != :working { return }
+    for move in legal_moves(game) {
+      found = if move is :work(site, job) and outcome_of(game, site, job) is :allowed(prospect) {
+        prospect.omens
+      } else {
+        tour_omens(game)
+      }
+
+      expect found.map(omen => forecast(omen)).sorted() == foreseen(game, witness, move)
+    }
+  })
 }

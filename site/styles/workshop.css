@@ -47,9 +47,15 @@
 .offer .in-debt { color: var(--rubric) }
 .offer .omens { display: flex; flex-wrap: wrap; grid-column: 1 / -1; gap: 0 0.25rem }
 .offer .taste { color: var(--rubric); font-style: italic; font-weight: 400 }
-.offer .omen { margin-top: 0.15rem; padding: 0.05rem 0.4rem; border-radius: 3px; background: #f3dfa6; color: #5b430c; font-size: 0.82rem }
-.offer .omen.good { background: #d9e8c2; color: #2b4d1c }
-.offer .omen.bad { background: #f6d5c9; color: #7f2219 }
+.leaf .omen { margin-top: 0.15rem; padding: 0.05rem 0.4rem; border-radius: 3px; background: #f3dfa6; color: #5b430c; font-size: 0.82rem }
+.leaf .omen.good { background: #d9e8c2; color: #2b4d1c }
+.leaf .omen.bad { background: #f6d5c9; color: #7f2219 }
 .offer:disabled { border-style: dashed; background: none; box-shadow: none; color: var(--faded-ink); opacity: 1; cursor: not-allowed }
 .offer .loss { grid-column: 1 / -1; font-style: italic }
 .offer:disabled .thumbnail { opacity: 0.45; filter: grayscale(1) }
+
+/* The tour's button grows upward to hold its omens, and "Take back" stays where it was. */
+.stacked .omens { display: grid }
+.stacked .omen:last-child { margin-bottom: 0.3rem }
+.leaf > footer:has(.omen) { align-items: end }
+.stacked:has(.omen) { padding-top: 0.3rem }

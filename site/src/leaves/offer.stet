@@ -4,6 +4,7 @@ import ../reading
 import ../rules/designs { Site, buttress_strength }
 import ../rules/game { Game, Refusal }
 import ../rules/offers { Offer, Prospect }
+import ../rules/omens { Omen }
 import ../rules/stack { Part }
 import ../words/names
 import ../words/news
@@ -74,9 +75,14 @@ view Omens(prospect: Prospect) {
     some(:dead_end) => <small class="omen bad">"It could never be roofed after this"</small>
     none => {}
   }
-  for i, event in prospect.settles key i {
-    <small class={if event is :kept(_, _) | :obeyed(_, _) { "omen good" } else { "omen bad" }}>
-      {news.forecast(event)}
+  <Forecasts omens={prospect.omens}/>
+}
+
+pub view Forecasts(omens: [Omen]) {
+  for i, omen in omens key i {
+    is_good = omen is :verdict(:kept(_, _) | :obeyed(_, _))
+    <small class={if is_good { "omen good" } else { "omen bad" }}>
+      {news.forecast(omen)}
     </small>
   }
 }

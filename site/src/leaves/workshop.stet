@@ -4,10 +4,10 @@ import ../reading
 import ../rules/designs { Site, buttress_strength }
 import ../rules/estimates { reuse_estimate }
 import ../rules/game { Game }
-import ../rules/offers { offers }
+import ../rules/offers { offers, tour_omens }
 import ../rules/stack { Stack }
 import ../words/names
-import ./offer { OfferButton }
+import ./offer { Forecasts, OfferButton }
 import ./controls { MoveButton, Passage, TakeBack }
 
 pub view Workshop(game: Game) {
@@ -48,13 +48,14 @@ pub view Workshop(game: Game) {
       move={:collect}
       class="main"
       aria-label="Tour the relics"
-      aria-describedby="takings"
+      aria-describedby="takings tour-omens"
     >
       <span class="stacked">
         "Tour the relics"
         <small id="takings">
           "Spend {names.years(years)} to raise {names.marks(game.takings())}"
         </small>
+        <span class="omens" id="tour-omens"><Forecasts omens={tour_omens(game)}/></span>
       </span>
     </MoveButton>
   </footer>

@@ -1,20 +1,20 @@
 // The jobs that a builder is shown for a site, and what would come of each. An offer is worked out
 // by playing the move on a copy of the game, so it can't promise what the rules wouldn't deliver.
-import ./annals { Event }
 import ./builders { Builder }
 import ./cathedral { Cathedral, Obstacle, Spot }
 import ./designs { Design, Reuse, Site }
 import ./estimates { Estimate, Job }
 import ./game { Game, Refusal }
+import ./omens { Omen, omens_of }
 import ./stack { Part }
 
-// `purse` is what's in hand when the work stops. `settles` has what becomes of promises and of the
+// `purse` is what's in hand when the work stops. `omens` has what becomes of promises and of the
 // letter, which may add to that or take from it.
 pub data Prospect {
   spot: Spot,
   part: Part,
   purse: Int,
-  settles: List<Event>,
+  omens: List<Omen>,
   roof_obstacle: Obstacle?,
 }
 
@@ -41,13 +41,12 @@ fn jobs_for(cathedral: Cathedral, site: Site, builder: Builder) -> List<Job> {
 
 pub fn outcome_of(game: Game, site: Site, job: Job) -> Outcome {
   next = game.after(:work(site, job)) catch refusal { return :refused(refusal) }
-  entries = next.annals[game.annals.size..]
   spot = job.spot(game.cathedral, site)
   :allowed(Prospect {
     spot,
     part: next.cathedral.part(spot) else panic("the work left nothing"),
-    purse: entries[0].purse,
-    settles: entries.map(entry => entry.event).filter(event => event.is_verdict()),
+    purse: next.annals[game.annals.size].purse,
+    omens: omens_of(game, next),
     roof_obstacle: next.cathedral.roof_obstacle(site),
   })
 }
@@ -60,4 +59,9 @@ pub fn offers(game: Game, site: Site) -> List<Offer> {
     estimate: game.master().estimate(game.cathedral, site, job),
     outcome: outcome_of(game, site, job),
   })
+}
+
+pub fn tour_omens(game: Game) -> List<Omen> {
+  next = game.after(:collect) catch _ { panic("a builder who is at work can always tour") }
+  omens_of(game, next)
 }

@@ -1,7 +1,8 @@
-// What has just happened, and what a job would bring about.
-import ../rules/annals { Entry, Event }
+// What has just happened, and what a job or a tour would bring about.
+import ../rules/annals { Entry }
 import ../rules/cathedral { Cathedral, Spot }
 import ../rules/letters
+import ../rules/omens { Omen }
 import ./names { capitalized, marks }
 
 fn completion(cathedral: Cathedral, spot: Spot) -> Text {
@@ -46,13 +47,18 @@ pub fn report(entry: Entry, cathedral: Cathedral) -> Text? {
   }
 }
 
-// A warning or a temptation, for an event that a job would bring about.
-pub fn forecast(event: Event) -> Text {
-  match event {
-    :kept(request, _) => "Keeps your promise to {request.patron.title}"
-    :broke(request) => "Breaks your promise to {request.patron.title}: −{marks(request.gift)}"
-    :obeyed(letter, _) => "Obeys {letter.author.first_name}’s letter: +{marks(letters.legacy)}"
-    :defied(letter, _) => "Forfeits {letter.author.first_name}’s legacy"
-    else => panic("only a verdict is forecast")
+// A warning or a temptation, for a job or a tour of the relics that's still to be chosen.
+pub fn forecast(omen: Omen) -> Text {
+  match omen {
+    :verdict(:kept(request, _)) => "Keeps your promise to {request.patron.title}"
+    :verdict(:broke(request)) =>
+      "Breaks your promise to {request.patron.title}: −{marks(request.gift)}"
+    :verdict(:obeyed(letter, _)) =>
+      "Obeys {letter.author.first_name}’s letter: +{marks(letters.legacy)}"
+    :verdict(:defied(letter, _)) => "Forfeits {letter.author.first_name}’s legacy"
+    :verdict(_) => panic("that's no verdict")
+    :too_late_to_keep(request) =>
+      "Leaves too few years to keep your promise to {request.patron.title}"
+    :too_late_to_obey(letter) => "Leaves too few years to obey {letter.author.first_name}’s letter"
   }
 }

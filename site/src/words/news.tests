@@ -1,3 +1,4 @@
+import ../rules/annals { Event }
 import ../rules/builders { Credit }
 import ../rules/designs { Reuse }
 import ../rules/helpers { with_stump }

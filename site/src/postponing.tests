@@ -1,6 +1,6 @@
 // Telling a patron to come back later, from the audience to the tour.
 import test_tabs { BrowserTab, css, role }
-import ./reader { figures, open_book, open_old_book, open_stop }
+import ./reader { figures, offered, open_book, open_old_book, open_stop, terms }
 import ./rules/book { Book }
 import ./rules/game { Move }
 import ./rules/helpers { lay, scripted, then, tours, with_constable_calling }
@@ -163,6 +163,42 @@ test "a patron whose request is met while they wait pays nothing, and leaves no 
   expect standing(tab) == ("Year 1185", "65 marks") and not tab.screen().contains("Bishop")
   tab.click("Stout wall")
   expect tab.count(css(".gargoyle")) == 0 and tab.count(css(".shield")) == 0
+}
+
+test "a job warns that it would do what a patron is waiting for, and the news says that they're gone" {
+  tab = open_book(then(first_call, [:put_off]))
+  footings = ["Rubble footing", "Piled footing", "Bedrock footing"]
+  tab.click(role(:tab, "Porch"))
+  expect offered(tab) == footings.map(it => Text(it)) and tab.count(css(".omen")) == 0
+
+  tab.click(role(:tab, "Choir"))
+  for title in footings {
+    expect terms(tab, title, "omen") == ["The Bishop won’t come back: no gift or shield"]
+  }
+
+  expect terms(tab, "Tour the relics", "omen").is_empty()
+
+  tab.click("Rubble footing")
+  if each(false, true) { tab.reload() }
+  expect standing(tab) == ("Year 1185", "65 marks") and figures(tab)[3] == "0"
+  expect tab.texts(css(".news"))
+    == ["1185. The rubble footing for the choir is finished. The Bishop doesn’t come back."]
+}
+
+test "a tour warns that it would leave too few years for a waiting patron" {
+  tab = open_book(then(first_call, tours(3) + [lay(:nave, :bedrock)]))
+  expect standing(tab).0 == "Year 1204" and figures(tab)[0] == "18 years left"
+  expect tab.is_visible("Promise, and take 70 marks")
+  expect tab.texts(css(".reckoning"))[0].starts_with("It would take you 15 years")
+
+  tab.click("Come back later")
+  expect duties(tab) == ["The Abbess is waiting: give the nave a wall of glass"]
+  expect terms(tab, "Tour the relics", "omen") == ["The Abbess won’t come back: no gift or shield"]
+
+  tab.click("Tour the relics")
+  expect standing(tab) == ("Year 1208", "142 marks")
+  expect tab.texts(css(".news"))
+    == ["1208. The relics go on tour, and bring home 24 marks. The Abbess doesn’t come back."]
 }
 
 test "putting a patron off can be taken back, after a reload too" {

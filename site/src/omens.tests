@@ -77,6 +77,10 @@ fn foreseen(game: Game, before: Witness, move: Move) -> List<Text> {
     else => none
   })
 
+  if before.waiting is some(request) and after.come_back is none {
+    due.push("{capitalized(request.patron.title)} won’t come back: no gift or shield")
+  }
+
   for request in after.promises {
     if before.has_years_for(game, request.wish) and not after.has_years_for(next, request.wish) {
       due.push("Leaves too few years to keep your promise to {request.patron.title}")
@@ -127,7 +131,8 @@ fn said_of(tab: BrowserTab, witness: Witness, move: Move) -> List<Text> {
 
 test "wherever any omen is due, each job and the tour show just what the witness foresees" {
   set_time_limit(120s)
-  phrase = each("Keeps", "Breaks", "Obeys", "Forfeits", "years to keep", "years to obey")
+  phrase =
+    each("Keeps", "Breaks", "Obeys", "Forfeits", "years to keep", "years to obey", "come back")
 
   // No tour keeps a promise.
   book = about_to_say(phrase, each(false, true) and phrase != "Keeps")

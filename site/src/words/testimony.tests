@@ -6,7 +6,7 @@ import ../rules/designs { Design, Site }
 import ../rules/game { Game }
 import ../rules/helpers { credits_in }
 import ../rules/letters { Letter }
-import ../rules/patrons { Patron }
+import ../rules/patrons { Patron, Request }
 import ../rules/survey
 import ../rules/wishes { Wish }
 import ../rules/witness {
@@ -511,6 +511,17 @@ test "each patron describes the site as the witness sees it, and asks for what c
     expect speech.starts_with(seen) and speech.ends_with(asked)
     expect_only(speech, [seen, asked])
     expect witness.could_still_grant(request.wish, game.now)
+  })
+}
+
+test "the news says that a patron doesn't come back just when the witness gives up on them" {
+  var waited: Request? = none, told = 0
+  _ = watch(sample_book(each(0..sample_count)), (game, witness) => {
+    reports = game.annals[told..].filter_map(entry => news.report(entry, game.cathedral))
+    gone = if witness.come_back is none { waited } else { none }
+    expect reports.filter(it => it.ends_with("doesn’t come back."))
+      == [gone].filter_map(it => it).map(it => "{capitalized(it.patron.title)} doesn’t come back.")
+    (waited, told) = (witness.waiting, game.annals.size)
   })
 }
 

@@ -50,10 +50,11 @@ a job shows it in place.
   back with the same request, reason and gift. The years, the price and any warning are that day's.
   If the life's second patron is due by then, they're heard straight after, and can be put off too.
 - A patron doesn't come back if the life has ended, if what they asked for has been done, or if no
-  one job that the builder would live to finish could now do it. They just leave the ledger, with no
-  shield, gargoyle or word from the guide, and the successor never hears of them. Another storey on
-  their site doesn't keep them away if their request can still go on top. Nor does it matter if the
-  better roof that they chose is no longer the best, or no longer all that there is to ask for.
+  one job that the builder would live to finish could now do it. Any job or tour that would keep them
+  away says so first, and the news and that life's chronicle say so afterward. They leave no shield,
+  gargoyle or word from the guide, and the successor never hears of them. Another storey on their
+  site doesn't keep them away if their request can still go on top. Nor does it matter if the better
+  roof that they chose is no longer the best, or no longer all that there is to ask for.
 - Obeying a letter earns its author's savings. Any job on a site defies a letter that says to leave
   it alone. A letter that asks for work is judged as a promise is. So it's forfeit once no one job
   could obey it, even if buttresses later let it be carried out.
@@ -133,6 +134,7 @@ which site from the game. Those have tests of their own, with fixed cases.
 - Proved: when the next job or tour ends, the patron comes back, ahead of anyone else, with the same
   request and gift. If the life is over, or the request has been met or can no longer be made, they
   stay away instead. Nobody is still waiting when a letter is written.
+- Proved: the annals have it on record whenever a waiting patron stays away, and at no other time.
 - Only tested: that no gift is paid while a patron is away or as they come back, that the second
   patron is heard straight after, the ledger, the news and the speech, and that the guide says
   nothing of a patron who stayed away.
@@ -142,6 +144,15 @@ which site from the game. Those have tests of their own, with fixed cases.
   made, and at no other time. That supposes that a patron who calls straight after is refused.
 - Only tested: which of the two warnings is due otherwise, which is compared with the witness's own
   sums at every audience, and that the page shows the right words for each answer.
+
+**A job or a tour gives each warning whenever it's true, and at no other time.**
+- Proved: given the game as a move would leave it, the rules foretell just the verdicts that the
+  move adds to the annals, including that a waiting patron stays away. They warn of too few years
+  just when a promise, or a letter that asks for work, still stands, and the builder had the years
+  for some one job that answers it before the move, but for none after.
+- Only tested: that each button is given its own move's warnings, their words, and that nothing is
+  kept or obeyed once there are said to be too few years. The warnings of every move that could be
+  made in the sample games are compared with the witness, and each kind is read back from the page.
 
 **Every part keeps its builder and date, and the guide credits them correctly.**
 - Proved: no move removes a part from the record, or changes its design, who began it and when, or

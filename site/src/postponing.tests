@@ -141,8 +141,11 @@ test "a patron who is still waiting when the life ends is forgotten" {
   expect standing(tab).0 == "Year 1209"
   expect duties(tab) == ["The Abbess is waiting: lay a footing for the chapter house"]
 
-  work_on(tab, "Choir", "Wall of glass")
+  tab.click(role(:tab, "Choir"))
+  expect terms(tab, "Wall of glass", "omen").has("The Abbess won’t come back: no gift or shield")
+  tab.click("Wall of glass")
   expect standing(tab) == ("Year 1222", "87 marks") and duties(tab).is_empty()
+  expect tab.texts(css(".news"))[0].ends_with("The Abbess doesn’t come back.")
 
   tab.click("Leave the choir alone.")
   for label in ["Seal it, and turn the page", "Break the seal", "Take up the compasses"] {
@@ -160,7 +163,8 @@ test "a patron who is still waiting when the life ends is forgotten" {
 test "a patron whose request is met while they wait pays nothing, and leaves no mark" {
   tab = open_book(then(first_call, [:put_off]))
   work_on(tab, "Choir", "Rubble footing")
-  expect standing(tab) == ("Year 1185", "65 marks") and not tab.screen().contains("Bishop")
+  expect standing(tab) == ("Year 1185", "65 marks")
+  expect not tab.screen().replace("The Bishop doesn’t come back.", "").contains("Bishop")
   tab.click("Stout wall")
   expect tab.count(css(".gargoyle")) == 0 and tab.count(css(".shield")) == 0
 }

@@ -14,6 +14,7 @@ pub type Event =
   | promised(Request)
   | refused(Request)
   | put_off(Request)
+  | stayed_away(Request)
   | kept(Request, Spot)
   | broke(Request)
   | sealed(Letter)
@@ -23,9 +24,10 @@ pub type Event =
 // `purse` is what the works had in hand afterward, and is negative for a debt.
 pub data Entry { by: Credit, event: Event, purse: Int }
 
-// Whether the event settles a promise or a letter, one way or the other.
+// Whether the event settles a promise or a letter, one way or the other, or ends a patron's wait
+// with nothing to show for it.
 pub fn Event.is_verdict(self) -> Bool {
-  self is :kept(_, _) | :broke(_) | :obeyed(_, _) | :defied(_, _)
+  self is :kept(_, _) | :broke(_) | :obeyed(_, _) | :defied(_, _) | :stayed_away(_)
 }
 
 // Whether `last` is the final entry of the job that was begun at `first`. A job enters its

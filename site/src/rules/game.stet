@@ -256,6 +256,19 @@ spec fn Game.has_called_back(self, away: Postponed?) -> Bool {
   }
 }
 
+// Whether the entries from `first` on say that the patron who waited stayed away, if they did, and
+// that nobody else did.
+spec fn Game.has_entered_absence(self, first: Size, waited: Request?) -> Bool {
+  gone = if @has_come_back() { none } else { waited }
+  (if gone is some(request) {
+    @annals.size > first and @annals.last()?.event == :stayed_away(request)
+  } else {
+    true
+  }) and every at in first..@annals.size {
+    if @annals[at].event is :stayed_away(request) { gone == request }
+  }
+}
+
 // Whether the entries from `first` on can't be taken for the end of an earlier job, and any job
 // that they begin ends with the last of them, which has today's purse.
 spec fn Game.has_entered_one_move(self, first: Size) -> Bool {
@@ -342,6 +355,9 @@ pub fn Game.play(edit self, move: Move) {
   // They come back when the next job or tour ends, ahead of anyone else, if they still may.
   claim if succeeds and move is :work(_, _) | :collect { @has_called_back(old @postponed) }
 
+  // If they don't, the annals say so, and they never say it of anyone else.
+  claim @has_entered_absence(old @annals.size, if succeeds { (old self).waiting() } else { none })
+
   // Nobody else ever comes back.
   claim if succeeds and move is not :put_off | :work(_, _) | :collect { @postponed is none }
 
@@ -410,20 +426,21 @@ fn Game.work(edit self, site: Site, job: Job) {
   claim @cathedral.continues(old @cathedral)
   claim if succeeds { @has_called_back(old @postponed) }
   claim @has_entered_one_move(old @annals.size)
+  claim if succeeds { @has_entered_absence(old @annals.size, (old self).waiting()) }
 
   if not job.is_possible(@cathedral, site, @now.builder) { fail Refusal.impossible }
   effort = @effort(site, job)
   gain = effort.years * @offerings() - effort.marks
   if gain < 0 and @purse + gain < -@master().credit_limit() { fail Refusal.too_dear }
 
-  begun = @now
+  (begun, waited) = (@now, @waiting())
   spot = job.spot(@cathedral, site)
   @purse += gain
   if job is :begin(_) | :buttress { @record(:began(spot)) }
   @pass_years(effort.years)
   carry_out(edit @cathedral, site, job, begun, @now, effort.share)
   @record(if effort.share == 10 { :finished(spot) } else { :left_off(spot) })
-  @take_stock(spot)
+  @take_stock(spot, waited)
 }
 
 // Does `share` tenths of the job, from `start` to `end`.
@@ -506,28 +523,32 @@ fn Game.collect(edit self) {
   require @phase == :working
   claim @has_called_back(old @postponed)
 
-  marks = @takings()
+  (marks, waited) = (@takings(), @waiting())
   @pass_years(@years_to_collect())
   @purse += marks
   @record(:collected(marks))
-  @take_stock(none)
+  @take_stock(none, waited)
 }
 
-// Sees what the passing years have settled. `worked` is the part that they were spent on.
-fn Game.take_stock(edit self, worked: Spot?) {
+// Sees what the passing years have settled. `worked` is the part that they were spent on, and
+// `waited` is the request of a patron who was waiting as they began, even if the life has now ended.
+fn Game.take_stock(edit self, worked: Spot?, waited: Request?) {
   proved require @phase is :working | :writing
   claim @now == old @now
   claim @has_called_back(old @postponed)
+  claim @has_entered_absence(old @annals.size, waited)
   claim every at in old @annals.size..@annals.size { @annals[at].event.is_verdict() }
   claim if (old @annals).last()?.purse == old @purse { @annals.last()?.purse == @purse }
 
   for request in replace(edit @promises, []) { @review_promise(request) }
   if @letter is some(letter) { @review_letter(copy letter, worked) }
   @call_back()
-  if @postponed is none { @carry_on() }
+  if @postponed is not none { return }
+  if waited is some(request) { @record(:stayed_away(request)) }
+  @carry_on()
 }
 
-// A patron who was put off comes back, or else is never heard of again.
+// A patron who was put off comes back, or else leaves the ledger.
 fn Game.call_back(edit self) {
   proved require @phase is :working | :writing
   claim @has_called_back(old @postponed)

@@ -39,6 +39,7 @@ pub fn report(entry: Entry, cathedral: Cathedral) -> Text? {
       "{capitalized(request.patron.title)} gives {marks(request.gift)}, for a promise."
     :refused(request) => "{capitalized(request.patron.title)} is refused, and leaves in a temper."
     :put_off(request) => "{capitalized(request.patron.title)} is asked to come back later."
+    :stayed_away(request) => "{capitalized(request.patron.title)} doesn’t come back."
     :kept(request, _) => "{capitalized(request.patron.title)} is delighted, and hangs up a shield."
     :broke(request) => "{capitalized(request.patron.title)} takes back {marks(request.gift)}."
     :obeyed(letter, _) => "{letter.author.first_name}’s letter is obeyed, and the legacy of "
@@ -56,6 +57,8 @@ pub fn forecast(omen: Omen) -> Text {
     :verdict(:obeyed(letter, _)) =>
       "Obeys {letter.author.first_name}’s letter: +{marks(letters.legacy)}"
     :verdict(:defied(letter, _)) => "Forfeits {letter.author.first_name}’s legacy"
+    :verdict(:stayed_away(request)) =>
+      "{capitalized(request.patron.title)} won’t come back: no gift or shield"
     :verdict(_) => panic("that's no verdict")
     :too_late_to_keep(request) =>
       "Leaves too few years to keep your promise to {request.patron.title}"

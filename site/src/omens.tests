@@ -1,6 +1,6 @@
 // What a job or a tour of the relics says that it would mean for patrons and for the letter.
 import test_tabs { BrowserTab, css, role }
-import ./reader { figures, open_book, open_workshop, terms }
+import ./reader { figures, job_title, open_book, open_workshop, terms }
 import ./rules/book { Book }
 import ./rules/cathedral { Spot }
 import ./rules/game { Game, Move }
@@ -116,16 +116,10 @@ fn about_to_say(phrase: Str, by_tour: Bool) -> Book {
 }
 
 // Turns to the move's button, and leaves out what it says about the building itself.
-fn said_of(tab: BrowserTab, witness: Witness, move: Move) -> List<Text> {
+fn said_of(tab: BrowserTab, game: Game, move: Move) -> List<Text> {
   :work(site, job) = move else return omens(tab, tour).sorted()
   tab.click(role(:tab, capitalized(site.label)))
-  title = capitalized(match job {
-    :begin(design) => design.label
-    :resume => "finish it"
-    :reuse(reuse) => reuse.label
-    :buttress => witness.next_buttresses(site)?.label else panic("there's nothing to buttress")
-  })
-
+  title = job_title(game, site, job)
   omens(tab, title).filter(it => not it.contains("roofed") and not it.contains("live to")).sorted()
 }
 
@@ -139,7 +133,7 @@ test "wherever any omen is due, each job and the tour show just what the witness
   (game, witness) = (book.game(), witness_of(book))
   tab = open_book(book)
   for move in legal_moves(game) {
-    expect said_of(tab, witness, move) == foreseen(game, witness, move)
+    expect said_of(tab, game, move) == foreseen(game, witness, move)
   }
 }
 

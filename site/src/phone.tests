@@ -1,7 +1,13 @@
 // What a reader can see on a small screen.
-import test_tabs { BrowserTab, css }
-import ./reader { figures, open_book }
+import test_tabs { BoundingBox, BrowserTab, css, role }
+import ./reader { figures, make_move, open_book }
 import ./rules/book { Book }
+import ./rules/designs { Site }
+import ./rules/game { Game }
+import ./rules/offers { tour_omens }
+import ./rules/witness { sample_book, sample_count }
+import ./words/names
+import ./words/news
 
 with test_tabs
 
@@ -21,7 +27,7 @@ fn expect_ledger_in_view(tab: BrowserTab, height: Int) {
   }
 
   // Neighbors may share an edge, give or take some rounding.
-  inner = boxes.map(it => test_tabs.BoundingBox { ..it, y: it.y + 0.5, height: it.height - 1.0 })
+  inner = boxes.map(it => BoundingBox { ..it, y: it.y + 0.5, height: it.height - 1.0 })
   stage = tab.bounding_box(css(".stage"))
   for box in inner {
     expect box.y >= 0.0 and box.y + box.height <= F64(height)
@@ -64,4 +70,113 @@ test "on a phone, all eight tabs are whole, and nothing scrolls sideways" {
   tab = open_at_size(Book { seed: 1, moves: [:take_office, :put_off] }, width, height)
   expect_whole_tabs(tab)
   expect_no_sideways_scrolling(tab)
+}
+
+// The start of an audience or of the workshop is in the window, and nothing lies over it.
+fn expect_start_in_view(tab: BrowserTab, height: Int) {
+  start = tab.bounding_box(css(".patron, .sites"))
+  expect start.y >= 0.0 and start.y + start.height <= F64(height)
+  expect not tab.bounding_boxes(css(".stage, .ledger dl, .news")).any(it => it.overlaps(start))
+}
+
+const screens = [(320, 640), (360, 740), (768, 1024), (740, 360), (915, 412)]
+
+test "on any small screen, the ledger and the news are in view after every move of a life" {
+  set_time_limit(120s)
+  (width, height) = each(screens)
+  book = sample_book(200)
+  tab = open_at_size(Book { seed: book.seed }, width, height)
+  var game = Game(book.seed)
+  for move in book.moves {
+    make_move(tab, game, move)
+    was_working = game.phase == :working
+    game.play(move)
+    expect_ledger_in_view(tab, height)
+    if game.phase is :audience(_) or (game.phase == :working and not was_working) {
+      expect_start_in_view(tab, height)
+    }
+
+    if game.now.builder == :aveline { break }
+  }
+}
+
+// The sample games' moment that scores highest, as a book that ends there.
+fn moment_with_most(score: fn(Game) -> Int) -> Book {
+  var best = Book { seed: 0 }, most = 0
+  for number in 0..sample_count {
+    book = sample_book(number)
+    var game = Game(book.seed)
+    for count, move in book.moves {
+      game.play(move)
+      if score(game) > most {
+        (best, most) = (Book { ..book, moves: book.moves[..count + 1] }, score(game))
+      }
+    }
+  }
+
+  best
+}
+
+test "even the longest news is in view on the smallest phone, and leaves room for the audience" {
+  set_time_limit(120s)
+  book = moment_with_most(game => {
+    if game.phase is not :audience(_) { return 0 }
+    entries = game.annals.filter(entry => entry.by == game.now)
+    entries.filter_map(entry => news.report(entry, game.cathedral)).sum(report => report.size)
+  })
+
+  before = Book { ..book, moves: book.moves[..book.moves.size - 1] }
+  tab = open_at_size(before, 320, 640)
+  make_move(tab, before.game(), book.moves[before.moves.size])
+  expect tab.texts(css(".news"))[0].size > 150
+  expect_ledger_in_view(tab, 640)
+  expect_start_in_view(tab, 640)
+}
+
+const widths = [320, 340, 360, 390, 600, 860, 861, 1024, 1366]
+
+test "from 320 pixels up, the fullest workshops have whole tabs and don't scroll sideways" {
+  set_time_limit(120s)
+  measure = each("parts", "omens", "figures")
+  tab = open_book(moment_with_most(game => {
+    if game.phase != :working { return 0 }
+    match measure {
+      "parts" => game.cathedral.parts().size
+      "omens" => tour_omens(game).sum(omen => news.forecast(omen).size)
+      else => "{game.years_left()}{game.purse.abs()}{game.offerings()}{game.wonder()}".size
+    }
+  }))
+
+  tab.set_reduced_motion(true)
+  for width in widths {
+    tab.resize(width, 640)
+    expect_whole_tabs(tab)
+    expect not tab.overflows_horizontally(css(".ledger dl, footer button"))
+    for site in if width == 320 { Site.all[..] } else { [Site.crossing][..] } {
+      tab.click(role(:tab, names.capitalized(site.label)))
+      expect_no_sideways_scrolling(tab)
+    }
+  }
+}
+
+test "from 320 pixels up, no other leaf scrolls sideways" {
+  set_time_limit(120s)
+  book = sample_book(1)
+  (count, button) = each(
+    (0, "Title page"),
+    (0, "I. Odo of Caen"),
+    (1, "I. Odo of Caen"),
+    (book.moves.find_last_where(it => it == :take_office) else 0, "Break the seal"),
+    (book.moves.size - 1, "VII. Lucia da Siena"),
+    (book.moves.size, "VI. Joan Wynford"),
+    (book.moves.size, "Tour"),
+    (book.moves.size, "On to the north tower"),
+  )
+
+  tab = open_at_size(Book { ..book, moves: book.moves[..count] }, 320, 640)
+  tab.click(button)
+  for width in widths {
+    tab.resize(width, 640)
+    expect_no_sideways_scrolling(tab)
+  }
 }

@@ -4,11 +4,12 @@ import test_tabs { BrowserTab, css, open_blank_tab, role }
 import ./rules/book { Book }
 import ./rules/cathedral { Spot }
 import ./rules/designs { Site }
-import ./rules/game { Move, Seed }
+import ./rules/estimates { Job }
+import ./rules/game { Game, Move, Seed }
 import ./rules/helpers { idle_to_the_tour, idle_until, lay, scripted }
 import ./rules/wishes { Wish }
 import ./rules/witness { Work }
-import ./words/names { capitalized, with_article }
+import ./words/names { capitalized, order, with_article }
 
 pub const storage_key = "seven-master-builders"
 
@@ -46,6 +47,38 @@ pub fn open_stop(book: Book, site: Site) -> BrowserTab {
 pub fn build(tab: BrowserTab, title: Str) {
   tab.click(title)
   if tab.is_visible("Refuse") { tab.click("Refuse") }
+}
+
+// The label of the job's button, when its site is chosen.
+pub fn job_title(game: Game, site: Site, job: Job) -> Text {
+  capitalized(match job {
+    :begin(design) => design.label
+    :resume => "finish it"
+    :reuse(reuse) => reuse.label
+    :buttress => game.cathedral.stack(site).next_buttresses()?.label else panic("none may be built")
+  })
+}
+
+// Makes the move by its buttons. `game` is as it stands on the page.
+pub fn make_move(tab: BrowserTab, game: Game, move: Move) {
+  match move {
+    :take_office => {
+      if tab.is_visible("Break the seal") { tab.click("Break the seal") }
+      tab.click("Take up the compasses")
+    }
+    :promise => tab.click("Promise")
+    :refuse => tab.click("Refuse")
+    :put_off => tab.click("Come back later")
+    :collect => tab.click("Tour the relics")
+    :work(site, job) => {
+      tab.click(role(:tab, capitalized(site.label)))
+      tab.click(job_title(game, site, job))
+    }
+    :seal(instruction, _) => {
+      tab.click("{capitalized(order(instruction, game.cathedral, speaker: game.now.builder))}.")
+      tab.click("Seal it, and turn the page")
+    }
+  }
 }
 
 // The titles of the jobs that are on offer, whether or not they could be taken.

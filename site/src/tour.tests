@@ -1,5 +1,5 @@
 import test_tabs { BrowserTab, css, role, wait }
-import ./reader { after_the_wall_of_glass, odos_life, open_book, registered_as }
+import ./reader { after_the_wall_of_glass, make_move, odos_life, open_book, registered_as }
 import ./rules/book { Book }
 import ./rules/estimates { Job }
 import ./rules/game { Move }
@@ -361,21 +361,10 @@ test "the plaques agree with a witness who watched a whole game being played" {
   tab = open_book(Book { seed: book.seed })
   var game = Game(book.seed), plaques = List.filled(Site.all.size, Plaques {})
   for move in book.moves {
-    match move {
-      :take_office => {
-        if tab.is_visible("Break the seal") { tab.click("Break the seal") }
-        tab.click("Take up the compasses")
-      }
-      :promise => tab.click("Promise")
-      :refuse => tab.click("Refuse")
-      :put_off => tab.click("Come back later")
-      :collect => tab.click("Tour the relics")
-      :work(site, job) => witness(tab, site, job, edit plaques[Int(site)])
-      :seal(instruction, _) => {
-        order = names.order(instruction, game.cathedral, speaker: game.now.builder)
-        tab.click("{names.capitalized(order)}.")
-        tab.click("Seal it, and turn the page")
-      }
+    if move is :work(site, job) {
+      witness(tab, site, job, edit plaques[Int(site)])
+    } else {
+      make_move(tab, game, move)
     }
 
     game.play(move)

@@ -77,6 +77,9 @@ it lights up its part. The register and the guide say what a reused part was beg
 down a lost roof and when. A lost roof counts among the parts that its builder began, but not among
 those that the cathedral comes in.
 
+On a phone the years left, the purse and the news stay in view while the leaf scrolls, and so does
+the pop-up if the phone is upright. The page fits any width from 320 pixels up.
+
 A book that was saved before there were buttresses opens where it was left, and plays on by today's
 rules. So does a move that's taken back and made again.
 
@@ -208,7 +211,8 @@ which site from the game. Those have tests of their own, with fixed cases.
 The drawings are only tested. Tests of the layout check that up to 14 gargoyles and shields each
 have their own place on any part, that the register cuts nothing short and never scrolls sideways,
 that the book fits its stage, and that an audience with a warning shows all three answers on a
-laptop.
+laptop. Others play a life on five small screens, with the ledger and the news in view after every
+move, and check that the tabs are whole and nothing scrolls sideways at nine widths from 320 up.
 
 ## The code
 

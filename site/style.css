@@ -20,6 +20,7 @@
   --rule: #d6c296;
   --rubric: #9c2f27;
   --gold: #e7bf62;
+  --backdrop: #1d3335;
 }
 
 body { background: #17272b }
@@ -80,17 +81,26 @@ main {
 @media (max-width: 860px) {
   .desk { height: auto; min-height: 100dvh }
   .masthead { flex-direction: column; padding-inline: 0.6rem }
-  .contents { margin: 0 }
-  .contents button { min-width: 2rem; padding-inline: 0.35rem }
+  .contents { max-width: 100%; margin: 0 }
+  .contents button { min-width: min(2rem, 8vw); padding-inline: min(0.35rem, 1.3vw) }
   main { display: flex; flex-direction: column; padding: 0 0.6rem 1rem }
   .theatre { display: contents }
   .stage { flex: none; aspect-ratio: 1075 / 680; margin-inline: -0.6rem }
-  .news { order: 1; min-height: 0; font-size: 0.95rem }
   .leaf { order: 2 }
 }
 
 /* On a phone the pop-up stays in view, so that the reader sees each part go up. */
 @media (max-width: 860px) and (orientation: portrait) {
   html { scroll-padding-top: 66vw }
-  .stage { position: sticky; top: 0; z-index: 1; background: #1d3335 }
+  .stage { position: sticky; top: 0; z-index: 1; background: var(--backdrop) }
+
+  /* It shrinks on a short phone, where the ledger would otherwise leave no room for the leaf. */
+  html:has(.ledger) { --pinned-stage: min(100vw * 680 / 1075, max(25svh, 100svh - 29rem)) }
+  main:has(.ledger) .stage { height: var(--pinned-stage); aspect-ratio: auto }
+}
+
+/* A wide phone on its side has the two columns, and the left one stays in view. */
+@media (min-width: 861px) and (max-height: 500px) {
+  .theatre:has(.ledger) { position: sticky; top: 0; height: calc(100svh - 3.5rem) }
+  .theatre .duties { min-height: 0 }
 }

@@ -44,7 +44,7 @@ fn expect_whole_tabs(tab: BrowserTab) {
 
 fn expect_no_sideways_scrolling(tab: BrowserTab) {
   expect not tab.overflows_horizontally(css("html"))
-  expect not tab.overflows_horizontally(css(".leaf, .passage"))
+  expect not tab.overflows_horizontally(css(".leaf, .passage, .site-panel, .offer"))
 }
 
 test "on a phone, the years, the purse and the news are in view at an audience and in the workshop" {

@@ -18,6 +18,7 @@
 }
 
 .passage > * { flex: none }
+#passage-start { position: absolute }
 .opening { display: flow-root }
 .opening::first-letter { float: left; padding: 0.2rem 0.35rem 0 0; color: var(--rubric); font-size: 3.1em; line-height: 0.8 }
 

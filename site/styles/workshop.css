@@ -18,12 +18,14 @@
   font-size: 0.85rem;
   font-weight: 400;
   line-height: 1.1;
+  text-align: center;
+  white-space: normal;
 }
 
 .sites [role="tab"][aria-selected="true"] { border-color: var(--rubric); background: var(--rubric); color: #fff8e6 }
 
 /* The blocks of a tall site with buttresses are squeezed, so that its tab still fits on a phone. */
-.courses { display: flex; gap: 2px; max-width: 70px; height: 9px }
+.courses { display: flex; gap: 2px; max-width: min(70px, 16vw); height: 9px }
 .courses i { width: 10px; background: var(--stone); box-shadow: inset 0 0 0 1px rgb(40 25 10 / 0.55) }
 .courses .footing { margin-top: 4px }
 .courses .crown { border-radius: 50% 50% 0 0 / 100% 100% 0 0 }
@@ -42,7 +44,7 @@
 
 .offer { grid-template-columns: 2.4rem 1fr auto; align-items: baseline; gap: 0 0.55rem; padding: 0.35rem 0.6rem 0.35rem 0.4rem; line-height: 1.25 }
 .offer .thumbnail { grid-row: span 2; align-self: center; width: 100%; overflow: hidden }
-.offer .price { font-size: 0.92rem; white-space: nowrap }
+.offer .price { font-size: 0.92rem; text-align: right }
 .offer .terms { display: grid; grid-column: 2 / -1; grid-template-columns: 1fr auto; gap: 0 0.25rem }
 .offer .in-debt { color: var(--rubric) }
 .offer .omens { display: flex; flex-wrap: wrap; grid-column: 1 / -1; gap: 0 0.25rem }
@@ -58,4 +60,4 @@
 .stacked .omens { display: grid }
 .stacked .omen:last-child { margin-bottom: 0.3rem }
 .leaf > footer:has(.omen) { align-items: end }
-.stacked:has(.omen) { padding-top: 0.3rem }
+.leaf > footer .main:has(.omen) { padding: 0.3rem 0.3rem 0 }

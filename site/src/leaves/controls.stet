@@ -12,7 +12,10 @@ pub view MoveButton(move: Move, children: view(), ...button) {
 
 // The part of a leaf that scrolls. It takes the focus, since the button that led here has gone.
 pub view Passage(children: view()) {
-  <div class="passage" tabindex="-1" autofocus>children()</div>
+  // On a phone the focus can leave a long passage's first lines behind the pop-up and the ledger.
+  task show_start { Window.scroll_into_view("passage-start") }
+
+  <div class="passage" tabindex="-1" autofocus><span id="passage-start"></span>children()</div>
 }
 
 pub view TakeBack() {

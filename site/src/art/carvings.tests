@@ -4,7 +4,7 @@ import ../rules/book { Book }
 import ../rules/builders { Builder }
 import ../rules/designs { Design, Site }
 import ../rules/game { Move }
-import ../rules/helpers { idle_to_the_tour, idle_until, lay, then }
+import ../rules/helpers { idle_to_the_tour, idle_until, lay, scripted, then }
 import ../rules/witness { sample_book }
 
 with test_tabs
@@ -89,4 +89,29 @@ test "on any part, up to 14 ornaments have places of their own, at half their us
       }
     }
   }
+}
+
+// Clicks whatever is at the middle of the target's nth match, as a reader would. The book leans
+// toward the pointer, which has to follow it.
+fn click_at(tab: BrowserTab, target: Str, nth: Size) {
+  stage = tab.bounding_box(css(".stage"))
+  for _ in 0..3 {
+    box = tab.bounding_boxes(target)[nth]
+    tab.point_at(
+      css(".stage"),
+      box.x + box.width / 2.0 - stage.x,
+      box.y + box.height / 2.0 - stage.y,
+    )
+  }
+
+  tab.pointer_down()
+  tab.pointer_up()
+}
+
+test "a click on the cap or the eye of a gargoyle that overhangs asks about the part that it's on" {
+  nave = [lay(:nave, :rubble), lay(:nave, :stout_wall)]
+  porch = [lay(:porch, :piles), lay(:porch, :stout_wall), lay(:porch, :spire)]
+  tab = open_at_stop(scripted(1, [Move.take_office] + nave + porch), :porch)
+  click_at(tab, css("[data-site=porch] .gargoyle {each(".cap", "circle")}"), 0)
+  expect tab.texts(css("h2")) == ["The porch"] and tab.texts(css(".account.lit h3")) == ["Spire"]
 }

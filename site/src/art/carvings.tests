@@ -1,11 +1,11 @@
 import test_tabs { BrowserTab, css, wait }
-import ../reader { open_book }
+import ../reader { open_book, open_workshop }
 import ../rules/book { Book }
 import ../rules/builders { Builder }
 import ../rules/designs { Design, Site }
 import ../rules/game { Move }
 import ../rules/helpers { idle_to_the_tour, idle_until, lay, scripted, then }
-import ../rules/witness { sample_book }
+import ../rules/witness { Note, Work, sample_book, sample_where, witness_of }
 
 with test_tabs
 
@@ -108,10 +108,62 @@ fn click_at(tab: BrowserTab, target: Str, nth: Size) {
   tab.pointer_up()
 }
 
-test "a click on the cap or the eye of a gargoyle that overhangs asks about the part that it's on" {
+// The gargoyle on the porch's spire sticks out in front of the nave.
+fn with_overhang() -> Book {
   nave = [lay(:nave, :rubble), lay(:nave, :stout_wall)]
   porch = [lay(:porch, :piles), lay(:porch, :stout_wall), lay(:porch, :spire)]
-  tab = open_at_stop(scripted(1, [Move.take_office] + nave + porch), :porch)
+  scripted(1, [Move.take_office] + nave + porch)
+}
+
+test "a click on the cap or the eye of a gargoyle that overhangs asks about the part that it's on" {
+  tab = open_at_stop(with_overhang(), :porch)
   click_at(tab, css("[data-site=porch] .gargoyle {each(".cap", "circle")}"), 0)
   expect tab.texts(css("h2")) == ["The porch"] and tab.texts(css(".account.lit h3")) == ["Spire"]
+}
+
+// The notes of the part's shields or of its gargoyles, whichever has this bit.
+fn carvings_on(work: Work, bit: Str) -> List<Note> {
+  is_shield = bit.starts_with(".shield")
+  work.notes.filter(it => if is_shield { it.deed is :kept(_) } else { it.deed is :refused(_) })
+}
+
+test "a click on any ornament of a whole game lights the story of the part where the witness saw it" {
+  set_time_limit(120s)
+
+  // The game has such an ornament on this design, or else one that was moved off a lost roof.
+  (bit, design) = each<(Str, Design?)>(
+    (".gargoyle .cap", :spire),
+    (".gargoyle circle", :dome),
+    (".gargoyle .cap", none),
+    (".shield .field", :spire),
+    (".shield .field", :rubble),
+  )
+
+  book = sample_where((_, witness) => witness.standing().any(work => {
+    carvings_on(work, bit).any(it => {
+      if design is none { it.moved_from is not none } else { design == work.design }
+    })
+  }))
+
+  (seen, tab) = (witness_of(book), open_at_stop(book, :north_tower))
+  for site in Site.all {
+    hosts = seen.on(site).flat_map(work => List.filled(carvings_on(work, bit).size, work))
+    target = css("[data-site={site.name}] {bit}")
+    expect tab.count(target) == hosts.size
+    for nth, host in hosts {
+      click_at(tab, target, nth)
+      place = seen.all_on(site).find(host) else panic("the witness lost a part")
+      expect tab.texts(css("h2")) == ["The {site.label}"]
+      expect tab.count(css(".account:nth-child({place + 1}).lit")) == 1
+    }
+
+    tab.click(css("footer .primary"))
+  }
+}
+
+test "in the workshop, a click on a gargoyle that overhangs chooses its site" {
+  tab = open_workshop(with_overhang(), :choir)
+  tab.set_reduced_motion(true)
+  click_at(tab, css("[data-site=porch] .gargoyle .cap"), 0)
+  expect tab.texts(css("[role=tab][aria-selected=true]")) == ["Porch"]
 }

@@ -73,9 +73,10 @@ a job shows it in place.
 
 The book is saved in the browser after each move, and so is a letter as it's being written. Each new
 book deals out the troubles and the patrons afresh. On the tour, pointing at a story or tabbing to
-it lights up its part. The register and the guide say what a reused part was begun as, and who took
-down a lost roof and when. A lost roof counts among the parts that its builder began, but not among
-those that the cathedral comes in.
+it lights up its part. A click on a part, or on one of its shields or gargoyles, asks the guide
+about it. The register and the guide say what a reused part was begun as, and who took down a lost
+roof and when. A lost roof counts among the parts that its builder began, but not among those that
+the cathedral comes in.
 
 On a phone the years left, the purse and the news stay in view while the leaf scrolls, and so does
 the pop-up if the phone is upright. The page fits any width from 320 pixels up.
@@ -209,10 +210,11 @@ which site from the game. Those have tests of their own, with fixed cases.
   score are compared with the witness after every move.
 
 The drawings are only tested. Tests of the layout check that up to 14 gargoyles and shields each
-have their own place on any part, that the register cuts nothing short and never scrolls sideways,
-that the book fits its stage, and that an audience with a warning shows all three answers on a
-laptop. Others play a life on five small screens, with the ledger and the news in view after every
-move, and check that the tabs are whole and nothing scrolls sideways at nine widths from 320 up.
+have their own place on any part, that a click on one picks its part, that the register cuts nothing
+short and never scrolls sideways, that the book fits its stage, and that an audience with a warning
+shows all three answers on a laptop. Others play a life on five small screens, with the ledger and
+the news in view after every move, and check that the tabs are whole and nothing scrolls sideways at
+nine widths from 320 up.
 
 ## The code
 

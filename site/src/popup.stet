@@ -156,7 +156,12 @@ view SiteCutOut(site: Site, cathedral: Cathedral, here: [Ornament], marks: Marks
     }
     // Ornaments are drawn last, since they overlap the part above.
     for level, part in parts key level {
-      <g transform="translate(0 {-shapes.rise(site, parts[..level])})">
+      <g
+        class="ornaments"
+        transform="translate(0 {-shapes.rise(site, parts[..level])})"
+        role="presentation"
+        on.click={on.pick(cathedral.spot_at(site, level))}
+      >
         <Ornaments
           frame={shapes.frame(site, level, part.design)}
           is_crown={part.design.tier == :crown}

@@ -130,8 +130,8 @@
   to { transform: perspective(calc(1500 * var(--u))) rotateX(0) }
 }
 
-.pickable .part { pointer-events: auto }
-.pickable .part, .pickable .plot { cursor: pointer }
+.pickable :is(.part, .ornaments) { pointer-events: auto }
+.pickable :is(.part, .ornaments, .plot) { cursor: pointer }
 .footprint .shadow { pointer-events: none }
 .pickable .footprint:hover .plot { fill: #fff4d0 }
 .stage .footprint.marked .plot { fill: #ffe59a; stroke: var(--rubric); stroke-width: 2 }

@@ -198,8 +198,8 @@ which site from the game. Those have tests of their own, with fixed cases.
   move at most, and never a sealed letter or the start of a life. A game is saved as its moves,
   which are played again through the rules, so editing a saved book can't break what's proved above.
 - Only tested: saving itself, that moves from before there were buttresses keep their old rules and
-  all later ones get today's, and that a book in which nobody is put off plays as it did. Tests open
-  old books, and pin the totals of 200 sample games under each set of rules.
+  all later ones get today's, and that a book plays as it did. Tests open old books, and pin the
+  totals of 200 sample games under each set of rules, and of the 80 in which patrons are put off.
 
 **Years, money and the score.**
 - Proved: the years and the price that are quoted for a new use and for buttresses, whoever the

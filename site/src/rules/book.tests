@@ -1,6 +1,6 @@
 import ./designs { Site }
 import ./helpers { idle_to_the_tour, random_book }
-import ./witness { Witness, expect_agreement, sample_book, pinned_count, witness_of }
+import ./witness { Witness, expect_agreement, sample_book, sample_count, pinned_count, witness_of }
 
 test "a whole book reads back as it was saved" {
   seed = each(0..5) * 7919
@@ -75,6 +75,17 @@ test "today's sample games play out as they always have" {
   works = games.flat_map(game => game.cathedral.works())
   expect games.sum(game => game.purse) == 26_453 and games.sum(game => game.wonder()) == 9_239
   expect works.size == 5_312 and works.sum(((_, part)) => part.finished?.year else 0) == 6_789_194
+}
+
+test "the sample games in which patrons are put off play out as they always have" {
+  games = List.filled_by(sample_count - pinned_count, it => sample_book(pinned_count + it).game())
+  dealings = games.flat_map(game => game.annals).filter(entry => {
+    entry.event is :promised(_) | :refused(_) | :put_off(_)
+      or entry.event is :kept(_, _) | :broke(_) | :obeyed(_, _) | :defied(_, _)
+  })
+
+  expect games.sum(game => game.purse) == 10_507 and games.sum(game => game.wonder()) == 3_702
+  expect dealings.size == 2_388 and dealings.sum(it => it.by.year + it.purse) == 3_364_619
 }
 
 test "an old book that's left at any move opens as it stood, and can be played on to the tour" {

@@ -154,9 +154,10 @@ which site from the game. Those have tests of their own, with fixed cases.
   move adds to the annals, including that a waiting patron stays away. They warn of too few years
   just when a promise, or a letter that asks for work, still stands, and the builder had the years
   for some one job that answers it before the move, but for none after.
-- Only tested: that each button is given its own move's warnings, their words, and that nothing is
-  kept or obeyed once there are said to be too few years. The warnings of every move that could be
-  made in the sample games are compared with the witness, and each kind is read back from the page.
+- Only tested: which events count as verdicts, that each button is given its own move's warnings,
+  their words, and that nothing is kept or obeyed once there are said to be too few years. The
+  warnings of every move that could be made in the sample games are compared with the witness, and
+  each kind is read back from the page.
 
 **Every part keeps its builder and date, and the guide credits them correctly.**
 - Proved: no move removes a part from the record, or changes its design, who began it and when, or

@@ -158,6 +158,9 @@ test "a patron who is still waiting when the life ends is forgotten" {
   tab.click("Arcade")
   expect standing(tab) == ("Year 1231", "103 marks")
   expect tab.count(css("[data-site=porch] .shield")) == 1 and tab.count(css(".gargoyle")) == 0
+
+  tab.click("I. Odo of Caen")
+  expect tab.texts(css(".chronicle span")).last() == "The Abbess doesn’t come back."
 }
 
 test "a patron whose request is met while they wait pays nothing, and leaves no mark" {

@@ -264,9 +264,10 @@ spec fn Game.has_entered_absence(self, first: Size, waited: Request?) -> Bool {
     @annals.size > first and @annals.last()?.event == :stayed_away(request)
   } else {
     true
-  }) and every at in first..@annals.size {
-    if @annals[at].event is :stayed_away(request) { gone == request }
-  }
+  })
+    and every at in first..@annals.size {
+      if @annals[at].event is :stayed_away(request) { gone == request }
+    }
 }
 
 // Whether the entries from `first` on can't be taken for the end of an earlier job, and any job
@@ -531,7 +532,8 @@ fn Game.collect(edit self) {
 }
 
 // Sees what the passing years have settled. `worked` is the part that they were spent on, and
-// `waited` is the request of a patron who was waiting as they began, even if the life has now ended.
+// `waited` is the request of a patron who was waiting as they began, even if the life has now
+// ended.
 fn Game.take_stock(edit self, worked: Spot?, waited: Request?) {
   proved require @phase is :working | :writing
   claim @now == old @now

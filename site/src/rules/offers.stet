@@ -8,8 +8,8 @@ import ./game { Game, Refusal }
 import ./omens { Omen, omens_of }
 import ./stack { Part }
 
-// `purse` is what's in hand when the work stops. `omens` has what becomes of promises and of the
-// letter, which may add to that or take from it.
+// `purse` is what's in hand when the work stops. `omens` has what becomes of the patrons and of
+// the letter, which may add to that or take from it.
 pub data Prospect {
   spot: Spot,
   part: Part,

@@ -217,6 +217,12 @@ shows all three answers on a laptop. Others play a life on five small screens, w
 the news in view after every move, and check that the tabs are whole and nothing scrolls sideways at
 nine widths from 320 up.
 
+## Known limits
+
+- A reload while an input method is composing a word can bring back a postscript of over 100
+  characters. "Seal it, and turn the page" then does nothing until it's shortened.
+- At some stops of the tour, a site in front can hide the guide.
+
 ## The code
 
 | In site/src | What it has |

@@ -1,11 +1,14 @@
 import test_tabs { css, role, wait }
-import ./reader { after_the_wall_of_glass, figures, odos_life, open_after, open_book }
+import ./reader {
+  after_the_wall_of_glass, build, figures, odos_life, open_after, open_book, open_workshop, terms,
+}
 import ./rules/book { Book }
 import ./rules/builders { Builder }
 import ./rules/designs { Design, Reuse, Site, Tier }
 import ./rules/estimates { Job, Trouble }
 import ./rules/game { Game, Move, Phase }
-import ./rules/helpers { credits_in }
+import ./rules/helpers { credits_in, idle_until, lay, scripted, then, tours }
+import ./rules/wishes { Wish }
 import ./rules/witness { Work, load_on, sample_book, sample_count, witness_of }
 import ./words/names
 
@@ -321,4 +324,74 @@ test "each part is drawn on top of the one that carries it" {
   footing = tab.bounding_box(css("[data-site=nave] .as-bedrock > .masonry"))
   wall = tab.bounding_box(css("[data-site=nave] g:nth-child(2) > .part .as-arcade > .masonry"))
   expect (wall.y + wall.height - footing.y).abs() < 2.0
+}
+
+test "wary bankers lend nothing, and a site's heading says when it could be roofed" {
+  tab = open_workshop(scripted(6, [:take_office, lay(:nave, :bedrock)]), :nave)
+  expect tab.texts(css(".calendar dt")) == ["Year 1192"] and figures(tab)[1] == "46 marks"
+  expect tab.texts(css("h3")) == ["Raise the nave"] and tab.is_disabled("Rose window")
+  expect terms(tab, "Rose window", "objection") == ["Too dear. The bankers will lend you nothing."]
+
+  build(tab, "Arcade")
+  expect tab.texts(css(".calendar dt")) == ["Year 1202"] and figures(tab)[1] == "21 marks"
+  expect tab.texts(css("h3")) == ["Raise the nave, or roof it"]
+    and tab.count(css(".in-debt dd")) == 0
+}
+
+test "a debt grows when it's handed on, and the bankers won't let it pass 100 marks" {
+  expect open_after(odos_life).texts(css(".in-debt dd")) == ["24 marks"]
+  arrival = scripted(0, odos_life + [:seal(:spare(:nave), "")])
+  expect open_book(arrival).texts(css(".news")) == ["1222. The bankers add 6 marks to the debt."]
+
+  tab = open_workshop(then(arrival, [:take_office, lay(:choir, :piles)]), :choir)
+  expect tab.texts(css(".calendar dt")) == ["Year 1230"]
+  expect tab.texts(css(".in-debt dd")) == ["49 marks"]
+  expect terms(tab, "Rose window", "price") == ["12 years, 149 marks"]
+  expect tab.is_disabled("Rose window")
+  expect terms(tab, "Rose window", "objection")
+    == ["Too dear. The bankers won’t let the debt pass 100 marks."]
+  expect terms(tab, "Arcade", "price") == ["7 years, 67 marks"] and tab.is_enabled("Arcade")
+}
+
+// Aveline leaves Odo's dome as it is, and tours the relics this many times.
+fn after_avelines_tours(count: Size) -> Book {
+  scripted(0, odos_life + [:seal(:spare(:nave), ""), :take_office] + tours(count))
+}
+
+test "a stump can be finished with no year to spare, and after that it can only be reused" {
+  tab = open_workshop(after_avelines_tours(9), :nave)
+  expect tab.texts(css(".calendar dt")) == ["Year 1258"] and figures(tab)[0] == "9 years left"
+  expect terms(tab, "Finish it", "price") == ["9 years, 94 marks"] and tab.is_enabled("Finish it")
+
+  tab.click("Tour the relics")
+  expect tab.texts(css(".calendar dt")) == ["Year 1262"] and tab.is_disabled("Finish it")
+  expect terms(tab, "Finish it", "objection")
+    == ["You wouldn’t live to finish it, and no wall is abandoned twice."]
+  expect tab.is_enabled("Windmill")
+}
+
+test "a successor inherits the stumps of two builders" {
+  begun = then(after_avelines_tours(10), [lay(:porch, :bedrock)])
+  tab = open_book(idle_until(begun, game => game.now.builder == :thibaut))
+  expect tab.texts(css(".inheritance")) == [
+    "Aveline’s bedrock footing for the porch and Odo’s dome on the nave, still unfinished, and "
+      + "225 marks in the purse.",
+  ]
+}
+
+test "a letter that's forfeit stays so, though buttresses later let it be carried out" {
+  footing = scripted(1, [:take_office, lay(:nave, :rubble)])
+  wish = Wish { spot: Spot { site: :nave, level: 1 }, want: :design(:stout_wall) }
+  sealed = then(idle_until(footing, game => game.phase == :writing), [:seal(:work(wish), "")])
+  tab = open_workshop(sealed, :nave)
+  expect terms(tab, "Arcade", "omen") == ["Forfeits Odo’s legacy"]
+  tab.click("Arcade")
+  expect tab.texts(css(".news"))
+    == ["1231. The arcade in the nave is finished. Odo’s letter goes unheeded."]
+
+  build(tab, "Buttresses")
+  expect terms(tab, "Stout wall", "omen").is_empty()
+  build(tab, "Stout wall")
+  expect tab.texts(css(".calendar dt")) == ["Year 1254"]
+  expect figures(tab)[1] == "226 marks" and figures(tab)[3] == "6"
 }

@@ -3,7 +3,9 @@ import ./reader { after_the_wall_of_glass, make_move, odos_life, open_book, regi
 import ./rules/book { Book }
 import ./rules/estimates { Job }
 import ./rules/game { Move }
-import ./rules/helpers { idle_to_the_tour, random_book }
+import ./rules/helpers { idle_to_the_tour, idle_until, random_book, then }
+import ./rules/letters { Instruction }
+import ./rules/wishes { Wish }
 import ./rules/builders { Builder }
 import ./rules/survey
 import ./rules/witness { sample_book, sample_where, witness_of }
@@ -374,4 +376,40 @@ test "the plaques agree with a witness who watched a whole game being played" {
     tab.click("On to the {site.label}")
     expect tab.texts(css(".plaque")) == plaques[Int(site)].parts + plaques[Int(site)].buttresses
   }
+}
+
+test "the register of a cathedral that was never begun says so" {
+  tab = open_book(idle_to_the_tour(Book { seed: 1 }))
+  tab.click("Register of works")
+  expect tab.is_visible("Nothing was ever built.")
+}
+
+test "the guide's answer to the last letter depends on what it asks" {
+  footing = Wish { spot: Spot { site: :north_tower, level: 0 }, want: :footing }
+  (instruction, order, reply) = each<(Instruction, Text, Text)>(
+    (:spare(:north_tower), "Leave the north tower alone.", "And I’m proud to say that we have."),
+    (
+      :work(footing),
+      "Lay a footing for the north tower.",
+      "Ah. Well, there’s a collecting box by the door.",
+    ),
+  )
+
+  lucia_writes =
+    idle_until(Book { seed: 1 }, game => game.now.builder == :lucia and game.phase == :writing)
+  tab = open_book(then(lucia_writes, [:seal(instruction, "")]))
+  for _ in 0..9 { tab.click(css("footer .primary")) }
+  expect not tab.is_visible(reply)
+  tab.click("Break the seal")
+  expect tab.texts(css(".letter p")) == [order] and tab.texts(css(".remark")).last() == reply
+}
+
+test "after turning back from the tour, the reader's place is its first stop" {
+  tab = open_book(idle_to_the_tour(Book { seed: 1 }))
+  for _ in 0..9 { tab.click(css("footer .primary")) }
+  expect tab.texts(css(".kicker")) == ["The tour, stop 10 of 10"]
+  tab.click("III. Thibaut Verrier")
+  expect tab.texts(css(".news")) == ["The cathedral as Thibaut left it"]
+  tab.click("Back to your place")
+  expect tab.texts(css(".kicker")) == ["The tour, stop 1 of 10"]
 }

@@ -37,7 +37,7 @@ pub view LifeSpread(game: Game) {
       :audience(request) => <Audience game={game} request={request} key={request.patron}/>
       :working => <Workshop game={game}/>
       :writing => <Deathbed game={game}/>
-      :ended => {}
+      :settling | :ended => {}
     }
   </article>
 }

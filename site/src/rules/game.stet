@@ -18,7 +18,9 @@ pub const seed_count = 1_000_000
 
 pub type Seed = Int where 0 <= it < seed_count
 
-pub type Phase = arriving | audience(Request) | working | writing | ended
+// A game is `settling` only in the middle of a move, once the years of a job or a tour have passed
+// and until the patrons and the letter have been seen to.
+pub type Phase = arriving | audience(Request) | working | settling | writing | ended
 
 pub type Move =
   | take_office
@@ -55,10 +57,14 @@ pub type Game {
   claim if @phase is :audience(request) { request.wish.granted_at(@cathedral) is none }
   // A patron who was put off is away or is back with the same request, and never outlasts a life.
   claim if @postponed is some(first) {
-    @phase == :working or (@phase is :audience(again) and again.repeats(first.request))
+    @phase is :working | :settling or (@phase is :audience(again) and again.repeats(first.request))
   }
   // A builder works until their years are gone, and only then writes the letter.
-  claim (@phase is :writing | :ended) == (@now.year == @now.builder.last_year)
+  claim if @phase != :settling {
+    (@phase is :writing | :ended) == (@now.year == @now.builder.last_year)
+  }
+  // No move stops halfway.
+  claim every pub method { old @phase == :settling or @phase != :settling }
   // The dates on the building are in the past, and in an order in which the work could be done.
   claim @cathedral.is_dated_by(@now)
   claim @cathedral.was_built_upward()
@@ -94,7 +100,11 @@ pub type Game {
     }
   }
 
-pub fn Game.new(seed: Seed, edition: Edition = :second) -> Game { Game { seed, edition } }
+pub fn Game.new(seed: Seed, edition: Edition = :second) -> Game {
+  claim result.phase == :arriving
+
+  Game { seed, edition }
+}
 
 // From here on, the game is played by today's rules.
 pub fn Game.revise(edit self) {

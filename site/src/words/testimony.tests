@@ -546,7 +546,7 @@ test "nothing that's told of a whole game has a straight quotation mark" {
         lives.trouble_effect(trouble),
       ])
       :audience(request) => said.push(lives.speech(game, request))
-      :working => {}
+      :working | :settling => {}
       :writing => said.push(lives.departure(builder))
       :ended => {
         said.extend([guide.welcome(game.cathedral), all_that_the_guide_says(game)])

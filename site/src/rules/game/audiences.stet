@@ -5,15 +5,20 @@ part of game
 // A request whose patron was told to come back later, and the year in which they were told.
 pub data Postponed { request: Request, year: Int }
 
-// One patron calls when a builder takes office, and another when half of their years are gone.
+// With nobody waiting, the builder goes on to the letter, to an audience or to work. One patron
+// calls when a builder takes office, and another when half of their years are gone.
 fn Game.carry_on(edit self) {
-  proved require @postponed is none
+  proved require @postponed is none and @phase is not :writing | :ended
+  claim @phase != :settling
 
-  if @years_left() == 0 { return }
   has_half_gone = @years_left() <= @now.year - @now.builder.first_year
-  if @visits == 0 or (@visits == 1 and has_half_gone) {
+  if @years_left() == 0 {
+    @phase = :writing
+  } else if @visits == 0 or (@visits == 1 and has_half_gone) {
     @phase = if @next_request() is some(request) { :audience(request) } else { :working }
     @visits += 1
+  } else {
+    @phase = :working
   }
 }
 
@@ -45,15 +50,13 @@ fn Game.promise(edit self, request: Request) {
 
   @purse += request.gift
   @promises.push(request)
-  @record(:promised(request))
-  @end_audience()
+  @see_out(:promised(request))
 }
 
 fn Game.refuse(edit self, request: Request) {
   require @phase is :audience(_)
 
-  @record(:refused(request))
-  @end_audience()
+  @see_out(:refused(request))
 }
 
 fn Game.put_off(edit self, request: Request) {
@@ -64,14 +67,6 @@ fn Game.put_off(edit self, request: Request) {
   @postponed = Postponed { request, year: @now.year }
 }
 
-// A patron who came back may have kept the life's second patron at the door.
-fn Game.end_audience(edit self) {
-  require @phase is :audience(_)
-
-  @phase = :working
-  if @postponed.take() is not none { @carry_on() }
-}
-
 // The request of a patron who has been put off, and is still away.
 pub fn Game.waiting(self) -> Request? {
   if @phase == :working { @postponed?.request } else { none }
@@ -80,23 +75,38 @@ pub fn Game.waiting(self) -> Request? {
 // Whether the patron who is being heard has been put off already.
 pub fn Game.has_come_back(self) -> Bool { @phase is :audience(_) and @postponed is not none }
 
-// A patron who was put off comes back, or else leaves the ledger.
+// A job or a tour has ended. A patron who was put off comes back ahead of anyone else, or else
+// stays away for good.
 fn Game.call_back(edit self) {
-  proved require @phase is :working | :writing
+  proved require @phase == :settling
   claim @has_called_back(old @postponed)
+  claim @has_entered_absence(old @annals.size, (old @postponed)?.request)
 
-  // Either way, no money changes hands and nothing goes on record.
-  claim identical(self, Game { ..old self, phase: @phase, postponed: @postponed })
+  // Either way, no money changes hands, and a patron who comes back leaves nothing on record.
+  claim @purse == old @purse and @promises == old @promises and @letter == old @letter
+  claim @now == old @now
+  claim if @has_come_back() { identical(self, Game { ..old self, phase: @phase }) }
 
-  request = @waiting() else return
-  if request.renewed(@cathedral, @visit()) is some(renewed) {
+  request = copy @postponed?.request else return @carry_on()
+  if @years_left() > 0 and request.renewed(@cathedral, @visit()) is some(renewed) {
     proof sensible_wishes_are_still_open(renewed.wish, @cathedral)
     @phase = :audience(renewed)
   } else {
-    @postponed = none
+    @see_out(:stayed_away(request))
   }
 }
 
+// Every call ends here, in a promise, a refusal or the patron's staying away. One who was put off
+// may have kept the life's second patron at the door.
+fn Game.see_out(edit self, outcome: Event) {
+  proved require @phase is :audience(_) | :settling
+
+  @record(outcome)
+  @postponed = none
+  @carry_on()
+}
+
+// After each job or tour, a promise has been kept, has been broken or still stands.
 fn Game.review_promise(edit self, request: Request) {
   if request.wish.granted_at(@cathedral) is some(spot) {
     @record(:kept(request, spot))

@@ -42,14 +42,14 @@ fn Game.work(edit self, site: Site, job: Job) {
   gain = effort.years * @offerings() - effort.marks
   if gain < 0 and @purse + gain < -@master().credit_limit() { fail Refusal.too_dear }
 
-  (begun, waited) = (@now, @waiting())
+  begun = @now
   spot = job.spot(@cathedral, site)
   @purse += gain
   if job is :begin(_) | :buttress { @record(:began(spot)) }
   @pass_years(effort.years)
   carry_out(edit @cathedral, site, job, begun, @now, effort.share)
   @record(if effort.share == 10 { :finished(spot) } else { :left_off(spot) })
-  @take_stock(spot, waited)
+  @take_stock(spot)
 }
 
 // Does `share` tenths of the job, from `start` to `end`.
@@ -121,39 +121,30 @@ fn Game.collect(edit self) {
   require @phase == :working
   claim @has_called_back(old @postponed)
 
-  (marks, waited) = (@takings(), @waiting())
+  marks = @takings()
   @pass_years(@years_to_collect())
   @purse += marks
   @record(:collected(marks))
-  @take_stock(none, waited)
+  @take_stock(none)
 }
 
-// Sees what the passing years have settled. `worked` is the part that they were spent on, and
-// `waited` is the request of a patron who was waiting as they began, even if the life has now
-// ended.
-fn Game.take_stock(edit self, worked: Spot?, waited: Request?) {
-  proved require @phase is :working | :writing
-  claim @now == old @now
+fn Game.pass_years(edit self, years: Int) {
+  proved require @phase == :working and 0 < years <= @years_left()
+
+  @phase = :settling
+  @now = Credit { ..@now, year: @now.year + years }
+}
+
+// Sees what the passing years have settled. `worked` is the part that they were spent on.
+fn Game.take_stock(edit self, worked: Spot?) {
+  proved require @phase == :settling
+  claim @now == old @now and @phase != :settling
   claim @has_called_back(old @postponed)
-  claim @has_entered_absence(old @annals.size, waited)
+  claim @has_entered_absence(old @annals.size, (old @postponed)?.request)
   claim every at in old @annals.size..@annals.size { @annals[at].event.is_verdict() }
   claim if (old @annals).last()?.purse == old @purse { @annals.last()?.purse == @purse }
 
   for request in replace(edit @promises, []) { @review_promise(request) }
   if @letter is some(letter) { @review_letter(copy letter, worked) }
   @call_back()
-  if @postponed is not none { return }
-  if waited is some(request) { @record(:stayed_away(request)) }
-  @carry_on()
-}
-
-fn Game.pass_years(edit self, years: Int) {
-  proved require @phase == :working and 0 < years <= @years_left()
-
-  if years == @years_left() {
-    @phase = :writing
-    @postponed = none
-  }
-
-  @now = Credit { ..@now, year: @now.year + years }
 }

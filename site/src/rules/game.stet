@@ -130,93 +130,19 @@ pub fn Game.wonder(self) -> Int {
   @cathedral.parts().sum(((_, part)) => part.wonder()) + times_faithful * wonder_for_faith
 }
 
+// What each of these claims means is spelled out in game/specs.stet.
 pub fn Game.play(edit self, move: Move) {
-  // A move that's refused changes nothing.
   claim if fails { identical(self, old self) }
+  claim if fails refusal { is_fairly_refused(old self, move, refusal) }
+  claim if succeeds { keeps_time(old self, move, self) }
+  claim if succeeds { builds_what_was_chosen(old self, move, self) }
+  claim if succeeds { takes_its_estimate(old self, move, self) }
   claim @cathedral.credits_new_work(old @cathedral, old @now, @now)
-
-  // Jobs and collections take time, and only a sealed letter brings the next builder.
-  claim if succeeds {
-    (move is :work(_, _) | :collect) == (@now.year > old @now.year)
-  }
-
-  claim @now.builder
-    == if succeeds and move is :seal(_, _) {
-      (old @now).builder.successor() else old @now.builder
-    } else {
-      old @now.builder
-    }
-
-  // Only a job builds anything. It does what was chosen, on its own site and no other.
-  claim move is :work(_, _) or @cathedral == old @cathedral
-  claim if move is :work(site, _) {
-    every other: Site {
-      other == site or @cathedral.stack(other) == (old @cathedral).stack(other)
-    }
-  }
-
-  claim if succeeds and move is :work(site, job) {
-    is_outcome(job, (old @cathedral).stack(site), @cathedral.stack(site), old @now, @now)
-  }
-
-  // A job that the building allows is refused only for want of years or of money.
-  claim if old @phase == :working and move is :work(site, job) {
-    if job.is_possible(old @cathedral, site, (old @now).builder) {
-      succeeds or fails :too_late or fails :too_dear
-    } else {
-      fails :impossible
-    }
-  }
-
-  // A job takes the years that were estimated, or else the rest of a life. Only abandoned work and
-  // buttresses are ever refused for want of years, and only what the purse can't cover for want of
-  // money.
-  claim if old @phase == :working and move is :work(site, job) {
-    if (old self).master().estimate(old @cathedral, site, job) returns estimate {
-      spec is_too_long = estimate.years > (old self).years_left()
-      if succeeds {
-        @now.year == min(old @now.year + estimate.years, @now.builder.last_year)
-          and is_too_long == (job != :buttress and @cathedral.stack(site).unfinished() is not none)
-      } else if fails :too_late {
-        is_too_long and job is not :begin(_)
-      } else {
-        fails :impossible or old @purse < estimate.marks
-      }
-    }
-  }
-
-  // What the guide takes for a job's final purse is the one that the move leaves in the ledger.
   claim @has_entered_one_move(old @annals.size)
-
-  // A patron can be put off just when they haven't been already, and is then left waiting.
-  claim if move == :put_off {
-    succeeds == (old @phase is :audience(_) and old @postponed is none)
-  }
-
-  claim if succeeds and move == :put_off and old @phase is :audience(request) {
-    @waiting() == request
-      and @postponed?.year == @now.year
-      and @promises == old @promises
-      and @annals == old @annals + [Entry { by: @now, event: :put_off(request), purse: @purse }]
-  }
-
-  // They come back when the next job or tour ends, ahead of anyone else, if they still may.
-  claim if succeeds and move is :work(_, _) | :collect { @has_called_back(old @postponed) }
-
-  // If they don't, the annals say so, and they never say it of anyone else.
-  claim @has_entered_absence(old @annals.size, if succeeds { (old self).waiting() } else { none })
-
-  // Nobody else ever comes back.
-  claim if succeeds and move is not :put_off | :work(_, _) | :collect { @postponed is none }
-
-  // No answer but a promise brings a gift.
-  claim if succeeds and old @phase is :audience(request) {
-    if move == :promise {
-      @purse == old @purse + request.gift and @promises == old @promises + [request]
-    } else {
-      @purse == old @purse and @promises == old @promises
-    }
-  }
+  claim if succeeds { puts_off_once(old self, move, self) }
+  claim if succeeds { brings_back_who_waited(old self, move, self) }
+  claim if succeeds { @has_entered_absence(old @annals.size, (old self).waiting()) }
+  claim if succeeds { pays_only_for_a_promise(old self, move, self) }
 
   match (@phase, move) {
     (:arriving, :take_office) => @carry_on()

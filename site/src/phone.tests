@@ -141,7 +141,7 @@ test "from 320 pixels up, the fullest workshops have whole tabs and don't scroll
   tab = open_book(moment_with_most(game => {
     if game.phase != :working { return 0 }
     match measure {
-      "parts" => game.cathedral.parts().size
+      "parts" => game.cathedral.standing_parts().size
       "omens" => tour_omens(game).sum(omen => news.forecast(omen).size)
       else => "{game.years_left()}{game.purse.abs()}{game.offerings()}{game.wonder()}".size
     }

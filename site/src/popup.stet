@@ -42,7 +42,7 @@ pub view PopUp(
     class="stage spread-{spread.number()}"
     class.pickable={marks.is_pickable}
     role="img"
-    aria-label="A pop-up cathedral of {cathedral.parts().size.with_noun("part", "parts")}"
+    aria-label="A pop-up cathedral of {cathedral.standing_parts().size.with_noun("part", "parts")}"
     on.pointermove={if not event.touch { @lean = (event.x / max(event.width, 1.0) - 0.5) * 0.22 }}
     on.pointerleave={@lean = 0.0}
   >

@@ -140,12 +140,12 @@ test "the guide says that Odo loathed his wall of glass, and not Aveline's dovec
 // buttresses and a lost roof.
 fn eventful_book() -> Book {
   sample_where((game, _) => {
-    parts = game.cathedral.parts().map(((_, part)) => part)
+    parts = game.cathedral.standing_parts().map(((_, part)) => part)
     parts.any(it => it.is_finished() and it.reached < 10 and it.reuse is none)
       and parts.any(it => not it.is_finished())
       and parts.any(it => it.reuse is not none)
       and parts.any(it => it.design == :flying_buttresses)
-      and parts.size < game.cathedral.works().size
+      and parts.size < game.cathedral.parts_ever_begun().size
   })
 }
 
@@ -270,7 +270,7 @@ test "the keyboard alone leads round a whole game's tour, and lights up each par
 // A whole game in which this builder finishes another's part as it was drawn.
 fn book_with_seam(finisher: Builder) -> Book {
   for number in 0..50 {
-    parts = sample_book(number).game().cathedral.parts().map(((_, part)) => part)
+    parts = sample_book(number).game().cathedral.standing_parts().map(((_, part)) => part)
     if parts.any(it => it.finished?.builder == finisher and it.reached < 10 and it.reuse is none) {
       return sample_book(number)
     }

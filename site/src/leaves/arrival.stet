@@ -66,7 +66,7 @@ view LodgeRules() {
 }
 
 fn inheritance(game: Game) -> Text {
-  parts = game.cathedral.parts()
+  parts = game.cathedral.standing_parts()
   stumps = parts.filter(((_, part)) => not part.is_finished())
   works = stumps.map(((spot, _)) => names.drawn_work(game.cathedral, spot))
   site = if parts.is_empty() {

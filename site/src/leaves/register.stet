@@ -25,7 +25,7 @@ fn entry(part: Part, taken_down: Credit?) -> Text {
 }
 
 fn lines(cathedral: Cathedral) -> List<Line> {
-  cathedral.works().map(((spot, part)) => Line {
+  cathedral.parts_ever_begun().map(((spot, part)) => Line {
     part: entry(part, cathedral.taken_down(spot)),
     site: names.capitalized(spot.site.label),
     begun_by: part.begun.builder.full_name,

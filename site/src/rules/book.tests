@@ -64,7 +64,7 @@ test "a book that was saved earlier opens with the same building, purse and wond
 // Each move is drawn from those that the rules allow, so any change to them shows in these totals.
 test "the first edition's sample games play out as they always have" {
   games = List.filled_by(pinned_count, number => sample_book(number, edition: :first).game())
-  parts = games.flat_map(game => game.cathedral.parts())
+  parts = games.flat_map(game => game.cathedral.standing_parts())
   expect games.sum(game => game.purse) == 121_215 and games.sum(game => game.wonder()) == 11_017
   expect parts.size == 4_765 and parts.sum(((_, part)) => part.finished?.year else 0) == 6_180_907
 }
@@ -72,7 +72,7 @@ test "the first edition's sample games play out as they always have" {
 // If a change to these is meant, saved books need a new edition.
 test "today's sample games play out as they always have" {
   games = List.filled_by(pinned_count, number => sample_book(number).game())
-  works = games.flat_map(game => game.cathedral.works())
+  works = games.flat_map(game => game.cathedral.parts_ever_begun())
   expect games.sum(game => game.purse) == 26_453 and games.sum(game => game.wonder()) == 9_239
   expect works.size == 5_312 and works.sum(((_, part)) => part.finished?.year else 0) == 6_789_194
 }
@@ -107,7 +107,7 @@ test "moves that break the rules are neither saved nor played" {
 
   book.moves.push(:work(:nave, :begin(:dome)))
   book.add(:work(:nave, :begin(:rubble)))
-  expect book.game().cathedral.parts().map(((_, part)) => part.design) == [:rubble]
+  expect book.game().cathedral.standing_parts().map(((_, part)) => part.design) == [:rubble]
 }
 
 test "a saved book with stray moves in it plays as if it had only those that the rules allow" (
@@ -136,14 +136,16 @@ test "moves can be taken back as far as the start of a life" {
 test "an earlier spread has only what had been done by then" {
   (seed, builder) = (each(0..3), each(Builder.all))
   book = random_book(seed)
-  begun = book.game().cathedral.works().count(((_, part)) => part.begun.year < builder.last_year)
+  begun = book.game().cathedral
+    .parts_ever_begun()
+    .count(((_, part)) => part.begun.year < builder.last_year)
   expect book.left_by(builder).now.year == builder.last_year
   lost = Site.all
     .flat_map(site => witness_of(book).all_on(site))
     .count(work => { work.taken_down is some(by) and by.year < builder.last_year })
 
-  expect book.left_by(builder).cathedral.works().size == begun
-  expect book.left_by(builder).cathedral.parts().size == begun - lost
+  expect book.left_by(builder).cathedral.parts_ever_begun().size == begun
+  expect book.left_by(builder).cathedral.standing_parts().size == begun - lost
 }
 
 test "patrons ask only for what could be granted on the spot" {

@@ -69,9 +69,9 @@ pub fn Cathedral.next_buttress_spot(self, site: Site) -> Spot {
   Spot { site, level: @stack(site).buttresses.size, is_buttress: true }
 }
 
-// Every part that the site has had, with its spot. They go from the ground up, and then its
-// buttresses.
-pub fn Cathedral.history(self, site: Site) -> List<(Spot, Part)> {
+// Every part that the site has had, lost roofs included, with its spot. They go from the ground up,
+// and then its buttresses.
+pub fn Cathedral.parts_ever_on(self, site: Site) -> List<(Spot, Part)> {
   claim every (spot, part) in result { spot.site == site and @part(spot) == part }
   claim every spot: Spot {
     if spot.site == site and @part(spot) is some(part) { result.has((spot, part)) }
@@ -83,10 +83,10 @@ pub fn Cathedral.history(self, site: Site) -> List<(Spot, Part)> {
 
   var found = List<(Spot, Part)>()
   for level, part in @stack(site).parts {
-    invariant @is_history_before(found, Spot { site, level })
+    invariant @is_told_up_to(found, Spot { site, level })
 
     for generation, roof in @stack(site).lost[level] {
-      invariant @is_history_before(found, Spot { site, level, generation })
+      invariant @is_told_up_to(found, Spot { site, level, generation })
 
       found.push((Spot { site, level, generation }, roof))
     }
@@ -95,7 +95,7 @@ pub fn Cathedral.history(self, site: Site) -> List<(Spot, Part)> {
   }
 
   for level, set in @stack(site).buttresses {
-    invariant @is_history_before(found, Spot { site, level, is_buttress: true })
+    invariant @is_told_up_to(found, Spot { site, level, is_buttress: true })
 
     found.push((Spot { site, level, is_buttress: true }, set))
   }
@@ -104,7 +104,7 @@ pub fn Cathedral.history(self, site: Site) -> List<(Spot, Part)> {
 }
 
 // Whether `found` has, in order, just those parts of a site that are told of before `next`.
-spec fn Cathedral.is_history_before(self, found: [(Spot, Part)], next: Spot) -> Bool {
+spec fn Cathedral.is_told_up_to(self, found: [(Spot, Part)], next: Spot) -> Bool {
   (every (spot, part) in found {
     spot.site == next.site and @part(spot) == part and spot.is_told_before(next)
   })
@@ -118,12 +118,14 @@ spec fn Cathedral.is_history_before(self, found: [(Spot, Part)], next: Spot) -> 
     }
 }
 
-// Every part that was ever begun, site by site.
-pub fn Cathedral.works(self) -> List<(Spot, Part)> { Site.all.flat_map(site => @history(site)) }
+// The same, for one site after another.
+pub fn Cathedral.parts_ever_begun(self) -> List<(Spot, Part)> {
+  Site.all.flat_map(site => @parts_ever_on(site))
+}
 
-// Those that stand today.
-pub fn Cathedral.parts(self) -> List<(Spot, Part)> {
-  @works().filter(((spot, _)) => @taken_down(spot) is none)
+// Those that stand today, finished or not. That's all but the lost roofs.
+pub fn Cathedral.standing_parts(self) -> List<(Spot, Part)> {
+  @parts_ever_begun().filter(((spot, _)) => @taken_down(spot) is none)
 }
 
 // Whether every part of `earlier` is still on record, with the credits that it had then.
@@ -295,5 +297,5 @@ test "a site starts with a footing, and leaves the others alone" {
   cathedral.add(:nave, Part { design: :piles, begun: credit, reached: 10, finished: credit })
   expect cathedral.can_begin(:nave, :arcade) and not cathedral.can_begin(:nave, :piles)
   expect not cathedral.can_begin(:choir, :arcade)
-  expect cathedral.parts().map(((spot, _)) => spot) == [Spot { site: :nave, level: 0 }]
+  expect cathedral.standing_parts().map(((spot, _)) => spot) == [Spot { site: :nave, level: 0 }]
 }

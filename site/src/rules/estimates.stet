@@ -26,7 +26,7 @@ pub fn Master.credit_limit(self) -> Int {
 // The marks that come in each year. Pilgrims give more for each roof that they can stand under.
 pub fn Master.offerings(self, cathedral: Cathedral) -> Int {
   roofs = Site.all.count(site => cathedral.stack(site).is_roofed())
-  rents = cathedral.parts().sum(((_, part)) => part.reuse?.rent else 0)
+  rents = cathedral.standing_parts().sum(((_, part)) => part.reuse?.rent else 0)
   tax = if @trouble == :war_tax { 1 } else { 0 }
   3 + roofs + rents - tax
 }

@@ -127,7 +127,7 @@ pub fn Game.offerings(self) -> Int { @master().offerings(@cathedral) }
 // The score. Finished parts earn it, and so does keeping faith with patrons and with the dead.
 pub fn Game.wonder(self) -> Int {
   times_faithful = @annals.count(entry => entry.event is :kept(_, _) | :obeyed(_, _))
-  @cathedral.parts().sum(((_, part)) => part.wonder()) + times_faithful * wonder_for_faith
+  @cathedral.standing_parts().sum(((_, part)) => part.wonder()) + times_faithful * wonder_for_faith
 }
 
 // What each of these claims means is spelled out in game/specs.stet.

@@ -199,7 +199,7 @@ pub fn accounts(game: Game, site: Site) -> List<Account> {
 
   claim every account in result { account.tells_of_interruption() }
 
-  game.cathedral.history(site).map(((spot, part)) => account_of(game, spot, part))
+  game.cathedral.parts_ever_on(site).map(((spot, part)) => account_of(game, spot, part))
 }
 
 fn account_of(game: Game, spot: Spot, part: Part) -> Account {
@@ -294,7 +294,7 @@ fn overbuilding(cathedral: Cathedral, spot: Spot, part: Part) -> Peculiarity? {
   }
 
   if part.design != :bedrock or part.reached < 10 { return none }
-  stacked = cathedral.history(spot.site).filter(((at, _)) => not at.is_buttress)
+  stacked = cathedral.parts_ever_on(spot.site).filter(((at, _)) => not at.is_buttress)
   load = try stacked.map(((at, it)) => load_with(cathedral, at, it)).max()
   if load <= Design.piles.strength { :overbuilt(load) } else { none }
 }
@@ -317,7 +317,8 @@ fn need(cathedral: Cathedral, set: Spot) -> Peculiarity? {
   }
 
   if not set.is_buttress { return none }
-  needy = cathedral.history(set.site).filter(((spot, part)) => needs(cathedral, spot, part, set))
+  needy =
+    cathedral.parts_ever_on(set.site).filter(((spot, part)) => needs(cathedral, spot, part, set))
   (first, _) = needy.min_by(((_, part)) => part.begun.year) else return :never_needed
   :first_needed_by(first)
 }

@@ -392,7 +392,7 @@ pub fn expect_agreement(game: Game, witness: Witness) {
   for site in Site.all {
     expect game.cathedral.stack(site).parts.map(it => (it.design, it.begun, it.finished, it.reuse))
       == witness.on(site).map(it => (it.design, it.begun, it.finished, it.reuse))
-    expect game.cathedral.history(site).map(((spot, it)) => {
+    expect game.cathedral.parts_ever_on(site).map(((spot, it)) => {
       (it.design, it.begun, it.finished, it.reuse, game.cathedral.taken_down(spot))
     })
       == witness.all_on(site).map(it => (it.design, it.begun, it.finished, it.reuse, it.taken_down))

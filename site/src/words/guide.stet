@@ -10,7 +10,7 @@ import ./names { marks }
 import ./stories { quote }
 
 pub fn welcome(cathedral: Cathedral) -> Text {
-  parts = cathedral.parts().size
+  parts = cathedral.standing_parts().size
   if parts == 0 {
     return "Gather round, everyone. This is the only cathedral in Europe that you can see "
       + "straight through. Seven builders worked here for three hundred years, and never "
@@ -125,7 +125,7 @@ pub table verdict(wonder: Int) -> (Int, Str) {
 // How many parts the builder began, and how many of other people's they saw through. Lost roofs
 // still count.
 pub fn tally(cathedral: Cathedral, builder: Builder) -> Text {
-  parts = cathedral.works().map(((_, part)) => part)
+  parts = cathedral.parts_ever_begun().map(((_, part)) => part)
   begun = parts.count(part => part.begun.builder == builder)
   inherited =
     parts.count(part => part.begun.builder != builder and part.finished?.builder == builder)

@@ -99,7 +99,7 @@ fn defiance(part: Part, reader: Credit, is_lost: Bool) -> Text {
 // Such as "Odo’s second stout wall". It's named as it was drawn, since that's what had the weight.
 fn burden(spot: Spot, cathedral: Cathedral) -> Text {
   part = cathedral.part(spot) else panic("nothing was built there")
-  alike = cathedral.history(spot.site).filter(((_, other)) => {
+  alike = cathedral.parts_ever_on(spot.site).filter(((_, other)) => {
     other.design == part.design and other.begun.builder == part.begun.builder
   })
 

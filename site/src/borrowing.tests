@@ -2,9 +2,9 @@
 import test_tabs { css }
 import ./reader { figures, open_book, open_stop }
 import ./rules/book { Book }
-import ./rules/cathedral { Spot }
 import ./rules/game { Move }
 import ./rules/helpers { lay, scripted, then }
+import ./rules/spots { Spot }
 import ./rules/wishes { Wish }
 
 with test_tabs

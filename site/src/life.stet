@@ -8,10 +8,10 @@ import ./leaves/workshop { Workshop }
 import ./ledger { Ledger }
 import ./popup { Marks, PopUp }
 import ./reading
-import ./rules/cathedral { Spot }
 import ./rules/game { Game }
 import ./rules/letters { Letter }
 import ./rules/offers { outcome_of }
+import ./rules/spots { Spot }
 import ./rules/stack { Part }
 import ./words/lives
 import ./words/names

@@ -2,10 +2,10 @@
 import test_tabs { BrowserTab, css, role }
 import ./reader { figures, job_title, open_book, open_workshop, terms }
 import ./rules/book { Book }
-import ./rules/cathedral { Spot }
 import ./rules/game { Game, Move }
 import ./rules/helpers { idle_until, lay, legal_moves, scripted, then, tours }
 import ./rules/offers { outcome_of, tour_omens }
+import ./rules/spots { Spot }
 import ./rules/wishes { Wish }
 import ./rules/witness { Witness, sample_book, sample_count, watch, witness_of }
 import ./words/names { capitalized }

@@ -8,10 +8,11 @@ import ./art/people { Caller }
 import ./art/perspective { project }
 import ./art/shapes { plot }
 import ./rules/annals { Entry }
-import ./rules/cathedral { Cathedral, Spot }
+import ./rules/cathedral { Cathedral }
 import ./rules/designs { Site }
 import ./rules/ornaments { Ornament, ornaments }
 import ./rules/patrons { Patron }
+import ./rules/spots { Spot }
 import ./rules/spreads { Spread }
 import ./rules/stack { Part }
 
@@ -115,7 +116,7 @@ view StandingPart(spot: Spot, part: Part, marks: Marks, on.pick: Spot) {
   <g
     class="part"
     class.lit={marks.lit == spot}
-    class.making-way={marks.ghost?.0 == Spot { ..spot, generation: spot.generation + 1 }}
+    class.making-way={marks.ghost?.0 == spot.next_in_place()}
     role="presentation"
     key={(spot, part.is_finished())}
     on.click={on.pick(spot)}
@@ -150,8 +151,8 @@ view SiteCutOut(site: Site, cathedral: Cathedral, here: [Ornament], marks: Marks
         />
       </g>
     }
-    for level, set in stack.buttresses key level {
-      spot = Spot { site, level, is_buttress: true }
+    for sets_before, set in stack.buttresses key sets_before {
+      spot = Spot.of_buttresses(site, sets_before)
       <StandingPart spot={spot} part={set} marks={marks} on.pick={on.pick(value)}/>
     }
     // Ornaments are drawn last, since they overlap the part above.

@@ -2,11 +2,11 @@
 import json
 import test_tabs { BrowserTab, css, open_blank_tab, role }
 import ./rules/book { Book }
-import ./rules/cathedral { Spot }
 import ./rules/designs { Site }
 import ./rules/estimates { Job }
 import ./rules/game { Game, Move, Seed }
 import ./rules/helpers { idle_to_the_tour, idle_until, lay, scripted }
+import ./rules/spots { Spot }
 import ./rules/wishes { Wish }
 import ./rules/witness { Work }
 import ./words/names { capitalized, order, with_article }

@@ -4,9 +4,9 @@ import ./leaves/register { Register }
 import ./leaves/stops { Farewell, SiteStop, Welcome, account_id }
 import ./popup { Marks, PopUp }
 import ./reading
-import ./rules/cathedral { Spot }
 import ./rules/designs { Site }
 import ./rules/game { Game }
+import ./rules/spots { Spot }
 import ./words/names
 
 type Stop = welcome | site(Site) | farewell

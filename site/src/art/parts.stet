@@ -1,7 +1,7 @@
 // One part, in the stone and the arches of whoever built it.
 import ../rules/builders { Builder }
-import ../rules/cathedral { Spot }
 import ../rules/designs { Design }
+import ../rules/spots { Spot }
 import ../rules/stack { Part }
 import ./buttresses { Buttresses, FlyingButtresses }
 import ./crowns { Crown }
@@ -24,7 +24,7 @@ pub view Work(spot: Spot, design: Design, builder: Builder) {
         propped={shapes.frame(spot.site, 0, :buttresses).height}
       />
     }
-    if spot.site == :porch and spot.level == 1 { <Door builder={builder}/> }
+    if spot.site == :porch and design.tier == :storey { <Door builder={builder}/> }
   </g>
 }
 

@@ -1,9 +1,9 @@
 // What the guide says at each stop of the tour.
 import ../art/people { Portrait }
 import ../rules/builders { Builder }
-import ../rules/cathedral { Spot }
 import ../rules/designs { Site }
 import ../rules/game { Game }
+import ../rules/spots { Spot }
 import ../rules/survey
 import ../words/guide
 import ../words/names
@@ -28,7 +28,7 @@ pub view Welcome(game: Game) {
 }
 
 pub fn account_id(spot: Spot) -> HtmlName {
-  if spot.is_buttress { return "account-buttresses-{spot.level}" }
+  if spot.sets_before() is some(sets) { return "account-buttresses-{sets}" }
   if spot.generation == 0 {
     "account-{spot.level}"
   } else {

@@ -1,8 +1,8 @@
 // The record of what each builder did, from which the page and the guide tell their stories.
 import ./builders { Credit }
-import ./cathedral { Spot }
 import ./letters { Letter }
 import ./patrons { Request }
+import ./spots { Spot }
 
 // A letter that's obeyed or defied has a spot if it was some work there that settled it.
 pub type Event =

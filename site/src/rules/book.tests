@@ -1,11 +1,19 @@
 import ./designs { Site }
 import ./helpers { idle_to_the_tour, random_book }
+import ./spots { Spot }
+import ./wishes { Wish }
 import ./witness { Witness, expect_agreement, sample_book, sample_count, pinned_count, witness_of }
 
 test "a whole book reads back as it was saved" {
   seed = each(0..5) * 7919
   book = random_book(seed, puts_off: each(false, true))
   expect json.decode<Book>(json.encode(book)) == book
+}
+
+test "a letter's spot is saved in the form that it always has been" {
+  wish = Wish { spot: Spot { site: :nave, level: 2, generation: 1 }, want: :roof }
+  expect json.encode(Book { seed: 1, moves: [:seal(:work(wish), "")] })
+    .contains(`"spot":{"site":"nave","level":2,"generation":1,"is_buttress":false}`)
 }
 
 // A whole book, as an earlier version saved it.

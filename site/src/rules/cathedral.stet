@@ -1,17 +1,8 @@
 // The whole building: a stack on each site.
 import ./builders { Credit }
 import ./designs { Design, Reuse, Site, buttress_sets }
+import ./spots { Spot }
 import ./stack { Part, Stack }
-
-// Where a part is, or was. `generation` is how many roofs had stood at its level before it, so a
-// spot names the same part for good. For buttresses, the level is 0 for a site's first set and 1
-// for its second.
-pub data Spot { site: Site, level: Size, generation: Size = 0, is_buttress: Bool = false }
-
-pub spec fn Spot.is_told_before(self, other: Spot) -> Bool {
-  if @is_buttress != other.is_buttress { return other.is_buttress }
-  @level < other.level or (@level == other.level and @generation < other.generation)
-}
 
 pub type Cathedral { stacks: List<Stack> } where stacks.size == Site.all.size
   // Nothing stands on bare ground but a footing, and a footing stands nowhere else.
@@ -35,8 +26,8 @@ pub fn Cathedral.stack(self, site: Site) -> read Stack { @stacks[Int(site)] }
 // The part that the spot names, even if it has been taken down.
 pub fn Cathedral.part(self, spot: Spot) -> Part? {
   stack = @stack(spot.site)
-  if spot.is_buttress {
-    return if spot.generation == 0 { stack.buttresses.get(spot.level) } else { none }
+  if spot.sets_before() is some(sets) {
+    return if spot.generation == 0 { stack.buttresses.get(sets) } else { none }
   }
 
   lost = try stack.lost.get(spot.level)
@@ -50,23 +41,28 @@ pub fn Cathedral.spot_at(self, site: Site, level: Size) -> Spot {
   Spot { site, level, generation: @stack(site).lost[level].size }
 }
 
-// Who took down the part at this spot and when, which was as they began the next in its place.
-pub fn Cathedral.taken_down(self, spot: Spot) -> Credit? {
+// If the spot is a lost roof's, the part that was begun in its place.
+pub fn Cathedral.replacement(self, spot: Spot) -> Part? {
   lost = try @stack(spot.site).lost.get(spot.level)
   if spot.is_buttress or spot.generation >= lost.size { return none }
-  @part(Spot { ..spot, generation: spot.generation + 1 })?.begun
+  @part(spot.next_in_place())
 }
+
+// Who took down the part at this spot and when, which was as they began its replacement.
+pub fn Cathedral.taken_down(self, spot: Spot) -> Credit? { @replacement(spot)?.begun }
 
 // Where the next part on this site would go, which is in the roof's place if there is one.
 pub fn Cathedral.next_spot(self, site: Site) -> Spot {
   stack = @stack(site)
   level = stack.next_level()
-  Spot { site, level, generation: if stack.is_roofed() { stack.lost[level].size + 1 } else { 0 } }
+  if stack.is_roofed() { @spot_at(site, level).next_in_place() } else { Spot { site, level } }
 }
 
 // Where the site's next set of buttresses would go.
 pub fn Cathedral.next_buttress_spot(self, site: Site) -> Spot {
-  Spot { site, level: @stack(site).buttresses.size, is_buttress: true }
+  claim result.sets_before() == @stack(site).buttresses.size
+
+  Spot.of_buttresses(site, @stack(site).buttresses.size)
 }
 
 // Every part that the site has had, lost roofs included, with its spot. They go from the ground up,
@@ -94,10 +90,10 @@ pub fn Cathedral.parts_ever_on(self, site: Site) -> List<(Spot, Part)> {
     found.push((@spot_at(site, level), part))
   }
 
-  for level, set in @stack(site).buttresses {
-    invariant @is_told_up_to(found, Spot { site, level, is_buttress: true })
+  for sets_before, set in @stack(site).buttresses {
+    invariant @is_told_up_to(found, Spot.of_buttresses(site, sets_before))
 
-    found.push((Spot { site, level, is_buttress: true }, set))
+    found.push((Spot.of_buttresses(site, sets_before), set))
   }
 
   found
@@ -181,11 +177,10 @@ pub spec fn Cathedral.lost_only_older_roofs(self) -> Bool {
   }
 }
 
-// Whether each part was begun only after all of its supports had been finished. Those of buttresses
-// are the footing, and one storey for each set.
+// Whether each part was begun only after all of its supports had been finished.
 pub spec fn Cathedral.was_built_upward(self) -> Bool {
   every upper: Spot {
-    every level in 0..upper.level + if upper.is_buttress { 2 } else { 0 } {
+    every level in 0..upper.support_count() {
       if @part(upper) is some(part) {
         @stack(upper.site).parts.get(level) is some(support)
           and support.design.tier != :crown

@@ -1,7 +1,8 @@
 // What a job costs in years and marks, which depends on who is asked to do it.
 import ./builders { Builder }
-import ./cathedral { Cathedral, Spot }
+import ./cathedral { Cathedral }
 import ./designs { Design, Reuse, Site }
+import ./spots { Spot }
 
 // Each builder has one of these for life.
 pub type Trouble = floods | quarry_feud | fever | vertigo | war_tax | dear_lead | wary_bankers

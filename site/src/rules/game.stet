@@ -1,11 +1,12 @@
 // Three centuries of building, one move at a time.
 import ./annals { Entry, Event, is_whole_job }
 import ./builders { Builder, Credit }
-import ./cathedral { Cathedral, Spot }
+import ./cathedral { Cathedral }
 import ./designs { Site }
 import ./estimates { Job, Master, Trouble }
 import ./letters { Instruction, Letter }
 import ./patrons { Patron, Request, Visit }
+import ./spots { Spot }
 import ./stack { Part, Stack, Tenths }
 import ./wishes { Wish, all_wishes, sensible_wishes_are_still_open }
 

@@ -1,11 +1,12 @@
 // The jobs that a builder is shown for a site, and what would come of each. An offer is worked out
 // by playing the move on a copy of the game, so it can't promise what the rules wouldn't deliver.
 import ./builders { Builder }
-import ./cathedral { Cathedral, Obstacle, Spot }
+import ./cathedral { Cathedral, Obstacle }
 import ./designs { Design, Reuse, Site }
 import ./estimates { Estimate, Job }
 import ./game { Game, Refusal }
 import ./omens { Omen, omens_of }
+import ./spots { Spot }
 import ./stack { Part }
 
 // `purse` is what's in hand when the work stops. `omens` has what becomes of the patrons and of

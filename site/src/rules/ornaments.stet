@@ -2,8 +2,9 @@
 // refusal.
 import ./annals { Entry }
 import ./builders { Credit }
-import ./cathedral { Cathedral, Spot }
+import ./cathedral { Cathedral }
 import ./patrons { Request }
+import ./spots { Spot }
 
 pub type Kind = shield | gargoyle
 

@@ -1,7 +1,7 @@
-import ./cathedral { Spot }
 import ./stack { Part }
 import ./wishes { Want }
 import ./helpers { by_odo, finish_on, with_finished, with_stump }
+import ./spots { Spot }
 
 const visit = Visit {
   master: Master { builder: :odo, trouble: :war_tax },

@@ -1,11 +1,12 @@
 // What is peculiar about the finished building, and the decision that lies behind each thing.
 import ./annals { Entry, end_of_job, is_whole_job }
 import ./builders { Credit }
-import ./cathedral { Cathedral, Spot }
+import ./cathedral { Cathedral }
 import ./designs { Design, Reuse, Site, buttress_strength }
 import ./game { Game }
 import ./letters { Letter }
 import ./ornaments { Ornament, ornaments }
+import ./spots { Spot }
 import ./stack { Part }
 
 pub type Peculiarity =
@@ -80,8 +81,9 @@ spec fn is_weakest(support: Part, spare: Int, below: [Part], sets: Int) -> Bool 
 // Whether the part at `spot` would have overloaded a support, but for the buttresses at `set`.
 spec fn has_needed(cathedral: Cathedral, spot: Spot, set: Spot) -> Bool {
   part = cathedral.part(spot) else return false
+  sets = set.sets_before() else return false
   spot.site == set.site and not spot.is_buttress and any level in 0..spot.level {
-    spare_in(cathedral.stack(spot.site).parts[..spot.level], level, set.level) < part.design.weight
+    spare_in(cathedral.stack(spot.site).parts[..spot.level], level, sets) < part.design.weight
   }
 }
 
@@ -304,7 +306,8 @@ fn needs(cathedral: Cathedral, spot: Spot, part: Part, set: Spot) -> Bool {
   claim result == has_needed(cathedral, spot, set)
 
   if spot.is_buttress { return false }
-  (_, spare) = weakest_under(cathedral, spot, set.level) else return false
+  sets = set.sets_before() else return false
+  (_, spare) = weakest_under(cathedral, spot, sets) else return false
   spare < part.design.weight
 }
 

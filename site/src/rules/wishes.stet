@@ -1,8 +1,9 @@
 // Something that a patron, or a builder's letter, wants done to the building.
 import ./builders { Builder }
-import ./cathedral { Cathedral, Spot }
+import ./cathedral { Cathedral }
 import ./designs { Design, Reuse, Site }
 import ./estimates { Job }
+import ./spots { Spot }
 import ./stack { Part }
 
 pub type Want = footing | design(Design) | roof | completion | new_use

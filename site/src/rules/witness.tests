@@ -3,7 +3,6 @@
 // never read the game's building or its annals, so those and the guide can be checked against them.
 import ./book { Book }
 import ./builders { Builder, Credit }
-import ./cathedral { Spot }
 import ./designs { Design, Reuse, Site }
 import ./estimates { Job }
 import ./game { Edition, Game, Move, Refusal, seed_count }
@@ -12,6 +11,7 @@ import ./helpers {
 }
 import ./letters { Letter }
 import ./patrons { Patron, Request }
+import ./spots { Spot }
 import ./wishes { Want, Wish }
 
 pub type Deed =

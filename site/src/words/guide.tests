@@ -1,9 +1,9 @@
 import ../rules/book { Book }
-import ../rules/cathedral { Spot }
 import ../rules/game { Move }
 import ../rules/helpers { lay, random_book }
 import ../rules/ornaments { Ornament }
 import ../rules/patrons { Request }
+import ../rules/spots { Spot }
 import ../rules/wishes { Wish }
 
 fn played(moves: List<Move>) -> Game {

@@ -1,6 +1,6 @@
-import ../rules/cathedral { Spot }
 import ../rules/helpers { with_finished, with_stump }
 import ../rules/builders { Credit }
+import ../rules/spots { Spot }
 import ../rules/wishes { Want, Wish }
 import ../rules/witness { sample_book, sample_count, watch }
 

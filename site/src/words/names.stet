@@ -1,8 +1,9 @@
 // What things are called in a sentence.
 import ../rules/builders { Builder }
-import ../rules/cathedral { Cathedral, Spot }
+import ../rules/cathedral { Cathedral }
 import ../rules/designs { Site, Tier }
 import ../rules/letters { Instruction }
+import ../rules/spots { Spot }
 import ../rules/stack { Part }
 import ../rules/wishes { Wish }
 

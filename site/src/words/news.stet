@@ -1,8 +1,9 @@
 // What has just happened, and what a job or a tour would bring about.
 import ../rules/annals { Entry }
-import ../rules/cathedral { Cathedral, Spot }
+import ../rules/cathedral { Cathedral }
 import ../rules/letters
 import ../rules/omens { Omen }
+import ../rules/spots { Spot }
 import ./names { capitalized, marks }
 
 fn completion(cathedral: Cathedral, spot: Spot) -> Text {
@@ -19,18 +20,17 @@ fn completion(cathedral: Cathedral, spot: Spot) -> Text {
   }
 }
 
-// What came down when work began at this spot.
-fn demolition(cathedral: Cathedral, spot: Spot) -> Text {
-  roof = cathedral.part(Spot { ..spot, generation: spot.generation - 1 })
-    else panic("no roof stood there")
+// What came down when work began at this spot, if anything did.
+fn demolition(cathedral: Cathedral, spot: Spot) -> Text? {
+  roof = cathedral.part(try spot.previous_in_place()) else panic("no roof stood there")
   "{names.owned(roof)} {names.place(:crown, spot.site)} is taken down."
 }
 
 // A sentence for the annals, or none if the event goes without saying.
 pub fn report(entry: Entry, cathedral: Cathedral) -> Text? {
   match entry.event {
-    :began(spot) if spot.generation > 0 => demolition(cathedral, spot)
-    :began(_) | :sealed(_) => none
+    :began(spot) => demolition(cathedral, spot)
+    :sealed(_) => none
     :finished(spot) => completion(cathedral, spot)
     :left_off(spot) => "Work stops on {names.drawn_work(cathedral, spot)}."
     :collected(sum) => "The relics go on tour, and bring home {marks(sum)}."

@@ -1,10 +1,11 @@
 // The guide's story about each part.
 import ../rules/builders { Builder, Credit }
-import ../rules/cathedral { Cathedral, Spot }
+import ../rules/cathedral { Cathedral }
 import ../rules/designs { Design, Reuse }
 import ../rules/letters { Letter }
 import ../rules/ornaments { Ornament }
 import ../rules/patrons { Patron }
+import ../rules/spots { Spot }
 import ../rules/stack { Part }
 import ../rules/survey { Account, Peculiarity }
 import ./names { capitalized, marks, with_article }
@@ -173,8 +174,7 @@ fn explanation(account: Account, cathedral: Cathedral) -> Text {
 pub fn story(account: Account, cathedral: Cathedral) -> Text {
   told = explanation(account, cathedral)
   by = account.taken_down else return told
-  next = Spot { ..account.spot, generation: account.spot.generation + 1 }
-  wanted = cathedral.part(next)?.design else panic("nothing took its place")
+  wanted = cathedral.replacement(account.spot)?.design else panic("nothing took its place")
   "There was once {with_article(names.noun(account.part))} here. {told} "
     + "{by.builder.first_name} took it down to make way for {with_article(wanted.label)}."
 }

@@ -33,6 +33,7 @@ fn Game.effort(self, site: Site, job: Job) -> Effort {
 fn Game.work(edit self, site: Site, job: Job) {
   require @phase == :working
   claim @cathedral.continues(old @cathedral)
+  claim @cathedral.credits_new_work(old @cathedral, old @now, @now)
   claim if succeeds { @has_called_back(old @postponed) }
   claim @has_entered_one_move(old @annals.size)
   claim if succeeds { @has_entered_absence(old @annals.size, (old self).waiting()) }

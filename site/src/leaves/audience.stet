@@ -55,9 +55,7 @@ pub view Audience(game: Game, request: Request) {
 
 // What the request would take, if it were granted in the quickest way.
 fn reckoning(game: Game, request: Request) -> Text {
-  site = request.wish.spot.site
-  jobs = request.wish.jobs(game.cathedral, game.now.builder)
-  estimates = jobs.map(job => game.master().estimate(game.cathedral, site, job))
+  estimates = request.wish.estimates(game.cathedral, game.master())
   quickest = estimates.min_by(estimate => estimate.years) else panic("the request can't be granted")
   "It would take you {names.years(quickest.years)}, and cost {names.marks(quickest.marks)}."
 }

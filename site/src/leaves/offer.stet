@@ -112,13 +112,8 @@ fn title(offer: Offer, part: Part) -> Text {
   if offer.job == :resume { "Finish it" } else { names.capitalized(names.noun(part)) }
 }
 
-fn income(part: Part) -> Int {
-  rent = part.reuse?.rent else 0
-  if part.design.tier == :crown { rent + 1 } else { rent }
-}
-
 fn loss(roof: Part) -> Text {
-  "Takes down {names.owned(roof)}: −{roof.wonder()} wonder, −{income(roof)} a year"
+  "Takes down {names.owned(roof)}: −{roof.wonder()} wonder, −{roof.income()} a year"
 }
 
 fn qualities(part: Part, sets: Size) -> Text {
@@ -128,7 +123,7 @@ fn qualities(part: Part, sets: Size) -> Text {
   if tier is :footing | :storey { found.push("carries {part.strength_with(sets)}") }
   if tier == :buttress { found.push("supports carry {buttress_strength} more") }
   if part.wonder() > 0 { found.push("wonder {part.wonder()}") }
-  if income(part) > 0 { found.push("+{income(part)} a year") }
+  if part.income() > 0 { found.push("+{part.income()} a year") }
   names.capitalized(found.join(", "))
 }
 

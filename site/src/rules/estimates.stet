@@ -24,12 +24,11 @@ pub fn Master.credit_limit(self) -> Int {
   if @trouble == :wary_bankers { 0 } else { usual_credit }
 }
 
-// The marks that come in each year. Pilgrims give more for each roof that they can stand under.
+// The marks that come in each year.
 pub fn Master.offerings(self, cathedral: Cathedral) -> Int {
-  roofs = Site.all.count(site => cathedral.stack(site).is_roofed())
-  rents = cathedral.standing_parts().sum(((_, part)) => part.reuse?.rent else 0)
+  from_parts = Site.all.sum(site => cathedral.stack(site).parts.sum(part => part.income()))
   tax = if @trouble == :war_tax { 1 } else { 0 }
-  3 + roofs + rents - tax
+  3 + from_parts - tax
 }
 
 fn Master.years_for(self, design: Design, level: Size) -> Int {

@@ -17,9 +17,7 @@ fn has_years_for(game: Game, wish: Wish) -> Bool {
       and game.master().estimate(game.cathedral, wish.spot.site, job).years <= game.years_left()
   }
 
-  wish.jobs(game.cathedral, game.now.builder).any(job => {
-    game.master().estimate(game.cathedral, wish.spot.site, job).years <= game.years_left()
-  })
+  wish.estimates(game.cathedral, game.master()).any(it => it.years <= game.years_left())
 }
 
 fn runs_out_of_years(game: Game, next: Game, wish: Wish) -> Bool {

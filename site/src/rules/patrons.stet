@@ -40,9 +40,8 @@ fn Patron.liking(self, wish: Wish) -> Int {
 
 // The price of the cheapest way to grant the wish within these years, if there is one.
 fn least_price(wish: Wish, cathedral: Cathedral, master: Master, years: Int) -> Int? {
-  estimates =
-    wish.jobs(cathedral, master.builder).map(job => master.estimate(cathedral, wish.spot.site, job))
-  estimates.filter(estimate => estimate.years <= years).map(estimate => estimate.marks).min()
+  in_time = wish.estimates(cathedral, master).filter(estimate => estimate.years <= years)
+  in_time.map(estimate => estimate.marks).min()
 }
 
 // What the patron knows when they walk round the works. `taken` has the sites that the builder has

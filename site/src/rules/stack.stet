@@ -35,6 +35,13 @@ pub fn Part.wonder(self) -> Int {
   if @is_finished() { @reuse?.wonder else @design.wonder } else { 0 }
 }
 
+// What the part adds to the offerings each year. Pilgrims give a mark more for a roof that they can
+// stand under, and some new uses pay rent.
+pub fn Part.income(self) -> Int {
+  is_roof = @design.tier == :crown and @is_finished()
+  (if is_roof { 1 } else { 0 }) + (@reuse?.rent else 0)
+}
+
 // Whether this is the part that `earlier` was, with all the credits that it had then.
 pub spec fn Part.continues(self, earlier: Part) -> Bool {
   @design == earlier.design

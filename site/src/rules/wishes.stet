@@ -2,7 +2,7 @@
 import ./builders { Builder }
 import ./cathedral { Cathedral }
 import ./designs { Design, Reuse, Site }
-import ./estimates { Job }
+import ./estimates { Estimate, Job, Master }
 import ./spots { Spot }
 import ./stack { Part }
 
@@ -85,6 +85,11 @@ pub fn Wish.jobs(self, cathedral: Cathedral, builder: Builder) -> List<Job> {
   }
 
   @want.jobs().filter(job => job.is_possible(cathedral, @spot.site, builder))
+}
+
+// What it would take this builder to see each of those jobs through.
+pub fn Wish.estimates(self, cathedral: Cathedral, master: Master) -> List<Estimate> {
+  @jobs(cathedral, master.builder).map(job => master.estimate(cathedral, @spot.site, job))
 }
 
 // Whether the wish makes sense for the building as it stands, with nothing taken down.

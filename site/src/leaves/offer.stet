@@ -11,14 +11,14 @@ import ../words/news
 import ./controls { MoveButton }
 
 pub view OfferButton(game: Game, site: Site, offer: Offer) {
-  part = finished_part(game, site, offer)
+  part = offer.part
   builder = game.now.builder
   id = "{part.design.name}-{part.reuse?.name else "as-drawn"}"
 
   <MoveButton
     move={:work(site, offer.job)}
     class="plain choice offer"
-    aria-label={title(offer, part)}
+    aria-label={title(offer)}
     aria-describedby="price-{id} terms-{id}"
     disabled={offer.outcome is :refused(_)}
     on.pointerenter={reading.preview(offer.job)}
@@ -28,7 +28,7 @@ pub view OfferButton(game: Game, site: Site, offer: Offer) {
   >
     <Thumbnail part={part}/>
     <strong>
-      {title(offer, part)}
+      {title(offer)}
       if part.reuse is none and part.design == builder.loves {
         <small class="taste">" loved"</small>
       }
@@ -87,29 +87,8 @@ pub view Forecasts(omens: [Omen]) {
   }
 }
 
-// The part as it would be if this builder saw the job through.
-fn finished_part(game: Game, site: Site, offer: Offer) -> Part {
-  stack = game.cathedral.stack(site)
-  begun = match offer.job {
-    :begin(design) => some(design)
-    :buttress => stack.next_buttresses()
-    else => none
-  }
-
-  if begun is some(design) {
-    return Part { design, begun: game.now, reached: 10, finished: game.now }
-  }
-
-  stump = stack.unfinished() else panic("there's no work to take up")
-  Part {
-    ..stump,
-    finished: game.now,
-    reuse: if offer.job is :reuse(reuse) { some(reuse) } else { none },
-  }
-}
-
-fn title(offer: Offer, part: Part) -> Text {
-  if offer.job == :resume { "Finish it" } else { names.capitalized(names.noun(part)) }
+fn title(offer: Offer) -> Text {
+  if offer.job == :resume { "Finish it" } else { names.capitalized(names.noun(offer.part)) }
 }
 
 fn loss(roof: Part) -> Text {

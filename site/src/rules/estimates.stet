@@ -1,8 +1,9 @@
 // What a job costs in years and marks, which depends on who is asked to do it.
-import ./builders { Builder }
+import ./builders { Builder, Credit }
 import ./cathedral { Cathedral }
 import ./designs { Design, Reuse, Site }
 import ./spots { Spot }
+import ./stack { Part, Stack }
 
 // Each builder has one of these for life.
 pub type Trouble = floods | quarry_feud | fever | vertigo | war_tax | dear_lead | wary_bankers
@@ -76,6 +77,21 @@ pub fn Job.spot(self, cathedral: Cathedral, site: Site) -> Spot {
     :resume | :reuse(_) => cathedral.spot_at(site, cathedral.stack(site).parts.size - 1)
     :buttress => cathedral.next_buttress_spot(site)
   }
+}
+
+// The part that the job would leave on the stack, if it were seen through from `start` to `end`.
+pub fn Job.finished_part(self, stack: Stack, start: Credit, end: Credit) -> Part {
+  design = match self {
+    :begin(chosen) => chosen
+    :buttress => stack.next_buttresses() else panic("there's nothing to buttress")
+    :resume | :reuse(_) => {
+      stump = stack.unfinished() else panic("there's no work to take up")
+      reuse = if self is :reuse(chosen) { some(chosen) } else { none }
+      return Part { ..stump, finished: end, reuse }
+    }
+  }
+
+  Part { design, begun: start, reached: 10, finished: end }
 }
 
 // What it would take to see the job through.

@@ -21,7 +21,8 @@ pub data Prospect {
 
 pub type Outcome = allowed(Prospect) | refused(Refusal)
 
-pub data Offer { job: Job, estimate: Estimate, outcome: Outcome }
+// `part` is what the job would make if it were allowed and seen through, and has today's date.
+pub data Offer { job: Job, part: Part, estimate: Estimate, outcome: Outcome }
 
 // The jobs that have a place on top of the site or in its roof's stead, including designs that are
 // too heavy for it.
@@ -40,13 +41,20 @@ fn jobs_for(cathedral: Cathedral, site: Site, builder: Builder) -> List<Job> {
   designs.map(design => Job.begin(design))
 }
 
+// The ledger's own purse may have gained a legacy or lost a gift since then. An offer lists those
+// as omens, so to use it would be to count them twice.
+fn purse_when_work_stopped(game: Game) -> Int {
+  stop = game.annals.last_where(entry => entry.event is :finished(_) | :left_off(_))
+  stop?.purse else panic("no work has been done")
+}
+
 pub fn outcome_of(game: Game, site: Site, job: Job) -> Outcome {
   next = game.after(:work(site, job)) catch refusal { return :refused(refusal) }
   spot = job.spot(game.cathedral, site)
   :allowed(Prospect {
     spot,
     part: next.cathedral.part(spot) else panic("the work left nothing"),
-    purse: next.annals[game.annals.size].purse,
+    purse: purse_when_work_stopped(next),
     omens: omens_of(game, next),
     roof_obstacle: next.cathedral.roof_obstacle(site),
   })
@@ -57,6 +65,7 @@ pub fn offers(game: Game, site: Site) -> List<Offer> {
   if Job.buttress.is_possible(game.cathedral, site, game.now.builder) { jobs.push(:buttress) }
   jobs.map(job => Offer {
     job,
+    part: job.finished_part(game.cathedral.stack(site), game.now, game.now),
     estimate: game.master().estimate(game.cathedral, site, job),
     outcome: outcome_of(game, site, job),
   })

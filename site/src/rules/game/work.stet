@@ -84,17 +84,12 @@ fn carry_out(
     cathedral.part(cathedral.spot_at(site, level)) == part and part.is_dated_by(start)
   }
 
+  whole = job.finished_part(cathedral.stack(site), start, end)
   match job {
-    :begin(design) => {
-      finished = if share == 10 { some(end) } else { none }
-      cathedral.add(site, Part { design, begun: start, reached: share, finished })
-    }
-    :resume => cathedral.finish(site, end, none)
-    :reuse(reuse) => cathedral.finish(site, end, reuse)
-    :buttress => {
-      design = cathedral.stack(site).next_buttresses() else panic("there's nothing to buttress")
-      cathedral.buttress(site, Part { design, begun: start, reached: 10, finished: end })
-    }
+    :begin(_) if share < 10 => cathedral.add(site, Part { ..whole, reached: share, finished: none })
+    :begin(_) => cathedral.add(site, whole)
+    :resume | :reuse(_) => cathedral.finish(site, end, whole.reuse)
+    :buttress => cathedral.buttress(site, whole)
   }
 }
 

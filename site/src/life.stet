@@ -6,7 +6,7 @@ import ./leaves/chronicle { Chronicle }
 import ./leaves/deathbed { Deathbed }
 import ./leaves/workshop { Workshop }
 import ./ledger { Ledger }
-import ./popup { Marks, PopUp }
+import ./popup { Highlights, PopUp }
 import ./reading
 import ./rules/game { Game }
 import ./rules/letters { Letter }
@@ -24,7 +24,7 @@ pub view LifeSpread(game: Game) {
       spread={:life(game.now.builder)}
       cathedral={game.cathedral}
       annals={game.annals}
-      marks={marks(game)}
+      highlights={highlights(game)}
       on.pick={reading.choose_site(value.site)}
     />
     <Ledger game={game}/>
@@ -62,11 +62,11 @@ fn latest_news(game: Game) -> Text {
   if reports.is_empty() { "" } else { "{game.now.year}. {reports.join(" ")}" }
 }
 
-fn marks(game: Game) -> Marks {
+fn highlights(game: Game) -> Highlights {
   match game.phase {
-    :audience(request) => Marks { site: request.wish.spot.site, caller: request.patron }
-    :working => Marks { site: reading.site, ghost: ghost(game), is_pickable: true }
-    else => Marks {}
+    :audience(request) => Highlights { site: request.wish.spot.site, caller: request.patron }
+    :working => Highlights { site: reading.site, ghost: ghost(game), is_pickable: true }
+    else => Highlights {}
   }
 }
 

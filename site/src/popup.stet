@@ -18,7 +18,7 @@ import ./rules/stack { Part }
 
 // What the pop-up draws attention to. `ghost` is a part that isn't built yet, and `caller` is a
 // patron. On the tour, the reader leans in to see `close_up`, and the guide points at `lit`.
-pub data Marks {
+pub data Highlights {
   site: Site? = none,
   ghost: (Spot, Part)? = none,
   caller: Patron? = none,
@@ -31,17 +31,17 @@ pub view PopUp(
   spread: Spread,
   cathedral: Cathedral,
   annals: [Entry] = [],
-  marks: Marks = Marks {},
+  highlights: Highlights = Highlights {},
   on.pick: Spot,
 ) {
   // The book leans a little toward the pointer, which shows that it has depth.
   var lean = 0.0
-  live aim = aim_at(marks.close_up, cathedral)
+  live aim = aim_at(highlights.close_up, cathedral)
   live ornaments_made = ornaments(annals)
 
   <div
     class="stage spread-{spread.number()}"
-    class.pickable={marks.is_pickable}
+    class.pickable={highlights.is_pickable}
     role="img"
     aria-label="A pop-up cathedral of {cathedral.standing_parts().size.with_noun("part", "parts")}"
     on.pointermove={if not event.touch { @lean = (event.x / max(event.width, 1.0) - 0.5) * 0.22 }}
@@ -51,15 +51,15 @@ pub view PopUp(
       <div class="spread" key={spread.number()} style.--lean={@lean}>
         <Pages
           cathedral={cathedral}
-          marked={marks.site}
+          marked={highlights.site}
           has_flap={spread == :tour}
           on.pick={on.pick(value)}
         />
         <Surroundings spread={spread}/>
         if spread == :tour {
-          <Sightseers close_up={marks.close_up} cathedral={cathedral}/>
+          <Sightseers close_up={highlights.close_up} cathedral={cathedral}/>
         }
-        if marks.caller is some(patron) {
+        if highlights.caller is some(patron) {
           <CutOut x={274.0} depth={428.0} width={70.0} height={90.0} class="caller">
             <Caller patron={patron}/>
           </CutOut>
@@ -69,7 +69,7 @@ pub view PopUp(
             site={site}
             cathedral={cathedral}
             here={@ornaments_made.filter(it => it.spot.site == site)}
-            marks={marks}
+            highlights={highlights}
             on.pick={on.pick(value)}
           />
         }
@@ -112,11 +112,11 @@ view Pages(cathedral: Cathedral, marked: Site?, has_flap: Bool, on.pick: Spot) {
   <div class="tabletop"><div class="turning-leaf"></div></div>
 }
 
-view StandingPart(spot: Spot, part: Part, marks: Marks, on.pick: Spot) {
+view StandingPart(spot: Spot, part: Part, highlights: Highlights, on.pick: Spot) {
   <g
     class="part"
-    class.lit={marks.lit == spot}
-    class.making-way={marks.ghost?.0 == spot.next_in_place()}
+    class.lit={highlights.lit == spot}
+    class.making-way={highlights.ghost?.0 == spot.next_in_place()}
     role="presentation"
     key={(spot, part.is_finished())}
     on.click={on.pick(spot)}
@@ -125,10 +125,10 @@ view StandingPart(spot: Spot, part: Part, marks: Marks, on.pick: Spot) {
   </g>
 }
 
-view SiteCutOut(site: Site, cathedral: Cathedral, here: [Ornament], marks: Marks, on.pick: Spot) {
+view SiteCutOut(site: Site, cathedral: Cathedral, here: [Ornament], highlights: Highlights, on.pick: Spot) {
   (place, stack) = (plot(site), cathedral.stack(site))
   parts = stack.parts
-  ghost = if marks.ghost?.0.site == site { marks.ghost } else { none }
+  ghost = if highlights.ghost?.0.site == site { highlights.ghost } else { none }
 
   <CutOut
     x={place.x}
@@ -136,9 +136,9 @@ view SiteCutOut(site: Site, cathedral: Cathedral, here: [Ornament], marks: Marks
     width={place.width + 70.0}
     height={470.0}
     class="site"
-    class.marked={marks.site == site}
-    class.faded={marks.close_up is some(other) and other != site}
-    class.folded={marks.close_up is some(other) and hides(site, other)}
+    class.marked={highlights.site == site}
+    class.faded={highlights.close_up is some(other) and other != site}
+    class.folded={highlights.close_up is some(other) and hides(site, other)}
     data-site={site.name}
   >
     for level, part in parts key level {
@@ -146,14 +146,14 @@ view SiteCutOut(site: Site, cathedral: Cathedral, here: [Ornament], marks: Marks
         <StandingPart
           spot={cathedral.spot_at(site, level)}
           part={part}
-          marks={marks}
+          highlights={highlights}
           on.pick={on.pick(value)}
         />
       </g>
     }
     for sets_before, set in stack.buttresses key sets_before {
       spot = Spot.of_buttresses(site, sets_before)
-      <StandingPart spot={spot} part={set} marks={marks} on.pick={on.pick(value)}/>
+      <StandingPart spot={spot} part={set} highlights={highlights} on.pick={on.pick(value)}/>
     }
     // Ornaments are drawn last, since they overlap the part above.
     for level, part in parts key level {
@@ -175,7 +175,7 @@ view SiteCutOut(site: Site, cathedral: Cathedral, here: [Ornament], marks: Marks
       <g class="ghost-part" transform="translate(0 {-rise})">
         <PartDrawing spot={spot} part={part} copy_number={1}/>
       </g>
-    } else if marks.site == site {
+    } else if highlights.site == site {
       <g transform="translate(0 {-shapes.rise(site, parts) - 22.0})">
         <path class="plumb-bob" d="M 0 0 L -10 -18 q 0 -8 8 -9 v -5 h 4 v 5 q 8 1 8 9 Z"/>
       </g>

@@ -2,7 +2,7 @@
 import ./art/people { GuidePortrait }
 import ./leaves/register { Register }
 import ./leaves/stops { Farewell, SiteStop, Welcome, account_id }
-import ./popup { Marks, PopUp }
+import ./popup { Highlights, PopUp }
 import ./reading
 import ./rules/designs { Site }
 import ./rules/game { Game }
@@ -50,7 +50,7 @@ pub view TourSpread(game: Game) {
       spread={:tour}
       cathedral={game.cathedral}
       annals={game.annals}
-      marks={Marks { close_up: @site, lit: @lit, is_pickable: true }}
+      highlights={Highlights { close_up: @site, lit: @lit, is_pickable: true }}
       on.pick={await ask_about(value)}
     />
     <div class="aside">

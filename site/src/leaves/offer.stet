@@ -61,10 +61,11 @@ view Terms(part: Part, sets: Size, prospect: Prospect) {
   <small class="outlook" class.in-debt={prospect.purse < 0}>
     if prospect.purse < 0 { "→ debt {-prospect.purse}" } else { "→ purse {prospect.purse}" }
   </small>
-  <span class="omens"><Omens prospect={prospect}/></span>
+  <span class="omens"><Consequences prospect={prospect}/></span>
 }
 
-view Omens(prospect: Prospect) {
+// What the job would mean for the building, and then for the patrons and the letter.
+view Consequences(prospect: Prospect) {
   if not prospect.part.is_finished() {
     <small class="omen">"You’ll live to build, and pay for, only {prospect.part.reached}0%"</small>
   }
@@ -75,10 +76,10 @@ view Omens(prospect: Prospect) {
     some(:dead_end) => <small class="omen bad">"It could never be roofed after this"</small>
     none => {}
   }
-  <Forecasts omens={prospect.omens}/>
+  <Omens omens={prospect.omens}/>
 }
 
-pub view Forecasts(omens: [Omen]) {
+pub view Omens(omens: [Omen]) {
   for i, omen in omens key i {
     is_good = omen is :verdict(:kept(_, _) | :obeyed(_, _))
     <small class={if is_good { "omen good" } else { "omen bad" }}>

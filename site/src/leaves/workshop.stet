@@ -7,7 +7,7 @@ import ../rules/game { Game }
 import ../rules/offers { offers, tour_omens }
 import ../rules/stack { Stack }
 import ../words/names
-import ./offer { Forecasts, OfferButton }
+import ./offer { OfferButton, Omens }
 import ./controls { MoveButton, Passage, TakeBack }
 
 pub view Workshop(game: Game) {
@@ -55,7 +55,7 @@ pub view Workshop(game: Game) {
         <small id="takings">
           "Spend {names.years(years)} to raise {names.marks(game.takings())}"
         </small>
-        <span class="omens" id="tour-omens"><Forecasts omens={tour_omens(game)}/></span>
+        <span class="omens" id="tour-omens"><Omens omens={tour_omens(game)}/></span>
       </span>
     </MoveButton>
   </footer>

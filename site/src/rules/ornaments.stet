@@ -1,5 +1,4 @@
-// The marks that patrons leave on the building: a shield for a promise kept, and a gargoyle for a
-// refusal.
+// What patrons leave on the building: a shield for a promise kept, and a gargoyle for a refusal.
 import ./annals { Entry }
 import ./builders { Credit }
 import ./cathedral { Cathedral }

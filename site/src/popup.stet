@@ -125,7 +125,13 @@ view StandingPart(spot: Spot, part: Part, highlights: Highlights, on.pick: Spot)
   </g>
 }
 
-view SiteCutOut(site: Site, cathedral: Cathedral, here: [Ornament], highlights: Highlights, on.pick: Spot) {
+view SiteCutOut(
+  site: Site,
+  cathedral: Cathedral,
+  here: [Ornament],
+  highlights: Highlights,
+  on.pick: Spot,
+) {
   (place, stack) = (plot(site), cathedral.stack(site))
   parts = stack.parts
   ghost = if highlights.ghost?.0.site == site { highlights.ghost } else { none }

@@ -16,18 +16,3 @@
 .duties .arms { width: 1.1rem }
 
 .news { display: grid; place-items: center; min-height: 2.7rem; max-width: 48rem; margin: 0 auto; font-size: 1.05rem; font-style: italic; line-height: 1.25; text-align: center; text-wrap: balance }
-
-/* On a phone the figures and the news are pinned under the pop-up, and the duties scroll with the
-   leaf. Whatever is scrolled into view clears five lines of news. */
-@media (max-width: 860px) {
-  html { --pinned-stage: 0px; --figures: 3.6rem }
-  html:has(.ledger) { scroll-padding-top: calc(var(--pinned-stage) + var(--figures) + 6rem) }
-  .ledger { display: contents }
-  .ledger dl, .news { position: sticky; z-index: 1; margin: -0.75rem -0.6rem 0; padding-inline: min(0.9rem, 3vw); background: var(--backdrop) }
-  .ledger dl { top: var(--pinned-stage); grid-template-columns: repeat(4, auto); gap: 0.4rem; height: var(--figures) }
-  .ledger dt { font-size: min(0.95rem, 3.8vw) }
-  .ledger dd { font-size: min(1.02rem, 4.4vw) }
-  .news { top: calc(var(--pinned-stage) + var(--figures)); order: 1; min-height: 0; max-width: none; padding-bottom: 0.3rem; font-size: min(0.95rem, 4.4vw) }
-  .duties { order: 1; min-height: 0; padding-inline: 0.3rem }
-  .duties:not(:has(li)) { display: none }
-}

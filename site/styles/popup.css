@@ -1,4 +1,7 @@
-/* The book is laid out in units of --u, and its pages are 1000 of them wide. */
+/* The book is laid out in units of --u, and its pages are 1000 of them wide. The scene is the room
+   that has to be on the stage: across the boards with a margin, and from their edge to the sky's peak. */
+:root { --scene-width: 1075; --scene-height: 668 }
+
 .stage {
   container-type: size;
   position: relative;
@@ -8,7 +11,7 @@
 }
 
 .camera {
-  --u: min(100cqw / 1075, 100cqh / 668);
+  --u: min(100cqw / var(--scene-width), 100cqh / var(--scene-height));
   position: absolute;
   left: calc(50% - 500 * var(--u));
   bottom: calc(50% - 280 * var(--u));

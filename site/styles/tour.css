@@ -1,7 +1,9 @@
 /* The last spread. */
 .spread-8 { --zenith: #2c74c4; --horizon: #e3f3f7; --meadow: #9fcb74 }
 .stage.spread-8 { border-radius: 3px }
-.spread-8 .camera { --u: min(100cqw / 1075, 100cqh / 720) }
+
+/* The flap that folds out in front makes the scene taller. */
+.spread-8 .camera { --scene-height: 720 }
 .spread-8 .spread { translate: 0 calc(-12 * var(--u)) }
 .drawing .strip { stroke: rgb(255 255 255 / 0.12); stroke-width: 2 }
 

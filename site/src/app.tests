@@ -1,7 +1,7 @@
 import test_tabs { css, open_tab }
-import ./reader { figures, open_after, open_book, storage_key }
 import ./rules/book { Book }
-import ./rules/helpers { random_book }
+import ./testing/reader { figures, open_after, open_book, storage_key }
+import ./testing/samples { random_book }
 
 with test_tabs
 

@@ -1,11 +1,11 @@
 // What the guide says of a job that took the works into debt.
 import test_tabs { css }
-import ./reader { figures, open_book, open_stop }
 import ./rules/book { Book }
 import ./rules/game { Move }
-import ./rules/helpers { lay, scripted, then }
 import ./rules/spots { Spot }
 import ./rules/wishes { Wish }
+import ./testing/reader { figures, open_book, open_stop }
+import ./testing/scripts { lay, scripted, then }
 
 with test_tabs
 

@@ -1,9 +1,10 @@
 // Buttresses, from the workshop to the tour.
 import test_tabs { css, wait }
-import ./reader { build, figures, offered, open_stop, open_workshop, terms }
 import ./rules/book { Book }
 import ./rules/game { Move }
-import ./rules/helpers { idle_until_at_work, lay, prop, scripted, then, tours }
+import ./testing/reader { build, figures, offered, open_stop, open_workshop, terms }
+import ./testing/scripts { idle_until_at_work, lay, prop, scripted, then, tours }
+import ./words/guide
 
 with test_tabs
 

@@ -1,6 +1,7 @@
 import test_tabs { css, open_tab, role }
-import ./reader { figures, odos_life, open_after }
 import ./rules/game { Move }
+import ./testing/reader { figures, open_after }
+import ./testing/scenes { odos_life }
 
 with test_tabs
 

@@ -1,10 +1,11 @@
 // What the ledger and the guide say of a letter about the debt.
 import test_tabs { css, role }
-import ./reader { figures, open_book }
 import ./rules/book { Book }
 import ./rules/game { Move }
-import ./rules/helpers { idle_to_the_tour, lay, scripted }
-import ./rules/witness { sample_book, sample_count, watch, with_exact_rescue }
+import ./testing/reader { figures, open_book }
+import ./testing/samples { sample_book, sample_count, with_exact_rescue }
+import ./testing/scripts { idle_to_the_tour, lay, scripted }
+import ./testing/witness { watch }
 
 with test_tabs
 

@@ -1,16 +1,15 @@
 import test_tabs { css, role, wait }
-import ./reader {
-  after_the_wall_of_glass, build, figures, odos_life, open_after, open_book, open_workshop, terms,
-}
 import ./rules/book { Book }
 import ./rules/builders { Builder }
 import ./rules/designs { Design, Reuse, Site, Tier }
 import ./rules/estimates { Job, Trouble }
-import ./rules/game { Game, Move, Phase }
-import ./rules/helpers { credits_in, idle_until, lay, scripted, then, tours }
+import ./rules/game { Move, Phase }
 import ./rules/wishes { Wish }
-import ./rules/witness { Work, load_on, sample_book, sample_count, witness_of }
-import ./words/names
+import ./testing/reader { build, credits_in, figures, open_after, open_book, open_workshop, terms }
+import ./testing/samples { sample_book, sample_count }
+import ./testing/scenes { after_the_wall_of_glass, odos_life }
+import ./testing/scripts { idle_until, lay, scripted, then, tours }
+import ./testing/witness { Work, load_on, witness_of }
 
 with test_tabs
 

@@ -1,13 +1,14 @@
 // What a job or a tour of the relics says that it would mean for patrons and for the letter.
 import test_tabs { BrowserTab, css, role }
-import ./reader { figures, job_title, open_book, open_workshop, terms }
 import ./rules/book { Book }
 import ./rules/game { Game, Move }
-import ./rules/helpers { idle_until, lay, legal_moves, scripted, then, tours }
 import ./rules/offers { outcome_of, tour_omens }
 import ./rules/spots { Spot }
 import ./rules/wishes { Wish }
-import ./rules/witness { Witness, sample_book, sample_count, watch, witness_of }
+import ./testing/reader { figures, job_title, open_book, open_workshop, terms }
+import ./testing/samples { legal_moves, sample_book, sample_count }
+import ./testing/scripts { idle_until, lay, scripted, then, tours }
+import ./testing/witness { Witness, watch, witness_of }
 import ./words/names { capitalized }
 import ./words/news { forecast }
 

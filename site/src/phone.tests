@@ -1,11 +1,11 @@
 // What a reader can see on a small screen.
 import test_tabs { BoundingBox, BrowserTab, css, role }
-import ./reader { figures, make_move, open_book }
 import ./rules/book { Book }
 import ./rules/designs { Site }
 import ./rules/game { Game }
 import ./rules/offers { tour_omens }
-import ./rules/witness { sample_book, sample_count }
+import ./testing/reader { figures, make_move, open_book }
+import ./testing/samples { sample_book, sample_count }
 import ./words/names
 import ./words/news
 

@@ -1,6 +1,6 @@
 import test_tabs { css }
-import ./reader { open_after, open_book }
-import ./rules/witness { sample_book }
+import ./testing/reader { open_after, open_book }
+import ./testing/samples { sample_book }
 
 with test_tabs
 

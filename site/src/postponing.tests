@@ -1,14 +1,12 @@
 // Telling a patron to come back later, from the audience to the tour.
 import test_tabs { BrowserTab, css, role }
-import ./reader { figures, offered, open_book, open_old_book, open_stop, terms }
-import ./rules/book { Book }
 import ./rules/game { Move }
-import ./rules/helpers { lay, scripted, then, tours, with_constable_calling }
+import ./testing/reader { figures, offered, open_book, open_old_book, open_stop, terms }
+import ./testing/scenes { first_call, with_constable_calling }
+import ./testing/scripts { lay, scripted, then, tours }
 
 with test_tabs
 
-// The Bishop is asking Odo for a footing for the choir.
-const first_call = Book { seed: 1, moves: [:take_office] }
 const bishop_waiting = "The Bishop is waiting: lay a footing for the choir"
 
 fn answers(tab: BrowserTab) -> List<Text> { tab.texts(css(".choice strong")) }

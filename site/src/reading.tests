@@ -1,7 +1,7 @@
 // Books that the first edition saved, and how they play on.
 import test_tabs { BrowserTab, css, role }
-import ./reader { figures, open_book, open_old_book }
-import ./rules/helpers { all_roofed }
+import ./testing/reader { figures, open_book, open_old_book }
+import ./testing/scenes { all_roofed }
 
 with test_tabs
 

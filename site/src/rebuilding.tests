@@ -1,9 +1,10 @@
 // Building over a roof, from the workshop to the tour.
 import test_tabs { BrowserTab, css }
-import ./reader { build, figures, offered, open_book, open_stop, open_workshop, terms }
 import ./rules/book { Book }
 import ./rules/game { Move }
-import ./rules/helpers { all_roofed, idle_until_at_work, lay, prop, scripted, then, tours }
+import ./testing/reader { build, figures, offered, open_book, open_stop, open_workshop, terms }
+import ./testing/scenes { all_roofed }
+import ./testing/scripts { idle_until_at_work, lay, prop, scripted, then, tours }
 
 with test_tabs
 

@@ -1,14 +1,16 @@
 import test_tabs { BrowserTab, css, role, wait }
-import ./reader { after_the_wall_of_glass, make_move, odos_life, open_book, registered_as }
 import ./rules/book { Book }
+import ./rules/builders { Builder }
 import ./rules/estimates { Job }
 import ./rules/game { Move }
-import ./rules/helpers { idle_to_the_tour, idle_until, random_book, then }
 import ./rules/letters { Instruction }
-import ./rules/wishes { Wish }
-import ./rules/builders { Builder }
 import ./rules/survey
-import ./rules/witness { sample_book, sample_where, witness_of }
+import ./rules/wishes { Wish }
+import ./testing/reader { make_move, open_book, registered_as }
+import ./testing/samples { random_book, sample_book, sample_where }
+import ./testing/scenes { after_the_wall_of_glass, odos_life }
+import ./testing/scripts { idle_to_the_tour, idle_until, then }
+import ./testing/witness { witness_of }
 import ./words/guide
 import ./words/stories
 

@@ -1,11 +1,12 @@
 import test_tabs { BrowserTab, css, wait }
-import ../reader { open_book, open_workshop }
 import ../rules/book { Book }
 import ../rules/builders { Builder }
 import ../rules/designs { Design, Site }
 import ../rules/game { Move }
-import ../rules/helpers { idle_to_the_tour, idle_until, lay, scripted, then }
-import ../rules/witness { Note, Work, sample_book, sample_where, witness_of }
+import ../testing/reader { open_book, open_workshop }
+import ../testing/samples { sample_book, sample_where }
+import ../testing/scripts { idle_to_the_tour, idle_until, lay, scripted, then }
+import ../testing/witness { Note, Work, witness_of }
 
 with test_tabs
 

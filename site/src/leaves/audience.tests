@@ -1,7 +1,7 @@
 import test_tabs { css }
-import ../reader { figures, open_book }
 import ../rules/game { Move }
-import ../rules/helpers { lay, scripted }
+import ../testing/reader { figures, open_book }
+import ../testing/scripts { lay, scripted }
 
 with test_tabs
 

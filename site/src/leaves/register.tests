@@ -1,6 +1,7 @@
-import ../reader { registered_as }
 import ../rules/designs { Site }
-import ../rules/witness { sample_book, sample_count, witness_of }
+import ../testing/reader { registered_as }
+import ../testing/samples { sample_book, sample_count }
+import ../testing/witness { witness_of }
 
 test "the register has a line for each part, with the builders and years that the witness saw" {
   book = sample_book(each(0..sample_count))

@@ -1,8 +1,9 @@
+import ../testing/samples { pinned_count, random_book, sample_book, sample_count }
+import ../testing/scripts { idle_to_the_tour }
+import ../testing/witness { Witness, expect_agreement, witness_of }
 import ./designs { Site }
-import ./helpers { idle_to_the_tour, random_book }
 import ./spots { Spot }
 import ./wishes { Wish }
-import ./witness { Witness, expect_agreement, sample_book, sample_count, pinned_count, witness_of }
 
 test "a whole book reads back as it was saved" {
   seed = each(0..5) * 7919

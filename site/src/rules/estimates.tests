@@ -1,4 +1,4 @@
-import ./helpers { by_odo, with_finished, with_stump }
+import ../testing/buildings { by_odo, with_finished, with_stump }
 
 fn cost(builder: Builder, trouble: Trouble, below: [Design], design: Design) -> (Int, Int) {
   found = Master { builder, trouble }.estimate(with_finished(:nave, below), :nave, :begin(design))

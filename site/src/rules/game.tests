@@ -1,3 +1,7 @@
+import ../testing/samples { sample_book, sample_count }
+import ../testing/scripts { all_jobs }
+import ../testing/witness { expect_agreement, watch }
+
 // With this seed, Odo has the floods, Aveline the quarry feud, and so on down the list.
 const seed = 0
 
@@ -273,4 +277,24 @@ test "a letter that was obeyed stays so when its roof comes down" {
   game.hand_on()
   game.build(:nave, :begin(:timber_roof))
   expect game.wonder() == 3 + 3 + 1 + 2
+}
+
+test "the building, the purse, the duties and the score agree with a witness after each move" {
+  _ = watch(sample_book(each(0..sample_count)), expect_agreement)
+}
+
+fn refusal_of(game: Game, move: Move) -> Refusal? {
+  _ = game.after(move) catch refusal { return refusal }
+  none
+}
+
+test "at each turn, every job is allowed or refused just as the witness expects" {
+  _ = watch(sample_book(each(0..40)), (game, witness) => {
+    if game.phase != :working { return }
+    for site in Site.all {
+      for job in all_jobs {
+        expect refusal_of(game, :work(site, job)) == witness.objection(game, site, job)
+      }
+    }
+  })
 }

@@ -1,4 +1,4 @@
-import ./helpers { finish_on, with_finished }
+import ../testing/buildings { finish_on, with_finished }
 import ./wishes { Want }
 
 fn wants(cathedral: Cathedral) -> List<Want> {

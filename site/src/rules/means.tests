@@ -1,6 +1,7 @@
+import ../testing/samples { sample_book, sample_count }
+import ../testing/witness { Witness, fits, watch }
 import ./designs { Design, Reuse }
 import ./estimates { Estimate }
-import ./witness { Witness, fits, sample_book, sample_count, watch }
 
 // What each job that would keep the promise is said to take.
 fn prices(game: Game, witness: Witness, wish: Wish) -> List<Estimate> {

@@ -1,5 +1,6 @@
+import ../testing/buildings { by_odo, with_finished }
+import ../testing/samples { legal_moves, random_book }
 import ./game { Move }
-import ./helpers { by_odo, legal_moves, random_book, with_finished }
 
 test "the builder is offered every job that the rules allow" {
   seed = each(0..5) * 7919

@@ -1,4 +1,4 @@
-import ./witness { sample_book, sample_count }
+import ../testing/samples { sample_book, sample_count }
 
 // A false alarm would make a builder give up on a gift or a legacy that could still be had.
 test "once there are said to be too few years, no job is ever seen to keep the promise or obey" {

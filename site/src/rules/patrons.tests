@@ -1,7 +1,10 @@
+import ../testing/buildings { by_odo, finish_on, with_finished, with_stump }
+import ../testing/samples { sample_book, sample_count }
+import ../testing/witness { Witness, fits, job_terms, watch }
+import ./builders { Builder, Credit }
+import ./spots { Spot }
 import ./stack { Part }
 import ./wishes { Want }
-import ./helpers { by_odo, finish_on, with_finished, with_stump }
-import ./spots { Spot }
 
 const visit = Visit {
   master: Master { builder: :odo, trouble: :war_tax },
@@ -89,4 +92,97 @@ test "nobody asks for a roof that's too heavy, or that would gain nothing" {
   orchard.add(:porch, Part { design: :timber_roof, begun: by_odo, reached: 4 })
   orchard.finish(:porch, by_odo, :orchard)
   expect roof_wanted(orchard, avelines_visit) is none
+}
+
+test "a builder hears at most two patrons, and none about a site that's already promised" {
+  var callers = List<Credit>()
+  _ = watch(sample_book(each(0..sample_count)), (game, witness) => {
+    :audience(request) = game.phase else return
+    expect not witness.promises.any(it => it.wish.spot.site == request.wish.spot.site)
+    if witness.come_back is none { callers.push(game.now) }
+  })
+
+  for builder in Builder.all {
+    later = callers.filter(it => it.builder == builder and it.year > builder.first_year)
+    expect callers.count(it => it.builder == builder and it.year == builder.first_year) <= 1
+    expect later.size <= 1
+      and later.all(it => 2 * it.year >= builder.first_year + builder.last_year)
+  }
+}
+
+test "the second patron is never kept waiting, once half of a life has gone and the door is free" {
+  var callers = Set<(Builder, Patron)>()
+  _ = watch(sample_book(each(0..sample_count)), (game, witness) => {
+    (builder, year) = (game.now.builder, game.now.year)
+    if game.phase is :audience(request) { callers.add((builder, request.patron)) }
+    if game.phase != :working or 2 * year < builder.first_year + builder.last_year { return }
+
+    // A patron could always ask for a footing on an empty site, given 9 years.
+    has_field = Site.all.any(site => {
+      witness.on(site).is_empty() and not witness.promises.any(it => it.wish.spot.site == site)
+    })
+
+    if has_field and game.years_left() >= 9 {
+      expect Patron.all.count(patron => callers.has((builder, patron))) == 2
+    }
+  })
+}
+
+// The roof that would gain the most, out of those that the builder could begin and `is_allowed`
+// lets by.
+fn Witness.best_roof(
+  self,
+  builder: Builder,
+  is_allowed: fn(Site, Design) -> Bool,
+) -> (Site, Want)? {
+  var best: (Site, Want)? = none, most = 0
+  for site in Site.all {
+    roof = @on(site).last_where(work => work.design.tier == :crown) else continue
+    for design in Design.all {
+      if design.tier != :crown or not @allows(site, design, builder) { continue }
+      gain = design.wonder - (roof.reuse?.wonder else roof.design.wonder)
+      if gain > most and is_allowed(site, design) { (best, most) = ((site, :design(design)), gain) }
+    }
+  }
+
+  best
+}
+
+test "a better roof that a patron or a letter asks for is the one that the witness would choose" {
+  var requests = 0, letters = 0
+  for number in 0..sample_count {
+    _ = watch(sample_book(number), (game, witness) => {
+      builder = game.now.builder
+      is_choosing = witness.come_back is none
+      if is_choosing and game.phase is :audience(request) and request.wish.spot.generation > 0 {
+        best = witness.best_roof(builder, (site, design) => {
+          (_, _, is_finished) = job_terms(game, site, :begin(design))
+          is_finished and not witness.promises.any(it => it.wish.spot.site == site)
+        })
+
+        is_stump = request.wish.want is :completion | :new_use
+        expect is_stump or best == (request.wish.spot.site, request.wish.want)
+        if not is_stump { requests += 1 }
+      }
+
+      if game.phase == :writing and builder.successor() is some(reader) {
+        asked = game.instructions()
+          .filter_map(it => if it is :work(wish) and wish.want is :design(_) {
+            some((wish.spot.site, wish.want))
+          } else {
+            none
+          })
+
+        has_design = Site.all.any(site => {
+          not witness.on(site).is_empty() and Design.all.any(it => fits(witness.on(site), site, it))
+        })
+
+        if has_design { return }
+        expect asked.first() == witness.best_roof(reader, (_, _) => true)
+        letters += asked.size
+      }
+    })
+  }
+
+  expect requests >= 10 and letters >= 10
 }

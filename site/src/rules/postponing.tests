@@ -1,8 +1,9 @@
 // When a patron who has been put off comes back, and when they don't.
+import ../testing/scenes { all_roofed, first_call, with_constable_calling }
+import ../testing/scripts { idle_until, lay, scripted, then, tours }
 import ./book { Book }
 import ./designs { Design }
 import ./game { Game, Move, Refusal }
-import ./helpers { all_roofed, idle_until, lay, scripted, then, tours, with_constable_calling }
 import ./means { means }
 import ./patrons { Request }
 
@@ -19,9 +20,6 @@ fn put_off_for(book: Book, move: Move) -> Game { then(book, [:put_off, move]).ga
 fn expect_nobody_waits(game: Game) {
   expect game.phase == :working and game.postponed is none and game.promises.is_empty()
 }
-
-// The Bishop asks Odo for a footing for the choir.
-const first_call = Book { seed: 1, moves: [:take_office] }
 
 // The Bishop asks Aveline for a rose window in the choir, which has only this footing.
 fn asked_for_a_rose(footing: Design) -> Book {

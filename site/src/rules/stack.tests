@@ -1,5 +1,4 @@
-const by_odo = Credit { builder: :odo, year: 1180 }
-const by_aveline = Credit { builder: :aveline, year: 1230 }
+import ../testing/buildings { by_aveline, by_odo }
 
 fn finished(designs: [Design]) -> Stack {
   var stack = Stack()

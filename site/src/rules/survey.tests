@@ -1,7 +1,7 @@
+import ../testing/samples { random_book }
 import ./book { Book }
 import ./builders { Builder }
 import ./game { Move }
-import ./helpers { random_book }
 
 fn found_after(moves: List<Move>, level: Size) -> List<Peculiarity> {
   book = Book { seed: 0, moves: [Move.take_office, Move.refuse] + moves }

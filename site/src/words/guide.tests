@@ -1,10 +1,11 @@
 import ../rules/book { Book }
 import ../rules/game { Move }
-import ../rules/helpers { lay, random_book }
 import ../rules/ornaments { Ornament }
 import ../rules/patrons { Request }
 import ../rules/spots { Spot }
 import ../rules/wishes { Wish }
+import ../testing/samples { random_book }
+import ../testing/scripts { lay }
 
 fn played(moves: List<Move>) -> Game {
   // A refusal is passed over unless a patron is waiting.

@@ -1,8 +1,9 @@
-import ../rules/helpers { with_finished, with_stump }
 import ../rules/builders { Credit }
 import ../rules/spots { Spot }
 import ../rules/wishes { Want, Wish }
-import ../rules/witness { sample_book, sample_count, watch }
+import ../testing/buildings { with_finished, with_stump }
+import ../testing/samples { sample_book, sample_count }
+import ../testing/witness { watch }
 
 fn plea_about(cathedral: Cathedral, level: Size, want: Want) -> Text {
   wish = Wish { spot: Spot { site: :nave, level }, want }

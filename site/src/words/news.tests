@@ -1,12 +1,10 @@
 import ../rules/annals { Event }
-import ../rules/builders { Credit }
 import ../rules/designs { Reuse }
-import ../rules/helpers { with_stump }
 import ../rules/letters { Letter }
 import ../rules/patrons { Request }
 import ../rules/wishes { Wish }
+import ../testing/buildings { by_aveline, with_stump }
 
-const by_aveline = Credit { builder: :aveline, year: 1230 }
 const arcade = Spot { site: :nave, level: 1 }
 
 // What the annals say after Aveline has dealt with Odo's arcade.

@@ -4,14 +4,14 @@ import ../rules/book { Book }
 import ../rules/builders { Builder }
 import ../rules/designs { Design, Site }
 import ../rules/game { Game }
-import ../rules/helpers { credits_in }
 import ../rules/letters { Letter }
 import ../rules/patrons { Patron, Request }
 import ../rules/survey
 import ../rules/wishes { Wish }
-import ../rules/witness {
-  Note, Witness, Work, fits, load_on, sample_book, sample_count, sample_where, site_of, watch,
-  weakest, with_exact_rescue, witness_of,
+import ../testing/reader { credits_in }
+import ../testing/samples { sample_book, sample_count, sample_where, with_exact_rescue }
+import ../testing/witness {
+  Note, Witness, Work, fits, load_on, site_of, watch, weakest, witness_of,
 }
 import ./guide
 import ./lives

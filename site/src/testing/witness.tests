@@ -1,18 +1,16 @@
 // A witness watches a game being played, and keeps notes of their own by the rules in README.md.
 // They see each move, who is in office, what patrons ask and what each job is said to cost. They
 // never read the game's building or its annals, so those and the guide can be checked against them.
-import ./book { Book }
-import ./builders { Builder, Credit }
-import ./designs { Design, Reuse, Site }
-import ./estimates { Job }
-import ./game { Edition, Game, Move, Refusal, seed_count }
-import ./helpers {
-  Temper, all_jobs, idle_to_the_tour, lay, random_book, then, with_constable_calling,
-}
-import ./letters { Letter }
-import ./patrons { Patron, Request }
-import ./spots { Spot }
-import ./wishes { Want, Wish }
+import ../rules/book { Book }
+import ../rules/builders { Builder, Credit }
+import ../rules/designs { Design, Reuse, Site }
+import ../rules/estimates { Job }
+import ../rules/game { Game, Move, Refusal }
+import ../rules/letters { Letter }
+import ../rules/patrons { Patron, Request }
+import ../rules/spots { Spot }
+import ../rules/wishes { Wish }
+import ./scripts { all_jobs }
 
 pub type Deed =
   | borrowed(marks: Int)
@@ -177,7 +175,7 @@ fn Witness.settle(edit self, worked: Worked?, now: Credit) {
 }
 
 // The years that a job would run for, what the purse would gain, and whether it would be finished.
-fn terms(game: Game, site: Site, job: Job) -> (Int, Int, Bool) {
+pub fn job_terms(game: Game, site: Site, job: Job) -> (Int, Int, Bool) {
   price = game.master().estimate(game.cathedral, site, job)
   years = min(price.years, game.now.builder.last_year - game.now.year)
   paid = price.marks * max(1, 10 * years / price.years) / 10
@@ -185,7 +183,7 @@ fn terms(game: Game, site: Site, job: Job) -> (Int, Int, Bool) {
 }
 
 // Why the builder couldn't take on this job, if they couldn't.
-fn Witness.objection(self, game: Game, site: Site, job: Job) -> Refusal? {
+pub fn Witness.objection(self, game: Game, site: Site, job: Job) -> Refusal? {
   works = @on(site)
   stump = works.last_where(work => work.finished is none)
   is_possible = match job {
@@ -196,7 +194,7 @@ fn Witness.objection(self, game: Game, site: Site, job: Job) -> Refusal? {
   }
 
   if not is_possible { return :impossible }
-  (_, gain, is_finished) = terms(game, site, job)
+  (_, gain, is_finished) = job_terms(game, site, job)
   if (stump is not none or job == :buttress) and not is_finished { return :too_late }
   limit = if game.master().trouble == :wary_bankers { 0 } else { 100 }
   if @purse + gain < min(@purse, -limit) { :too_dear } else { none }
@@ -219,7 +217,7 @@ fn Witness.see_roof_come_down(edit self, site: Site, now: Credit) {
 
 fn Witness.see_job(edit self, game: Game, site: Site, job: Job) {
   start = game.now
-  (years, gain, is_finished) = terms(game, site, job)
+  (years, gain, is_finished) = job_terms(game, site, job)
   end = Credit { ..start, year: start.year + years }
   was_solvent = @purse >= 0
   @purse += gain
@@ -266,7 +264,7 @@ pub fn Witness.has_years_for(self, game: Game, wish: Wish) -> Bool {
 
     is_wanted
       and @objection(game, wish.spot.site, job) != :impossible
-      and terms(game, wish.spot.site, job).2
+      and job_terms(game, wish.spot.site, job).2
   })
 }
 
@@ -339,50 +337,6 @@ pub fn Witness.notes(self) -> List<Note> {
   Site.all.flat_map(site => @all_on(site)).flat_map(work => work.notes) + @loose_notes
 }
 
-// The whole games that the guide and the patrons are checked on. Nobody is put off in the first
-// `pinned_count`, whose totals date from before that was possible.
-pub const sample_count = 280
-pub const pinned_count = 200
-
-pub fn sample_book(number: Int, edition: Edition = :second) -> Book {
-  // Only a job of half a life brings two patrons at once, which chance seldom arranges.
-  if number == sample_count - 1 {
-    moves: List<Move> = [:put_off, lay(:porch, :dome), :promise, :put_off]
-    return idle_to_the_tour(then(with_constable_calling(), moves))
-  }
-
-  temper: Temper = match number % 5 {
-    2 if edition == :second => :hasty
-    3 if edition == :second => :dogged
-    4 => :idle
-    else => :even
-  }
-
-  random_book(
-    number * 7919 % seed_count,
-    temper: temper,
-    edition: edition,
-    puts_off: number >= pinned_count,
-  )
-}
-
-// The first sample game that ends in this way.
-pub fn sample_where(is_wanted: fn(Game, Witness) -> Bool) -> Book {
-  for number in 0..2000 {
-    book = sample_book(number)
-    if is_wanted(book.game(), witness_of(book)) { return book }
-  }
-
-  panic("no sample game does")
-}
-
-// A game in which a gift clears the debt to the mark, while a letter is asking for that.
-pub fn with_exact_rescue() -> Book {
-  sample_where((game, witness) => witness.rescues.any(((by, _)) => {
-    game.annals.any(it => it.by == by and it.event is :promised(_) and it.purse == 0)
-  }))
-}
-
 pub fn expect_agreement(game: Game, witness: Witness) {
   expect game.purse == witness.purse
   expect game.promises == witness.promises and game.letter == witness.letter
@@ -402,155 +356,4 @@ pub fn expect_agreement(game: Game, witness: Witness) {
   faithful = witness.notes().count(note => note.deed is :kept(_) | :obeyed(_))
   expect game.wonder()
     == finished.sum(work => work.reuse?.wonder else work.design.wonder) + 2 * faithful
-}
-
-test "the building, the purse, the duties and the score agree with a witness after each move" {
-  _ = watch(sample_book(each(0..sample_count)), expect_agreement)
-}
-
-fn refusal_of(game: Game, move: Move) -> Refusal? {
-  _ = game.after(move) catch refusal { return refusal }
-  none
-}
-
-test "at each turn, every job is allowed or refused just as the witness expects" {
-  _ = watch(sample_book(each(0..40)), (game, witness) => {
-    if game.phase != :working { return }
-    for site in Site.all {
-      for job in all_jobs {
-        expect refusal_of(game, :work(site, job)) == witness.objection(game, site, job)
-      }
-    }
-  })
-}
-
-test "a builder hears at most two patrons, and none about a site that's already promised" {
-  var callers = List<Credit>()
-  _ = watch(sample_book(each(0..sample_count)), (game, witness) => {
-    :audience(request) = game.phase else return
-    expect not witness.promises.any(it => it.wish.spot.site == request.wish.spot.site)
-    if witness.come_back is none { callers.push(game.now) }
-  })
-
-  for builder in Builder.all {
-    later = callers.filter(it => it.builder == builder and it.year > builder.first_year)
-    expect callers.count(it => it.builder == builder and it.year == builder.first_year) <= 1
-    expect later.size <= 1
-      and later.all(it => 2 * it.year >= builder.first_year + builder.last_year)
-  }
-}
-
-test "the second patron is never kept waiting, once half of a life has gone and the door is free" {
-  var callers = Set<(Builder, Patron)>()
-  _ = watch(sample_book(each(0..sample_count)), (game, witness) => {
-    (builder, year) = (game.now.builder, game.now.year)
-    if game.phase is :audience(request) { callers.add((builder, request.patron)) }
-    if game.phase != :working or 2 * year < builder.first_year + builder.last_year { return }
-
-    // A patron could always ask for a footing on an empty site, given 9 years.
-    has_field = Site.all.any(site => {
-      witness.on(site).is_empty() and not witness.promises.any(it => it.wish.spot.site == site)
-    })
-
-    if has_field and game.years_left() >= 9 {
-      expect Patron.all.count(patron => callers.has((builder, patron))) == 2
-    }
-  })
-}
-
-test "the sample games have every way in which putting a patron off can end" {
-  var endings = Set<Text>()
-  for number in pinned_count..sample_count {
-    var waited: Request? = none, was_back = false
-    _ = watch(sample_book(number), (game, witness) => {
-      if was_back and game.phase is :audience(_) { endings.add("followed by another") }
-      if waited is some(first) {
-        endings.add(
-          if witness.come_back is some(again) {
-            if again == first { "back" } else { "back, a level higher" }
-          } else if game.phase == :writing {
-            "life ended"
-          } else if first.wish.granted_at(game.cathedral) is not none {
-            "done meanwhile"
-          } else if witness.could_still_grant(first.wish, game.now) {
-            "too few years"
-          } else {
-            "impossible"
-          }
-        )
-      }
-
-      (waited, was_back) = (witness.waiting, witness.come_back is not none)
-    })
-  }
-
-  expected = [
-    "back",
-    "back, a level higher",
-    "followed by another",
-    "life ended",
-    "done meanwhile",
-    "too few years",
-    "impossible",
-  ]
-  expect expected.filter(it => not endings.has(it)).is_empty()
-}
-
-// The roof that would gain the most, out of those that the builder could begin and `is_allowed`
-// lets by.
-fn Witness.best_roof(
-  self,
-  builder: Builder,
-  is_allowed: fn(Site, Design) -> Bool,
-) -> (Site, Want)? {
-  var best: (Site, Want)? = none, most = 0
-  for site in Site.all {
-    roof = @on(site).last_where(work => work.design.tier == :crown) else continue
-    for design in Design.all {
-      if design.tier != :crown or not @allows(site, design, builder) { continue }
-      gain = design.wonder - (roof.reuse?.wonder else roof.design.wonder)
-      if gain > most and is_allowed(site, design) { (best, most) = ((site, :design(design)), gain) }
-    }
-  }
-
-  best
-}
-
-test "a better roof that a patron or a letter asks for is the one that the witness would choose" {
-  var requests = 0, letters = 0
-  for number in 0..sample_count {
-    _ = watch(sample_book(number), (game, witness) => {
-      builder = game.now.builder
-      is_choosing = witness.come_back is none
-      if is_choosing and game.phase is :audience(request) and request.wish.spot.generation > 0 {
-        best = witness.best_roof(builder, (site, design) => {
-          (_, _, is_finished) = terms(game, site, :begin(design))
-          is_finished and not witness.promises.any(it => it.wish.spot.site == site)
-        })
-
-        is_stump = request.wish.want is :completion | :new_use
-        expect is_stump or best == (request.wish.spot.site, request.wish.want)
-        if not is_stump { requests += 1 }
-      }
-
-      if game.phase == :writing and builder.successor() is some(reader) {
-        asked = game.instructions()
-          .filter_map(it => if it is :work(wish) and wish.want is :design(_) {
-            some((wish.spot.site, wish.want))
-          } else {
-            none
-          })
-
-        has_design = Site.all.any(site => {
-          not witness.on(site).is_empty() and Design.all.any(it => fits(witness.on(site), site, it))
-        })
-
-        if has_design { return }
-        expect asked.first() == witness.best_roof(reader, (_, _) => true)
-        letters += asked.size
-      }
-    })
-  }
-
-  expect requests >= 10 and letters >= 10
 }

@@ -1,15 +1,14 @@
-// What the page tests share.
+// Opening a book in a browser, and using and reading the page as a reader would.
 import json
 import test_tabs { BrowserTab, css, open_blank_tab, role }
-import ./rules/book { Book }
-import ./rules/designs { Site }
-import ./rules/estimates { Job }
-import ./rules/game { Game, Move, Seed }
-import ./rules/helpers { idle_to_the_tour, idle_until, lay, scripted }
-import ./rules/spots { Spot }
-import ./rules/wishes { Wish }
-import ./rules/witness { Work }
-import ./words/names { capitalized, order, with_article }
+import ../rules/book { Book }
+import ../rules/builders { Builder }
+import ../rules/designs { Site }
+import ../rules/estimates { Job }
+import ../rules/game { Game, Move, Seed }
+import ../words/names { capitalized, order, with_article }
+import ./scripts { idle_to_the_tour, idle_until }
+import ./witness { Work }
 
 pub const storage_key = "seven-master-builders"
 
@@ -109,21 +108,14 @@ pub fn registered_as(work: Work) -> Text {
   "{name}, taken down by {by.builder.full_name} in {by.year}"
 }
 
-// Odo's whole life. He leaves 40% of a dome on the nave, and a debt of 24 marks.
-pub const odos_life: List<Move> = [
-  :take_office,
-  :refuse,
-  :work(:nave, :begin(:bedrock)),
-  :work(:nave, :begin(:arcade)),
-  :refuse,
-  :work(:nave, :begin(:arcade)),
-  :work(:nave, :begin(:dome)),
-]
+// Each year in the text, with the builder whom a reader would give it to: whoever was named last.
+pub fn credits_in(text: Str) -> List<(Builder, Int)> {
+  var found = List<(Builder, Int)>(), named: Builder? = none
+  for word in text.replace("–", " ").words() {
+    named = Builder.all.first_where(it => word.starts_with(it.first_name)) else named
+    year = word.first_bytes(4).to_int() else continue
+    found.push((named else panic("the year is nobody's"), year))
+  }
 
-// Odo begins a wall of glass in the nave, which he loathes, and asks that it be put to a new use.
-// Aveline has no head for heights, and these are her moves.
-pub fn after_the_wall_of_glass(moves: List<Move>) -> Book {
-  odos_work = [lay(:nave, :bedrock), lay(:nave, :rose), lay(:nave, :glass_wall)]
-  wish = Wish { spot: Spot { site: :nave, level: 2 }, want: :new_use }
-  scripted(2, [Move.take_office] + odos_work + [:seal(:work(wish), ""), :take_office] + moves)
+  found
 }

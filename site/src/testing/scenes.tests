@@ -1,0 +1,57 @@
+// Scripted books that several files of tests start from.
+import ../rules/book { Book }
+import ../rules/designs { Design, Site }
+import ../rules/game { Move }
+import ../rules/spots { Spot }
+import ../rules/wishes { Wish }
+import ./scripts { idle_until, lay, scripted }
+
+// With seed 1, the Bishop is asking Odo for a footing for the choir.
+pub const first_call = Book { seed: 1, moves: [:take_office] }
+
+// Odo's whole life. He leaves 40% of a dome on the nave, and a debt of 24 marks.
+pub const odos_life: List<Move> = [
+  :take_office,
+  :refuse,
+  :work(:nave, :begin(:bedrock)),
+  :work(:nave, :begin(:arcade)),
+  :refuse,
+  :work(:nave, :begin(:arcade)),
+  :work(:nave, :begin(:dome)),
+]
+
+// Odo begins a wall of glass in the nave, which he loathes, and asks that it be put to a new use.
+// Aveline has no head for heights, and these are her moves.
+pub fn after_the_wall_of_glass(moves: List<Move>) -> Book {
+  odos_work = [lay(:nave, :bedrock), lay(:nave, :rose), lay(:nave, :glass_wall)]
+  wish = Wish { spot: Spot { site: :nave, level: 2 }, want: :new_use }
+  scripted(2, [Move.take_office] + odos_work + [:seal(:work(wish), ""), :take_office] + moves)
+}
+
+// Odo has roofed the porch, and the Constable is asking Margery for a footing in 1310.
+pub fn with_constable_calling() -> Book {
+  odos_work = [lay(:porch, :piles), lay(:porch, :arcade), lay(:porch, :timber_roof)]
+  idle_until(scripted(6, [Move.take_office] + odos_work), game => {
+    game.now.builder == :margery and game.phase is :audience(_)
+  })
+}
+
+// The builders take the sites in order, and give each a piled footing, as few arcades as allow a
+// roof, and a timber roof. They tour whenever the next job is too dear or would be left unfinished.
+// Joan finishes the last roof in 1425.
+pub fn all_roofed() -> Book {
+  var book = Book { seed: 6 }
+  for site in Site.all {
+    arcades = List.filled(site.fewest_storeys, Design.arcade)
+    for design in [Design.piles] + arcades + [Design.timber_roof] {
+      book = idle_until(book, game => {
+        next = game.after(lay(site, design)) catch _ { return false }
+        next.cathedral.stack(site).unfinished() is none
+      })
+
+      book.moves.push(lay(site, design))
+    }
+  }
+
+  book
+}

@@ -2,6 +2,7 @@ import test_tabs { css, open_tab, role }
 import ./rules/game { Move }
 import ./testing/reader { figures, open_after }
 import ./testing/scenes { odos_life }
+import ./testing/scripts { convert, resume, tours }
 
 with test_tabs
 
@@ -9,7 +10,7 @@ const sealed: List<Move> = odos_life + [:seal(:repay, "Sorry.")]
 const postscript_field = "A postscript in your own words, if you like"
 
 test "turning back shows a life's chronicle, and the building as that life left it" {
-  tab = open_after(sealed + [:take_office, :refuse, :work(:nave, :reuse(:orchard))])
+  tab = open_after(sealed + [:take_office, :refuse, convert(:nave, :orchard)])
   expect tab.is_disabled("III. Thibaut Verrier") and tab.is_disabled("Tour")
 
   tab.click("I. Odo of Caen")
@@ -23,9 +24,8 @@ test "turning back shows a life's chronicle, and the building as that life left 
 }
 
 test "a later chronicle has only that builder's years, and that builder's letter" {
-  // Aveline finishes the dome, and then tours the relics. A refusal is passed over unless it's due.
-  touring = List.filled(9, [Move.collect, Move.refuse]).flat_map(moves => moves)
-  avelines_life = [Move.take_office, :refuse, :work(:nave, :resume)] + touring
+  // Aveline finishes the dome, and then tours the relics.
+  avelines_life = [Move.take_office, resume(:nave)] + tours(9)
   tab = open_after(sealed + avelines_life + [:seal(:spare(:north_tower), "")])
   expect tab.texts(css(".inheritance"))[0].starts_with("A tidy site, and ")
 

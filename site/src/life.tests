@@ -7,8 +7,8 @@ import ./rules/game { Move, Phase }
 import ./rules/wishes { Wish }
 import ./testing/reader { build, credits_in, figures, open_after, open_book, open_workshop, terms }
 import ./testing/samples { sample_book, sample_count }
-import ./testing/scenes { after_the_wall_of_glass, odos_life }
-import ./testing/scripts { idle_until, lay, scripted, then, tours }
+import ./testing/scenes { after_the_dome, after_the_wall_of_glass, odos_life }
+import ./testing/scripts { idle_to_the_letter, idle_until, lay, scripted, then, tours }
 import ./testing/witness { Work, load_on, witness_of }
 
 with test_tabs
@@ -31,7 +31,7 @@ test "building a footing spends what its offer said, and draws it on its site" {
 }
 
 test "each support shows its load, and a design that's too heavy names the one at fault" {
-  tab = open_after(at_work + [:work(:choir, :begin(:rubble)), :work(:choir, :begin(:stout_wall))])
+  tab = open_after(at_work + [lay(:choir, :rubble), lay(:choir, :stout_wall)])
   expect tab.texts(css(".supports li > span:first-child"))
     == ["Odo’s stout wall, 1189–1195", "Odo’s rubble footing, 1180–1189"]
 
@@ -48,10 +48,10 @@ test "a design that's too heavy is blamed on the weakest support, though it's in
   tab = open_after([
     :take_office,
     :refuse,
-    :work(:crossing, :begin(:piles)),
-    :work(:crossing, :begin(:glass_wall)),
+    lay(:crossing, :piles),
+    lay(:crossing, :glass_wall),
     :refuse,
-    :work(:crossing, :begin(:arcade)),
+    lay(:crossing, :arcade),
   ])
 
   tab.click(role(:tab, "Crossing"))
@@ -164,7 +164,7 @@ test "the keyboard can choose a site, and see each offer's ghost, as the pointer
 }
 
 test "a site can be chosen by clicking the pop-up" {
-  tab = open_after(at_work + [:work(:nave, :begin(:rubble))])
+  tab = open_after(at_work + [lay(:nave, :rubble)])
   tab.click(css(".footprint[data-site=porch] .plot"))
   expect tab.texts(css("h3")) == ["Lay a footing for the porch"]
   tab.click(css("[data-site=nave] .part"))
@@ -290,7 +290,7 @@ test "a kept promise hangs a shield on the part that kept it" {
 }
 
 test "a refused patron is carved on the next wall that's finished, once" {
-  tab = open_after(at_work + [:work(:choir, :begin(:rubble))])
+  tab = open_after(at_work + [lay(:choir, :rubble)])
   expect tab.count(css(".gargoyle")) == 0
   tab.click("Stout wall")
   tab.click("Timber roof")
@@ -299,19 +299,14 @@ test "a refused patron is carved on the next wall that's finished, once" {
 }
 
 test "a promise that outlives its builder is paid back" {
-  tab = open_after(
-    [:take_office, :promise]
-      + List.filled(6, Move.collect)
-      + [:refuse]
-      + List.filled(4, Move.collect)
-  )
+  tab = open_after([Move.take_office, :promise] + tours(10))
   tab.click("Tour the relics")
   expect tab.texts(css(".news"))
     == ["1222. The relics go on tour, and bring home 12 marks. The Bishop takes back 25 marks."]
 }
 
 test "a roof adds to the offerings, as its offer says" {
-  tab = open_after(at_work + [:work(:choir, :begin(:rubble)), :work(:choir, :begin(:stout_wall))])
+  tab = open_after(at_work + [lay(:choir, :rubble), lay(:choir, :stout_wall)])
   expect tab.texts(css("[aria-label=Battlement] .qualities")) == ["Weighs 2, wonder 3, +1 a year"]
   tab.click("Battlement")
   expect figures(tab)[2..] == ["4 a year", "5"]
@@ -352,13 +347,8 @@ test "a debt grows when it's handed on, and the bankers won't let it pass 100 ma
   expect terms(tab, "Arcade", "price") == ["7 years, 67 marks"] and tab.is_enabled("Arcade")
 }
 
-// Aveline leaves Odo's dome as it is, and tours the relics this many times.
-fn after_avelines_tours(count: Size) -> Book {
-  scripted(0, odos_life + [:seal(:spare(:nave), ""), :take_office] + tours(count))
-}
-
 test "a stump can be finished with no year to spare, and after that it can only be reused" {
-  tab = open_workshop(after_avelines_tours(9), :nave)
+  tab = open_workshop(after_the_dome(:spare(:nave), tours(9)), :nave)
   expect tab.texts(css(".calendar dt")) == ["Year 1258"] and figures(tab)[0] == "9 years left"
   expect terms(tab, "Finish it", "price") == ["9 years, 94 marks"] and tab.is_enabled("Finish it")
 
@@ -370,7 +360,7 @@ test "a stump can be finished with no year to spare, and after that it can only 
 }
 
 test "a successor inherits the stumps of two builders" {
-  begun = then(after_avelines_tours(10), [lay(:porch, :bedrock)])
+  begun = after_the_dome(:spare(:nave), tours(10) + [lay(:porch, :bedrock)])
   tab = open_book(idle_until(begun, game => game.now.builder == :thibaut))
   expect tab.texts(css(".inheritance")) == [
     "Aveline’s bedrock footing for the porch and Odo’s dome on the nave, still unfinished, and "
@@ -381,7 +371,7 @@ test "a successor inherits the stumps of two builders" {
 test "a letter that's forfeit stays so, though buttresses later let it be carried out" {
   footing = scripted(1, [:take_office, lay(:nave, :rubble)])
   wish = Wish { spot: Spot { site: :nave, level: 1 }, want: :design(:stout_wall) }
-  sealed = then(idle_until(footing, game => game.phase == :writing), [:seal(:work(wish), "")])
+  sealed = then(idle_to_the_letter(footing), [:seal(:work(wish), "")])
   tab = open_workshop(sealed, :nave)
   expect terms(tab, "Arcade", "omen") == ["Forfeits Odo’s legacy"]
   tab.click("Arcade")

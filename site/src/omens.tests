@@ -7,7 +7,7 @@ import ./rules/spots { Spot }
 import ./rules/wishes { Wish }
 import ./testing/reader { figures, job_title, open_book, open_workshop, terms }
 import ./testing/samples { legal_moves, sample_book, sample_count }
-import ./testing/scripts { idle_until, lay, scripted, then, tours }
+import ./testing/scripts { idle_to_the_letter, lay, scripted, then, tours }
 import ./testing/witness { Witness, watch, witness_of }
 import ./words/names { capitalized }
 import ./words/news { forecast }
@@ -43,11 +43,9 @@ test "a job or a tour warns that it leaves too few years for a promise, which br
 
 test "a job or a tour warns that it leaves too few years for a letter, unless it's too late already" {
   too_few = "Leaves too few years to obey Odo’s letter"
-  odos_life =
-    idle_until(scripted(1, [:take_office, lay(:nave, :rubble)]), game => { game.phase == :writing })
-
+  odo_writes = idle_to_the_letter(scripted(1, [:take_office, lay(:nave, :rubble)]))
   wish = Wish { spot: Spot { site: :nave, level: 1 }, want: :design(:stout_wall) }
-  tab = open_workshop(then(odos_life, [:seal(:work(wish), "")]), :nave)
+  tab = open_workshop(then(odo_writes, [:seal(:work(wish), "")]), :nave)
   expect terms(tab, "Stout wall", "price")[0].starts_with("15 years")
   for _ in 0..7 {
     expect omens(tab, tour).is_empty()

@@ -4,7 +4,7 @@ import ./rules/book { Book }
 import ./rules/game { Move }
 import ./testing/reader { build, figures, offered, open_book, open_stop, open_workshop, terms }
 import ./testing/scenes { all_roofed }
-import ./testing/scripts { idle_until_at_work, lay, prop, scripted, then, tours }
+import ./testing/scripts { convert, idle_until_at_work, lay, prop, scripted, then, tours }
 
 with test_tabs
 
@@ -89,7 +89,7 @@ test "a life that's too short leaves the new part unfinished, and the old roof g
 }
 
 fn with_windmill() -> Book {
-  idle_until_at_work(after_the_vault_is_begun([:work(:nave, :reuse(:windmill))]), :margery)
+  idle_until_at_work(after_the_vault_is_begun([convert(:nave, :windmill)]), :margery)
 }
 
 test "a windmill can be built over, even with the vault that it was begun as" {

@@ -2,14 +2,15 @@ import test_tabs { BrowserTab, css, role, wait }
 import ./rules/book { Book }
 import ./rules/builders { Builder }
 import ./rules/estimates { Job }
-import ./rules/game { Move }
 import ./rules/letters { Instruction }
 import ./rules/survey
 import ./rules/wishes { Wish }
 import ./testing/reader { make_move, open_book, registered_as }
 import ./testing/samples { random_book, sample_book, sample_where }
-import ./testing/scenes { after_the_wall_of_glass, odos_life }
-import ./testing/scripts { idle_to_the_tour, idle_until, then }
+import ./testing/scenes { after_the_dome, after_the_wall_of_glass }
+import ./testing/scripts {
+  convert, idle_to_the_letter, idle_to_the_tour, idle_until_at_work, resume, then,
+}
 import ./testing/witness { witness_of }
 import ./words/guide
 import ./words/stories
@@ -17,23 +18,13 @@ import ./words/stories
 with test_tabs
 
 // Aveline finishes Odo's dome, and after that nobody builds anything.
-fn short_history() -> Book {
-  var book = Book {
-    seed: 0,
-    moves: odos_life + [:seal(:repay, "Sorry."), :take_office, :refuse, :work(:nave, :resume)],
-  }
-
-  while book.game().phase != :ended {
-    for move in [Move.take_office, :refuse, :collect] { book.add(move) }
-
-    book.add(:seal(:spare(:north_tower), "Last word."))
-  }
-
-  book
+fn with_dome_finished() -> Book {
+  lucia = idle_until_at_work(after_the_dome(:repay, [resume(:nave)]), :lucia)
+  then(idle_to_the_letter(lucia), [:seal(:spare(:north_tower), "Last word.")])
 }
 
 test "the guide credits each builder, and tells each part's story from the ground up" {
-  tab = open_book(short_history())
+  tab = open_book(with_dome_finished())
   expect tab.texts(css(".legend small"))[..3]
     == ["Honey limestone; began 4", "White chalk; began 0, took over 1", "Pink sandstone; began 0"]
 
@@ -53,14 +44,7 @@ test "the guide credits each builder, and tells each part's story from the groun
 }
 
 test "the guide copes with a cathedral that was never begun" {
-  var book = Book { seed: 0 }
-  while book.game().phase != :ended {
-    for move in [Move.take_office, :refuse, :collect, :seal(:spare(:north_tower), "")] {
-      book.add(move)
-    }
-  }
-
-  tab = open_book(book)
+  tab = open_book(idle_to_the_tour(Book { seed: 0 }))
   expect tab.has_text(css(".opening"), "never laid a stone")
   tab.click("On to the north tower")
   expect tab.texts(css(".remark"))[1]
@@ -68,7 +52,7 @@ test "the guide copes with a cathedral that was never begun" {
 }
 
 test "clicking a part asks the guide about it" {
-  tab = open_book(short_history())
+  tab = open_book(with_dome_finished())
   tab.click(css("[data-site=nave] .part:has(.as-bedrock)"))
   expect tab.texts(css("h2")) == ["The nave"]
   expect tab.texts(css(".account.lit h3")) == ["Bedrock footing"]
@@ -76,14 +60,14 @@ test "clicking a part asks the guide about it" {
 }
 
 test "the guide points at a part for a reader who has only a keyboard" {
-  tab = open_book(short_history())
+  tab = open_book(with_dome_finished())
   for _ in 0..4 { tab.press_in(css("footer .primary"), "enter") }
   tab.press_in(role(:region, "What the guide says"), "tab")
   expect tab.count(css("[data-site=nave] .part.lit .as-bedrock")) == 1
 }
 
 test "the tour ends with the guidebook's verdict and the last builder's letter" {
-  tab = open_book(short_history())
+  tab = open_book(with_dome_finished())
   for _ in 0..9 { tab.click(css("footer .primary")) }
 
   // Two arcades and a dome make 18, and six letters were obeyed.
@@ -99,7 +83,7 @@ test "the tour ends with the guidebook's verdict and the last builder's letter" 
 }
 
 test "the register lists each part with its builders, and sorts" {
-  tab = open_book(short_history())
+  tab = open_book(with_dome_finished())
   tab.click("Register of works")
   expect tab.texts(css("tbody tr:has(td:nth-child(6)) td:nth-child(1)"))
     == ["1180", "1196", "1206", "1216"]
@@ -112,7 +96,7 @@ test "the register lists each part with its builders, and sorts" {
 }
 
 fn with_dovecote() -> Book {
-  idle_to_the_tour(after_the_wall_of_glass([:work(:nave, :reuse(:dovecote))]))
+  idle_to_the_tour(after_the_wall_of_glass([convert(:nave, :dovecote)]))
 }
 
 test "the register doesn't have Odo beginning Aveline's dovecote" {
@@ -397,8 +381,7 @@ test "the guide's answer to the last letter depends on what it asks" {
     ),
   )
 
-  lucia_writes =
-    idle_until(Book { seed: 1 }, game => game.now.builder == :lucia and game.phase == :writing)
+  lucia_writes = idle_to_the_letter(idle_until_at_work(Book { seed: 1 }, :lucia))
   tab = open_book(then(lucia_writes, [:seal(instruction, "")]))
   for _ in 0..9 { tab.click(css("footer .primary")) }
   expect not tab.is_visible(reply)

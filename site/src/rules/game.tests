@@ -1,63 +1,31 @@
 import ../testing/samples { sample_book, sample_count }
-import ../testing/scripts { all_jobs }
+import ../testing/scenes { after_the_dome, odos_life }
+import ../testing/scripts {
+  all_jobs, convert, idle_to_the_letter, idle_until, idle_until_at_work, lay, prop, resume,
+  scripted, then, tours,
+}
 import ../testing/witness { expect_agreement, watch }
+import ./book { Book }
 
 // With this seed, Odo has the floods, Aveline the quarry feud, and so on down the list.
 const seed = 0
 
-fn at_work() -> Game {
-  var game = Game(seed)
-  game.go(:take_office)
-  game
-}
+fn last_event(game: Game) -> Event? { game.annals.last()?.event }
 
-// Makes a move, and turns away any patron who calls after it.
-fn Game.go(edit self, move: Move) {
-  @play(move)
-  if @phase is :audience(_) { @play(:refuse) }
-}
-
-fn Game.build(edit self, site: Site, job: Job) { @go(:work(site, job)) }
-
-fn Game.live_out(edit self) {
-  while @phase == :working { @go(:collect) }
-}
-
-fn Game.succeed(edit self, instruction: Instruction = :repay) {
-  @play(:seal(instruction, ""))
-  @go(:take_office)
-}
-
-fn Game.last_event(self) -> Event? { @annals.last()?.event }
-
-fn Game.verdict(self) -> Entry? {
-  @annals.last_where(entry => entry.event is :obeyed(_, _) | :defied(_, _))
+fn verdict_on_letter(game: Game) -> Event? {
+  game.annals.last_where(entry => entry.event is :obeyed(_, _) | :defied(_, _))?.event
 }
 
 // Odo has just promised a patron a footing, for a gift of 25 marks.
-fn with_promise() -> (Game, Request) {
-  var game = Game(seed)
-  game.play(:take_office)
-  game.play(:promise)
-  request = copy game.promises[0]
-  (game, request)
+fn with_promise() -> (Book, Request) {
+  book = scripted(seed, [:take_office, :promise])
+  (book, book.game().promises[0])
 }
 
 const dome = Spot { site: :nave, level: 3 }
 
-// Odo spends 16 + 10 + 10 years, and has 6 left for a 15-year dome.
-fn with_dome_abandoned() -> Game {
-  var game = at_work()
-  game.build(:nave, :begin(:bedrock))
-  game.build(:nave, :begin(:arcade))
-  game.build(:nave, :begin(:arcade))
-  game.build(:nave, :begin(:dome))
-  game
-}
-
 test "work takes years and marks, while the offerings come in" {
-  var game = at_work()
-  game.build(:choir, :begin(:piles))
+  game = scripted(seed, [:take_office, lay(:choir, :piles)]).game()
   expect game.now.year == 1192 and game.purse == 70 - 35 + 12 * 3
   expect game.cathedral.part(Spot { site: :choir, level: 0 }) == Part {
     design: :piles,
@@ -68,23 +36,22 @@ test "work takes years and marks, while the offerings come in" {
 }
 
 test "a builder's last work is left unfinished, and the debt is inherited with interest" {
-  var game = with_dome_abandoned()
+  // Odo spends 16 + 10 + 10 years, and has 6 left for a 15-year dome.
+  game = scripted(seed, odos_life).game()
   expect game.phase == :writing and game.now.year == 1222
   expect game.cathedral.stack(:nave).unfinished()?.reached == 4
   expect game.purse == 70 + 42 * 3 - 60 - 55 - 55 - 50
 
-  game.play(:seal(:repay, ""))
-  expect game.now == Credit { builder: :aveline, year: 1222 } and game.purse == -30
+  next = game.after(:seal(:repay, ""))
+  expect next.now == Credit { builder: :aveline, year: 1222 } and next.purse == -30
 }
 
 test "a successor can finish abandoned work or reuse it, but not build on it" {
-  var game = with_dome_abandoned()
-  game.succeed()
-  expect game.build(:nave, :begin(:timber_roof)) fails Refusal.impossible
-  expect game.build(:nave, :reuse(:alehouse)) fails Refusal.impossible
+  expect after_the_dome(:repay, [lay(:nave, :timber_roof)]) fails Refusal.impossible
+  expect after_the_dome(:repay, [convert(:nave, :alehouse)]) fails Refusal.impossible
 
-  game.build(:nave, :reuse(:windmill))
-  expect game.cathedral.part(Spot { site: :nave, level: 3 }) == Part {
+  game = after_the_dome(:repay, [convert(:nave, :windmill)]).game()
+  expect game.cathedral.part(dome) == Part {
     design: :dome,
     begun: Credit { builder: :odo, year: 1216 },
     reached: 4,
@@ -94,31 +61,27 @@ test "a successor can finish abandoned work or reuse it, but not build on it" {
 }
 
 test "abandoned work isn't taken up by someone who can't live to finish it" {
-  var game = with_dome_abandoned()
-  game.succeed()
-  while game.years_left() > 5 { game.go(:collect) }
-  expect game.build(:nave, :resume) fails Refusal.too_late
+  late = idle_until(after_the_dome(:repay), game => game.years_left() <= 5)
+  expect then(late, [resume(:nave)]) fails Refusal.too_late
 }
 
 test "the bankers lend up to their limit" {
-  var game = with_dome_abandoned()
-  game.succeed()
-  game.build(:choir, :begin(:piles))
-  expect game.purse == -30 - 43 + 8 * 3
-  expect game.build(:choir, :begin(:rose)) fails Refusal.too_dear
-  game.build(:choir, :begin(:arcade))
+  book = after_the_dome(:repay, [lay(:choir, :piles)])
+  expect book.game().purse == -30 - 43 + 8 * 3
+  expect then(book, [lay(:choir, :rose)]) fails Refusal.too_dear
+  expect then(book, [lay(:choir, :arcade)]) succeeds
 }
 
 test "every builder has a different trouble, and the book ends in 1480" (any_seed: Seed) {
-  var game = Game(any_seed), troubles = Set<Trouble>()
+  var book = Book { seed: any_seed }, troubles = Set<Trouble>()
   for _ in Builder.all {
+    book = idle_to_the_letter(book)
+    game = book.game()
     troubles.add(game.master().trouble)
-    game.go(:take_office)
-    game.live_out()
-    game.play(:seal(game.instructions()[0], ""))
+    book = then(book, [:seal(game.instructions()[0], "")])
   }
 
-  expect troubles.size == 7 and game.phase == :ended and game.now.year == 1480
+  expect troubles.size == 7 and book.game().phase == :ended and book.game().now.year == 1480
 }
 
 test "a patron has to be answered before any work is done" {
@@ -131,30 +94,27 @@ test "a patron has to be answered before any work is done" {
 }
 
 test "the second patron calls when half of a life has gone" {
-  var game = at_work()
-  while game.phase == :working { game.play(:collect) }
-  expect game.phase is :audience(_) and game.now.year == 1204
+  book = idle_until(scripted(seed, [:take_office, :refuse]), game => game.phase != :working)
+  expect book.game().phase is :audience(_) and book.game().now.year == 1204
 }
 
 test "a gift is paid at once, and kept when the promise is" {
-  (start, request) = with_promise()
-  var game = copy start
-  expect game.purse == 95
-  game.build(request.wish.spot.site, :begin(:rubble))
-  expect game.last_event() == :kept(request, request.wish.spot)
+  (book, request) = with_promise()
+  expect book.game().purse == 95
+  game = then(book, [lay(request.wish.spot.site, :rubble)]).game()
+  expect last_event(game) == :kept(request, request.wish.spot)
   expect game.purse == 95 - 20 + 9 * 3 and game.promises.is_empty()
 }
 
 test "a gift is given back if the builder's life ends first" {
-  (start, request) = with_promise()
-  var game = copy start
-  game.live_out()
-  expect game.last_event() == :broke(request)
+  (book, request) = with_promise()
+  game = idle_to_the_letter(book).game()
+  expect last_event(game) == :broke(request)
   expect game.purse == 70 + 42 * 6 and game.promises.is_empty()
 }
 
 test "a letter can only say something that suits the building, and briefly" {
-  var game = with_dome_abandoned()
+  var game = scripted(seed, odos_life).game()
   expect game.instructions() == [
     :work(Wish { spot: dome, want: :completion }),
     :work(Wish { spot: dome, want: :new_use }),
@@ -169,99 +129,67 @@ test "a letter can only say something that suits the building, and briefly" {
 }
 
 test "obeying a letter earns the legacy, and doing the opposite forfeits it" {
-  var game = with_dome_abandoned()
-  game.succeed(:work(Wish { spot: dome, want: :new_use }))
-  letter = game.letter else panic("no letter came")
+  book = after_the_dome(:work(Wish { spot: dome, want: :new_use }))
+  letter = book.game().letter else panic("no letter came")
 
-  var defiant = copy game
-  defiant.build(:nave, :resume)
-  expect defiant.verdict()?.event == :defied(letter, dome)
+  defiant = then(book, [resume(:nave)]).game()
+  expect verdict_on_letter(defiant) == :defied(letter, dome)
   expect defiant.purse == -30 + 9 * 3 - 94 and defiant.letter is none
 
-  var obedient = copy game
-  obedient.build(:nave, :reuse(:orchard))
-  expect obedient.verdict()?.event == :obeyed(letter, dome)
+  obedient = then(book, [convert(:nave, :orchard)]).game()
+  expect verdict_on_letter(obedient) == :obeyed(letter, dome)
   expect obedient.purse == -30 + 3 * 3 - 10 + 30 and obedient.letter is none
 }
 
 test "a site has been spared only when a whole life has passed without touching it" {
-  var game = with_dome_abandoned()
-  game.succeed(:spare(:nave))
-  game.build(:choir, :begin(:rubble))
-  expect game.verdict() is none
-
-  var meddler = copy game
-  meddler.build(:nave, :reuse(:orchard))
-  expect meddler.verdict()?.event is :defied(_, some(_))
-
-  game.live_out()
-  expect game.verdict()?.event is :obeyed(_, none)
+  book = after_the_dome(:spare(:nave), [lay(:choir, :rubble)])
+  expect verdict_on_letter(book.game()) is none
+  expect verdict_on_letter(then(book, [convert(:nave, :orchard)]).game()) is :defied(_, some(_))
+  expect verdict_on_letter(idle_to_the_letter(book).game()) is :obeyed(_, none)
 }
 
 test "the debt is repaid in the year that the purse is no longer empty" {
-  var game = with_dome_abandoned()
-  game.succeed(:repay)
-  game.go(:collect)
-  expect game.purse == -6 and game.verdict() is none
-  game.go(:collect)
-  expect game.purse == 18 + 30 and game.verdict()?.event is :obeyed(_, none)
+  owing = after_the_dome(:repay, tours(1)).game()
+  expect owing.purse == -6 and verdict_on_letter(owing) is none
+  clear = after_the_dome(:repay, tours(2)).game()
+  expect clear.purse == 18 + 30 and verdict_on_letter(clear) is :obeyed(_, none)
 }
 
 test "wonder comes from finished parts, reused ones, and faith kept" {
-  var game = with_dome_abandoned()
-  expect game.wonder() == 3 + 3
-  game.succeed(:work(Wish { spot: dome, want: :new_use }))
-  game.build(:nave, :reuse(:orchard))
-  expect game.wonder() == 3 + 3 + 5 + 2
+  expect scripted(seed, odos_life).game().wonder() == 3 + 3
+  book = after_the_dome(:work(Wish { spot: dome, want: :new_use }), [convert(:nave, :orchard)])
+  expect book.game().wonder() == 3 + 3 + 5 + 2
 }
 
 test "buttresses can go up beside unfinished work, and defy a letter to leave their site alone" {
-  var game = with_dome_abandoned()
-  game.succeed(:spare(:nave))
-  game.build(:nave, :buttress)
+  game = after_the_dome(:spare(:nave), [prop(:nave)]).game()
   expect game.now.year == 1228 and game.purse == -30 + 6 * 3 - 50 and game.wonder() == 3 + 3 + 1
   expect game.cathedral.stack(:nave).unfinished()?.design == :dome
-  expect game.verdict()?.event is :defied(_, some(spot)) and spot.is_buttress
+  expect verdict_on_letter(game) is :defied(_, some(spot)) and spot.is_buttress
 }
 
 test "buttresses are refused to a builder who wouldn't live to finish them" {
-  var game = with_dome_abandoned()
-  game.succeed()
-  while game.years_left() > 5 { game.go(:collect) }
-  expect game.build(:nave, :buttress) fails Refusal.too_late
-  expect game.build(:choir, :buttress) fails Refusal.impossible
+  late = idle_until(after_the_dome(:repay), game => game.years_left() <= 5)
+  expect then(late, [prop(:nave)]) fails Refusal.too_late
+  expect then(late, [prop(:choir)]) fails Refusal.impossible
 }
 
 // Aveline has made a windmill of Odo's dome. The nave's lower arcade has 7 to spare without it.
-fn with_windmill() -> Game {
-  var game = with_dome_abandoned()
-  game.succeed()
-  game.build(:nave, :reuse(:windmill))
-  game
-}
-
-fn Game.hand_on(edit self, instruction: Instruction = :spare(:north_tower)) {
-  @live_out()
-  @succeed(instruction)
-}
+fn with_windmill() -> Book { after_the_dome(:repay, [convert(:nave, :windmill)]) }
 
 test "a roof can be built over only by someone who comes after its finisher" {
-  var game = with_windmill()
-  expect game.build(:nave, :begin(:vault)) fails Refusal.impossible
-  game.hand_on()
-  expect game.after(:work(:nave, :begin(:dome))) succeeds
-  expect game.build(:nave, :begin(:arcade)) fails Refusal.impossible
+  expect then(with_windmill(), [lay(:nave, :vault)]) fails Refusal.impossible
+  thibaut = idle_until_at_work(with_windmill(), :thibaut)
+  expect then(thibaut, [lay(:nave, :dome)]) succeeds
+  expect then(thibaut, [lay(:nave, :arcade)]) fails Refusal.impossible
 
-  game.build(:nave, :begin(:vault))
-  game.hand_on()
-  expect game.build(:nave, :begin(:vault)) fails Refusal.impossible
+  margery = idle_until_at_work(then(thibaut, [lay(:nave, :vault)]), :margery)
+  expect then(margery, [lay(:nave, :vault)]) fails Refusal.impossible
 }
 
 test "a roof comes down as the job begins, but its offerings last until the job ends" {
-  var game = with_windmill()
-  game.hand_on()
-  (before, windmill) = (copy game, game.cathedral.part(dome))
-  game.build(:nave, :begin(:timber_roof))
+  before = idle_until_at_work(with_windmill(), :thibaut).game()
+  (game, windmill) = (before.after(lay(:nave, :timber_roof)), before.cathedral.part(dome))
 
   // Thibaut has the fever, and the windmill brought in 2 a year.
   expect game.now.year == 1267 + 5 + 2 + 3 and game.purse == before.purse + 10 * 5 - 30
@@ -271,11 +199,8 @@ test "a roof comes down as the job begins, but its offerings last until the job 
 }
 
 test "a letter that was obeyed stays so when its roof comes down" {
-  var game = with_dome_abandoned()
-  game.succeed(:work(Wish { spot: dome, want: :new_use }))
-  game.build(:nave, :reuse(:orchard))
-  game.hand_on()
-  game.build(:nave, :begin(:timber_roof))
+  book = after_the_dome(:work(Wish { spot: dome, want: :new_use }), [convert(:nave, :orchard)])
+  game = then(idle_until_at_work(book, :thibaut), [lay(:nave, :timber_roof)]).game()
   expect game.wonder() == 3 + 3 + 1 + 2
 }
 

@@ -1,16 +1,12 @@
 import ../testing/samples { random_book }
-import ./book { Book }
+import ../testing/scripts { lay, scripted }
 import ./builders { Builder }
 import ./game { Move }
 
-fn found_after(moves: List<Move>, level: Size) -> List<Peculiarity> {
-  book = Book { seed: 0, moves: [Move.take_office, Move.refuse] + moves }
+// What's peculiar about the part at this level, once Odo has begun these designs in the nave.
+fn found_in_nave(designs: List<Design>, level: Size) -> List<Peculiarity> {
+  book = scripted(0, [Move.take_office] + designs.map(design => lay(:nave, design)))
   accounts(book.game(), :nave)[level].peculiarities
-}
-
-fn on_nave(designs: [Design]) -> List<Move> {
-  // A refusal is passed over unless a patron is waiting.
-  designs.flat_map(design => [Move.work(:nave, :begin(design)), Move.refuse])
 }
 
 test "a plaque names nobody who had no hand in the part" (part: Part, builder: Builder) {
@@ -19,25 +15,24 @@ test "a plaque names nobody who had no hand in the part" (part: Part, builder: B
 }
 
 test "a humble roof is blamed on the support that ruled out a grand one" {
-  found = found_after(on_nave([:rubble, :stout_wall, :timber_roof]), 2)
+  found = found_in_nave([:rubble, :stout_wall, :timber_roof], 2)
   [:makeshift(wanted, support, spare)] = found else panic("there was no makeshift")
   expect wanted == :vault and support.design == :rubble and spare == 2
 }
 
 test "a humble roof on strong walls needs no excuse" {
-  expect found_after(on_nave([:piles, :stout_wall, :timber_roof]), 2).is_empty()
+  expect found_in_nave([:piles, :stout_wall, :timber_roof], 2).is_empty()
 }
 
 test "bedrock is wasted only if piles would have done" {
-  expect found_after(on_nave([:bedrock, :stout_wall, :stout_wall, :battlement]), 0)
-    == [:overbuilt(12)]
-  expect found_after(on_nave([:bedrock, :stout_wall, :stout_wall, :vault]), 0).is_empty()
+  expect found_in_nave([:bedrock, :stout_wall, :stout_wall, :battlement], 0) == [:overbuilt(12)]
+  expect found_in_nave([:bedrock, :stout_wall, :stout_wall, :vault], 0).is_empty()
 }
 
 test "the debt is blamed on the part that started it" {
-  moves = on_nave([:bedrock, :arcade, :arcade, :dome])
-  expect not found_after(moves, 2).any(it => it is :caused_debt(_))
-  expect found_after(moves, 3) == [:never_finished, :caused_debt(24)]
+  designs: List<Design> = [:bedrock, :arcade, :arcade, :dome]
+  expect not found_in_nave(designs, 2).any(it => it is :caused_debt(_))
+  expect found_in_nave(designs, 3) == [:never_finished, :caused_debt(24)]
 }
 
 test "each letter that was read, and each promise, is accounted for just once" {

@@ -7,7 +7,7 @@ import ../rules/designs { Site }
 import ../rules/estimates { Job }
 import ../rules/game { Game, Move, Seed }
 import ../words/names { capitalized, order, with_article }
-import ./scripts { idle_to_the_tour, idle_until }
+import ./scripts { idle_to_the_tour, idle_until, scripted }
 import ./witness { Work }
 
 pub const storage_key = "seven-master-builders"
@@ -91,7 +91,7 @@ pub fn terms(tab: BrowserTab, title: Str, class: Str) -> List<Text> {
 }
 
 // With seed 0, Odo has the floods and Aveline has the quarry feud.
-pub fn open_after(moves: List<Move>) -> BrowserTab { open_book(Book { seed: 0, moves }) }
+pub fn open_after(moves: List<Move>) -> BrowserTab { open_book(scripted(0, moves)) }
 
 // The years left, the purse or the debt, the offerings and the wonder.
 pub fn figures(tab: BrowserTab) -> List<Text> { tab.texts(css(".ledger dd:not(.candle)")) }

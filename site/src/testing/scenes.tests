@@ -2,6 +2,7 @@
 import ../rules/book { Book }
 import ../rules/designs { Design, Site }
 import ../rules/game { Move }
+import ../rules/letters { Instruction }
 import ../rules/spots { Spot }
 import ../rules/wishes { Wish }
 import ./scripts { idle_until, lay, scripted }
@@ -9,16 +10,21 @@ import ./scripts { idle_until, lay, scripted }
 // With seed 1, the Bishop is asking Odo for a footing for the choir.
 pub const first_call = Book { seed: 1, moves: [:take_office] }
 
-// Odo's whole life. He leaves 40% of a dome on the nave, and a debt of 24 marks.
+// Odo's whole life, with seed 0. He leaves 40% of a dome on the nave, and a debt of 24 marks.
 pub const odos_life: List<Move> = [
   :take_office,
   :refuse,
-  :work(:nave, :begin(:bedrock)),
-  :work(:nave, :begin(:arcade)),
+  lay(:nave, :bedrock),
+  lay(:nave, :arcade),
   :refuse,
-  :work(:nave, :begin(:arcade)),
-  :work(:nave, :begin(:dome)),
+  lay(:nave, :arcade),
+  lay(:nave, :dome),
 ]
+
+// After that life, Odo seals the instruction, and Aveline takes office and makes these moves.
+pub fn after_the_dome(instruction: Instruction, moves: List<Move> = []) -> Book {
+  scripted(0, odos_life + [:seal(instruction, ""), :take_office] + moves)
+}
 
 // Odo begins a wall of glass in the nave, which he loathes, and asks that it be put to a new use.
 // Aveline has no head for heights, and these are her moves.

@@ -11,6 +11,10 @@ pub const all_jobs: List<Job> = Design.all.map(it => Job.begin(it))
 
 pub fn lay(site: Site, design: Design) -> Move { :work(site, :begin(design)) }
 
+pub fn resume(site: Site) -> Move { :work(site, :resume) }
+
+pub fn convert(site: Site, reuse: Reuse) -> Move { :work(site, :reuse(reuse)) }
+
 pub fn prop(site: Site) -> Move { :work(site, :buttress) }
 
 pub fn tours(count: Size) -> List<Move> { List.filled(count, Move.collect) }
@@ -58,5 +62,7 @@ pub fn idle_until(take book: Book, should_stop: fn(Game) -> Bool) -> Book {
 pub fn idle_until_at_work(book: Book, builder: Builder) -> Book {
   idle_until(book, game => game.now.builder == builder and game.phase == :working)
 }
+
+pub fn idle_to_the_letter(book: Book) -> Book { idle_until(book, game => game.phase == :writing) }
 
 pub fn idle_to_the_tour(book: Book) -> Book { idle_until(book, _ => false) }

@@ -1,20 +1,15 @@
-import ../rules/book { Book }
 import ../rules/game { Move }
 import ../rules/ornaments { Ornament }
 import ../rules/patrons { Request }
 import ../rules/spots { Spot }
 import ../rules/wishes { Wish }
 import ../testing/samples { random_book }
-import ../testing/scripts { lay }
-
-fn played(moves: List<Move>) -> Game {
-  // A refusal is passed over unless a patron is waiting.
-  Book { seed: 0, moves: [Move.take_office] + moves.flat_map(move => [Move.refuse, move]) }.game()
-}
+import ../testing/scenes { odos_life }
+import ../testing/scripts { convert, idle_until_at_work, lay, scripted, then }
 
 test "a site with no roof is explained by what was done there" {
-  game =
-    played([lay(:north_tower, :rubble), lay(:north_tower, :stout_wall), lay(:south_tower, :piles)])
+  towers = [lay(:north_tower, :rubble), lay(:north_tower, :stout_wall), lay(:south_tower, :piles)]
+  game = scripted(0, [Move.take_office] + towers).game()
   expect remarks(game, :north_tower) == [
     "It has no roof, and needs buttresses before it can have one. After Odo’s stout wall, Odo’s rubble footing had 2 to spare. We say that it’s open to heaven.",
   ]
@@ -28,12 +23,8 @@ test "a site with no roof is explained by what was done there" {
 }
 
 test "a site that needs buttresses isn't blamed on a builder who found it so" {
-  game = played(
-    [lay(:north_tower, :rubble), lay(:north_tower, :stout_wall)]
-      + List.filled(7, Move.collect)
-      + [:seal(:spare(:north_tower), ""), :take_office, lay(:north_tower, :glass_wall)]
-  )
-
+  walls = scripted(0, [:take_office, lay(:north_tower, :rubble), lay(:north_tower, :stout_wall)])
+  game = then(idle_until_at_work(walls, :aveline), [lay(:north_tower, :glass_wall)]).game()
   expect game.cathedral.stack(:north_tower).parts.last()?.begun.builder == :aveline
   expect remarks(game, :north_tower) == [
     "It has no roof, and needs buttresses before it can have one. After Odo’s stout wall, Odo’s rubble footing had 2 to spare. We say that it’s open to heaven.",
@@ -41,16 +32,8 @@ test "a site that needs buttresses isn't blamed on a builder who found it so" {
 }
 
 test "reused work is credited to both of its builders, and the letter is quoted" {
-  game = played([
-    lay(:nave, :bedrock),
-    lay(:nave, :arcade),
-    lay(:nave, :arcade),
-    lay(:nave, :dome),
-    :seal(:spare(:nave), "I mean it."),
-    :take_office,
-    :work(:nave, :reuse(:windmill)),
-  ])
-
+  avelines_start = [Move.seal(:spare(:nave), "I mean it."), :take_office, convert(:nave, :windmill)]
+  game = scripted(0, odos_life + avelines_start).game()
   account = survey.accounts(game, :nave)[3]
   expect account.plaque == "Begun by Odo of Caen in 1216, and converted by Aveline de Sens in 1225."
   expect stories.story(account, game.cathedral).starts_with(
@@ -84,13 +67,13 @@ test "in any game, each part's story names whoever began it and whoever finished
 expect [54, 55, 84, 85, 109, 110].map(wonder => verdict(wonder).0) == [1, 2, 2, 3, 3, 4]
 
 test "the guide gives the debt that the works were left with" {
-  game = played([lay(:nave, :bedrock), lay(:nave, :arcade), lay(:nave, :arcade), lay(:nave, :dome)])
+  game = scripted(0, odos_life).game()
   expect finances(game)[0].starts_with("The works closed owing 24 marks,")
 }
 
 test "a shield and a gargoyle are each traced to a patron's visit" {
   wish = Wish { spot: Spot { site: :choir, level: 1 }, want: :design(:stout_wall) }
-  game = played([lay(:choir, :rubble), lay(:choir, :stout_wall)])
+  game = scripted(0, [:take_office, lay(:choir, :rubble), lay(:choir, :stout_wall)]).game()
   account = survey.accounts(game, :choir)[1]
   expect stories.story(account, game.cathedral).contains(
     "The gargoyle is the Bishop, who in 1180 asked Odo to lay a footing for the choir, and was refused."

@@ -3,10 +3,10 @@ import ./rules/book { Book }
 import ./rules/builders { Builder }
 import ./rules/designs { Design, Reuse, Site, Tier }
 import ./rules/estimates { Job, Trouble }
-import ./rules/game { Move, Phase }
+import ./rules/game { Move }
 import ./rules/wishes { Wish }
 import ./testing/reader { build, credits_in, figures, open_after, open_book, open_workshop, terms }
-import ./testing/samples { sample_book, sample_count }
+import ./testing/samples { all_samples, first_turn }
 import ./testing/scenes { after_the_dome, after_the_wall_of_glass, odos_life }
 import ./testing/scripts { idle_to_the_letter, idle_until, lay, scripted, then, tours }
 import ./testing/witness { Work, load_on, witness_of }
@@ -59,18 +59,9 @@ test "a design that's too heavy is blamed on the weakest support, though it's in
     == ["Too heavy. It weighs 2, and Odo’s wall of glass has 1 to spare."]
 }
 
-// The book up to the first time that this builder is in the phase.
-fn book_until(book: Book, builder: Builder, is_wanted: fn(Phase) -> Bool) -> Book {
-  var game = Game(book.seed)
-  for count, move in book.moves {
-    if game.now.builder == builder and is_wanted(game.phase) {
-      return Book { ..book, moves: book.moves[..count] }
-    }
-
-    game.play(move)
-  }
-
-  panic("that never happens in this book")
+// The sample game, up to when this builder is first free to choose a job.
+fn sample_at_work(number: Int, builder: Builder) -> Book {
+  first_turn([number], turn => turn.game.now.builder == builder and turn.game.phase == :working)
 }
 
 fn load_label(works: [Work], level: Size) -> Text? {
@@ -82,7 +73,7 @@ fn load_label(works: [Work], level: Size) -> Text? {
 
 test "late in a game, each site shows the witness's loads, and bars just what's too heavy" {
   set_time_limit(120s)
-  book = book_until(sample_book(each(1, 2)), :joan, phase => phase == :working)
+  book = sample_at_work(each(1, 2), :joan)
   seen = witness_of(book)
   tab = open_book(book)
   for site in Site.all {
@@ -113,7 +104,7 @@ test "late in a game, each site shows the witness's loads, and bars just what's 
 
 test "however a support is worded, its years go to those who the witness saw begin and finish it" {
   set_time_limit(120s)
-  book = book_until(sample_book(each(0..8)), :lucia, phase => phase == :working)
+  book = sample_at_work(each(0..8), :lucia)
   seen = witness_of(book)
   tab = open_book(book)
   for site in Site.all {
@@ -129,7 +120,7 @@ test "however a support is worded, its years go to those who the witness saw beg
 // words/testimony.tests checks the words themselves.
 test "a later patron's speech is about the building that's on the page" {
   builder = each(Builder.thibaut, Builder.wenzel, Builder.lucia)
-  book = book_until(sample_book(1), builder, phase => phase is :audience(_))
+  book = first_turn([1], it => it.game.now.builder == builder and it.game.phase is :audience(_))
   game = book.game()
   :audience(request) = game.phase else panic("nobody is calling")
   tab = open_book(book)
@@ -235,20 +226,11 @@ test "a trouble doesn't say that a dovecote takes longer" {
 
 // A book in which a builder who has this trouble is at work, beside a stump of this tier.
 fn facing_a_stump(trouble: Trouble, tier: Tier) -> Book {
-  for number in 0..sample_count {
-    book = sample_book(number)
-    var game = Game(book.seed)
-    for count, move in book.moves {
-      has_stump = Site.all.any(it => game.cathedral.stack(it).unfinished()?.design.tier == tier)
-      if has_stump and game.phase == :working and game.master().trouble == trouble {
-        return Book { ..book, moves: book.moves[..count] }
-      }
-
-      game.play(move)
-    }
-  }
-
-  panic("no sample game has one")
+  first_turn(all_samples, turn => {
+    game = turn.game
+    has_stump = Site.all.any(it => game.cathedral.stack(it).unfinished()?.design.tier == tier)
+    has_stump and game.phase == :working and game.master().trouble == trouble
+  })
 }
 
 // The other troubles say "footings", "storeys" or "roofs of every kind", which a reader might take

@@ -6,7 +6,7 @@ import ./rules/offers { outcome_of, tour_omens }
 import ./rules/spots { Spot }
 import ./rules/wishes { Wish }
 import ./testing/reader { figures, job_title, open_book, open_workshop, terms }
-import ./testing/samples { legal_moves, sample_book, sample_count }
+import ./testing/samples { all_samples, first_turn, legal_moves, sample_book, sample_count }
 import ./testing/scripts { idle_to_the_letter, lay, scripted, then, tours }
 import ./testing/witness { Witness, watch, witness_of }
 import ./words/names { capitalized }
@@ -97,21 +97,10 @@ fn foreseen(game: Game, before: Witness, move: Move) -> List<Text> {
 
 // The last sample game in which a tour, or else a job, should say this, up to just before that.
 fn about_to_say(phrase: Str, by_tour: Bool) -> Book {
-  for number in reverse 0..sample_count {
-    book = sample_book(number)
-    var game = Game(book.seed), witness = Witness {}
-    for count, move in book.moves {
-      is_wanted = if by_tour { move == :collect } else { move is :work(_, _) }
-      if is_wanted and foreseen(game, witness, move).any(it => it.contains(phrase)) {
-        return Book { ..book, moves: book.moves[..count] }
-      }
-
-      witness.see(game, move)
-      game.play(move)
-    }
-  }
-
-  panic("no sample game has one")
+  first_turn(all_samples.reversed(), turn => {
+    is_wanted = if by_tour { turn.move == :collect } else { turn.move is :work(_, _) }
+    is_wanted and foreseen(turn.game, turn.witness, turn.move).any(it => it.contains(phrase))
+  })
 }
 
 // Turns to the move's button, and leaves out what it says about the building itself.

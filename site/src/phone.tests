@@ -5,7 +5,7 @@ import ./rules/designs { Site }
 import ./rules/game { Game }
 import ./rules/offers { tour_omens }
 import ./testing/reader { figures, make_move, open_book }
-import ./testing/samples { sample_book, sample_count }
+import ./testing/samples { sample_book, turn_with_most }
 import ./words/names
 import ./words/news
 
@@ -100,26 +100,9 @@ test "on any small screen, the ledger and the news are in view after every move 
   }
 }
 
-// The sample games' moment that scores highest, as a book that ends there.
-fn moment_with_most(score: fn(Game) -> Int) -> Book {
-  var best = Book { seed: 0 }, most = 0
-  for number in 0..sample_count {
-    book = sample_book(number)
-    var game = Game(book.seed)
-    for count, move in book.moves {
-      game.play(move)
-      if score(game) > most {
-        (best, most) = (Book { ..book, moves: book.moves[..count + 1] }, score(game))
-      }
-    }
-  }
-
-  best
-}
-
 test "even the longest news is in view on the smallest phone, and leaves room for the audience" {
   set_time_limit(120s)
-  book = moment_with_most(game => {
+  book = turn_with_most(game => {
     if game.phase is not :audience(_) { return 0 }
     entries = game.annals.filter(entry => entry.by == game.now)
     entries.filter_map(entry => news.report(entry, game.cathedral)).sum(report => report.size)
@@ -138,7 +121,7 @@ const widths = [320, 340, 360, 390, 600, 860, 861, 1024, 1366]
 test "from 320 pixels up, the fullest workshops have whole tabs and don't scroll sideways" {
   set_time_limit(120s)
   measure = each("parts", "omens", "figures")
-  tab = open_book(moment_with_most(game => {
+  tab = open_book(turn_with_most(game => {
     if game.phase != :working { return 0 }
     match measure {
       "parts" => game.cathedral.standing_parts().size

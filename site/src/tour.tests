@@ -6,7 +6,7 @@ import ./rules/letters { Instruction }
 import ./rules/survey
 import ./rules/wishes { Wish }
 import ./testing/reader { make_move, open_book, registered_as }
-import ./testing/samples { random_book, sample_book, sample_where }
+import ./testing/samples { random_book, sample_where }
 import ./testing/scenes { after_the_dome, after_the_wall_of_glass }
 import ./testing/scripts {
   convert, idle_to_the_letter, idle_to_the_tour, idle_until_at_work, resume, then,
@@ -255,14 +255,9 @@ test "the keyboard alone leads round a whole game's tour, and lights up each par
 
 // A whole game in which this builder finishes another's part as it was drawn.
 fn book_with_seam(finisher: Builder) -> Book {
-  for number in 0..50 {
-    parts = sample_book(number).game().cathedral.standing_parts().map(((_, part)) => part)
-    if parts.any(it => it.finished?.builder == finisher and it.reached < 10 and it.reuse is none) {
-      return sample_book(number)
-    }
-  }
-
-  panic("no sample game has one")
+  sample_where((_, witness) => witness.standing().any(work => {
+    work.finished?.builder == finisher and work.begun.builder != finisher and work.reuse is none
+  }))
 }
 
 // The guide tells visitors that they can tell who built a part by its stone.

@@ -129,6 +129,44 @@ pub fn with_exact_rescue() -> Book {
   }))
 }
 
+// A point in a game, just before `move` is made. `book` ends there.
+pub data Turn { book: Book, game: Game, witness: Witness, move: Move }
+
+// Each turn after the book's first.
+fn turns_of(book: Book) -> List<Turn> {
+  var turns = List<Turn>()
+  _ = watch(book, (game, witness) => {
+    made = turns.size + 1
+    move = book.moves.get(made) else return
+    turns.push(Turn { book: Book { ..book, moves: book.moves[..made] }, game, witness, move })
+  })
+
+  turns
+}
+
+pub const all_samples: List<Int> = List.filled_by(sample_count, number => number)
+
+// The first of these sample games to have such a turn, up to that turn.
+pub fn first_turn(numbers: [Int], is_wanted: fn(Turn) -> Bool) -> Book {
+  for number in numbers {
+    if turns_of(sample_book(number)).first_where(is_wanted) is some(turn) { return turn.book }
+  }
+
+  panic("none of them has one")
+}
+
+// The sample game that has the highest scoring turn, up to that turn.
+pub fn turn_with_most(score: fn(Game) -> Int) -> Book {
+  var best = Book { seed: 0 }, most = 0
+  for number in all_samples {
+    for turn in turns_of(sample_book(number)) {
+      if score(turn.game) > most { (best, most) = (turn.book, score(turn.game)) }
+    }
+  }
+
+  best
+}
+
 test "the sample games have every way in which putting a patron off can end" {
   var endings = Set<Text>()
   for number in pinned_count..sample_count {

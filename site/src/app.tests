@@ -1,6 +1,6 @@
 import test_tabs { css, open_tab }
 import ./rules/book { Book }
-import ./testing/reader { figures, open_after, open_book, storage_key }
+import ./testing/reader { duties, figures, open_after, open_book, storage_key }
 import ./testing/samples { random_book }
 
 with test_tabs
@@ -39,14 +39,14 @@ test "a patron describes the site, and pays for a promise" {
 
   tab.click("Promise")
   expect figures(tab) == ["42 years left", "95 marks", "3 a year", "0"]
-  expect tab.texts(css(".duties li")) == ["For the Bishop: lay a footing for the choir"]
+  expect duties(tab) == ["For the Bishop: lay a footing for the choir"]
 }
 
 test "a patron who is refused pays nothing" {
   tab = open_after([:take_office])
   tab.click("Refuse")
   expect figures(tab) == ["42 years left", "70 marks", "3 a year", "0"]
-  expect tab.count(css(".duties li")) == 0
+  expect duties(tab).is_empty()
 }
 
 test "no spread is wider than a phone" {

@@ -4,7 +4,7 @@ import ./rules/book { Book }
 import ./rules/game { Move }
 import ./rules/spots { Spot }
 import ./rules/wishes { Wish }
-import ./testing/reader { figures, open_book, open_stop }
+import ./testing/reader { figures, open_book, open_stop, year_on }
 import ./testing/scripts { lay, scripted, then }
 
 with test_tabs
@@ -20,7 +20,7 @@ test "the guide tells of no debt if a legacy cleared it as the job ended" {
 
   obeyed = then(book, [lay(:porch, :stout_wall)])
   after = open_book(obeyed)
-  expect after.is_visible("Year 1237") and figures(after)[1] == "20 marks"
+  expect year_on(after) == 1237 and figures(after)[1] == "20 marks"
   expect after.count(css(".ledger .in-debt")) == 0
 
   story = open_stop(obeyed, :porch).texts(css("#account-1 p"))[0]

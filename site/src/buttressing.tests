@@ -1,8 +1,10 @@
 // Buttresses, from the workshop to the tour.
-import test_tabs { css, wait }
+import test_tabs { css }
 import ./rules/book { Book }
 import ./rules/game { Move }
-import ./testing/reader { build, figures, offered, open_stop, open_workshop, terms }
+import ./testing/reader {
+  build, figures, hold_still, offered, open_stop, open_workshop, register_rows, terms, year_on,
+}
 import ./testing/scripts { idle_until_at_work, lay, prop, scripted, then, tours }
 import ./words/guide
 
@@ -28,7 +30,7 @@ test "buttresses let a rubble footing carry a vault" {
   expect offered(tab) == ["Timber roof", "Battlement", "Stone vault", "Spire", "Dome"]
 
   build(tab, "Stone vault")
-  expect tab.texts(css(".calendar dt")) == ["Year 1208"]
+  expect year_on(tab) == 1208
   expect tab.texts(css(".in-debt dd")) == ["26 marks"] and figures(tab)[3] == "10"
 }
 
@@ -53,7 +55,7 @@ test "flying buttresses add 3 more, and each set is drawn in its own builder's s
   expect tab.count(css("[data-site=north_tower] .part > .by-aveline.as-flying_buttresses")) == 1
 
   for title in ["Tour the relics", "Tour the relics", "Spire"] { build(tab, title) }
-  expect tab.texts(css(".calendar dt")) == ["Year 1257"]
+  expect year_on(tab) == 1257
   expect tab.texts(css(".in-debt dd")) == ["100 marks"] and figures(tab)[3] == "22"
 }
 
@@ -111,7 +113,7 @@ test "buttresses have a plaque, a story that names what needed them, and a row i
   expect tab.count(css(".part.lit .as-buttresses")) == 1 and tab.count(css(".part.lit")) == 1
 
   tab.click("Register of works")
-  expect tab.texts(css("tbody tr:has(td:nth-child(6)) td"))[12..18]
+  expect register_rows(tab)[2]
     == ["1191", "Buttresses", "Porch", "Odo of Caen", "1197", "Odo of Caen"]
 }
 
@@ -147,9 +149,7 @@ test "a humble roof is explained by the strength that there was at the time" {
 
 test "at a site's stop, both sets are on the stage, and neither hides the guide" {
   tab = open_stop(with_both_sets(), :north_tower)
-  tab.set_reduced_motion(true)
-  tab.resize(1366, 768)
-  wait(3s)
+  hold_still(tab)
   (stage, guide) = (tab.bounding_box(css(".stage")), tab.bounding_box(css(".guide > svg")))
   for set in ["buttresses", "flying_buttresses"] {
     box = tab.bounding_box(css(".part > .as-{set}"))

@@ -1,6 +1,6 @@
 import test_tabs { css, open_tab, role }
 import ./rules/game { Move }
-import ./testing/reader { figures, open_after }
+import ./testing/reader { figures, open_after, pick_site }
 import ./testing/scenes { odos_life }
 import ./testing/scripts { convert, resume, tours }
 
@@ -74,7 +74,7 @@ test "whatever interrupts a letter, the successor reads what was written" {
       }
       :take_back => {
         tab.click("Take back")
-        tab.click(role(:tab, "Nave"))
+        pick_site(tab, :nave)
         tab.click("Dome")
       }
       :nearly_start_again => {

@@ -1,10 +1,10 @@
 // What the ledger and the guide say of a letter about the debt.
-import test_tabs { css, role }
+import test_tabs { css }
 import ./rules/book { Book }
 import ./rules/game { Move }
-import ./testing/reader { figures, open_book }
+import ./testing/reader { duties, figures, open_book, open_way_out, pick_site }
 import ./testing/samples { sample_book, sample_count, with_exact_rescue }
-import ./testing/scripts { idle_to_the_tour, lay, scripted }
+import ./testing/scripts { lay, scripted }
 import ./testing/witness { watch }
 
 with test_tabs
@@ -19,11 +19,7 @@ const spending = [
   lay(:nave, :vault), lay(:porch, :bedrock), lay(:choir, :stout_wall), lay(:porch, :stout_wall),
 ]
 
-fn said_at_the_way_out(book: Book) -> Text {
-  tab = open_book(idle_to_the_tour(book))
-  for _ in 0..9 { tab.click(css("footer .primary")) }
-  tab.texts(css(".remark"))[0]
-}
+fn said_at_the_way_out(book: Book) -> Text { open_way_out(book).texts(css(".remark"))[0] }
 
 test "the guide admits that a gift cleared the debt, though it didn't last" {
   expect figures(open_book(after_the_alewife_calls([:promise])))[1] == "22 marks"
@@ -53,16 +49,16 @@ test "a gift that outlasts a tour of the relics has paid off the debt" {
 test "the reminder says that a gift doesn't count, for as long as it has left nothing owing" {
   plain = "O For Odo: pay off the debt"
   tab = open_book(after_the_alewife_calls([]))
-  expect figures(tab)[1] == "18 marks" and tab.texts(css(".duties li")) == [plain]
+  expect figures(tab)[1] == "18 marks" and duties(tab) == [plain]
 
   tab.click("Promise")
   expect figures(tab)[1] == "22 marks" and not tab.screen().contains("legacy of")
-  expect tab.texts(css(".duties li"))[0]
+  expect duties(tab)[0]
     == "{plain}. A gift alone doesn’t count. End a job or a tour of the relics owing nothing."
 
-  tab.click(role(:tab, "Nave"))
+  pick_site(tab, :nave)
   tab.click("Stone vault")
-  expect tab.texts(css(".in-debt dd")) == ["69 marks"] and tab.texts(css(".duties li"))[0] == plain
+  expect tab.texts(css(".in-debt dd")) == ["69 marks"] and duties(tab)[0] == plain
 }
 
 test "a reminder speaks of a gift just when the witness has seen one clear the debt this year" {

@@ -5,7 +5,10 @@ import ./rules/designs { Design, Reuse, Site, Tier }
 import ./rules/estimates { Job, Trouble }
 import ./rules/game { Move }
 import ./rules/wishes { Wish }
-import ./testing/reader { build, credits_in, figures, open_after, open_book, open_workshop, terms }
+import ./testing/reader {
+  build, credits_in, duties, figures, open_after, open_book, open_workshop, pick_site, terms,
+  year_on,
+}
 import ./testing/samples { all_samples, first_turn }
 import ./testing/scenes { after_the_dome, after_the_wall_of_glass, odos_life }
 import ./testing/scripts { idle_to_the_letter, idle_until, lay, scripted, then, tours }
@@ -17,7 +20,7 @@ const at_work: List<Move> = [:take_office, :refuse]
 
 test "building a footing spends what its offer said, and draws it on its site" {
   tab = open_after(at_work)
-  tab.click(role(:tab, "Nave"))
+  pick_site(tab, :nave)
   expect tab.texts(css(".price"))
     == ["9 years, 20 marks", "12 years, 35 marks", "16 years, 60 marks"]
   expect tab.texts(css(".qualities"))[1] == "Carries 12"
@@ -37,10 +40,10 @@ test "each support shows its load, and a design that's too heavy names the one a
 
   expect tab.texts(css(".load")) == ["carries 0 of 16", "carries 5 of 7"]
   expect tab.is_disabled("Stone vault") and tab.is_enabled("Battlement")
-  expect tab.texts(css("[aria-label='Stone vault'] .objection"))
+  expect terms(tab, "Stone vault", "objection")
     == ["Too heavy. It weighs 4, and Odo’s rubble footing has 2 to spare."]
 
-  expect tab.texts(css("[aria-label='Wall of glass'] .omen"))
+  expect terms(tab, "Wall of glass", "omen")
     == ["The site would need buttresses before it could be roofed"]
 }
 
@@ -54,8 +57,8 @@ test "a design that's too heavy is blamed on the weakest support, though it's in
     lay(:crossing, :arcade),
   ])
 
-  tab.click(role(:tab, "Crossing"))
-  expect tab.texts(css("[aria-label=Battlement] .objection"))
+  pick_site(tab, :crossing)
+  expect terms(tab, "Battlement", "objection")
     == ["Too heavy. It weighs 2, and Odo’s wall of glass has 1 to spare."]
 }
 
@@ -78,7 +81,7 @@ test "late in a game, each site shows the witness's loads, and bars just what's 
   tab = open_book(book)
   for site in Site.all {
     works = seen.on(site)
-    tab.click(role(:tab, names.capitalized(site.label)))
+    pick_site(tab, site)
     labels = List.filled_by(works.size, level => load_label(works, level))
     expect tab.texts(css(".load")) == labels.filter_map(it => it).reversed()
 
@@ -94,7 +97,7 @@ test "late in a game, each site shows the witness's loads, and bars just what's 
     expect tab.count(css(".offer")) == designs.size + sets
     for design in designs {
       label = names.capitalized(design.label)
-      objections = tab.texts(css("[aria-label='{label}'] .objection"))
+      objections = terms(tab, label, "objection")
       expect tab.is_disabled(label) == not objections.is_empty()
       expect objections.any(it => it.starts_with("Too heavy."))
         == not seen.allows(site, design, :joan)
@@ -108,7 +111,7 @@ test "however a support is worded, its years go to those who the witness saw beg
   seen = witness_of(book)
   tab = open_book(book)
   for site in Site.all {
-    tab.click(role(:tab, names.capitalized(site.label)))
+    pick_site(tab, site)
     listed = seen.on(site).reversed() + seen.against(site)
     credits = listed.map(work => [some(work.begun), work.finished].filter_map(it => it))
     lines = tab.texts(css(".supports li > span:first-child"))
@@ -130,10 +133,9 @@ test "a later patron's speech is about the building that's on the page" {
 
 test "an offer says when it would keep a promise, and then it does" {
   tab = open_after([:take_office, :promise])
-  expect tab.texts(css("[aria-label='Rubble footing'] .omen"))
-    == ["Keeps your promise to the Bishop"]
+  expect terms(tab, "Rubble footing", "omen") == ["Keeps your promise to the Bishop"]
   tab.click("Rubble footing")
-  expect tab.count(css(".duties li")) == 0
+  expect duties(tab).is_empty()
   expect figures(tab) == ["33 years left", "102 marks", "3 a year", "2"]
 }
 
@@ -171,9 +173,8 @@ test "a double click makes one move" {
 
 test "an offer warns that a life is too short for it, and the work is drawn unfinished" {
   tab = open_after(odos_life[..6])
-  tab.click(role(:tab, "Nave"))
-  expect tab.texts(css("[aria-label=Dome] .omen"))
-    == ["You’ll live to build, and pay for, only 40%"]
+  pick_site(tab, :nave)
+  expect terms(tab, "Dome", "omen") == ["You’ll live to build, and pay for, only 40%"]
   tab.click("Dome")
   expect tab.texts(css(".news")) == ["1222. Work stops on Odo’s dome on the nave."]
   expect tab.count(css("[data-site=nave] .scaffolding")) == 1
@@ -198,7 +199,7 @@ test "a successor inherits the stump, the debt and a letter that stays sealed un
 
   tab.click("Take up the compasses")
   tab.click("Refuse")
-  expect tab.texts(css(".duties li")) == ["O For Odo: find a new use for Odo’s dome on the nave"]
+  expect duties(tab) == ["O For Odo: find a new use for Odo’s dome on the nave"]
   expect tab.texts(css("h3")) == ["What is to become of Odo’s dome?"]
   expect tab.texts(css(".supports li > span:first-child"))[0] == "Odo’s dome, begun 1216"
   expect tab.texts(css(".omen"))
@@ -212,15 +213,15 @@ test "a successor inherits the stump, the debt and a letter that stays sealed un
 
 test "a trouble doesn't say that a dovecote takes longer" {
   tab = open_book(after_the_wall_of_glass([:refuse]))
-  tab.click(role(:tab, "Nave"))
-  expect tab.texts(css("[aria-label=Dovecote] .price")) == ["3 years, 10 marks"]
+  pick_site(tab, :nave)
+  expect terms(tab, "Dovecote", "price") == ["3 years, 10 marks"]
   expect tab.texts(css(".nameplate small"))
     == ["No head for heights. Any design above the first storey takes 3 years longer."]
 
   expect tab.texts(css(".site-panel p"))
     == ["A new use always takes 3 years and 10 marks, whatever your troubles."]
 
-  tab.click(role(:tab, "Choir"))
+  pick_site(tab, :choir)
   expect not tab.screen().contains("A new use")
 }
 
@@ -241,7 +242,7 @@ test "whatever the trouble, a workshop says what new uses take just where they'r
   book = facing_a_stump(trouble, tier)
   tab = open_book(book)
   for site in Site.all {
-    tab.click(role(:tab, names.capitalized(site.label)))
+    pick_site(tab, site)
     reuses = Reuse.all.map(it => "[aria-label='{names.capitalized(it.label)}']").join(", ")
     prices = tab.texts(css(":is({reuses}) .price"))
     has_stump = book.game().cathedral.stack(site).unfinished() is not none
@@ -260,7 +261,7 @@ test "a support that took two builders gives each of them their own year" {
   )
 
   tab = open_after(odos_life + [:seal(:repay, ""), :take_office, :refuse, :work(:nave, job)])
-  tab.click(role(:tab, "Nave"))
+  pick_site(tab, :nave)
   expect tab.texts(css(".supports li > span:first-child"))[0] == expected
 }
 
@@ -289,7 +290,7 @@ test "a promise that outlives its builder is paid back" {
 
 test "a roof adds to the offerings, as its offer says" {
   tab = open_after(at_work + [lay(:choir, :rubble), lay(:choir, :stout_wall)])
-  expect tab.texts(css("[aria-label=Battlement] .qualities")) == ["Weighs 2, wonder 3, +1 a year"]
+  expect terms(tab, "Battlement", "qualities") == ["Weighs 2, wonder 3, +1 a year"]
   tab.click("Battlement")
   expect figures(tab)[2..] == ["4 a year", "5"]
 }
@@ -304,12 +305,12 @@ test "each part is drawn on top of the one that carries it" {
 
 test "wary bankers lend nothing, and a site's heading says when it could be roofed" {
   tab = open_workshop(scripted(6, [:take_office, lay(:nave, :bedrock)]), :nave)
-  expect tab.texts(css(".calendar dt")) == ["Year 1192"] and figures(tab)[1] == "46 marks"
+  expect year_on(tab) == 1192 and figures(tab)[1] == "46 marks"
   expect tab.texts(css("h3")) == ["Raise the nave"] and tab.is_disabled("Rose window")
   expect terms(tab, "Rose window", "objection") == ["Too dear. The bankers will lend you nothing."]
 
   build(tab, "Arcade")
-  expect tab.texts(css(".calendar dt")) == ["Year 1202"] and figures(tab)[1] == "21 marks"
+  expect year_on(tab) == 1202 and figures(tab)[1] == "21 marks"
   expect tab.texts(css("h3")) == ["Raise the nave, or roof it"]
     and tab.count(css(".in-debt dd")) == 0
 }
@@ -320,7 +321,7 @@ test "a debt grows when it's handed on, and the bankers won't let it pass 100 ma
   expect open_book(arrival).texts(css(".news")) == ["1222. The bankers add 6 marks to the debt."]
 
   tab = open_workshop(then(arrival, [:take_office, lay(:choir, :piles)]), :choir)
-  expect tab.texts(css(".calendar dt")) == ["Year 1230"]
+  expect year_on(tab) == 1230
   expect tab.texts(css(".in-debt dd")) == ["49 marks"]
   expect terms(tab, "Rose window", "price") == ["12 years, 149 marks"]
   expect tab.is_disabled("Rose window")
@@ -331,11 +332,11 @@ test "a debt grows when it's handed on, and the bankers won't let it pass 100 ma
 
 test "a stump can be finished with no year to spare, and after that it can only be reused" {
   tab = open_workshop(after_the_dome(:spare(:nave), tours(9)), :nave)
-  expect tab.texts(css(".calendar dt")) == ["Year 1258"] and figures(tab)[0] == "9 years left"
+  expect year_on(tab) == 1258 and figures(tab)[0] == "9 years left"
   expect terms(tab, "Finish it", "price") == ["9 years, 94 marks"] and tab.is_enabled("Finish it")
 
   tab.click("Tour the relics")
-  expect tab.texts(css(".calendar dt")) == ["Year 1262"] and tab.is_disabled("Finish it")
+  expect year_on(tab) == 1262 and tab.is_disabled("Finish it")
   expect terms(tab, "Finish it", "objection")
     == ["You wouldn’t live to finish it, and no wall is abandoned twice."]
   expect tab.is_enabled("Windmill")
@@ -363,6 +364,6 @@ test "a letter that's forfeit stays so, though buttresses later let it be carrie
   build(tab, "Buttresses")
   expect terms(tab, "Stout wall", "omen").is_empty()
   build(tab, "Stout wall")
-  expect tab.texts(css(".calendar dt")) == ["Year 1254"]
+  expect year_on(tab) == 1254
   expect figures(tab)[1] == "226 marks" and figures(tab)[3] == "6"
 }

@@ -1,11 +1,13 @@
 // What a job or a tour of the relics says that it would mean for patrons and for the letter.
-import test_tabs { BrowserTab, css, role }
+import test_tabs { BrowserTab }
 import ./rules/book { Book }
 import ./rules/game { Game, Move }
 import ./rules/offers { outcome_of, tour_omens }
 import ./rules/spots { Spot }
 import ./rules/wishes { Wish }
-import ./testing/reader { figures, job_title, open_book, open_workshop, terms }
+import ./testing/reader {
+  duties, figures, job_title, open_book, open_workshop, pick_site, terms, year_on,
+}
 import ./testing/samples { all_samples, first_turn, legal_moves, sample_book, sample_count }
 import ./testing/scripts { idle_to_the_letter, lay, scripted, then, tours }
 import ./testing/witness { Witness, watch, witness_of }
@@ -18,22 +20,20 @@ const tour = "Tour the relics"
 
 fn omens(tab: BrowserTab, title: Str) -> List<Text> { terms(tab, title, "omen") }
 
-fn duties(tab: BrowserTab) -> List<Text> { tab.texts(css(".duties li")) }
-
 test "a job or a tour warns that it leaves too few years for a promise, which breaks no sooner" {
   too_few = "Leaves too few years to keep your promise to the Bishop"
   breaks = "Breaks your promise to the Bishop: −25 marks"
   moves = [Move.take_office, :promise] + tours(6) + [lay(:porch, :bedrock)]
   tab = open_workshop(scripted(1, moves), :choir)
-  expect tab.is_visible("Year 1216") and figures(tab)[0] == "6 years left"
+  expect year_on(tab) == 1216 and figures(tab)[0] == "6 years left"
   expect omens(tab, "Rubble footing") == ["Keeps your promise to the Bishop"]
 
-  tab.click(role(:tab, "Nave"))
+  pick_site(tab, :nave)
   expect omens(tab, "Rubble footing") == [too_few] and omens(tab, tour) == [too_few]
   expect omens(tab, "Piled footing") == ["You’ll live to build, and pay for, only 70%", breaks]
 
   tab.click("Rubble footing")
-  expect tab.is_visible("Year 1221") and figures(tab)[1] == "210 marks"
+  expect year_on(tab) == 1221 and figures(tab)[1] == "210 marks"
   expect duties(tab) == ["For the Bishop: lay a footing for the choir"]
   expect omens(tab, tour) == [breaks]
 
@@ -53,12 +53,12 @@ test "a job or a tour warns that it leaves too few years for a letter, unless it
     if tab.is_visible("Refuse") { tab.click("Refuse") }
   }
 
-  tab.click(role(:tab, "Porch"))
-  expect tab.is_visible("Year 1250") and figures(tab)[0] == "17 years left"
+  pick_site(tab, :porch)
+  expect year_on(tab) == 1250 and figures(tab)[0] == "17 years left"
   expect omens(tab, tour) == [too_few] and omens(tab, "Rubble footing") == [too_few]
 
   tab.click(tour)
-  expect tab.is_visible("Year 1254") and duties(tab) == ["O For Odo: give the nave a stout wall"]
+  expect year_on(tab) == 1254 and duties(tab) == ["O For Odo: give the nave a stout wall"]
   expect omens(tab, tour).is_empty() and omens(tab, "Rubble footing").is_empty()
 }
 
@@ -106,7 +106,7 @@ fn about_to_say(phrase: Str, by_tour: Bool) -> Book {
 // Turns to the move's button, and leaves out what it says about the building itself.
 fn said_of(tab: BrowserTab, game: Game, move: Move) -> List<Text> {
   :work(site, job) = move else return omens(tab, tour).sorted()
-  tab.click(role(:tab, capitalized(site.label)))
+  pick_site(tab, site)
   title = job_title(game, site, job)
   omens(tab, title).filter(it => not it.contains("roofed") and not it.contains("live to")).sorted()
 }

@@ -1,12 +1,11 @@
 // What a reader can see on a small screen.
-import test_tabs { BoundingBox, BrowserTab, css, role }
+import test_tabs { BoundingBox, BrowserTab, css }
 import ./rules/book { Book }
 import ./rules/designs { Site }
 import ./rules/game { Game }
 import ./rules/offers { tour_omens }
-import ./testing/reader { figures, make_move, open_book }
+import ./testing/reader { figures, make_move, open_book, pick_site }
 import ./testing/samples { sample_book, turn_with_most }
-import ./words/names
 import ./words/news
 
 with test_tabs
@@ -136,7 +135,7 @@ test "from 320 pixels up, the fullest workshops have whole tabs and don't scroll
     expect_whole_tabs(tab)
     expect not tab.overflows_horizontally(css(".ledger dl, footer button"))
     for site in if width == 320 { Site.all[..] } else { [Site.crossing][..] } {
-      tab.click(role(:tab, names.capitalized(site.label)))
+      pick_site(tab, site)
       expect_no_sideways_scrolling(tab)
     }
   }

@@ -1,6 +1,8 @@
 // Books that the first edition saved, and how they play on.
-import test_tabs { BrowserTab, css, role }
-import ./testing/reader { figures, open_book, open_old_book }
+import test_tabs { BrowserTab, css }
+import ./testing/reader {
+  figures, open_book, open_old_book, pick_site, walk_to_the_way_out, year_on,
+}
 import ./testing/scenes { all_roofed }
 
 with test_tabs
@@ -20,7 +22,7 @@ test "a tour of the relics takes 4 years, though every site is roofed" {
 
 test "an old book opens where it was left, and plays on by the new rules, even after a reload" {
   tab = open_at_lucia()
-  expect tab.texts(css(".calendar dt")) == ["Year 1437"] and not tab.is_visible("Promise")
+  expect year_on(tab) == 1437 and not tab.is_visible("Promise")
   expect figures(tab) == ["43 years left", "381 marks", "11 a year", "41"]
 
   tab.click("Tour the relics")
@@ -35,11 +37,11 @@ test "an old book opens where it was left, and plays on by the new rules, even a
 
 test "in an old book, the roofs can be built over, and the next patron asks for a better one" {
   tab = open_at_lucia()
-  tab.click(role(:tab, "Porch"))
+  pick_site(tab, :porch)
   expect tab.is_enabled("Dome")
   for _ in 0..6 { tab.click("Tour the relics") }
   tab.reload()
-  expect tab.texts(css(".calendar dt")) == ["Year 1461"]
+  expect year_on(tab) == 1461
   expect tab.is_visible("The King’s Constable calls")
   expect tab.texts(css(".speech"))[0].ends_with("Give the porch a dome.”")
 }
@@ -56,7 +58,7 @@ test "an old move that's taken back is made again by the new rules" {
 test "an old book that was finished opens at the tour, as it was" {
   tab = open_at_lucia(moves: [:collect, :seal(:spare(:north_tower), "")])
   expect tab.count(css(".gargoyle")) == 12
-  for _ in 0..9 { tab.click(css("footer .primary")) }
+  walk_to_the_way_out(tab)
   expect tab.has_text(css(".verdict"), "for a wonder of 43")
   expect tab.texts(css(".remark"))[0].starts_with("The works closed with 1,357 marks in hand")
 }

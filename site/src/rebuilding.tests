@@ -2,7 +2,9 @@
 import test_tabs { BrowserTab, css }
 import ./rules/book { Book }
 import ./rules/game { Move }
-import ./testing/reader { build, figures, offered, open_book, open_stop, open_workshop, terms }
+import ./testing/reader {
+  build, figures, offered, open_book, open_stop, open_workshop, register_rows, terms, year_on,
+}
 import ./testing/scenes { all_roofed }
 import ./testing/scripts { convert, idle_until_at_work, lay, prop, scripted, then, tours }
 
@@ -39,7 +41,7 @@ test "a successor is offered all that could go in the roof's place, and builds a
   expect tab.count(css(".making-way")) == 1 and tab.count(css(".making-way .as-timber_roof")) == 1
 
   build(tab, "Stone vault")
-  expect tab.texts(css(".calendar dt")) == ["Year 1238"]
+  expect year_on(tab) == 1238
   expect figures(tab)[1..] == ["126 marks", "4 a year", "10"]
   expect tab.texts(css(".load")) == ["carries 4 of 10", "carries 7 of 12"]
   expect tab.count(css(".part .as-timber_roof")) == 0 and tab.count(css(".part .as-vault")) == 1
@@ -50,7 +52,7 @@ test "a storey in a roof's place leaves the site open, and the next roof takes n
   tab = open_workshop(after_odo([]), :nave)
   expect terms(tab, "Rose window", "price") == ["17 years, 112 marks"]
   build(tab, "Rose window")
-  expect tab.texts(css(".calendar dt")) == ["Year 1239"]
+  expect year_on(tab) == 1239
   expect figures(tab)[1..] == ["111 marks", "3 a year", "9"]
   expect tab.texts(css("h3")) == ["Roof the nave"] and tab.count(css(".loss")) == 0
   expect terms(tab, "Timber roof", "price")[0].starts_with("7 years")
@@ -74,7 +76,7 @@ fn after_the_vault_is_begun(moves: List<Move>) -> Book {
 
 test "a life that's too short leaves the new part unfinished, and the old roof gone" {
   tab = open_workshop(after_odo(tours(10)), :nave)
-  expect tab.texts(css(".calendar dt")) == ["Year 1262"]
+  expect year_on(tab) == 1262
   expect terms(tab, "Buttresses", "objection") == ["You wouldn’t live to finish them."]
   expect terms(tab, "Stone vault", "omen")[0] == "You’ll live to build, and pay for, only 30%"
   tab.click("Stone vault")
@@ -136,7 +138,7 @@ test "the guide tells of a lost roof, whose gargoyle has moved to the storey bel
   expect tab.count(css("[data-site=nave] g:nth-child(7) .gargoyle.arms-alewife")) == 1
 
   tab.click("Register of works")
-  expect tab.texts(css("tbody tr:has(td:nth-child(6)) td"))[12..18] == [
+  expect register_rows(tab)[2] == [
     "1202",
     "Timber roof, taken down by Aveline de Sens in 1222",
     "Nave",
@@ -206,7 +208,7 @@ test "when every site is roofed, a letter and a patron ask for a better roof" {
 
   tab.click("Promise")
   tab.click("Dome")
-  expect tab.texts(css(".calendar dt")) == ["Year 1452"]
+  expect year_on(tab) == 1452
   expect figures(tab)[1] == "415 marks" and figures(tab)[3] == "56"
 }
 

@@ -5,7 +5,10 @@ import ./rules/estimates { Job }
 import ./rules/letters { Instruction }
 import ./rules/survey
 import ./rules/wishes { Wish }
-import ./testing/reader { make_move, open_book, registered_as }
+import ./testing/reader {
+  make_move, open_book, open_stop, open_way_out, pick_site, register_rows, registered_as,
+  walk_to_the_way_out, year_on,
+}
 import ./testing/samples { random_book, sample_where }
 import ./testing/scenes { after_the_dome, after_the_wall_of_glass }
 import ./testing/scripts {
@@ -61,14 +64,13 @@ test "clicking a part asks the guide about it" {
 
 test "the guide points at a part for a reader who has only a keyboard" {
   tab = open_book(with_dome_finished())
-  for _ in 0..4 { tab.press_in(css("footer .primary"), "enter") }
+  for site in Site.all[..4] { tab.press_in("On to the {site.label}", "enter") }
   tab.press_in(role(:region, "What the guide says"), "tab")
   expect tab.count(css("[data-site=nave] .part.lit .as-bedrock")) == 1
 }
 
 test "the tour ends with the guidebook's verdict and the last builder's letter" {
-  tab = open_book(with_dome_finished())
-  for _ in 0..9 { tab.click(css("footer .primary")) }
+  tab = open_way_out(with_dome_finished())
 
   // Two arcades and a dome make 18, and six letters were obeyed.
   expect tab.texts(css(".verdict > *"))
@@ -77,7 +79,7 @@ test "the tour ends with the guidebook's verdict and the last builder's letter" 
   tab.click("VII. Lucia da Siena")
   expect tab.count(css(".chronicle")) == 1 and tab.count(css(".letter")) == 0
   tab.click("Tour")
-  for _ in 0..9 { tab.click(css("footer .primary")) }
+  walk_to_the_way_out(tab)
   tab.click("Break the seal")
   expect tab.texts(css(".postscript")) == ["P.S. Last word."]
 }
@@ -85,11 +87,9 @@ test "the tour ends with the guidebook's verdict and the last builder's letter" 
 test "the register lists each part with its builders, and sorts" {
   tab = open_book(with_dome_finished())
   tab.click("Register of works")
-  expect tab.texts(css("tbody tr:has(td:nth-child(6)) td:nth-child(1)"))
-    == ["1180", "1196", "1206", "1216"]
+  expect register_rows(tab).map(row => row[0]) == ["1180", "1196", "1206", "1216"]
   tab.click(role(:button, "Finished by"))
-  expect tab.texts(css("tbody tr:has(td:nth-child(6)) td"))[..6]
-    == ["1216", "Dome", "Nave", "Odo of Caen", "1231", "Aveline de Sens"]
+  expect register_rows(tab)[0] == ["1216", "Dome", "Nave", "Odo of Caen", "1231", "Aveline de Sens"]
 
   tab.click("Close")
   expect tab.count(role(:dialog)) == 0
@@ -102,7 +102,8 @@ fn with_dovecote() -> Book {
 test "the register doesn't have Odo beginning Aveline's dovecote" {
   tab = open_book(with_dovecote())
   tab.click("Register of works")
-  expect tab.texts(css("tbody tr:has(td:nth-child(6)) td"))[12..] == [
+  expect register_rows(tab).size == 3
+  expect register_rows(tab)[2] == [
     "1208",
     "Dovecote, begun as a wall of glass",
     "Nave",
@@ -113,8 +114,7 @@ test "the register doesn't have Odo beginning Aveline's dovecote" {
 }
 
 test "the guide says that Odo loathed his wall of glass, and not Aveline's dovecote" {
-  tab = open_book(with_dovecote())
-  for _ in 0..4 { tab.click(css("footer .primary")) }
+  tab = open_stop(with_dovecote(), :nave)
   expect tab.texts(css("#account-2 h3")) == ["Dovecote"]
   expect tab.texts(css("#account-2 .plaque"))
     == ["Begun by Odo of Caen in 1208, and converted by Aveline de Sens in 1225."]
@@ -159,7 +159,7 @@ test "every cell of a whole game's register shows what the witness saw" {
   tab.click("Register of works")
   expect tab.texts(css("thead button"))
     == ["Begun", "Part", "Site", "Begun by", "Finished", "Finished by"]
-  expect tab.texts(css("tbody tr:has(td:nth-child(6)) td")) == rows.sorted().flat_map(row => row)
+  expect register_rows(tab) == rows.sorted()
 }
 
 // A whole game that has the register's longest kinds of entry.
@@ -298,9 +298,7 @@ test "each part of a whole game is drawn in the stone of those who worked on it"
 }
 
 // The name and the year that the page shows.
-fn in_office(tab: BrowserTab) -> (Text, Text) {
-  (tab.texts(css("h2"))[0], tab.texts(css(".calendar dt"))[0].replace("Year ", ""))
-}
+fn in_office(tab: BrowserTab) -> (Text, Int) { (tab.texts(css("h2"))[0], year_on(tab)) }
 
 // What a site's plaques ought to say.
 data Plaques { parts: List<Text> = [], buttresses: List<Text> = [] }
@@ -308,7 +306,7 @@ data Plaques { parts: List<Text> = [], buttresses: List<Text> = [] }
 // Does a job by its buttons, and notes what the plaque on it ought to say.
 fn witness(tab: BrowserTab, site: Site, job: Job, edit all: Plaques) {
   edit plaques = if job == :buttress { all.buttresses } else { all.parts }
-  tab.click(role(:tab, names.capitalized(site.label)))
+  pick_site(tab, site)
   (builder, start) = in_office(tab)
   if job is :begin(_) and tab.texts(css("h3"))[0].starts_with("Build over") {
     plaques[plaques.size - 1].add(" Taken down by {builder} in {start}.")
@@ -377,16 +375,14 @@ test "the guide's answer to the last letter depends on what it asks" {
   )
 
   lucia_writes = idle_to_the_letter(idle_until_at_work(Book { seed: 1 }, :lucia))
-  tab = open_book(then(lucia_writes, [:seal(instruction, "")]))
-  for _ in 0..9 { tab.click(css("footer .primary")) }
+  tab = open_way_out(then(lucia_writes, [:seal(instruction, "")]))
   expect not tab.is_visible(reply)
   tab.click("Break the seal")
   expect tab.texts(css(".letter p")) == [order] and tab.texts(css(".remark")).last() == reply
 }
 
 test "after turning back from the tour, the reader's place is its first stop" {
-  tab = open_book(idle_to_the_tour(Book { seed: 1 }))
-  for _ in 0..9 { tab.click(css("footer .primary")) }
+  tab = open_way_out(Book { seed: 1 })
   expect tab.texts(css(".kicker")) == ["The tour, stop 10 of 10"]
   tab.click("III. Thibaut Verrier")
   expect tab.texts(css(".news")) == ["The cathedral as Thibaut left it"]

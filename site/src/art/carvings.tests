@@ -1,11 +1,11 @@
-import test_tabs { BrowserTab, css, wait }
+import test_tabs { BrowserTab, css }
 import ../rules/book { Book }
 import ../rules/builders { Builder }
 import ../rules/designs { Design, Site }
 import ../rules/game { Move }
-import ../testing/reader { open_book, open_workshop }
+import ../testing/reader { hold_still, open_book, open_stop, open_workshop, walk_on }
 import ../testing/samples { sample_book, sample_where }
-import ../testing/scripts { idle_to_the_tour, idle_until, lay, scripted, then }
+import ../testing/scripts { idle_until, lay, scripted, then }
 import ../testing/witness { Note, Work, witness_of }
 
 with test_tabs
@@ -18,21 +18,13 @@ fn to_the_last_refusal(book: Book) -> Book {
   )
 }
 
-fn open_at_stop(book: Book, site: Site) -> BrowserTab {
-  tab = open_book(idle_to_the_tour(book))
-  tab.set_reduced_motion(true)
-  tab.resize(1366, 768)
-  for _ in 0..=Int(site) { tab.click(css("footer .primary")) }
-  wait(3s)
-  tab
-}
-
 test "the guide tells of 14 gargoyles on one part, and all 14 caps show" {
   lucia_arrives = idle_until(Book { seed: 1 }, game => game.now.builder == :lucia)
   waited = to_the_last_refusal(then(lucia_arrives, [:take_office, lay(:porch, :rubble)]))
   expect waited.game().now.year == 1462
 
-  tab = open_at_stop(then(waited, [lay(:porch, :arcade)]), :porch)
+  tab = open_stop(then(waited, [lay(:porch, :arcade)]), :porch)
+  hold_still(tab)
   expect tab.texts(css("#account-1 p"))[0].split_text("The gargoyle is").list().size == 14 + 1
   caps = tab.bounding_boxes(css("[data-site=porch] .gargoyle .cap"))
   expect caps.size == 14
@@ -59,7 +51,8 @@ fn crowded(site: Site, raiser: Builder) -> Book {
 test "however the 14 gargoyles are shared between a wall and a roof, each has its own place" {
   set_time_limit(120s)
   site = each(Site.porch, Site.north_tower, Site.nave)
-  tab = open_at_stop(crowded(site, each(Builder.odo, Builder.margery, Builder.joan)), site)
+  tab = open_stop(crowded(site, each(Builder.odo, Builder.margery, Builder.joan)), site)
+  hold_still(tab)
   expect tab.count(css("[data-site={site.name}] .gargoyle")) == 14
   expect_own_places(tab, site)
 }
@@ -117,7 +110,8 @@ fn with_overhang() -> Book {
 }
 
 test "a click on the cap or the eye of a gargoyle that overhangs asks about the part that it's on" {
-  tab = open_at_stop(with_overhang(), :porch)
+  tab = open_stop(with_overhang(), :porch)
+  hold_still(tab)
   click_at(tab, css("[data-site=porch] .gargoyle {each(".cap", "circle")}"), 0)
   expect tab.texts(css("h2")) == ["The porch"] and tab.texts(css(".account.lit h3")) == ["Spire"]
 }
@@ -146,7 +140,8 @@ test "a click on any ornament of a whole game lights the story of the part where
     })
   }))
 
-  (seen, tab) = (witness_of(book), open_at_stop(book, :north_tower))
+  (seen, tab) = (witness_of(book), open_stop(book, :north_tower))
+  hold_still(tab)
   for site in Site.all {
     hosts = seen.on(site).flat_map(work => List.filled(carvings_on(work, bit).size, work))
     target = css("[data-site={site.name}] {bit}")
@@ -158,7 +153,7 @@ test "a click on any ornament of a whole game lights the story of the part where
       expect tab.count(css(".account:nth-child({place + 1}).lit")) == 1
     }
 
-    tab.click(css("footer .primary"))
+    walk_on(tab)
   }
 }
 

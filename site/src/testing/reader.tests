@@ -1,6 +1,6 @@
 // Opening a book in a browser, and using and reading the page as a reader would.
 import json
-import test_tabs { BrowserTab, css, open_blank_tab, role }
+import test_tabs { BrowserTab, css, open_blank_tab, role, wait }
 import ../rules/book { Book }
 import ../rules/builders { Builder }
 import ../rules/designs { Site }
@@ -23,6 +23,9 @@ pub fn open_book(book: Book) -> BrowserTab {
   open_saved(`{"stet_version":2,` + json.encode(book)[1..])
 }
 
+// With seed 0, Odo has the floods and Aveline has the quarry feud.
+pub fn open_after(moves: List<Move>) -> BrowserTab { open_book(scripted(0, moves)) }
+
 // Opens a book that the first edition saved.
 pub fn open_old_book(seed: Seed, moves: List<Move>) -> BrowserTab {
   open_saved(json.encode(Book { seed, moves }).replace(`,"old_moves":0`, ""))
@@ -31,16 +34,39 @@ pub fn open_old_book(seed: Seed, moves: List<Move>) -> BrowserTab {
 // Opens the workshop at this site, once any patron who is waiting has been refused.
 pub fn open_workshop(book: Book, site: Site) -> BrowserTab {
   tab = open_book(idle_until(book, game => game.phase == :working))
-  tab.click(role(:tab, capitalized(site.label)))
+  pick_site(tab, site)
   tab
+}
+
+// Follows the guide to the next stop of the tour.
+pub fn walk_on(tab: BrowserTab) { tab.click(css("footer .primary")) }
+
+// Follows the guide from the first stop to the last.
+pub fn walk_to_the_way_out(tab: BrowserTab) {
+  for _ in 0..=Site.all.size { walk_on(tab) }
 }
 
 // Idles to the end of the book, and follows the guide to this site.
 pub fn open_stop(book: Book, site: Site) -> BrowserTab {
   tab = open_book(idle_to_the_tour(book))
-  for _ in 0..=Int(site) { tab.click(css("footer .primary")) }
+  for _ in 0..=Int(site) { walk_on(tab) }
   tab
 }
+
+pub fn open_way_out(book: Book) -> BrowserTab {
+  tab = open_book(idle_to_the_tour(book))
+  walk_to_the_way_out(tab)
+  tab
+}
+
+// Lets the pop-up come to rest on a laptop's screen, so that it can be measured.
+pub fn hold_still(tab: BrowserTab) {
+  tab.set_reduced_motion(true)
+  tab.resize(1366, 768)
+  wait(3s)
+}
+
+pub fn pick_site(tab: BrowserTab, site: Site) { tab.click(role(:tab, capitalized(site.label))) }
 
 // Takes a job by its button, and refuses any patron who calls after it.
 pub fn build(tab: BrowserTab, title: Str) {
@@ -70,7 +96,7 @@ pub fn make_move(tab: BrowserTab, game: Game, move: Move) {
     :put_off => tab.click("Come back later")
     :collect => tab.click("Tour the relics")
     :work(site, job) => {
-      tab.click(role(:tab, capitalized(site.label)))
+      pick_site(tab, site)
       tab.click(job_title(game, site, job))
     }
     :seal(instruction, _) => {
@@ -90,11 +116,24 @@ pub fn terms(tab: BrowserTab, title: Str, class: Str) -> List<Text> {
   tab.texts(css("[aria-label='{title}'] .{class}"))
 }
 
-// With seed 0, Odo has the floods and Aveline has the quarry feud.
-pub fn open_after(moves: List<Move>) -> BrowserTab { open_book(scripted(0, moves)) }
-
 // The years left, the purse or the debt, the offerings and the wonder.
 pub fn figures(tab: BrowserTab) -> List<Text> { tab.texts(css(".ledger dd:not(.candle)")) }
+
+pub fn year_on(tab: BrowserTab) -> Int {
+  [label] = tab.texts(css(".calendar dt")) else panic("the page has no calendar")
+  label.strip_prefix("Year ")?.to_int() else panic("that's no year")
+}
+
+// The letter, the promises and any waiting patron, as the ledger lists them.
+pub fn duties(tab: BrowserTab) -> List<Text> { tab.texts(css(".duties li")) }
+
+// The six cells of each of the register's lines.
+pub fn register_rows(tab: BrowserTab) -> List<List<Text>> {
+  cells = tab.texts(css("tbody tr:has(td:nth-child(6)) td"))
+  var rows = List<List<Text>>()
+  for row in cells.chunks(6) { rows.push(row) }
+  rows
+}
 
 // A line of the register credits whoever began the work, so it has to say what they chose to begin.
 pub fn registered_as(work: Work) -> Text {

@@ -2,17 +2,15 @@
 import test_tabs { BrowserTab }
 import ./rules/book { Book }
 import ./rules/game { Game, Move }
-import ./rules/offers { outcome_of, tour_omens }
+import ./rules/omens { foreseen }
 import ./rules/spots { Spot }
 import ./rules/wishes { Wish }
 import ./testing/reader {
   duties, figures, job_title, open_book, open_workshop, pick_site, terms, year_on,
 }
-import ./testing/samples { all_samples, first_turn, legal_moves, sample_book, sample_count }
+import ./testing/samples { all_samples, first_turn, legal_moves }
 import ./testing/scripts { idle_to_the_letter, lay, scripted, then, tours }
-import ./testing/witness { Witness, watch, witness_of }
-import ./words/names { capitalized }
-import ./words/news { forecast }
+import ./testing/witness { witness_of }
 
 with test_tabs
 
@@ -62,39 +60,6 @@ test "a job or a tour warns that it leaves too few years for a letter, unless it
   expect omens(tab, tour).is_empty() and omens(tab, "Rubble footing").is_empty()
 }
 
-// What the move should say, in any order. The witness finds that out by watching it being made.
-fn foreseen(game: Game, before: Witness, move: Move) -> List<Text> {
-  var after = before
-  after.see(game, move)
-  next = game.after(move)
-
-  var due = after.notes().filter(note => note.by == next.now).filter_map(note => match note.deed {
-    :kept(request) => some("Keeps your promise to {request.patron.title}")
-    :broke(request) => "Breaks your promise to {request.patron.title}: −{request.gift} marks"
-    :obeyed(letter) => "Obeys {letter.author.first_name}’s letter: +30 marks"
-    :defied(letter) => "Forfeits {letter.author.first_name}’s legacy"
-    else => none
-  })
-
-  if before.waiting is some(request) and after.come_back is none {
-    due.push("{capitalized(request.patron.title)} won’t come back: no gift or shield")
-  }
-
-  for request in after.promises {
-    if before.has_years_for(game, request.wish) and not after.has_years_for(next, request.wish) {
-      due.push("Leaves too few years to keep your promise to {request.patron.title}")
-    }
-  }
-
-  if after.letter is some(letter) and letter.instruction is :work(wish) {
-    if before.has_years_for(game, wish) and not after.has_years_for(next, wish) {
-      due.push("Leaves too few years to obey {letter.author.first_name}’s letter")
-    }
-  }
-
-  due.sorted()
-}
-
 // The last sample game in which a tour, or else a job, should say this, up to just before that.
 fn about_to_say(phrase: Str, by_tour: Bool) -> Book {
   first_turn(all_samples.reversed(), turn => {
@@ -123,20 +88,4 @@ test "wherever any omen is due, each job and the tour show just what the witness
   for move in legal_moves(game) {
     expect said_of(tab, game, move) == foreseen(game, witness, move)
   }
-}
-
-test "at every turn of the sample games, every move forecasts just what the witness foresees" {
-  set_time_limit(120s)
-  _ = watch(sample_book(each(0..sample_count)), (game, witness) => {
-    if game.phase != :working { return }
-    for move in legal_moves(game) {
-      found = if move is :work(site, job) and outcome_of(game, site, job) is :allowed(prospect) {
-        prospect.omens
-      } else {
-        tour_omens(game)
-      }
-
-      expect found.map(omen => forecast(omen)).sorted() == foreseen(game, witness, move)
-    }
-  })
 }

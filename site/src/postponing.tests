@@ -5,7 +5,7 @@ import ./rules/game { Move }
 import ./testing/reader {
   duties, figures, offered, open_book, open_old_book, open_stop, pick_site, terms, year_on,
 }
-import ./testing/scenes { first_call, with_constable_calling }
+import ./testing/scenes { first_call, with_both_patrons_due, with_constable_calling }
 import ./testing/scripts { lay, scripted, then, tours }
 
 with test_tabs
@@ -124,7 +124,7 @@ test "a patron who comes back is heard before the second, who can be put off too
 }
 
 test "a double click answers only the first of two patrons" {
-  tab = open_book(then(with_constable_calling(), [:put_off, lay(:porch, :dome)]))
+  tab = open_book(with_both_patrons_due())
   tab.double_click("Promise")
   expect tab.is_visible("The Bishop calls") and standing(tab) == (1330, "837 marks")
 }

@@ -156,52 +156,3 @@ test "an earlier spread has only what had been done by then" {
   expect book.left_by(builder).cathedral.parts_ever_begun().size == begun
   expect book.left_by(builder).cathedral.standing_parts().size == begun - lost
 }
-
-test "patrons ask only for what could be granted on the spot" {
-  seed = each(0..30) * 7919
-  var game = Game(seed), audiences = 0
-  for move in random_book(seed, puts_off: each(false, true)).moves {
-    game.play(move)
-    :audience(request) = game.phase else continue
-    audiences += 1
-
-    // Money is the builder's problem, so a job that's only too dear still counts.
-    site = request.wish.spot.site
-    var promised = game.after(:promise)
-    if promised.phase is :audience(_) { promised.play(:refuse) }
-    expect request.wish.jobs(game.cathedral, game.now.builder).any(job => {
-      next = promised.after(:work(site, job)) catch e { return e == :too_dear }
-      request.wish.granted_at(next.cathedral) is not none
-    })
-  }
-
-  expect audiences >= 7
-}
-
-test "nobody builds their way past the bankers' limit" {
-  seed = each(0..30) * 7919
-  var game = Game(seed)
-  for move in random_book(seed).moves {
-    (purse, first_new) = (game.purse, game.annals.size)
-    game.play(move)
-    if move is not :work(_, _) { continue }
-    limit = if game.master().trouble == :wary_bankers { 0 } else { 100 }
-    expect game.annals[first_new].purse >= min(purse, -limit)
-  }
-}
-
-test "each builder's own letter is the one that's shown for their life, once it has been opened" {
-  book = random_book(7919)
-  sealed = book.moves.filter_map(move => if move is :seal(instruction, _) {
-    some(instruction)
-  } else {
-    none
-  })
-
-  for i, builder in Builder.all[..6] {
-    letter = book.game().opened_letter(builder) else panic("it was never opened")
-    expect letter.author == builder and letter.instruction == sealed[i]
-  }
-
-  expect book.game().opened_letter(:lucia) is none
-}

@@ -1,4 +1,5 @@
 import ../testing/samples { sample_book, sample_count }
+import ../testing/scenes { with_both_patrons_due }
 import ../testing/witness { Witness, fits, watch }
 import ./designs { Design, Reuse }
 import ./estimates { Estimate }
@@ -63,4 +64,8 @@ test "the sample games have every answer, and some that turn on a slower job or 
   }
 
   expect answers.size == 3 and by_slower_job > 0 and by_legacy > 0
+}
+
+test "the second patron at the door doesn't make the first one's promise seem too dear" {
+  expect means(with_both_patrons_due().game()) == :enough
 }

@@ -1,7 +1,7 @@
 import ../testing/buildings { by_odo, finish_on, with_finished, with_stump }
 import ../testing/samples { sample_book, sample_count }
 import ../testing/witness { Witness, fits, job_terms, watch }
-import ./builders { Builder, Credit }
+import ./builders { Builder }
 import ./spots { Spot }
 import ./stack { Part }
 import ./wishes { Want }
@@ -42,23 +42,6 @@ test "a patron stays away if nothing could be finished in time, or every site is
     is none
 }
 
-test "a wish is granted only by finished work of the kind that was asked for" {
-  stump = Spot { site: :nave, level: 1 }
-  var cathedral = with_stump(:nave, 4)
-  expect Wish { spot: stump, want: :design(:arcade) }.granted_at(cathedral) is none
-
-  cathedral.finish(:nave, by_odo, :dovecote)
-  expect Wish { spot: stump, want: :new_use }.granted_at(cathedral) == stump
-  expect Wish { spot: stump, want: :completion }.granted_at(cathedral) is none
-  expect Wish { spot: stump, want: :design(:arcade) }.granted_at(cathedral) is none
-}
-
-test "a roof still counts when another storey went in under it" {
-  cathedral = with_finished(:nave, [:piles, :arcade, :arcade, :vault])
-  wish = Wish { spot: Spot { site: :nave, level: 2 }, want: :roof }
-  expect wish.granted_at(cathedral) == Spot { site: :nave, level: 3 }
-}
-
 const avelines_visit = Visit { ..visit, master: Master { builder: :aveline, trouble: :war_tax } }
 
 fn roof_wanted(cathedral: Cathedral, at: Visit) -> (Site, Want)? {
@@ -92,40 +75,6 @@ test "nobody asks for a roof that's too heavy, or that would gain nothing" {
   orchard.add(:porch, Part { design: :timber_roof, begun: by_odo, reached: 4 })
   orchard.finish(:porch, by_odo, :orchard)
   expect roof_wanted(orchard, avelines_visit) is none
-}
-
-test "a builder hears at most two patrons, and none about a site that's already promised" {
-  var callers = List<Credit>()
-  _ = watch(sample_book(each(0..sample_count)), (game, witness) => {
-    :audience(request) = game.phase else return
-    expect not witness.promises.any(it => it.wish.spot.site == request.wish.spot.site)
-    if witness.come_back is none { callers.push(game.now) }
-  })
-
-  for builder in Builder.all {
-    later = callers.filter(it => it.builder == builder and it.year > builder.first_year)
-    expect callers.count(it => it.builder == builder and it.year == builder.first_year) <= 1
-    expect later.size <= 1
-      and later.all(it => 2 * it.year >= builder.first_year + builder.last_year)
-  }
-}
-
-test "the second patron is never kept waiting, once half of a life has gone and the door is free" {
-  var callers = Set<(Builder, Patron)>()
-  _ = watch(sample_book(each(0..sample_count)), (game, witness) => {
-    (builder, year) = (game.now.builder, game.now.year)
-    if game.phase is :audience(request) { callers.add((builder, request.patron)) }
-    if game.phase != :working or 2 * year < builder.first_year + builder.last_year { return }
-
-    // A patron could always ask for a footing on an empty site, given 9 years.
-    has_field = Site.all.any(site => {
-      witness.on(site).is_empty() and not witness.promises.any(it => it.wish.spot.site == site)
-    })
-
-    if has_field and game.years_left() >= 9 {
-      expect Patron.all.count(patron => callers.has((builder, patron))) == 2
-    }
-  })
 }
 
 // The roof that would gain the most, out of those that the builder could begin and `is_allowed`

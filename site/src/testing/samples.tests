@@ -4,8 +4,8 @@ import ../rules/book { Book }
 import ../rules/designs { Site }
 import ../rules/game { Edition, Game, Move, Seed, seed_count }
 import ../rules/patrons { Request }
-import ./scenes { with_constable_calling }
-import ./scripts { all_jobs, idle_to_the_tour, lay, then }
+import ./scenes { with_both_patrons_due }
+import ./scripts { all_jobs, idle_to_the_tour, then }
 import ./witness { Witness, watch, witness_of }
 
 // Every move that the rules allow just now.
@@ -93,8 +93,7 @@ pub const pinned_count = 200
 pub fn sample_book(number: Int, edition: Edition = :second) -> Book {
   // Only a job of half a life brings two patrons at once, which chance seldom arranges.
   if number == sample_count - 1 {
-    moves: List<Move> = [:put_off, lay(:porch, :dome), :promise, :put_off]
-    return idle_to_the_tour(then(with_constable_calling(), moves))
+    return idle_to_the_tour(then(with_both_patrons_due(), [:promise, :put_off]))
   }
 
   temper: Temper = match number % 5 {

@@ -5,12 +5,13 @@ import ../rules/game { Move }
 import ../rules/letters { Instruction }
 import ../rules/spots { Spot }
 import ../rules/wishes { Wish }
-import ./scripts { idle_until, lay, scripted }
+import ./scripts { idle_until, lay, scripted, then }
 
 // With seed 1, the Bishop is asking Odo for a footing for the choir.
 pub const first_call = Book { seed: 1, moves: [:take_office] }
 
-// Odo's whole life, with seed 0. He leaves 40% of a dome on the nave, and a debt of 24 marks.
+// With seed 0, Odo has the floods, Aveline the quarry feud, and so on down the list. This is his
+// whole life. He leaves 40% of a dome on the nave, and a debt of 24 marks.
 pub const odos_life: List<Move> = [
   :take_office,
   :refuse,
@@ -20,6 +21,8 @@ pub const odos_life: List<Move> = [
   lay(:nave, :arcade),
   lay(:nave, :dome),
 ]
+
+pub const odos_dome = Spot { site: :nave, level: 3 }
 
 // After that life, Odo seals the instruction, and Aveline takes office and makes these moves.
 pub fn after_the_dome(instruction: Instruction, moves: List<Move> = []) -> Book {
@@ -40,6 +43,11 @@ pub fn with_constable_calling() -> Book {
   idle_until(scripted(6, [Move.take_office] + odos_work), game => {
     game.now.builder == :margery and game.phase is :audience(_)
   })
+}
+
+// Margery has put the Constable off and spent 20 years on a dome. He's back, and the Bishop is due.
+pub fn with_both_patrons_due() -> Book {
+  then(with_constable_calling(), [:put_off, lay(:porch, :dome)])
 }
 
 // The builders take the sites in order, and give each a piled footing, as few arcades as allow a

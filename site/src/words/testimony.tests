@@ -293,7 +293,7 @@ fn of_roof(works: [Work], sets: Size, last_straw: List<Work>?) -> List<Text>? {
   culprit = doomed[doomed.size - 1]
   (support, spare) = weakest(doomed) else panic("something stands here")
 
-  // rules/offers.tests checks that one more set would always do.
+  // rules/cathedral.tests checks that one more set would always do.
   outlook = [
     "needs buttresses before it can have one",
     "needs flying buttresses before it can have one",

@@ -124,6 +124,9 @@ pub fn year_on(tab: BrowserTab) -> Int {
   label.strip_prefix("Year ")?.to_int() else panic("that's no year")
 }
 
+// The year, and the purse or the debt.
+pub fn year_and_purse(tab: BrowserTab) -> (Int, Text) { (year_on(tab), figures(tab)[1]) }
+
 // The letter, the promises and any waiting patron, as the ledger lists them.
 pub fn duties(tab: BrowserTab) -> List<Text> { tab.texts(css(".duties li")) }
 

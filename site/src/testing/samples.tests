@@ -128,6 +128,19 @@ pub fn with_exact_rescue() -> Book {
   }))
 }
 
+// A whole game that has a part which was never finished, one with a seam, one that was reused,
+// buttresses and a lost roof.
+pub fn eventful_book() -> Book {
+  sample_where((game, _) => {
+    parts = game.cathedral.standing_parts().map(((_, part)) => part)
+    parts.any(it => it.is_finished() and it.reached < 10 and it.reuse is none)
+      and parts.any(it => not it.is_finished())
+      and parts.any(it => it.reuse is not none)
+      and parts.any(it => it.design == :flying_buttresses)
+      and parts.size < game.cathedral.parts_ever_begun().size
+  })
+}
+
 // A point in a game, just before `move` is made. `book` ends there.
 pub data Turn { book: Book, game: Game, witness: Witness, move: Move }
 

@@ -1,12 +1,12 @@
 // Building over a roof, from the workshop to the tour.
 import test_tabs { BrowserTab, css }
-import ./rules/book { Book }
-import ./rules/game { Move }
-import ./testing/reader {
+import ../rules/book { Book }
+import ../rules/game { Move }
+import ../testing/reader {
   build, figures, offered, open_book, open_stop, open_workshop, register_rows, terms, year_on,
 }
-import ./testing/scenes { all_roofed }
-import ./testing/scripts { convert, idle_until_at_work, lay, prop, scripted, then, tours }
+import ../testing/scenes { all_roofed }
+import ../testing/scripts { convert, idle_until_at_work, lay, prop, scripted, then, tours }
 
 with test_tabs
 

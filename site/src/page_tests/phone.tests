@@ -1,12 +1,12 @@
 // What a reader can see on a small screen.
 import test_tabs { BoundingBox, BrowserTab, css }
-import ./rules/book { Book }
-import ./rules/designs { Site }
-import ./rules/game { Game }
-import ./rules/offers { tour_omens }
-import ./testing/reader { figures, make_move, open_book, pick_site }
-import ./testing/samples { sample_book, turn_with_most }
-import ./words/news
+import ../rules/book { Book }
+import ../rules/designs { Site }
+import ../rules/game { Game }
+import ../rules/offers { tour_omens }
+import ../testing/reader { figures, make_move, open_book, pick_site }
+import ../testing/samples { random_book, sample_book, turn_with_most }
+import ../words/news
 
 with test_tabs
 
@@ -161,4 +161,17 @@ test "from 320 pixels up, no other leaf scrolls sideways" {
     tab.resize(width, 640)
     expect_no_sideways_scrolling(tab)
   }
+}
+
+test "no spread is wider than a phone" {
+  book = random_book(7919)
+  last_job = book.moves.find_last_where(move => move is :work(_, _)) else panic("nothing was built")
+  tab = open_book(Book {
+    ..book,
+    moves: book.moves[..each(0, 1, last_job, book.moves.size - 1, book.moves.size)],
+  })
+
+  tab.resize(360, 740)
+  expect not tab.overflows_horizontally(css("html"))
+    and not tab.overflows_horizontally(css(".passage"))
 }

@@ -1,21 +1,18 @@
 // Telling a patron to come back later, from the audience to the tour.
 import test_tabs { BrowserTab, css }
-import ./rules/designs { Site }
-import ./rules/game { Move }
-import ./testing/reader {
-  duties, figures, offered, open_book, open_old_book, open_stop, pick_site, terms, year_on,
+import ../rules/designs { Site }
+import ../rules/game { Move }
+import ../testing/reader {
+  duties, figures, open_book, open_old_book, open_stop, pick_site, terms, year_and_purse, year_on,
 }
-import ./testing/scenes { first_call, with_both_patrons_due, with_constable_calling }
-import ./testing/scripts { lay, scripted, then, tours }
+import ../testing/scenes { first_call, with_both_patrons_due, with_constable_calling }
+import ../testing/scripts { lay, scripted, then, tours }
 
 with test_tabs
 
 const bishop_waiting = "The Bishop is waiting: lay a footing for the choir"
 
 fn answers(tab: BrowserTab) -> List<Text> { tab.texts(css(".choice strong")) }
-
-// The year, and the purse or the debt.
-fn standing(tab: BrowserTab) -> (Int, Text) { (year_on(tab), figures(tab)[1]) }
 
 fn work_on(tab: BrowserTab, site: Site, title: Str) {
   pick_site(tab, site)
@@ -30,11 +27,11 @@ test "a patron who is put off waits in the ledger, comes back after a job, and c
   tab.click("Come back later")
   if should_reload { tab.reload() }
   expect tab.texts(css(".news")) == ["1180. The Bishop is asked to come back later."]
-  expect standing(tab) == (1180, "70 marks") and duties(tab) == [bishop_waiting]
+  expect year_and_purse(tab) == (1180, "70 marks") and duties(tab) == [bishop_waiting]
 
   work_on(tab, :porch, "Rubble footing")
   if should_reload { tab.reload() }
-  expect standing(tab) == (1185, "65 marks") and duties(tab).is_empty()
+  expect year_and_purse(tab) == (1185, "65 marks") and duties(tab).is_empty()
   expect tab.texts(css(".speech")) == [
     "“I was told to come back. I went to see the choir, and found a field. The Archbishop is "
       + "coming to stay, and he notices things. Lay a footing for the choir.”",
@@ -47,7 +44,7 @@ test "a patron who is put off waits in the ledger, comes back after a job, and c
   expect duties(tab) == ["For the Bishop: lay a footing for the choir"]
   work_on(tab, :choir, "Rubble footing")
   if should_reload { tab.reload() }
-  expect standing(tab) == (1190, "85 marks") and figures(tab)[3] == "2"
+  expect year_and_purse(tab) == (1190, "85 marks") and figures(tab)[3] == "2"
   expect tab.count(css("[data-site=choir] .shield.arms-bishop")) == 1
 }
 
@@ -56,7 +53,7 @@ test "a patron who is refused on coming back gets one gargoyle, with the year of
   tab = open_book(back)
   tab.click("Refuse")
   work_on(tab, :porch, "Stout wall")
-  expect standing(tab) == (1191, "38 marks")
+  expect year_and_purse(tab) == (1191, "38 marks")
   expect tab.count(css(".gargoyle")) == 1 and tab.count(css("[data-site=porch] .gargoyle")) == 1
 
   tour = open_stop(then(back, [:refuse, lay(:porch, :stout_wall)]), :porch)
@@ -86,13 +83,13 @@ test "the warning is that of the day on which the patron comes back" {
 
   tab.click("Come back later")
   tab.click("Tour the relics")
-  expect standing(tab) == (1226, "4 marks") and tab.count(css(".in-debt")) == 1
+  expect year_and_purse(tab) == (1226, "4 marks") and tab.count(css(".in-debt")) == 1
   expect answers(tab) == ["Promise, and take 25 marks", "Refuse"]
   expect tab.is_visible("The Alewife calls") and tab.count(css(".warning")) == 0
 
   tab.click("Promise")
   tab.click("Finish it")
-  expect standing(tab) == (1229, "8 marks") and tab.count(css(".in-debt")) == 0
+  expect year_and_purse(tab) == (1229, "8 marks") and tab.count(css(".in-debt")) == 0
   expect figures(tab)[3] == "13"
 }
 
@@ -104,7 +101,7 @@ test "a patron who comes back is heard before the second, who can be put off too
 
   tab.click("Come back later")
   work_on(tab, :porch, "Dome")
-  expect standing(tab) == (1330, "807 marks")
+  expect year_and_purse(tab) == (1330, "807 marks")
   expect answers(tab) == ["Promise, and take 30 marks", "Refuse"]
   expect tab.count(css(".warning")) == 0
 
@@ -120,13 +117,13 @@ test "a patron who comes back is heard before the second, who can be put off too
   expect duties(tab)[1..]
     == ["For the King’s Constable: lay a footing for the south tower", bishop_waiting]
   tab.click("Tour the relics")
-  expect standing(tab) == (1334, "869 marks") and tab.is_visible("The Bishop calls")
+  expect year_and_purse(tab) == (1334, "869 marks") and tab.is_visible("The Bishop calls")
 }
 
 test "a double click answers only the first of two patrons" {
   tab = open_book(with_both_patrons_due())
   tab.double_click("Promise")
-  expect tab.is_visible("The Bishop calls") and standing(tab) == (1330, "837 marks")
+  expect tab.is_visible("The Bishop calls") and year_and_purse(tab) == (1330, "837 marks")
 }
 
 test "a patron who is still waiting when the life ends is forgotten" {
@@ -141,7 +138,7 @@ test "a patron who is still waiting when the life ends is forgotten" {
   pick_site(tab, :choir)
   expect terms(tab, "Wall of glass", "omen").has("The Abbess won’t come back: no gift or shield")
   tab.click("Wall of glass")
-  expect standing(tab) == (1222, "87 marks") and duties(tab).is_empty()
+  expect year_and_purse(tab) == (1222, "87 marks") and duties(tab).is_empty()
   expect tab.texts(css(".news"))[0].ends_with("The Abbess doesn’t come back.")
 
   tab.click("Leave the choir alone.")
@@ -153,7 +150,7 @@ test "a patron who is still waiting when the life ends is forgotten" {
   expect tab.texts(css(".speech"))[0].ends_with("Give the porch an arcade.”")
   tab.click("Promise")
   tab.click("Arcade")
-  expect standing(tab) == (1231, "103 marks")
+  expect year_and_purse(tab) == (1231, "103 marks")
   expect tab.count(css("[data-site=porch] .shield")) == 1 and tab.count(css(".gargoyle")) == 0
 
   tab.click("I. Odo of Caen")
@@ -163,53 +160,17 @@ test "a patron who is still waiting when the life ends is forgotten" {
 test "a patron whose request is met while they wait pays nothing, and leaves no mark" {
   tab = open_book(then(first_call, [:put_off]))
   work_on(tab, :choir, "Rubble footing")
-  expect standing(tab) == (1185, "65 marks")
+  expect year_and_purse(tab) == (1185, "65 marks")
   expect not tab.screen().replace("The Bishop doesn’t come back.", "").contains("Bishop")
   tab.click("Stout wall")
   expect tab.count(css(".gargoyle")) == 0 and tab.count(css(".shield")) == 0
-}
-
-test "a job warns that it would do what a patron is waiting for, and the news says that they're gone" {
-  tab = open_book(then(first_call, [:put_off]))
-  footings = ["Rubble footing", "Piled footing", "Bedrock footing"]
-  pick_site(tab, :porch)
-  expect offered(tab) == footings.map(it => Text(it)) and tab.count(css(".omen")) == 0
-
-  pick_site(tab, :choir)
-  for title in footings {
-    expect terms(tab, title, "omen") == ["The Bishop won’t come back: no gift or shield"]
-  }
-
-  expect terms(tab, "Tour the relics", "omen").is_empty()
-
-  tab.click("Rubble footing")
-  if each(false, true) { tab.reload() }
-  expect standing(tab) == (1185, "65 marks") and figures(tab)[3] == "0"
-  expect tab.texts(css(".news"))
-    == ["1185. The rubble footing for the choir is finished. The Bishop doesn’t come back."]
-}
-
-test "a tour warns that it would leave too few years for a waiting patron" {
-  tab = open_book(then(first_call, tours(3) + [lay(:nave, :bedrock)]))
-  expect year_on(tab) == 1204 and figures(tab)[0] == "18 years left"
-  expect tab.is_visible("Promise, and take 70 marks")
-  expect tab.texts(css(".reckoning"))[0].starts_with("It would take you 15 years")
-
-  tab.click("Come back later")
-  expect duties(tab) == ["The Abbess is waiting: give the nave a wall of glass"]
-  expect terms(tab, "Tour the relics", "omen") == ["The Abbess won’t come back: no gift or shield"]
-
-  tab.click("Tour the relics")
-  expect standing(tab) == (1208, "142 marks")
-  expect tab.texts(css(".news"))
-    == ["1208. The relics go on tour, and bring home 24 marks. The Abbess doesn’t come back."]
 }
 
 test "putting a patron off can be taken back, after a reload too" {
   tab = open_book(then(first_call, [:put_off, lay(:porch, :rubble)]))
   tab.click("Take back")
   tab.reload()
-  expect standing(tab) == (1180, "70 marks") and duties(tab) == [bishop_waiting]
+  expect year_and_purse(tab) == (1180, "70 marks") and duties(tab) == [bishop_waiting]
   expect tab.is_visible("Tour the relics")
 
   tab.click("Take back")

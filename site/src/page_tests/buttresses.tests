@@ -1,12 +1,12 @@
 // Buttresses, from the workshop to the tour.
 import test_tabs { css }
-import ./rules/book { Book }
-import ./rules/game { Move }
-import ./testing/reader {
+import ../rules/book { Book }
+import ../rules/game { Move }
+import ../testing/reader {
   build, figures, hold_still, offered, open_stop, open_workshop, register_rows, terms, year_on,
 }
-import ./testing/scripts { idle_until_at_work, lay, prop, scripted, then, tours }
-import ./words/guide
+import ../testing/scripts { idle_until_at_work, lay, prop, scripted, then, tours }
+import ../words/guide
 
 with test_tabs
 

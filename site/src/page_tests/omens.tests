@@ -1,22 +1,32 @@
 // What a job or a tour of the relics says that it would mean for patrons and for the letter.
-import test_tabs { BrowserTab }
-import ./rules/book { Book }
-import ./rules/game { Game, Move }
-import ./rules/omens { foreseen }
-import ./rules/spots { Spot }
-import ./rules/wishes { Wish }
-import ./testing/reader {
-  duties, figures, job_title, open_book, open_workshop, pick_site, terms, year_on,
+import test_tabs { BrowserTab, css }
+import ../rules/book { Book }
+import ../rules/game { Game, Move }
+import ../rules/omens { foreseen }
+import ../rules/spots { Spot }
+import ../rules/wishes { Wish }
+import ../testing/reader {
+  duties, figures, job_title, offered, open_after, open_book, open_workshop, pick_site, terms,
+  year_and_purse, year_on,
 }
-import ./testing/samples { all_samples, first_turn, legal_moves }
-import ./testing/scripts { idle_to_the_letter, lay, scripted, then, tours }
-import ./testing/witness { witness_of }
+import ../testing/samples { all_samples, first_turn, legal_moves }
+import ../testing/scenes { first_call }
+import ../testing/scripts { idle_to_the_letter, lay, scripted, then, tours }
+import ../testing/witness { witness_of }
 
 with test_tabs
 
 const tour = "Tour the relics"
 
 fn omens(tab: BrowserTab, title: Str) -> List<Text> { terms(tab, title, "omen") }
+
+test "an offer says when it would keep a promise, and then it does" {
+  tab = open_after([:take_office, :promise])
+  expect omens(tab, "Rubble footing") == ["Keeps your promise to the Bishop"]
+  tab.click("Rubble footing")
+  expect duties(tab).is_empty()
+  expect figures(tab) == ["33 years left", "102 marks", "3 a year", "2"]
+}
 
 test "a job or a tour warns that it leaves too few years for a promise, which breaks no sooner" {
   too_few = "Leaves too few years to keep your promise to the Bishop"
@@ -58,6 +68,42 @@ test "a job or a tour warns that it leaves too few years for a letter, unless it
   tab.click(tour)
   expect year_on(tab) == 1254 and duties(tab) == ["O For Odo: give the nave a stout wall"]
   expect omens(tab, tour).is_empty() and omens(tab, "Rubble footing").is_empty()
+}
+
+test "a job warns that it would do what a patron is waiting for, and the news says that they're gone" {
+  tab = open_book(then(first_call, [:put_off]))
+  footings = ["Rubble footing", "Piled footing", "Bedrock footing"]
+  pick_site(tab, :porch)
+  expect offered(tab) == footings.map(it => Text(it)) and tab.count(css(".omen")) == 0
+
+  pick_site(tab, :choir)
+  for title in footings {
+    expect omens(tab, title) == ["The Bishop won’t come back: no gift or shield"]
+  }
+
+  expect omens(tab, tour).is_empty()
+
+  tab.click("Rubble footing")
+  if each(false, true) { tab.reload() }
+  expect year_and_purse(tab) == (1185, "65 marks") and figures(tab)[3] == "0"
+  expect tab.texts(css(".news"))
+    == ["1185. The rubble footing for the choir is finished. The Bishop doesn’t come back."]
+}
+
+test "a tour warns that it would leave too few years for a waiting patron" {
+  tab = open_book(then(first_call, tours(3) + [lay(:nave, :bedrock)]))
+  expect year_on(tab) == 1204 and figures(tab)[0] == "18 years left"
+  expect tab.is_visible("Promise, and take 70 marks")
+  expect tab.texts(css(".reckoning"))[0].starts_with("It would take you 15 years")
+
+  tab.click("Come back later")
+  expect duties(tab) == ["The Abbess is waiting: give the nave a wall of glass"]
+  expect omens(tab, tour) == ["The Abbess won’t come back: no gift or shield"]
+
+  tab.click("Tour the relics")
+  expect year_and_purse(tab) == (1208, "142 marks")
+  expect tab.texts(css(".news"))
+    == ["1208. The relics go on tour, and bring home 24 marks. The Abbess doesn’t come back."]
 }
 
 // The last sample game in which a tour, or else a job, should say this, up to just before that.

@@ -1,48 +1,14 @@
-import test_tabs { css, open_tab, role }
-import ./rules/game { Move }
-import ./testing/reader { figures, open_after, pick_site }
-import ./testing/scenes { odos_life }
-import ./testing/scripts { convert, resume, tours }
+// Writing a letter, the draft that's kept meanwhile, and what forfeits the legacy.
+import test_tabs { css, open_tab }
+import ../rules/spots { Spot }
+import ../rules/wishes { Wish }
+import ../testing/reader { build, figures, open_after, open_workshop, pick_site, terms, year_on }
+import ../testing/scenes { odos_life }
+import ../testing/scripts { idle_to_the_letter, lay, scripted, then }
 
 with test_tabs
 
-const sealed: List<Move> = odos_life + [:seal(:repay, "Sorry.")]
 const postscript_field = "A postscript in your own words, if you like"
-
-test "turning back shows a life's chronicle, and the building as that life left it" {
-  tab = open_after(sealed + [:take_office, :refuse, convert(:nave, :orchard)])
-  expect tab.is_disabled("III. Thibaut Verrier") and tab.is_disabled("Tour")
-
-  tab.click("I. Odo of Caen")
-  expect tab.texts(css(".chronicle time")) == ["1180", "1196", "1206", "1206", "1216", "1222"]
-  expect tab.texts(css(".chronicle span"))[1] == "The bedrock footing for the nave is finished."
-  expect tab.texts(css(".letter p")) == ["Pay off the debt.", "P.S. Sorry."]
-  expect tab.count(css(".scaffolding")) == 1 and tab.count(css(".part .as-orchard")) == 0
-
-  tab.click("Back to your place")
-  expect tab.texts(css("h2")) == ["Aveline de Sens"] and tab.count(css(".part .as-orchard")) == 1
-}
-
-test "a later chronicle has only that builder's years, and that builder's letter" {
-  // Aveline finishes the dome, and then tours the relics.
-  avelines_life = [Move.take_office, resume(:nave)] + tours(9)
-  tab = open_after(sealed + avelines_life + [:seal(:spare(:north_tower), "")])
-  expect tab.texts(css(".inheritance"))[0].starts_with("A tidy site, and ")
-
-  tab.click("Break the seal")
-  tab.click("Take up the compasses")
-  tab.click("II. Aveline de Sens")
-  years = tab.texts(css(".chronicle time"))
-  expect years[..3] == ["1222", "1222", "1231"] and years.last() == "1267"
-  expect tab.texts(css(".letter p")) == ["Leave the north tower alone."]
-  expect tab.has_text(css(".letter figcaption"), "Aveline de Sens, 1267")
-}
-
-test "turning back doesn't open a sealed letter" {
-  tab = open_after(sealed)
-  tab.click("I. Odo of Caen")
-  expect tab.count(css(".chronicle")) == 1 and tab.count(css(".letter")) == 0
-}
 
 test "a letter that's half written is still there after turning back to look at something" {
   tab = open_after(odos_life)
@@ -137,39 +103,19 @@ test "a letter can be written in two tabs, or when the browser can't save it" {
   expect second.texts(css(".letter p")) == ["Pay off the debt.", "P.S. Mind the eels."]
 }
 
-test "a move can be taken back, but not past the start of a life" {
-  tab = open_after(sealed + [:take_office, :refuse])
-  tab.click("Rubble footing")
-  tab.click("Take back")
-  expect figures(tab) == ["45 years left", "30 marks", "3 a year", "6"]
-  tab.click("Take back")
-  expect tab.is_visible("Promise") and tab.is_disabled("Take back")
-}
+test "a letter that's forfeit stays so, though buttresses later let it be carried out" {
+  footing = scripted(1, [:take_office, lay(:nave, :rubble)])
+  wish = Wish { spot: Spot { site: :nave, level: 1 }, want: :design(:stout_wall) }
+  sealed = then(idle_to_the_letter(footing), [:seal(:work(wish), "")])
+  tab = open_workshop(sealed, :nave)
+  expect terms(tab, "Arcade", "omen") == ["Forfeits Odo’s legacy"]
+  tab.click("Arcade")
+  expect tab.texts(css(".news"))
+    == ["1231. The arcade in the nave is finished. Odo’s letter goes unheeded."]
 
-test "a new book replaces the old one only after asking" {
-  tab = open_after(sealed)
-  tab.click("Title page")
-  tab.click("Start a new book")
-  tab.click("Keep this one")
-  tab.click("Back to your place")
-  expect tab.texts(css("h2")) == ["Aveline de Sens"]
-
-  tab.click("Title page")
-  tab.click("Start a new book")
-  tab.click(role(:button, "Start again"))
-  expect tab.texts(css("h2")) == ["Odo of Caen"] and tab.count(css(".part")) == 0
-}
-
-test "two tabs share one book, even when one starts again under the other" {
-  first = open_after(sealed + [:take_office])
-  second = open_tab("/")
-  first.click("Refuse")
-  second.click("Tour the relics")
-  expect figures(first) == ["41 years left", "6 marks", "3 a year", "6"]
-
-  first.click("I. Odo of Caen")
-  second.click("Title page")
-  second.click("Start a new book")
-  second.click(role(:button, "Start again"))
-  expect first.is_visible("Take up the compasses")
+  build(tab, "Buttresses")
+  expect terms(tab, "Stout wall", "omen").is_empty()
+  build(tab, "Stout wall")
+  expect year_on(tab) == 1254
+  expect figures(tab)[1] == "226 marks" and figures(tab)[3] == "6"
 }

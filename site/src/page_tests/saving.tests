@@ -1,11 +1,66 @@
-// Books that the first edition saved, and how they play on.
-import test_tabs { BrowserTab, css }
-import ./testing/reader {
-  figures, open_book, open_old_book, pick_site, walk_to_the_way_out, year_on,
+// The saved book: reloading, starting again, sharing it between tabs, and opening one that the
+// first edition saved.
+import test_tabs { BrowserTab, css, open_tab, role }
+import ../rules/game { Move }
+import ../testing/reader {
+  figures, open_after, open_book, open_old_book, pick_site, storage_key, walk_to_the_way_out,
+  year_on,
 }
-import ./testing/scenes { all_roofed }
+import ../testing/scenes { all_roofed, odos_life_and_letter }
 
 with test_tabs
+
+test "a new book starts with Odo in an empty meadow, and is still there after a reload" {
+  tab = open_tab("/")
+  tab.click("Begin in 1180")
+  tab.reload()
+  expect tab.texts(css("h2")) == ["Odo of Caen"]
+  expect tab.texts(css(".inheritance")) == ["A wet meadow, and 70 marks in the purse."]
+  expect tab.count(css(".part")) == 0
+}
+
+test "a saved book that can't be read gives the title page" {
+  tab = open_tab("/")
+  tab.store(:local, storage_key, `{"book":{"seed":-1}}`)
+  tab.reload()
+  expect tab.is_visible("Begin in 1180")
+}
+
+test "the game goes on when the browser can't save it" {
+  tab = open_after([:take_office, :refuse])
+  tab.set_storage_full(true)
+  tab.click("Rubble footing")
+  tab.click("Stout wall")
+  expect tab.count(css(".part")) == 2
+}
+
+test "a new book replaces the old one only after asking" {
+  tab = open_after(odos_life_and_letter)
+  tab.click("Title page")
+  tab.click("Start a new book")
+  tab.click("Keep this one")
+  tab.click("Back to your place")
+  expect tab.texts(css("h2")) == ["Aveline de Sens"]
+
+  tab.click("Title page")
+  tab.click("Start a new book")
+  tab.click(role(:button, "Start again"))
+  expect tab.texts(css("h2")) == ["Odo of Caen"] and tab.count(css(".part")) == 0
+}
+
+test "two tabs share one book, even when one starts again under the other" {
+  first = open_after(odos_life_and_letter + [:take_office])
+  second = open_tab("/")
+  first.click("Refuse")
+  second.click("Tour the relics")
+  expect figures(first) == ["41 years left", "6 marks", "3 a year", "6"]
+
+  first.click("I. Odo of Caen")
+  second.click("Title page")
+  second.click("Start a new book")
+  second.click(role(:button, "Start again"))
+  expect first.is_visible("Take up the compasses")
+}
 
 // With every site roofed, Joan toured once for her last 12 years. Lucia has just taken office.
 fn open_at_lucia(moves: List<Move> = []) -> BrowserTab {

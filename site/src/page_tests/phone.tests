@@ -5,7 +5,7 @@ import ../rules/designs { Site }
 import ../rules/game { Game }
 import ../rules/offers { tour_omens }
 import ../testing/reader { figures, make_move, open_book, pick_site }
-import ../testing/samples { random_book, sample_book, turn_with_most }
+import ../testing/samples { sample_book, turn_with_most }
 import ../words/news
 
 with test_tabs
@@ -141,37 +141,28 @@ test "from 320 pixels up, the fullest workshops have whole tabs and don't scroll
   }
 }
 
-test "from 320 pixels up, no other leaf scrolls sideways" {
+test "from 320 pixels up, no kind of leaf scrolls sideways" {
   set_time_limit(120s)
   book = sample_book(1)
+  last_job = book.moves.find_last_where(it => it is :work(_, _)) else panic("nothing was built")
+  last_arrival = book.moves.find_last_where(it => it == :take_office) else panic("nobody came")
   (count, button) = each(
     (0, "Title page"),
     (0, "I. Odo of Caen"),
     (1, "I. Odo of Caen"),
-    (book.moves.find_last_where(it => it == :take_office) else 0, "Break the seal"),
+    (last_arrival, "Break the seal"),
+    (last_job, "VII. Lucia da Siena"),
     (book.moves.size - 1, "VII. Lucia da Siena"),
     (book.moves.size, "VI. Joan Wynford"),
     (book.moves.size, "Tour"),
     (book.moves.size, "On to the north tower"),
   )
 
-  tab = open_at_size(Book { ..book, moves: book.moves[..count] }, 320, 640)
+  tab = open_at_size(Book { ..book, moves: book.moves[..count] }, 360, 740)
   tab.click(button)
+  expect_no_sideways_scrolling(tab)
   for width in widths {
     tab.resize(width, 640)
     expect_no_sideways_scrolling(tab)
   }
-}
-
-test "no spread is wider than a phone" {
-  book = random_book(7919)
-  last_job = book.moves.find_last_where(move => move is :work(_, _)) else panic("nothing was built")
-  tab = open_book(Book {
-    ..book,
-    moves: book.moves[..each(0, 1, last_job, book.moves.size - 1, book.moves.size)],
-  })
-
-  tab.resize(360, 740)
-  expect not tab.overflows_horizontally(css("html"))
-    and not tab.overflows_horizontally(css(".passage"))
 }

@@ -41,11 +41,15 @@ pub fn Cathedral.spot_at(self, site: Site, level: Size) -> Spot {
   Spot { site, level, generation: @stack(site).lost[level].size }
 }
 
-// If the spot is a lost roof's, the part that was begun in its place.
+// Whether the spot is that of a roof which has been taken down.
+pub fn Cathedral.is_lost(self, spot: Spot) -> Bool {
+  lost = @stack(spot.site).lost.get(spot.level) else return false
+  not spot.is_buttress and spot.generation < lost.size
+}
+
+// The part that was begun in a lost roof's place.
 pub fn Cathedral.replacement(self, spot: Spot) -> Part? {
-  lost = try @stack(spot.site).lost.get(spot.level)
-  if spot.is_buttress or spot.generation >= lost.size { return none }
-  @part(spot.next_in_place())
+  if @is_lost(spot) { @part(spot.next_in_place()) } else { none }
 }
 
 // Who took down the part at this spot and when, which was as they began its replacement.
@@ -121,7 +125,7 @@ pub fn Cathedral.parts_ever_begun(self) -> List<(Spot, Part)> {
 
 // Those that stand today, finished or not. That's all but the lost roofs.
 pub fn Cathedral.standing_parts(self) -> List<(Spot, Part)> {
-  @parts_ever_begun().filter(((spot, _)) => @taken_down(spot) is none)
+  @parts_ever_begun().filter(((spot, _)) => not @is_lost(spot))
 }
 
 // Whether every part of `earlier` is still on record, with the credits that it had then.

@@ -12,11 +12,7 @@ pub data Ornament { kind: Kind, spot: Spot, request: Request, by: Credit }
 
 // Where it is today. When a roof comes down, its ornaments are moved to the storey below.
 pub fn Ornament.place(self, cathedral: Cathedral) -> Spot {
-  if cathedral.taken_down(@spot) is none {
-    @spot
-  } else {
-    cathedral.spot_at(@spot.site, @spot.level - 1)
-  }
+  if cathedral.is_lost(@spot) { cathedral.spot_at(@spot.site, @spot.level - 1) } else { @spot }
 }
 
 // Whether the annals have the promise or the refusal, under the ornament's own builder and year.

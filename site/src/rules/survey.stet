@@ -232,7 +232,10 @@ fn peculiarities(game: Game, spot: Spot, part: Part) -> List<Peculiarity> {
   ]
 
   of_letters = game.annals.filter_map(entry => verdict_at(entry, spot))
-  of_patrons = ornaments(game.annals).filter(ornament => ornament.place(game.cathedral) == spot)
+  of_patrons = ornaments(game.annals).filter(ornament => {
+    ornament.spot.site == spot.site and ornament.place(game.cathedral) == spot
+  })
+
   of_the_work.filter_map(it => it) + of_letters + of_patrons.map(it => Peculiarity.ornament(it))
 }
 

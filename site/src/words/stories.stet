@@ -81,7 +81,7 @@ fn ornament_story(ornament: Ornament, cathedral: Cathedral) -> Text {
         + "and was refused. {likeness(patron)}"
   }
 
-  if cathedral.taken_down(ornament.spot) is none { return origin }
+  if not cathedral.is_lost(ornament.spot) { return origin }
   roof = cathedral.part(ornament.spot) else panic("no roof stood there")
   "{origin} It was moved here when {names.owned(roof)} came down."
 }
@@ -109,7 +109,7 @@ fn burden(spot: Spot, cathedral: Cathedral) -> Text {
   name = "{part.begun.builder.first_name}’s {ordinal}{part.design.label}"
   var fates = List<Text>()
   if part.reuse is some(reuse) { fates.push("became {with_article(reuse.label)}") }
-  if cathedral.taken_down(spot) is not none { fates.push("has since been taken down") }
+  if cathedral.is_lost(spot) { fates.push("has since been taken down") }
   if fates.is_empty() { name } else { "{name}, which {names.list(fates)}" }
 }
 

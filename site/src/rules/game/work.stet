@@ -32,6 +32,7 @@ fn Game.effort(self, site: Site, job: Job) -> Effort {
 
 fn Game.work(edit self, site: Site, job: Job) {
   require @phase == :working
+  claim if fails refusal { is_fairly_refused(old self, :work(site, job), refusal) }
   claim @cathedral.continues(old @cathedral)
   claim @cathedral.credits_new_work(old @cathedral, old @now, @now)
   claim if succeeds { @has_called_back(old @postponed) }
